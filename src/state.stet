@@ -4,6 +4,7 @@ import server/members
 import server/private_rows { Private }
 import server/saved_state
 import server/store
+import ../share/questions { Question }
 import ./roles { Role }
 
 // A form shows the message that follows each `where`.
@@ -23,6 +24,11 @@ pub data Quote { customer: Customer, updated_at: Moment }
 pub type State {
   // By user id. Show these to others, and not email addresses.
   pub names: store.Table<Text, UserName> = store.Table(),
+
+  pub form: List<Question> = [],
+
+  // Ids aren't used again, since quotes may still hold answers to a question that was removed.
+  pub last_question_id: Int = 0,
 
   // By the agent's id and then the quote's. Only access.stet can look inside one.
   pub quotes: store.Table<(Text, Text), Private<Quote>> = store.Table(),
@@ -50,7 +56,7 @@ pub State is saved_state.Stored {
   // This runs after every change, whichever mutation, job or sign-up made it. If a rule is broken,
   // nothing is saved. `stet prove` shows that no mutation breaks one that has a `proved require`.
   fn rules(before: State, after: State, edit tx: saved_state.Tx) {
-    State { names, quotes } = after
+    State { names, form, last_question_id, quotes } = after
     is_underwriter = tx.role >= Role.underwriter.rank()
 
     only_own_name = names.all_changes(before.names, (member_id, _, _) => member_id == tx.user_id)
@@ -62,5 +68,18 @@ pub State is saved_state.Stored {
 
     kept_own_quotes = tx.keeps_rule("nobody can change someone else's quotes", only_own_quotes)
     proved require kept_own_quotes
+
+    same_form = form == before.form and last_question_id == before.last_question_id
+    kept_form = tx.keeps_rule("only underwriters can change the form", is_underwriter or same_form)
+    proved require kept_form
+
+    same_meanings = last_question_id >= before.last_question_id
+      and form.all(question => before.is_new_or_means_the_same(question))
+    tx.guard_rule("a saved answer never comes to mean something else", same_meanings)
   }
+}
+
+fn State.is_new_or_means_the_same(self, question: Question) -> Bool {
+  earlier = questions.find(@form, question.id) else return question.id > @last_question_id
+  question.kind.keeps_meaning_of(earlier.kind)
 }

@@ -1,14 +1,15 @@
 // These tests break each rule in `State.rules` on purpose. The mutations never do, so nothing else
 // would notice if a rule were weakened or removed.
+import ../share/questions { small_form }
 
 fn quote_of(owner: Str) -> Private<Quote> {
   Private(owner, Quote { customer: Customer { name: "Pat" }, updated_at: Moment.epoch() })
 }
 
-// Returns whether the rules let `user_id` make this edit, starting from a State in which Ann has
-// one quote.
+// Returns whether the rules let `user_id` make this edit, starting from a small form and one
+// quote of Ann's.
 fn is_allowed(user_id: Str, role: Role, make_edit: fn(edit State)) -> Bool {
-  var before = State {}
+  var before = State { form: small_form(), last_question_id: 4 }
   before.quotes.insert(("ann", "1"), quote_of("ann"))
   var after = copy before, tx = saved_state.fake_tx(user_id, Moment.epoch(), role.rank())
   make_edit(edit after)
@@ -30,4 +31,15 @@ test "nobody can change someone else's quotes" {
   expect not is_allowed("bo", role, db => db.quotes.remove(("ann", "1")))
   expect not is_allowed("bo", role, db => db.quotes.put(("ann", "1"), quote_of("bo")))
   expect not is_allowed("bo", role, db => db.quotes.put(("bo", "2"), quote_of("ann")))
+}
+
+test "only underwriters can change the form" {
+  expect is_allowed("uma", :underwriter, db => db.form.reverse())
+  expect not is_allowed("ann", :agent, db => db.form.reverse())
+}
+
+test "a saved answer never comes to mean something else" {
+  expect not is_allowed("uma", :underwriter, db => { db.form[1].kind = :yes_no })
+  expect not is_allowed("uma", :underwriter, db => { db.form[1].id = 4 })
+  expect not is_allowed("uma", :underwriter, db => { db.last_question_id = 3 })
 }

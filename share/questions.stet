@@ -1,0 +1,85 @@
+// The form's questions, and the answers that each one accepts.
+import json { Json }
+
+// A form shows the message that follows each `where`.
+pub type Label = Text
+  where not it.is_blank() and it.char_count() <= 40, "Enter up to 40 characters."
+
+pub type Prompt = Text
+  where not it.is_blank() and it.char_count() <= 200, "Enter a question of up to 200 characters."
+
+pub type Hint = Text where it.char_count() <= 300, "Keep the hint to 300 characters."
+
+pub type Amount = Int
+  where -1_000_000_000_000 <= it <= 1_000_000_000_000, "Enter a whole number of up to a trillion."
+
+pub type Unit = plain | years | dollars | feet | square_feet | miles | percent
+
+// The whole numbers from `least` to `most`, including both.
+pub data Scale { unit: Unit, least: Amount, most: Amount }
+
+// Answers and notes name a choice by its id, so its label can be reworded.
+pub data Choice { key id: Int, label: Label }
+
+pub type Kind = yes_no | choice(List<Choice>) | number(Scale)
+
+// `label` names the question in a note's conditions, and `prompt` is what the customer is asked.
+pub data Question { key id: Int, label: Label, prompt: Prompt, hint: Hint = "", kind: Kind }
+
+// Everyone who is signed in may read all of a question.
+pub Question is Json
+
+pub type Answer = choice(Int) | number(Int)
+
+// By question id. An unanswered question has no entry, so there's no value to mistake for a no.
+pub type Answers = Map<Int, Answer>
+
+pub const yes = 1
+pub const no = 2
+
+pub fn find(form: [Question], id: Int) -> read Question? {
+  form.first_where(question => question.id == id)
+}
+
+pub fn Kind.choices(self) -> List<Choice> {
+  match self {
+    :yes_no => [Choice { id: yes, label: "Yes" }, Choice { id: no, label: "No" }]
+    :choice(choices) => choices
+    :number(_) => []
+  }
+}
+
+pub fn Kind.accepts(self, answer: Answer) -> Bool {
+  match (self, answer) {
+    (:yes_no, :choice(id)) => id == yes or id == no
+    (:choice(choices), :choice(id)) => choices.any(choice => choice.id == id)
+    (:number(scale), :number(number)) => scale.least <= number <= scale.most
+    else => false
+  }
+}
+
+// Whether an answer that was given to `earlier` still means the same. 20 years isn't 20 miles.
+pub fn Kind.keeps_meaning_of(self, earlier: Kind) -> Bool {
+  match (self, earlier) {
+    (:yes_no, :yes_no) | (:choice(_), :choice(_)) => true
+    (:number(scale), :number(earlier_scale)) => scale.unit == earlier_scale.unit
+    else => false
+  }
+}
+
+// Leaves out the saved answers that the form no longer offers, so that they count as unanswered.
+pub fn accepted(form: [Question], saved: Answers) -> Answers {
+  claim every id: Int {
+    result.get(id) == if is_accepted(form, saved, id) { saved.get(id) } else { none }
+  }
+
+  var answers = copy saved
+  answers.retain((id, answer) => find(form, id) is some(question) and question.kind.accepts(answer))
+  answers
+}
+
+spec fn is_accepted(form: [Question], saved: Answers, id: Int) -> Bool {
+  saved.get(id) is some(answer)
+    and find(form, id) is some(question)
+    and question.kind.accepts(answer)
+}

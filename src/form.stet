@@ -1,0 +1,109 @@
+// The form. Everyone who is signed in reads it, and `Staff` limits each change to underwriters.
+import calls { Edit, Seen }
+import unicode
+import server/backend { Staff, User }
+import ../share/questions
+import ../share/questions { Choice, Hint, Kind, Label, Prompt, Question }
+import ./state { State }
+
+// The form is meant to be short enough to go through on the phone.
+const max_questions = 40
+const max_choices = 60
+
+// All of a question but its id.
+pub data QuestionFields { label: Label, prompt: Prompt, hint: Hint = "", kind: Kind = :yes_no }
+
+pub fn QuestionFields.new(question: Question) -> QuestionFields {
+  Question { label, prompt, hint, kind, .. } = question
+  QuestionFields { label, prompt, hint, kind }
+}
+
+fn QuestionFields.with_id(self, id: Int) -> Question {
+  Question { id, label: @label, prompt: @prompt, hint: @hint, kind: @kind }
+}
+
+export query list(_user: User, db: State) -> List<Question> { db.form }
+
+export mutation add(_: Staff, edit db: State, fields: QuestionFields) -> Int {
+  append(edit db, fields)
+}
+
+// Adds a question at the end of the form, and returns its id.
+pub fn append(edit db: State, fields: QuestionFields) -> Int {
+  if db.form.size >= max_questions {
+    fail calls.invalid("The form is full at {max_questions} questions. Remove one first.")
+  }
+
+  question = fields.with_id(db.last_question_id + 1)
+  check_question(db, question)
+  db.last_question_id = question.id
+  db.form.push(question)
+  db.last_question_id
+}
+
+export mutation update(
+  _: Staff,
+  edit db: State,
+  id: Int,
+  change: Edit<QuestionFields>,
+) -> QuestionFields {
+  at = position_of(db, id)
+  fields = change.over(QuestionFields(db.form[at]))
+  if not fields.kind.keeps_meaning_of(db.form[at].kind) {
+    fail calls.invalid(
+      "A new type or unit would change what saved answers mean. Add a new question."
+    )
+  }
+
+  question = fields.with_id(id)
+  check_question(db, question)
+  db.form[at] = question
+  fields
+}
+
+// Puts a question just before another, or last.
+export mutation move(_: Staff, edit db: State, id: Int, before: Int?) {
+  if before == id { return }
+  question = db.form.remove(position_of(db, id))
+  at = if before is some(next_id) { position_of(db, next_id) } else { db.form.size }
+  db.form.insert(at, question)
+}
+
+// allow(mass-assignment): The question that was seen is only compared.
+export mutation remove(_: Staff, edit db: State, seen: Seen<Question>) {
+  at = position_of(db, seen.value.id)
+  seen.check_unchanged(db.form[at])
+  _ = db.form.remove(at)
+}
+
+fn position_of(db: State, id: Int) -> Size {
+  db.form.find_where(question => question.id == id)
+    else fail calls.not_found("That question has been removed from the form.")
+}
+
+fn check_question(db: State, question: Question) {
+  name = unicode.name_key(question.label)
+  if db.form.any(other => other.id != question.id and unicode.name_key(other.label) == name) {
+    fail calls.invalid("Another question has that name.", field: "label")
+  }
+
+  match question.kind {
+    :yes_no => {}
+    :choice(choices) => check_choices(choices)
+    :number(scale) => if scale.least >= scale.most {
+      fail calls.invalid("The highest answer has to be above the lowest.")
+    }
+  }
+}
+
+fn check_choices(choices: [Choice]) {
+  if not (2 <= choices.size <= max_choices) {
+    fail calls.invalid("Offer from 2 to {max_choices} choices.")
+  }
+
+  ids = Set.of(choices.map(choice => choice.id))
+  names = Set.of(choices.map(choice => unicode.name_key(choice.label)))
+  if ids.size < choices.size or names.size < choices.size {
+    fail calls.invalid("Two of the choices are the same.")
+  }
+}
