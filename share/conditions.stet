@@ -66,6 +66,15 @@ pub fn implies(kind: Kind, first: Test, second: Test) -> Bool {
   telling_answers(kind, first).all(answer => second.passes(answer))
 }
 
+pub fn share_an_answer(kind: Kind, first: Test, second: Test) -> Bool {
+  claim result == any answer: Answer {
+    kind.accepts(answer) and first.passes(answer) and second.passes(answer)
+  }
+
+  telling_answers(kind, first).any(answer => second.passes(answer))
+    or telling_answers(kind, second).any(answer => first.passes(answer))
+}
+
 // The choices that pass a test, or the lowest and highest numbers that do. A range has no gaps, so
 // one that has those two has all the rest.
 fn telling_answers(kind: Kind, test: Test) -> List<Answer> {
