@@ -1,0 +1,164 @@
+// Sorts the notes by what a customer's answers make of them, and picks the question to ask next.
+// The page runs this after each answer, and the server runs it for the list of quotes.
+import ./advice { Note }
+import ./conditions { Verdict }
+import ./narrowing
+import ./questions { Answers, Question }
+
+// Each note is in just one of the lists.
+pub data Guidance {
+  answers: Answers,      // Those that the form still accepts.
+  standing: List<Note>,  // These apply, and nothing overrides them.
+  overridden: List<Note>,
+  undecided: List<Note>,
+  ruled_out: List<Note>,
+  next: Question?,
+}
+
+pub fn advise(form: [Question], notes: [Note], saved: Answers) -> Guidance {
+  spec given = result.answers
+  claim every note: Note {
+    result.standing.has(note)
+      == (notes.has(note) and applies(note, given) and not is_overridden(form, notes, given, note))
+  }
+
+  claim every note: Note {
+    result.overridden.has(note)
+      == (notes.has(note) and applies(note, given) and is_overridden(form, notes, given, note))
+  }
+
+  claim result.undecided == notes.filter(note => verdict(note, given) is :undecided)
+  claim result.ruled_out == notes.filter(note => verdict(note, given) is :ruled_out)
+  claim given == questions.accepted(form, saved)
+  claim result.next == next_question(form, result.undecided, given)
+
+  answers = questions.accepted(form, saved)
+  applying = notes.filter(note => verdict(note, answers) is :met)
+  undecided = notes.filter(note => verdict(note, answers) is :undecided)
+  Guidance {
+    standing: applying.filter(note => not applying.any(other => overrides(form, other, note))),
+    overridden: applying.filter(note => applying.any(other => overrides(form, other, note))),
+    ruled_out: notes.filter(note => verdict(note, answers) is :ruled_out),
+    next: next_question(form, undecided, answers),
+    undecided,
+    answers,
+  }
+}
+
+fn verdict(note: Note, answers: Answers) -> Verdict {
+  conditions.verdict(note.advice.conditions, answers)
+}
+
+spec fn applies(note: Note, answers: Answers) -> Bool {
+  conditions.verdict(note.advice.conditions, answers) is :met
+}
+
+spec fn is_overridden(form: [Question], notes: [Note], answers: Answers, note: Note) -> Bool {
+  any other in notes {
+    applies(other, answers)
+      and other.advice.subject == note.advice.subject
+      and narrowing.is_narrower(form, other.advice.conditions, note.advice.conditions)
+  }
+}
+
+// Whether `narrow` takes the place of `wide` for a customer to whom both apply.
+pub fn overrides(form: [Question], narrow: Note, wide: Note) -> Bool {
+  narrow.advice.subject == wide.advice.subject
+    and narrowing.is_narrower(form, narrow.advice.conditions, wide.advice.conditions)
+}
+
+// ## The question to ask next
+
+pub fn count_waiting_on(undecided: [Note], question_id: Int) -> Int {
+  claim result
+    == undecided.count(note => any it in note.advice.conditions { it.question == question_id })
+
+  undecided.count(note => note.advice.conditions.any(it => it.question == question_id))
+}
+
+// Of two questions that tie, it's the earlier on the form.
+pub fn next_question(form: [Question], undecided: [Note], answers: Answers) -> Question? {
+  claim if result is some(next) {
+    form.has(next) and not answers.has(next.id) and count_waiting_on(undecided, next.id) > 0
+  }
+
+  claim every other in form {
+    answers.has(other.id)
+      or count_waiting_on(undecided, other.id)
+        <= (if result is some(next) { count_waiting_on(undecided, next.id) } else { 0 })
+  }
+
+  form
+    .filter(
+      question => not answers.has(question.id) and count_waiting_on(undecided, question.id) > 0
+    )
+    .min_by(question => -count_waiting_on(undecided, question.id))
+}
+
+// ## What must never happen
+
+// Notes can't override each other in a circle, and leave an agent with nothing on their subject.
+pub proof fn advice_never_vanishes(form: [Question], notes: [Note], saved: Answers, note: Note) {
+  spec guidance = advise(form, notes, saved)
+
+  require notes.has(note) and applies(note, guidance.answers)
+
+  claim any shown in guidance.standing { shown == note or overrides(form, shown, note) }
+
+  applying = notes.filter(other => applies(other, guidance.answers))
+  narrowest_is_unbeaten(form, applying, note)
+  prove guidance.standing.has(narrowest(form, applying, note))
+}
+
+// Starts from `note`, and moves on to each of `others` that overrides the one that it has.
+spec fn narrowest(form: [Question], others: [Note], note: Note) -> Note {
+  last = others.last() else return note
+  so_far = narrowest(form, others[..others.size - 1], note)
+  if overrides(form, last, so_far) { last } else { so_far }
+}
+
+proof fn narrowest_is_unbeaten(form: [Question], others: [Note], note: Note) {
+  spec found = narrowest(form, others, note)
+  claim found == note or (others.has(found) and overrides(form, found, note))
+  claim every other in others { not overrides(form, other, found) }
+
+  if others.last() is some(last) {
+    earlier = others[..others.size - 1]
+    so_far = narrowest(form, earlier, note)
+    narrowest_is_unbeaten(form, earlier, note)
+    overriding_is_transitive(form, last, so_far, note)
+    prove every other in earlier { not overrides(form, other, found) } by {
+      overriding_is_transitive(form, other, last, so_far)
+    }
+  }
+}
+
+proof fn overriding_is_transitive(form: [Question], a: Note, b: Note, c: Note) {
+  claim if overrides(form, a, b) and overrides(form, b, c) { overrides(form, a, c) }
+
+  (first, second, third) = (a.advice.conditions, b.advice.conditions, c.advice.conditions)
+  if overrides(form, a, b) and overrides(form, b, c) {
+    narrowing.within_is_transitive(form, first, second, third)
+    if narrowing.is_within(form, third, first) {
+      narrowing.within_is_transitive(form, third, first, second)
+    }
+  }
+}
+
+// An agent is never told that there's nothing left to ask while a note is undecided.
+pub proof fn never_stops_asking_early(form: [Question], notes: [Note], saved: Answers) {
+  spec guidance = advise(form, notes, saved)
+
+  require every note in notes { conditions.fit(form, note.advice.conditions) }
+
+  claim (guidance.next is none) == guidance.undecided.is_empty()
+
+  if guidance.undecided.first() is some(note) {
+    prove notes.has(note) and verdict(note, guidance.answers) is :undecided
+    if note.advice.conditions.first_where(it => not guidance.answers.has(it.question))
+        is some(open) {
+      prove count_waiting_on(guidance.undecided, open.question) > 0
+      prove questions.find(form, open.question) is some(question) and form.has(question)
+    }
+  }
+}
