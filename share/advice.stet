@@ -13,10 +13,10 @@ pub type Source = Text where it.char_count() <= 80, "Keep the source to 80 chara
 
 // The most serious comes first. A level sets a note's color and order, and never what it overrides.
 pub table Level | label: Str {
-  decline | "Decline"
-  refer   | "Refer"
-  act | "Action needed"
-  inform  | "Good to know"
+  decline       | "Decline"
+  refer         | "Refer"
+  act           | "Action needed"
+  inform        | "Good to know"
 }
 
 // With no conditions, it's for every customer.

@@ -93,6 +93,14 @@ fn telling_answers(kind: Kind, test: Test) -> List<Answer> {
 
 pub type Flaw = no_such_question | repeated | not_offered | never_met | always_met
 
+pub table Flaw.explain(self, label: Str) -> Text {
+  :no_such_question | _ => "A condition's question has been removed from the form."
+  :repeated         | _ => "A note can have only one condition on “{label}”."
+  :not_offered      | _ => "The condition on “{label}” names an answer that the form doesn't offer."
+  :never_met        | _ => "No answer to “{label}” meets this condition."
+  :always_met       | _ => "Every answer to “{label}” meets this condition. Narrow it, or remove it."
+}
+
 // A condition that every answer meets is refused too, since it would leave its note undecided over
 // a question that makes no difference.
 pub fn Condition.flaw(self, form: [Question], conditions: [Condition]) -> Flaw? {

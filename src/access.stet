@@ -2,7 +2,8 @@
 // user themselves.
 import server/backend { User }
 import server/private_rows { Private }
-import ./state { Quote, State }
+import ./roles { Role }
+import ./state { PostedNote, Quote, State }
 
 // Returns none if the quote is someone else's, whatever the user's role.
 pub fn own(user: User, stored: Private<Quote>) -> read Quote? {
@@ -21,4 +22,11 @@ pub fn quotes(db: State, user: User) -> List<(Text, Quote)> {
   }
 
   found
+}
+
+pub fn is_underwriter(user: User) -> Bool { user.role >= Role.underwriter.rank() }
+
+// The notes and their ids. Only underwriters see those that have been withdrawn.
+pub fn notes(db: State, user: User) -> List<(Int, PostedNote)> {
+  db.notes.all().to_list().filter(((_, note)) => is_underwriter(user) or not note.is_withdrawn)
 }

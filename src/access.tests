@@ -14,6 +14,7 @@ test "each route keeps users apart" with scenarios {
     :shared("/_calls/account/join"),
     :shared("/_calls/reset/*"),
     :shared("/_calls/form/list"),
+    :shared("/_calls/notes/guidebook /_calls/notes/library"),
   ])
 }
 
@@ -49,7 +50,11 @@ fn set_up_users(name: Str) -> Customer {
   Customer {
     people: [user],
     staff: [copy admin, copy clerk],  // They may see every user's data.
-    staff_only: ["/_calls/people/*", "/_calls/form/* except /_calls/form/list"],
+    staff_only: [
+      "/_calls/people/*",
+      "/_calls/form/* except /_calls/form/list",
+      "/_calls/notes/* except /_calls/notes/guidebook /_calls/notes/library",
+    ],
     refused: [(signed_out, "/_calls/account/me"), (clerk, only_for_admins)],
     leavers: [(leaver, admin.new_call(Server.people.set_disabled(leaver_id, true)))],
   }

@@ -2,6 +2,7 @@
 import calls
 import server/backend { Password, Session, User }
 import ../share/joining { anyone_may_join }
+import ./access
 import ./account_mail
 import ./roles { Role }
 import ./state { database, State }
@@ -14,7 +15,7 @@ pub data Me { name: Text, role: Role, is_underwriter: Bool }
 
 export query me(user: User, db: State) -> Me {
   role = roles.with_rank(user.role)
-  Me { name: name_of(db, user.id), role, is_underwriter: role is not :agent }
+  Me { name: name_of(db, user.id), role, is_underwriter: access.is_underwriter(user) }
 }
 
 // The page calls this twice: the first call mails a code, and the second brings it. Without that, a

@@ -2,6 +2,7 @@
 import calls { Edit, Seen }
 import unicode
 import server/backend { Staff, User }
+import ../share/conditions
 import ../share/questions
 import ../share/questions { Choice, Hint, Kind, Label, Prompt, Question }
 import ./state { State }
@@ -58,6 +59,7 @@ export mutation update(
   question = fields.with_id(id)
   check_question(db, question)
   db.form[at] = question
+  check_notes_still_fit(db)
   fields
 }
 
@@ -74,6 +76,21 @@ export mutation remove(_: Staff, edit db: State, seen: Seen<Question>) {
   at = position_of(db, seen.value.id)
   seen.check_unchanged(db.form[at])
   _ = db.form.remove(at)
+  check_notes_still_fit(db)
+}
+
+// Withdrawn notes count too, so that any of them can be reinstated.
+fn check_notes_still_fit(db: State) {
+  broken =
+    db.notes.all().values().filter(note => not conditions.fit(db.form, note.advice.conditions))
+  first = broken.first() else return
+  others = if broken.size > 1 {
+    " and {(broken.size - 1).with_noun("other note", "other notes")}"
+  } else {
+    ""
+  }
+
+  fail calls.invalid("That would break “{first.advice.title}”{others}. Change the advice first.")
 }
 
 fn position_of(db: State, id: Int) -> Size {

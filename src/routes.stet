@@ -4,6 +4,7 @@ import server/http
 import ./account
 import ./account_mail
 import ./form
+import ./notes
 import ./people
 import ./quotes
 import ./reset
@@ -20,6 +21,7 @@ pub fn config() -> http.Config {
 pub fn add(edit router: backend.Router) {
   account.add_routes(edit router)
   form.add_routes(edit router)
+  notes.add_routes(edit router)
   people.add_routes(edit router)
   quotes.add_routes(edit router)
   reset.add_routes(edit router)

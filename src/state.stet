@@ -4,6 +4,8 @@ import server/members
 import server/private_rows { Private }
 import server/saved_state
 import server/store
+import ../share/advice { Advice }
+import ../share/conditions
 import ../share/questions { Question }
 import ./roles { Role }
 
@@ -21,14 +23,25 @@ pub data Customer { name: CustomerName, address: Address = "" }
 // One customer's copy of the form.
 pub data Quote { customer: Customer, updated_at: Moment }
 
+// `revision` goes up with each change, and the editor is whoever made the latest.
+pub data PostedNote {
+  advice: Advice,
+  revision: Int = 1,
+  is_withdrawn: Bool = false,
+  editor_id: Text,
+  edited_at: Moment,
+}
+
 pub type State {
   // By user id. Show these to others, and not email addresses.
   pub names: store.Table<Text, UserName> = store.Table(),
 
   pub form: List<Question> = [],
+  pub notes: store.Table<Int, PostedNote> = store.Table(),  // by id
 
-  // Ids aren't used again, since quotes may still hold answers to a question that was removed.
+  // Ids aren't used again, since a quote may still refer to what was removed.
   pub last_question_id: Int = 0,
+  pub last_note_id: Int = 0,
 
   // By the agent's id and then the quote's. Only access.stet can look inside one.
   pub quotes: store.Table<(Text, Text), Private<Quote>> = store.Table(),
@@ -56,7 +69,7 @@ pub State is saved_state.Stored {
   // This runs after every change, whichever mutation, job or sign-up made it. If a rule is broken,
   // nothing is saved. `stet prove` shows that no mutation breaks one that has a `proved require`.
   fn rules(before: State, after: State, edit tx: saved_state.Tx) {
-    State { names, form, last_question_id, quotes } = after
+    State { names, form, notes, last_question_id, last_note_id, quotes } = after
     is_underwriter = tx.role >= Role.underwriter.rank()
 
     only_own_name = names.all_changes(before.names, (member_id, _, _) => member_id == tx.user_id)
@@ -73,9 +86,31 @@ pub State is saved_state.Stored {
     kept_form = tx.keeps_rule("only underwriters can change the form", is_underwriter or same_form)
     proved require kept_form
 
+    same_notes =
+      notes.all_changes(before.notes, (_, _, _) => false) and last_note_id == before.last_note_id
+    kept_notes =
+      tx.keeps_rule("only underwriters can change the notes", is_underwriter or same_notes)
+    proved require kept_notes
+
     same_meanings = last_question_id >= before.last_question_id
       and form.all(question => before.is_new_or_means_the_same(question))
     tx.guard_rule("a saved answer never comes to mean something else", same_meanings)
+  }
+
+  // This is checked after every change too, and on the saved rows when a new release starts.
+  fn invariants(before: State, after: State, edit checks: saved_state.Checks) {
+    State { form, notes, .. } = after
+    notes_fit = if form == before.form {
+      notes.all_new_values(
+        before.notes,
+        note => note.advice.conditions,
+        it => conditions.fit(form, it),
+      )
+    } else {
+      notes.all().values().all(note => conditions.fit(form, note.advice.conditions))
+    }
+
+    checks.guard_rule("every note's conditions fit the form", notes_fit)
   }
 }
 

@@ -1,15 +1,22 @@
 // These tests break each rule in `State.rules` on purpose. The mutations never do, so nothing else
 // would notice if a rule were weakened or removed.
+import ../share/conditions { Condition, aged }
 import ../share/questions { small_form }
 
 fn quote_of(owner: Str) -> Private<Quote> {
   Private(owner, Quote { customer: Customer { name: "Pat" }, updated_at: Moment.epoch() })
 }
 
-// Returns whether the rules let `user_id` make this edit, starting from a small form and one
-// quote of Ann's.
+fn note_for(condition: Condition) -> PostedNote {
+  advice = Advice { subject: "Roof", title: "Inspect it", conditions: [condition] }
+  PostedNote { advice, editor_id: "uma", edited_at: Moment.epoch() }
+}
+
+// Returns whether the rules let `user_id` make this edit, starting from a small form, one
+// note and one quote of Ann's.
 fn is_allowed(user_id: Str, role: Role, make_edit: fn(edit State)) -> Bool {
   var before = State { form: small_form(), last_question_id: 4 }
+  before.notes.insert(1, note_for(aged(2, none)))
   before.quotes.insert(("ann", "1"), quote_of("ann"))
   var after = copy before, tx = saved_state.fake_tx(user_id, Moment.epoch(), role.rank())
   make_edit(edit after)
@@ -42,4 +49,17 @@ test "a saved answer never comes to mean something else" {
   expect not is_allowed("uma", :underwriter, db => { db.form[1].kind = :yes_no })
   expect not is_allowed("uma", :underwriter, db => { db.form[1].id = 4 })
   expect not is_allowed("uma", :underwriter, db => { db.last_question_id = 3 })
+}
+
+test "only underwriters can change the notes" {
+  id = each(1, 2)
+  expect is_allowed("uma", :underwriter, db => db.notes.put(id, note_for(aged(3, none))))
+  expect not is_allowed("ann", :agent, db => db.notes.put(id, note_for(aged(3, none))))
+  expect not is_allowed("ann", :agent, db => db.notes.remove(1))
+}
+
+test "every note's conditions fit the form" {
+  expect not is_allowed("uma", :underwriter, db => db.notes.put(2, note_for(aged(9, none))))
+  expect not is_allowed("uma", :underwriter, db => { _ = db.form.remove(0) })
+  expect is_allowed("uma", :underwriter, db => { _ = db.form.remove(1) })
 }
