@@ -51,7 +51,7 @@ fn set_up_users(name: Str) -> Customer {
     people: [user],
     staff: [copy admin, copy clerk],  // They may see every user's data.
     staff_only: [
-      "/_calls/people/*",
+      "/_calls/people/* /_calls/sample/*",
       "/_calls/form/* except /_calls/form/list",
       "/_calls/notes/* except /_calls/notes/guidebook /_calls/notes/library",
     ],

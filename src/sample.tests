@@ -1,0 +1,21 @@
+import server/scenarios { TestClient }
+import ./account { joined }
+import ./main { play }
+import ./people { invited }
+
+// Returns an underwriter who has loaded the sample.
+pub fn with_sample() -> TestClient {
+  (uma, _) = invited("uma", :underwriter)
+  uma.send(Server.sample.load())
+  uma
+}
+
+test "an underwriter can load the sample, but not over a form" with scenarios {
+  play(() => {
+    ann = joined("ann")
+    expect ann.send(Server.sample.load()) fails e and e.kind is :forbidden
+    expect with_sample().send(Server.sample.load()) fails e and e.message.contains("no questions")
+    book = ann.send(Server.notes.guidebook())
+    expect book.form.size == 9 and book.notes.size == 13
+  })
+}
