@@ -1,5 +1,6 @@
 // Who may see what. Queries and mutations get their quotes from these functions, and don't test the
 // user themselves.
+import calls
 import server/backend { User }
 import server/private_rows { Private }
 import ./roles { Role }
@@ -12,6 +13,15 @@ pub fn own(user: User, stored: Private<Quote>) -> read Quote? {
   claim (result is not none) == (stored.owner == user.id)
 
   stored.read(private_rows.read_as(user.id))
+}
+
+// Someone else's quote gets the same refusal as one that doesn't exist.
+pub fn quote(db: State, user: User, id: Str) -> Quote {
+  if db.quotes.get((user.id, id)) is some(stored) and own(user, stored) is some(found) {
+    return found
+  }
+
+  fail calls.not_found("That quote has been deleted, or isn't yours.")
 }
 
 // The user's quotes and their ids, newest first.

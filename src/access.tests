@@ -1,20 +1,28 @@
+import calls { Seen }
 import server/access_test { Customer }
 import server/scenarios { anonymous }
 import server/two_worlds
 import ./account { joined, signed_in }
+import ../share/questions { Answer }
+import ./form { asking, change_kind, number, one_of, question }
 import ./main { play }
+import ./notes { aged, made_of, post_note, with_roof_form }
 import ./people { invited }
+import ./quotes { start_quote }
 
 // This fails if a user can see or change what's another's, or use what's only for staff. It finds
 // each export by itself, so keep it when you replace the example. If the app is meant to share
 // something, list that here.
 test "each route keeps users apart" with scenarios {
   set_time_limit(5m)
-  access_test.run(play, set_up_users, [
+  access_test.run(play_with_advice, set_up_users, [
     :shared("/_calls/account/join"),
     :shared("/_calls/reset/*"),
     :shared("/_calls/form/list"),
     :shared("/_calls/notes/guidebook /_calls/notes/library"),
+    // Every agent's quotes refer to the same questions and notes.
+    :shared_input("/_calls/quotes/set_answer", "question_id"),
+    :shared_input("/_calls/quotes/set_read", "note_id"),
   ])
 }
 
@@ -34,6 +42,23 @@ test "only staff can tell what a member's email address is" with scenarios {
   })
 }
 
+test "nobody else can tell that an agent has a quote, or what's in it" with scenarios {
+  set_time_limit(5m)
+  two_worlds.run(play, worlds => {
+    (uma, ann, bo) = (with_roof_form(), joined("ann"), joined("bo"))
+    _ = post_note(uma, "Inspect it", [aged(20)])
+    _ = worlds.secretly(owner: ann, outsiders: [bo, uma, signed_in("admin"), anonymous()], () => {
+      id = start_quote(ann, "Pat", [(1, :number(90))])
+      ann.post_call(Server.quotes.set_answer(id, 2, Answer.choice(3)))
+    })
+
+    // Ann's quote holds these answers, which mustn't change what the others may do.
+    change_kind(uma, 1, number(0, 80))
+    uma.send(Server.form.remove(Seen.of(question(uma, 2))))
+    _ = start_quote(bo, "Pat")
+  })
+}
+
 // List what a lower role may use after `except`, so that a route that's added later is refused too.
 const only_for_admins = """
   /_calls/people/* except /_calls/people/list /_calls/people/invite /_calls/people/withdraw
@@ -47,6 +72,10 @@ fn set_up_users(name: Str) -> Customer {
   expect signed_out.post("/_calls/sign_out", "").status() == 204
   ((clerk, _), (leaver, leaver_id)) =
     (invited("clerk-{name}", :underwriter), invited("left-{name}", :underwriter))
+  for agent in [copy user, copy leaver] {
+    _ = start_quote(agent, name, [(1, :number(30)), (2, :choice(1))])
+  }
+
   Customer {
     people: [user],
     staff: [copy admin, copy clerk],  // They may see every user's data.
@@ -58,4 +87,15 @@ fn set_up_users(name: Str) -> Customer {
     refused: [(signed_out, "/_calls/account/me"), (clerk, only_for_admins)],
     leavers: [(leaver, admin.new_call(Server.people.set_disabled(leaver_id, true)))],
   }
+}
+
+// The two users share one form and its notes.
+fn play_with_advice(scene: fn()) {
+  play(() => {
+    lead = signed_in("admin")
+    _ = lead.send(Server.form.add(asking("Age", number(0, 100))))
+    _ = lead.send(Server.form.add(asking("Roof", one_of(["Tin", "Slate"]))))
+    _ = post_note(lead, "Inspect it", [aged(20), made_of([1])])
+    scene()
+  })
 }

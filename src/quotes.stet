@@ -1,11 +1,153 @@
-// An agent's saved quotes.
-import server/backend { User }
+// An agent's saved quotes. Each export gets its rows from access.stet, which finds only their own.
+import calls { Edit, Seen }
+import server/backend { Tx, User }
+import server/private_rows { Private }
+import ../share/advice { Level, Note }
+import ../share/guidance
+import ../share/questions
+import ../share/questions { Answer, Answers, Question }
 import ./access
-import ./state { State }
+import ./notes
+import ./state { Quote, State }
 
-pub data Summary { key id: Text, customer: state.Customer, updated_at: Moment }
+pub data Customer { name: state.CustomerName, address: state.Address = "" }
 
-export query list(user: User, db: State) -> List<Summary> {
-  access.quotes(db, user)
-    .map(((id, quote)) => Summary { id, customer: quote.customer, updated_at: quote.updated_at })
+// `read_revisions` has the revision of each note that the agent has marked as read, by its id.
+pub data OpenQuote { customer: Customer, answers: Answers, read_revisions: Map<Int, Int> }
+
+// `level` is that of the most serious note that stands.
+pub data Summary {
+  key id: Text,
+  customer: Text,
+  address: Text,
+  answered: Int,
+  level: Level?,
+  unread: Int,
+  undecided: Int,
+  ask_next: Text,
+  updated_at: Moment,
+}
+
+pub data QuoteList { question_count: Int, quotes: List<Summary> }
+
+export query list(user: User, db: State) -> QuoteList {
+  in_force = notes.in_force(db)
+  quotes = access.quotes(db, user).map(((id, quote)) => summarize(db.form, in_force, id, quote))
+  QuoteList { question_count: db.form.size, quotes }
+}
+
+fn summarize(form: [Question], in_force: [Note], id: Str, quote: Quote) -> Summary {
+  advised = guidance.advise(form, in_force, quote.answers)
+  Summary {
+    id,
+    customer: quote.customer_name,
+    address: quote.address,
+    answered: advised.answers.size,
+    level: advised.standing.map(note => note.advice.level).min_by(level => Int(level)),
+    unread: advised.standing.count(note => quote.read_revisions.get(note.id) != note.revision),
+    undecided: advised.undecided.size,
+    ask_next: advised.next?.label else "",
+    updated_at: quote.updated_at,
+  }
+}
+
+export query one(user: User, db: State, id: Text) -> OpenQuote {
+  opened(access.quote(db, user, id))
+}
+
+export mutation start(user: User, edit db: State, edit tx: Tx, customer: Customer) -> Text {
+  id = tx.new_id()
+  save(edit db, tx, id, Quote {
+    customer_name: customer.name,
+    address: customer.address,
+    updated_at: tx.now,
+  })
+
+  id
+}
+
+// Each answer is saved by itself, so two devices can't undo each other's. None clears it.
+// allow(mass-assignment): An answer is only a number or a choice, and it's checked below.
+export mutation set_answer(
+  user: User,
+  edit db: State,
+  edit tx: Tx,
+  id: Text,
+  question_id: Int,
+  answer: Answer?,
+) {
+  var quote = access.quote(db, user, id)
+  if answer is some(given) {
+    check_answer(db.form, question_id, given)
+    quote.answers[question_id] = given
+  } else {
+    _ = quote.answers.swap_remove(question_id)
+  }
+
+  save(edit db, tx, id, quote)
+}
+
+fn check_answer(form: [Question], question_id: Int, answer: Answer) {
+  question = questions.find(form, question_id)
+    else fail calls.invalid("That question has been removed from the form.")
+  if not question.kind.accepts(answer) {
+    fail calls.invalid(
+      "The form doesn't offer that answer for “{question.label}”, so it wasn't saved."
+    )
+  }
+}
+
+// `revision` is the one that was on the screen, so a newer one can't be ticked off unread.
+export mutation set_read(
+  user: User,
+  edit db: State,
+  edit tx: Tx,
+  id: Text,
+  note_id: Int,
+  revision: Int,
+  is_read: Bool,
+) {
+  var quote = access.quote(db, user, id)
+  if not is_read {
+    _ = quote.read_revisions.swap_remove(note_id)
+  } else if db.notes.get(note_id) is some(note)
+      and not note.is_withdrawn
+      and note.revision == revision {
+    quote.read_revisions[note_id] = revision
+  } else {
+    fail calls.invalid("An underwriter has just changed that note. Check the advice again.")
+  }
+
+  save(edit db, tx, id, quote)
+}
+
+export mutation set_customer(
+  user: User,
+  edit db: State,
+  edit tx: Tx,
+  id: Text,
+  change: Edit<Customer>,
+) -> Customer {
+  quote = access.quote(db, user, id)
+  customer = change.over(opened(quote).customer)
+  save(edit db, tx, id, Quote { ..quote, customer_name: customer.name, address: customer.address })
+  customer
+}
+
+// allow(mass-assignment): The quote that was seen is only compared.
+export mutation delete(user: User, edit db: State, edit tx: Tx, id: Text, seen: Seen<OpenQuote>) {
+  seen.check_unchanged(opened(access.quote(db, user, id)))
+  db.quotes.remove((tx.user_id, id))
+}
+
+fn opened(quote: Quote) -> OpenQuote {
+  OpenQuote {
+    customer: Customer { name: quote.customer_name, address: quote.address },
+    answers: quote.answers,
+    read_revisions: quote.read_revisions,
+  }
+}
+
+fn save(edit db: State, tx: Tx, id: Str, quote: Quote) {
+  db.quotes.put((tx.user_id, id), Private(tx.user_id, Quote { ..quote, updated_at: tx.now }))
 }

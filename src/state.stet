@@ -6,7 +6,7 @@ import server/saved_state
 import server/store
 import ../share/advice { Advice }
 import ../share/conditions
-import ../share/questions { Question }
+import ../share/questions { Answers, Question }
 import ./roles { Role }
 
 // A form shows the message that follows each `where`.
@@ -18,10 +18,14 @@ pub type CustomerName = Text
 
 pub type Address = Text where it.char_count() <= 200, "Keep the address to 200 characters."
 
-pub data Customer { name: CustomerName, address: Address = "" }
-
 // One customer's copy of the form.
-pub data Quote { customer: Customer, updated_at: Moment }
+pub data Quote {
+  customer_name: CustomerName,
+  address: Address = "",
+  answers: Answers = Map(),
+  read_revisions: Map<Int, Int> = Map(),  // by note id
+  updated_at: Moment,
+}
 
 // `revision` goes up with each change, and the editor is whoever made the latest.
 pub data PostedNote {

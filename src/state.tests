@@ -4,7 +4,7 @@ import ../share/conditions { Condition, aged }
 import ../share/questions { small_form }
 
 fn quote_of(owner: Str) -> Private<Quote> {
-  Private(owner, Quote { customer: Customer { name: "Pat" }, updated_at: Moment.epoch() })
+  Private(owner, Quote { customer_name: "Pat", updated_at: Moment.epoch() })
 }
 
 fn note_for(condition: Condition) -> PostedNote {

@@ -3,10 +3,11 @@ import ../../src/quotes
 import ./layout { Shell }
 
 view QuotesScreen() at "/" in Shell {
-  live summaries = await Server.quotes.list()
+  live list = await Server.quotes.list()
+  live summaries = @list.quotes
 
   <title>"My quotes"</title>
   <h1>"My quotes"</h1>
   if @summaries.is_empty() { <p class="empty">"No quotes yet"</p> }
-  for summary in @summaries { <p>{summary.customer.name}</p> }
+  for summary in @summaries { <p>{summary.customer}</p> }
 }
