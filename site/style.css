@@ -10,3 +10,16 @@
 .sign-in-again::backdrop { background: var(--background) }
 fieldset[name=code] { display: contents }
 .account-link { display: flex; align-items: center; gap: .5rem; color: inherit; text-decoration: none }
+.second-line { display: block; color: var(--muted-foreground) }
+
+/* A level sets --tone for its badge and for the edge of its note. */
+.level-decline { --tone: light-dark(#b42318, #ff9c94) }
+.level-refer { --tone: light-dark(#9a4a00, #fbb65c) }
+.level-act { --tone: light-dark(#1f4e8c, #94bdf5) }
+.level-inform { --tone: light-dark(#166a45, #7ad4a8) }
+.level {
+  display: inline-flex; align-items: center; gap: .3em; padding: .1em .6em .1em .45em;
+  border-radius: 1em; font-size: .8125rem; font-weight: 600; white-space: nowrap;
+  color: var(--tone); background: color-mix(in srgb, var(--tone) 11%, transparent);
+}
+.level svg { width: 1em; height: 1em }

@@ -1,5 +1,6 @@
 // An agent's saved quotes. Each export gets its rows from access.stet, which finds only their own.
 import calls { Edit, Seen }
+import fields
 import server/backend { Tx, User }
 import server/private_rows { Private }
 import ../share/advice { Level, Note }
@@ -27,6 +28,8 @@ pub data Summary {
   ask_next: Text,
   updated_at: Moment,
 }
+
+pub Summary is fields.Fields
 
 pub data QuoteList { question_count: Int, quotes: List<Summary> }
 

@@ -1,10 +1,11 @@
 import tasks
-import test_tabs { open_tab }
-import server/scenarios { TestClient, kill }
+import test_tabs { css, open_tab }
+import server/scenarios { TestClient, kill, wait }
 import ./account { joined, signed_in }
 import ./form { change_kind, number }
 import ./main { play }
 import ./notes { aged, made_of, post_note, retitle, with_roof_form }
+import ./sample { with_sample }
 
 with scenarios
 
@@ -18,13 +19,6 @@ pub fn start_quote(agent: TestClient, name: Str, answers: [(Int, Answer)] = []) 
 }
 
 fn newest(agent: TestClient) -> Summary { copy agent.send(Server.quotes.list()).quotes[0] }
-
-test "a new agent has no quotes, and a visitor is asked to sign in" with test_tabs {
-  play(() => {
-    expect joined("ann").open_tab("/").is_visible("No quotes yet")
-    expect open_tab("/", browser: "library").is_visible("Sign in")
-  })
-}
 
 test "nobody else can see or change a quote, whatever their role" {
   play(() => {
@@ -125,5 +119,70 @@ test "a quote is started once, even if the server crashes or its disk fails" {
     _ = simulate(() => same_call.post_call(starting))
     _ = same_call.send(starting)
     expect ann.send(Server.quotes.list()).quotes.size == 1
+  })
+}
+
+// ## Through the page
+
+test "a new agent has no quotes, and a visitor is asked to sign in" with test_tabs {
+  play(() => {
+    expect joined("ann").open_tab("/").is_visible("No quotes yet")
+    expect open_tab("/", browser: "library").is_visible("Sign in")
+  })
+}
+
+test "an agent starts a quote once whatever the network does, renames it and deletes it"
+    with test_tabs {
+  play(() => {
+    ann = joined("ann")
+    tab = ann.open_tab("/")
+    tab.click("New quote")
+    tab.type("Customer's name", "Pat Lee")
+    tab.set_network(each(:ok, :lost_reply(1), :lost_request(1)))
+    tab.click("Start")
+    wait(40s)
+    expect tab.texts(css("h1")) == ["Pat Lee"] and ann.send(Server.quotes.list()).quotes.size == 1
+
+    tab.click("More for this quote")
+    tab.click("Edit customer")
+    tab.type("Customer's name", " ")
+    tab.click("Save")
+    expect tab.is_visible("Enter a name of up to 100 characters.")
+    tab.type("Customer's name", "Pat Li")
+    tab.click("Save")
+    expect tab.texts(css("h1")) == ["Pat Li"]
+
+    tab.click("More for this quote")
+    tab.click("Delete quote")
+    tab.click("Delete")
+    expect tab.address() == "/" and tab.is_visible("No quotes yet")
+  })
+}
+
+test "the list shows where each quote stands, with the latest first" with test_tabs {
+  play(() => {
+    (_, ann) = (with_sample(), joined("ann"))
+    pat = start_quote(ann, "Pat", [(3, :number(30)), (4, :choice(1)), (7, :choice(1))])
+    wait(1m)
+    _ = start_quote(ann, "Sam")
+    wait(1m)
+
+    // Pat's shingle roof is declined, which overrides its inspection, and the pool's tip is read.
+    ann.send(Server.quotes.set_read(pat, 9, 1, true))
+    tab = ann.open_tab("/")
+    expect tab.texts(css("tbody tr:nth-child(1) > *"))[..6]
+      == ["Pat", "Decline", "1", "8", "Use of home", "3 of 9"]
+    expect tab.texts(css("tbody tr:nth-child(2) > *"))[..6]
+      == ["Sam", "None so far", "0", "13", "Use of home", "0 of 9"]
+    tab.type("Find a customer", "sa")
+    wait(1s)
+    expect tab.texts(css("tbody a")) == ["Sam"]
+  })
+}
+
+test "a link to someone else's quote shows nothing of it" with test_tabs {
+  play(() => {
+    tab = joined("bo").open_tab("/quotes/{start_quote(joined("ann"), "Pat")}")
+    expect tab.is_visible("That quote has been deleted, or isn't yours.")
   })
 }

@@ -1,13 +1,83 @@
-// An agent's saved quotes.
-import ../../src/quotes
+// An agent's saved quotes, each with where it stands under today's advice.
+import icons { Icon }
+import extra/data_table
+import widgets/relative_time { RelativeTime }
+import ../../src/quotes { Summary }
+import ./badges { LevelBadge }
+import ./customer_forms { NewQuoteDialog }
 import ./layout { Shell }
 
 view QuotesScreen() at "/" in Shell {
   live list = await Server.quotes.list()
-  live summaries = @list.quotes
+  var is_starting = false
 
   <title>"My quotes"</title>
-  <h1>"My quotes"</h1>
-  if @summaries.is_empty() { <p class="empty">"No quotes yet"</p> }
-  for summary in @summaries { <p>{summary.customer}</p> }
+  <header>
+    <hgroup><h1>"My quotes"</h1><p>"Only you can see these."</p></hgroup>
+    <button class="primary" on.click={@is_starting = true}>
+      <Icon name={icons.plus}/>"New quote"
+    </button>
+  </header>
+  if @list.quotes.is_empty() {
+    <div class="empty">
+      <Icon name={icons.folder_open}/>
+      <h2>"No quotes yet"</h2>
+      <p>
+        "Start one with just a name. The advice that fits appears beside the form as you answer."
+      </p>
+    </div>
+  } else {
+    <QuoteTable summaries={@list.quotes} question_count={@list.question_count}/>
+  }
+  if @is_starting { <NewQuoteDialog on.close={@is_starting = false}/> }
+}
+
+view QuoteTable(summaries: List<Summary>, question_count: Int) {
+  live columns = [
+    data_table.column("customer", "Customer", cell_class: "wrap", also_shows: ["address"]),
+    data_table.column("level", "Strongest advice", searchable: false),
+    data_table.column("unread", "Unread", searchable: false),
+    data_table.column("undecided", "Might apply", searchable: false),
+    data_table.column("ask_next", "Ask next", searchable: false),
+    data_table.column("answered", "Answered", searchable: false),
+    data_table.column("updated_at", "Worked on", searchable: false),
+  ]
+  live table = data_table.table(summaries, it => it.id, @columns, default_sort: "-updated_at")
+
+  <div class="stack">
+    <div class="row"><data_table.Search table={@table} label="Find a customer"/></div>
+    <data_table.Table table={@table} label="My quotes">
+      view cell(summary, field) {
+        <QuoteCell summary={summary} field={field} question_count={question_count}/>
+      }
+    </data_table.Table>
+    if summaries.size > 10 { <data_table.Footer table={@table}/> }
+  </div>
+}
+
+view QuoteCell(summary: Summary, field: Str, question_count: Int) {
+  match field {
+    "customer" => {
+      <a class="row-link" href="/quotes/{summary.id}">{summary.customer}</a>
+      <small class="second-line">{summary.address}</small>
+    }
+    "level" => if summary.level is some(level) {
+      <LevelBadge level={level}/>
+    } else {
+      <span class="muted">
+        if summary.undecided > 0 { "None so far" } else { "None applies" }
+      </span>
+    }
+    "unread" => <span class={if summary.unread > 0 { "badge primary" } else { "muted" }}>
+      "{summary.unread}"
+    </span>
+    "undecided" => "{summary.undecided}"
+    "ask_next" => if summary.ask_next.is_empty() {
+      <span class="muted">"Nothing"</span>
+    } else {
+      {summary.ask_next}
+    }
+    "answered" => "{summary.answered} of {question_count}"
+    else => <RelativeTime class="muted" at={summary.updated_at} is_past={true}/>
+  }
 }
