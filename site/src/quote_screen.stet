@@ -5,18 +5,37 @@ import router
 import widgets/dialog
 import widgets/menus
 import widgets/toasts
+import ../../src/notes
 import ../../src/quotes { OpenQuote }
 import ./customer_forms { CustomerDialog }
+import ./form_panel { Reply, with_replies }
 import ./layout { Shell }
+import ./workbench { Workbench }
 
 view QuoteScreen(id: Text) at "/quotes/{id}" in Shell {
   live quote = await Server.quotes.one(id)
+  live book = await Server.notes.guidebook()
+
+  // An answer counts at once. If it can't be saved, it's taken back and the agent is told.
+  live unsaved = Server.quotes.set_answer.pending.filter(call => call.args.id == id)
+  live answers = with_replies(@quote.answers, @unsaved.map(call => Reply {
+    question_id: call.args.question_id,
+    answer: call.args.answer,
+  }))
 
   <title>{@quote.customer.name}</title>
   <header>
     <hgroup><h1>{@quote.customer.name}</h1><p>{@quote.customer.address}</p></hgroup>
+    <span class="muted" role="status">
+      if @unsaved.is_empty() { "Saved" } else { "Saving…" }
+    </span>
     <QuoteMenu id={id} quote={@quote}/>
   </header>
+  <Workbench
+    book={@book}
+    answers={@answers}
+    on.reply={Server.quotes.set_answer(id, value.question_id, value.answer)}
+  />
 }
 
 view QuoteMenu(id: Text, quote: OpenQuote) {

@@ -1,0 +1,113 @@
+// The controls that answer a question. None of them starts with an answer chosen.
+import ../../share/questions { Answer, Choice, Question, Scale }
+import ./wording
+
+// More choices than this go in a menu.
+const max_buttons = 6
+
+// With `has_button`, a number waits for Enter or that button. Otherwise leaving it is enough.
+pub view AnswerField(
+  question: Question,
+  answer: Answer?,
+  has_button: Bool = false,
+  on.answer: Answer?,
+) {
+  live choices = question.kind.choices()
+
+  if question.kind is :number(scale) {
+    <NumberField
+      label={question.label}
+      scale={scale}
+      answer={answer}
+      has_button={has_button}
+      on.answer={on.answer(value)}
+    />
+  } else if @choices.size <= max_buttons {
+    <ChoiceButtons
+      label={question.label}
+      choices={@choices}
+      answer={answer}
+      on.answer={on.answer(value)}
+    />
+  } else {
+    <ChoiceMenu
+      label={question.label}
+      choices={@choices}
+      answer={answer}
+      on.answer={on.answer(value)}
+    />
+  }
+}
+
+view ChoiceButtons(label: Str, choices: [Choice], answer: Answer?, on.answer: Answer?) {
+  <div class="choices" role="group" aria-label={label}>
+    for choice in choices {
+      // The next question may appear under the pointer, and a double click mustn't answer it too.
+      <button
+        type="button"
+        aria-pressed={answer == Answer.choice(choice.id)}
+        on.click={if event.click_count <= 1 { on.answer(Answer.choice(choice.id)) }}
+      >
+        {choice.label}
+      </button>
+    }
+  </div>
+}
+
+view ChoiceMenu(label: Str, choices: [Choice], answer: Answer?, on.answer: Answer?) {
+  live chosen: Text = if answer is some(:choice(id)) { "{id}" } else { "" }
+
+  <select
+    aria-label={label}
+    value={@chosen}
+    on.change={on.answer(value.to_int().map(id => Answer.choice(id)))}
+  >
+    <option value="">"Not answered"</option>
+    for choice in choices { <option value="{choice.id}">{choice.label}</option> }
+  </select>
+}
+
+view NumberField(label: Str, scale: Scale, answer: Answer?, has_button: Bool, on.answer: Answer?) {
+  live saved: Text = if answer is some(:number(number)) { wording.digits(number) } else { "" }
+
+  // This is none while the field shows the saved answer.
+  var typed: Text? = none
+  var is_refused = false
+
+  fn enter() {
+    text = copy (@typed else return)
+    number = wording.read_number(text)
+    @is_refused = not (text.is_blank() or (number is some(it) and scale.least <= it <= scale.most))
+    if @is_refused { return }
+    @typed = none
+    on.answer(number.map(it => Answer.number(it)))
+  }
+
+  // Clear, or an answer from elsewhere, takes the place of a mistake.
+  task drop_mistake {
+    restart on @saved
+
+    if @is_refused { (@typed, @is_refused) = (none, false) }
+  }
+
+  <form class="number-field" on.submit={enter()}>
+    <div class="input">
+      <input
+        aria-label={label}
+        aria-invalid={@is_refused}
+        inputmode={if scale.least >= 0 { "numeric" }}
+        autocomplete="off"
+        value={@typed else @saved}
+        on.input={@typed = value}
+        on.blur={if not has_button { enter() }}
+      />
+      if scale.unit is not :plain { <span>{wording.unit_name(scale.unit)}</span> }
+    </div>
+    if has_button { <button>"Answer"</button> }
+    if @is_refused {
+      <small class="field-error" role="alert">
+        "That wasn't used. Enter a whole number from {wording.span(scale.unit, scale.least, scale.most)}."
+      </small>
+    }
+  </form>
+}

@@ -1,0 +1,69 @@
+// The form as an agent fills it in.
+import ../../share/guidance
+import ../../share/guidance { Guidance }
+import ../../share/questions { Answer, Answers, Question }
+import ./answer_fields { AnswerField }
+
+// An answer of none clears the question.
+pub data Reply { question_id: Int, answer: Answer? }
+
+pub fn with_replies(take answers: Answers, replies: [Reply]) -> Answers {
+  for reply in replies {
+    if reply.answer is some(answer) {
+      answers[reply.question_id] = answer
+    } else {
+      _ = answers.swap_remove(reply.question_id)
+    }
+  }
+
+  answers
+}
+
+pub view FormPanel(form_questions: [Question], saved: Answers, advised: Guidance, on.reply: Reply) {
+  <section class="form-panel" aria-label="The form">
+    <header>
+      <h2>"The form"</h2>
+      <span class="muted">"{advised.answers.size} of {form_questions.size} answered"</span>
+    </header>
+    <ol>
+      for question in form_questions {
+        <QuestionRow
+          question={question}
+          advised={advised}
+          was_answered={saved.has(question.id)}
+          on.answer={on.reply(Reply { question_id: question.id, answer: value })}
+        />
+      }
+    </ol>
+  </section>
+}
+
+view QuestionRow(question: Question, advised: Guidance, was_answered: Bool, on.answer: Answer?) {
+  live answer = advised.answers.get(question.id)
+  live waiting = guidance.count_waiting_on(advised.undecided, question.id)
+
+  <li
+    class="question"
+    class.answered={@answer is not none}
+    class.next={advised.next?.id == question.id}
+    tabindex="-1"
+  >
+    <header>
+      <h3>{question.prompt}</h3>
+      if @answer is not none {
+        <button class="link" aria-label="Clear {question.label}" on.click={on.answer(none)}>
+          "Clear"
+        </button>
+      } else if @waiting > 0 {
+        <span class="waiting">"{@waiting.with_noun("note", "notes")} waiting"</span>
+      }
+    </header>
+    if not question.hint.is_blank() { <small class="muted">{question.hint}</small> }
+    <AnswerField question={question} answer={@answer} on.answer={on.answer(value)}/>
+    if was_answered and @answer is none {
+      <small class="warning">
+        "The form no longer offers the answer that was saved. Ask again."
+      </small>
+    }
+  </li>
+}

@@ -1,0 +1,58 @@
+// Numbers and conditions in words, and typed numbers back from them.
+import ../../share/conditions { Condition }
+import ../../share/questions { Question, Unit }
+
+pub table unit_name(unit: Unit) -> Str {
+  :plain       => "No unit"
+  :years       => "years"
+  :dollars     => "dollars"
+  :feet        => "feet"
+  :square_feet => "sq ft"
+  :miles       => "miles"
+  :percent     => "percent"
+}
+
+pub fn amount(unit: Unit, number: Int) -> Text {
+  match (unit, number) {
+    (:plain, _) => digits(number)
+    (:dollars, _) => "${number.with_commas()}"
+    (:percent, _) => "{digits(number)}%"
+    (:years, 1) => "1 year"
+    (:feet, 1) => "1 foot"
+    (:miles, 1) => "1 mile"
+    else => "{digits(number)} {unit_name(unit)}"
+  }
+}
+
+// Four digits get no comma, since they may be a year.
+pub fn digits(number: Int) -> Text {
+  if -10_000 < number < 10_000 { "{number}" } else { number.with_commas() }
+}
+
+pub fn span(unit: Unit, low: Int, high: Int) -> Text {
+  if low == high { return amount(unit, low) }
+  "{if unit is :dollars { amount(unit, low) } else { digits(low) }} to {amount(unit, high)}"
+}
+
+// What a condition asks of its question, as in "15 years or more".
+pub fn requirement(question: Question, condition: Condition) -> Text {
+  match (question.kind, condition.test) {
+    (:number(scale), :range(range)) => match (range.low, range.high) {
+      (some(low), some(high)) => span(scale.unit, low, high)
+      (some(low), none) => "{amount(scale.unit, low)} or more"
+      (none, some(high)) => "{amount(scale.unit, high)} or less"
+      (none, none) => "any number"
+    }
+    (kind, test) => kind.choices()
+      .filter(it => test.passes(:choice(it.id)))
+      .map(it => Text(it.label))
+      .join(" or ")
+  }
+}
+
+// Reads a number such as "$450,000". Commas have to be in threes, so that "1,5" isn't taken for 15.
+pub fn read_number(typed: Str) -> Int? {
+  bare = typed.trim().strip_prefix("$") else typed.trim()
+  number = try bare.replace(",", "").to_int()
+  if not bare.has(',') or bare == number.with_commas() { number } else { none }
+}

@@ -1,0 +1,107 @@
+// An agent fills in the form, through the page. The questions are those in sample.stet.
+import test_tabs { BrowserTab, css }
+import server/scenarios { TestClient, becomes_true, wait }
+import ../share/questions { Answer }
+import ./account { joined }
+import ./form { asking, change_kind, number, one_of }
+import ./main { play }
+import ./quotes { start_quote }
+import ./sample { with_sample }
+
+with scenarios, test_tabs
+
+pub fn open_quote(agent: TestClient, answers: [(Int, Answer)] = []) -> BrowserTab {
+  agent.open_tab("/quotes/{start_quote(agent, "Pat", answers)}")
+}
+
+pub fn field(label: Str) -> Text { css(".form-panel [aria-label='{label}']") }
+
+pub fn choose(tab: BrowserTab, label: Str, choice: Str) {
+  tab.click(css(".form-panel [aria-label='{label}'] button", text: choice))
+}
+
+pub fn enter(tab: BrowserTab, label: Str, text: Str) {
+  tab.type(field(label), text)
+  tab.press_in(field(label), "enter")
+}
+
+fn chosen(tab: BrowserTab) -> List<Text> { tab.texts(css(".form-panel [aria-pressed=true]")) }
+
+test "nothing is chosen at first, and a partly completed form is there after a restart" {
+  play(() => {
+    _ = with_sample()
+    tab = open_quote(joined("ann"))
+    expect tab.is_visible("0 of 9 answered") and chosen(tab).is_empty()
+    choose(tab, "Pool", "No")
+    enter(tab, "Recent claims", "0")
+    tab.type(field("Rebuild cost"), "$450,000")
+    choose(tab, "Roof material", "Metal")
+    expect tab.is_visible("Saved")
+
+    scenarios.kill()
+    scenarios.start([])
+    tab.reload()
+    expect tab.is_visible("4 of 9 answered") and chosen(tab) == ["Metal", "No"]
+    expect tab.value(field("Rebuild cost")) == "450,000"
+      and tab.value(field("Recent claims")) == "0"
+
+    tab.click("Clear Pool")
+    enter(tab, "Recent claims", "")
+    expect tab.is_visible("2 of 9 answered") and chosen(tab) == ["Metal"]
+  })
+}
+
+test "a number that doesn't fit is explained, and isn't saved" {
+  play(() => {
+    _ = with_sample()
+    tab = open_quote(joined("ann"))
+    enter(tab, "Roof age", each("151", "-1", "2.5", "old"))
+    expect tab.is_visible("That wasn't used. Enter a whole number from 0 to 150 years.")
+    expect tab.is_visible("0 of 9 answered")
+    enter(tab, "Roof age", "150")
+    expect tab.is_visible("1 of 9 answered") and tab.count(css(".field-error")) == 0
+  })
+}
+
+test "an answer shows at once, and is taken back if it can't be saved" {
+  play(() => {
+    _ = with_sample()
+    tab = open_quote(joined("ann"))
+    tab.set_network(:offline)
+    choose(tab, "Pool", "Yes")
+    enter(tab, "Roof age", "12")
+    expect chosen(tab) == ["Yes"] and tab.is_visible("Saving…")
+    wait(1m)
+    expect chosen(tab).is_empty() and tab.value(field("Roof age")) == ""
+    expect tab.has_text(css("body"), "The server can't be reached")
+  })
+}
+
+test "a late or repeated request doesn't undo the answer that followed it" {
+  play(() => {
+    _ = with_sample()
+    tab = open_quote(joined("ann"))
+    tab.set_network(each(:late_request(5s), :lost_reply(1), :repeat(5s)))
+    choose(tab, "Pool", "Yes")
+    tab.set_network(:ok)
+    choose(tab, "Pool", "No")
+    wait(45s)
+    tab.reload()
+    expect chosen(tab) == ["No"]
+  })
+}
+
+test "an open quote follows the form, and says when a saved answer no longer fits" {
+  play(() => {
+    uma = with_sample()
+    tab = open_quote(joined("ann"), [(3, :number(120))])
+    change_kind(uma, 3, number(0, 100))
+    _ = uma.send(Server.form.add(asking("Region", one_of(["A", "B", "C", "D", "E", "F", "G"]))))
+    expect becomes_true(15s, () => tab.is_visible("0 of 10 answered"))
+    expect tab.is_visible("The form no longer offers the answer that was saved. Ask again.")
+    tab.type(field("Region"), "G")
+    expect tab.is_visible("1 of 10 answered")
+    tab.type(field("Region"), "Not answered")
+    expect tab.is_visible("0 of 10 answered")
+  })
+}
