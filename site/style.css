@@ -1,6 +1,11 @@
 @import "stet/look";
 
-@palette { color: #1f4e8c }
+@palette { color: #1f4e8c; gray: warm }
+
+:root {
+  --font-heading: "Iowan Old Style", Charter, Georgia, serif;
+  --good: light-dark(#166a45, #7ad4a8);
+}
 
 .sign-in { width: 100%; max-width: 24rem; margin-inline: auto }
 .signed-out { visibility: hidden }
@@ -16,10 +21,15 @@ fieldset[name=code] { display: contents }
 .level-decline { --tone: light-dark(#b42318, #ff9c94) }
 .level-refer { --tone: light-dark(#9a4a00, #fbb65c) }
 .level-act { --tone: light-dark(#1f4e8c, #94bdf5) }
-.level-inform { --tone: light-dark(#166a45, #7ad4a8) }
+.level-inform { --tone: var(--good) }
 .level {
   display: inline-flex; align-items: center; gap: .3em; padding: .1em .6em .1em .45em;
   border-radius: 1em; font-size: .8125rem; font-weight: 600; white-space: nowrap;
   color: var(--tone); background: color-mix(in srgb, var(--tone) 11%, transparent);
 }
 .level svg { width: 1em; height: 1em }
+
+.relation { display: flex; gap: .4rem; margin: 0; font-size: .875rem }
+.relation:not(.warning) { color: var(--muted-foreground) }
+.relation svg { flex: none; margin-top: .2em }
+.tick { display: flex; flex: none; align-items: center; gap: .4rem; font-size: .8125rem; font-weight: 500 }

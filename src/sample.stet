@@ -167,7 +167,7 @@ fn business_advice(asked: Asked) -> List<Advice> {
       subject: "Occupancy",
       level: :refer,
       title: "Short-term rentals go on the landlord form",
-      body: "Send the listing, and the number of nights that it was rented last year.",
+      body: "That form has its own rule on leaks. Send the listing, and the nights rented last year.",
       source: "Memo 26-09",
       conditions: [one_of(asked.use, [rental])],
     },

@@ -1,5 +1,6 @@
 .choices { display: flex; flex-wrap: wrap; gap: .375rem }
-.choices button { min-width: 4rem; font-weight: 500; white-space: normal }
+.choices button { min-width: 4rem; font-weight: 500; white-space: normal; border: 1px solid color-mix(in srgb, var(--input) 55%, transparent); background: var(--card) }
+.choices button:hover { border-color: var(--primary) }
 .choices button[aria-pressed=true] { border-color: var(--primary); background: var(--primary); color: var(--primary-foreground); print-color-adjust: exact }
 
 .number-field { display: flex; flex-flow: row wrap; align-items: center; gap: .375rem }

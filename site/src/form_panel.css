@@ -1,5 +1,5 @@
-.form-panel > header, .question > header { display: flex; align-items: baseline; justify-content: space-between; gap: 1rem }
-.form-panel { margin: 0; padding: 0; border: 1px solid var(--border); border-radius: var(--radius); background: var(--card) }
+.form-panel > header, .question > header { display: flex; align-items: baseline; justify-content: space-between; gap: 1rem; margin: 0; flex-wrap: nowrap }
+.form-panel { margin: 0; padding: 0; border: 0 }
 .form-panel > header { padding: .875rem 1.125rem }
 h2 { margin: 0; font-size: 1.125rem }
 ol { margin: 0; padding: 0; list-style: none }

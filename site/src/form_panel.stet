@@ -19,7 +19,13 @@ pub fn with_replies(take answers: Answers, replies: [Reply]) -> Answers {
   answers
 }
 
-pub view FormPanel(form_questions: [Question], saved: Answers, advised: Guidance, on.reply: Reply) {
+pub view FormPanel(
+  form_questions: [Question],
+  saved: Answers,
+  advised: Guidance,
+  next_id: Int?,
+  on.reply: Reply,
+) {
   <section class="form-panel" aria-label="The form">
     <header>
       <h2>"The form"</h2>
@@ -30,6 +36,7 @@ pub view FormPanel(form_questions: [Question], saved: Answers, advised: Guidance
         <QuestionRow
           question={question}
           advised={advised}
+          is_next={question.id == next_id}
           was_answered={saved.has(question.id)}
           on.answer={on.reply(Reply { question_id: question.id, answer: value })}
         />
@@ -38,16 +45,17 @@ pub view FormPanel(form_questions: [Question], saved: Answers, advised: Guidance
   </section>
 }
 
-view QuestionRow(question: Question, advised: Guidance, was_answered: Bool, on.answer: Answer?) {
+view QuestionRow(
+  question: Question,
+  advised: Guidance,
+  is_next: Bool,
+  was_answered: Bool,
+  on.answer: Answer?,
+) {
   live answer = advised.answers.get(question.id)
   live waiting = guidance.count_waiting_on(advised.undecided, question.id)
 
-  <li
-    class="question"
-    class.answered={@answer is not none}
-    class.next={advised.next?.id == question.id}
-    tabindex="-1"
-  >
+  <li class="question" class.answered={@answer is not none} class.next={is_next} tabindex="-1">
     <header>
       <h3>{question.prompt}</h3>
       if @answer is not none {

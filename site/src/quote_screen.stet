@@ -5,6 +5,7 @@ import router
 import widgets/dialog
 import widgets/menus
 import widgets/toasts
+import ../../share/advice { Note }
 import ../../src/notes
 import ../../src/quotes { OpenQuote }
 import ./customer_forms { CustomerDialog }
@@ -26,16 +27,42 @@ view QuoteScreen(id: Text) at "/quotes/{id}" in Shell {
   <title>{@quote.customer.name}</title>
   <header>
     <hgroup><h1>{@quote.customer.name}</h1><p>{@quote.customer.address}</p></hgroup>
-    <span class="muted" role="status">
-      if @unsaved.is_empty() { "Saved" } else { "Saving…" }
-    </span>
-    <QuoteMenu id={id} quote={@quote}/>
+    <div class="row">
+      <span class="muted" role="status">
+        if @unsaved.is_empty() { "Saved" } else { "Saving…" }
+      </span>
+      <QuoteMenu id={id} quote={@quote}/>
+    </div>
   </header>
   <Workbench
     book={@book}
     answers={@answers}
     on.reply={Server.quotes.set_answer(id, value.question_id, value.answer)}
-  />
+  >
+    view tick(note) {
+      <ReadTick id={id} note={note} read_revision={@quote.read_revisions.get(note.id)}/>
+    }
+  </Workbench>
+}
+
+view ReadTick(id: Text, note: Note, read_revision: Int?) {
+  live unsaved = Server.quotes.set_read.pending.last_where(
+    call => call.args.id == id and call.args.note_id == note.id
+  )
+  live is_read = @unsaved?.args.is_read else (read_revision == note.revision)
+
+  if read_revision is not none and read_revision != note.revision and not @is_read {
+    <span class="badge warning">"Changed"</span>
+  }
+  <label class="tick">
+    <input
+      type="checkbox"
+      aria-label="Read: {note.advice.title}"
+      checked={@is_read}
+      on.change={Server.quotes.set_read(id, note.id, note.revision, checked)}
+    />
+    "Read"
+  </label>
 }
 
 view QuoteMenu(id: Text, quote: OpenQuote) {

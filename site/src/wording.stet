@@ -1,5 +1,6 @@
 // Numbers and conditions in words, and typed numbers back from them.
-import ../../share/conditions { Condition }
+import ../../share/advice { Note }
+import ../../share/conditions { Condition, Range }
 import ../../share/questions { Question, Unit }
 
 pub table unit_name(unit: Unit) -> Str {
@@ -34,19 +35,23 @@ pub fn span(unit: Unit, low: Int, high: Int) -> Text {
   "{if unit is :dollars { amount(unit, low) } else { digits(low) }} to {amount(unit, high)}"
 }
 
-// What a condition asks of its question, as in "15 years or more".
-pub fn requirement(question: Question, condition: Condition) -> Text {
-  match (question.kind, condition.test) {
-    (:number(scale), :range(range)) => match (range.low, range.high) {
-      (some(low), some(high)) => span(scale.unit, low, high)
-      (some(low), none) => "{amount(scale.unit, low)} or more"
-      (none, some(high)) => "{amount(scale.unit, high)} or less"
-      (none, none) => "any number"
-    }
-    (kind, test) => kind.choices()
-      .filter(it => test.passes(:choice(it.id)))
-      .map(it => Text(it.label))
-      .join(" or ")
+// The answers that meet a condition: a range such as "15 years or more", or each of its choices.
+pub fn alternatives(question: Question, condition: Condition) -> List<Text> {
+  if question.kind is :number(scale) and condition.test is :range(range) {
+    return [range_text(scale.unit, range)]
+  }
+
+  question.kind.choices()
+    .filter(it => condition.test.passes(:choice(it.id)))
+    .map(it => Text(it.label))
+}
+
+fn range_text(unit: Unit, range: Range) -> Text {
+  match (range.low, range.high) {
+    (some(low), some(high)) => span(unit, low, high)
+    (some(low), none) => "{amount(unit, low)} or more"
+    (none, some(high)) => "{amount(unit, high)} or less"
+    (none, none) => "any number"
   }
 }
 
@@ -55,4 +60,9 @@ pub fn read_number(typed: Str) -> Int? {
   bare = typed.trim().strip_prefix("$") else typed.trim()
   number = try bare.replace(",", "").to_int()
   if not bare.has(',') or bare == number.with_commas() { number } else { none }
+}
+
+// The notes' headlines, as in “One” and “Another”.
+pub fn titles(notes: [Note], joined_by: Str) -> Text {
+  notes.map(note => "“{note.advice.title}”").join(" {joined_by} ")
 }

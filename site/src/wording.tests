@@ -1,11 +1,4 @@
-import ../../share/conditions { Range }
-import ../../share/questions { Scale }
-
-fn range_in(unit: Unit, low: Int?, high: Int?) -> Text {
-  kind = questions.Kind.number(Scale { unit, least: 0, most: 1_000_000 })
-  question = Question { id: 1, label: "Size", prompt: "How big?", kind }
-  requirement(question, Condition { question: 1, test: :range(Range { low, high }) })
-}
+fn range_in(unit: Unit, low: Int?, high: Int?) -> Text { range_text(unit, Range { low, high }) }
 
 expect range_in(:years, 15, 40) == "15 to 40 years"
 expect range_in(:years, 1, none) == "1 year or more"

@@ -1,22 +1,48 @@
-// The form, with the advice beside it.
+// The form, with the advice beside it. On a phone, the agent switches between the two.
+import ../../share/advice { Note }
 import ../../share/guidance
 import ../../share/questions { Answers }
 import ../../src/notes { Guidebook }
+import ./advice_panel { AdvicePanel }
+import ./ask_next { AskNext }
 import ./form_panel { FormPanel, Reply }
 
-pub view Workbench(book: Guidebook, answers: Answers, on.reply: Reply) {
+pub view Workbench(book: Guidebook, answers: Answers, tick: view(Note), on.reply: Reply) {
+  // The questions that the customer can't answer yet. They stay unanswered.
+  var skipped = List<Int>()
+  var shows_form = false
+
   live advised = guidance.advise(book.form, book.notes, answers)
+  live askable = book.form.filter(question => not @skipped.has(question.id))
+  live next = guidance.next_question(@askable, @advised.undecided, @advised.answers)
 
   if book.form.is_empty() and book.notes.is_empty() {
     <p class="empty">"The underwriters haven't set up the form yet."</p>
   } else {
-    <div class="workbench">
-      <FormPanel
-        form_questions={book.form}
-        saved={answers}
-        advised={@advised}
-        on.reply={on.reply(value)}
-      />
+    <div class="workbench" class.shows-form={@shows_form}>
+      <div class="segmented switcher" role="group" aria-label="Show">
+        <button aria-pressed={not @shows_form} on.click={@shows_form = false}>"Advice"</button>
+        <button aria-pressed={@shows_form} on.click={@shows_form = true}>"Whole form"</button>
+      </div>
+      <div class="form-side">
+        <FormPanel
+          form_questions={book.form}
+          saved={answers}
+          advised={@advised}
+          next_id={@next?.id}
+          on.reply={on.reply(value)}
+        />
+      </div>
+      <div class="advice-side">
+        <AskNext
+          next={@next}
+          advised={@advised}
+          on.reply={on.reply(value)}
+          on.skip={@skipped.push(value)}
+          on.unskip={@skipped.clear()}
+        />
+        <AdvicePanel form_questions={book.form} advised={@advised} tick={tick}/>
+      </div>
     </div>
   }
 }

@@ -1,0 +1,48 @@
+// The question to ask next, which can be answered in place.
+import icons { Icon }
+import ../../share/guidance
+import ../../share/guidance { Guidance }
+import ../../share/questions { Question }
+import ./answer_fields { AnswerField }
+import ./form_panel { Reply }
+
+// `next` is none if nothing is undecided, or if each question that would help has been skipped.
+pub view AskNext(next: Question?, advised: Guidance, on.reply: Reply, on.skip: Int, on.unskip) {
+  <section
+    class="ask-next"
+    class.done={advised.undecided.is_empty()}
+    aria-label="Ask next"
+    tabindex="-1"
+  >
+    if next is some(question) {
+      waiting = guidance.count_waiting_on(advised.undecided, question.id)
+      <header>
+        <span class="eyebrow">"Ask next"</span>
+        <button class="link" on.click={on.skip(question.id)}>"Skip for now"</button>
+      </header>
+      <h2 aria-live="polite">{question.prompt}</h2>
+      if not question.hint.is_blank() { <p class="muted">{question.hint}</p> }
+      <AnswerField
+        key={question.id}
+        question={question}
+        answer={none}
+        has_button={true}
+        on.answer={on.reply(Reply { question_id: question.id, answer: value })}
+      />
+      <p class="reason">{reason(waiting, advised.undecided.size)}</p>
+    } else if advised.undecided.is_empty() {
+      <h2><Icon name={icons.circle_check}/>"Every note is decided"</h2>
+      <p class="muted">"No other question can change the advice below."</p>
+    } else {
+      <h2>"The questions that are left were skipped"</h2>
+      <p class="muted">"A blank isn't a no, so the notes that depend on them might still apply."</p>
+      <div><button on.click={on.unskip()}>"Ask them again"</button></div>
+    }
+  </section>
+}
+
+table reason(waiting: Int, undecided: Int) -> Text {
+  _ | 1 => "The last undecided note depends on this."
+  1 | _ => "1 of the {undecided} undecided notes depends on this."
+  _ | _ => "{waiting} of the {undecided} undecided notes depend on this."
+}

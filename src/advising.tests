@@ -1,0 +1,124 @@
+// What an agent reads beside the form. The notes are those in sample.stet.
+import calls { Seen }
+import test_tabs { BrowserTab, css }
+import server/scenarios { becomes_true }
+import ./account { joined }
+import ./answering { choose, enter, open_quote }
+import ./main { play }
+import ./notes { retitle }
+import ./sample { with_sample }
+
+with scenarios, test_tabs
+
+const inspection = "Get a roof inspection before binding"
+const no_inspection = "No inspection for metal, tile or slate"
+const worn_out = "We don't write worn-out shingle roofs"
+const wood_shake = "Refer every wood shake roof"
+const liability = "Recommend $500,000 of liability cover"
+const unfenced = "We don't write unfenced pools"
+
+pub fn standing(tab: BrowserTab) -> List<Text> { tab.texts(css(".standing > .note > h3")) }
+
+fn undecided(tab: BrowserTab) -> List<Text> { tab.texts(css(".undecided h3")) }
+fn asking(tab: BrowserTab) -> List<Text> { tab.texts(css(".ask-next h2, .ask-next .reason")) }
+
+test "a blank leaves a note undecided, where a no brings it in and a yes rules it out" {
+  play(() => {
+    _ = with_sample()
+    tab = open_quote(joined("ann"))
+    expect standing(tab).is_empty() and undecided(tab).size == 13
+    choose(tab, "Pool", "Yes")
+    expect standing(tab) == [liability] and undecided(tab).has(unfenced)
+    expect tab.is_visible("Could still be overridden by “{unfenced}”.")
+    expect tab.texts(css(".undecided .met")) == ["Pool: Yes"]
+
+    choose(tab, "Fenced yard", "No")
+    expect standing(tab) == [unfenced] and tab.is_visible("Overrides “{liability}”")
+    choose(tab, "Fenced yard", "Yes")
+    tab.click(css(".ruled-out summary"))
+    expect standing(tab) == [liability] and tab.texts(css(".ruled-out h3")) == [unfenced]
+    expect tab.texts(css(".failed")) == ["Fenced yard: No"]
+    expect tab.texts(css(".count")) == ["1", "11", "1"]
+    tab.click("Clear Fenced yard")
+    expect undecided(tab).has(unfenced)
+  })
+}
+
+test "a narrower note overrides, and one that only overlaps stands beside the other" {
+  play(() => {
+    _ = with_sample()
+    tab = open_quote(joined("ann"), [(3, :number(25))])
+    expect tab.is_visible("Could still be overridden by “{no_inspection}” or “{worn_out}”.")
+    choose(tab, "Roof material", "Metal")
+    expect standing(tab) == [no_inspection]
+    choose(tab, "Roof material", "Asphalt shingle")
+    expect standing(tab) == [worn_out]
+    tab.click("Overrides “{inspection}”")
+    expect tab.texts(css(".overridden h3")) == [inspection]
+    enter(tab, "Roof age", "24")
+    expect standing(tab) == [inspection] and tab.count(css(".relation, .overridden")) == 0
+    choose(tab, "Roof material", "Wood shake")
+    expect standing(tab) == [wood_shake, inspection]
+    expect tab.is_visible("Applies together with “{inspection}”, since neither is narrower.")
+  })
+}
+
+test "an agent who follows Ask next decides every note without a needless question" {
+  play(() => {
+    _ = with_sample()
+    tab = open_quote(joined("ann"))
+    expect tab.texts(css(".waiting")).map(text => text.cut(' ').0).join("") == "313321212"
+    expect asking(tab) == ["How is the home used?", "3 of the 13 undecided notes depend on this."]
+    tab.double_click(css(".ask-next button", text: "Second home"))
+    expect asking(tab) == ["How old is the roof?", "3 of the 10 undecided notes depend on this."]
+    expect tab.texts(css(".question.next h3")) == ["How old is the roof?"]
+
+    interview = [
+      ("How old is the roof?", "3"),
+      ("Is a business run from the home?", "No"),
+      ("Is there a swimming pool?", "No"),
+      ("What would it cost to rebuild?", "300000"),
+      ("What is the roof made of?", "Metal"),
+      ("How many claims in the last five years?", "1"),
+    ]
+
+    for (prompt, answer) in interview {
+      expect asking(tab)[0] == prompt
+      if answer.to_int() is not none { tab.type(css(".ask-next input"), answer) }
+      tab.click(
+        css(".ask-next button", text: if answer.to_int() is none { answer } else { "Answer" })
+      )
+    }
+
+    expect asking(tab) == ["Every note is decided"] and tab.is_visible("7 of 9 answered")
+    expect standing(tab) == ["Ask for a water shut-off device"]
+  })
+}
+
+test "a skipped question stays unanswered, and the next best is offered" {
+  play(() => {
+    _ = with_sample()
+    tab = open_quote(joined("ann"))
+    tab.click("Skip for now")
+    expect asking(tab)[0] == "How old is the roof?"
+    for _ in 0..8 { tab.click("Skip for now") }
+    expect asking(tab) == ["The questions that are left were skipped"] and undecided(tab).size == 13
+    tab.click("Ask them again")
+    expect asking(tab)[0] == "How is the home used?"
+  })
+}
+
+test "an open quote follows the notes, and one that changes has to be read again" {
+  play(() => {
+    uma = with_sample()
+    tab = open_quote(joined("ann"), [(3, :number(30)), (4, :choice(1))])
+    tab.click("Read: {worn_out}")
+    tab.reload()
+    expect tab.is_checked("Read: {worn_out}")
+    retitle(uma, 3, "Shingle is paused")
+    expect becomes_true(15s, () => tab.is_visible("Changed"))
+    expect not tab.is_checked("Read: Shingle is paused")
+    uma.send(Server.notes.set_withdrawn(3, Seen.of(2), true))
+    expect becomes_true(15s, () => standing(tab) == [inspection])
+  })
+}
