@@ -4,7 +4,7 @@ import server/scenarios { anonymous }
 import server/two_worlds
 import ./account { joined, signed_in }
 import ../share/questions { Answer }
-import ./form { asking, change_kind, number, one_of, question }
+import ./questionnaire { asking, change_kind, number, one_of, question }
 import ./main { play }
 import ./notes { aged, made_of, post_note, with_roof_form }
 import ./people { invited }
@@ -18,7 +18,7 @@ test "each route keeps users apart" with scenarios {
   access_test.run(play_with_advice, set_up_users, [
     :shared("/_calls/account/join"),
     :shared("/_calls/reset/*"),
-    :shared("/_calls/form/list"),
+    :shared("/_calls/questionnaire/list"),
     :shared("/_calls/notes/guidebook /_calls/notes/library"),
     // Every agent's quotes refer to the same questions and notes.
     :shared_input("/_calls/quotes/set_answer", "question_id"),
@@ -54,7 +54,7 @@ test "nobody else can tell that an agent has a quote, or what's in it" with scen
 
     // Ann's quote holds these answers, which mustn't change what the others may do.
     change_kind(uma, 1, number(0, 80))
-    uma.send(Server.form.remove(Seen.of(question(uma, 2))))
+    uma.send(Server.questionnaire.remove(Seen.of(question(uma, 2))))
     _ = start_quote(bo, "Pat")
   })
 }
@@ -81,7 +81,7 @@ fn set_up_users(name: Str) -> Customer {
     staff: [copy admin, copy clerk],  // They may see every user's data.
     staff_only: [
       "/_calls/people/* /_calls/sample/*",
-      "/_calls/form/* except /_calls/form/list",
+      "/_calls/questionnaire/* except /_calls/questionnaire/list",
       "/_calls/notes/* except /_calls/notes/guidebook /_calls/notes/library",
     ],
     refused: [(signed_out, "/_calls/account/me"), (clerk, only_for_admins)],
@@ -93,8 +93,8 @@ fn set_up_users(name: Str) -> Customer {
 fn play_with_advice(scene: fn()) {
   play(() => {
     lead = signed_in("admin")
-    _ = lead.send(Server.form.add(asking("Age", number(0, 100))))
-    _ = lead.send(Server.form.add(asking("Roof", one_of(["Tin", "Slate"]))))
+    _ = lead.send(Server.questionnaire.add(asking("Age", number(0, 100))))
+    _ = lead.send(Server.questionnaire.add(asking("Roof", one_of(["Tin", "Slate"]))))
     _ = post_note(lead, "Inspect it", [aged(20), made_of([1])])
     scene()
   })

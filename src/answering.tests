@@ -3,7 +3,7 @@ import test_tabs { BrowserTab, css }
 import server/scenarios { TestClient, becomes_true, wait }
 import ../share/questions { Answer }
 import ./account { joined }
-import ./form { asking, change_kind, number, one_of }
+import ./questionnaire { asking, change_kind, number, one_of }
 import ./main { play }
 import ./quotes { start_quote }
 import ./sample { with_sample }
@@ -96,7 +96,9 @@ test "an open quote follows the form, and says when a saved answer no longer fit
     uma = with_sample()
     tab = open_quote(joined("ann"), [(3, :number(120))])
     change_kind(uma, 3, number(0, 100))
-    _ = uma.send(Server.form.add(asking("Region", one_of(["A", "B", "C", "D", "E", "F", "G"]))))
+    _ = uma.send(Server.questionnaire.add(asking("Region", one_of([
+      "A", "B", "C", "D", "E", "F", "G",
+    ]))))
     expect becomes_true(15s, () => tab.is_visible("0 of 10 answered"))
     expect tab.is_visible("The form no longer offers the answer that was saved. Ask again.")
     tab.type(field("Region"), "G")

@@ -2,7 +2,7 @@ import tasks
 import server/scenarios { TestClient, anonymous }
 import ../share/conditions { Condition, Range }
 import ./account { joined, signed_in }
-import ./form { asking, change_kind, number, one_of, question }
+import ./questionnaire { asking, change_kind, number, one_of, question }
 import ./main { play }
 import ./people { invited }
 
@@ -11,8 +11,8 @@ with scenarios
 // Returns an underwriter who has set up two questions: 1 is the roof's age, and 2 its material.
 pub fn with_roof_form() -> TestClient {
   (uma, _) = invited("uma", :underwriter)
-  _ = uma.send(Server.form.add(asking("Roof age", number(0, 100))))
-  _ = uma.send(Server.form.add(asking("Material", one_of(["Shingle", "Metal", "Slate"]))))
+  _ = uma.send(Server.questionnaire.add(asking("Roof age", number(0, 100))))
+  _ = uma.send(Server.questionnaire.add(asking("Material", one_of(["Shingle", "Metal", "Slate"]))))
   uma
 }
 
@@ -106,7 +106,7 @@ test "the form can't change in a way that would break a note" {
     uma = with_roof_form()
     _ = post_note(uma, "Slate", [aged(20), made_of([3])])
     _ = post_note(uma, "Not metal", [made_of([1, 3])])
-    expect uma.send(Server.form.remove(Seen.of(question(uma, 1)))) fails e
+    expect uma.send(Server.questionnaire.remove(Seen.of(question(uma, 1)))) fails e
       and e.message.contains("“Slate”")
     expect change_kind(uma, 1, number(0, 19)) fails e and e.message.contains("“Slate”")
     expect change_kind(uma, 1, number(20, 100)) fails e and e.message.contains("“Slate”")
@@ -120,7 +120,7 @@ test "of a note and the removal of its question, sent at once, just one is saved
   play(() => {
     simulate(only: [], () => {
       (uma, lead) = (with_roof_form(), signed_in("admin"))
-      removing = Server.form.remove(Seen.of(question(uma, 1)))
+      removing = Server.questionnaire.remove(Seen.of(question(uma, 1)))
       posting = Server.notes.post(Advice { subject: "Roof", title: "Old", conditions: [aged(20)] })
       replies = tasks.map_index(2, i => if i == 0 {
         uma.post_call(posting)

@@ -2,7 +2,7 @@ import tasks
 import test_tabs { css, open_tab }
 import server/scenarios { TestClient, kill, wait }
 import ./account { joined, signed_in }
-import ./form { change_kind, number }
+import ./questionnaire { change_kind, number }
 import ./main { play }
 import ./notes { aged, made_of, post_note, retitle, with_roof_form }
 import ./sample { with_sample }

@@ -3,7 +3,7 @@ import server/backend
 import server/http
 import ./account
 import ./account_mail
-import ./form
+import ./questionnaire
 import ./notes
 import ./people
 import ./quotes
@@ -21,7 +21,7 @@ pub fn config() -> http.Config {
 // A file's add_routes serves its queries and mutations.
 pub fn add(edit router: backend.Router) {
   account.add_routes(edit router)
-  form.add_routes(edit router)
+  questionnaire.add_routes(edit router)
   notes.add_routes(edit router)
   people.add_routes(edit router)
   quotes.add_routes(edit router)

@@ -4,8 +4,8 @@ import server/backend { Staff, Tx }
 import ../share/advice { Advice }
 import ../share/conditions { Condition, Range }
 import ../share/questions { Choice, Kind, Scale, Unit, no, yes }
-import ./form
-import ./form { QuestionFields }
+import ./questionnaire
+import ./questionnaire { QuestionFields }
 import ./notes
 import ./state { State }
 
@@ -89,7 +89,7 @@ fn add_questions(edit db: State) -> Asked {
 }
 
 fn ask(edit db: State, label: Str, prompt: Str, kind: Kind, hint: Str = "") -> Int {
-  form.append(edit db, QuestionFields { label, prompt, hint, kind })
+  questionnaire.append(edit db, QuestionFields { label, prompt, hint, kind })
 }
 
 fn choices(labels: [Str]) -> Kind {

@@ -3,6 +3,7 @@ import calls { CallError }
 import site
 import ./layout { Lobby }
 import ./account_screen
+import ./form_screen
 import ./people_screen
 import ./quote_screen
 import ./quotes_screen

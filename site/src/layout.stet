@@ -27,7 +27,6 @@ pub view Lobby(children: view()) in Layout { <main class="flow narrow">children(
 // Goes around the screens that need an account.
 pub view Shell(children: view()) in Layout {
   live me = await Server.account.me()
-  live section = Text(router.segments().first() else "quotes")
 
   // A note that's posted reaches every open quote without a reload.
   task live { await Server.follow_changes() }
@@ -36,13 +35,10 @@ pub view Shell(children: view()) in Layout {
     <header>
       <a class="brand" href="/"><Icon name={icons.signpost}/>"Guidance"</a>
       <nav>
-        <a href="/" aria-current={if @section == "quotes" { "page" }}>
-          <Icon name={icons.folder_open}/>"My quotes"
-        </a>
+        <NavLink section="quotes" href="/"><Icon name={icons.folder_open}/>"My quotes"</NavLink>
         if @me.is_underwriter {
-          <a href="/people" aria-current={if @section == "people" { "page" }}>
-            <Icon name={icons.users}/>"People"
-          </a>
+          <NavLink section="form" href="/form"><Icon name={icons.list_checks}/>"Form"</NavLink>
+          <NavLink section="people" href="/people"><Icon name={icons.users}/>"People"</NavLink>
         }
       </nav>
       <div class="row">
@@ -55,6 +51,23 @@ pub view Shell(children: view()) in Layout {
     </header>
     <main class="flow">children()</main>
   </div>
+}
+
+view NavLink(section: Str, children: view(), ...a) {
+  <a aria-current={if (router.segments().first() else "quotes") == section { "page" }} ...>
+    children()
+  </a>
+}
+
+// This only saves an agent from filling in a form that the server would refuse.
+pub view UnderwriterShell(children: view()) in Shell {
+  live me = await Server.account.me()
+
+  if @me.is_underwriter {
+    children()
+  } else {
+    <p class="empty">"Only underwriters can open this page."</p>
+  }
 }
 
 // An input and its label. If what's typed is refused, Stet puts the reason after the label, inside

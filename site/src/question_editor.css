@@ -1,0 +1,4 @@
+.stack { --gap: .5rem }
+.choice-row { display: grid; grid-template-columns: 1fr auto; gap: .25rem }
+.choice-row input { width: 100% }
+.scale { display: grid; grid-template-columns: repeat(3, minmax(0, 1fr)); gap: .75rem; align-items: start }

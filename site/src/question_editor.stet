@@ -1,0 +1,140 @@
+// The dialogs that add a question to the form, and edit one.
+import editing { Draft }
+import icons { Icon }
+import widgets/dialog
+import ../../share/questions { Choice, Question, Scale, Unit }
+import ../../src/questionnaire { QuestionFields }
+import ./layout { Field }
+import ./wording
+
+pub view NewQuestionDialog(on.close) {
+  var draft = Draft<QuestionFields>.blank()
+
+  <dialog.AlertDialog aria-label="Add a question" on.close={on.close()}>
+    <form
+      edits={edit @draft}
+      key={1}
+      on.submit={
+        _ = await Server.questionnaire.add(form)
+        on.close()
+      }
+    >
+      <h2>"Add a question"</h2>
+      <QuestionInputs question={edit @draft} is_new={true}/>
+      <footer>
+        <button type="button" on.click={on.close()}>"Cancel"</button>
+        <button class="primary">"Add to the form"</button>
+      </footer>
+    </form>
+  </dialog.AlertDialog>
+}
+
+pub view EditQuestionDialog(question: Question, on.close) {
+  var draft = Draft.of(QuestionFields {
+    label: question.label,
+    prompt: question.prompt,
+    hint: question.hint,
+    kind: question.kind,
+  })
+
+  <dialog.AlertDialog aria-label="Edit a question" on.close={on.close()}>
+    <form
+      edits={edit @draft}
+      key={question.id}
+      on.submit={
+        await Server.questionnaire.update(question.id, form)
+        on.close()
+      }
+    >
+      <h2>"Edit a question"</h2>
+      <p class="muted">
+        "Saved answers stay, so keep the meaning. To ask something else, add a new question."
+      </p>
+      <QuestionInputs question={edit @draft} is_new={false}/>
+      <footer>
+        <button type="button" on.click={on.close()}>"Cancel"</button>
+        <button class="primary">"Save"</button>
+      </footer>
+    </form>
+  </dialog.AlertDialog>
+}
+
+view QuestionInputs(edit question: Draft<QuestionFields>, is_new: Bool) {
+  // A new list of choices starts with two blank rows.
+  fn start_kind() {
+    if @question.kind.choice.is_on() and @question.kind.choice.is_empty() {
+      for _ in 0..2 { @question.kind.choice.add().id.set(new_choice_id()) }
+    }
+  }
+
+  <Field
+    label="Question"
+    value={edit @question.prompt}
+    placeholder="How old is the roof?"
+    required
+    autofocus
+  />
+  <Field label="Short name" value={edit @question.label} placeholder="Roof age" required/>
+  <Field label="Hint for agents (optional)" value={edit @question.hint}/>
+  <label>
+    "Type of answer"
+    <select value={edit @question.kind} disabled={not is_new} on.change={start_kind()}>
+      <option value="yes_no">"Yes or no"</option>
+      <option value="choice">"One of a list"</option>
+      <option value="number">"A whole number"</option>
+    </select>
+  </label>
+  if @question.kind.choice.is_on() { <ChoiceInputs choices={edit @question.kind.choice}/> }
+  if @question.kind.number.is_on() {
+    <ScaleInputs scale={edit @question.kind.number} is_new={is_new}/>
+  }
+}
+
+view ChoiceInputs(edit choices: Draft<List<Choice>>) {
+  <div class="stack" role="group" aria-label="Choices">
+    for i, choice in @choices {
+      <div class="choice-row">
+        <div>
+          <input
+            aria-label="Choice {i + 1}"
+            placeholder="Choice {i + 1}"
+            value={edit @choices[i].label}
+            required
+          />
+        </div>
+        <button
+          type="button"
+          class="ghost icon"
+          aria-label="Remove choice {i + 1}"
+          on.click={_ = @choices.remove(i)}
+        >
+          <Icon name={icons.x}/>
+        </button>
+      </div>
+    }
+    <div class="row">
+      <button type="button" on.click={@choices.add().id.set(new_choice_id())}>
+        "Add a choice"
+      </button>
+      <small class="muted">"No need for “Don't know”. Agents leave that blank."</small>
+    </div>
+  </div>
+}
+
+// It's random, so that a new choice doesn't inherit the saved answers of one that was removed.
+fn new_choice_id() -> Int { Random.below(1 << 50) }
+
+view ScaleInputs(edit scale: Draft<Scale>, is_new: Bool) {
+  <div class="scale">
+    <Field label="Lowest" value={edit @scale.least} required/>
+    <Field label="Highest" value={edit @scale.most} required/>
+    <label>
+      "Unit"
+      <select value={edit @scale.unit} disabled={not is_new}>
+        for unit in Unit.all {
+          <option value={unit.name}>{wording.unit_name(unit)}</option>
+        }
+      </select>
+    </label>
+  </div>
+}

@@ -1,94 +1,0 @@
-import server/scenarios { TestClient, anonymous }
-import ../share/questions { Scale, Unit }
-import ./account { joined, signed_in }
-import ./main { play }
-import ./people { invited }
-
-with scenarios
-
-pub fn asking(label: Label, kind: Kind = :yes_no) -> QuestionFields {
-  QuestionFields { label, prompt: "{label}?", kind }
-}
-
-pub fn number(least: Int, most: Int, unit: Unit = :years) -> Kind {
-  :number(Scale { unit, least, most })
-}
-
-// The choices' ids count from 1.
-pub fn one_of(labels: [Str]) -> Kind {
-  :choice(List.filled_by(labels.size, i => Choice { id: i + 1, label: labels[i] }))
-}
-
-pub fn question(client: TestClient, id: Int) -> Question {
-  copy (questions.find(client.send(Server.form.list()), id) else panic("it isn't on the form"))
-}
-
-pub fn change_kind(client: TestClient, id: Int, kind: Kind) {
-  was = QuestionFields(question(client, id))
-  _ = client.send(Server.form.update(id, Edit.of(was, QuestionFields { ..was, kind })))
-}
-
-fn labels(client: TestClient) -> List<Text> {
-  client.send(Server.form.list()).map(it => Text(it.label))
-}
-
-test "an underwriter adds, moves and removes questions, and an id is never used again" {
-  play(() => {
-    (uma, _) = invited("uma", :underwriter)
-    for label in ["Pool", "Dog", "Stove"] { _ = uma.send(Server.form.add(asking(label))) }
-    uma.send(Server.form.move(3, 1))
-    expect labels(uma) == ["Stove", "Pool", "Dog"]
-    uma.send(Server.form.move(1, none))
-    expect labels(uma) == ["Stove", "Dog", "Pool"]
-    uma.send(Server.form.remove(Seen.of(question(uma, 3))))
-    expect uma.send(Server.form.move(1, 3)) fails e and e.message.contains("has been removed")
-    expect labels(uma) == ["Dog", "Pool"]
-    expect uma.send(Server.form.add(asking("Stove"))) == 4
-  })
-}
-
-test "an agent can read the form but not change it, and a visitor can do neither" {
-  play(() => {
-    id = signed_in("admin").send(Server.form.add(asking("Pool")))
-    ann = joined("ann")
-    expect ann.send(Server.form.add(asking("Dog"))) fails e and e.kind is :forbidden
-    expect change_kind(ann, id, :yes_no) fails e and e.kind is :forbidden
-    expect ann.send(Server.form.move(id, none)) fails e and e.kind is :forbidden
-    expect ann.send(Server.form.remove(Seen.of(question(ann, id)))) fails e and e.kind is :forbidden
-    expect anonymous().send(Server.form.list()) fails e and e.kind is :signed_out
-  })
-}
-
-test "a question that can't be told apart or answered is refused, with the reason" {
-  play(() => {
-    lead = signed_in("admin")
-    _ = lead.send(Server.form.add(asking("Pool")))
-    mistakes = [
-      (asking(" pool"), "Another question has that name."),
-      (asking("Age", number(5, 5)), "The highest answer has to be above the lowest."),
-      (asking("Roof", one_of(["Tin"])), "Offer from 2 to 60 choices."),
-      (asking("Roof", one_of(["Tin", "TIN"])), "Two of the choices are the same."),
-    ]
-
-    for (fields, reason) in mistakes {
-      expect lead.send(Server.form.add(fields)) fails e and e.message == reason
-    }
-
-    for n in 2..=40 { _ = lead.send(Server.form.add(asking("Question {n}"))) }
-    expect lead.send(Server.form.add(asking("More"))) fails e and e.message.contains("is full")
-  })
-}
-
-test "a question's limits can change, but not its type or its unit" {
-  play(() => {
-    lead = signed_in("admin")
-    id = lead.send(Server.form.add(asking("Age", number(0, 50))))
-    seen = question(lead, id)
-    change_kind(lead, id, number(0, 80))
-    for kind in [Kind.yes_no, number(0, 80, unit: :miles)] {
-      expect change_kind(lead, id, kind) fails e and e.message.contains("what saved answers mean")
-    }
-
-    expect lead.send(Server.form.remove(Seen.of(seen))) fails e and e.code == "changed_elsewhere"
-  })
-}
