@@ -4,6 +4,7 @@ import site
 import ./layout { Lobby }
 import ./account_screen
 import ./form_screen
+import ./library_screen
 import ./people_screen
 import ./quote_screen
 import ./quotes_screen

@@ -1,5 +1,5 @@
 .note {
-  display: grid; gap: .45rem; align-content: start; margin: 0; padding: .875rem 1rem; min-width: 0;
+  display: flex; flex-direction: column; gap: .45rem; margin: 0; padding: .875rem 1rem; min-width: 0;
   border: 1px solid var(--border); border-left: 4px solid var(--tone); border-radius: var(--radius);
   background: var(--card); break-inside: avoid; overflow-wrap: anywhere;
 }
