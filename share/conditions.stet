@@ -93,7 +93,7 @@ fn telling_answers(kind: Kind, test: Test) -> List<Answer> {
 
 pub type Flaw = no_such_question | repeated | not_offered | never_met | always_met
 
-pub table Flaw.explain(self, label: Str) -> Text {
+table Flaw.explain(self, label: Str) -> Text {
   :no_such_question | _ => "A condition's question has been removed from the form."
   :repeated         | _ => "A note can have only one condition on “{label}”."
   :not_offered      | _ => "The condition on “{label}” names an answer that the form doesn't offer."
@@ -114,6 +114,18 @@ pub fn Condition.flaw(self, form: [Question], conditions: [Condition]) -> Flaw? 
 
 pub fn fit(form: [Question], conditions: [Condition]) -> Bool {
   conditions.all(condition => condition.flaw(form, conditions) is none)
+}
+
+// Says in words why the conditions don't fit, if they don't.
+pub fn first_problem(form: [Question], conditions: [Condition]) -> Text? {
+  claim (result is none) == fit(form, conditions)
+
+  for condition in conditions {
+    flaw = condition.flaw(form, conditions) else continue
+    return flaw.explain(questions.find(form, condition.question)?.label else "")
+  }
+
+  none
 }
 
 fn Test.named_answers(self) -> List<Answer> {

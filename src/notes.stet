@@ -3,7 +3,7 @@
 import calls { Edit, Seen }
 import server/backend { Staff, Tx, User }
 import ../share/advice { Advice, Note }
-import ../share/questions
+import ../share/conditions
 import ../share/questions { Question }
 import ../share/subjects
 import ./access
@@ -121,10 +121,8 @@ fn revise(edit db: State, tx: Tx, id: Int, changed: PostedNote) {
 
 // Returns the advice as it's to be saved, or refuses it if a condition doesn't fit the form.
 fn checked(db: State, id: Int, advice: Advice) -> Advice {
-  for condition in advice.conditions {
-    flaw = condition.flaw(db.form, advice.conditions) else continue
-    label = questions.find(db.form, condition.question)?.label else ""
-    fail calls.invalid(flaw.explain(label))
+  if conditions.first_problem(db.form, advice.conditions) is some(problem) {
+    fail calls.invalid(problem)
   }
 
   others = db.notes.all().to_list().filter(row => row.0 != id).map(row => row.1.advice.subject)

@@ -5,6 +5,7 @@ import ./layout { Lobby }
 import ./account_screen
 import ./form_screen
 import ./library_screen
+import ./note_editor
 import ./people_screen
 import ./quote_screen
 import ./quotes_screen

@@ -1,5 +1,6 @@
 // All the notes, by subject. Underwriters also withdraw and reinstate them here.
 import calls
+import icons { Icon }
 import text_search
 import widgets/dialog
 import widgets/relative_time { RelativeTime }
@@ -27,6 +28,9 @@ view LibraryScreen(edit search: Text = "", edit withdrawn: Bool = false) at "/no
         "On each subject, a note overrides another only if its conditions are strictly narrower."
       </p>
     </hgroup>
+    if @me.is_underwriter {
+      <a class="button primary" href="/notes/new"><Icon name={icons.plus}/>"Post a note"</a>
+    }
   </header>
   <div class="row">
     if @me.is_underwriter {
@@ -151,5 +155,6 @@ view EntryButtons(entry: Entry) {
         "Withdraw"
       </button>
     }
+    <a class="button small" href="/notes/{entry.note.id}/edit" aria-label="Edit {@title}">"Edit"</a>
   </div>
 }

@@ -1,0 +1,120 @@
+// Where an underwriter writes a note.
+import editing
+import editing { Draft }
+import router
+import text_search
+import widgets/combobox
+import widgets/toasts
+import ../../share/advice { Advice, Level, Note, Subject }
+import ../../share/questions { Question }
+import ../../src/notes
+import ./badges { LevelBadge }
+import ./condition_inputs { ConditionInputs }
+import ./layout { Field, UnderwriterShell }
+import ./note_preview { NotePreview }
+
+view NewNoteScreen() at "/notes/new" in UnderwriterShell {
+  live book = await Server.notes.guidebook()
+  var draft = Draft<Advice>.blank()
+
+  <title>"Post a note"</title>
+  <h1>"Post a note"</h1>
+  <div class="editor">
+    <form
+      class="card"
+      edits={edit @draft}
+      key={1}
+      on.submit={
+        _ = await Server.notes.post(form)
+        form.reset()
+        toasts.show("Posted. Agents can see it now.", kind: :success)
+        router.push("/notes")
+      }
+    >
+      <AdviceInputs draft={edit @draft} form_questions={@book.form} others={@book.notes}/>
+      <footer>
+        <button type="button" on.click={router.push("/notes")}>"Cancel"</button>
+        <button class="primary">"Post"</button>
+      </footer>
+    </form>
+    <NotePreview draft={@draft} form_questions={@book.form} others={@book.notes}/>
+  </div>
+}
+
+view EditNoteScreen(id: Int) at "/notes/{id}/edit" in UnderwriterShell {
+  live book = await Server.notes.guidebook()
+  live entry = await Server.notes.one(id)
+  live others = @book.notes.filter(note => note.id != id)
+  var draft = Draft.of(@entry.note.advice)
+
+  <title>"Edit a note"</title>
+  <hgroup>
+    <h1>"Edit a note"</h1>
+    <p>
+      if @entry.is_withdrawn {
+        "It's withdrawn, and stays so until it's reinstated."
+      } else {
+        "Agents who have read it will be asked to read it again."
+      }
+    </p>
+  </hgroup>
+  <div class="editor">
+    <form
+      class="card"
+      edits={edit @draft}
+      key={id}
+      on.submit={
+        await Server.notes.update(id, form)
+        toasts.show("The note has been saved.", kind: :success)
+        router.push("/notes")
+      }
+    >
+      <AdviceInputs draft={edit @draft} form_questions={@book.form} others={@others}/>
+      <footer>
+        <button type="button" on.click={router.push("/notes")}>"Cancel"</button>
+        <button class="primary">"Save"</button>
+      </footer>
+    </form>
+    <NotePreview draft={@draft} form_questions={@book.form} others={@others}/>
+  </div>
+}
+
+view AdviceInputs(edit draft: Draft<Advice>, form_questions: [Question], others: [Note]) {
+  <div class="pair">
+    <SubjectInput subject={edit @draft.subject} others={others}/>
+    <Field label="Source (optional)" placeholder="Memo 27-01" value={edit @draft.source}/>
+  </div>
+  <Field label="Headline" value={edit @draft.title} required autocomplete="off"/>
+  <div><label>"Details (optional)" <textarea value={edit @draft.body}></textarea></label></div>
+  <div class="row" role="radiogroup" aria-label="How serious is it?">
+    for level in Level.all {
+      <label>
+        <input type="radio" value={level.name} checked={edit @draft.level}/>
+        <LevelBadge level={level}/>
+      </label>
+    }
+  </div>
+  <ConditionInputs rows={edit @draft.conditions} form_questions={form_questions}/>
+}
+
+// Offers the subjects in use, since a note that's under another name for one can't override.
+view SubjectInput(edit subject: Draft<Subject>, others: [Note]) {
+  live known = Set.of(others.map(note => Text(note.advice.subject)).sorted())
+  live offered = @known.keys().filter(name => text_search.contains(name, @subject.text().trim()))
+
+  <div>
+    <label>
+      "Subject"
+      <combobox.Combobox
+        text={@subject.text()}
+        options={@offered}
+        no_options=""
+        form-part={edit @subject}
+        on.input={editing.enter(edit @subject, value)}
+        on.pick={editing.enter(edit @subject, value)}
+      >
+        view row(name) { {name} }
+      </combobox.Combobox>
+    </label>
+  </div>
+}

@@ -1,0 +1,109 @@
+// An underwriter writes notes, through the page. The form and the other notes are sample.stet's.
+import test_tabs { BrowserTab, css }
+import server/scenarios { becomes_true, wait }
+import ./account { joined, signed_in }
+import ./advising { standing }
+import ./answering { open_quote }
+import ./main { play }
+import ./notes { retitle }
+import ./questionnaire { asking, change_kind, one_of }
+import ./sample { with_sample }
+
+with scenarios, test_tabs
+
+fn add_condition(tab: BrowserTab, label: Str) {
+  tab.click("Add a condition")
+  tab.click(css("[role=menuitem]", text: label))
+}
+
+fn relations(tab: BrowserTab) -> List<Text> { tab.texts(css(".preview .relation")) }
+
+test "an underwriter sees what a note will override, and it reaches an open quote once" {
+  play(() => {
+    uma = with_sample()
+    agent = open_quote(joined("ann"), [(9, :number(5))])
+    tab = uma.open_tab("/notes")
+    tab.click("Post a note")
+    tab.type("Subject", "claims ")
+    tab.type("Headline", "Too many claims")
+    tab.click(css("[type=radio][value=decline]"))
+    add_condition(tab, "Recent claims")
+    tab.type("Recent claims from", "1")
+    expect relations(tab) == ["Can be overridden by “Refer with the loss history”."]
+    tab.type("Recent claims from", "2")
+    tab.type("Recent claims up to", "20")
+    expect relations(tab)[0].starts_with("Has the same conditions as “Refer with the loss history”")
+    tab.type("Recent claims from", "4")
+    expect relations(tab) == ["Overrides “Refer with the loss history”."]
+    expect tab.texts(css(".preview .level, .preview .origin, .preview li"))
+      == ["Decline", "Claims", "Recent claims: 4 to 20"]
+
+    tab.set_network(each(:ok, :lost_reply(1)))
+    tab.click("Post")
+    wait(40s)
+    expect tab.address() == "/notes" and tab.is_visible("In force (14)")
+    expect standing(agent) == ["Too many claims"]
+  })
+}
+
+test "each mistake in a note is explained, and what was typed stays" {
+  play(() => {
+    tab = with_sample().open_tab("/notes/new")
+    tab.type("Headline", "Check the roof")
+    tab.click("Post")
+    expect tab.is_visible("Enter a subject of up to 40 characters.")
+    tab.type("Subject", "ro")
+    tab.click(css("[role=option]", text: "Roof"))
+    add_condition(tab, "Pool")
+    tab.click("Post")
+    expect tab.texts(css(".form-error")) == ["No answer to “Pool” meets this condition."]
+    tab.click("Yes")
+    tab.click("No")
+    expect relations(tab)
+      == ["Every answer to “Pool” meets this condition. Narrow it, or remove it."]
+    tab.click("Remove the condition on Pool")
+    expect tab.value("Subject") == "Roof" and tab.texts(css(".preview li")) == ["Every customer"]
+    tab.click("Post")
+    expect tab.is_visible("In force (14)")
+  })
+}
+
+test "an edit doesn't overwrite a colleague's until its writer says so" {
+  play(() => {
+    uma = with_sample()
+    tab = uma.open_tab("/notes")
+    tab.click("Edit Refer every wood shake roof")
+    tab.type("Headline", "Mine")
+    tab.click("Metal")
+    retitle(signed_in("admin"), 4, "Theirs")
+    wait(5s)
+    tab.click("Save")
+    expect tab.has_text(css("body"), "This changed to “Theirs” while you were editing")
+    tab.click("Keep mine")
+    tab.click("Save")
+    saved = uma.send(Server.notes.one(4)).note.advice
+    expect saved.title == "Mine"
+      and saved.conditions[0].test is :one_of(ids)
+      and ids.sorted() == [2, 4]
+  })
+}
+
+test "a note can be mended if a colleague removes its choice while it's being written" {
+  play(() => {
+    uma = with_sample()
+    id = uma.send(Server.questionnaire.add(asking("Region", one_of(["North", "South", "East"]))))
+    tab = uma.open_tab("/notes/new")
+    tab.type("Subject", "Wind")
+    tab.type("Headline", "Raise the deductible")
+    add_condition(tab, "Region")
+    tab.click("South")
+    tab.click("East")
+    change_kind(signed_in("admin"), id, one_of(["North", "South"]))
+    expect becomes_true(15s, () => tab.is_visible("A removed choice"))
+    tab.click("Post")
+    expect tab.has_text(css(".form-error"), "names an answer that the form doesn't offer")
+    tab.click("A removed choice")
+    tab.click("Post")
+    expect tab.is_visible("In force (14)")
+  })
+}
