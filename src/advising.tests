@@ -122,3 +122,20 @@ test "an open quote follows the notes, and one that changes has to be read again
     expect becomes_true(15s, () => standing(tab) == [inspection])
   })
 }
+
+test "What if gives the same advice, and saves nothing" {
+  play(() => {
+    ann = joined("ann")
+    tab = ann.open_tab("/try")
+    expect tab.is_visible("The underwriters haven't set up the form yet.")
+    _ = with_sample()
+    expect becomes_true(15s, () => tab.is_visible("0 of 9 answered"))
+    choose(tab, "Pool", "Yes")
+    tab.click("My quotes")
+    expect tab.is_visible("No quotes yet")
+    tab.click("What if")
+    expect standing(tab) == [liability]
+    tab.click("Start over")
+    expect standing(tab).is_empty()
+  })
+}

@@ -11,6 +11,7 @@ import ./quote_screen
 import ./quotes_screen
 import ./reset_screens
 import ./sign_in { SignInForm }
+import ./try_screen
 
 const config = site.Config {}
 

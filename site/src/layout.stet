@@ -36,6 +36,7 @@ pub view Shell(children: view()) in Layout {
       <a class="brand" href="/"><Icon name={icons.signpost}/>"Guidance"</a>
       <nav>
         <NavLink section="quotes" href="/"><Icon name={icons.folder_open}/>"My quotes"</NavLink>
+        <NavLink section="try" href="/try"><Icon name={icons.flask_conical}/>"What if"</NavLink>
         <NavLink section="notes" href="/notes"><Icon name={icons.book_open}/>"Notes"</NavLink>
         if @me.is_underwriter {
           <NavLink section="form" href="/form"><Icon name={icons.list_checks}/>"Form"</NavLink>

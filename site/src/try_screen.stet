@@ -1,0 +1,22 @@
+// The form with no customer, for a quick question or for checking a new note. Nothing is saved.
+import ../../share/questions { Answers }
+import ../../src/notes
+import ./form_panel { with_replies }
+import ./layout { Shell }
+import ./workbench { Workbench }
+
+// These outlast a visit to another screen, so that an underwriter can edit a note and come back.
+var answers: Answers = Map()
+
+view TryScreen() at "/try" in Shell {
+  live book = await Server.notes.guidebook()
+
+  <title>"What if"</title>
+  <header>
+    <hgroup>
+      <h1>"What if"</h1><p>"Try any answers, and see the advice. Nothing here is saved."</p>
+    </hgroup>
+    <button disabled={@answers.is_empty()} on.click={@answers = Map()}>"Start over"</button>
+  </header>
+  <Workbench book={@book} answers={@answers} on.reply={@answers = with_replies(@answers, [value])}/>
+}
