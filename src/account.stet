@@ -1,5 +1,5 @@
 // Joining, signing in, and a user's own account.
-import calls
+import calls { Edit }
 import server/backend { Password, Session, User }
 import ../share/joining { anyone_may_join }
 import ./access
@@ -16,6 +16,13 @@ pub data Me { name: Text, role: Role, is_underwriter: Bool }
 export query me(user: User, db: State) -> Me {
   role = roles.with_rank(user.role)
   Me { name: name_of(db, user.id), role, is_underwriter: access.is_underwriter(user) }
+}
+
+// Agents see an underwriter's name on each note, and the first lead starts without one.
+export mutation rename(user: User, edit db: State, name: Edit<UserName>) -> UserName {
+  new_name = name.over(db.names.get(user.id) else panic("every account has a name"))
+  db.names.put(user.id, new_name)
+  new_name
 }
 
 // The page calls this twice: the first call mails a code, and the second brings it. Without that, a

@@ -1,4 +1,4 @@
-import test_tabs { open_tab }
+import test_tabs { css }
 import server/scenarios { TestClient, anonymous, checkpoint }
 import ./account { mailed_code, signed_in }
 import ./main { play }
@@ -6,7 +6,7 @@ import ./people
 import ./reset
 import ./roles { Role }
 
-// Returns someone whom the admin has invited, and their account's id.
+// Returns someone whom the first lead has invited, and their account's id.
 pub fn invited(name: Str, role: Role = :agent) -> (TestClient, Text) {
   (admin, since) = (signed_in("admin"), checkpoint())
   admin.send(Server.people.invite(name, "{name}@example.com", role))
@@ -19,27 +19,31 @@ fn id_of(staff: TestClient, name: Str) -> Text {
   copy (everyone.first_where(it => it.email == "{name}@example.com") else panic("not listed")).id
 }
 
-test "an admin invites someone as staff, demotes them, and disables them"
-    with scenarios, test_tabs {
+test "a lead invites an underwriter, demotes them, and disables them" with scenarios, test_tabs {
   play(() => {
     (office, since) = (signed_in("admin").open_tab("/account"), checkpoint())
     office.click("People")
+    office.click("Invite someone")
     office.type("Their name", "ann")
     office.type("Their email", "ann@example.com")
-    office.type("Their role", "underwriter")
+    office.type("Their role", "Underwriter")
     office.click("Invite")
     anonymous().send(Server.reset.set_password(mailed_code("ann", since), "a-password"))
 
     ann = signed_in("ann")
     expect ann.send(Server.people.list()).size == 2
-    office.click("Make ann@example.com agent")
+    office.click("Change ann@example.com")
+    office.click("Make agent")
     expect ann.send(Server.people.list()) fails e and e.kind is :forbidden
-    office.click("Disable ann@example.com")
+    office.click("Change ann@example.com")
+    office.click("Disable")
     expect ann.send(Server.people.list()) fails e and e.kind is :signed_out
+    expect office.texts(css("tbody tr:first-child > *"))[..4]
+      == ["ann", "ann@example.com", "Agent", "Disabled"]
   })
 }
 
-test "staff can't give a role, or change their equals or an admin" with scenarios {
+test "underwriters can't give a role, or change their equals or a lead" with scenarios {
   play(() => {
     ((ann, _), _) = (invited("ann", :underwriter), invited("bo", :underwriter))
     inviting = Server.people.invite("cy", "cy@example.com", :underwriter)
@@ -50,7 +54,7 @@ test "staff can't give a role, or change their equals or an admin" with scenario
   })
 }
 
-test "an admin can disable another, even the first, but not themselves" with scenarios {
+test "a lead can disable another, even the first, but not themselves" with scenarios {
   play(() => {
     ((ann, ann_id), first) = (invited("ann", :lead), signed_in("admin"))
     ann.send(Server.people.set_disabled(id_of(ann, "admin"), true))
