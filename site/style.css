@@ -7,6 +7,8 @@
   --good: light-dark(#166a45, #7ad4a8);
 }
 
+.welcome { max-width: 26rem; margin: 6vh auto 1.75rem; text-align: center; justify-items: center }
+.welcome svg { width: 3.25rem; height: 3.25rem; margin: 0 auto .75rem; padding: .6rem; border-radius: .75rem; color: var(--primary-foreground); background: var(--primary) }
 .sign-in { width: 100%; max-width: 24rem; margin-inline: auto }
 .signed-out { visibility: hidden }
 .sign-in-again { width: 26rem; border: 0; background: none; box-shadow: none }

@@ -18,6 +18,9 @@ export query me(user: User, db: State) -> Me {
   Me { name: name_of(db, user.id), role, is_underwriter: access.is_underwriter(user) }
 }
 
+// This is true until a start has been given the settings for the first lead.
+export query has_no_accounts(_user: User?, db: State) -> Bool by anyone { db.names.size() == 0 }
+
 // Agents see an underwriter's name on each note, and the first lead starts without one.
 export mutation rename(user: User, edit db: State, name: Edit<UserName>) -> UserName {
   new_name = name.over(db.names.get(user.id) else panic("every account has a name"))

@@ -1,4 +1,5 @@
 // Scenes run the real main on a simulated network, disk and clock.
+import test_tabs { css, open_tab }
 import server/scenarios
 import ./account { joined }  // so that stet eval has it
 
@@ -13,4 +14,18 @@ pub fn play(scene: fn()) {
   ]
 
   scenarios.run(main, settings: settings, scene)
+}
+
+test "with no settings the server starts, and its page says how to add the first lead"
+    with scenarios, test_tabs {
+  scenarios.run(main, () => {
+    expect open_tab("/").has_text(css(".alert"), "start it with ADMIN_EMAIL and ADMIN_PASSWORD")
+  })
+}
+
+test "a visitor is only asked to sign in, whichever screen they open" with scenarios, test_tabs {
+  play(() => {
+    tab = open_tab(each("/", "/try", "/notes", "/notes/new", "/form", "/people"))
+    expect tab.is_visible("Sign in") and tab.count(css(".alert, nav")) == 0
+  })
 }

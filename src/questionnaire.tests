@@ -139,7 +139,8 @@ test "an underwriter reorders the sample, and is told which note an edit would b
     with test_tabs {
   play(() => {
     lead = signed_in("admin")
-    tab = lead.open_tab("/form")
+    tab = lead.open_tab("/")
+    tab.click("Set it up")
     tab.click("Load the sample")
     expect tab.texts(css(".question-row .badge"))[..2] == ["In 3 notes", "In 1 note"]
     tab.focus(css("main li:first-child > button"))

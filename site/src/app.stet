@@ -10,7 +10,7 @@ import ./people_screen
 import ./quote_screen
 import ./quotes_screen
 import ./reset_screens
-import ./sign_in { SignInForm }
+import ./sign_in { Welcome }
 import ./try_screen
 
 const config = site.Config {}
@@ -20,7 +20,7 @@ const config = site.Config {}
 view ErrorPage(error: CallError) at else in Lobby {
   // If a session has just ended, the layout is already offering a sign-in.
   if error.kind is :signed_out and not Server.session_ended {
-    <SignInForm/>
+    <Welcome/>
   } else {
     <h1>{error.message}</h1>
     <a href="/">"Go to my quotes"</a>

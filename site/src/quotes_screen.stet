@@ -2,6 +2,7 @@
 import icons { Icon }
 import extra/data_table
 import widgets/relative_time { RelativeTime }
+import ../../src/account
 import ../../src/quotes { Summary }
 import ./badges { LevelBadge }
 import ./customer_forms { NewQuoteDialog }
@@ -9,6 +10,7 @@ import ./layout { Shell }
 
 view QuotesScreen() at "/" in Shell {
   live list = await Server.quotes.list()
+  live me = await Server.account.me()
   var is_starting = false
 
   <title>"My quotes"</title>
@@ -18,6 +20,9 @@ view QuotesScreen() at "/" in Shell {
       <Icon name={icons.plus}/>"New quote"
     </button>
   </header>
+  if @list.question_count == 0 and @me.is_underwriter {
+    <p class="alert"><span>"The form has no questions yet. " <a href="/form">"Set it up"</a> ", or load a sample there."</span></p>
+  }
   if @list.quotes.is_empty() {
     <div class="empty">
       <Icon name={icons.folder_open}/>
