@@ -42,9 +42,9 @@ view QuoteTable(summaries: List<Summary>, question_count: Int) {
     data_table.column("customer", "Customer", cell_class: "wrap", also_shows: ["address"]),
     data_table.column("level", "Strongest advice", searchable: false),
     data_table.column("unread", "Unread", searchable: false),
-    data_table.column("undecided", "Might apply", searchable: false),
+    data_table.column("undecided", "Might apply", cell_class: "wide-only", searchable: false),
     data_table.column("ask_next", "Ask next", searchable: false),
-    data_table.column("answered", "Answered", searchable: false),
+    data_table.column("answered", "Answered", cell_class: "wide-only", searchable: false),
     data_table.column("updated_at", "Worked on", searchable: false),
   ]
   live table = data_table.table(summaries, it => it.id, @columns, default_sort: "-updated_at")

@@ -14,3 +14,7 @@
   .switcher button { flex: 1 }
   .workbench:not(.shows-form) .form-side, .shows-form .advice-side { display: none }
 }
+
+@media print {
+  .workbench { display: flex; flex-direction: column-reverse; align-items: stretch }
+}
