@@ -2,10 +2,12 @@
 import calls { Seen }
 import test_tabs { BrowserTab, css }
 import server/scenarios { becomes_true }
+import ../share/conditions { Condition }
 import ./account { joined }
 import ./answering { choose, enter, open_quote }
 import ./main { play }
-import ./notes { retitle }
+import ./notes { post_note, retitle, with_roof_form }
+import ./questionnaire { one_of }
 import ./sample { with_sample }
 
 with scenarios, test_tabs
@@ -72,6 +74,7 @@ test "an agent who follows Ask next decides every note without a needless questi
     tab.double_click(css(".ask-next button", text: "Second home"))
     expect asking(tab) == ["How old is the roof?", "3 of the 10 undecided notes depend on this."]
     expect tab.texts(css(".question.next h3")) == ["How old is the roof?"]
+    expect tab.is_focused(css(".ask-next input"))
 
     interview = [
       ("How old is the roof?", "3"),
@@ -137,5 +140,20 @@ test "What if gives the same advice, and saves nothing" {
     expect standing(tab) == [liability]
     tab.click("Start over")
     expect standing(tab).is_empty()
+  })
+}
+
+test "a menu under Ask next waits for its button" {
+  play(() => {
+    uma = with_roof_form()
+    _ = uma.send(Server.questionnaire.add(questionnaire.asking("Region", one_of([
+      "A", "B", "C", "D", "E", "F", "G",
+    ]))))
+    _ = post_note(uma, "Wind", [Condition { question: 3, test: :one_of([7]) }])
+    tab = open_quote(joined("ann"))
+    tab.type(css(".ask-next select"), "G")
+    expect asking(tab) == ["Region?", "The last undecided note depends on this."]
+    tab.click("Answer")
+    expect standing(tab) == ["Wind"]
   })
 }

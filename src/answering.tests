@@ -60,6 +60,12 @@ test "a number that doesn't fit is explained, and isn't saved" {
     expect tab.is_visible("0 of 9 answered")
     enter(tab, "Roof age", "150")
     expect tab.is_visible("1 of 9 answered") and tab.count(css(".field-error")) == 0
+    enter(tab, "Roof age", "200")
+    expect tab.is_visible("The answer is still 150. Enter a whole number from 0 to 150 years.")
+    tab.click("Clear Roof age")
+    expect tab.value(field("Roof age")) == "" and tab.count(css(".field-error")) == 0
+    tab.type(field("Roof age"), "7")
+    expect tab.is_visible("Press Enter to use it") and tab.is_visible("0 of 9 answered")
   })
 }
 

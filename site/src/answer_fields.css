@@ -3,7 +3,7 @@
 .choices button:hover { border-color: var(--primary) }
 .choices button[aria-pressed=true] { border-color: var(--primary); background: var(--primary); color: var(--primary-foreground); print-color-adjust: exact }
 
-.number-field { display: flex; flex-flow: row wrap; align-items: center; gap: .375rem }
-.number-field .input { width: 12rem }
-.number-field .field-error { flex-basis: 100%; margin: 0 }
-select { max-width: 20rem }
+.entry { display: flex; flex-flow: row wrap; align-items: center; gap: .375rem }
+.entry .input { width: 12rem }
+.entry .field-error { flex-basis: 100%; margin: 0 }
+select { width: min(20rem, 100%) }

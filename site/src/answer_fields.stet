@@ -5,7 +5,7 @@ import ./wording
 // More choices than this go in a menu.
 const max_buttons = 6
 
-// With `has_button`, a number waits for Enter or that button. Otherwise leaving it is enough.
+// With `has_button`, a number or a menu waits for that. Otherwise leaving it is enough.
 pub view AnswerField(
   question: Question,
   answer: Answer?,
@@ -34,6 +34,7 @@ pub view AnswerField(
       label={question.label}
       choices={@choices}
       answer={answer}
+      has_button={has_button}
       on.answer={on.answer(value)}
     />
   }
@@ -54,17 +55,31 @@ view ChoiceButtons(label: Str, choices: [Choice], answer: Answer?, on.answer: An
   </div>
 }
 
-view ChoiceMenu(label: Str, choices: [Choice], answer: Answer?, on.answer: Answer?) {
-  live chosen: Text = if answer is some(:choice(id)) { "{id}" } else { "" }
+view ChoiceMenu(
+  label: Str,
+  choices: [Choice],
+  answer: Answer?,
+  has_button: Bool,
+  on.answer: Answer?,
+) {
+  live saved: Text = if answer is some(:choice(id)) { "{id}" } else { "" }
 
-  <select
-    aria-label={label}
-    value={@chosen}
-    on.change={on.answer(value.to_int().map(id => Answer.choice(id)))}
-  >
-    <option value="">"Not answered"</option>
-    for choice in choices { <option value="{choice.id}">{choice.label}</option> }
-  </select>
+  // An arrow key may change a menu at once, so with a button the pick waits here.
+  var picked: Text? = none
+
+  fn enter(id: Str) { on.answer(id.to_int().map(it => Answer.choice(it))) }
+
+  <form class="entry" on.submit={if @picked is some(id) { enter(id) }}>
+    <select
+      aria-label={label}
+      value={@picked else @saved}
+      on.change={if has_button { @picked = value } else { enter(value) }}
+    >
+      <option value="">"Not answered"</option>
+      for choice in choices { <option value="{choice.id}">{choice.label}</option> }
+    </select>
+    if has_button { <button>"Answer"</button> }
+  </form>
 }
 
 view NumberField(label: Str, scale: Scale, answer: Answer?, has_button: Bool, on.answer: Answer?) {
@@ -90,9 +105,10 @@ view NumberField(label: Str, scale: Scale, answer: Answer?, has_button: Bool, on
     if @is_refused { (@typed, @is_refused) = (none, false) }
   }
 
-  <form class="number-field" on.submit={enter()}>
+  <form class="entry" on.submit={enter()}>
     <div class="input">
       <input
+        id={if has_button { "next-number" }}
         aria-label={label}
         aria-invalid={@is_refused}
         inputmode={if scale.least >= 0 { "numeric" }}
@@ -103,10 +119,15 @@ view NumberField(label: Str, scale: Scale, answer: Answer?, has_button: Bool, on
       />
       if scale.unit is not :plain { <span>{wording.unit_name(scale.unit)}</span> }
     </div>
-    if has_button { <button>"Answer"</button> }
+    if has_button {
+      <button>"Answer"</button>
+    } else if @typed is not none and not @is_refused {
+      <small class="muted">"Press Enter to use it"</small>
+    }
     if @is_refused {
       <small class="field-error" role="alert">
-        "That wasn't used. Enter a whole number from {wording.span(scale.unit, scale.least, scale.most)}."
+        if @saved.is_empty() { "That wasn't used." } else { "The answer is still {@saved}." }
+        " Enter a whole number from {wording.span(scale.unit, scale.least, scale.most)}."
       </small>
     }
   </form>

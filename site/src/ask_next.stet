@@ -8,11 +8,14 @@ import ./form_panel { Reply }
 
 // `next` is none if nothing is undecided, or if each question that would help has been skipped.
 pub view AskNext(next: Question?, advised: Guidance, on.reply: Reply, on.skip: Int, on.unskip) {
+  // When a question is answered its control goes, and the focus falls to the section. That passes
+  // it to a number's field, but never to a choice, which a second Enter would pick.
   <section
     class="ask-next"
     class.done={advised.undecided.is_empty()}
     aria-label="Ask next"
     tabindex="-1"
+    on.focus={Window.focus("next-number")}
   >
     if next is some(question) {
       waiting = guidance.count_waiting_on(advised.undecided, question.id)

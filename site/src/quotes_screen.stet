@@ -21,7 +21,13 @@ view QuotesScreen() at "/" in Shell {
     </button>
   </header>
   if @list.question_count == 0 and @me.is_underwriter {
-    <p class="alert"><span>"The form has no questions yet. " <a href="/form">"Set it up"</a> ", or load a sample there."</span></p>
+    <p class="alert">
+      <span>
+        "The form has no questions yet. "
+        <a href="/form">"Set it up"</a>
+        ", or load a sample there."
+      </span>
+    </p>
   }
   if @list.quotes.is_empty() {
     <div class="empty">
