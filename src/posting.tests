@@ -26,7 +26,7 @@ test "an underwriter sees what a note will override, and it reaches an open quot
     tab.click("Post a note")
     tab.type("Subject", "claims ")
     tab.type("Headline", "Too many claims")
-    tab.click(css("[type=radio][value=decline]"))
+    tab.click(css("[type=radio][value=refer]"))
     add_condition(tab, "Recent claims")
     tab.type("Recent claims from", "1")
     expect relations(tab) == ["Can be overridden by “Refer with the loss history”."]
@@ -35,6 +35,9 @@ test "an underwriter sees what a note will override, and it reaches an open quot
     expect relations(tab)[0].starts_with("Has the same conditions as “Refer with the loss history”")
     tab.type("Recent claims from", "4")
     expect relations(tab) == ["Overrides “Refer with the loss history”."]
+    tab.click(css("[type=radio][value=inform]"))
+    expect relations(tab)[1].starts_with("This overrides a more serious note")
+    tab.click(css("[type=radio][value=decline]"))
     expect tab.texts(css(".preview .level, .preview .origin, .preview li"))
       == ["Decline", "Claims", "Recent claims: 4 to 20"]
 

@@ -22,6 +22,9 @@ pub view NotePreview(draft: Draft<Advice>, form_questions: [Question], others: [
     source: draft.source.value() else "",
     conditions: @usable,
   }
+  live softens = @rivals.any(it => {
+    Int(it.advice.level) < Int(@advice.level) and narrowing.is_narrower(form_questions, @usable, it.advice.conditions)
+  })
 
   <aside class="preview stack" aria-label="Preview">
     <h2>"What agents will see"</h2>
@@ -39,6 +42,9 @@ pub view NotePreview(draft: Draft<Advice>, form_questions: [Question], others: [
       <p class="relation">"No customer can get both this and another note on its subject."</p>
     } else {
       <Relations form_questions={form_questions} mine={@usable} rivals={@rivals}/>
+      if @softens {
+        <p class="relation warning">"This overrides a more serious note, so agents will take it as an exception to that one."</p>
+      }
     }
   </aside>
 }
