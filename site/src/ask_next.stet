@@ -15,7 +15,7 @@ pub view AskNext(next: Question?, advised: Guidance, on.reply: Reply, on.skip: I
     class.done={advised.undecided.is_empty()}
     aria-label="Ask next"
     tabindex="-1"
-    on.focus={Window.focus("next-number")}
+    on.focus={if next?.kind is some(:number(_)) { Window.focus("next-number") }}
   >
     if next is some(question) {
       waiting = guidance.count_waiting_on(advised.undecided, question.id)
