@@ -4,7 +4,7 @@
 import ./conditions
 import ./conditions { Condition, Test, verdict }
 import ./questions
-import ./questions { Answer, Answers, Kind, Question }
+import ./questions { Answer, Answers, Question, with_answer }
 
 pub fn is_narrower(form: [Question], narrow: [Condition], wide: [Condition]) -> Bool {
   is_within(form, narrow, wide) and not is_within(form, wide, narrow)
@@ -32,40 +32,71 @@ fn test_on(given: [Condition], question: Question) -> Test {
   given.first_where(it => it.question == question.id)?.test else conditions.anything(question.kind)
 }
 
-// ## What "strictly narrower" means
+// ## What "within" means
+// A customer is a form with every question answered.
 
-spec fn is_complete(form: [Question], answers: Answers) -> Bool {
-  every question in form {
-    answers.get(question.id) is some(answer) and question.kind.accepts(answer)
-  }
-}
-
-// Every customer who meets the narrower conditions meets the wider ones.
-pub proof fn wider_covers_narrower(
-  form: [Question],
-  narrow: [Condition],
-  wide: [Condition],
-  answers: Answers,
-) {
-  require is_narrower(form, narrow, wide) and is_complete(form, answers)
-  require verdict(narrow, answers) is :met
-  claim verdict(wide, answers) is :met
-}
-
-// And some customer meets only the wider ones, since there's an answer that those allow and the
-// narrower ones don't.
-pub proof fn wider_covers_more(form: [Question], narrow: [Condition], wide: [Condition]) {
-  require is_narrower(form, narrow, wide)
-    and conditions.fit(form, narrow)
-    and conditions.fit(form, wide)
-  claim any it in narrow {
-    any answer: Answer {
-      questions.find(form, it.question) is some(question)
-        and question.kind.accepts(answer)
-        and not it.test.passes(answer)
-        and every other in wide { other.question != it.question or other.test.passes(answer) }
+spec fn is_customer(form: [Question], answers: Answers) -> Bool {
+  every id: Int {
+    if questions.find(form, id) is some(question) {
+      answers.get(id) is some(answer) and question.kind.accepts(answer)
     }
   }
+}
+
+// If `inner` is within `outer`, every customer who meets it meets `outer` too.
+pub proof fn within_has_no_exception(
+  form: [Question],
+  inner: [Condition],
+  outer: [Condition],
+  customer: Answers,
+) {
+  require is_within(form, inner, outer)
+  require is_customer(form, customer) and verdict(inner, customer) is :met
+  claim verdict(outer, customer) is :met
+}
+
+// If it isn't, some answer slips past `inner` and fails one of `outer`'s conditions.
+pub proof fn not_within_lets_an_answer_slip(
+  form: [Question],
+  inner: [Condition],
+  outer: [Condition],
+) {
+  require not is_within(form, inner, outer)
+  require conditions.fit(form, inner) and conditions.fit(form, outer)
+  claim any it in outer {
+    any answer: Answer { slips_past(form, inner, it, answer) }
+  }
+}
+
+// Give that answer to any customer who meets `inner`, and they still do, but fail the condition.
+pub proof fn a_slip_is_an_exception(
+  form: [Question],
+  inner: [Condition],
+  condition: Condition,
+  answer: Answer,
+  customer: Answers,
+) {
+  require slips_past(form, inner, condition, answer)
+  require is_customer(form, customer) and verdict(inner, customer) is :met
+
+  spec changed = with_answer(customer, condition.question, answer)
+  claim is_customer(form, changed) and verdict(inner, changed) is :met
+  claim condition.verdict(changed) is :ruled_out
+}
+
+// Whether the form and `given` both allow this answer, though it fails `condition`.
+spec fn slips_past(
+  form: [Question],
+  given: [Condition],
+  condition: Condition,
+  answer: Answer,
+) -> Bool {
+  questions.find(form, condition.question) is some(question)
+    and question.kind.accepts(answer)
+    and not condition.test.passes(answer)
+    and every other in given {
+      other.question != condition.question or other.test.passes(answer)
+    }
 }
 
 pub proof fn within_is_transitive(

@@ -67,6 +67,12 @@ pub fn Kind.keeps_meaning_of(self, earlier: Kind) -> Bool {
   }
 }
 
+// An answer of none clears the question.
+pub fn with_answer(take answers: Answers, id: Int, answer: Answer?) -> Answers {
+  if answer is some(given) { answers[id] = given } else { _ = answers.swap_remove(id) }
+  answers
+}
+
 // Leaves out the saved answers that the form no longer offers, so that they count as unanswered.
 pub fn accepted(form: [Question], saved: Answers) -> Answers {
   claim every id: Int {

@@ -80,13 +80,8 @@ export mutation set_answer(
   answer: Answer?,
 ) {
   var quote = access.quote(db, user, id)
-  if answer is some(given) {
-    check_answer(db.form, question_id, given)
-    quote.answers[question_id] = given
-  } else {
-    _ = quote.answers.swap_remove(question_id)
-  }
-
+  if answer is some(given) { check_answer(db.form, question_id, given) }
+  quote.answers = questions.with_answer(quote.answers, question_id, answer)
   save(edit db, tx, id, quote)
 }
 

@@ -1,7 +1,7 @@
 // The form as an agent fills it in.
 import ../../share/guidance
 import ../../share/guidance { Guidance }
-import ../../share/questions { Answer, Answers, Question }
+import ../../share/questions { Answer, Answers, Question, with_answer }
 import ./answer_fields { AnswerField }
 
 // An answer of none clears the question.
@@ -9,11 +9,7 @@ pub data Reply { question_id: Int, answer: Answer? }
 
 pub fn with_replies(take answers: Answers, replies: [Reply]) -> Answers {
   for reply in replies {
-    if reply.answer is some(answer) {
-      answers[reply.question_id] = answer
-    } else {
-      _ = answers.swap_remove(reply.question_id)
-    }
+    answers = with_answer(answers, reply.question_id, reply.answer)
   }
 
   answers

@@ -22,8 +22,10 @@ pub view NotePreview(draft: Draft<Advice>, form_questions: [Question], others: [
     source: draft.source.value() else "",
     conditions: @usable,
   }
+
   live softens = @rivals.any(it => {
-    Int(it.advice.level) < Int(@advice.level) and narrowing.is_narrower(form_questions, @usable, it.advice.conditions)
+    Int(it.advice.level) < Int(@advice.level)
+      and narrowing.is_narrower(form_questions, @usable, it.advice.conditions)
   })
 
   <aside class="preview stack" aria-label="Preview">
@@ -43,7 +45,9 @@ pub view NotePreview(draft: Draft<Advice>, form_questions: [Question], others: [
     } else {
       <Relations form_questions={form_questions} mine={@usable} rivals={@rivals}/>
       if @softens {
-        <p class="relation warning">"This overrides a more serious note, so agents will take it as an exception to that one."</p>
+        <p class="relation warning">
+          "This overrides a more serious note, so agents will take it as an exception to that one."
+        </p>
       }
     }
   </aside>
