@@ -127,6 +127,8 @@ proof fn narrowest_is_unbeaten(form: [Question], others: [Note], note: Note) {
     so_far = narrowest(form, earlier, note)
     narrowest_is_unbeaten(form, earlier, note)
     overriding_is_transitive(form, last, so_far, note)
+
+    // An earlier note that overrode the last would have overridden `so_far` too.
     prove every other in earlier { not overrides(form, other, found) } by {
       overriding_is_transitive(form, other, last, so_far)
     }
@@ -139,6 +141,8 @@ proof fn overriding_is_transitive(form: [Question], a: Note, b: Note, c: Note) {
   (first, second, third) = (a.advice.conditions, b.advice.conditions, c.advice.conditions)
   if overrides(form, a, b) and overrides(form, b, c) {
     narrowing.within_is_transitive(form, first, second, third)
+
+    // If the widest were within the narrowest, it would be within the middle one too.
     if narrowing.is_within(form, third, first) {
       narrowing.within_is_transitive(form, third, first, second)
     }
