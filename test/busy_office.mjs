@@ -1,0 +1,77 @@
+#!/usr/bin/env node
+// Fills the built server with the longest form, 300 notes and 1,000 quotes for one agent, and checks
+// that the list of quotes, which works out the advice for each, is still right and still quick.
+import assert from "node:assert/strict";
+import { spawn } from "node:child_process";
+import { setTimeout as sleep } from "node:timers/promises";
+
+const { PROGRAM, URL: base } = process.env;
+const [questionCount, subjectCount, notesPerSubject, quoteCount] = [40, 30, 10, 1000];
+const login = { email: "lead@example.com", password: "a-long-test-password" };
+let cookie = "";
+
+async function call(name, args = {}) {
+  const reply = await fetch(`${base}/_calls/${name}`, {
+    method: "POST",
+    headers: { "content-type": "application/json", origin: base, cookie, "idempotency-key": crypto.randomUUID() },
+    body: JSON.stringify(args),
+  });
+  const text = await reply.text();
+  assert.ok(reply.ok, `${name}: ${reply.status} ${text}`);
+  cookie ||= reply.headers.getSetCookie().map(line => line.split(";")[0]).join("; ");
+  return text && JSON.parse(text);
+}
+
+async function waitUntilServing() {
+  for (let tries = 0; tries < 300; tries++) {
+    if (await fetch(`${base}/healthz`).then(reply => reply.ok, () => false)) return;
+    await sleep(100);
+  }
+  assert.fail("the server didn't start");
+}
+
+// Subject n has a ladder of notes on question n, each narrower than the one before.
+async function addAdvice() {
+  const kind = { number: { unit: "years", least: 0, most: 100 } };
+  for (let n = 1; n <= questionCount; n++) {
+    await call("questionnaire/add", { fields: { label: `Q${n}`, prompt: `Question ${n}?`, kind } });
+  }
+  for (let question = 1; question <= subjectCount; question++) {
+    for (let low = 1; low <= notesPerSubject; low++) {
+      const conditions = [{ question, test: { range: { low } } }];
+      const advice = { subject: `S${question}`, title: `From ${low}`, body: "x".repeat(2000), conditions };
+      await call("notes/post", { advice });
+    }
+  }
+}
+
+// Each answer makes a whole ladder apply, so that nine of its ten notes are overridden.
+async function addQuote(n) {
+  const id = await call("quotes/start", { customer: { name: `Customer ${n}` } });
+  for (let question = 1; question <= 5; question++) {
+    await call("quotes/set_answer", { id, question_id: question, answer: { number: 50 } });
+  }
+}
+
+const env = { ...process.env, ADMIN_EMAIL: login.email, ADMIN_PASSWORD: login.password };
+const server = spawn(PROGRAM, { env, stdio: "ignore", timeout: 120_000 });
+try {
+  await waitUntilServing();
+  await call("account/sign_in", login);
+  await addAdvice();
+  for (let n = 0; n < quoteCount; n += 20) {
+    await Promise.all(Array.from({ length: 20 }, (_, i) => addQuote(n + i)));
+  }
+
+  const started = performance.now();
+  const { quotes } = await call("quotes/list");
+  const elapsed = Math.round(performance.now() - started);
+  console.log(`listed ${quotes.length} quotes in ${elapsed} ms`);
+  assert.equal(quotes.length, quoteCount);
+  for (const { unread, undecided, ask_next } of quotes) {
+    assert.deepEqual([unread, undecided, ask_next], [5, 250, "Q6"]);
+  }
+  assert.ok(elapsed < 5000, "the list is too slow");
+} finally {
+  server.kill();
+}
