@@ -6,7 +6,7 @@ import ./account { joined, signed_in }
 import ../share/questions { Answer }
 import ./questionnaire { asking, change_kind, number, one_of, question }
 import ./main { play }
-import ./notes { aged, made_of, post_note, with_roof_form }
+import ./notes { aged, made_of, post_note, retitle, with_roof_form }
 import ./people { invited }
 import ./quotes { start_quote }
 
@@ -72,6 +72,14 @@ fn set_up_users(name: Str) -> Customer {
   expect signed_out.post("/_calls/sign_out", "").status() == 204
   ((clerk, _), (leaver, leaver_id)) =
     (invited("clerk-{name}", :underwriter), invited("left-{name}", :underwriter))
+
+  // These show the test how to change the advice, and leave it as it was for the other user.
+  added = admin.send(Server.questionnaire.add(asking("Pets", one_of(["Cat", "Dog"]))))
+  admin.send(Server.questionnaire.remove(Seen.of(question(admin, added))))
+  note_id = post_note(admin, "Refer it", [aged(40)])
+  retitle(admin, note_id, "Decline it")
+  admin.send(Server.notes.set_withdrawn(note_id, Seen.of(2), true))
+
   for agent in [copy user, copy leaver] {
     _ = start_quote(agent, name, [(1, :number(30)), (2, :choice(1))])
   }

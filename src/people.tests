@@ -62,3 +62,14 @@ test "a lead can disable another, even the first, but not themselves" with scena
     expect ann.send(Server.people.set_disabled(ann_id, true)) fails e and e.kind is :forbidden
   })
 }
+
+test "an invitation that's over a week old doesn't let anyone in" with scenarios {
+  play(() => {
+    (lead, since) = (signed_in("admin"), checkpoint())
+    lead.send(Server.people.invite("ann", "ann@example.com", :agent))
+    code = mailed_code("ann", since)
+    scenarios.wait(24h * 8)
+    expect anonymous().send(Server.reset.set_password(code, "a-password")) fails e
+      and e.kind is :invalid
+  })
+}

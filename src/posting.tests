@@ -6,6 +6,7 @@ import ./advising { standing }
 import ./answering { open_quote }
 import ./main { play }
 import ./notes { retitle }
+import ./people { invited }
 import ./questionnaire { asking, change_kind, one_of }
 import ./sample { with_sample }
 
@@ -108,5 +109,19 @@ test "a note can be mended if a colleague removes its choice while it's being wr
     tab.click("A removed choice")
     tab.click("Post")
     expect tab.is_visible("In force (14)")
+  })
+}
+
+test "an underwriter who is demoted with the editor open can no longer post" {
+  play(() => {
+    (uma, uma_id) = invited("uma", :underwriter)
+    (tab, lead) = (uma.open_tab("/notes/new"), signed_in("admin"))
+    tab.type("Subject", "Roof")
+    tab.type("Headline", "Anything goes")
+    tab.set_network(:late_request(2s))
+    tab.click("Post")
+    lead.send(Server.people.set_role(uma_id, :agent))
+    expect becomes_true(30s, () => tab.is_visible("Only underwriters can open this page."))
+    expect lead.send(Server.notes.guidebook()).notes.is_empty()
   })
 }

@@ -186,3 +186,19 @@ test "a link to someone else's quote shows nothing of it" with test_tabs {
     expect tab.is_visible("That quote has been deleted, or isn't yours.")
   })
 }
+
+test "a quote that's deleted on one device closes on the other, even on a slow line"
+    with test_tabs {
+  play(() => {
+    ann = joined("ann")
+    address = "/quotes/{start_quote(ann, "Pat")}"
+    (laptop, phone) = (ann.open_tab(address), ann.open_tab(address, browser: "phone"))
+    laptop.click("More for this quote")
+    laptop.click("Delete quote")
+    laptop.set_network(each(:late_request(2s), :lost_reply(1)))
+    laptop.click("Delete")
+    wait(40s)
+    expect laptop.is_visible("No quotes yet")
+    expect phone.is_visible("That quote has been deleted, or isn't yours.")
+  })
+}

@@ -1,0 +1,16 @@
+// Someone presses and types at random on each screen. A panic in the page or the server fails this.
+import test_tabs
+import server/scenarios
+import ./main { play }
+import ./quotes { start_quote }
+import ./sample { with_sample }
+
+test "no screen breaks under random use" with scenarios, test_tabs {
+  set_time_limit(2m)
+  play(() => {
+    uma = with_sample()
+    quote = "/quotes/{start_quote(uma, "Pat", [(3, :number(30))])}"
+    uma.open_tab(each(quote, "/", "/try", "/notes", "/notes/new", "/notes/2/edit", "/form"))
+      .run_random_steps(40)
+  })
+}
