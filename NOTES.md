@@ -4,17 +4,18 @@ A *quote* is one customer's saved copy of the form, however few of its questions
 
 ## Open questions
 - **Should strangers be able to join?** The brief doesn't say. Underwriting advice is confidential, so people are invited. One line in share/joining.stet changes that.
-- **May a lenient note override a strict one?** The brief goes only by conditions, so a narrower "Good to know" overrides a broader "Decline". That's how an exception is written. The agent can still read the overridden note.
+- **May a lenient note override a strict one?** The brief goes only by conditions, so a narrower "Good to know" overrides a broader "Decline". That's how an exception is written. The editor warns the underwriter, and the agent can still read the overridden note.
 - **Should a quote keep the advice of the day that it was saved?** It always shows today's.
+- **Should rewording a question or a choice clear its saved answers?** They're kept, so that mending a typo costs agents nothing. The editor tells the underwriter to keep the meaning, and nothing can check that.
 - **Who gets the quotes of an agent who leaves?** Nobody, since each is seen only by its agent.
 
 ## Rules that must always hold
 | Who | May |
 |-|-|
-| A visitor | Sign in, and nothing else |
-| An agent | Read the form and the notes. Start, answer, rename and delete their own quotes |
+| A visitor | Sign in, or set a password from a mailed link |
+| An agent | Read the form and the notes in force. Start, answer, rename and delete their own quotes |
 | An underwriter | All of that, change the form and the notes, and invite or disable agents |
-| A lead underwriter | All of that, and give out roles. The first comes from the server's settings |
+| A lead underwriter | All of that, give out roles, and demote or disable anyone else. The first comes from the server's settings |
 
 1. Nobody else can see or change my quotes, not even a lead underwriter.
 2. Only underwriters can change the form or the notes.
@@ -23,4 +24,20 @@ A *quote* is one customer's saved copy of the form, however few of its questions
 5. One note overrides another only when both apply, they're on the same subject, and its conditions are strictly narrower: every customer who meets them meets the other's too, and some customer meets only the other's.
 6. Overriding never leaves me without advice. If a note applies, I'm shown either it or a narrower one on its subject.
 7. The question to ask next is the unanswered one that the most undecided notes depend on.
-8. A change to the form never breaks a note, and never turns my saved answer into a different one.
+8. A change to the form never breaks a note, and a question keeps its type and its unit for good.
+
+## Other rules
+- There's one form, of up to 40 questions. Each is a yes or no, one of 2 to 60 choices, or a whole number between two limits.
+- A note has at most one condition on each question, and a range includes both of its ends. A note with no conditions is for every customer.
+- A condition is refused if no answer meets it, if every answer does, or if it names one that the form doesn't offer. So is a change to the form that would do that to any note, even a withdrawn one.
+- "Narrower" goes by the form's limits, so "at most 9" and "0 to 9" are the same when 0 is the lowest answer. Notes with the same conditions, or ones that only overlap, are both shown.
+- A choice that's added to a question meets no existing condition on it until an underwriter ticks it there.
+- Subjects that differ only in case or spacing are one subject.
+- A note's level sets its color and its place in the list, and nothing else.
+- A tie for the question to ask next goes to the earlier one on the form. An undecided note counts even if it would be overridden once it applied.
+- "Skip for now" offers the next best question. The skipped one stays unanswered, and comes back when the quote is next opened.
+- Each answer is saved as it's given. If two devices answer the same question, the later one stands.
+- A saved answer that the form no longer offers counts as unanswered, and the agent is told to ask again.
+- A note that an agent has ticked as read on a quote is unread again once it's edited or reinstated.
+- A withdrawn note is hidden from agents, and overrides nothing. Only a withdrawn note can be deleted.
+- The sample can only be loaded while there are no questions and no notes.
