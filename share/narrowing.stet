@@ -7,6 +7,9 @@ import ./questions
 import ./questions { Answer, Answers, Question, with_answer }
 
 pub fn is_narrower(form: [Question], narrow: [Condition], wide: [Condition]) -> Bool {
+  // The lemmas below say what `is_within` means for customers, and this ties "narrower" to them.
+  claim result == (is_within(form, narrow, wide) and not is_within(form, wide, narrow))
+
   is_within(form, narrow, wide) and not is_within(form, wide, narrow)
 }
 
