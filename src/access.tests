@@ -10,15 +10,13 @@ import ./notes { aged, made_of, post_note, retitle, with_roof_form }
 import ./people { invited }
 import ./quotes { start_quote }
 
-// This fails if a user can see or change what's another's, or use what's only for staff. It finds
-// each export by itself, so keep it when you replace the example. If the app is meant to share
-// something, list that here.
+// This fails if a user can see or change what's another's, or use what's only for underwriters. It
+// finds each export by itself, so whatever is meant to be shared has to be listed here.
 test "each route keeps users apart" with scenarios {
   set_time_limit(5m)
   access_test.run(play_with_advice, set_up_users, [
     :shared("/_calls/account/join"),
     :shared("/_calls/reset/*"),
-    :shared("/_calls/questionnaire/list"),
     :shared("/_calls/notes/guidebook /_calls/notes/library"),
     // Every agent's quotes refer to the same questions and notes.
     :shared_input("/_calls/quotes/set_answer", "question_id"),
@@ -27,8 +25,7 @@ test "each route keeps users apart" with scenarios {
 }
 
 // The test above lets a `:shared` route send anything. This one plays a scene twice, changing only
-// a secret, and fails if any route then sends an outsider something different. Copy it for each
-// thing that your app hides, such as a private title or a bid.
+// a secret, and fails if any route then sends an outsider something different.
 test "only underwriters can tell what an agent's email address is" with scenarios {
   set_time_limit(5m)
   two_worlds.run(play, worlds => {
@@ -86,10 +83,9 @@ fn set_up_users(name: Str) -> Customer {
 
   Customer {
     people: [user],
-    staff: [copy admin, copy clerk],  // They may see every user's data.
+    staff: [copy admin, copy clerk],  // The test above checks what they can't see.
     staff_only: [
-      "/_calls/people/* /_calls/sample/*",
-      "/_calls/questionnaire/* except /_calls/questionnaire/list",
+      "/_calls/people/* /_calls/questionnaire/* /_calls/sample/*",
       "/_calls/notes/* except /_calls/notes/guidebook /_calls/notes/library",
     ],
     refused: [(signed_out, "/_calls/account/me"), (clerk, only_for_leads)],

@@ -125,3 +125,12 @@ test "an underwriter who is demoted with the editor open can no longer post" {
     expect lead.send(Server.notes.guidebook()).notes.is_empty()
   })
 }
+
+test "a large number in a range can be typed with commas" {
+  play(() => {
+    tab = with_sample().open_tab("/notes/new")
+    add_condition(tab, "Rebuild cost")
+    tab.type("Rebuild cost up to", "1,250,000")
+    expect tab.texts(css(".preview li")) == ["Rebuild cost: $1,250,000 or less"]
+  })
+}

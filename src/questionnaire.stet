@@ -1,7 +1,8 @@
-// The form. Everyone who is signed in reads it, and `Staff` limits each change to underwriters.
+// Changes to the form, which `Staff` limits to underwriters. It's read with the notes, in
+// notes.stet.
 import calls { Edit, Seen }
 import unicode
-import server/backend { Staff, User }
+import server/backend { Staff }
 import ../share/conditions
 import ../share/questions
 import ../share/questions { Choice, Hint, Kind, Label, Prompt, Question }
@@ -22,8 +23,6 @@ pub fn QuestionFields.new(question: Question) -> QuestionFields {
 fn QuestionFields.with_id(self, id: Int) -> Question {
   Question { id, label: @label, prompt: @prompt, hint: @hint, kind: @kind }
 }
-
-export query list(_user: User, db: State) -> List<Question> { db.form }
 
 export mutation add(_: Staff, edit db: State, fields: QuestionFields) -> Int {
   append(edit db, fields)

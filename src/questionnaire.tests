@@ -4,6 +4,7 @@ import ../share/questions { Scale, Unit }
 import ./account { joined, signed_in }
 import ./main { play }
 import ./people { invited }
+import ./notes
 
 with scenarios
 
@@ -21,7 +22,7 @@ pub fn one_of(labels: [Str]) -> Kind {
 }
 
 pub fn question(client: TestClient, id: Int) -> Question {
-  copy (questions.find(client.send(Server.questionnaire.list()), id)
+  copy (questions.find(client.send(Server.notes.guidebook()).form, id)
     else panic("it isn't on the form"))
 }
 
@@ -31,7 +32,7 @@ pub fn change_kind(client: TestClient, id: Int, kind: Kind) {
 }
 
 fn labels(client: TestClient) -> List<Text> {
-  client.send(Server.questionnaire.list()).map(it => Text(it.label))
+  client.send(Server.notes.guidebook()).form.map(it => Text(it.label))
 }
 
 test "an underwriter adds, moves and removes questions, and an id is never used again" {
@@ -59,7 +60,7 @@ test "an agent can read the form but not change it, and a visitor can do neither
     expect ann.send(Server.questionnaire.move(id, none)) fails e and e.kind is :forbidden
     expect ann.send(Server.questionnaire.remove(Seen.of(question(ann, id)))) fails e
       and e.kind is :forbidden
-    expect anonymous().send(Server.questionnaire.list()) fails e and e.kind is :signed_out
+    expect anonymous().send(Server.notes.guidebook()) fails e and e.kind is :signed_out
   })
 }
 

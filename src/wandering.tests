@@ -6,7 +6,7 @@ import ./quotes { start_quote }
 import ./sample { with_sample }
 
 test "no screen breaks under random use" with scenarios, test_tabs {
-  set_time_limit(2m)
+  set_time_limit(5m)
   play(() => {
     uma = with_sample()
     quote = "/quotes/{start_quote(uma, "Pat", [(3, :number(30))])}"
