@@ -3,7 +3,8 @@ import calls { Seen }
 import test_tabs { BrowserTab, css }
 import server/scenarios { becomes_true }
 import ../share/conditions { Condition }
-import ./account { joined }
+import ../share/questions { Answer }
+import ./account { joined, signed_in }
 import ./answering { choose, enter, open_quote }
 import ./main { play }
 import ./notes { post_note, retitle, with_roof_form }
@@ -155,5 +156,32 @@ test "a menu under Ask next waits for its button" {
     expect asking(tab) == ["Region?", "The last undecided note depends on this."]
     tab.click("Answer")
     expect standing(tab) == ["Wind"]
+  })
+}
+
+test "a note only speaks of the others on its own subject" {
+  play(() => {
+    _ = with_sample()
+    answers: List<(Int, Answer)> = [
+      (3, :number(30)), (4, :choice(2)), (7, :choice(1)), (8, :choice(2)),
+    ]
+    tab = open_quote(joined("ann"), answers)
+    expect standing(tab) == [unfenced, no_inspection] and tab.count(css(".relation")) == 0
+    expect tab.texts(css(".overridden summary"))
+      == ["Overrides “{liability}”", "Overrides “{inspection}”"]
+  })
+}
+
+test "a double click doesn't also answer the question that appears under it" {
+  play(() => {
+    lead = signed_in("admin")
+    for label in ["Pool", "Dog"] {
+      id = lead.send(Server.questionnaire.add(questionnaire.asking(label)))
+      _ = post_note(lead, label, [Condition { question: id, test: :one_of([1]) }])
+    }
+
+    tab = open_quote(lead)
+    tab.double_click(css(".ask-next button", text: "No"))
+    expect asking(tab)[0] == "Dog?" and tab.is_visible("1 of 2 answered")
   })
 }

@@ -77,6 +77,7 @@ test "an edit doesn't overwrite a colleague's until its writer says so" {
     uma = with_sample()
     tab = uma.open_tab("/notes")
     tab.click("Edit Refer every wood shake roof")
+    expect relations(tab) == ["Can apply together with “Get a roof inspection before binding”."]
     tab.type("Headline", "Mine")
     tab.click("Metal")
     retitle(signed_in("admin"), 4, "Theirs")

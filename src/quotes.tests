@@ -122,6 +122,16 @@ test "a quote is started once, even if the server crashes or its disk fails" {
   })
 }
 
+test "an overridden note doesn't count as a quote's strongest advice" {
+  play(() => {
+    (_, ann) = (with_sample(), joined("ann"))
+
+    // A metal roof of this age needs no inspection.
+    _ = start_quote(ann, "Pat", [(3, :number(30)), (4, :choice(2))])
+    expect newest(ann).level == :inform and newest(ann).unread == 1
+  })
+}
+
 // ## Through the page
 
 test "a new agent has no quotes, and a visitor is asked to sign in" with test_tabs {
