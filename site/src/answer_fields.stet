@@ -43,11 +43,10 @@ pub view AnswerField(
 view ChoiceButtons(label: Str, choices: [Choice], answer: Answer?, on.answer: Answer?) {
   <div class="choices" role="group" aria-label={label}>
     for choice in choices {
-      // The next question may appear under the pointer, and a double click mustn't answer it too.
       <button
         type="button"
         aria-pressed={answer == Answer.choice(choice.id)}
-        on.click={if event.click_count <= 1 { on.answer(Answer.choice(choice.id)) }}
+        on.click={on.answer(Answer.choice(choice.id))}
       >
         {choice.label}
       </button>
