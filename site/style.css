@@ -34,4 +34,3 @@ fieldset[name=code] { display: contents }
 .relation { display: flex; gap: .4rem; margin: 0; font-size: .875rem }
 .relation:not(.warning) { color: var(--muted-foreground) }
 .relation svg { flex: none; margin-top: .2em }
-.tick { display: flex; flex: none; align-items: center; gap: .4rem; font-size: .8125rem; font-weight: 500 }

@@ -25,7 +25,7 @@ view QuoteScreen(id: Text) at "/quotes/{id}" in Shell {
   }))
 
   <title>{@quote.customer.name}</title>
-  <header>
+  <header class="quote-header">
     <hgroup><h1>{@quote.customer.name}</h1><p>{@quote.customer.address}</p></hgroup>
     <div class="row">
       <span class="muted" role="status">
