@@ -12,6 +12,18 @@ pub data Condition { key question: Int, test: Test }
 pub type Verdict = met | undecided | ruled_out
 
 pub fn Test.passes(self, answer: Answer) -> Bool {
+  // The other claims all call this, so only these would notice a mistake in it.
+  claim if self is :one_of(ids) {
+    result == any id in ids { answer == :choice(id) }
+  }
+
+  claim if self is :range(range) {
+    result
+      == (answer is :number(number)
+        and not (range.low is some(low) and number < low)
+        and not (range.high is some(high) and number > high))
+  }
+
   match (self, answer) {
     (:range(range), :number(number)) =>
       (range.low else number) <= number <= (range.high else number)

@@ -76,7 +76,6 @@ pub fn count_waiting_on(undecided: [Note], question_id: Int) -> Int {
   undecided.count(note => note.advice.conditions.any(it => it.question == question_id))
 }
 
-// Of two questions that tie, it's the earlier on the form.
 pub fn next_question(form: [Question], undecided: [Note], answers: Answers) -> Question? {
   claim if result is some(next) {
     form.has(next) and not answers.has(next.id) and count_waiting_on(undecided, next.id) > 0
@@ -86,6 +85,16 @@ pub fn next_question(form: [Question], undecided: [Note], answers: Answers) -> Q
     answers.has(other.id)
       or count_waiting_on(undecided, other.id)
         <= (if result is some(next) { count_waiting_on(undecided, next.id) } else { 0 })
+  }
+
+  // A tie goes to the earlier on the form, so each open question above it has fewer.
+  claim if result is some(next) {
+    any at in 0..form.size {
+      form[at] == next and every earlier in form[..at] {
+        answers.has(earlier.id)
+          or count_waiting_on(undecided, earlier.id) < count_waiting_on(undecided, next.id)
+      }
+    }
   }
 
   form

@@ -50,6 +50,15 @@ pub fn Kind.choices(self) -> List<Choice> {
 }
 
 pub fn Kind.accepts(self, answer: Answer) -> Bool {
+  // It accepts just what the form shows: one of its choices, or a number within its limits.
+  claim if answer is :choice(id) {
+    result == any choice in @choices() { choice.id == id }
+  }
+
+  claim if answer is :number(number) {
+    result == (self is :number(scale) and not (number < scale.least or number > scale.most))
+  }
+
   match (self, answer) {
     (:yes_no, :choice(id)) => id == yes or id == no
     (:choice(choices), :choice(id)) => choices.any(choice => choice.id == id)
