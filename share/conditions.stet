@@ -125,7 +125,25 @@ pub fn Condition.flaw(self, form: [Question], conditions: [Condition]) -> Flaw? 
 }
 
 pub fn fit(form: [Question], conditions: [Condition]) -> Bool {
+  claim result
+    == (conditions.all_distinct(it => it.question) and every it in conditions {
+      questions.find(form, it.question) is some(question) and suits(question.kind, it.test)
+    })
+
   conditions.all(condition => condition.flaw(form, conditions) is none)
+}
+
+// Whether a test names only answers that are offered, and tells some of those from the others.
+spec fn suits(kind: Kind, test: Test) -> Bool {
+  names_only_offered = match test {
+    :range(range) => (if range.low is some(low) { kind.accepts(:number(low)) } else { true })
+      and (if range.high is some(high) { kind.accepts(:number(high)) } else { true })
+    :one_of(ids) => every id in ids { kind.accepts(:choice(id)) }
+  }
+
+  names_only_offered
+    and (any answer: Answer { kind.accepts(answer) and test.passes(answer) })
+    and (any answer: Answer { kind.accepts(answer) and not test.passes(answer) })
 }
 
 // Says in words why the conditions don't fit, if they don't.

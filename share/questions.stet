@@ -38,6 +38,12 @@ pub const yes = 1
 pub const no = 2
 
 pub fn find(form: [Question], id: Int) -> read Question? {
+  claim if result is some(found) {
+    form.has(found) and found.id == id
+  } else {
+    every question in form { question.id != id }
+  }
+
   form.first_where(question => question.id == id)
 }
 
