@@ -89,7 +89,7 @@ pub fn share_an_answer(kind: Kind, first: Test, second: Test) -> Bool {
 
 // The choices that pass a test, or the lowest and highest numbers that do. A range has no gaps, so
 // one that has those two has all the rest.
-fn telling_answers(kind: Kind, test: Test) -> List<Answer> {
+pub fn telling_answers(kind: Kind, test: Test) -> List<Answer> {
   candidates: List<Answer> = match (kind, test) {
     (:number(scale), :range(range)) => [
       :number(max(scale.least, range.low else scale.least)),

@@ -46,6 +46,81 @@ spec fn is_customer(form: [Question], answers: Answers) -> Bool {
   }
 }
 
+// "Narrower" is what the spec means by it, for any conditions that can be saved.
+pub proof fn narrower_goes_by_customers(form: [Question], narrow: [Condition], wide: [Condition]) {
+  require questions.is_sound(form) and conditions.fit(form, narrow) and conditions.fit(form, wide)
+
+  spec has_no_exception = every customer: Answers { not meets_only(form, customer, narrow, wide) }
+  spec leaves_someone_out = any customer: Answers { meets_only(form, customer, wide, narrow) }
+  claim is_narrower(form, narrow, wide) == (has_no_exception and leaves_someone_out)
+
+  within_goes_by_customers(form, narrow, wide)
+  within_goes_by_customers(form, wide, narrow)
+}
+
+spec fn meets_only(
+  form: [Question],
+  customer: Answers,
+  met: [Condition],
+  other: [Condition],
+) -> Bool {
+  is_customer(form, customer)
+    and verdict(met, customer) is :met
+    and verdict(other, customer) is not :met
+}
+
+// One exception is enough to show that `inner` isn't within `outer`. It's made by taking any
+// customer who meets `inner`, and changing one answer.
+proof fn within_goes_by_customers(form: [Question], inner: [Condition], outer: [Condition]) {
+  require questions.is_sound(form) and conditions.fit(form, inner) and conditions.fit(form, outer)
+  claim is_within(form, inner, outer)
+    == every customer: Answers { not meets_only(form, customer, inner, outer) }
+
+  if is_within(form, inner, outer) {
+    prove every customer: Answers { not meets_only(form, customer, inner, outer) } by {
+      if is_customer(form, customer) and verdict(inner, customer) is :met {
+        within_has_no_exception(form, inner, outer, customer)
+      }
+    }
+  } else {
+    not_within_lets_an_answer_slip(form, inner, outer)
+    someone_meets(form, inner)
+    prove every it in outer {
+      every answer: Answer {
+        if slips_past(form, inner, it, answer) {
+          any customer: Answers { meets_only(form, customer, inner, outer) }
+        }
+      }
+    } by {
+      a_slip_is_an_exception(form, inner, it, answer, example(form, inner))
+      prove meets_only(form, with_answer(example(form, inner), it.question, answer), inner, outer)
+    }
+  }
+}
+
+// No note that can be saved is for nobody.
+pub proof fn someone_meets(form: [Question], given: [Condition]) {
+  require questions.is_sound(form) and conditions.fit(form, given)
+  claim is_customer(form, example(form, given)) and verdict(given, example(form, given)) is :met
+  claim any customer: Answers {
+    is_customer(form, customer) and verdict(given, customer) is :met
+  }
+}
+
+// Only the proofs call this. It can't panic, so the customer really exists.
+fn example(form: [Question], given: [Condition]) -> Answers {
+  require form.size <= questions.max_questions and form.all(it => it.kind.is_sound())
+  claim never panics
+  claim result.size <= form.size
+
+  Map.of(form, question => (question.id, example_answer(given, question)))
+}
+
+fn example_answer(given: [Condition], question: Question) -> Answer {
+  // In a sound form, there's always a first.
+  conditions.telling_answers(question.kind, test_on(given, question)).first() else :number(0)
+}
+
 // If `inner` is within `outer`, every customer who meets it meets `outer` too.
 pub proof fn within_has_no_exception(
   form: [Question],

@@ -34,6 +34,10 @@ pub type Answer = choice(Int) | number(Int)
 // By question id. An unanswered question has no entry, so there's no value to mistake for a no.
 pub type Answers = Map<Int, Answer>
 
+// The form is meant to be short enough to go through on the phone.
+pub const max_questions = 40
+pub const max_choices = 60
+
 pub const yes = 1
 pub const no = 2
 
@@ -70,6 +74,27 @@ pub fn Kind.accepts(self, answer: Answer) -> Bool {
     (:choice(choices), :choice(id)) => choices.any(choice => choice.id == id)
     (:number(scale), :number(number)) => scale.least <= number <= scale.most
     else => false
+  }
+}
+
+// Whether the form is within its limits, and each question has its own id and two or more answers.
+pub fn is_sound(form: [Question]) -> Bool {
+  claim result
+    == (form.size <= max_questions
+      and form.all_distinct(question => question.id)
+      and every question in form { question.kind.is_sound() })
+
+  form.size <= max_questions
+    and Set.of(form.map(question => question.id)).size == form.size
+    and form.all(question => question.kind.is_sound())
+}
+
+pub fn Kind.is_sound(self) -> Bool {
+  match self {
+    :yes_no => true
+    :choice(choices) => 2 <= choices.size <= max_choices
+      and Set.of(choices.map(choice => choice.id)).size == choices.size
+    :number(scale) => scale.least < scale.most
   }
 }
 

@@ -36,3 +36,16 @@ test "an answer that the form no longer offers counts as unanswered" {
   saved = answers_of([(age, :number(6)), (material, :choice(metal)), (99, :choice(no))])
   expect accepted(small_form(), saved) == answers_of([(material, :choice(metal))])
 }
+
+test "a form is sound only if each question has its own id and at least two answers" {
+  expect is_sound([]) and is_sound(small_form())
+  expect not is_sound(small_form() + small_form()[..1])
+
+  tin = Choice { id: 1, label: "Tin" }
+  kind = each(
+    Kind.number(Scale { unit: :years, least: 5, most: 5 }),
+    Kind.choice([tin]),
+    Kind.choice([tin, Choice { id: 1, label: "Slate" }]),
+  )
+  expect not is_sound([Question { ..small_form()[0], kind }])
+}

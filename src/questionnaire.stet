@@ -5,12 +5,10 @@ import unicode
 import server/backend { Staff }
 import ../share/conditions
 import ../share/questions
-import ../share/questions { Choice, Hint, Kind, Label, Prompt, Question }
+import ../share/questions {
+  Choice, Hint, Kind, Label, Prompt, Question, max_choices, max_questions,
+}
 import ./state { State }
-
-// The form is meant to be short enough to go through on the phone.
-const max_questions = 40
-const max_choices = 60
 
 // All of a question but its id.
 pub data QuestionFields { label: Label, prompt: Prompt, hint: Hint = "", kind: Kind = :yes_no }
