@@ -146,6 +146,20 @@ spec fn suits(kind: Kind, test: Test) -> Bool {
     and (any answer: Answer { kind.accepts(answer) and not test.passes(answer) })
 }
 
+// Moving a question breaks no note.
+pub proof fn fit_ignores_order(form: [Question], moved: [Question]) {
+  require is_permutation(moved, form)
+  claim if questions.is_sound(form) {
+    every given: List<Condition> { fit(moved, given) == fit(form, given) }
+  }
+
+  if questions.is_sound(form) {
+    prove every id: Int {
+      identical(questions.find(moved, id), questions.find(form, id))
+    }
+  }
+}
+
 // Says in words why the conditions don't fit, if they don't.
 pub fn first_problem(form: [Question], conditions: [Condition]) -> Text? {
   claim (result is none) == fit(form, conditions)

@@ -62,10 +62,14 @@ export mutation update(
 
 // Puts a question just before another, or last.
 export mutation move(_: Staff, edit db: State, id: Int, before: Int?) {
+  claim if succeeds { is_permutation(db.form, old db.form) }
+
   if before == id { return }
+  spec was = db.form
   question = db.form.remove(position_of(db, id))
   at = if before is some(next_id) { position_of(db, next_id) } else { db.form.size }
   db.form.insert(at, question)
+  proof conditions.fit_ignores_order(was, db.form)
 }
 
 // allow(mass-assignment): The question that was seen is only compared.

@@ -99,24 +99,58 @@ pub State is saved_state.Stored {
     same_meanings = last_question_id >= before.last_question_id
       and form.all(question => before.is_new_or_means_the_same(question))
     tx.guard_rule("a saved answer never comes to mean something else", same_meanings)
+
+    // So no mutation is ever stopped by one of the invariants below.
+    if not tx.skips_proof {
+      proved require if before.is_valid() { after.is_valid() }
+    }
   }
 
   // This is checked after every change too, and on the saved rows when a new release starts.
   fn invariants(before: State, after: State, edit checks: saved_state.Checks) {
-    State { form, notes, .. } = after
-    notes_fit = if form == before.form {
+    State { form, notes, last_question_id, .. } = after
+    checks.guard_rule("the form is sound", form == before.form or questions.is_sound(form))
+    checks.guard_rule(
+      "each question's id has been given out",
+      form.all(it => it.id <= last_question_id),
+    )
+
+    // A start has no notes before it, so it tests them all.
+    notes_fit = if form == before.form and before.notes.size() > 0 {
       notes.all_new_values(
         before.notes,
         note => note.advice.conditions,
         it => conditions.fit(form, it),
       )
     } else {
-      notes.all().values().all(note => conditions.fit(form, note.advice.conditions))
+      after.all_notes_fit()
     }
 
     checks.guard_rule("every note's conditions fit the form", notes_fit)
+
+    // So the rows that a release starts on are valid too, whichever release saved them.
+    proved require if before.is_valid() and checks.have_passed() { after.is_valid() }
   }
 }
+
+// What's always true of the saved data. The proofs in share/ rely on it.
+pub spec fn State.is_valid(self) -> Bool {
+  questions.is_sound(@form)
+    and (every question in @form { question.id <= @last_question_id })
+    and every id: Int {
+      if @notes.row(id) is some(note) { conditions.fit(@form, note.advice.conditions) }
+    }
+}
+
+fn State.all_notes_fit(self) -> Bool {
+  claim result == every id: Int {
+    if @notes.row(id) is some(note) { conditions.fit(@form, note.advice.conditions) }
+  }
+
+  @notes.all().values().all(note => conditions.fit(@form, note.advice.conditions))
+}
+
+pub proof fn new_state_is_valid() { claim State {}.is_valid() }
 
 fn State.is_new_or_means_the_same(self, question: Question) -> Bool {
   earlier = questions.find(@form, question.id) else return question.id > @last_question_id

@@ -63,3 +63,15 @@ test "every note's conditions fit the form" {
   expect not is_allowed("uma", :underwriter, db => { _ = db.form.remove(0) })
   expect is_allowed("uma", :underwriter, db => { _ = db.form.remove(1) })
 }
+
+test "the form is sound, and each question's id has been given out" {
+  pets = Question { id: 5, label: "Pets", prompt: "Any pets?", kind: :yes_no }
+  expect is_allowed("uma", :underwriter, db => {
+    db.form.push(pets)
+    db.last_question_id = 5
+  })
+
+  expect not is_allowed("uma", :underwriter, db => db.form.push(pets))
+  expect not is_allowed("uma", :underwriter, db => db.form.push(copy db.form[2]))
+  expect not is_allowed("uma", :underwriter, db => { db.form[1].kind = :choice([]) })
+}
