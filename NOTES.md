@@ -24,7 +24,8 @@ A *quote* is one customer's saved copy of the form, however few of its questions
 5. One note overrides another only when both apply, they're on the same subject, and its conditions are strictly narrower: every customer who meets them meets the other's too, and some customer meets only the other's.
 6. Overriding never leaves me without advice. If a note applies, I'm shown either it or a narrower one on its subject.
 7. The question to ask next is the unanswered one that the most undecided notes depend on.
-8. A change to the form never breaks a note, and a question keeps its type and its unit for good.
+8. A change to the form never breaks a note.
+9. A saved answer never comes to mean something else. A question keeps its type and its unit for good, and the id of a removed question or choice is never used again.
 
 ## Other rules
 - There's one form, of up to 40 questions. Each is a yes or no, one of 2 to 60 choices, or a whole number between two limits.
@@ -38,6 +39,7 @@ A *quote* is one customer's saved copy of the form, however few of its questions
 - "Skip for now" offers the next best question. The skipped one stays unanswered, and comes back when the quote is next opened.
 - Each answer is saved as it's given. If two devices answer the same question, the later one stands.
 - A saved answer that the form no longer offers counts as unanswered, and the agent is told to ask again.
+- A removed choice can't be put back, even by a colleague's open editor. Adding it again makes a new choice, with no saved answers.
 - A note that an agent has ticked as read on a quote is unread again once it's edited or reinstated.
 - A withdrawn note is hidden from agents, and overrides nothing. Only a withdrawn note can be deleted.
 - The sample can only be loaded while there are no questions and no notes.

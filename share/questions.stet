@@ -100,6 +100,12 @@ pub fn Kind.is_sound(self) -> Bool {
 
 // Whether an answer that was given to `earlier` still means the same. 20 years isn't 20 miles.
 pub fn Kind.keeps_meaning_of(self, earlier: Kind) -> Bool {
+  // The rules and the code both call this, so only this claim would notice a mistake in it.
+  claim result
+    == ((self is :yes_no) == (earlier is :yes_no)
+      and (self is :choice(_)) == (earlier is :choice(_))
+      and if self is :number(now) and earlier is :number(was) { now.unit == was.unit })
+
   match (self, earlier) {
     (:yes_no, :yes_no) | (:choice(_), :choice(_)) => true
     (:number(scale), :number(earlier_scale)) => scale.unit == earlier_scale.unit

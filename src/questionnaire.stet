@@ -3,6 +3,7 @@
 import calls { Edit, Seen }
 import unicode
 import server/backend { Staff }
+import server/store
 import ../share/conditions
 import ../share/questions
 import ../share/questions {
@@ -55,9 +56,29 @@ export mutation update(
 
   question = fields.with_id(id)
   check_question(db, question)
+  list_as_removed(
+    edit db.removed_choices,
+    id,
+    db.form[at].kind.choices().filter(it => not question.kind.accepts(:choice(it.id))),
+  )
   db.form[at] = question
   check_notes_still_fit(db)
   fields
+}
+
+fn list_as_removed(
+  edit removed: store.Table<(Int, Int), Label>,
+  question_id: Int,
+  choices: [Choice],
+) {
+  claim removed.has_same_origin(old removed)
+  claim every key: (Int, Int) {
+    (removed.row(key) is not none)
+      == ((old removed).row(key) is not none
+        or (key.0 == question_id and any it in choices { it.id == key.1 }))
+  }
+
+  for choice in choices { removed.put((question_id, choice.id), choice.label) }
 }
 
 // Puts a question just before another, or last.
@@ -100,6 +121,12 @@ fn position_of(db: State, id: Int) -> Size {
 }
 
 fn check_question(db: State, question: Question) {
+  claim if succeeds {
+    question.kind.is_sound() and every it in question.kind.choices() {
+      db.removed_choices.row((question.id, it.id)) is none
+    }
+  }
+
   name = unicode.name_key(question.label)
   if db.form.any(other => other.id != question.id and unicode.name_key(other.label) == name) {
     fail calls.invalid("Another question has that name.", field: "label")
@@ -111,6 +138,14 @@ fn check_question(db: State, question: Question) {
     :number(scale) => if scale.least >= scale.most {
       fail calls.invalid("The highest answer has to be above the lowest.")
     }
+  }
+
+  // Quotes may still hold a removed choice's id, and would take whatever has it for their answer.
+  for choice in question.kind.choices() {
+    label = db.removed_choices.get((question.id, choice.id)) else continue
+    fail calls.invalid(
+      "“{label}” was removed from this question. To offer it again, add it as a new choice."
+    )
   }
 }
 

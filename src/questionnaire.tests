@@ -158,6 +158,31 @@ test "an underwriter reorders the sample, and is told which note an edit would b
   })
 }
 
+test "an edit that would put back a choice that a colleague removed is explained, and can be mended"
+    with test_tabs {
+  play(() => {
+    lead = signed_in("admin")
+    id = lead.send(Server.questionnaire.add(asking("Roof", one_of(["Tin", "Slate", "Straw"]))))
+    tab = lead.open_tab("/form")
+    tab.click("Edit Roof")
+    tab.type("Choice 3", "Thatch")
+    change_kind(invited("uma", :underwriter).0, id, one_of(["Tin", "Slate"]))
+    scenarios.wait(5s)
+    tab.click("Save")
+    tab.click("Keep mine")
+    tab.click("Save")
+    expect tab.is_visible(
+      "“Straw” was removed from this question. To offer it again, add it as a new choice."
+    )
+
+    tab.click("Remove choice 3")
+    tab.click("Add a choice")
+    tab.type("Choice 3", "Thatch")
+    tab.click("Save")
+    expect tab.texts(css(".question-row p")) == ["Roof · Tin, Slate, Thatch"]
+  })
+}
+
 test "an agent isn't offered the form's editor" with test_tabs {
   play(() => {
     tab = joined("ann").open_tab("/form")

@@ -1,8 +1,9 @@
 import tasks
 import test_tabs { css, open_tab }
 import server/scenarios { TestClient, kill, wait }
+import ../share/questions { Choice }
 import ./account { joined, signed_in }
-import ./questionnaire { change_kind, number }
+import ./questionnaire { asking, change_kind, number, one_of }
 import ./main { play }
 import ./notes { aged, made_of, post_note, retitle, with_roof_form }
 import ./sample { with_sample }
@@ -64,6 +65,27 @@ test "an answer that the form stops offering is unanswered, and rules nothing ou
     expect newest(ann) is Summary { answered: 1, undecided: 0, .. }
     change_kind(uma, 1, number(0, 80))
     expect newest(ann) is Summary { answered: 0, undecided: 1, ask_next: "Roof age", .. }
+  })
+}
+
+test "a new choice can't take over the saved answers of one that was removed" {
+  play(() => {
+    (uma, ann) = (with_roof_form(), joined("ann"))
+    _ = start_quote(ann, "Pat", [(2, :choice(3))])
+    change_kind(uma, 2, one_of(["Shingle", "Metal"]))
+    expect newest(ann).answered == 0
+    kill()
+    scenarios.start([])
+
+    expect change_kind(uma, 2, one_of(["Shingle", "Metal", "Concrete"])) fails e
+      and e.message.contains("“Slate” was removed")
+    kept = one_of(["Shingle", "Metal"]).choices()
+    change_kind(uma, 2, :choice(kept + [Choice { id: 4, label: "Concrete" }]))
+    expect newest(ann).answered == 0
+
+    // The id is only used up on its own question.
+    _ = uma.send(Server.questionnaire.add(asking("Walls", one_of(["Brick", "Wood"]))))
+    change_kind(uma, 3, one_of(["Brick", "Wood", "Concrete"]))
   })
 }
 

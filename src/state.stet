@@ -6,7 +6,7 @@ import server/saved_state
 import server/store
 import ../share/advice { Advice }
 import ../share/conditions
-import ../share/questions { Answers, Question }
+import ../share/questions { Answers, Label, Question }
 import ./roles { Role }
 
 // A form shows the message that follows each `where`.
@@ -47,6 +47,9 @@ pub type State {
   pub last_question_id: Int = 0,
   pub last_note_id: Int = 0,
 
+  // A choice's id comes from the page, so the used-up ones are listed, each with its last label.
+  pub removed_choices: store.Table<(Int, Int), Label> = store.Table(),  // by question and choice
+
   // By the agent's id and then the quote's. Only access.stet can look inside one.
   pub quotes: store.Table<(Text, Text), Private<Quote>> = store.Table(),
 }
@@ -73,7 +76,7 @@ pub State is saved_state.Stored {
   // This runs after every change, whichever mutation, job or sign-up made it. If a rule is broken,
   // nothing is saved. `stet prove` shows that no mutation breaks one that has a `proved require`.
   fn rules(before: State, after: State, edit tx: saved_state.Tx) {
-    State { names, form, notes, last_question_id, last_note_id, quotes } = after
+    State { names, form, notes, last_question_id, last_note_id, removed_choices, quotes } = after
     is_underwriter = tx.role >= Role.underwriter.rank()
 
     only_own_name = names.all_changes(before.names, (member_id, _, _) => member_id == tx.user_id)
@@ -86,7 +89,7 @@ pub State is saved_state.Stored {
     kept_own_quotes = tx.keeps_rule("nobody can change someone else's quotes", only_own_quotes)
     proved require kept_own_quotes
 
-    same_form = form == before.form and last_question_id == before.last_question_id
+    same_form = after.has_form_of(before)
     kept_form = tx.keeps_rule("only underwriters can change the form", is_underwriter or same_form)
     proved require kept_form
 
@@ -96,27 +99,33 @@ pub State is saved_state.Stored {
       tx.keeps_rule("only underwriters can change the notes", is_underwriter or same_notes)
     proved require kept_notes
 
-    same_meanings = last_question_id >= before.last_question_id
-      and form.all(question => before.is_new_or_means_the_same(question))
+    same_meanings = same_form
+      or (last_question_id >= before.last_question_id
+        and form.all(question => before.is_new_or_means_the_same(question))
+        and before.form.all(question => after.keeps_track_of_choices(question))
+        and removed_choices.all_changes(before.removed_choices, (_, _, label) => label is not none))
     tx.guard_rule("a saved answer never comes to mean something else", same_meanings)
 
-    // So no mutation is ever stopped by one of the invariants below.
     if not tx.skips_proof {
+      proved require if before.is_valid() { same_meanings }
+
+      // The harm, said without the rule: no change brings a lost answer back as something else.
+      proved require if before.is_valid() { after.revives_no_answer(before) }
+
+      // So no mutation is ever stopped by one of the invariants below.
       proved require if before.is_valid() { after.is_valid() }
     }
   }
 
   // This is checked after every change too, and on the saved rows when a new release starts.
   fn invariants(before: State, after: State, edit checks: saved_state.Checks) {
-    State { form, notes, last_question_id, .. } = after
-    checks.guard_rule("the form is sound", form == before.form or questions.is_sound(form))
-    checks.guard_rule(
-      "each question's id has been given out",
-      form.all(it => it.id <= last_question_id),
-    )
+    State { form, notes, .. } = after
 
-    // A start has no notes before it, so it tests them all.
-    notes_fit = if form == before.form and before.notes.size() > 0 {
+    // Most changes leave the form alone, and needn't test it all again. A start has none before it.
+    same_form = not before.form.is_empty() and after.has_form_of(before)
+    checks.guard_rule("the form is valid", same_form or after.has_valid_form())
+
+    notes_fit = if same_form {
       notes.all_new_values(
         before.notes,
         note => note.advice.conditions,
@@ -135,11 +144,30 @@ pub State is saved_state.Stored {
 
 // What's always true of the saved data. The proofs in share/ rely on it.
 pub spec fn State.is_valid(self) -> Bool {
-  questions.is_sound(@form)
-    and (every question in @form { question.id <= @last_question_id })
-    and every id: Int {
-      if @notes.row(id) is some(note) { conditions.fit(@form, note.advice.conditions) }
-    }
+  @has_valid_form() and every id: Int {
+    if @notes.row(id) is some(note) { conditions.fit(@form, note.advice.conditions) }
+  }
+}
+
+fn State.has_form_of(self, before: State) -> Bool {
+  @form == before.form
+    and @last_question_id == before.last_question_id
+    and @removed_choices.all_changes(before.removed_choices, (_, _, _) => false)
+}
+
+// It's sound, each question's id has been given out, and no removed choice is offered.
+fn State.has_valid_form(self) -> Bool {
+  claim result
+    == (questions.is_sound(@form) and every question in @form {
+      question.id <= @last_question_id and every it in question.kind.choices() {
+        @removed_choices.row((question.id, it.id)) is none
+      }
+    })
+
+  questions.is_sound(@form) and @form.all(question => {
+    question.id <= @last_question_id
+      and question.kind.choices().all(it => not @removed_choices.has((question.id, it.id)))
+  })
 }
 
 fn State.all_notes_fit(self) -> Bool {
@@ -155,4 +183,35 @@ pub proof fn new_state_is_valid() { claim State {}.is_valid() }
 fn State.is_new_or_means_the_same(self, question: Question) -> Bool {
   earlier = questions.find(@form, question.id) else return question.id > @last_question_id
   question.kind.keeps_meaning_of(earlier.kind)
+}
+
+// Whether each of `earlier`'s choices is still offered or is listed as removed, unless the whole
+// question has gone.
+fn State.keeps_track_of_choices(self, earlier: Question) -> Bool {
+  question = questions.find(@form, earlier.id) else return true
+  earlier.kind.choices()
+    .all(it => question.kind.accepts(:choice(it.id)) or @removed_choices.has((earlier.id, it.id)))
+}
+
+// A choice that stops being offered is used up, and one that's used up stays so and isn't offered.
+spec fn State.revives_no_answer(self, before: State) -> Bool {
+  every question_id: Int {
+    every id: Int {
+      (if before.offers(question_id, id) {
+        @offers(question_id, id) or @has_used_up(question_id, id)
+      })
+        and (if before.has_used_up(question_id, id) {
+          @has_used_up(question_id, id) and not @offers(question_id, id)
+        })
+    }
+  }
+}
+
+spec fn State.offers(self, question_id: Int, choice_id: Int) -> Bool {
+  questions.find(@form, question_id) is some(question) and question.kind.accepts(:choice(choice_id))
+}
+
+spec fn State.has_used_up(self, question_id: Int, choice_id: Int) -> Bool {
+  @removed_choices.row((question_id, choice_id)) is not none
+    or (question_id <= @last_question_id and questions.find(@form, question_id) is none)
 }

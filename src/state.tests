@@ -1,7 +1,9 @@
 // These tests break each rule in `State.rules` on purpose. The mutations never do, so nothing else
 // would notice if a rule were weakened or removed.
 import ../share/conditions { Condition, aged }
-import ../share/questions { small_form }
+import ../share/questions { Choice, material, small_form }
+
+const straw = 40
 
 fn quote_of(owner: Str) -> Private<Quote> {
   Private(owner, Quote { customer_name: "Pat", updated_at: Moment.epoch() })
@@ -12,10 +14,11 @@ fn note_for(condition: Condition) -> PostedNote {
   PostedNote { advice, editor_id: "uma", edited_at: Moment.epoch() }
 }
 
-// Returns whether the rules let `user_id` make this edit, starting from a small form, one
-// note and one quote of Ann's.
+// Returns whether the rules let `user_id` make this edit, starting from a small form that used to
+// offer straw, one note and one quote of Ann's.
 fn is_allowed(user_id: Str, role: Role, make_edit: fn(edit State)) -> Bool {
   var before = State { form: small_form(), last_question_id: 4 }
+  before.removed_choices.insert((material, straw), "Straw")
   before.notes.insert(1, note_for(aged(2, none)))
   before.quotes.insert(("ann", "1"), quote_of("ann"))
   var after = copy before, tx = saved_state.fake_tx(user_id, Moment.epoch(), role.rank())
@@ -43,12 +46,28 @@ test "nobody can change someone else's quotes" {
 test "only underwriters can change the form" {
   expect is_allowed("uma", :underwriter, db => db.form.reverse())
   expect not is_allowed("ann", :agent, db => db.form.reverse())
+  expect not is_allowed("ann", :agent, db => db.removed_choices.put((material, 50), "Tin"))
 }
 
 test "a saved answer never comes to mean something else" {
   expect not is_allowed("uma", :underwriter, db => { db.form[1].kind = :yes_no })
   expect not is_allowed("uma", :underwriter, db => { db.form[1].id = 4 })
   expect not is_allowed("uma", :underwriter, db => { db.last_question_id = 3 })
+}
+
+fn offer_materials(edit db: State, ids: [Int]) {
+  db.form[1].kind = :choice(ids.map(id => Choice { id, label: "Material {id}" }))
+}
+
+test "a removed choice is listed, stays listed and isn't offered again" {
+  expect is_allowed("uma", :underwriter, db => offer_materials(edit db, [10, 20, 30, 50]))
+  expect not is_allowed("uma", :underwriter, db => offer_materials(edit db, [10, 20, 30, straw]))
+  expect not is_allowed("uma", :underwriter, db => db.removed_choices.remove((material, straw)))
+  expect not is_allowed("uma", :underwriter, db => offer_materials(edit db, [10, 20]))
+  expect is_allowed("uma", :underwriter, db => {
+    offer_materials(edit db, [10, 20])
+    db.removed_choices.put((material, 30), "Slate")
+  })
 }
 
 test "only underwriters can change the notes" {
@@ -73,5 +92,5 @@ test "the form is sound, and each question's id has been given out" {
 
   expect not is_allowed("uma", :underwriter, db => db.form.push(pets))
   expect not is_allowed("uma", :underwriter, db => db.form.push(copy db.form[2]))
-  expect not is_allowed("uma", :underwriter, db => { db.form[1].kind = :choice([]) })
+  expect not is_allowed("uma", :underwriter, db => offer_materials(edit db, [10, 20, 30, 30]))
 }

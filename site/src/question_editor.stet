@@ -121,7 +121,7 @@ view ChoiceInputs(edit choices: Draft<List<Choice>>) {
   </div>
 }
 
-// It's random, so that a new choice doesn't inherit the saved answers of one that was removed.
+// It's random, since the server refuses the id of a choice that was removed.
 fn new_choice_id() -> Int { Random.below(1 << 50) }
 
 view ScaleInputs(edit scale: Draft<Scale>, is_new: Bool) {
