@@ -26,6 +26,7 @@ A *quote* is one customer's saved copy of the form, however few of its questions
 7. The question to ask next is the unanswered one that the most undecided notes depend on.
 8. A change to the form never breaks a note.
 9. A saved answer never comes to mean something else. A question keeps its type and its unit for good, and the id of a removed question or choice is never used again.
+10. Subjects that differ only in case or spacing are one subject, with one spelling. A no-break space is a space.
 
 ## Other rules
 - There's one form, of up to 40 questions. Each is a yes or no, one of 2 to 60 choices, or a whole number between two limits.
@@ -33,7 +34,6 @@ A *quote* is one customer's saved copy of the form, however few of its questions
 - A condition is refused if no answer meets it, if every answer does, or if it names one that the form doesn't offer. So is a change to the form that would do that to any note, even a withdrawn one.
 - "Narrower" goes by the form's limits, so "at most 9" and "0 to 9" are the same when 0 is the lowest answer. Notes with the same conditions, or ones that only overlap, are both shown.
 - A choice that's added to a question meets no existing condition on it until an underwriter ticks it there.
-- Subjects that differ only in case or spacing are one subject.
 - A note's level sets its color and its place in the list, and nothing else.
 - A tie for the question to ask next goes to the earlier one on the form. An undecided note counts even if it would be overridden once it applied.
 - "Skip for now" offers the next best question. The skipped one stays unanswered, and comes back when the quote is next opened.

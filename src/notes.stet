@@ -121,11 +121,38 @@ fn revise(edit db: State, tx: Tx, id: Int, changed: PostedNote) {
 
 // Returns the advice as it's to be saved, or refuses it if a condition doesn't fit the form.
 fn checked(db: State, id: Int, advice: Advice) -> Advice {
+  claim if succeeds { conditions.fit(db.form, result.conditions) }
+  claim if succeeds and db.spells_subjects_one_way() {
+    every other: Int {
+      if other != id and db.notes.row(other) is some(note) {
+        not subjects.clash(note.advice.subject, result.subject)
+      }
+    }
+  }
+
   if conditions.first_problem(db.form, advice.conditions) is some(problem) {
     fail calls.invalid(problem)
   }
 
-  others = db.notes.all().to_list().filter(row => row.0 != id).map(row => row.1.advice.subject)
+  rows = db.notes.all().to_list().filter(row => row.0 != id)
+  others = rows.map(row => row.1.advice.subject)
+  prove every other: Int {
+    if other != id and db.notes.row(other) is some(note) { others.has(note.advice.subject) }
+  }
+
+  prove every row in rows { db.notes.row(row.0) == row.1 }
+  prove if db.spells_subjects_one_way() {
+    every a in rows {
+      every b in rows { not subjects.clash(a.1.advice.subject, b.1.advice.subject) }
+    }
+  }
+
+  prove if db.spells_subjects_one_way() {
+    every a in others {
+      every b in others { not subjects.clash(a, b) }
+    }
+  }
+
   subject = subjects.usual_spelling(advice.subject, others)
     else fail calls.invalid("Enter a subject.", field: "subject")
   Advice { ..advice, subject }

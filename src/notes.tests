@@ -74,11 +74,23 @@ test "a condition that doesn't fit the form is refused, with the reason" {
 test "a subject takes the spelling that other notes have" {
   play(() => {
     uma = with_roof_form()
-    for subject in ["Old roofs", " old  ROOFS"] {
+    for subject in ["Old roofs", " old  ROOFS", "Old\u{a0}roofs"] {
       _ = post_note(uma, "Inspect it", [], subject: subject)
     }
 
-    expect notes_for(uma).map(it => it.advice.subject) == ["Old roofs", "Old roofs"]
+    expect notes_for(uma).map(it => it.advice.subject) == ["Old roofs", "Old roofs", "Old roofs"]
+  })
+}
+
+test "a withdrawn note keeps its subject's spelling in use, and a subject's only note can change it" {
+  play(() => {
+    uma = with_roof_form()
+    id = post_note(uma, "Inspect it", [], subject: "old roofs")
+    was = uma.send(Server.notes.one(id)).note.advice
+    _ = uma.send(Server.notes.update(id, Edit.of(was, Advice { ..was, subject: "Old roofs" })))
+    uma.send(Server.notes.set_withdrawn(id, Seen.of(2), true))
+    _ = post_note(uma, "Refer it", [], subject: "OLD ROOFS")
+    expect notes_for(uma).map(it => it.advice.subject) == ["Old roofs"]
   })
 }
 

@@ -16,6 +16,8 @@ export mutation load(_: Staff, edit db: State, edit tx: Tx) {
 
   asked = add_questions(edit db)
   for advice in roof_advice(asked) + business_advice(asked) + other_advice(asked) {
+    invariant db.spells_subjects_one_way()
+
     _ = notes.add(edit db, tx, advice)
   }
 }

@@ -7,6 +7,7 @@ import server/store
 import ../share/advice { Advice }
 import ../share/conditions
 import ../share/questions { Answers, Label, Question }
+import ../share/subjects
 import ./roles { Role }
 
 // A form shows the message that follows each `where`.
@@ -114,6 +115,7 @@ pub State is saved_state.Stored {
 
       // So no mutation is ever stopped by one of the invariants below.
       proved require if before.is_valid() { after.is_valid() }
+      proved require if before.spells_subjects_one_way() { after.spells_subjects_one_way() }
     }
   }
 
@@ -137,8 +139,16 @@ pub State is saved_state.Stored {
 
     checks.guard_rule("every note's conditions fit the form", notes_fit)
 
+    no_new_subject = before.notes.size() > 0
+      and notes.all_new_values(before.notes, note => note.advice.subject, _ => false)
+    one_spelling = no_new_subject or after.all_spellings_agree()
+    checks.guard_rule("no two subjects differ only in case or spacing", one_spelling)
+
     // So the rows that a release starts on are valid too, whichever release saved them.
     proved require if before.is_valid() and checks.have_passed() { after.is_valid() }
+    proved require if before.spells_subjects_one_way() and checks.have_passed() {
+      after.spells_subjects_one_way()
+    }
   }
 }
 
@@ -146,6 +156,18 @@ pub State is saved_state.Stored {
 pub spec fn State.is_valid(self) -> Bool {
   @has_valid_form() and every id: Int {
     if @notes.row(id) is some(note) { conditions.fit(@form, note.advice.conditions) }
+  }
+}
+
+// This is always true too. So comparing subjects exactly, as the guidance does, is the same as
+// ignoring their case and spacing.
+pub spec fn State.spells_subjects_one_way(self) -> Bool {
+  every first: Int {
+    every second: Int {
+      if @notes.row(first) is some(a) and @notes.row(second) is some(b) {
+        not subjects.clash(a.advice.subject, b.advice.subject)
+      }
+    }
   }
 }
 
@@ -178,7 +200,15 @@ fn State.all_notes_fit(self) -> Bool {
   @notes.all().values().all(note => conditions.fit(@form, note.advice.conditions))
 }
 
-pub proof fn new_state_is_valid() { claim State {}.is_valid() }
+fn State.all_spellings_agree(self) -> Bool {
+  claim result == @spells_subjects_one_way()
+
+  subjects.agree(@notes.all().values().map(note => note.advice.subject))
+}
+
+pub proof fn new_state_is_valid() {
+  claim State {}.is_valid() and State {}.spells_subjects_one_way()
+}
 
 fn State.is_new_or_means_the_same(self, question: Question) -> Bool {
   earlier = questions.find(@form, question.id) else return question.id > @last_question_id

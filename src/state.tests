@@ -94,3 +94,11 @@ test "the form is sound, and each question's id has been given out" {
   expect not is_allowed("uma", :underwriter, db => db.form.push(copy db.form[2]))
   expect not is_allowed("uma", :underwriter, db => offer_materials(edit db, [10, 20, 30, 30]))
 }
+
+test "no two subjects differ only in case or spacing" {
+  var note = note_for(aged(3, none))
+  note.advice.subject = "Roofs"
+  expect is_allowed("uma", :underwriter, db => db.notes.put(2, note))
+  note.advice.subject = each("roof", "Roof ", "\u{a0}Roof")
+  expect not is_allowed("uma", :underwriter, db => db.notes.put(2, note))
+}
