@@ -27,6 +27,7 @@ pub fn advise(form: [Question], notes: [Note], saved: Answers) -> Guidance {
       == (notes.has(note) and applies(note, given) and is_overridden(form, notes, given, note))
   }
 
+  claim if notes.all_distinct(note => note.id) { result.standing.all_distinct(note => note.id) }
   claim result.undecided == notes.filter(note => verdict(note, given) is :undecided)
   claim result.ruled_out == notes.filter(note => verdict(note, given) is :ruled_out)
   claim given == questions.accepted(form, saved)

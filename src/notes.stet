@@ -4,10 +4,12 @@ import calls { Edit, Seen }
 import server/backend { Staff, Tx, User }
 import ../share/advice { Advice, Note }
 import ../share/conditions
+import ../share/questions
 import ../share/questions { Question }
 import ../share/subjects
 import ./access
 import ./account
+import ./roles { Role }
 import ./state { PostedNote, State }
 
 pub data Entry { note: Note, is_withdrawn: Bool, editor: Text, edited_at: Moment }
@@ -18,10 +20,31 @@ pub data Guidebook { form: List<Question>, notes: List<Note> }
 pub data Library { form: List<Question>, entries: List<Entry> }
 
 export query guidebook(_user: User, db: State) -> Guidebook {
+  claim succeeds and identical(result.form, db.form) and identical(result.notes, in_force(db))
+
+  // This is what the proofs in share/ ask of the form and the notes.
+  claim if db.is_valid() {
+    succeeds
+      and questions.is_sound(result.form)
+      and every note in result.notes { conditions.fit(result.form, note.advice.conditions) }
+  }
+
   Guidebook { form: db.form, notes: in_force(db) }
 }
 
 pub fn in_force(db: State) -> List<Note> {
+  // It has each note that isn't withdrawn, once and as it was saved, and no others.
+  claim every note in result {
+    db.notes.row(note.id) is some(posted) and not posted.is_withdrawn
+      and note.revision == posted.revision and note.advice == posted.advice
+  }
+
+  claim every id: Int {
+    if db.notes.row(id) is some(posted) and not posted.is_withdrawn { any note in result { note.id == id } }
+  }
+
+  claim result.all_distinct(note => note.id)
+
   db.notes.all()
     .to_list()
     .filter(((_, posted)) => not posted.is_withdrawn)
@@ -29,6 +52,13 @@ pub fn in_force(db: State) -> List<Note> {
 }
 
 export query library(user: User, db: State) -> Library {
+  // Only underwriters see withdrawn notes.
+  claim succeeds and every id: Int {
+    (any it in result.entries { it.note.id == id })
+      == (db.notes.row(id) is some(posted)
+        and (not posted.is_withdrawn or user.role >= Role.underwriter.rank()))
+  }
+
   entries = access.notes(db, user).map(((id, posted)) => entry(db, id, posted))
   Library { form: db.form, entries }
 }

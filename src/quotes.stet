@@ -4,6 +4,7 @@ import fields
 import server/backend { Tx, User }
 import server/private_rows { Private }
 import ../share/advice { Level, Note }
+import ../share/conditions
 import ../share/guidance
 import ../share/questions
 import ../share/questions { Answer, Answers, Question }
@@ -34,12 +35,37 @@ pub Summary is fields.Fields
 pub data QuoteList { question_count: Int, quotes: List<Summary> }
 
 export query list(user: User, db: State) -> QuoteList {
+  claim succeeds and result.question_count == db.form.size
+  claim succeeds
+    and result.quotes == access.quotes(db, user)
+      .map(((id, quote)) => summarize(db.form, notes.in_force(db), id, quote))
+
   in_force = notes.in_force(db)
   quotes = access.quotes(db, user).map(((id, quote)) => summarize(db.form, in_force, id, quote))
   QuoteList { question_count: db.form.size, quotes }
 }
 
 fn summarize(form: [Question], in_force: [Note], id: Str, quote: Quote) -> Summary {
+  spec advice = guidance.advise(form, in_force, quote.answers)
+  claim result.id == id
+    and result.customer == quote.customer_name
+    and result.address == quote.address
+  claim result.answered == advice.answers.size and result.undecided == advice.undecided.size
+  claim result.level == strongest(advice.standing)
+  claim result.unread == advice.standing.count(note => not is_read(quote, note))
+  claim if advice.next is some(next) {
+    result.ask_next == next.label
+  } else {
+    result.ask_next == ""
+  }
+
+  // The list never says that there's nothing to ask while a note is undecided.
+  claim if every note in in_force { conditions.fit(form, note.advice.conditions) } {
+    (result.ask_next == "") == (result.undecided == 0)
+  } by {
+    guidance.never_stops_asking_early(form, in_force, quote.answers)
+  }
+
   advised = guidance.advise(form, in_force, quote.answers)
   Summary {
     id,
@@ -52,6 +78,19 @@ fn summarize(form: [Question], in_force: [Note], id: Str, quote: Quote) -> Summa
     ask_next: advised.next?.label else "",
     updated_at: quote.updated_at,
   }
+}
+
+// The order is spelled out, so that rearranging Level can't hide a Decline.
+spec fn strongest(standing: [Note]) -> Level? {
+  if standing.any(note => note.advice.level is :decline) { return :decline }
+  if standing.any(note => note.advice.level is :refer) { return :refer }
+  if standing.any(note => note.advice.level is :act) { return :act }
+  if standing.is_empty() { none } else { :inform }
+}
+
+// Having read an earlier revision doesn't count.
+spec fn is_read(quote: Quote, note: Note) -> Bool {
+  quote.read_revisions.get(note.id) is some(revision) and revision == note.revision
 }
 
 export query one(user: User, db: State, id: Text) -> OpenQuote {

@@ -154,6 +154,28 @@ test "an overridden note doesn't count as a quote's strongest advice" {
   })
 }
 
+test "a withdrawn note isn't counted, overrides nothing, and is unread once it's reinstated" {
+  play(() => {
+    (uma, ann) = (with_roof_form(), joined("ann"))
+    wide = post_note(uma, "Inspect it", [aged(20)])
+    narrow = post_note(uma, "Replace it", [aged(40)])
+    waiting = post_note(uma, "Check the slates", [made_of([3])])
+    id = start_quote(ann, "Pat", [(1, :number(50))])
+    ann.send(Server.quotes.set_read(id, narrow, 1, true))
+    expect newest(ann) is Summary { unread: 0, undecided: 1, ask_next: "Material", .. }
+
+    for note_id in [narrow, waiting] {
+      uma.send(Server.notes.set_withdrawn(note_id, Seen.of(1), true))
+    }
+
+    expect newest(ann) is Summary { unread: 1, undecided: 0, ask_next: "", .. }
+    ann.send(Server.quotes.set_read(id, wide, 1, true))
+    expect newest(ann).unread == 0
+    uma.send(Server.notes.set_withdrawn(narrow, Seen.of(2), false))
+    expect newest(ann).unread == 1
+  })
+}
+
 // ## Through the page
 
 test "a new agent has no quotes, and a visitor is asked to sign in" with test_tabs {
