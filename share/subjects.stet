@@ -5,7 +5,7 @@ import ./advice { Subject }
 // Returns what was typed as it's spelled among the `known` subjects, or none if it's blank.
 pub fn usual_spelling(typed: Str, known: [Subject]) -> Subject? {
   claim (result is none)
-    == (Subject.of(tidy(typed)) is none and every it in known { key(it) != key(tidy(typed)) })
+    == (not is_usable(typed) and every it in known { key(it) != key(tidy(typed)) })
   claim if result is some(subject) {
     key(subject) == key(tidy(typed))
       and (known.has(subject) or every it in known { not clash(it, subject) })
@@ -27,6 +27,9 @@ pub fn agree(all: [Subject]) -> Bool {
   spellings = Map.of(keyed, pair => pair)
   keyed.all(((name, subject)) => spellings.get(name) == subject)
 }
+
+// Whether something is left of it once it's tidied.
+pub spec fn is_usable(typed: Str) -> Bool { Subject.of(tidy(typed)) is not none }
 
 // Whether they differ, but only in case or spacing.
 pub spec fn clash(first: Str, second: Str) -> Bool {

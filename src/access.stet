@@ -3,6 +3,7 @@
 import calls
 import server/backend { User }
 import server/private_rows { Private }
+import ../share/questions { Answers }
 import ./roles { Role }
 import ./state { PostedNote, Quote, State }
 
@@ -22,6 +23,10 @@ pub fn quote(db: State, user: User, id: Str) -> Quote {
   }
 
   fail calls.not_found("That quote has been deleted, or isn't yours.")
+}
+
+pub spec fn saved_answers(db: State, user: User, id: Str) -> Answers? {
+  own(user, try db.quotes.row((user.id, id)))?.answers
 }
 
 // The user's quotes and their ids, newest first.

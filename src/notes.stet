@@ -71,8 +71,15 @@ export mutation post(_: Staff, edit db: State, edit tx: Tx, advice: Advice) -> I
 }
 
 pub fn add(edit db: State, tx: Tx, advice: Advice) -> Int {
+  // A note that fits is accepted, and only the spelling of its subject may change.
+  claim if conditions.fit(old db.form, advice.conditions) and subjects.is_usable(advice.subject) { succeeds }
+  claim if succeeds {
+    db.notes.row(result) is some(posted) and not posted.is_withdrawn
+      and posted.advice == Advice { ..advice, subject: posted.advice.subject }
+  }
+
   id = db.last_note_id + 1
-  db.notes.put(id, PostedNote {
+  db.notes.insert(id, PostedNote {
     advice: checked(db, id, advice),
     editor_id: tx.user_id,
     edited_at: tx.now,

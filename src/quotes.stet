@@ -118,6 +118,14 @@ export mutation set_answer(
   question_id: Int,
   answer: Answer?,
 ) {
+  // Any answer that the form offers is saved, and the quote's other answers stay as they were.
+  spec is_offered = if answer is some(given) { questions.find(old db.form, question_id) is some(question) and question.kind.accepts(given) }
+  claim succeeds == (access.saved_answers(old db, user, id) is not none and is_offered)
+  claim if succeeds and tx.user_id == user.id {
+    access.saved_answers(db, user, id) is some(now) and access.saved_answers(old db, user, id) is some(was)
+      and every other: Int { now.get(other) == if other == question_id { answer } else { was.get(other) } }
+  }
+
   var quote = access.quote(db, user, id)
   if answer is some(given) { check_answer(db.form, question_id, given) }
   quote.answers = questions.with_answer(quote.answers, question_id, answer)

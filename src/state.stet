@@ -100,6 +100,22 @@ pub State is saved_state.Stored {
       tx.keeps_rule("only underwriters can change the notes", is_underwriter or same_notes)
     proved require kept_notes
 
+    // An agent's tick is saved as a note's id and revision, so that pair can't get other advice.
+    ticks_stay_true = last_note_id >= before.last_note_id
+      and notes.all_changes(before.notes, (id, was, now) => match (was, now) {
+        (none, _) => before.last_note_id < id <= last_note_id
+        (some(earlier), some(later)) => later.revision > earlier.revision
+        (some(_), none) => true
+      })
+
+    kept_ticks = tx.keeps_rule("a note that's new or changed is unread", ticks_stay_true)
+    proved require kept_ticks
+
+    was_withdrawn =
+      notes.all_changes(before.notes, (_, was, now) => now is not none or was?.is_withdrawn == true)
+    kept_until_withdrawn = tx.keeps_rule("only a withdrawn note can be deleted", was_withdrawn)
+    proved require kept_until_withdrawn
+
     same_meanings = same_form
       or (last_question_id >= before.last_question_id
         and form.all(question => before.is_new_or_means_the_same(question))

@@ -4,6 +4,9 @@ import ../share/conditions { Condition, aged }
 import ../share/questions { Choice, material, small_form }
 
 const straw = 40
+const withdrawn_id = 2
+const deleted_id = 3
+const new_id = 4
 
 fn quote_of(owner: Str) -> Private<Quote> {
   Private(owner, Quote { customer_name: "Pat", updated_at: Moment.epoch() })
@@ -14,12 +17,19 @@ fn note_for(condition: Condition) -> PostedNote {
   PostedNote { advice, editor_id: "uma", edited_at: Moment.epoch() }
 }
 
+// Adds or revises a note, as the mutations do.
+fn save_note(edit db: State, id: Int, note: PostedNote) {
+  db.notes.put(id, PostedNote { ..note, revision: (db.notes.get(id)?.revision else 0) + 1 })
+  db.last_note_id = max(db.last_note_id, id)
+}
+
 // Returns whether the rules let `user_id` make this edit, starting from a small form that used to
-// offer straw, one note and one quote of Ann's.
+// offer straw, a note in force, a withdrawn one and one quote of Ann's.
 fn is_allowed(user_id: Str, role: Role, make_edit: fn(edit State)) -> Bool {
-  var before = State { form: small_form(), last_question_id: 4 }
+  var before = State { form: small_form(), last_question_id: 4, last_note_id: deleted_id }
   before.removed_choices.insert((material, straw), "Straw")
   before.notes.insert(1, note_for(aged(2, none)))
+  before.notes.insert(withdrawn_id, PostedNote { ..note_for(aged(2, none)), is_withdrawn: true })
   before.quotes.insert(("ann", "1"), quote_of("ann"))
   var after = copy before, tx = saved_state.fake_tx(user_id, Moment.epoch(), role.rank())
   make_edit(edit after)
@@ -71,14 +81,30 @@ test "a removed choice is listed, stays listed and isn't offered again" {
 }
 
 test "only underwriters can change the notes" {
-  id = each(1, 2)
-  expect is_allowed("uma", :underwriter, db => db.notes.put(id, note_for(aged(3, none))))
-  expect not is_allowed("ann", :agent, db => db.notes.put(id, note_for(aged(3, none))))
-  expect not is_allowed("ann", :agent, db => db.notes.remove(1))
+  id = each(1, new_id)
+  expect is_allowed("uma", :underwriter, db => save_note(edit db, id, note_for(aged(3, none))))
+  expect not is_allowed("ann", :agent, db => save_note(edit db, id, note_for(aged(3, none))))
+  expect not is_allowed("ann", :agent, db => db.notes.remove(withdrawn_id))
+}
+
+test "a note that's new or changed is unread" {
+  expect not is_allowed("uma", :underwriter, db => db.notes.put(1, note_for(aged(3, none))))
+  id = each(deleted_id, new_id)  // The second hasn't been given out.
+  expect not is_allowed("uma", :underwriter, db => db.notes.put(id, note_for(aged(3, none))))
+  expect not is_allowed("uma", :underwriter, db => { db.last_note_id = 2 })
+}
+
+test "only a withdrawn note can be deleted" {
+  expect is_allowed("uma", :underwriter, db => db.notes.remove(withdrawn_id))
+  expect not is_allowed("uma", :underwriter, db => db.notes.remove(1))
 }
 
 test "every note's conditions fit the form" {
-  expect not is_allowed("uma", :underwriter, db => db.notes.put(2, note_for(aged(9, none))))
+  expect not is_allowed(
+    "uma",
+    :underwriter,
+    db => save_note(edit db, new_id, note_for(aged(9, none))),
+  )
   expect not is_allowed("uma", :underwriter, db => { _ = db.form.remove(0) })
   expect is_allowed("uma", :underwriter, db => { _ = db.form.remove(1) })
 }
@@ -98,7 +124,7 @@ test "the form is sound, and each question's id has been given out" {
 test "no two subjects differ only in case or spacing" {
   var note = note_for(aged(3, none))
   note.advice.subject = "Roofs"
-  expect is_allowed("uma", :underwriter, db => db.notes.put(2, note))
+  expect is_allowed("uma", :underwriter, db => save_note(edit db, new_id, note))
   note.advice.subject = each("roof", "Roof ", "\u{a0}Roof")
-  expect not is_allowed("uma", :underwriter, db => db.notes.put(2, note))
+  expect not is_allowed("uma", :underwriter, db => save_note(edit db, new_id, note))
 }
