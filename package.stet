@@ -9,6 +9,8 @@ limits src/main.stet
   may edit ($DATA or data) including $MORE_DATA
   // So the rules in src/state.stet are proved for every change.
   nobody may use saved_state.Tx.skip_proof
+  // So no other export can fetch its caller's quotes, and save them where others could look.
+  only src/main, src/privacy, src/routes may use src/quotes.stet
 
 // The sites that the page may load from or send to. It checks each address against this as it runs (stet doc NEEDS, Pages).
 limits site

@@ -115,7 +115,9 @@ pub fn Kind.keeps_meaning_of(self, earlier: Kind) -> Bool {
 
 // An answer of none clears the question.
 pub fn with_answer(take answers: Answers, id: Int, answer: Answer?) -> Answers {
-  claim every other: Int { result.get(other) == if other == id { answer } else { (old answers).get(other) } }
+  claim every other: Int {
+    result.get(other) == if other == id { answer } else { (old answers).get(other) }
+  }
 
   if answer is some(given) { answers[id] = given } else { _ = answers.swap_remove(id) }
   answers

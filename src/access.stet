@@ -18,25 +18,28 @@ pub fn own(user: User, stored: Private<Quote>) -> read Quote? {
 
 // Someone else's quote gets the same refusal as one that doesn't exist.
 pub fn quote(db: State, user: User, id: Str) -> Quote {
-  if db.quotes.get((user.id, id)) is some(stored) and own(user, stored) is some(found) {
-    return found
-  }
+  if db.quote_row(user, id) is some(stored) and own(user, stored) is some(found) { return found }
 
   fail calls.not_found("That quote has been deleted, or isn't yours.")
 }
 
 pub spec fn saved_answers(db: State, user: User, id: Str) -> Answers? {
-  own(user, try db.quotes.row((user.id, id)))?.answers
+  own(user, try db.quote_row(user, id))?.answers
 }
 
 // The user's quotes and their ids, newest first.
 pub fn quotes(db: State, user: User) -> List<(Text, Quote)> {
-  var found = List<(Text, Quote)>()
-  for row in db.quotes.all().under(user.id).reversed() {
-    if own(user, row.value()) is some(quote) { found.push((row.key().1, quote)) }
+  claim every (id, found) in result {
+    db.quote_row(user, id) is some(stored) and own(user, stored) == found
   }
 
-  found
+  claim every id: Text {
+    if db.quote_row(user, id)?.owner == user.id {
+      any it in result { it.0 == id }
+    }
+  }
+
+  db.quote_ids(user).filter_map(id => (copy id, copy try own(user, try db.quote_row(user, id))))
 }
 
 pub fn is_underwriter(user: User) -> Bool { user.role >= Role.underwriter.rank() }

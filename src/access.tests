@@ -9,6 +9,7 @@ import ./main { play }
 import ./notes { aged, made_of, post_note, retitle, with_roof_form }
 import ./people { invited }
 import ./quotes { start_quote }
+import ./sample
 
 // This fails if a user can see or change what's another's, or use what's only for underwriters. It
 // finds each export by itself, so whatever is meant to be shared has to be listed here.
@@ -36,6 +37,8 @@ test "only underwriters can tell what an agent's email address is" with scenario
       () => admin.post_call(Server.people.invite("Ann", "ann@example.com", :agent)),
       () => admin.post_call(Server.people.invite("Ann", "amy@example.com", :agent)),
     )
+
+    for outsider in [bo, anonymous()] { _ = outsider.post_call(Server.sample.load()) }
   })
 }
 
@@ -43,7 +46,7 @@ test "nobody else can tell that an agent has a quote, or what's in it" with scen
   set_time_limit(5m)
   two_worlds.run(play, worlds => {
     (uma, ann, bo) = (with_roof_form(), joined("ann"), joined("bo"))
-    _ = post_note(uma, "Inspect it", [aged(20)])
+    note_id = post_note(uma, "Inspect it", [aged(20)])
     _ = worlds.secretly(owner: ann, outsiders: [bo, uma, signed_in("admin"), anonymous()], () => {
       id = start_quote(ann, "Pat", [(1, :number(90))])
       ann.post_call(Server.quotes.set_answer(id, 2, Answer.choice(3)))
@@ -53,6 +56,15 @@ test "nobody else can tell that an agent has a quote, or what's in it" with scen
     change_kind(uma, 1, number(0, 80))
     uma.send(Server.questionnaire.remove(Seen.of(question(uma, 2))))
     _ = start_quote(bo, "Pat")
+
+    // The sample can only be loaded once the form is empty.
+    uma.send(Server.notes.set_withdrawn(note_id, Seen.of(1), true))
+    uma.send(Server.notes.delete(note_id, Seen.of(2)))
+    uma.send(Server.questionnaire.remove(Seen.of(question(uma, 1))))
+    uma.send(Server.sample.load())
+    for outsider in [bo, signed_in("admin"), anonymous()] {
+      _ = outsider.post_call(Server.sample.load())
+    }
   })
 }
 

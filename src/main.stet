@@ -14,11 +14,25 @@ import server/private_rows
 import server/saved_state
 import ./access
 import ./people
+import ./privacy
+import ./quotes
 import ./routes
-import ./state { database }
+import ./state { database, State }
 
 // Only access.own can look inside a saved quote.
 claim never uses private_rows.read_as except [access.own]
+
+// Only these exports can read the table of quotes. List a new one once privacy.stet covers it.
+claim never uses State.quote_ids except [quotes.list]
+
+claim never uses State.quote_row except [
+  quotes.list,
+  quotes.one,
+  quotes.set_answer,
+  quotes.set_read,
+  quotes.set_customer,
+  quotes.delete,
+]
 
 fn main() {
   system.private_file_modes()  // so that this machine's other users can't read what it saves

@@ -35,12 +35,16 @@ export query guidebook(_user: User, db: State) -> Guidebook {
 pub fn in_force(db: State) -> List<Note> {
   // It has each note that isn't withdrawn, once and as it was saved, and no others.
   claim every note in result {
-    db.notes.row(note.id) is some(posted) and not posted.is_withdrawn
-      and note.revision == posted.revision and note.advice == posted.advice
+    db.notes.row(note.id) is some(posted)
+      and not posted.is_withdrawn
+      and note.revision == posted.revision
+      and note.advice == posted.advice
   }
 
   claim every id: Int {
-    if db.notes.row(id) is some(posted) and not posted.is_withdrawn { any note in result { note.id == id } }
+    if db.notes.row(id) is some(posted) and not posted.is_withdrawn {
+      any note in result { note.id == id }
+    }
   }
 
   claim result.all_distinct(note => note.id)
@@ -72,9 +76,13 @@ export mutation post(_: Staff, edit db: State, edit tx: Tx, advice: Advice) -> I
 
 pub fn add(edit db: State, tx: Tx, advice: Advice) -> Int {
   // A note that fits is accepted, and only the spelling of its subject may change.
-  claim if conditions.fit(old db.form, advice.conditions) and subjects.is_usable(advice.subject) { succeeds }
+  claim if conditions.fit(old db.form, advice.conditions) and subjects.is_usable(advice.subject) {
+    succeeds
+  }
+
   claim if succeeds {
-    db.notes.row(result) is some(posted) and not posted.is_withdrawn
+    db.notes.row(result) is some(posted)
+      and not posted.is_withdrawn
       and posted.advice == Advice { ..advice, subject: posted.advice.subject }
   }
 

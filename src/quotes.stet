@@ -2,7 +2,6 @@
 import calls { Edit, Seen }
 import fields
 import server/backend { Tx, User }
-import server/private_rows { Private }
 import ../share/advice { Level, Note }
 import ../share/conditions
 import ../share/guidance
@@ -119,11 +118,17 @@ export mutation set_answer(
   answer: Answer?,
 ) {
   // Any answer that the form offers is saved, and the quote's other answers stay as they were.
-  spec is_offered = if answer is some(given) { questions.find(old db.form, question_id) is some(question) and question.kind.accepts(given) }
+  spec is_offered = if answer is some(given) {
+    questions.find(old db.form, question_id) is some(question) and question.kind.accepts(given)
+  }
+
   claim succeeds == (access.saved_answers(old db, user, id) is not none and is_offered)
   claim if succeeds and tx.user_id == user.id {
-    access.saved_answers(db, user, id) is some(now) and access.saved_answers(old db, user, id) is some(was)
-      and every other: Int { now.get(other) == if other == question_id { answer } else { was.get(other) } }
+    access.saved_answers(db, user, id) is some(now)
+      and access.saved_answers(old db, user, id) is some(was)
+      and every other: Int {
+        now.get(other) == if other == question_id { answer } else { was.get(other) }
+      }
   }
 
   var quote = access.quote(db, user, id)
@@ -182,7 +187,7 @@ export mutation set_customer(
 // allow(mass-assignment): The quote that was seen is only compared.
 export mutation delete(user: User, edit db: State, edit tx: Tx, id: Text, seen: Seen<OpenQuote>) {
   seen.check_unchanged(opened(access.quote(db, user, id)))
-  db.quotes.remove((tx.user_id, id))
+  db.remove_quote(tx, id)
 }
 
 fn opened(quote: Quote) -> OpenQuote {
@@ -194,5 +199,5 @@ fn opened(quote: Quote) -> OpenQuote {
 }
 
 fn save(edit db: State, tx: Tx, id: Str, quote: Quote) {
-  db.quotes.put((tx.user_id, id), Private(tx.user_id, Quote { ..quote, updated_at: tx.now }))
+  db.put_quote(tx, id, Quote { ..quote, updated_at: tx.now })
 }

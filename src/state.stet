@@ -1,5 +1,8 @@
 // What the server saves, and the rules that it follows. Rows are held in memory, and each change is
 // synced to a log on disk before the reply is sent.
+part quote_rows
+
+import server/backend { User }
 import server/members
 import server/private_rows { Private }
 import server/saved_state
@@ -51,8 +54,9 @@ pub type State {
   // A choice's id comes from the page, so the used-up ones are listed, each with its last label.
   pub removed_choices: store.Table<(Int, Int), Label> = store.Table(),  // by question and choice
 
-  // By the agent's id and then the quote's. Only access.stet can look inside one.
-  pub quotes: store.Table<(Text, Text), Private<Quote>> = store.Table(),
+  // By the agent's id and then the quote's. It's private, so that no export can count or search it.
+  // quote_rows.stet finds one user's rows, and only access.stet can look inside those.
+  quotes: store.Table<(Text, Text), Private<Quote>> = store.Table(),
 }
 
 pub State is store.Tables

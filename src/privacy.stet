@@ -1,0 +1,114 @@
+// Proves that nobody learns anything of someone else's quotes, whatever their role. Nothing calls
+// this code. It covers each export in quotes.stet, and main.stet claims that no other export can
+// read a quote.
+//
+// Take two servers that differ only in other people's quotes. The user gets the same reply or
+// refusal from both, and the two still differ in nothing else afterward, whoever has made the call.
+// So that holds for any number of calls.
+import calls { CallError, Edit, Seen }
+import error
+import server/backend { Tx, User }
+import ../share/questions { Answer }
+import ./access
+import ./notes
+import ./quotes
+import ./quotes { Customer, OpenQuote, QuoteList }
+import ./state { State }
+
+type Outcome<T> = replied(T) | refused(CallError) | failed(error.Error)
+
+fn outcome<T>(call: fn() -> T fails CallError | error.Error) -> Outcome<T> {
+  :replied(call() catch failure {
+    return match failure {
+      CallError(refusal) => :refused(refusal)
+      error.Error(fault) => :failed(fault)
+    }
+  })
+}
+
+pub fn list_tells_nothing(user: User, db: State, other: State) -> ProofOnly<Bool> fails nothing {
+  claim result
+
+  (first, second) = (outcome(() => quotes.list(user, db)), outcome(() => quotes.list(user, other)))
+  proof {
+    if db.is_the_same_for(other, user.id) {
+      same_members_sorted(db.quote_ids(user), other.quote_ids(user), (a, b) => a > b)
+      prove every id: Text { identical(db.quote_row(user, id), other.quote_row(user, id)) }
+      unfold access.quotes
+      prove identical(access.quotes(db, user), access.quotes(other, user))
+      prove identical(notes.in_force(db), notes.in_force(other))
+    }
+  }
+
+  proof_only(if db.is_the_same_for(other, user.id) { identical(first, second) })
+}
+
+pub fn one_tells_nothing(user: User, db: State, other: State, id: Text) -> ProofOnly<Bool>
+    fails nothing {
+  claim result
+
+  (first, second) =
+    (outcome(() => quotes.one(user, db, id)), outcome(() => quotes.one(user, other, id)))
+  proof_only(if db.is_the_same_for(other, user.id) { identical(first, second) })
+}
+
+// Each mutation in quotes.stet, with its arguments.
+pub type Write =
+  | start(Customer)
+  | set_answer(id: Text, question_id: Int, answer: Answer?)
+  | set_read(id: Text, note_id: Int, revision: Int, is_read: Bool)
+  | set_customer(id: Text, change: Edit<Customer>)
+  | delete(id: Text, seen: Seen<OpenQuote>)
+
+type Reply = done | started(Text) | saved(Customer)
+
+fn send(user: User, edit db: State, edit tx: Tx, write: Write) -> Reply {
+  match write {
+    :start(customer) => return :started(quotes.start(user, edit db, edit tx, customer))
+    :set_answer(id, question_id, answer) =>
+      quotes.set_answer(user, edit db, edit tx, id, question_id, answer)
+    :set_read(id, note_id, revision, is_read) =>
+      quotes.set_read(user, edit db, edit tx, id, note_id, revision, is_read)
+    :set_customer(id, change) =>
+      return :saved(quotes.set_customer(user, edit db, edit tx, id, change))
+    :delete(id, seen) => quotes.delete(user, edit db, edit tx, id, seen)
+  }
+
+  :done
+}
+
+pub fn writes_tell_nothing(
+  user: User,
+  edit tx: Tx,
+  edit db: State,
+  edit other_tx: Tx,
+  edit other: State,
+  write: Write,
+) -> ProofOnly<Bool> fails nothing {
+  claim result
+
+  spec starts_alike =
+    db.is_the_same_for(other, user.id) and identical(tx, other_tx) and tx.user_id == user.id
+  first = outcome(() => send(user, edit db, edit tx, write))
+  second = outcome(() => send(user, edit other, edit other_tx, write))
+  proof_only(
+    if starts_alike {
+      identical(first, second) and db.is_the_same_for(other, user.id)
+    }
+  )
+}
+
+// Working on a quote puts nothing of it, not even a count, where someone else could read it.
+pub fn writes_leave_no_trace(
+  user: User,
+  edit tx: Tx,
+  edit db: State,
+  write: Write,
+  outsider_id: Str,
+) -> ProofOnly<Bool> fails nothing {
+  claim result
+
+  spec before = db
+  _ = outcome(() => send(user, edit db, edit tx, write))
+  proof_only(outsider_id == (old tx).user_id or db.is_the_same_for(before, outsider_id))
+}

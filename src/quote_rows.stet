@@ -1,0 +1,32 @@
+// The only ways to the table of quotes. Each reaches just the rows under one user's id.
+part of state
+
+pub fn State.quote_row(self, user: User, id: Str) -> Private<Quote>? { @quotes.get((user.id, id)) }
+
+// Newest first.
+pub fn State.quote_ids(self, user: User) -> List<Text> {
+  claim every id: Text { result.has(id) == (@quotes.row((user.id, id)) is not none) }
+  claim result.strictly_sorted((a, b) => a > b)
+
+  @quotes.keys_in(:under(user.id)).map(key => key.1).reversed()
+}
+
+pub fn State.put_quote(edit self, tx: saved_state.Tx, id: Str, take quote: Quote) {
+  @quotes.put((tx.user_id, id), Private(tx.user_id, quote))
+}
+
+pub fn State.remove_quote(edit self, tx: saved_state.Tx, id: Str) {
+  @quotes.remove((tx.user_id, id))
+}
+
+// Whether the two differ in nothing but other people's quotes: how many there are, or what's in
+// them.
+pub spec fn State.is_the_same_for(self, other: State, user_id: Str) -> Bool {
+  @has_all_but_quotes_of(other) and every id: Text {
+    identical(@quotes.row((user_id, id)), other.quotes.row((user_id, id)))
+  }
+}
+
+pub spec fn State.has_all_but_quotes_of(self, other: State) -> Bool {
+  identical(self, State { ..other, quotes: @quotes })
+}
