@@ -3,7 +3,7 @@ part of state
 
 pub fn State.quote_row(self, user: User, id: Str) -> Private<Quote>? { @quotes.get((user.id, id)) }
 
-// Newest first.
+// Newest first, to the millisecond.
 pub fn State.quote_ids(self, user: User) -> List<Text> {
   claim every id: Text { result.has(id) == (@quotes.row((user.id, id)) is not none) }
   claim result.strictly_sorted((a, b) => a > b)

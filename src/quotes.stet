@@ -97,7 +97,7 @@ export query one(user: User, db: State, id: Text) -> OpenQuote {
 }
 
 export mutation start(user: User, edit db: State, edit tx: Tx, customer: Customer) -> Text {
-  id = tx.new_id()
+  id = new_quote_id(edit tx)
   save(edit db, tx, id, Quote {
     customer_name: customer.name,
     address: customer.address,
@@ -105,6 +105,13 @@ export mutation start(user: User, edit db: State, edit tx: Tx, customer: Custome
   })
 
   id
+}
+
+// The first 14 digits of `tx.new_id()` are the time in microseconds, plus a count of the ids that
+// anyone has been given in that millisecond. This leaves out the count, and keeps the random rest.
+fn new_quote_id(edit tx: Tx) -> Text {
+  unique_id = tx.new_id()
+  "{(tx.now.ms() * 1_000).hex(14)}{unique_id[14..]}"
 }
 
 // Each answer is saved by itself, so two devices can't undo each other's. None clears it.

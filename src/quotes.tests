@@ -133,6 +133,18 @@ test "answers from two devices at once are both kept, through a restart" {
   })
 }
 
+test "a quote's id doesn't count the quotes that others started at the same moment" {
+  play(() => {
+    agents = [joined("ann"), joined("bo")]
+    _ = tasks.map_index(8, i => start_quote(agents[i % 2], "Pat"))
+    started = agents.flat_map(agent => agent.send(Server.quotes.list()).quotes)
+    expect started.size == 8 and Set.of(started.map(it => it.updated_at.ms())).size < 8
+
+    // The rest of an id is random.
+    expect started.all(it => it.id[..14].parse_digits(16) == it.updated_at.ms() * 1_000)
+  })
+}
+
 test "a quote is started once, even if the server crashes or its disk fails" {
   play(() => {
     ann = joined("ann")
