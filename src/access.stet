@@ -39,7 +39,11 @@ pub fn quotes(db: State, user: User) -> List<(Text, Quote)> {
     }
   }
 
-  db.quote_ids(user).filter_map(id => (copy id, copy try own(user, try db.quote_row(user, id))))
+  own_among(user, db.quote_rows(user))
+}
+
+fn own_among(user: User, rows: [(Text, Private<Quote>)]) -> List<(Text, Quote)> {
+  rows.filter_map(((id, stored)) => (copy id, copy try own(user, stored)))
 }
 
 pub fn is_underwriter(user: User) -> Bool { user.role >= Role.underwriter.rank() }

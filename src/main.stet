@@ -23,7 +23,7 @@ import ./state { database, State }
 claim never uses private_rows.read_as except [access.own]
 
 // Only these exports can read the table of quotes. List a new one once privacy.stet covers it.
-claim never uses State.quote_ids except [quotes.list]
+claim never uses State.quote_rows except [quotes.list]
 
 claim never uses State.quote_row except [
   quotes.list,

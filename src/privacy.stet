@@ -32,8 +32,7 @@ pub fn list_tells_nothing(user: User, db: State, other: State) -> ProofOnly<Bool
   (first, second) = (outcome(() => quotes.list(user, db)), outcome(() => quotes.list(user, other)))
   proof {
     if db.is_the_same_for(other, user.id) {
-      same_members_sorted(db.quote_ids(user), other.quote_ids(user), (a, b) => a > b)
-      prove every id: Text { identical(db.quote_row(user, id), other.quote_row(user, id)) }
+      same_members_sorted(db.quote_rows(user), other.quote_rows(user), (a, b) => a.0 > b.0)
       unfold access.quotes
       prove identical(access.quotes(db, user), access.quotes(other, user))
       prove identical(notes.in_force(db), notes.in_force(other))
@@ -91,6 +90,14 @@ pub fn writes_tell_nothing(
     db.is_the_same_for(other, user.id) and identical(tx, other_tx) and tx.user_id == user.id
   first = outcome(() => send(user, edit db, edit tx, write))
   second = outcome(() => send(user, edit other, edit other_tx, write))
+  proof {
+    if starts_alike {
+      prove identical(first, second)
+      prove db.has_all_but_quotes_of(other)
+      prove every id: Text { identical(db.quote_row(user, id), other.quote_row(user, id)) }
+    }
+  }
+
   proof_only(
     if starts_alike {
       identical(first, second) and db.is_the_same_for(other, user.id)

@@ -4,11 +4,19 @@ part of state
 pub fn State.quote_row(self, user: User, id: Str) -> Private<Quote>? { @quotes.get((user.id, id)) }
 
 // Newest first, to the millisecond.
-pub fn State.quote_ids(self, user: User) -> List<Text> {
-  claim every id: Text { result.has(id) == (@quotes.row((user.id, id)) is not none) }
-  claim result.strictly_sorted((a, b) => a > b)
+pub fn State.quote_rows(self, user: User) -> List<(Text, Private<Quote>)> {
+  claim every (id, stored) in result { identical(@quotes.row((user.id, id)), some(stored)) }
+  claim every id: Text {
+    if @quotes.row((user.id, id)) is not none {
+      any row in result { row.0 == id }
+    }
+  }
 
-  @quotes.keys_in(:under(user.id)).map(key => key.1).reversed()
+  claim result.strictly_sorted((a, b) => a.0 > b.0)
+
+  @quotes.keys_in(:under(user.id))
+    .reversed()
+    .map(key => (copy key.1, @quotes.get(key) else panic("it was just listed")))
 }
 
 pub fn State.put_quote(edit self, tx: saved_state.Tx, id: Str, take quote: Quote) {

@@ -223,7 +223,22 @@ fn State.all_notes_fit(self) -> Bool {
 fn State.all_spellings_agree(self) -> Bool {
   claim result == @spells_subjects_one_way()
 
-  subjects.agree(@notes.all().values().map(note => note.advice.subject))
+  rows = @notes.all().to_list()
+  spellings = rows.map(row => row.1.advice.subject)
+  prove every row in rows { @notes.row(row.0) == row.1 }
+  prove if @spells_subjects_one_way() {
+    every a in rows {
+      every b in rows { not subjects.clash(a.1.advice.subject, b.1.advice.subject) }
+    }
+  }
+
+  prove if @spells_subjects_one_way() {
+    every a in spellings {
+      every b in spellings { not subjects.clash(a, b) }
+    }
+  }
+
+  subjects.agree(spellings)
 }
 
 pub proof fn new_state_is_valid() {
