@@ -55,7 +55,7 @@ pub proof fn narrower_goes_by_customers(form: [Question], narrow: [Condition], w
   claim is_narrower(form, narrow, wide) == (has_no_exception and leaves_someone_out)
 
   within_goes_by_customers(form, narrow, wide)
-  within_goes_by_customers(form, wide, narrow)
+  within_goes_by_customers(form, wide, narrow)  // This finds the customer who is left out.
 }
 
 spec fn meets_only(
@@ -93,6 +93,8 @@ proof fn within_goes_by_customers(form: [Question], inner: [Condition], outer: [
       }
     } by {
       a_slip_is_an_exception(form, inner, it, answer, example(form, inner))
+
+      // This customer is the exception.
       prove meets_only(form, with_answer(example(form, inner), it.question, answer), inner, outer)
     }
   }

@@ -71,6 +71,10 @@ export query one(_: Staff, db: State, id: Int) -> Entry { entry(db, id, find(db,
 
 // allow(mass-assignment): An underwriter sets all of a note's advice.
 export mutation post(_: Staff, edit db: State, edit tx: Tx, advice: Advice) -> Int {
+  claim if conditions.fit(old db.form, advice.conditions) and subjects.is_usable(advice.subject) {
+    succeeds and db.notes.row(result) is not none
+  }
+
   add(edit db, tx, advice)
 }
 
@@ -181,22 +185,13 @@ fn checked(db: State, id: Int, advice: Advice) -> Advice {
 
   rows = db.notes.all().to_list().filter(row => row.0 != id)
   others = rows.map(row => row.1.advice.subject)
+
+  // `others` has every other note's subject, and nothing else.
   prove every other: Int {
     if other != id and db.notes.row(other) is some(note) { others.has(note.advice.subject) }
   }
 
   prove every row in rows { db.notes.row(row.0) == row.1 }
-  prove if db.spells_subjects_one_way() {
-    every a in rows {
-      every b in rows { not subjects.clash(a.1.advice.subject, b.1.advice.subject) }
-    }
-  }
-
-  prove if db.spells_subjects_one_way() {
-    every a in others {
-      every b in others { not subjects.clash(a, b) }
-    }
-  }
 
   subject = subjects.usual_spelling(advice.subject, others)
     else fail calls.invalid("Enter a subject.", field: "subject")

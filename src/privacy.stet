@@ -32,10 +32,9 @@ pub fn list_tells_nothing(user: User, db: State, other: State) -> ProofOnly<Bool
   (first, second) = (outcome(() => quotes.list(user, db)), outcome(() => quotes.list(user, other)))
   proof {
     if db.is_the_same_for(other, user.id) {
+      // Both lists have the same rows, in the order of their ids.
       same_members_sorted(db.quote_rows(user), other.quote_rows(user), (a, b) => a.0 > b.0)
       unfold access.quotes
-      prove identical(access.quotes(db, user), access.quotes(other, user))
-      prove identical(notes.in_force(db), notes.in_force(other))
     }
   }
 

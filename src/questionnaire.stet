@@ -90,6 +90,8 @@ export mutation move(_: Staff, edit db: State, id: Int, before: Int?) {
   question = db.form.remove(position_of(db, id))
   at = if before is some(next_id) { position_of(db, next_id) } else { db.form.size }
   db.form.insert(at, question)
+
+  // Unlike the other changes, this needs no check of the notes.
   proof conditions.fit_ignores_order(was, db.form)
 }
 

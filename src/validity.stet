@@ -61,11 +61,6 @@ fn State.all_spellings_agree(self) -> Bool {
   rows = @notes.all().to_list()
   spellings = rows.map(row => row.1.advice.subject)
   prove every row in rows { @notes.row(row.0) == row.1 }
-  prove if @spells_subjects_one_way() {
-    every a in rows {
-      every b in rows { not subjects.clash(a.1.advice.subject, b.1.advice.subject) }
-    }
-  }
 
   prove if @spells_subjects_one_way() {
     every a in spellings {
