@@ -17,7 +17,7 @@ A *quote* is one customer's saved copy of the form, however few of its questions
 | An underwriter | All of that, change the form and the notes, and invite or disable agents |
 | A lead underwriter | All of that, give out roles, and demote or disable anyone else. The first comes from the server's settings |
 
-1. Nobody else can see or change my quotes, not even a lead underwriter.
+1. Nobody else can see or change my quotes, or tell that I have any, not even a lead underwriter.
 2. Only underwriters can change the form or the notes.
 3. A note applies when my answers meet all of its conditions. It's ruled out when an answer fails one of them. Until then it might still apply.
 4. A question that I haven't answered is never taken for a no, or for a zero. Leaving it blank never rules a note out, and never makes one apply.

@@ -16,29 +16,49 @@ Open http://127.0.0.1:8081 and sign in, as the first lead underwriter. Under For
 
 ## What's proved
 `stet prove` shows these for every form, set of notes and set of answers (share/):
-- A note applies exactly when every one of its conditions has an answer that passes, and is ruled out exactly when an answer fails one. So filling in a blank never overturns either verdict.
-- A saved answer counts exactly when the form still accepts it.
-- A note that applies is overridden exactly when a narrower one on its subject applies too. "Narrower" means that its conditions are within the other's, and not the reverse. If they're within, every customer who meets them meets the other's. If not, and both fit the form, one changed answer gives a customer who doesn't.
+- A note applies exactly when every one of its conditions has an answer that passes, and is ruled out exactly when an answer fails one. So filling in a blank never overturns either verdict. A range includes both of its ends.
+- A saved answer counts exactly when the form still offers it.
+- Conditions fit the form exactly when each is on a different question, names only answers that are offered, and is met by some of those but not by all. On any form that can be saved, some customer then meets them all.
+- A note that applies is overridden exactly when a narrower one on its subject applies too. For any notes that can be saved, "narrower" means exactly that every customer who meets its conditions meets the other's, and some customer meets only the other's.
 - If a note applies, it or a note that overrides it is among those that stand.
-- No unanswered question has more undecided notes depending on it than the one to ask next. While the notes fit the form, there's one to ask exactly as long as a note is undecided.
+- No unanswered question has more undecided notes depending on it than the one to ask next, and a tie goes to the earlier on the form. For any notes that can be saved, there's one to ask exactly as long as a note is undecided.
 
-And these for every mutation (src/state.stet), taking the store's word for who is calling and in what role:
-- Only underwriters change the form or the notes.
-- Nobody changes someone else's quotes.
+These for every mutation, including any that's added later (src/state.stet). Each is also checked on every change:
+- Only underwriters change the form or the notes, and nobody changes someone else's quotes.
+- Every note fits the form, even a withdrawn one. Each question has its own id, and two or more answers.
+- No two subjects differ only in case or spacing.
+- A question keeps its type and its unit. Once a question or a choice has been removed, its id is never offered again.
+- Each change to a note raises its revision, and a note's id is never used again, so an earlier tick can't count for it. Only a withdrawn note can be deleted.
 
-Only `access.own` can look inside a saved quote, and it's proved to do so only for the quote's agent.
+These of what the server sends and accepts (src/notes.stet, src/quotes.stet):
+- The advice comes from just the notes that aren't withdrawn, and an agent's library has no others.
+- An agent's list has each of their quotes. For each, it gives the most serious level among the notes that stand, how many of those are unread, how many notes are undecided, how many questions are answered, and the question to ask next.
+- A new note that has a subject and fits the form is accepted. So is any answer that the form offers, and it leaves the quote's other answers alone.
+
+And that nobody learns anything of someone else's quotes, whatever their role (src/privacy.stet):
+- Each query and mutation about quotes gives the same reply or refusal, whatever quotes other people have, and changes nothing but its caller's own.
+- No other export can read or count the quotes, which the compiler checks (src/main.stet). That includes loading the sample.
+
+### Where the proofs stop
+- They take the store's word for who is calling and in what role, and for what its tables hold. They're about calls that return, so they don't rule out a panic.
+- The privacy proof covers this app's exports, and not how long a reply takes or what Stet's own server adds, such as sessions and new ids. That a new quote's id doesn't count other people's is only tested.
+- Which spellings differ "only in case or spacing" is up to one function, `subjects.key`, which is only tested.
+- A label's wording isn't covered, so rewording a choice can still change what its saved answers mean (NOTES.md).
+- Choices that were removed before the server began to list them aren't known to it. Only the page's random ids keep those from being used again.
+- Data that another release saved is checked as this one starts: that the form is valid, that the notes fit it, and that each subject has one spelling.
 
 ## What's only checked or tested
-- **Checked on every change:** that each note fits the form, and that a question keeps its type and unit.
-- **Tested:** that one answer passes a range or a list of choices and that a question accepts it, which the proofs above build on. So are ties, the spelling of subjects, and leaving out withdrawn notes. The guidance is also compared with a model that tries every possible customer.
-- **Tested:** that no reply gives away someone else's quotes, by playing the same scene with and without them.
-- **Tested:** everything on the screens, including lost replies, two people at once and restarts. Nothing about the page is proved.
+- **Checked on every change:** that only underwriters set someone else's name.
+- **Tested:** signing in, invitations, and who may give out roles or disable whom.
+- **Tested:** that the other valid changes are accepted and saved as they were sent, such as editing a note or the form, or ticking a note as read. So is the editor's preview of which notes can apply together.
+- **Tested as well as proved:** the guidance, against a model that tries every possible customer, and privacy, by playing the same scene on the whole server with and without someone's quotes.
+- **Tested:** everything on the screens, including lost replies, two people at once and restarts. The page runs the proved code in share/, but what it passes to that and what it draws aren't proved.
 
 `stet test --scripts` runs it all. That includes 1,000 quotes against 300 notes on the built server, where an agent's list takes about 0.2 s. The list works out every quote's advice afresh, so far larger ones would need paging on the server.
 
 ## Reading the code
 - share/ is the reasoning, which both the server and the page run. Read questions, conditions, narrowing and guidance, in that order.
-- src/ is the server. state.stet has the saved data and its rules, and access.stet says who may see what.
+- src/ is the server. state.stet has the saved data and its rules, access.stet says who may see what, and privacy.stet proves that quotes stay private.
 - site/src/ is the page. workbench.stet puts the advice beside the form.
 
 The page uses Stet's look, data tables, sortable list, dialogs, menus, tabs, toasts and combobox. These parts were left:
@@ -57,3 +77,5 @@ For a hosting service, run `stet release --verify --target x86_64-linux-gnu` and
 - DATA is the folder that it saves in, which has to be on a disk that lasts. After the first start, set DATA_THERE=1, so that it won't start empty if that disk is missing. Back it up with `out/backup --from FOLDER --to NEW_FOLDER`, and never with cp.
 - ADMIN_EMAIL and ADMIN_PASSWORD add a lead underwriter. Use an address that's yours, since its mail can reset the password. If no lead can sign in, a new address adds another.
 - SMTP is the mail relay's HOST:PORT, and SMTP_LOGIN is user:password@HOST if it needs a login. MAIL_FROM is the sender's address, and SITE_URL is where a mail's links lead.
+
+A release doesn't start if its checks fail on the saved data, and its log names the rule. Earlier releases could save one subject both with and without a no-break space in it. If that has happened, retype the subject in the earlier release, and then upgrade.
