@@ -2,9 +2,11 @@ import test_tabs { css }
 import server/scenarios { TestClient, anonymous }
 import ../share/questions { Scale, Unit }
 import ./account { joined, signed_in }
+import ./answering { open_quote }
 import ./main { play }
 import ./people { invited }
 import ./notes
+import ./sample { with_sample }
 
 with scenarios
 
@@ -180,6 +182,22 @@ test "an edit that would put back a choice that a colleague removed is explained
     tab.type("Choice 3", "Thatch")
     tab.click("Save")
     expect tab.texts(css(".question-row p")) == ["Roof · Tin, Slate, Thatch"]
+  })
+}
+
+test "retyping the choices in another order doesn't turn a metal roof into a shingle one"
+    with test_tabs {
+  play(() => {
+    uma = with_sample()
+    agent = open_quote(joined("ann"), [(4, :choice(2))])
+    tab = uma.open_tab("/form")
+    tab.click("Edit Roof material")
+    tab.type("Choice 1", "Metal")
+    tab.type("Choice 2", "Asphalt shingle")
+    tab.click("Save")
+    agent.reload()
+    expect agent.texts(css(".form-panel [aria-pressed=true]")) == ["Metal"]
+    expect tab.has_text(css(".form-error"), "“Metal” has to stay in its own row")
   })
 }
 
