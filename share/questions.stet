@@ -1,5 +1,6 @@
 // The form's questions, and the answers that each one accepts.
 import json { Json }
+import unicode
 
 // A form shows the message that follows each `where`.
 pub type Label = Text
@@ -111,6 +112,28 @@ pub fn Kind.keeps_meaning_of(self, earlier: Kind) -> Bool {
     (:number(scale), :number(earlier_scale)) => scale.unit == earlier_scale.unit
     else => false
   }
+}
+
+// Finds a choice that has taken the name of a different one in `earlier`. Answers and notes follow
+// the id, so if Metal and Shingle traded names, every metal roof would become a shingle one.
+pub fn Kind.choice_with_taken_name(self, earlier: Kind) -> Choice? {
+  claim (result is none) == every choice in @choices() {
+    every other in earlier.choices() {
+      if is_same_name(other.label, choice.label) {
+        any own in earlier.choices() { own.id == choice.id and is_same_name(own.label, choice.label) }
+      }
+    }
+  }
+
+  were = earlier.choices()
+  @choices().first_where(choice => {
+    not were.any(it => it.id == choice.id and is_same_name(it.label, choice.label))
+      and were.any(it => is_same_name(it.label, choice.label))
+  })
+}
+
+fn is_same_name(first: Str, second: Str) -> Bool {
+  first == second or unicode.name_key(first) == unicode.name_key(second)
 }
 
 // An answer of none clears the question.

@@ -80,6 +80,26 @@ test "a removed choice is listed, stays listed and isn't offered again" {
   })
 }
 
+test "a choice can be reworded or moved, but its name can't pass to another" {
+  expect is_allowed("uma", :underwriter, db => rename_materials(edit db, [
+    "SHINGLE", "Tin", "Slate",
+  ]))
+  expect is_allowed("uma", :underwriter, db => {
+    db.form[1].kind = :choice(db.form[1].kind.choices().reversed())
+  })
+
+  labels =
+    each("Metal Shingle Slate", "Shingle slate Tin", "Shingle Metal Tin Slate").words().list()
+  expect not is_allowed("uma", :underwriter, db => rename_materials(edit db, labels))
+}
+
+// The first three keep their ids.
+fn rename_materials(edit db: State, labels: [Str]) {
+  ids = [10, 20, 30, 50]
+  db.form[1].kind =
+    :choice(List.filled_by(labels.size, i => Choice { id: ids[i], label: labels[i] }))
+}
+
 test "only underwriters can change the notes" {
   id = each(1, new_id)
   expect is_allowed("uma", :underwriter, db => save_note(edit db, id, note_for(aged(3, none))))
