@@ -25,7 +25,7 @@ A *quote* is one customer's saved copy of the form, however few of its questions
 6. Overriding never leaves me without advice. If a note applies, I'm shown either it or a narrower one on its subject.
 7. The question to ask next is the unanswered one that the most undecided notes depend on.
 8. A change to the form never breaks a note.
-9. A saved answer never comes to mean something else. A question keeps its type and its unit for good, and the id of a removed question or choice is never used again.
+9. A saved answer never comes to mean something else. A question keeps its type and its unit for good, and the id of a removed question or choice is never used again. No edit passes a choice's name to another choice.
 10. Subjects that differ only in case or spacing are one subject, with one spelling. A no-break space is a space.
 
 ## Other rules
@@ -39,7 +39,7 @@ A *quote* is one customer's saved copy of the form, however few of its questions
 - "Skip for now" offers the next best question. The skipped one stays unanswered, and comes back when the quote is next opened.
 - Each answer is saved as it's given. If two devices answer the same question, the later one stands.
 - A saved answer that the form no longer offers counts as unanswered, and the agent is told to ask again.
-- A removed choice can't be put back, even by a colleague's open editor. Adding it again makes a new choice, with no saved answers.
+- A removed choice can't be put back, even by a colleague's open editor. Adding it again takes a second edit, and makes a new choice with no saved answers.
 - A note that an agent has ticked as read on a quote is unread again once it's edited or reinstated.
 - A withdrawn note is hidden from agents, and overrides nothing. Only a withdrawn note can be deleted.
 - The sample can only be loaded while there are no questions and no notes.

@@ -28,6 +28,7 @@ These for every mutation, including any that's added later (src/state.stet). Eac
 - Every note fits the form, even a withdrawn one. Each question has its own id, and two or more answers.
 - No two subjects differ only in case or spacing.
 - A question keeps its type and its unit. Once a question or a choice has been removed, its id is never offered again.
+- No single edit gives a choice the name that another of its question's choices had.
 - Each change to a note raises its revision, and a note's id is never used again, so an earlier tick can't count for it. Only a withdrawn note can be deleted.
 
 These of what the server sends and accepts (src/notes.stet, src/quotes.stet):

@@ -56,6 +56,12 @@ export mutation update(
 
   question = fields.with_id(id)
   check_question(db, question)
+  if question.kind.choice_with_taken_name(db.form[at].kind) is some(choice) {
+    fail calls.invalid(
+      "“{choice.label}” has to stay in its own row, since saved answers and notes go by the row."
+    )
+  }
+
   list_as_removed(
     edit db.removed_choices,
     id,
