@@ -5,6 +5,7 @@ import ./account { joined, signed_in }
 import ./questionnaire { asking, change_kind, number, one_of, question }
 import ./main { play }
 import ./people { invited }
+import ./quotes { start_quote }
 
 with scenarios
 
@@ -79,6 +80,17 @@ test "a subject takes the spelling that other notes have" {
     }
 
     expect notes_for(uma).map(it => it.advice.subject) == ["Old roofs", "Old roofs", "Old roofs"]
+  })
+}
+
+test "a narrower note overrides, even if its subject was pasted from a memo" {
+  play(() => {
+    uma = with_roof_form()
+    pasted = each("Owner’s roof", "Owner's roof\u{200b}", "Own\u{ad}er's roof")
+    _ = post_note(uma, "Inspect it", [aged(20)], subject: "Owner's roof")
+    _ = post_note(uma, "Replace it", [aged(40)], subject: pasted)
+    _ = start_quote(uma, "Pat", [(1, :number(50))])
+    expect uma.send(Server.quotes.list()).quotes[0].unread == 1
   })
 }
 
