@@ -8,6 +8,8 @@ const withdrawn_id = 2
 const deleted_id = 3
 const new_id = 4
 
+pub fn empty_state() -> State { State {} }
+
 fn quote_of(owner: Str) -> Private<Quote> {
   Private(owner, Quote { customer_name: "Pat", updated_at: Moment.epoch() })
 }

@@ -1,0 +1,83 @@
+// Names that read the same count as the same, however they were typed or pasted. The claims take
+// the code's word for which those are, so these tests draw many ways to write one.
+import ../share/subjects
+import ./questionnaire { asking, one_of }
+import ./state { empty_state }
+
+const plain = "owner's fire-proof café"
+
+// Picks one way to write the character, and may put an invisible one after it.
+data Disguise { form: u8, invisible: u8? }
+
+fn disguised(disguises: [Disguise]) -> Text {
+  var typed = "", at = 0
+  for char in plain.chars {
+    disguise = disguises.get(at) else Disguise { form: 0, invisible: none }
+    forms = ways_to_write("{char}")
+    typed.add(forms[Int(disguise.form) % forms.size])
+    if disguise.invisible is some(n) and at % 2 == 0 {
+      typed.add(invisibles[Int(n) % invisibles.size])
+    }
+
+    at += 1
+  }
+
+  typed
+}
+
+fn ways_to_write(char: Str) -> List<Text> {
+  match char {
+    " " => [" ", "  ", "\t", "\u{a0}", "\u{2009}", "\u{3000}"]
+    "'" => ["'", "\u{2019}", "\u{2018}", "\u{2bc}"]
+    "-" => ["-", "\u{2010}", "\u{2011}", "\u{2013}", "\u{2014}", "\u{2212}"]
+    "é" => ["é", "É", "e\u{301}"]
+    "o" => ["o", "O", "\u{ff4f}"]
+    else => [Text(char), char.upper_ascii()]
+  }
+}
+
+// A soft hyphen, the zero-width spaces and joiners, direction marks and a variation selector.
+const invisibles: List<Text> = [
+  "\u{ad}",
+  "\u{200b}",
+  "\u{200c}",
+  "\u{200d}",
+  "\u{2060}",
+  "\u{feff}",
+  "\u{200e}",
+  "\u{202c}",
+  "\u{fe0f}",
+]
+
+test "a subject that reads like another takes its spelling" (disguises: List<Disguise>) {
+  expect subjects.usual_spelling(disguised(disguises), ["Roof", plain]) == plain
+}
+
+test "a question or a choice that reads like another is refused" (disguises: List<Disguise>) {
+  var db = empty_state()
+  _ = questionnaire.append(edit db, asking(plain))
+  expect questionnaire.append(edit db, asking(disguised(disguises))) fails e
+    and e.message == "Another question has that name."
+  expect questionnaire.append(edit db, asking("Use", one_of([plain, disguised(disguises)]))) fails e
+    and e.message == "Two of the choices are the same."
+}
+
+test "a choice's name can't pass to another in disguise" (disguises: List<Disguise>) {
+  retyped = one_of(["Other", disguised(disguises)])
+  expect retyped.choice_with_taken_name(one_of([plain, "Shop"]))?.id == 2
+}
+
+test "subjects that read differently stay apart" {
+  other = each(
+    "owners fire-proof café",
+    "owner's fireproof café",
+    "owner's fire-proof cafe",
+    "owner's fire-proof cafés",
+    "owner'sfire-proof café",
+  )
+  expect subjects.usual_spelling(other, [plain]) == other
+}
+
+test "a subject with nothing to see in it is blank" {
+  expect subjects.usual_spelling(" {invisibles[each(0..invisibles.size)]}", []) is none
+}
