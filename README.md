@@ -26,7 +26,7 @@ Open http://127.0.0.1:8081 and sign in, as the first lead underwriter. Under For
 These for every mutation, including any that's added later (src/state.stet). Each is also checked on every change:
 - Only underwriters change the form or the notes, and nobody changes someone else's quotes.
 - Every note fits the form, even a withdrawn one. Each question has its own id, and two or more answers.
-- No two subjects differ only in case or spacing.
+- No two subjects read the same, as "Roof" and "roof " do.
 - A question keeps its type and its unit. Once a question or a choice has been removed, its id is never offered again.
 - No single edit gives a choice the name that another of its question's choices had.
 - Each change to a note raises its revision, and a note's id is never used again, so an earlier tick can't count for it. Only a withdrawn note can be deleted.
@@ -43,7 +43,7 @@ And that nobody learns anything of someone else's quotes, whatever their role (s
 ### Where the proofs stop
 - They take the store's word for who is calling and in what role, and for what its tables hold. They're about calls that return, so they don't rule out a panic.
 - The privacy proof covers this app's exports, and not how long a reply takes or what Stet's own server adds, such as sessions and new ids. That a new quote's id doesn't count other people's is only tested.
-- Which spellings differ "only in case or spacing" is up to one function, `subjects.key`, which is only tested.
+- Which names read the same is up to share/names.stet, which is only tested. A letter from another alphabet, such as a Cyrillic "о", counts as different.
 - A label's wording isn't covered, so rewording a choice can still change what its saved answers mean (NOTES.md).
 - Choices that were removed before the server began to list them aren't known to it. Only the page's random ids keep those from being used again.
 - Data that another release saved is checked as this one starts: that the form is valid, that the notes fit it, and that each subject has one spelling.
@@ -79,4 +79,4 @@ For a hosting service, run `stet release --verify --target x86_64-linux-gnu` and
 - ADMIN_EMAIL and ADMIN_PASSWORD add a lead underwriter. Use an address that's yours, since its mail can reset the password. If no lead can sign in, a new address adds another.
 - SMTP is the mail relay's HOST:PORT, and SMTP_LOGIN is user:password@HOST if it needs a login. MAIL_FROM is the sender's address, and SITE_URL is where a mail's links lead.
 
-A release doesn't start if its checks fail on the saved data, and its log names the rule. Earlier releases could save one subject both with and without a no-break space in it. If that has happened, retype the subject in the earlier release, and then upgrade.
+A release doesn't start if its checks fail on the saved data, and its log names the rule. Earlier releases could save one subject in two spellings that read the same, as with a no-break space, a soft hyphen or a curly apostrophe. Notes then shows its heading twice, perhaps under Withdrawn. Retype the subject in the earlier release, and then upgrade.

@@ -11,6 +11,8 @@ limits src/main.stet
   nobody may use saved_state.Tx.skip_proof
   // So no other export can fetch its caller's quotes, and save them where others could look.
   only src/main, src/privacy, src/routes may use src/quotes.stet
+  // So names are compared in the same way everywhere.
+  only share/names may use unicode.name_key
 
 // The sites that the page may load from or send to. It checks each address against this as it runs (stet doc NEEDS, Pages).
 limits site

@@ -1,6 +1,6 @@
 // The form's questions, and the answers that each one accepts.
 import json { Json }
-import unicode
+import ./names
 
 // A form shows the message that follows each `where`.
 pub type Label = Text
@@ -119,21 +119,17 @@ pub fn Kind.keeps_meaning_of(self, earlier: Kind) -> Bool {
 pub fn Kind.choice_with_taken_name(self, earlier: Kind) -> Choice? {
   claim (result is none) == every choice in @choices() {
     every other in earlier.choices() {
-      if is_same_name(other.label, choice.label) {
-        any own in earlier.choices() { own.id == choice.id and is_same_name(own.label, choice.label) }
+      if names.are_same(other.label, choice.label) {
+        any own in earlier.choices() { own.id == choice.id and names.are_same(own.label, choice.label) }
       }
     }
   }
 
   were = earlier.choices()
   @choices().first_where(choice => {
-    not were.any(it => it.id == choice.id and is_same_name(it.label, choice.label))
-      and were.any(it => is_same_name(it.label, choice.label))
+    not were.any(it => it.id == choice.id and names.are_same(it.label, choice.label))
+      and were.any(it => names.are_same(it.label, choice.label))
   })
-}
-
-fn is_same_name(first: Str, second: Str) -> Bool {
-  first == second or unicode.name_key(first) == unicode.name_key(second)
 }
 
 // An answer of none clears the question.

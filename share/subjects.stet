@@ -1,6 +1,6 @@
 // A note only overrides another on the same subject, so "Roof" and "roof " mustn't become two.
-import unicode
 import ./advice { Subject }
+import ./names { key, tidy }
 
 // Returns what was typed as it's spelled among the `known` subjects, or none if it's blank.
 pub fn usual_spelling(typed: Str, known: [Subject]) -> Subject? {
@@ -25,26 +25,24 @@ pub fn agree(all: [Subject]) -> Bool {
 
   keyed = all.map(subject => (key(subject), copy subject))
   spellings = Map.of(keyed, pair => pair)
+
+  // So a subject that isn't its key's spelling clashes with the one that is.
+  prove every subject in all { key(subject) returns _ }
+  prove every name, subject in spellings { all.has(subject) and key(subject) == name }
+
   keyed.all(((name, subject)) => spellings.get(name) == subject)
 }
 
 // Whether something is left of it once it's tidied.
 pub spec fn is_usable(typed: Str) -> Bool { Subject.of(tidy(typed)) is not none }
 
-// Whether they differ, but only in case or spacing.
+// Whether they differ, but read the same.
 pub spec fn clash(first: Str, second: Str) -> Bool {
   first != second and key(first) returns _ and key(second) returns _ and key(first) == key(second)
 }
-
-fn key(subject: Str) -> Text { unicode.name_key(tidy(subject)) }
-
-// Text that's pasted from a memo may have other spaces than ASCII's, such as a no-break space.
-fn tidy(typed: Str) -> Text { unicode.words(typed).join(" ") }
 
 expect usual_spelling(" home  BUSINESS ", ["Roof", "Home business"]) == "Home business"
 expect usual_spelling(" Wood  stoves", ["Roof"]) == "Wood stoves"
 expect usual_spelling("\u{a0}", ["Roof"]) is none
 expect usual_spelling("Home\u{a0}business", ["Home business"]) == "Home business"
 expect usual_spelling("Wood\u{2003} stoves", []) == "Wood stoves"
-expect key("TOITURE ÂGÉE") == key("toiture\u{202f}a\u{302}gée")
-expect key("Roof") != key("Roofs") and key("Re cover") != key("Recover")

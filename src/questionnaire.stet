@@ -1,10 +1,10 @@
 // Changes to the form, which `Staff` limits to underwriters. It's read with the notes, in
 // notes.stet.
 import calls { Edit, Seen }
-import unicode
 import server/backend { Staff }
 import server/store
 import ../share/conditions
+import ../share/names
 import ../share/questions
 import ../share/questions {
   Choice, Hint, Kind, Label, Prompt, Question, max_choices, max_questions,
@@ -135,8 +135,7 @@ fn check_question(db: State, question: Question) {
     }
   }
 
-  name = unicode.name_key(question.label)
-  if db.form.any(other => other.id != question.id and unicode.name_key(other.label) == name) {
+  if db.form.any(other => other.id != question.id and names.are_same(other.label, question.label)) {
     fail calls.invalid("Another question has that name.", field: "label")
   }
 
@@ -163,8 +162,8 @@ fn check_choices(choices: [Choice]) {
   }
 
   ids = Set.of(choices.map(choice => choice.id))
-  names = Set.of(choices.map(choice => unicode.name_key(choice.label)))
-  if ids.size < choices.size or names.size < choices.size {
+  keys = Set.of(choices.map(choice => names.key(choice.label)))
+  if ids.size < choices.size or keys.size < choices.size {
     fail calls.invalid("Two of the choices are the same.")
   }
 }

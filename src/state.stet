@@ -163,7 +163,7 @@ pub State is saved_state.Stored {
     no_new_subject = before.notes.size() > 0
       and notes.all_new_values(before.notes, note => note.advice.subject, _ => false)
     one_spelling = no_new_subject or after.all_spellings_agree()
-    checks.guard_rule("no two subjects differ only in case or spacing", one_spelling)
+    checks.guard_rule("no two subjects read the same", one_spelling)
 
     // So the rows that a release starts on are valid too, whichever release saved them.
     proved require if before.is_valid() and checks.have_passed() { after.is_valid() }

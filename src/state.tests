@@ -143,10 +143,10 @@ test "the form is sound, and each question's id has been given out" {
   expect not is_allowed("uma", :underwriter, db => offer_materials(edit db, [10, 20, 30, 30]))
 }
 
-test "no two subjects differ only in case or spacing" {
+test "no two subjects read the same" {
   var note = note_for(aged(3, none))
   note.advice.subject = "Roofs"
   expect is_allowed("uma", :underwriter, db => save_note(edit db, new_id, note))
-  note.advice.subject = each("roof", "Roof ", "\u{a0}Roof")
+  note.advice.subject = each("roof", "Roof ", "\u{a0}Roof", "Ro\u{ad}of")
   expect not is_allowed("uma", :underwriter, db => save_note(edit db, new_id, note))
 }

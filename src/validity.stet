@@ -9,7 +9,7 @@ pub spec fn State.is_valid(self) -> Bool {
 }
 
 // This is always true too. So comparing subjects exactly, as the guidance does, is the same as
-// ignoring their case and spacing.
+// comparing how they read.
 pub spec fn State.spells_subjects_one_way(self) -> Bool {
   every first: Int {
     every second: Int {
