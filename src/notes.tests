@@ -72,6 +72,14 @@ test "a condition that doesn't fit the form is refused, with the reason" {
   })
 }
 
+test "a note can't be made huge by listing one choice over and over" {
+  play(() => {
+    uma = with_roof_form()
+    expect post_note(uma, "No", [made_of(List.filled(10_000, 1))]) fails e
+      and e.message.contains("lists too many choices")
+  })
+}
+
 test "a subject takes the spelling that other notes have" {
   play(() => {
     uma = with_roof_form()
