@@ -130,6 +130,13 @@ pub fn fit(form: [Question], conditions: [Condition]) -> Bool {
       questions.find(form, it.question) is some(question) and suits(question.kind, it.test)
     })
 
+  // Every agent's list goes through each note for each quote, so none may be of any length.
+  claim if result {
+    every it in conditions {
+      if it.test is :one_of(ids) { ids.size <= questions.max_choices }
+    }
+  }
+
   conditions.all(condition => condition.flaw(form, conditions) is none)
 }
 

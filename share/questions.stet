@@ -120,7 +120,9 @@ pub fn Kind.choice_with_taken_name(self, earlier: Kind) -> Choice? {
   claim (result is none) == every choice in @choices() {
     every other in earlier.choices() {
       if names.are_same(other.label, choice.label) {
-        any own in earlier.choices() { own.id == choice.id and names.are_same(own.label, choice.label) }
+        any own in earlier.choices() {
+          own.id == choice.id and names.are_same(own.label, choice.label)
+        }
       }
     }
   }
