@@ -18,7 +18,7 @@ Open http://127.0.0.1:8081 and sign in, as the first lead underwriter. Under For
 `stet prove` shows these for every form, set of notes and set of answers (share/):
 - A note applies exactly when every one of its conditions has an answer that passes, and is ruled out exactly when an answer fails one. So filling in a blank never overturns either verdict. A range includes both of its ends.
 - A saved answer counts exactly when the form still offers it.
-- Conditions fit the form exactly when each is on a different question, names only answers that are offered, and is met by some of those but not by all. On any form that can be saved, some customer then meets them all.
+- Conditions fit the form exactly when each is on a different question, names only answers that are offered, lists at most 60, and is met by some of those but not by all. On any form that can be saved, some customer then meets them all.
 - A note that applies is overridden exactly when a narrower one on its subject applies too. For any notes that can be saved, "narrower" means exactly that every customer who meets its conditions meets the other's, and some customer meets only the other's.
 - If a note applies, it or a note that overrides it is among those that stand.
 - No unanswered question has more undecided notes depending on it than the one to ask next, and a tie goes to the earlier on the form. For any notes that can be saved, there's one to ask exactly as long as a note is undecided.

@@ -103,12 +103,13 @@ pub fn telling_answers(kind: Kind, test: Test) -> List<Answer> {
 
 // ## Fitting the form
 
-pub type Flaw = no_such_question | repeated | not_offered | never_met | always_met
+pub type Flaw = no_such_question | repeated | not_offered | too_long | never_met | always_met
 
 table Flaw.explain(self, label: Str) -> Text {
   :no_such_question | _ => "A condition's question has been removed from the form."
   :repeated         | _ => "A note can have only one condition on “{label}”."
   :not_offered      | _ => "The condition on “{label}” names an answer that the form doesn't offer."
+  :too_long         | _ => "The condition on “{label}” lists too many choices."
   :never_met        | _ => "No answer to “{label}” meets this condition."
   :always_met       | _ => "Every answer to “{label}” meets this condition. Narrow it, or remove it."
 }
@@ -119,6 +120,7 @@ pub fn Condition.flaw(self, form: [Question], conditions: [Condition]) -> Flaw? 
   kind = (questions.find(form, @question) else return :no_such_question).kind
   if conditions.count(other => other.question == @question) > 1 { return :repeated }
   if not @test.named_answers().all(answer => kind.accepts(answer)) { return :not_offered }
+  if @test is :one_of(ids) and ids.size > questions.max_choices { return :too_long }
   if telling_answers(kind, @test).is_empty() { return :never_met }
   if implies(kind, anything(kind), @test) { return :always_met }
   none
@@ -130,13 +132,6 @@ pub fn fit(form: [Question], conditions: [Condition]) -> Bool {
       questions.find(form, it.question) is some(question) and suits(question.kind, it.test)
     })
 
-  // Every agent's list goes through each note for each quote, so none may be of any length.
-  claim if result {
-    every it in conditions {
-      if it.test is :one_of(ids) { ids.size <= questions.max_choices }
-    }
-  }
-
   conditions.all(condition => condition.flaw(form, conditions) is none)
 }
 
@@ -145,7 +140,9 @@ spec fn suits(kind: Kind, test: Test) -> Bool {
   names_only_offered = match test {
     :range(range) => (if range.low is some(low) { kind.accepts(:number(low)) } else { true })
       and (if range.high is some(high) { kind.accepts(:number(high)) } else { true })
-    :one_of(ids) => every id in ids { kind.accepts(:choice(id)) }
+    // Every agent's list goes through each note for each quote, so repeats can't go on for ever.
+    :one_of(ids) => ids.size <= questions.max_choices
+      and every id in ids { kind.accepts(:choice(id)) }
   }
 
   names_only_offered
