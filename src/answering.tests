@@ -69,6 +69,23 @@ test "a number that doesn't fit is explained, and isn't saved" {
   })
 }
 
+test "a number that's still in its field isn't dropped by Back, or called saved" {
+  play(() => {
+    agent = with_sample()
+    id = start_quote(agent, "Pat")
+    tab = agent.open_tab("/")
+    tab.click("Pat")
+    tab.type(field("Roof age"), "30")
+    tab.back()
+    expect tab.address() == "/quotes/{id}" and tab.value(field("Roof age")) == "30"
+    expect not tab.is_visible("Saved")
+    tab.press_in(field("Roof age"), "enter")
+    expect tab.is_visible("Saved")
+    tab.back()
+    expect tab.is_visible("1 of 9")
+  })
+}
+
 test "an answer shows at once, and is taken back if it can't be saved" {
   play(() => {
     _ = with_sample()
