@@ -1,10 +1,12 @@
 // An agent fills in the form, through the page. The questions are those in sample.stet.
 import test_tabs { BrowserTab, css }
 import server/scenarios { TestClient, becomes_true, wait }
+import ../share/conditions { Condition }
 import ../share/questions { Answer }
 import ./account { joined }
 import ./questionnaire { asking, change_kind, number, one_of }
 import ./main { play }
+import ./notes { aged, made_of, post_note, with_roof_form }
 import ./quotes { start_quote }
 import ./sample { with_sample }
 
@@ -83,6 +85,54 @@ test "a number that's still in its field isn't dropped by Back, or called saved"
     expect tab.is_visible("Saved")
     tab.back()
     expect tab.is_visible("1 of 9")
+  })
+}
+
+type Entry = in_form | under_ask_next | menu_under_ask_next | out_of_range
+type Interruption = back | link | other_answer | skip | new_note
+
+test "whatever interrupts an answer, it's saved, or else the agent is asked before it's lost" {
+  set_time_limit(2m)
+  play(() => {
+    (entry, interruption) = (Entry.all[each(0..4)], Interruption.all[each(0..5)])
+    uma = with_roof_form()
+    _ = uma.send(Server.questionnaire.add(asking("Region", one_of("A B C D E F G".words().list()))))
+    asked = if entry is :menu_under_ask_next {
+      Condition { question: 3, test: :one_of([7]) }
+    } else {
+      aged(20)
+    }
+
+    _ = post_note(uma, "Refer it", [asked, made_of([1])])
+    _ = post_note(uma, "Inspect it", [asked, made_of([1, 3])])
+    uma.send(Server.questionnaire.move(2, none))
+    id = start_quote(uma, "Pat")
+    tab = uma.open_tab("/")
+    tab.click("Pat")
+
+    match entry {
+      :in_form => tab.type(field("Roof age"), "30")
+      :under_ask_next => tab.type(css(".ask-next input"), "30")
+      :menu_under_ask_next => tab.type(css(".ask-next select"), "G")
+      :out_of_range => enter(tab, "Roof age", "300")
+    }
+
+    // The last three each put something else under Ask next.
+    match interruption {
+      :back => tab.back()
+      :link => tab.click("Notes")
+      :other_answer => choose(tab, "Material", "Metal")
+      :skip => tab.click("Skip for now")
+      :new_note => _ = post_note(uma, "Check it", [made_of([3])])
+    }
+
+    wait(2s)
+    is_saved = uma.send(Server.quotes.one(id)).answers.has(asked.question)
+    if not is_saved { expect tab.is_visible("Not all saved") }
+
+    // A test's tab says no when it's asked whether to leave.
+    tab.click("What if")
+    expect (tab.address() == "/try") == is_saved
   })
 }
 
