@@ -39,6 +39,7 @@ A *quote* is one customer's saved copy of the form, however few of its questions
 - A tie for the question to ask next goes to the earlier one on the form. An undecided note counts even if it would be overridden once it applied.
 - "Skip for now" offers the next best question. The skipped one stays unanswered, and comes back when the quote is next opened.
 - Each answer is saved as it's given. If two devices answer the same question, the later one stands.
+- A number or a pick that hasn't been entered isn't an answer. It stays in the form if Ask next moves on, the quote says "Not all saved", and the agent is asked before leaving.
 - A saved answer that the form no longer offers counts as unanswered, and the agent is told to ask again.
 - A removed choice can't be put back, even by a colleague's open editor. Adding it again takes a second edit, and makes a new choice with no saved answers.
 - A note that an agent has ticked as read on a quote is unread again once it's edited or reinstated.

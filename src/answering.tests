@@ -127,12 +127,41 @@ test "whatever interrupts an answer, it's saved, or else the agent is asked befo
     }
 
     wait(2s)
-    is_saved = uma.send(Server.quotes.one(id)).answers.has(asked.question)
-    if not is_saved { expect tab.is_visible("Not all saved") }
+    if not is_answered(uma, id, asked.question) { expect tab.is_visible("Not all saved") }
 
-    // A test's tab says no when it's asked whether to leave.
+    // A click takes the focus from a field in the form, which saves it. A test's tab says no when
+    // it's asked whether to leave.
     tab.click("What if")
-    expect (tab.address() == "/try") == is_saved
+    expect (tab.address() == "/try") == is_answered(uma, id, asked.question)
+  })
+}
+
+fn is_answered(agent: TestClient, id: Str, question_id: Int) -> Bool {
+  agent.send(Server.quotes.one(id)).answers.has(question_id)
+}
+
+test "what was left under Ask next can be finished in the form, or go with its quote" {
+  play(() => {
+    uma = with_sample()
+    region =
+      uma.send(Server.questionnaire.add(asking("Region", one_of("A B C D E F G".words().list()))))
+    _ = post_note(uma, "Wind", [Condition { question: region, test: :one_of([7]) }])
+    tab = open_quote(uma, [(1, :choice(1))])
+    tab.type(css(".ask-next input"), "30")
+    while tab.count(css(".ask-next select")) == 0 { tab.click("Skip for now") }
+    tab.type(css(".ask-next select"), "G")
+    tab.click("Skip for now")
+    expect tab.is_visible("1 of 10 answered")
+    tab.click("Use it")
+    tab.press_in(field("Roof age"), "enter")
+    expect tab.is_visible("3 of 10 answered") and tab.is_visible("Saved")
+    expect tab.value(field("Roof age")) == "30" and tab.value(field("Region")) == "7"
+
+    enter(tab, "Roof age", "300")
+    tab.click("More for this quote")
+    tab.click("Delete quote")
+    tab.click("Delete")
+    expect tab.is_visible("No quotes yet")
   })
 }
 

@@ -5,10 +5,19 @@ import ./wording
 // More choices than this go in a menu.
 const max_buttons = 6
 
+// By question id, what has been typed or picked but isn't an answer yet. The screen keeps it, since
+// a field can go at any time, as when Ask next moves on.
+pub type Unentered = Map<Int, Text>
+
+fn hold(edit unentered: Unentered, question_id: Int, text: Str, saved: Str) {
+  if text == saved { _ = unentered.swap_remove(question_id) } else { unentered[question_id] = text }
+}
+
 // With `has_button`, a number or a menu waits for that. Otherwise leaving it is enough.
 pub view AnswerField(
   question: Question,
   answer: Answer?,
+  edit unentered: Unentered,
   has_button: Bool = false,
   on.answer: Answer?,
 ) {
@@ -16,9 +25,10 @@ pub view AnswerField(
 
   if question.kind is :number(scale) {
     <NumberField
-      label={question.label}
+      question={question}
       scale={scale}
       answer={answer}
+      unentered={edit @unentered}
       has_button={has_button}
       on.answer={on.answer(value)}
     />
@@ -31,9 +41,9 @@ pub view AnswerField(
     />
   } else {
     <ChoiceMenu
-      label={question.label}
-      choices={@choices}
+      question={question}
       answer={answer}
+      unentered={edit @unentered}
       has_button={has_button}
       on.answer={on.answer(value)}
     />
@@ -54,66 +64,80 @@ view ChoiceButtons(label: Str, choices: [Choice], answer: Answer?, on.answer: An
   </div>
 }
 
+// An arrow key may change a menu at once, so with a button the pick waits.
 view ChoiceMenu(
-  label: Str,
-  choices: [Choice],
+  question: Question,
   answer: Answer?,
+  edit unentered: Unentered,
   has_button: Bool,
   on.answer: Answer?,
 ) {
   live saved: Text = if answer is some(:choice(id)) { "{id}" } else { "" }
-
-  // An arrow key may change a menu at once, so with a button the pick waits here.
-  var picked: Text? = none
+  live picked = @unentered.get(question.id)
 
   fn enter(id: Str) { on.answer(id.to_int().map(it => Answer.choice(it))) }
 
   <form class="entry" on.submit={if @picked is some(id) { enter(id) }}>
     <select
-      aria-label={label}
+      aria-label={question.label}
       value={@picked else @saved}
-      on.change={if has_button { @picked = value } else { enter(value) }}
+      on.change={
+        if has_button { hold(edit @unentered, question.id, value, @saved) } else { enter(value) }
+      }
     >
       <option value="">"Not answered"</option>
-      for choice in choices { <option value="{choice.id}">{choice.label}</option> }
+      for choice in question.kind.choices() { <option value="{choice.id}">{choice.label}</option> }
     </select>
-    if has_button { <button>"Answer"</button> }
+    if has_button {
+      <button>"Answer"</button>
+    } else if @picked is not none {
+      <button>"Use it"</button>
+    }
   </form>
 }
 
-view NumberField(label: Str, scale: Scale, answer: Answer?, has_button: Bool, on.answer: Answer?) {
+view NumberField(
+  question: Question,
+  scale: Scale,
+  answer: Answer?,
+  edit unentered: Unentered,
+  has_button: Bool,
+  on.answer: Answer?,
+) {
   live saved: Text = if answer is some(:number(number)) { wording.digits(number) } else { "" }
 
   // This is none while the field shows the saved answer.
-  var typed: Text? = none
-  var is_refused = false
+  live typed = @unentered.get(question.id)
+  var refused: Text? = none
+  live is_refused = @typed is not none and @typed == @refused
 
   fn enter() {
     text = copy (@typed else return)
     number = wording.read_number(text)
-    @is_refused = not (text.is_blank() or (number is some(it) and scale.least <= it <= scale.most))
-    if @is_refused { return }
-    @typed = none
-    on.answer(number.map(it => Answer.number(it)))
+    if text.is_blank() or (number is some(it) and scale.least <= it <= scale.most) {
+      on.answer(number.map(given => Answer.number(given)))
+    } else {
+      @refused = text
+    }
   }
 
-  // Clear, or an answer from elsewhere, takes the place of a mistake.
+  // An answer from another device takes the place of a mistake.
   task drop_mistake {
     restart on @saved
 
-    if @is_refused { (@typed, @is_refused) = (none, false) }
+    if @is_refused { _ = @unentered.swap_remove(question.id) }
   }
 
   <form class="entry" on.submit={enter()}>
     <div class="input">
       <input
         id={if has_button { "next-number" }}
-        aria-label={label}
+        aria-label={question.label}
         aria-invalid={@is_refused}
         inputmode={if scale.least >= 0 { "numeric" }}
         autocomplete="off"
         value={@typed else @saved}
-        on.input={@typed = value}
+        on.input={hold(edit @unentered, question.id, value, @saved)}
         on.blur={if not has_button { enter() }}
       />
       if scale.unit is not :plain { <span>{wording.unit_name(scale.unit)}</span> }

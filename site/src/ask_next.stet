@@ -3,11 +3,18 @@ import icons { Icon }
 import ../../share/guidance
 import ../../share/guidance { Guidance }
 import ../../share/questions { Question }
-import ./answer_fields { AnswerField }
+import ./answer_fields { AnswerField, Unentered }
 import ./form_panel { Reply }
 
 // `next` is none if nothing is undecided, or if each question that would help has been skipped.
-pub view AskNext(next: Question?, advised: Guidance, on.reply: Reply, on.skip: Int, on.unskip) {
+pub view AskNext(
+  next: Question?,
+  advised: Guidance,
+  edit unentered: Unentered,
+  on.reply: Reply,
+  on.skip: Int,
+  on.unskip,
+) {
   // When a question is answered its control goes, and the focus falls to the section. That passes
   // it to a number's field, but never to a choice, which a second Enter would pick.
   <section
@@ -29,6 +36,7 @@ pub view AskNext(next: Question?, advised: Guidance, on.reply: Reply, on.skip: I
         key={question.id}
         question={question}
         answer={none}
+        unentered={edit @unentered}
         has_button={true}
         on.answer={on.reply(Reply { question_id: question.id, answer: value })}
       />

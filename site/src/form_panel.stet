@@ -2,7 +2,7 @@
 import ../../share/guidance
 import ../../share/guidance { Guidance }
 import ../../share/questions { Answer, Answers, Question, with_answer }
-import ./answer_fields { AnswerField }
+import ./answer_fields { AnswerField, Unentered }
 
 // An answer of none clears the question.
 pub data Reply { question_id: Int, answer: Answer? }
@@ -20,6 +20,7 @@ pub view FormPanel(
   saved: Answers,
   advised: Guidance,
   next_id: Int?,
+  edit unentered: Unentered,
   on.reply: Reply,
 ) {
   <section class="form-panel" aria-label="The form">
@@ -34,6 +35,7 @@ pub view FormPanel(
           advised={advised}
           is_next={question.id == next_id}
           was_answered={saved.has(question.id)}
+          unentered={edit @unentered}
           on.answer={on.reply(Reply { question_id: question.id, answer: value })}
         />
       }
@@ -46,6 +48,7 @@ view QuestionRow(
   advised: Guidance,
   is_next: Bool,
   was_answered: Bool,
+  edit unentered: Unentered,
   on.answer: Answer?,
 ) {
   live answer = advised.answers.get(question.id)
@@ -63,7 +66,12 @@ view QuestionRow(
       }
     </header>
     if not question.hint.is_blank() { <small class="muted">{question.hint}</small> }
-    <AnswerField question={question} answer={@answer} on.answer={on.answer(value)}/>
+    <AnswerField
+      question={question}
+      answer={@answer}
+      unentered={edit @unentered}
+      on.answer={on.answer(value)}
+    />
     if was_answered and @answer is none {
       <small class="warning">
         "The form no longer offers the answer that was saved. Ask again."

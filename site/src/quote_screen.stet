@@ -8,6 +8,7 @@ import widgets/toasts
 import ../../share/advice { Note }
 import ../../src/notes
 import ../../src/quotes { OpenQuote }
+import ./answer_fields { Unentered }
 import ./customer_forms { CustomerDialog }
 import ./form_panel { Reply, with_replies }
 import ./layout { Shell }
@@ -24,12 +25,28 @@ view QuoteScreen(id: Text) at "/quotes/{id}" in Shell {
     answer: call.args.answer,
   }))
 
+  var unentered: Unentered = Map()
+  live unfinished = @book.form.first_where(question => @unentered.has(question.id))?.label
+
+  task keep_unentered {
+    run while @unfinished is not none
+    restart on @unfinished
+
+    await router.ask_before_leaving("Leave without saving the answer for “{@unfinished else ""}”?")
+  }
+
   <title>{@quote.customer.name}</title>
   <header class="quote-header">
     <hgroup><h1>{@quote.customer.name}</h1><p>{@quote.customer.address}</p></hgroup>
     <div class="row">
       <span class="muted" role="status">
-        if @unsaved.is_empty() { "Saved" } else { "Saving…" }
+        if not @unsaved.is_empty() {
+          "Saving…"
+        } else if @unfinished is not none {
+          "Not all saved"
+        } else {
+          "Saved"
+        }
       </span>
       <QuoteMenu id={id} quote={@quote}/>
     </div>
@@ -37,6 +54,7 @@ view QuoteScreen(id: Text) at "/quotes/{id}" in Shell {
   <Workbench
     book={@book}
     answers={@answers}
+    unentered={edit @unentered}
     on.reply={Server.quotes.set_answer(id, value.question_id, value.answer)}
   >
     view tick(note) {

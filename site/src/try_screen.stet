@@ -1,6 +1,7 @@
 // The form with no customer, for a quick question or for checking a new note. Nothing is saved.
 import ../../share/questions { Answers }
 import ../../src/notes
+import ./answer_fields { Unentered }
 import ./form_panel { with_replies }
 import ./layout { Shell }
 import ./workbench { Workbench }
@@ -10,6 +11,7 @@ var answers: Answers = Map()
 
 view TryScreen() at "/try" in Shell {
   live book = await Server.notes.guidebook()
+  var unentered: Unentered = Map()
 
   <title>"What if"</title>
   <header>
@@ -18,5 +20,10 @@ view TryScreen() at "/try" in Shell {
     </hgroup>
     <button disabled={@answers.is_empty()} on.click={@answers = Map()}>"Start over"</button>
   </header>
-  <Workbench book={@book} answers={@answers} on.reply={@answers = with_replies(@answers, [value])}/>
+  <Workbench
+    book={@book}
+    answers={@answers}
+    unentered={edit @unentered}
+    on.reply={@answers = with_replies(@answers, [value])}
+  />
 }

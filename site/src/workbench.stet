@@ -4,10 +4,17 @@ import ../../share/guidance
 import ../../share/questions { Answers }
 import ../../src/notes { Guidebook }
 import ./advice_panel { AdvicePanel }
+import ./answer_fields { Unentered }
 import ./ask_next { AskNext }
 import ./form_panel { FormPanel, Reply }
 
-pub view Workbench(book: Guidebook, answers: Answers, tick: view(Note), on.reply: Reply) {
+pub view Workbench(
+  book: Guidebook,
+  answers: Answers,
+  edit unentered: Unentered,
+  tick: view(Note),
+  on.reply: Reply,
+) {
   // The questions that the customer can't answer yet. They stay unanswered.
   var skipped = List<Int>()
   var shows_form = false
@@ -15,6 +22,11 @@ pub view Workbench(book: Guidebook, answers: Answers, tick: view(Note), on.reply
   live advised = guidance.advise(book.form, book.notes, answers)
   live askable = book.form.filter(question => not @skipped.has(question.id))
   live next = guidance.next_question(@askable, @advised.undecided, @advised.answers)
+
+  fn reply(given: Reply) {
+    _ = @unentered.swap_remove(given.question_id)
+    on.reply(given)
+  }
 
   if book.form.is_empty() and book.notes.is_empty() {
     <p class="empty">"The underwriters haven't set up the form yet."</p>
@@ -30,14 +42,16 @@ pub view Workbench(book: Guidebook, answers: Answers, tick: view(Note), on.reply
           saved={answers}
           advised={@advised}
           next_id={@next?.id}
-          on.reply={on.reply(value)}
+          unentered={edit @unentered}
+          on.reply={reply(value)}
         />
       </div>
       <div class="advice-side">
         <AskNext
           next={@next}
           advised={@advised}
-          on.reply={on.reply(value)}
+          unentered={edit @unentered}
+          on.reply={reply(value)}
           on.skip={@skipped.push(value)}
           on.unskip={@skipped.clear()}
         />
