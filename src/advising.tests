@@ -2,7 +2,7 @@
 import calls { Seen }
 import test_tabs { BrowserTab, css }
 import server/scenarios { becomes_true }
-import ../share/conditions { Condition }
+import ../share/conditions { Condition, Range }
 import ../share/questions { Answer }
 import ./account { joined, signed_in }
 import ./answering { choose, enter, open_quote }
@@ -96,6 +96,20 @@ test "an agent who follows Ask next decides every note without a needless questi
 
     expect asking(tab) == ["Every note is decided"] and tab.is_visible("7 of 9 answered")
     expect standing(tab) == ["Ask for a water shut-off device"]
+  })
+}
+
+test "digits meant for one question don't answer the one that a new note puts in its place" {
+  play(() => {
+    uma = with_sample()
+    tab = open_quote(joined("ann"), [(1, :choice(1))])
+    tab.type(css(".ask-next input"), "1")
+    for title in ["One", "Two"] {
+      _ = post_note(uma, title, [Condition { question: 9, test: :range(Range { low: 3 }) }])
+    }
+
+    expect becomes_true(15s, () => asking(tab)[0] == "How many claims in the last five years?")
+    expect not tab.is_focused(css(".ask-next input"))
   })
 }
 
