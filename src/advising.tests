@@ -7,8 +7,9 @@ import ../share/questions { Answer }
 import ./account { joined, signed_in }
 import ./answering { choose, enter, open_quote }
 import ./main { play }
-import ./notes { post_note, retitle, with_roof_form }
-import ./questionnaire { one_of }
+import ./notes { aged, post_note, retitle, with_roof_form }
+import ./questionnaire { number, one_of }
+import ./quotes { start_quote }
 import ./sample { with_sample }
 
 with scenarios, test_tabs
@@ -110,6 +111,35 @@ test "digits meant for one question don't answer the one that a new note puts in
 
     expect becomes_true(15s, () => asking(tab)[0] == "How many claims in the last five years?")
     expect not tab.is_focused(css(".ask-next input"))
+  })
+}
+
+type Cause = own_answer | own_skip | other_device | moved_question | withdrawn_note
+
+test "the cursor goes on to the next question only when the agent has answered" {
+  play(() => {
+    uma = with_roof_form()
+    dogs = uma.send(Server.questionnaire.add(questionnaire.asking("Dogs", number(0, 9))))
+    note_id = post_note(uma, "Old roof", [aged(20)])
+    _ = post_note(uma, "A pack", [Condition { ..aged(3), question: dogs }])
+    id = start_quote(uma, "Pat")
+    tab = uma.open_tab("/quotes/{id}")
+    tab.type(css(".ask-next input"), each("", "1"))
+
+    cause = Cause.all[each(0..5)]
+    match cause {
+      :own_answer => {
+        tab.type(css(".ask-next input"), "12")
+        tab.press("enter")
+      }
+      :own_skip => tab.click("Skip for now")
+      :other_device => uma.send(Server.quotes.set_answer(id, 1, Answer.number(12)))
+      :moved_question => uma.send(Server.questionnaire.move(1, none))
+      :withdrawn_note => uma.send(Server.notes.set_withdrawn(note_id, Seen.of(1), true))
+    }
+
+    expect becomes_true(15s, () => asking(tab)[0] == "Dogs?")
+    expect tab.is_focused(css(".ask-next input")) == (cause is :own_answer)
   })
 }
 
