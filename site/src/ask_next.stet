@@ -15,14 +15,22 @@ pub view AskNext(
   on.skip: Int,
   on.unskip,
 ) {
-  // When a question is answered its control goes, and the focus falls to the section. That passes
-  // it to a number's field, but never to a choice, which a second Enter would pick.
+  // The question that had the focus, until the agent answers it here.
+  var working_on: Int? = none
+
+  // When a question goes, the focus falls from its control to the section. After the agent's own
+  // answer, that passes it to a number's field, but never to a choice, which a second Enter would
+  // pick. After any other change it stays, since the agent may still be typing for the last one.
   <section
     class="ask-next"
     class.done={advised.undecided.is_empty()}
     aria-label="Ask next"
     tabindex="-1"
-    on.focus={if next?.kind is some(:number(_)) { Window.focus("next-number") }}
+    on.focus={
+      was_replaced = @working_on is not none and @working_on != next?.id
+      if next?.kind is some(:number(_)) and not was_replaced { Window.focus("next-number") }
+    }
+    on.focusin={@working_on = next?.id}
   >
     if next is some(question) {
       waiting = guidance.count_waiting_on(advised.undecided, question.id)
@@ -38,7 +46,10 @@ pub view AskNext(
         answer={none}
         unentered={edit @unentered}
         has_button={true}
-        on.answer={on.reply(Reply { question_id: question.id, answer: value })}
+        on.answer={
+          @working_on = none
+          on.reply(Reply { question_id: question.id, answer: value })
+        }
       />
       <p class="reason">{reason(waiting, advised.undecided.size)}</p>
     } else if advised.undecided.is_empty() {
