@@ -188,6 +188,16 @@ test "What if gives the same advice, and saves nothing" {
   })
 }
 
+test "Start over asks the best question again, even if it was skipped" {
+  play(() => {
+    tab = with_sample().open_tab("/try")
+    tab.click("Skip for now")
+    choose(tab, "Pool", "Yes")
+    tab.click("Start over")
+    expect asking(tab)[0] == "How is the home used?"
+  })
+}
+
 test "a menu under Ask next waits for its button" {
   play(() => {
     uma = with_roof_form()
