@@ -5,7 +5,7 @@ import server/scenarios { becomes_true }
 import ../share/conditions { Condition, Range }
 import ../share/questions { Answer }
 import ./account { joined, signed_in }
-import ./answering { choose, enter, open_quote }
+import ./answering { choose, enter, field, open_quote }
 import ./main { play }
 import ./notes { aged, post_note, retitle, with_roof_form }
 import ./questionnaire { number, one_of }
@@ -195,6 +195,25 @@ test "Start over asks the best question again, even if it was skipped" {
     choose(tab, "Pool", "Yes")
     tab.click("Start over")
     expect asking(tab)[0] == "How is the home used?"
+  })
+}
+
+test "after any two steps, Start over leaves What if just as it began" {
+  play(() => {
+    tab = with_sample().open_tab("/try")
+    fresh = tab.screen()
+    for step in [each(0..4), each(0..4)] {
+      match step {
+        0 => tab.click("Skip for now")
+        1 => choose(tab, "Pool", "Yes")
+        2 => enter(tab, "Roof age", "300")
+        else => tab.type(field("Rebuild cost"), "300000")
+      }
+    }
+
+    expect tab.is_enabled("Start over")
+    tab.click("Start over")
+    expect tab.screen() == fresh
   })
 }
 
