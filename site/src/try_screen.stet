@@ -12,15 +12,22 @@ var answers: Answers = Map()
 view TryScreen() at "/try" in Shell {
   live book = await Server.notes.guidebook()
   var unentered: Unentered = Map()
+  var customer_number = 1
+
+  fn start_over() {
+    (@answers, @unentered) = (Map(), Map())
+    @customer_number += 1  // The workbench then starts afresh, with nothing skipped.
+  }
 
   <title>"What if"</title>
   <header>
     <hgroup>
       <h1>"What if"</h1><p>"Try any answers, and see the advice. Nothing here is saved."</p>
     </hgroup>
-    <button disabled={@answers.is_empty()} on.click={@answers = Map()}>"Start over"</button>
+    <button on.click={start_over()}>"Start over"</button>
   </header>
   <Workbench
+    key={@customer_number}
     book={@book}
     answers={@answers}
     unentered={edit @unentered}
