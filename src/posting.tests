@@ -135,3 +135,22 @@ test "a large number in a range can be typed with commas" {
     expect tab.texts(css(".preview li")) == ["Rebuild cost: $1,250,000 or less"]
   })
 }
+
+test "a half-written note keeps its conditions through a reload, or a look at What if" {
+  play(() => {
+    tab = with_sample().open_tab(each("/notes/new", "/notes/4/edit"))
+    tab.type("Headline", "Mine")
+    tab.click(css("[type=radio][value=decline]"))
+    add_condition(tab, "Recent claims")
+    tab.type("Recent claims from", "4")
+    written = tab.texts(css(".preview .note"))
+    if each(true, false) {
+      tab.reload()
+    } else {
+      tab.click("What if")
+      tab.back()
+    }
+
+    expect tab.texts(css(".preview .note")) == written
+  })
+}

@@ -201,6 +201,30 @@ test "retyping the choices in another order doesn't turn a metal roof into a shi
   })
 }
 
+test "a half-written question keeps its choices through a reload" with test_tabs {
+  play(() => {
+    tab = with_sample().open_tab("/form")
+    tab.click("Add a question")
+    tab.type("Question", "Which heating?")
+    tab.type("Short name", "Heating")
+    tab.type("Type of answer", "One of a list")
+    tab.click("Add a choice")
+    for i, choice in ["Gas", "Oil", "Wood"] { tab.type("Choice {i + 1}", choice) }
+    tab.reload()
+    tab.click("Add a question")
+    tab.click("Add to the form")
+    expect tab.texts(css(".question-row p")).last() == "Heating · Gas, Oil, Wood"
+
+    tab.click("Edit Heating")
+    tab.click("Add a choice")
+    tab.type("Choice 4", "Solar")
+    tab.reload()
+    tab.click("Edit Heating")
+    tab.click("Save")
+    expect tab.texts(css(".question-row p")).last() == "Heating · Gas, Oil, Wood, Solar"
+  })
+}
+
 test "an agent isn't offered the form's editor" with test_tabs {
   play(() => {
     tab = joined("ann").open_tab("/form")
