@@ -1,7 +1,7 @@
 // An underwriter writes notes, through the page. The form and the other notes are sample.stet's.
 import test_tabs { BrowserTab, css }
 import server/scenarios { becomes_true, wait }
-import ./account { joined, signed_in }
+import ./account { joined, sign_in_by_form, signed_in }
 import ./advising { standing }
 import ./answering { open_quote }
 import ./main { play }
@@ -152,5 +152,19 @@ test "a half-written note keeps its conditions through a reload, or a look at Wh
     }
 
     expect tab.texts(css(".preview .note")) == written
+  })
+}
+
+test "a draft goes once it's posted or canceled, or its writer signs out" {
+  play(() => {
+    tab = with_sample().open_tab("/notes/new")
+    tab.type("Subject", "Wind")
+    tab.type("Headline", "Mine")
+    wait(2s)
+    leaving = each("Post", "Cancel", "Sign out")
+    tab.click(leaving)
+    if leaving == "Sign out" { sign_in_by_form(tab, "uma", "a-password") }
+    tab.visit("/notes/new")
+    expect tab.value("Headline") == "" and not tab.screen().contains("Mine")
   })
 }

@@ -222,6 +222,20 @@ test "a half-written question keeps its choices through a reload" with test_tabs
     tab.click("Edit Heating")
     tab.click("Save")
     expect tab.texts(css(".question-row p")).last() == "Heating · Gas, Oil, Wood, Solar"
+
+    tab.click("Edit Roof age")
+    tab.type("Highest", "200")
+    tab.reload()
+    tab.click("Edit Roof age")
+    expect tab.value("Highest") == "200" and tab.value("Unit") == "years"
+    tab.click("Cancel")
+
+    tab.click("Add a question")
+    expect tab.value("Question") == ""
+    tab.type("Question", "Never mind")
+    tab.click("Cancel")
+    tab.click("Add a question")
+    expect tab.value("Question") == ""
   })
 }
 

@@ -13,7 +13,8 @@ import ./reset_screens
 import ./sign_in { Welcome }
 import ./try_screen
 
-const config = site.Config {}
+// The advice is confidential, so a draft of it mustn't wait on the device for the next person.
+const config = site.Config { erase_unsent_at_sign_out: true }
 
 // This takes a screen's place if there's no such address, or if a query that the screen awaits is
 // refused.

@@ -1,4 +1,5 @@
 // Where an underwriter writes a note.
+import drafts
 import editing
 import editing { Draft }
 import router
@@ -32,8 +33,17 @@ view NewNoteScreen() at "/notes/new" in UnderwriterShell {
       }
     >
       <AdviceInputs draft={edit @draft} form_questions={@book.form} others={@book.notes}/>
+      <drafts.Autosave name="note"/>
       <footer>
-        <button type="button" on.click={router.push("/notes")}>"Cancel"</button>
+        <button
+          type="button"
+          on.click={
+            form.reset()
+            router.push("/notes")
+          }
+        >
+          "Cancel"
+        </button>
         <button class="primary">"Post"</button>
       </footer>
     </form>
@@ -70,8 +80,17 @@ view EditNoteScreen(id: Int) at "/notes/{id}/edit" in UnderwriterShell {
       }
     >
       <AdviceInputs draft={edit @draft} form_questions={@book.form} others={@others}/>
+      <drafts.Autosave name="note"/>
       <footer>
-        <button type="button" on.click={router.push("/notes")}>"Cancel"</button>
+        <button
+          type="button"
+          on.click={
+            form.reset()
+            router.push("/notes")
+          }
+        >
+          "Cancel"
+        </button>
         <button class="primary">"Save"</button>
       </footer>
     </form>

@@ -1,4 +1,5 @@
 // The dialogs that add a question to the form, and edit one.
+import drafts
 import editing { Draft }
 import icons { Icon }
 import widgets/dialog
@@ -21,8 +22,17 @@ pub view NewQuestionDialog(on.close) {
     >
       <h2>"Add a question"</h2>
       <QuestionInputs question={edit @draft} is_new={true}/>
+      <drafts.Autosave name="new question"/>
       <footer>
-        <button type="button" on.click={on.close()}>"Cancel"</button>
+        <button
+          type="button"
+          on.click={
+            form.reset()
+            on.close()
+          }
+        >
+          "Cancel"
+        </button>
         <button class="primary">"Add to the form"</button>
       </footer>
     </form>
@@ -51,8 +61,17 @@ pub view EditQuestionDialog(question: Question, on.close) {
         "Saved answers stay, so keep the meaning. To ask something else, add a new question."
       </p>
       <QuestionInputs question={edit @draft} is_new={false}/>
+      <drafts.Autosave name="question {question.id}"/>
       <footer>
-        <button type="button" on.click={on.close()}>"Cancel"</button>
+        <button
+          type="button"
+          on.click={
+            form.reset()
+            on.close()
+          }
+        >
+          "Cancel"
+        </button>
         <button class="primary">"Save"</button>
       </footer>
     </form>
@@ -78,17 +97,28 @@ view QuestionInputs(edit question: Draft<QuestionFields>, is_new: Bool) {
   <Field label="Hint for agents (optional)" value={edit @question.hint}/>
   <label>
     "Type of answer"
-    <select value={edit @question.kind} disabled={not is_new} on.change={start_kind()}>
-      <option value="yes_no">"Yes or no"</option>
-      <option value="choice">"One of a list"</option>
-      <option value="number">"A whole number"</option>
-    </select>
+    if is_new {
+      <select value={edit @question.kind} on.change={start_kind()}>
+        <option value="yes_no">"Yes or no"</option>
+        <option value="choice">"One of a list"</option>
+        <option value="number">"A whole number"</option>
+      </select>
+    } else if @question.kind.choice.is_on() {
+      <FixedSelect text="One of a list"/>
+    } else if @question.kind.number.is_on() {
+      <FixedSelect text="A whole number"/>
+    } else {
+      <FixedSelect text="Yes or no"/>
+    }
   </label>
   if @question.kind.choice.is_on() { <ChoiceInputs choices={edit @question.kind.choice}/> }
   if @question.kind.number.is_on() {
     <ScaleInputs scale={edit @question.kind.number} is_new={is_new}/>
   }
 }
+
+// It isn't tied to the draft, since Autosave puts nothing back beside a part that's locked.
+view FixedSelect(text: Str) { <select disabled><option>{text}</option></select> }
 
 view ChoiceInputs(edit choices: Draft<List<Choice>>) {
   <div class="stack" role="group" aria-label="Choices">
@@ -130,11 +160,15 @@ view ScaleInputs(edit scale: Draft<Scale>, is_new: Bool) {
     <Field label="Highest" value={edit @scale.most} required/>
     <label>
       "Unit"
-      <select value={edit @scale.unit} disabled={not is_new}>
-        for unit in Unit.all {
-          <option value={unit.name}>{wording.unit_name(unit)}</option>
-        }
-      </select>
+      if is_new {
+        <select value={edit @scale.unit}>
+          for unit in Unit.all {
+            <option value={unit.name}>{wording.unit_name(unit)}</option>
+          }
+        </select>
+      } else {
+        <FixedSelect text={wording.unit_name(@scale.unit.value() else :plain)}/>
+      }
     </label>
   </div>
 }
