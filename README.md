@@ -35,6 +35,8 @@ These of what the server sends and accepts (src/notes.stet, src/quotes.stet):
 - The advice comes from just the notes that aren't withdrawn, and an agent's library has no others.
 - An agent's list has each of their quotes. For each, it gives the most serious level among the notes that stand, how many of those are unread, how many notes are undecided, how many questions are answered, and the question to ask next.
 - A new note that has a subject and fits the form is accepted. So is any answer that the form offers, and it leaves the quote's other answers alone.
+- A new quote has no answers, and one that's opened is sent as it was saved. Editing its customer or ticking a note keeps its answers, and no change to one quote touches the agent's others.
+- Withdrawing or reinstating a note keeps what it says, and an edit does neither.
 
 And that nobody learns anything of someone else's quotes, whatever their role (src/privacy.stet):
 - Each query and mutation about quotes gives the same reply or refusal, whatever quotes other people have, and changes nothing but its caller's own.

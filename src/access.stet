@@ -23,6 +23,10 @@ pub fn quote(db: State, user: User, id: Str) -> Quote {
   fail calls.not_found("That quote has been deleted, or isn't yours.")
 }
 
+pub spec fn saved_quote(db: State, user: User, id: Str) -> Quote? {
+  copy try own(user, try db.quote_row(user, id))
+}
+
 pub spec fn saved_answers(db: State, user: User, id: Str) -> Answers? {
   own(user, try db.quote_row(user, id))?.answers
 }

@@ -109,6 +109,14 @@ export mutation update(
   id: Int,
   change: Edit<Advice>,
 ) -> Advice {
+  // An edit never withdraws a note or reinstates one.
+  claim if succeeds {
+    db.notes.row(id) is some(now)
+      and (old db).notes.row(id) is some(was)
+      and now.is_withdrawn == was.is_withdrawn
+      and now.advice == result
+  }
+
   saved = find(db, id)
   advice = checked(db, id, change.over(saved.advice))
 
@@ -125,6 +133,14 @@ export mutation set_withdrawn(
   revision: Seen<Int>,
   is_withdrawn: Bool,
 ) {
+  // A note that's reinstated says what it said before.
+  claim if succeeds {
+    db.notes.row(id) is some(now)
+      and (old db).notes.row(id) is some(was)
+      and now.is_withdrawn == is_withdrawn
+      and now.advice == was.advice
+  }
+
   saved = find(db, id)
   revision.check_unchanged(saved.revision)
   if is_withdrawn != saved.is_withdrawn {

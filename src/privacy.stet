@@ -93,7 +93,9 @@ pub fn writes_tell_nothing(
     if starts_alike {
       prove identical(first, second)
       prove db.has_all_but_quotes_of(other)
-      prove every id: Text { identical(db.quote_row(user, id), other.quote_row(user, id)) }
+      prove every id: Text { identical(db.quote_row(user, id), other.quote_row(user, id)) } by {
+        cases write
+      }
     }
   }
 

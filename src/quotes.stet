@@ -93,10 +93,26 @@ spec fn is_read(quote: Quote, note: Note) -> Bool {
 }
 
 export query one(user: User, db: State, id: Text) -> OpenQuote {
+  // The page works out its advice from this.
+  claim succeeds == (access.saved_quote(db, user, id) is not none)
+  claim if succeeds {
+    access.saved_quote(db, user, id) is some(saved)
+      and result.customer == Customer { name: saved.customer_name, address: saved.address }
+      and identical(result.answers, saved.answers)
+      and identical(result.read_revisions, saved.read_revisions)
+  }
+
   opened(access.quote(db, user, id))
 }
 
 export mutation start(user: User, edit db: State, edit tx: Tx, customer: Customer) -> Text {
+  claim succeeds and leaves_the_rest(old db, db, user, result)
+
+  // Nothing is answered for the agent.
+  claim if tx.user_id == user.id {
+    succeeds and access.saved_answers(db, user, result) is some(answers) and answers.size == 0
+  }
+
   id = new_quote_id(edit tx)
   save(edit db, tx, id, Quote {
     customer_name: customer.name,
@@ -129,6 +145,7 @@ export mutation set_answer(
     questions.find(old db.form, question_id) is some(question) and question.kind.accepts(given)
   }
 
+  claim leaves_the_rest(old db, db, user, id)
   claim succeeds == (access.saved_answers(old db, user, id) is not none and is_offered)
   claim if succeeds and tx.user_id == user.id {
     access.saved_answers(db, user, id) is some(now)
@@ -164,6 +181,11 @@ export mutation set_read(
   revision: Int,
   is_read: Bool,
 ) {
+  claim leaves_the_rest(old db, db, user, id)
+  claim if tx.user_id == user.id {
+    identical(access.saved_answers(db, user, id), access.saved_answers(old db, user, id))
+  }
+
   var quote = access.quote(db, user, id)
   if not is_read {
     _ = quote.read_revisions.swap_remove(note_id)
@@ -185,6 +207,11 @@ export mutation set_customer(
   id: Text,
   change: Edit<Customer>,
 ) -> Customer {
+  claim leaves_the_rest(old db, db, user, id)
+  claim if tx.user_id == user.id {
+    identical(access.saved_answers(db, user, id), access.saved_answers(old db, user, id))
+  }
+
   quote = access.quote(db, user, id)
   customer = change.over(opened(quote).customer)
   save(edit db, tx, id, Quote { ..quote, customer_name: customer.name, address: customer.address })
@@ -193,8 +220,17 @@ export mutation set_customer(
 
 // allow(mass-assignment): The quote that was seen is only compared.
 export mutation delete(user: User, edit db: State, edit tx: Tx, id: Text, seen: Seen<OpenQuote>) {
+  claim leaves_the_rest(old db, db, user, id)
+
   seen.check_unchanged(opened(access.quote(db, user, id)))
   db.remove_quote(tx, id)
+}
+
+// Whether the user's other quotes are just as they were.
+spec fn leaves_the_rest(before: State, after: State, user: User, id: Str) -> Bool {
+  every other: Text {
+    other == id or identical(after.quote_row(user, other), before.quote_row(user, other))
+  }
 }
 
 fn opened(quote: Quote) -> OpenQuote {

@@ -106,6 +106,22 @@ test "a note that has changed is unread again, and can't be ticked off from an o
   })
 }
 
+test "editing the customer or taking back a tick changes nothing else" {
+  play(() => {
+    (uma, ann) = (with_roof_form(), joined("ann"))
+    (first, second) = (post_note(uma, "Inspect it", []), post_note(uma, "Refer it", []))
+    id = start_quote(ann, "Pat", [(1, :number(7))])
+    for note_id in [first, second] { ann.send(Server.quotes.set_read(id, note_id, 1, true)) }
+    moved = Customer { name: "Pat Li", address: "4 Elm Street" }
+    _ = ann.send(Server.quotes.set_customer(id, Edit.of(Customer { name: "Pat" }, moved)))
+    ann.send(Server.quotes.set_read(id, first, 1, false))
+
+    saved = ann.send(Server.quotes.one(id))
+    expect saved.customer == moved and saved.answers.values() == [:number(7)]
+    expect saved.read_revisions.keys() == [second]
+  })
+}
+
 test "a quote isn't deleted if it has been worked on since it was seen" {
   play(() => {
     (_, ann) = (with_roof_form(), joined("ann"))
