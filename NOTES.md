@@ -6,7 +6,9 @@ A *quote* is one customer's saved copy of the form, however few of its questions
 - **Should strangers be able to join?** The brief doesn't say. Underwriting advice is confidential, so people are invited. One line in share/joining.stet changes that.
 - **May a lenient note override a strict one?** The brief goes only by conditions, so a narrower "Good to know" overrides a broader "Decline". That's how an exception is written. The editor warns the underwriter, and the agent can still read the overridden note.
 - **Should a quote keep the advice of the day that it was saved?** It always shows today's.
-- **Should rewording a question or a choice clear its saved answers?** They're kept, so that mending a typo costs agents nothing. The editor tells the underwriter to keep the meaning, and nothing can check that.
+- **Should rewording a question or a choice clear its saved answers?** They're kept, so that mending a typo costs agents nothing. The editor tells the underwriter to keep the meaning. It refuses to pass one choice's name to another, but can't tell that "Metal" retyped as "Thatch" is no typo, or notice a swap over two edits. The alternative is to have agents ask again after any rewording.
+- **Should choices be movable?** They stay in the order that they were added, which tempts an underwriter to retype them.
+- **Should there be a limit on an agent's quotes?** There's none, so one account can add up to 100,000 a day, until the server's memory is full and nobody can save. Nobody else can delete them, though the account can be disabled.
 - **Who gets the quotes of an agent who leaves?** Nobody, since each is seen only by its agent.
 
 ## Rules that must always hold

@@ -40,13 +40,14 @@ These of what the server sends and accepts (src/notes.stet, src/quotes.stet):
 
 And that nobody learns anything of someone else's quotes, whatever their role (src/privacy.stet):
 - Each query and mutation about quotes gives the same reply or refusal, whatever quotes other people have, and changes nothing but its caller's own.
-- No other export can read or count the quotes, which the compiler checks (src/main.stet). That includes loading the sample.
+- No export outside src/quotes.stet can read or count the quotes through State's present functions, which the compiler checks (src/main.stet). That includes loading the sample.
 
 ### Where the proofs stop
 - They take the store's word for who is calling and in what role, and for what its tables hold. They're about calls that return, so they don't rule out a panic.
-- The privacy proof covers this app's exports, and not how long a reply takes or what Stet's own server adds, such as sessions and new ids. That a new quote's id doesn't count other people's is only tested.
+- Nothing makes new code join the privacy proof. An export that's added to src/quotes.stet can call `list` and save what it gets where others can read it, and a function that's added to State can count the quotes.
+- The privacy proof doesn't cover how long a reply takes or what Stet's own server adds, such as sessions and new ids. That a new quote's id doesn't count other people's is only tested.
 - Which names read the same is up to share/names.stet, which is only tested. A letter from another alphabet, such as a Cyrillic "о", counts as different.
-- A label's wording isn't covered, so rewording a choice can still change what its saved answers mean (NOTES.md).
+- What a label means isn't covered. Rewording a question or a choice can still change what its saved answers mean, and so can swapping two choices' names over two edits (NOTES.md).
 - Choices that were removed before the server began to list them aren't known to it. Only the page's random ids keep those from being used again.
 - Data that another release saved is checked as this one starts: that the form is valid, that the notes fit it, and that each subject has one spelling.
 
@@ -57,7 +58,7 @@ And that nobody learns anything of someone else's quotes, whatever their role (s
 - **Tested as well as proved:** the guidance, against a model that tries every possible customer, and privacy, by playing the same scene on the whole server with and without someone's quotes.
 - **Tested:** everything on the screens, including lost replies, two people at once and restarts. The page runs the proved code in share/, but what it passes to that and what it draws aren't proved.
 
-`stet test --scripts` runs it all. That includes 1,000 quotes against 300 notes on the built server, where an agent's list takes about 0.2 s. The list works out every quote's advice afresh, so far larger ones would need paging on the server.
+`stet test --scripts` runs it all. That includes 1,000 quotes against 300 notes on the built server, where an agent's list takes about 0.2 s with five answers in each. With all 40 answered it's 0.3 s, and 3 s if a hundred notes apply on each of three subjects. The list works out every quote's advice afresh, and an open one does so after anyone's save, so far larger ones would need paging on the server.
 
 ## Reading the code
 - share/ is the reasoning, which both the server and the page run. Read questions, conditions, narrowing and guidance, in that order.
