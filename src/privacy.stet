@@ -58,6 +58,13 @@ pub type Write =
   | set_customer(id: Text, change: Edit<Customer>)
   | delete(id: Text, seen: Seen<OpenQuote>)
 
+spec fn Write.quote_id(self) -> Text {
+  match self {
+    :start(_) => ""
+    :set_answer(id, _, _) | :set_read(id, _, _, _) | :set_customer(id, _) | :delete(id, _) => id
+  }
+}
+
 type Reply = done | started(Text) | saved(Customer)
 
 fn send(user: User, edit db: State, edit tx: Tx, write: Write) -> Reply {
@@ -93,9 +100,11 @@ pub fn writes_tell_nothing(
     if starts_alike {
       prove identical(first, second)
       prove db.has_all_but_quotes_of(other)
-      prove every id: Text { identical(db.quote_row(user, id), other.quote_row(user, id)) } by {
-        cases write
-      }
+
+      // Only the quote that was started or named can have changed.
+      spec changed = if first is :replied(:started(id)) { id } else { write.quote_id() }
+      prove identical(db.quote_row(user, changed), other.quote_row(user, changed))
+      prove every id: Text { identical(db.quote_row(user, id), other.quote_row(user, id)) }
     }
   }
 
