@@ -46,5 +46,5 @@ A *quote* is one customer's saved copy of the form, however few of its questions
 - A removed choice can't be put back, even by a colleague's open editor. Adding it again takes a second edit, and makes a new choice with no saved answers.
 - A note that an agent has ticked as read on a quote is unread again once it's edited or reinstated.
 - A withdrawn note is hidden from agents, and overrides nothing. Only a withdrawn note can be deleted.
-- A half-written note or question is kept on that device until it's saved or canceled, or its writer signs out.
+- A half-written note or question is kept on that device until it's saved or canceled, or its writer's session ends.
 - The sample can only be loaded while there are no questions and no notes.
