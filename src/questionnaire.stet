@@ -7,7 +7,7 @@ import ../share/conditions
 import ../share/names
 import ../share/questions
 import ../share/questions {
-  Choice, Hint, Kind, Label, Prompt, Question, max_choices, max_questions,
+  Answers, Choice, Hint, Kind, Label, Prompt, Question, max_choices, max_questions,
 }
 import ./state { State }
 
@@ -46,6 +46,11 @@ export mutation update(
   id: Int,
   change: Edit<QuestionFields>,
 ) -> QuestionFields {
+  // An answer that counts both before and after the edit was given to the words that are shown now.
+  claim if succeeds and (old db).is_valid() {
+    every saved: Answers { keeps_its_words(old db.form, db.form, saved, id) }
+  }
+
   at = position_of(db, id)
   fields = change.over(QuestionFields(db.form[at]))
   if not fields.kind.keeps_meaning_of(db.form[at].kind) {
@@ -70,6 +75,24 @@ export mutation update(
   db.form[at] = question
   check_notes_still_fit(db)
   fields
+}
+
+spec fn keeps_its_words(before: [Question], after: [Question], saved: Answers, id: Int) -> Bool {
+  if questions.accepted(before, saved).has(id)
+      and questions.accepted(after, saved).get(id) is some(answer) {
+    questions.find(before, id) is some(was)
+      and questions.find(after, id) is some(now)
+      and (now.prompt, now.label, now.hint) == (was.prompt, was.label, was.hint)
+      and every earlier in was.kind.choices() {
+        every later in now.kind.choices() {
+          if answer == :choice(earlier.id) and later.id == earlier.id {
+            later.label == earlier.label
+          }
+        }
+      }
+  } else {
+    true
+  }
 }
 
 fn list_as_removed(
