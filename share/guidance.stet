@@ -3,7 +3,7 @@
 import ./advice { Note }
 import ./conditions { Verdict }
 import ./narrowing
-import ./questions { Answers, Question }
+import ./questions { Answers, Question, SavedAnswers }
 
 // Each note is in just one of the lists.
 pub data Guidance {
@@ -15,7 +15,7 @@ pub data Guidance {
   next: Question?,
 }
 
-pub fn advise(form: [Question], notes: [Note], saved: Answers) -> Guidance {
+pub fn advise(form: [Question], notes: [Note], saved: SavedAnswers) -> Guidance {
   spec given = result.answers
   claim every note: Note {
     result.standing.has(note)
@@ -107,8 +107,37 @@ pub fn next_question(form: [Question], undecided: [Note], answers: Answers) -> Q
 
 // ## What must never happen
 
+// A note isn't decided by an answer to something that its question used to mean. It can't apply,
+// and only an answer to another question can rule it out.
+pub proof fn old_meanings_decide_nothing(
+  form: [Question],
+  notes: [Note],
+  saved: SavedAnswers,
+  note: Note,
+  id: Int,
+) {
+  spec guidance = advise(form, notes, saved)
+
+  require questions.find(form, id) is some(question) and saved.meaning_of(id) < question.meaning
+  require any it in note.advice.conditions { it.question == id }
+
+  claim not guidance.standing.has(note) and not guidance.overridden.has(note)
+  claim if guidance.ruled_out.has(note) {
+    any it in note.advice.conditions {
+      it.question != id
+        and saved.answers.get(it.question) is some(answer)
+        and not it.test.passes(answer)
+    }
+  }
+}
+
 // Notes can't override each other in a circle, and leave an agent with nothing on their subject.
-pub proof fn advice_never_vanishes(form: [Question], notes: [Note], saved: Answers, note: Note) {
+pub proof fn advice_never_vanishes(
+  form: [Question],
+  notes: [Note],
+  saved: SavedAnswers,
+  note: Note,
+) {
   spec guidance = advise(form, notes, saved)
 
   require notes.has(note) and applies(note, guidance.answers)
@@ -160,7 +189,7 @@ proof fn overriding_is_transitive(form: [Question], a: Note, b: Note, c: Note) {
 }
 
 // An agent is never told that there's nothing left to ask while a note is undecided.
-pub proof fn never_stops_asking_early(form: [Question], notes: [Note], saved: Answers) {
+pub proof fn never_stops_asking_early(form: [Question], notes: [Note], saved: SavedAnswers) {
   spec guidance = advise(form, notes, saved)
 
   require every note in notes { conditions.fit(form, note.advice.conditions) }

@@ -2,7 +2,7 @@ import ./advice { Advice }
 import ./conditions { Condition, aged, made_of, pool }
 import ./narrowing { DrawnConditions, SmallAge, is_narrower_by_trying }
 import ./questions {
-  Answer, age, answers_of, has_pool, material, metal, no, shingle, slate, small_form, yes,
+  Answer, age, has_pool, material, metal, no, saved_as, shingle, slate, small_form, yes,
 }
 
 fn note(id: Int, subject: Str, asks: [Condition]) -> Note {
@@ -22,7 +22,7 @@ fn roof_notes() -> List<Note> {
 }
 
 fn for_roof(given: [(Int, Answer)]) -> Guidance {
-  advise(small_form(), roof_notes(), answers_of(given))
+  advise(small_form(), roof_notes(), saved_as(given))
 }
 
 test "a narrower note overrides nothing while it's undecided" {
@@ -43,7 +43,7 @@ test "a narrower note on another subject overrides nothing" {
 
 test "two notes with the same conditions both stand" {
   twins = [note(1, "Roof", [aged(0, 3)]), note(2, "Roof", [aged(none, 3)])]
-  expect ids(advise(small_form(), twins, answers_of([(age, :number(1))])).standing) == [1, 2]
+  expect ids(advise(small_form(), twins, saved_as([(age, :number(1))])).standing) == [1, 2]
 }
 
 test "the next question counts only undecided notes, and a tie goes to the earlier" {
@@ -53,10 +53,10 @@ test "the next question counts only undecided notes, and a tie goes to the earli
     note(3, "C", [pool(no)]),
   ]
 
-  expect advise(small_form(), notes, Map()).next?.id == age
-  expect advise(small_form().reversed(), notes, Map()).next?.id == material
-  expect advise(small_form(), notes, answers_of([(age, :number(0))])).next?.id == has_pool
-  expect advise(small_form(), [], Map()).next is none
+  expect advise(small_form(), notes, saved_as([])).next?.id == age
+  expect advise(small_form().reversed(), notes, saved_as([])).next?.id == material
+  expect advise(small_form(), notes, saved_as([(age, :number(0))])).next?.id == has_pool
+  expect advise(small_form(), [], saved_as([])).next is none
 }
 
 test "an answer that the form no longer offers is asked for again" {
@@ -69,6 +69,7 @@ test "the guidance is what trying every customer gives" (
   drawn: List<(Bool, DrawnConditions)>,
   years: SmallAge?,
   is_metal: Bool?,
+  had_pool: Bool?,
 ) {
   var answers: Answers = Map()
   if years is some(n) { answers[age] = :number(n) }
@@ -87,7 +88,12 @@ test "the guidance is what trying every customer gives" (
       and is_narrower_by_trying(narrow.advice.conditions, wide.advice.conditions)
   }))
 
-  guidance = advise(small_form(), notes, answers)
+  // The pool was answered before it got a new meaning, so to the model it's a blank.
+  var form = small_form(), saved = SavedAnswers { answers }
+  form[2].meaning = 1
+  saved.set(has_pool, 0, had_pool.map(it => Answer.choice(if it { yes } else { no })))
+
+  guidance = advise(form, notes, saved)
   expect guidance.overridden == beaten and guidance.ruled_out == impossible
   expect guidance.standing == certain.filter(it => not beaten.has(it))
   expect guidance.undecided == notes.filter(it => not certain.has(it) and not impossible.has(it))

@@ -25,7 +25,14 @@ pub data Choice { key id: Int, label: Label }
 pub type Kind = yes_no | choice(List<Choice>) | number(Scale)
 
 // `label` names the question in a note's conditions, and `prompt` is what the customer is asked.
-pub data Question { key id: Int, label: Label, prompt: Prompt, hint: Hint = "", kind: Kind }
+pub data Question {
+  key id: Int,
+  label: Label,
+  prompt: Prompt,
+  hint: Hint = "",
+  kind: Kind,
+  meaning: Int = 0,  // This goes up each time that an underwriter gives it a new meaning.
+}
 
 // Everyone who is signed in may read all of a question.
 pub Question is Json
@@ -34,6 +41,10 @@ pub type Answer = choice(Int) | number(Int)
 
 // By question id. An unanswered question has no entry, so there's no value to mistake for a no.
 pub type Answers = Map<Int, Answer>
+
+// All that a customer has answered, of which `accepted` gives the part that counts. `meanings` has
+// the meaning that each question had when it was answered, unless that was 0.
+pub data SavedAnswers { answers: Answers = Map(), meanings: Map<Int, Int> = Map() }
 
 // The form is meant to be short enough to go through on the phone.
 pub const max_questions = 40
@@ -144,19 +155,39 @@ pub fn with_answer(take answers: Answers, id: Int, answer: Answer?) -> Answers {
   answers
 }
 
-// Leaves out the saved answers that the form no longer offers, so that they count as unanswered.
-pub fn accepted(form: [Question], saved: Answers) -> Answers {
-  claim every id: Int {
-    result.get(id) == if is_accepted(form, saved, id) { saved.get(id) } else { none }
+pub fn SavedAnswers.meaning_of(self, id: Int) -> Int { @meanings.get(id) else 0 }
+
+// `meaning` is the one that the customer was asked. An answer of none clears the question.
+pub fn SavedAnswers.set(edit self, id: Int, meaning: Int, answer: Answer?) {
+  claim every other: Int {
+    @answers.get(other) == (if other == id { answer } else { (old self).answers.get(other) })
+      and @meaning_of(other) == (if other == id { meaning } else { (old self).meaning_of(other) })
   }
 
-  var answers = copy saved
-  answers.retain((id, answer) => find(form, id) is some(question) and question.kind.accepts(answer))
+  @answers = with_answer(@answers, id, answer)
+  if meaning == 0 { _ = @meanings.swap_remove(id) } else { @meanings[id] = meaning }
+}
+
+// Leaves out the saved answers that the form no longer offers, and those that were given to another
+// meaning of their question, so that they count as unanswered.
+pub fn accepted(form: [Question], saved: SavedAnswers) -> Answers {
+  claim every id: Int {
+    result.get(id) == if is_accepted(form, saved, id) { saved.answers.get(id) } else { none }
+  }
+
+  var answers = copy saved.answers
+  answers.retain((id, answer) => {
+    find(form, id) is some(question)
+      and question.kind.accepts(answer)
+      and question.meaning == saved.meaning_of(id)
+  })
+
   answers
 }
 
-spec fn is_accepted(form: [Question], saved: Answers, id: Int) -> Bool {
-  saved.get(id) is some(answer)
+spec fn is_accepted(form: [Question], saved: SavedAnswers, id: Int) -> Bool {
+  saved.answers.get(id) is some(answer)
     and find(form, id) is some(question)
     and question.kind.accepts(answer)
+    and question.meaning == (saved.meanings.get(id) else 0)
 }

@@ -24,6 +24,10 @@ pub fn small_form() -> List<Question> {
 
 pub fn answers_of(given: [(Int, Answer)]) -> Answers { Map.of(given, pair => pair) }
 
+pub fn saved_as(given: [(Int, Answer)]) -> SavedAnswers {
+  SavedAnswers { answers: answers_of(given) }
+}
+
 test "a question accepts its limits and its choices, and nothing else" {
   form = small_form()
   expect [-1, 0, 5, 6].filter(n => form[0].kind.accepts(:number(n))) == [0, 5]
@@ -33,8 +37,18 @@ test "a question accepts its limits and its choices, and nothing else" {
 }
 
 test "an answer that the form no longer offers counts as unanswered" {
-  saved = answers_of([(age, :number(6)), (material, :choice(metal)), (99, :choice(no))])
+  saved = saved_as([(age, :number(6)), (material, :choice(metal)), (99, :choice(no))])
   expect accepted(small_form(), saved) == answers_of([(material, :choice(metal))])
+}
+
+test "an answer only counts for the meaning that it was given to" {
+  var form = small_form(), saved = saved_as([(age, :number(3)), (has_pool, :choice(no))])
+  form[2].meaning = 2
+  expect accepted(form, saved) == answers_of([(age, :number(3))])
+  saved.set(has_pool, each(1, 3), Answer.choice(no))
+  expect accepted(form, saved) == answers_of([(age, :number(3))])
+  saved.set(has_pool, 2, Answer.choice(yes))
+  expect accepted(form, saved) == answers_of([(age, :number(3)), (has_pool, :choice(yes))])
 }
 
 test "a form is sound only if each question has its own id and at least two answers" {

@@ -3,7 +3,7 @@
 import calls
 import server/backend { User }
 import server/private_rows { Private }
-import ../share/questions { Answers }
+import ../share/questions { SavedAnswers }
 import ./roles { Role }
 import ./state { PostedNote, Quote, State }
 
@@ -27,8 +27,9 @@ pub spec fn saved_quote(db: State, user: User, id: Str) -> Quote? {
   copy try own(user, try db.quote_row(user, id))
 }
 
-pub spec fn saved_answers(db: State, user: User, id: Str) -> Answers? {
-  own(user, try db.quote_row(user, id))?.answers
+pub spec fn saved_answers(db: State, user: User, id: Str) -> SavedAnswers? {
+  quote = try own(user, try db.quote_row(user, id))
+  SavedAnswers { answers: quote.answers, meanings: quote.meanings }
 }
 
 // The user's quotes and their ids, newest first.

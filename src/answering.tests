@@ -137,7 +137,7 @@ test "whatever interrupts an answer, it's saved, or else the agent is asked befo
 }
 
 fn is_answered(agent: TestClient, id: Str, question_id: Int) -> Bool {
-  agent.send(Server.quotes.one(id)).answers.has(question_id)
+  agent.send(Server.quotes.one(id)).saved.answers.has(question_id)
 }
 
 test "what was left under Ask next can be finished in the form, or go with its quote" {

@@ -53,7 +53,7 @@ pub fn one_tells_nothing(user: User, db: State, other: State, id: Text) -> Proof
 // Each mutation in quotes.stet, with its arguments.
 pub type Write =
   | start(Customer)
-  | set_answer(id: Text, question_id: Int, answer: Answer?)
+  | set_answer(id: Text, question_id: Int, meaning: Int, answer: Answer?)
   | set_read(id: Text, note_id: Int, revision: Int, is_read: Bool)
   | set_customer(id: Text, change: Edit<Customer>)
   | delete(id: Text, seen: Seen<OpenQuote>)
@@ -61,7 +61,7 @@ pub type Write =
 spec fn Write.quote_id(self) -> Text {
   match self {
     :start(_) => ""
-    :set_answer(id, _, _) | :set_read(id, _, _, _) | :set_customer(id, _) | :delete(id, _) => id
+    :set_answer(id, _, _, _) | :set_read(id, _, _, _) | :set_customer(id, _) | :delete(id, _) => id
   }
 }
 
@@ -70,8 +70,8 @@ type Reply = done | started(Text) | saved(Customer)
 fn send(user: User, edit db: State, edit tx: Tx, write: Write) -> Reply {
   match write {
     :start(customer) => return :started(quotes.start(user, edit db, edit tx, customer))
-    :set_answer(id, question_id, answer) =>
-      quotes.set_answer(user, edit db, edit tx, id, question_id, answer)
+    :set_answer(id, question_id, meaning, answer) =>
+      quotes.set_answer(user, edit db, edit tx, id, question_id, meaning, answer)
     :set_read(id, note_id, revision, is_read) =>
       quotes.set_read(user, edit db, edit tx, id, note_id, revision, is_read)
     :set_customer(id, change) =>

@@ -7,11 +7,11 @@ import ../share/conditions
 import ../share/names
 import ../share/questions
 import ../share/questions {
-  Answers, Choice, Hint, Kind, Label, Prompt, Question, max_choices, max_questions,
+  Choice, Hint, Kind, Label, Prompt, Question, SavedAnswers, max_choices, max_questions,
 }
 import ./state { State }
 
-// All of a question but its id.
+// All of a question but its id and the number of its meaning.
 pub data QuestionFields { label: Label, prompt: Prompt, hint: Hint = "", kind: Kind = :yes_no }
 
 pub fn QuestionFields.new(question: Question) -> QuestionFields {
@@ -19,8 +19,8 @@ pub fn QuestionFields.new(question: Question) -> QuestionFields {
   QuestionFields { label, prompt, hint, kind }
 }
 
-fn QuestionFields.with_id(self, id: Int) -> Question {
-  Question { id, label: @label, prompt: @prompt, hint: @hint, kind: @kind }
+fn QuestionFields.to_question(self, id: Int, meaning: Int) -> Question {
+  Question { id, label: @label, prompt: @prompt, hint: @hint, kind: @kind, meaning }
 }
 
 export mutation add(_: Staff, edit db: State, fields: QuestionFields) -> Int {
@@ -33,7 +33,7 @@ pub fn append(edit db: State, fields: QuestionFields) -> Int {
     fail calls.invalid("The form is full at {max_questions} questions. Remove one first.")
   }
 
-  question = fields.with_id(db.last_question_id + 1)
+  question = fields.to_question(db.last_question_id + 1, 0)
   check_question(db, question)
   db.last_question_id = question.id
   db.form.push(question)
@@ -48,7 +48,7 @@ export mutation update(
 ) -> QuestionFields {
   // An answer that counts both before and after the edit was given to the words that are shown now.
   claim if succeeds and (old db).is_valid() {
-    every saved: Answers { keeps_its_words(old db.form, db.form, saved, id) }
+    every saved: SavedAnswers { keeps_its_words(old db.form, db.form, saved, id) }
   }
 
   at = position_of(db, id)
@@ -59,7 +59,7 @@ export mutation update(
     )
   }
 
-  question = fields.with_id(id)
+  question = fields.to_question(id, db.form[at].meaning)
   check_question(db, question)
   if question.kind.choice_with_taken_name(db.form[at].kind) is some(choice) {
     fail calls.invalid(
@@ -77,7 +77,12 @@ export mutation update(
   fields
 }
 
-spec fn keeps_its_words(before: [Question], after: [Question], saved: Answers, id: Int) -> Bool {
+spec fn keeps_its_words(
+  before: [Question],
+  after: [Question],
+  saved: SavedAnswers,
+  id: Int,
+) -> Bool {
   if questions.accepted(before, saved).has(id)
       and questions.accepted(after, saved).get(id) is some(answer) {
     questions.find(before, id) is some(was)

@@ -6,7 +6,7 @@ import ../share/advice { Level, Note }
 import ../share/conditions
 import ../share/guidance
 import ../share/questions
-import ../share/questions { Answer, Answers, Question }
+import ../share/questions { Answer, Question, SavedAnswers }
 import ./access
 import ./notes
 import ./state { Quote, State }
@@ -14,7 +14,7 @@ import ./state { Quote, State }
 pub data Customer { name: state.CustomerName, address: state.Address = "" }
 
 // `read_revisions` has the revision of each note that the agent has marked as read, by its id.
-pub data OpenQuote { customer: Customer, answers: Answers, read_revisions: Map<Int, Int> }
+pub data OpenQuote { customer: Customer, saved: SavedAnswers, read_revisions: Map<Int, Int> }
 
 // `level` is that of the most serious note that stands.
 pub data Summary {
@@ -45,7 +45,7 @@ export query list(user: User, db: State) -> QuoteList {
 }
 
 fn summarize(form: [Question], in_force: [Note], id: Str, quote: Quote) -> Summary {
-  spec advice = guidance.advise(form, in_force, quote.answers)
+  spec advice = guidance.advise(form, in_force, quote.saved_answers())
   claim result.id == id
     and result.customer == quote.customer_name
     and result.address == quote.address
@@ -62,10 +62,10 @@ fn summarize(form: [Question], in_force: [Note], id: Str, quote: Quote) -> Summa
   claim if every note in in_force { conditions.fit(form, note.advice.conditions) } {
     (result.ask_next == "") == (result.undecided == 0)
   } by {
-    guidance.never_stops_asking_early(form, in_force, quote.answers)
+    guidance.never_stops_asking_early(form, in_force, quote.saved_answers())
   }
 
-  advised = guidance.advise(form, in_force, quote.answers)
+  advised = guidance.advise(form, in_force, quote.saved_answers())
   Summary {
     id,
     customer: quote.customer_name,
@@ -98,7 +98,8 @@ export query one(user: User, db: State, id: Text) -> OpenQuote {
   claim if succeeds {
     access.saved_quote(db, user, id) is some(saved)
       and result.customer == Customer { name: saved.customer_name, address: saved.address }
-      and identical(result.answers, saved.answers)
+      and identical(result.saved.answers, saved.answers)
+      and identical(result.saved.meanings, saved.meanings)
       and identical(result.read_revisions, saved.read_revisions)
   }
 
@@ -110,7 +111,7 @@ export mutation start(user: User, edit db: State, edit tx: Tx, customer: Custome
 
   // Nothing is answered for the agent.
   claim if tx.user_id == user.id {
-    succeeds and access.saved_answers(db, user, result) is some(answers) and answers.size == 0
+    succeeds and access.saved_answers(db, user, result) is some(saved) and saved.answers.size == 0
   }
 
   id = new_quote_id(edit tx)
@@ -131,6 +132,7 @@ fn new_quote_id(edit tx: Tx) -> Text {
 }
 
 // Each answer is saved by itself, so two devices can't undo each other's. None clears it.
+// `meaning` is the question's on the agent's screen.
 // allow(mass-assignment): An answer is only a number or a choice, and it's checked below.
 export mutation set_answer(
   user: User,
@@ -138,6 +140,7 @@ export mutation set_answer(
   edit tx: Tx,
   id: Text,
   question_id: Int,
+  meaning: Int,
   answer: Answer?,
 ) {
   // Any answer that the form offers is saved, and the quote's other answers stay as they were.
@@ -145,20 +148,41 @@ export mutation set_answer(
     questions.find(old db.form, question_id) is some(question) and question.kind.accepts(given)
   }
 
+  // But nothing is taken from a screen that shows another meaning.
+  spec is_current = if questions.find(old db.form, question_id) is some(question) {
+    question.meaning == meaning
+  }
+
   claim leaves_the_rest(old db, db, user, id)
-  claim succeeds == (access.saved_answers(old db, user, id) is not none and is_offered)
+  claim succeeds
+    == (access.saved_answers(old db, user, id) is not none and is_offered and is_current)
   claim if succeeds and tx.user_id == user.id {
     access.saved_answers(db, user, id) is some(now)
       and access.saved_answers(old db, user, id) is some(was)
       and every other: Int {
-        now.get(other) == if other == question_id { answer } else { was.get(other) }
+        if other == question_id {
+          now.answers.get(other) == answer and now.meaning_of(other) == meaning
+        } else {
+          now.answers.get(other) == was.answers.get(other)
+            and now.meaning_of(other) == was.meaning_of(other)
+        }
       }
   }
 
-  var quote = access.quote(db, user, id)
+  quote = access.quote(db, user, id)
+  check_meaning(db.form, question_id, meaning)
   if answer is some(given) { check_answer(db.form, question_id, given) }
-  quote.answers = questions.with_answer(quote.answers, question_id, answer)
-  save(edit db, tx, id, quote)
+  var saved = quote.saved_answers()
+  saved.set(question_id, meaning, answer)
+  save(edit db, tx, id, Quote { ..quote, answers: saved.answers, meanings: saved.meanings })
+}
+
+fn check_meaning(form: [Question], question_id: Int, meaning: Int) {
+  if questions.find(form, question_id) is some(question) and question.meaning != meaning {
+    fail calls.invalid(
+      "“{question.label}” has a new meaning, so that wasn't saved. Ask again: {question.prompt}"
+    )
+  }
 }
 
 fn check_answer(form: [Question], question_id: Int, answer: Answer) {
@@ -236,7 +260,7 @@ spec fn leaves_the_rest(before: State, after: State, user: User, id: Str) -> Boo
 fn opened(quote: Quote) -> OpenQuote {
   OpenQuote {
     customer: Customer { name: quote.customer_name, address: quote.address },
-    answers: quote.answers,
+    saved: quote.saved_answers(),
     read_revisions: quote.read_revisions,
   }
 }

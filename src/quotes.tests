@@ -13,7 +13,7 @@ with scenarios
 pub fn start_quote(agent: TestClient, name: Str, answers: [(Int, Answer)] = []) -> Text {
   id = agent.send(Server.quotes.start(Customer { name }))
   for (question_id, answer) in answers {
-    agent.send(Server.quotes.set_answer(id, question_id, answer))
+    agent.send(Server.quotes.set_answer(id, question_id, 0, answer))
   }
 
   id
@@ -31,7 +31,7 @@ test "nobody else can see or change a quote, whatever their role" {
     for other in [joined("bo"), uma, signed_in("admin")] {
       expect other.send(Server.quotes.list()).quotes.is_empty()
       expect other.send(Server.quotes.one(id)) fails e and e.kind is :not_found
-      expect other.send(Server.quotes.set_answer(id, 1, none)) fails e and e.kind is :not_found
+      expect other.send(Server.quotes.set_answer(id, 1, 0, none)) fails e and e.kind is :not_found
       expect other.send(Server.quotes.set_read(id, note_id, 1, true)) fails e
         and e.kind is :not_found
       expect other.send(Server.quotes.set_customer(id, renaming)) fails e and e.kind is :not_found
@@ -47,13 +47,23 @@ test "an answer that the form doesn't offer is refused, and the old one stays" {
     (_, ann) = (with_roof_form(), joined("ann"))
     id = start_quote(ann, "Pat", [(1, :number(100))])
     for answer in [Answer.number(101), Answer.number(-1), Answer.choice(1)] {
-      expect ann.send(Server.quotes.set_answer(id, 1, answer)) fails e
+      expect ann.send(Server.quotes.set_answer(id, 1, 0, answer)) fails e
         and e.message.contains("“Roof age”")
     }
 
-    expect ann.send(Server.quotes.set_answer(id, 9, Answer.choice(1))) fails e
+    expect ann.send(Server.quotes.set_answer(id, 9, 0, Answer.choice(1))) fails e
       and e.message.contains("removed")
-    expect ann.send(Server.quotes.one(id)).answers.values() == [:number(100)]
+    expect ann.send(Server.quotes.one(id)).saved.answers.values() == [:number(100)]
+  })
+}
+
+test "an answer can't be saved ahead of time, for a meaning that its question may get later" {
+  play(() => {
+    (_, ann) = (with_roof_form(), joined("ann"))
+    id = start_quote(ann, "Pat", [(1, :number(7))])
+    expect ann.send(Server.quotes.set_answer(id, 1, 1, Answer.number(8))) fails e
+      and e.kind is :invalid
+    expect ann.send(Server.quotes.one(id)).saved.answers.values() == [:number(7)]
   })
 }
 
@@ -116,9 +126,9 @@ test "editing the customer or taking back a tick changes nothing else" {
     _ = ann.send(Server.quotes.set_customer(id, Edit.of(Customer { name: "Pat" }, moved)))
     ann.send(Server.quotes.set_read(id, first, 1, false))
 
-    saved = ann.send(Server.quotes.one(id))
-    expect saved.customer == moved and saved.answers.values() == [:number(7)]
-    expect saved.read_revisions.keys() == [second]
+    quote = ann.send(Server.quotes.one(id))
+    expect quote.customer == moved and quote.saved.answers.values() == [:number(7)]
+    expect quote.read_revisions.keys() == [second]
   })
 }
 
@@ -127,10 +137,10 @@ test "a quote isn't deleted if it has been worked on since it was seen" {
     (_, ann) = (with_roof_form(), joined("ann"))
     id = start_quote(ann, "Pat")
     seen = Seen.of(ann.send(Server.quotes.one(id)))
-    ann.send(Server.quotes.set_answer(id, 1, Answer.number(7)))
+    ann.send(Server.quotes.set_answer(id, 1, 0, Answer.number(7)))
     expect ann.send(Server.quotes.delete(id, seen)) fails e and e.code == "changed_elsewhere"
     ann.send(Server.quotes.delete(id, Seen.of(ann.send(Server.quotes.one(id)))))
-    expect ann.send(Server.quotes.set_answer(id, 1, none)) fails e and e.kind is :not_found
+    expect ann.send(Server.quotes.set_answer(id, 1, 0, none)) fails e and e.kind is :not_found
   })
 }
 
@@ -140,10 +150,10 @@ test "answers from two devices at once are both kept, through a restart" {
       (_, ann) = (with_roof_form(), joined("ann"))
       id = start_quote(ann, "Pat")
       given = [Answer.number(20), Answer.choice(3)]
-      _ = tasks.map_index(2, i => ann.post_call(Server.quotes.set_answer(id, i + 1, given[i])))
+      _ = tasks.map_index(2, i => ann.post_call(Server.quotes.set_answer(id, i + 1, 0, given[i])))
       kill()
       scenarios.start([])
-      answers = ann.send(Server.quotes.one(id)).answers
+      answers = ann.send(Server.quotes.one(id)).saved.answers
       expect answers.get(1) == given[0] and answers.get(2) == given[1]
     })
   })

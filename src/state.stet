@@ -10,7 +10,7 @@ import server/saved_state
 import server/store
 import ../share/advice { Advice }
 import ../share/conditions
-import ../share/questions { Answers, Label, Question }
+import ../share/questions { Answers, Label, Question, SavedAnswers }
 import ../share/subjects
 import ./roles { Role }
 
@@ -28,8 +28,13 @@ pub data Quote {
   customer_name: CustomerName,
   address: Address = "",
   answers: Answers = Map(),
+  meanings: Map<Int, Int> = Map(),        // as in SavedAnswers
   read_revisions: Map<Int, Int> = Map(),  // by note id
   updated_at: Moment,
+}
+
+pub fn Quote.saved_answers(self) -> SavedAnswers {
+  SavedAnswers { answers: @answers, meanings: @meanings }
 }
 
 // `revision` goes up with each change, and the editor is whoever made the latest.

@@ -49,7 +49,7 @@ async function addAdvice() {
 async function addQuote(n) {
   const id = await call("quotes/start", { customer: { name: `Customer ${n}` } });
   for (let question = 1; question <= 5; question++) {
-    await call("quotes/set_answer", { id, question_id: question, answer: { number: 50 } });
+    await call("quotes/set_answer", { id, question_id: question, meaning: 0, answer: { number: 50 } });
   }
 }
 

@@ -48,7 +48,7 @@ pub view AskNext(
         has_button={true}
         on.answer={
           @working_on = none
-          on.reply(Reply { question_id: question.id, answer: value })
+          on.reply(Reply { question_id: question.id, meaning: question.meaning, answer: value })
         }
       />
       <p class="reason">{reason(waiting, advised.undecided.size)}</p>

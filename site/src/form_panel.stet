@@ -1,23 +1,20 @@
 // The form as an agent fills it in.
 import ../../share/guidance
 import ../../share/guidance { Guidance }
-import ../../share/questions { Answer, Answers, Question, with_answer }
+import ../../share/questions { Answer, Question, SavedAnswers }
 import ./answer_fields { AnswerField, Unentered }
 
-// An answer of none clears the question.
-pub data Reply { question_id: Int, answer: Answer? }
+// `meaning` is the question's as it was shown. An answer of none clears the question.
+pub data Reply { question_id: Int, meaning: Int, answer: Answer? }
 
-pub fn with_replies(take answers: Answers, replies: [Reply]) -> Answers {
-  for reply in replies {
-    answers = with_answer(answers, reply.question_id, reply.answer)
-  }
-
-  answers
+pub fn with_replies(take saved: SavedAnswers, replies: [Reply]) -> SavedAnswers {
+  for reply in replies { saved.set(reply.question_id, reply.meaning, reply.answer) }
+  saved
 }
 
 pub view FormPanel(
   form_questions: [Question],
-  saved: Answers,
+  saved: SavedAnswers,
   advised: Guidance,
   next_id: Int?,
   edit unentered: Unentered,
@@ -34,9 +31,13 @@ pub view FormPanel(
           question={question}
           advised={advised}
           is_next={question.id == next_id}
-          was_answered={saved.has(question.id)}
+          was_answered={saved.answers.has(question.id)}
           unentered={edit @unentered}
-          on.answer={on.reply(Reply { question_id: question.id, answer: value })}
+          on.answer={on.reply(Reply {
+            question_id: question.id,
+            meaning: question.meaning,
+            answer: value,
+          })}
         />
       }
     </ol>

@@ -20,8 +20,9 @@ view QuoteScreen(id: Text) at "/quotes/{id}" in Shell {
 
   // An answer counts at once. If it can't be saved, it's taken back and the agent is told.
   live unsaved = Server.quotes.set_answer.pending.filter(call => call.args.id == id)
-  live answers = with_replies(@quote.answers, @unsaved.map(call => Reply {
+  live answers = with_replies(@quote.saved, @unsaved.map(call => Reply {
     question_id: call.args.question_id,
+    meaning: call.args.meaning,
     answer: call.args.answer,
   }))
 
@@ -53,9 +54,9 @@ view QuoteScreen(id: Text) at "/quotes/{id}" in Shell {
   </header>
   <Workbench
     book={@book}
-    answers={@answers}
+    saved={@answers}
     unentered={edit @unentered}
-    on.reply={Server.quotes.set_answer(id, value.question_id, value.answer)}
+    on.reply={Server.quotes.set_answer(id, value.question_id, value.meaning, value.answer)}
   >
     view tick(note) {
       <ReadTick id={id} note={note} read_revision={@quote.read_revisions.get(note.id)}/>

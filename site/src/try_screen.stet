@@ -1,5 +1,5 @@
 // The form with no customer, for a quick question or for checking a new note. Nothing is saved.
-import ../../share/questions { Answers }
+import ../../share/questions { SavedAnswers }
 import ../../src/notes
 import ./answer_fields { Unentered }
 import ./form_panel { with_replies }
@@ -7,7 +7,7 @@ import ./layout { Shell }
 import ./workbench { Workbench }
 
 // These outlast a visit to another screen, so that an underwriter can edit a note and come back.
-var answers: Answers = Map()
+var answers = SavedAnswers {}
 
 view TryScreen() at "/try" in Shell {
   live book = await Server.notes.guidebook()
@@ -15,7 +15,7 @@ view TryScreen() at "/try" in Shell {
   var customer_number = 1
 
   fn start_over() {
-    (@answers, @unentered) = (Map(), Map())
+    (@answers, @unentered) = (SavedAnswers {}, Map())
     @customer_number += 1  // The workbench then starts afresh, with nothing skipped.
   }
 
@@ -29,7 +29,7 @@ view TryScreen() at "/try" in Shell {
   <Workbench
     key={@customer_number}
     book={@book}
-    answers={@answers}
+    saved={@answers}
     unentered={edit @unentered}
     on.reply={@answers = with_replies(@answers, [value])}
   />

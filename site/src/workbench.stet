@@ -1,7 +1,7 @@
 // The form, with the advice beside it. On a phone, the agent switches between the two.
 import ../../share/advice { Note }
 import ../../share/guidance
-import ../../share/questions { Answers }
+import ../../share/questions { SavedAnswers }
 import ../../src/notes { Guidebook }
 import ./advice_panel { AdvicePanel }
 import ./answer_fields { Unentered }
@@ -10,7 +10,7 @@ import ./form_panel { FormPanel, Reply }
 
 pub view Workbench(
   book: Guidebook,
-  answers: Answers,
+  saved: SavedAnswers,
   edit unentered: Unentered,
   tick: view(Note),
   on.reply: Reply,
@@ -19,7 +19,7 @@ pub view Workbench(
   var skipped = List<Int>()
   var shows_form = false
 
-  live advised = guidance.advise(book.form, book.notes, answers)
+  live advised = guidance.advise(book.form, book.notes, saved)
   live askable = book.form.filter(question => not @skipped.has(question.id))
   live next = guidance.next_question(@askable, @advised.undecided, @advised.answers)
 
@@ -39,7 +39,7 @@ pub view Workbench(
       <div class="form-side">
         <FormPanel
           form_questions={book.form}
-          saved={answers}
+          saved={saved}
           advised={@advised}
           next_id={@next?.id}
           unentered={edit @unentered}
