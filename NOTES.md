@@ -6,7 +6,6 @@ A *quote* is one customer's saved copy of the form, however few of its questions
 - **Should strangers be able to join?** The brief doesn't say. Underwriting advice is confidential, so people are invited. One line in share/joining.stet changes that.
 - **May a lenient note override a strict one?** The brief goes only by conditions, so a narrower "Good to know" overrides a broader "Decline". That's how an exception is written. The editor warns the underwriter, and the agent can still read the overridden note.
 - **Should a quote keep the advice of the day that it was saved?** It always shows today's.
-- **Should rewording a question or a choice clear its saved answers?** They're kept, so that mending a typo costs agents nothing. The editor tells the underwriter to keep the meaning. It refuses to pass one choice's name to another, but can't tell that "Metal" retyped as "Thatch" is no typo, or notice a swap over two edits. The alternative is to have agents ask again after any rewording.
 - **Should choices be movable?** They stay in the order that they were added, which tempts an underwriter to retype them.
 - **Should there be a limit on an agent's quotes?** There's none, so one account can add up to 100,000 a day, until the server's memory is full and nobody can save. Nobody else can delete them, though the account can be disabled.
 - **Who gets the quotes of an agent who leaves?** Nobody, since each is seen only by its agent.
@@ -27,7 +26,7 @@ A *quote* is one customer's saved copy of the form, however few of its questions
 6. Overriding never leaves me without advice. If a note applies, I'm shown either it or a narrower one on its subject.
 7. The question to ask next is the unanswered one that the most undecided notes depend on.
 8. A change to the form never breaks a note.
-9. A saved answer never comes to mean something else. A question keeps its type and its unit for good, and the id of a removed question or choice is never used again. No edit passes a choice's name to another choice.
+9. A saved answer never comes to mean something else. One that was given before its question got a new meaning never makes a note apply, and never rules one out, whatever edits follow. A question keeps its type and its unit for good, and the id of a removed question or choice is never used again. No edit passes a choice's name to another choice.
 10. Subjects that read the same are one subject, with one spelling. That ignores case, spacing, invisible characters, and the style of a letter, a quotation mark or a dash. Accents count.
 
 ## Other rules
@@ -43,6 +42,10 @@ A *quote* is one customer's saved copy of the form, however few of its questions
 - Each answer is saved as it's given. If two devices answer the same question, the later one stands.
 - A number or a pick that hasn't been entered isn't an answer. It stays in the form if Ask next moves on, the quote says "Not all saved", and the agent is asked before leaving.
 - A saved answer that the form no longer offers counts as unanswered, and the agent is told to ask again.
+- An edit that changes a question's wording, short name or hint, or renames a choice, is refused until the underwriter picks Same meaning or New meaning. That goes for any change to the text, even of case. Other edits ask nothing.
+- Neither is picked beforehand. A pick isn't kept with a draft, and is asked for again if a colleague edits the question meanwhile.
+- With New meaning, every earlier answer to that whole question counts as unanswered. The editor lists the notes that have a condition on it, even withdrawn ones. They keep their conditions, their editor's name and their date, and are unread again.
+- An answer or a Clear from a screen that still showed an old meaning isn't saved, and the agent is told why.
 - A removed choice can't be put back, even by a colleague's open editor. Adding it again takes a second edit, and makes a new choice with no saved answers.
 - A note that an agent has ticked as read on a quote is unread again once it's edited or reinstated.
 - A withdrawn note is hidden from agents, and overrides nothing. Only a withdrawn note can be deleted.

@@ -32,5 +32,9 @@ pub data Advice {
 // Underwriters set all of it, and everyone who is signed in may read all of it.
 pub Advice is Json
 
+pub fn Advice.depends_on(self, question_id: Int) -> Bool {
+  @conditions.any(it => it.question == question_id)
+}
+
 // `revision` goes up with each change.
 pub data Note { key id: Int, revision: Int, advice: Advice }

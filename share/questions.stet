@@ -145,6 +145,14 @@ pub fn Kind.choice_with_taken_name(self, earlier: Kind) -> Choice? {
   })
 }
 
+// Whether anything that an agent reads has changed, other than by adding, removing or moving
+// choices. Only an underwriter can say whether that changes the meaning.
+pub fn Question.is_rewording_of(self, earlier: Question) -> Bool {
+  were = earlier.kind.choices()
+  (@prompt, @label, @hint) != (earlier.prompt, earlier.label, earlier.hint)
+    or @kind.choices().any(now => were.any(was => was.id == now.id and was.label != now.label))
+}
+
 // An answer of none clears the question.
 pub fn with_answer(take answers: Answers, id: Int, answer: Answer?) -> Answers {
   claim every other: Int {

@@ -2,7 +2,7 @@ import tasks
 import server/scenarios { TestClient, anonymous }
 import ../share/conditions { Condition, Range }
 import ./account { joined, signed_in }
-import ./questionnaire { asking, change_kind, number, one_of, question }
+import ./questionnaire { Pick, asking, change_kind, number, one_of, question }
 import ./main { play }
 import ./people { invited }
 import ./quotes { start_quote }
@@ -144,7 +144,7 @@ test "the form can't change in a way that would break a note" {
     expect change_kind(uma, 1, number(20, 100)) fails e and e.message.contains("“Slate”")
     expect change_kind(uma, 2, one_of(["Shingle", "Metal"])) fails e
       and e.message.contains("“Slate” and 1 other note")
-    change_kind(uma, 2, one_of(["Asphalt", "Metal", "Slate", "Thatch"]))
+    change_kind(uma, 2, one_of(["Asphalt", "Metal", "Slate", "Thatch"]), pick: Pick.same_meaning)
   })
 }
 

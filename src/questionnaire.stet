@@ -9,7 +9,7 @@ import ../share/questions
 import ../share/questions {
   Choice, Hint, Kind, Label, Prompt, Question, SavedAnswers, max_choices, max_questions,
 }
-import ./state { State }
+import ./state { PostedNote, State }
 
 // All of a question but its id and the number of its meaning.
 pub data QuestionFields { label: Label, prompt: Prompt, hint: Hint = "", kind: Kind = :yes_no }
@@ -40,15 +40,40 @@ pub fn append(edit db: State, fields: QuestionFields) -> Int {
   db.last_question_id
 }
 
+// What an underwriter says of an edit that rewords a question.
+pub type Pick = same_meaning | new_meaning
+
+// An edit that rewords nothing ignores `pick`.
 export mutation update(
   _: Staff,
   edit db: State,
   id: Int,
   change: Edit<QuestionFields>,
+  pick: Pick?,
 ) -> QuestionFields {
-  // An answer that counts both before and after the edit was given to the words that are shown now.
-  claim if succeeds and (old db).is_valid() {
+  // An answer only goes on counting under other words if the underwriter says that it may.
+  claim if succeeds and (old db).is_valid() and pick != Pick.same_meaning {
     every saved: SavedAnswers { keeps_its_words(old db.form, db.form, saved, id) }
+  }
+
+  // Each question keeps its place, and only a rewording with New meaning costs anyone an answer or
+  // a tick.
+  claim if succeeds {
+    db.form.size == (old db).form.size and every at, was in (old db).form {
+      db.form[at].id == was.id and if was.id != id { db.form[at] == was } else { true }
+    }
+  }
+
+  claim if succeeds {
+    questions.find(old db.form, id) is some(was)
+      and questions.find(db.form, id) is some(now)
+      and if pick == Pick.new_meaning and not has_words_of(now, was) {
+        now.meaning > was.meaning and every note_id: Int {
+          db.notes.row(note_id) == unread_if_on((old db).notes.row(note_id), id)
+        }
+      } else {
+        now.meaning == was.meaning and identical(db.notes, old db.notes)
+      }
   }
 
   at = position_of(db, id)
@@ -59,12 +84,23 @@ export mutation update(
     )
   }
 
-  question = fields.to_question(id, db.form[at].meaning)
+  var question = fields.to_question(id, db.form[at].meaning)
   check_question(db, question)
   if question.kind.choice_with_taken_name(db.form[at].kind) is some(choice) {
     fail calls.invalid(
       "“{choice.label}” has to stay in its own row, since saved answers and notes go by the row."
     )
+  }
+
+  if question.is_rewording_of(db.form[at]) {
+    if pick is none {
+      fail calls.invalid("Say whether the new wording has the same meaning.", field: "pick")
+    }
+
+    if pick == Pick.new_meaning {
+      question.meaning += 1
+      make_unread(edit db.notes, id)
+    }
   }
 
   list_as_removed(
@@ -83,21 +119,42 @@ spec fn keeps_its_words(
   saved: SavedAnswers,
   id: Int,
 ) -> Bool {
-  if questions.accepted(before, saved).has(id)
-      and questions.accepted(after, saved).get(id) is some(answer) {
+  if questions.accepted(before, saved).has(id) and questions.accepted(after, saved).has(id) {
     questions.find(before, id) is some(was)
       and questions.find(after, id) is some(now)
-      and (now.prompt, now.label, now.hint) == (was.prompt, was.label, was.hint)
-      and every earlier in was.kind.choices() {
-        every later in now.kind.choices() {
-          if answer == :choice(earlier.id) and later.id == earlier.id {
-            later.label == earlier.label
-          }
-        }
-      }
+      and has_words_of(now, was)
   } else {
     true
   }
+}
+
+spec fn has_words_of(now: Question, was: Question) -> Bool {
+  now.prompt == was.prompt
+    and now.label == was.label
+    and now.hint == was.hint
+    and every earlier in was.kind.choices() {
+      every later in now.kind.choices() { later.id != earlier.id or later.label == earlier.label }
+    }
+}
+
+// Agents' ticks are for a revision, so raising it takes them back without touching any quote.
+fn make_unread(edit notes: store.Table<Int, PostedNote>, question_id: Int) {
+  claim notes.has_same_origin(old notes)
+  claim every id: Int {
+    notes.row(id) == unread_if_on((old notes).row(id), question_id)
+  }
+
+  for (id, note) in notes.all().to_list() {
+    if note.advice.depends_on(question_id) {
+      notes.put(id, PostedNote { ..note, revision: note.revision + 1 })
+    }
+  }
+}
+
+spec fn unread_if_on(row: PostedNote?, question_id: Int) -> PostedNote? {
+  note = try row
+  is_on = any it in note.advice.conditions { it.question == question_id }
+  if is_on { PostedNote { ..note, revision: note.revision + 1 } } else { note }
 }
 
 fn list_as_removed(

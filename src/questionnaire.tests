@@ -28,9 +28,15 @@ pub fn question(client: TestClient, id: Int) -> Question {
     else panic("it isn't on the form"))
 }
 
-pub fn change_kind(client: TestClient, id: Int, kind: Kind) {
+pub fn change(client: TestClient, id: Int, pick: Pick?, make_edit: fn(edit QuestionFields)) {
   was = QuestionFields(question(client, id))
-  _ = client.send(Server.questionnaire.update(id, Edit.of(was, QuestionFields { ..was, kind })))
+  var now = copy was
+  make_edit(edit now)
+  _ = client.send(Server.questionnaire.update(id, Edit.of(was, now), pick))
+}
+
+pub fn change_kind(client: TestClient, id: Int, kind: Kind, pick: Pick? = none) {
+  change(client, id, pick, it => { it.kind = kind })
 }
 
 fn labels(client: TestClient) -> List<Text> {

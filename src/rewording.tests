@@ -1,18 +1,44 @@
 // An underwriter rewords a question that customers have answered. The form is that in sample.stet.
-import test_tabs { css }
-import server/scenarios
-import ../share/questions { no }
+import calls { Seen }
+import test_tabs { BrowserTab, css }
+import server/scenarios { TestClient, becomes_true, kill }
+import ../share/questions { Answer, no }
 import ./account { joined }
-import ./answering { open_quote }
+import ./advising { standing }
+import ./answering { choose, open_quote }
 import ./main { play }
+import ./questionnaire { Pick, change, change_kind, one_of, question }
+import ./quotes { Summary, start_quote }
 import ./sample { with_sample }
+import ./notes
 
 with scenarios, test_tabs
 
+const roof_age = 3
 const roof = 4
 const pool = 7
+const fence = 8
+const shingle = 1
 const metal = 2
 const hot_tub = "Is there a swimming pool or a hot tub?"
+const same_meaning = "Same meaning: keep saved answers"
+const new_meaning = "New meaning: agents ask again"
+const no_pick = "Say whether the new wording has the same meaning."
+const liability = "Recommend $500,000 of liability cover"
+const unfenced = "We don't write unfenced pools"
+
+const pats_answers: List<(Int, Answer)> = [(pool, :choice(no)), (fence, :choice(no))]
+
+fn old_roof(material: Int) -> List<(Int, Answer)> {
+  [(roof_age, :number(27)), (roof, :choice(material))]
+}
+
+fn newest(agent: TestClient) -> Summary { copy agent.send(Server.quotes.list()).quotes[0] }
+fn asks_for_pick(tab: BrowserTab) -> Bool { tab.is_visible(same_meaning) }
+
+fn add_hot_tub(underwriter: TestClient) {
+  change(underwriter, pool, Pick.new_meaning, it => { it.prompt = hot_tub })
+}
 
 test "a rewording alone doesn't leave a customer with an answer that they never gave" {
   play(() => {
@@ -26,5 +52,139 @@ test "a rewording alone doesn't leave a customer with an answer that they never 
     agent.reload()
     expect agent.texts(css(".answered h3, .answered [aria-pressed=true]"))
       == ["What is the roof made of?", "Metal", "Is there a swimming pool?", "No"]
+  })
+}
+
+test "with a new meaning, the editor lists the notes and the question is unanswered" {
+  play(() => {
+    (uma, ann) = (with_sample(), joined("ann"))
+    agent = open_quote(ann, pats_answers)
+    expect newest(ann) is Summary { answered: 2, undecided: 11, .. }
+    tab = uma.open_tab("/form")
+    tab.click("Edit Pool")
+    tab.type("Question", hot_tub)
+    expect not tab.is_checked(same_meaning) and not tab.is_checked(new_meaning)
+    tab.click(new_meaning)
+    expect tab.texts(css(".affected li")) == [liability, unfenced]
+    tab.click("Save")
+
+    expect newest(ann) is Summary { answered: 1, undecided: 13, .. }
+    expect becomes_true(15s, () => agent.is_visible("1 of 9 answered"))
+    expect agent.texts(css(".count")) == ["0", "13"]
+      and agent.texts(css(".question h3"))[6] == hot_tub
+    choose(agent, "Pool", "Yes")
+    expect standing(agent) == [unfenced] and newest(ann).level == :decline
+  })
+}
+
+test "a rewording is refused with no pick, and keeps the answers with the same meaning" {
+  play(() => {
+    (uma, ann) = (with_sample(), joined("ann"))
+    _ = start_quote(ann, "Pat", pats_answers)
+    book = ann.send(Server.notes.guidebook())
+    tab = uma.open_tab("/form")
+    tab.click("Edit Pool")
+    tab.type("Question", "Does the home have a swimming pool?")
+    tab.click("Save")
+    expect tab.is_visible(no_pick) and ann.send(Server.notes.guidebook()) == book
+    tab.click(same_meaning)
+    tab.click("Save")
+    expect question(ann, pool).prompt == "Does the home have a swimming pool?"
+    expect newest(ann) is Summary { answered: 2, undecided: 11, .. }
+    expect ann.send(Server.notes.guidebook()).notes == book.notes
+
+    tab.click("Edit Roof age")
+    tab.type("Highest", "120")
+    expect not asks_for_pick(tab)
+    tab.click("Save")
+    expect tab.is_visible("Roof age · 0 to 120 years")
+  })
+}
+
+test "the editor and the server both ask for a pick for each kind of rewording" {
+  play(() => {
+    tab = with_sample().open_tab("/form")
+    (label, input, text) = each(
+      ("Pool", "Short name", "pool"),
+      ("Pool", "Hint for agents (optional)", "Count hot tubs."),
+      ("Roof age", "Hint for agents (optional)", ""),
+      ("Roof material", "Choice 4", "Cedar shake"),
+    )
+    tab.click("Edit {label}")
+    expect not asks_for_pick(tab)
+    was = tab.value(input)
+    tab.type(input, text)
+    tab.click("Save")
+    expect asks_for_pick(tab) and tab.is_visible(no_pick)
+
+    // Taking the rewording back takes back its pick.
+    tab.click(new_meaning)
+    tab.type(input, was)
+    expect not asks_for_pick(tab)
+    tab.type(input, text)
+    expect not tab.is_checked(new_meaning)
+  })
+}
+
+test "no later edit or restart brings back the answers to an old meaning" {
+  play(() => {
+    (uma, ann) = (with_sample(), joined("ann"))
+    tabs = [open_quote(ann, old_roof(metal)), open_quote(ann, old_roof(shingle))]
+    for (name, pick) in [("Thatch", Pick.new_meaning), ("Metal", Pick.same_meaning)] {
+      roofs = one_of(["Asphalt shingle", name, "Tile or slate", "Wood shake"])
+      change_kind(uma, roof, roofs, pick: pick)
+      kill()
+      scenarios.start([])
+      for tab in tabs {
+        tab.reload()
+        expect tab.texts(css(".answered h3")) == ["How old is the roof?"]
+        expect standing(tab) == ["Get a roof inspection before binding"]
+      }
+    }
+  })
+}
+
+test "a new meaning makes just its own notes unread, and lists a withdrawn one too" {
+  play(() => {
+    (uma, ann) = (with_sample(), joined("ann"))
+    id = start_quote(ann, "Pat", [(roof_age, :number(27)), (pool, :choice(1))])
+    for note_id in [1, 9] { ann.send(Server.quotes.set_read(id, note_id, 1, true)) }
+    uma.send(Server.notes.set_withdrawn(10, Seen.of(1), true))
+    tab = uma.open_tab("/form")
+    tab.click("Edit Pool")
+    tab.type("Question", hot_tub)
+    tab.click(new_meaning)
+    expect tab.texts(css(".affected li")) == [liability, "{unfenced} (withdrawn)"]
+    tab.click("Save")
+
+    agent = ann.open_tab("/quotes/{id}")
+    choose(agent, "Pool", "Yes")
+    expect agent.is_checked("Read: Get a roof inspection before binding")
+    expect not agent.is_checked("Read: {liability}") and newest(ann).unread == 1
+  })
+}
+
+test "a pick is asked for again if a colleague rewords the question meanwhile" {
+  play(() => {
+    uma = with_sample()
+    tab = uma.open_tab("/form")
+    tab.click("Edit Pool")
+    tab.type("Question", "Does the home have a swimming pool?")
+    tab.click(same_meaning)
+    add_hot_tub(uma)
+    scenarios.wait(5s)
+    tab.click("Save")
+    tab.click("Keep mine")
+    tab.click("Save")
+    expect tab.is_visible(no_pick) and question(uma, pool).prompt == hot_tub
+  })
+}
+
+test "no pick lets one choice's name pass to another" {
+  play(() => {
+    swapped = one_of(["Metal", "Asphalt shingle", "Tile or slate", "Wood shake"])
+    pick = each(Pick.same_meaning, Pick.new_meaning)
+    expect change_kind(with_sample(), roof, swapped, pick: pick) fails e
+      and e.message.contains("has to stay in its own row")
   })
 }

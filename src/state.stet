@@ -37,7 +37,8 @@ pub fn Quote.saved_answers(self) -> SavedAnswers {
   SavedAnswers { answers: @answers, meanings: @meanings }
 }
 
-// `revision` goes up with each change, and the editor is whoever made the latest.
+// `revision` goes up with each change, and the editor is whoever made the latest. It also goes up
+// when a condition's question gets a new meaning.
 pub data PostedNote {
   advice: Advice,
   revision: Int = 1,

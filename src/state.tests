@@ -29,6 +29,7 @@ fn save_note(edit db: State, id: Int, note: PostedNote) {
 // offer straw, a note in force, a withdrawn one and one quote of Ann's.
 fn is_allowed(user_id: Str, role: Role, make_edit: fn(edit State)) -> Bool {
   var before = State { form: small_form(), last_question_id: 4, last_note_id: deleted_id }
+  before.form[2].meaning = 1
   before.removed_choices.insert((material, straw), "Straw")
   before.notes.insert(1, note_for(aged(2, none)))
   before.notes.insert(withdrawn_id, PostedNote { ..note_for(aged(2, none)), is_withdrawn: true })
@@ -65,6 +66,12 @@ test "a saved answer never comes to mean something else" {
   expect not is_allowed("uma", :underwriter, db => { db.form[1].kind = :yes_no })
   expect not is_allowed("uma", :underwriter, db => { db.form[1].id = 4 })
   expect not is_allowed("uma", :underwriter, db => { db.last_question_id = 3 })
+}
+
+test "a question never goes back to an earlier meaning" {
+  expect is_allowed("uma", :underwriter, db => { db.form[2].meaning = 2 })
+  expect not is_allowed("uma", :underwriter, db => { db.form[2].meaning = 0 })
+  expect not is_allowed("ann", :agent, db => { db.form[2].meaning = 2 })
 }
 
 fn offer_materials(edit db: State, ids: [Int]) {

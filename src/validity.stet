@@ -77,6 +77,7 @@ fn State.is_new_or_means_the_same(self, question: Question) -> Bool {
   earlier = questions.find(@form, question.id) else return question.id > @last_question_id
   question.kind.keeps_meaning_of(earlier.kind)
     and question.kind.choice_with_taken_name(earlier.kind) is none
+    and question.meaning >= earlier.meaning
 }
 
 // Whether each of `earlier`'s choices is still offered or is listed as removed, unless the whole

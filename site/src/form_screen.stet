@@ -64,7 +64,11 @@ view FormScreen() at "/form" in UnderwriterShell {
   }
   if @is_adding { <NewQuestionDialog on.close={@is_adding = false}/> }
   if @editing_id is some(id) and questions.find(@ordered, id) is some(question) {
-    <EditQuestionDialog question={question} on.close={@editing_id = none}/>
+    <EditQuestionDialog
+      question={question}
+      entries={@library.entries}
+      on.close={@editing_id = none}
+    />
   }
 }
 
@@ -79,8 +83,7 @@ fn with_moves(take ordered: List<Question>, moves: [(Int, Int?)]) -> List<Questi
 
 view QuestionRow(question: Question, entries: [Entry], on.change) {
   live decision = calls.deciding_on(question)
-  live users =
-    entries.count(entry => entry.note.advice.conditions.any(it => it.question == question.id))
+  live users = entries.count(entry => entry.note.advice.depends_on(question.id))
 
   action remove() {
     skip if running

@@ -4,7 +4,8 @@ import editing { Draft }
 import icons { Icon }
 import widgets/dialog
 import ../../share/questions { Choice, Question, Scale, Unit }
-import ../../src/questionnaire { QuestionFields }
+import ../../src/notes { Entry }
+import ../../src/questionnaire { Pick, QuestionFields }
 import ./layout { Field }
 import ./wording
 
@@ -39,7 +40,7 @@ pub view NewQuestionDialog(on.close) {
   </dialog.AlertDialog>
 }
 
-pub view EditQuestionDialog(question: Question, on.close) {
+pub view EditQuestionDialog(question: Question, entries: [Entry], on.close) {
   var draft = Draft.of(QuestionFields {
     label: question.label,
     prompt: question.prompt,
@@ -57,10 +58,11 @@ pub view EditQuestionDialog(question: Question, on.close) {
       }
     >
       <h2>"Edit a question"</h2>
-      <p class="muted">
-        "Saved answers stay, so keep the meaning. To ask something else, add a new question."
-      </p>
       <QuestionInputs question={edit @draft} is_new={false}/>
+      if as_worded(question, @draft).is_rewording_of(question) {
+        // A pick is about the saved wording, so it's asked for again if a colleague changes that.
+        <MeaningPick key={question} question_id={question.id} entries={entries}/>
+      }
       <drafts.Autosave name="question {question.id}"/>
       <footer>
         <button
@@ -76,6 +78,61 @@ pub view EditQuestionDialog(question: Question, on.close) {
       </footer>
     </form>
   </dialog.AlertDialog>
+}
+
+// The question with the draft's words, even while some other part of the draft doesn't fit.
+fn as_worded(question: Question, draft: Draft<QuestionFields>) -> Question {
+  Question {
+    ..question,
+    label: draft.label.value() else question.label,
+    prompt: draft.prompt.value() else question.prompt,
+    hint: draft.hint.value() else "",
+    kind: :choice(draft.kind.choice.filter_map(it => it.value())),
+  }
+}
+
+view MeaningPick(question_id: Int, entries: [Entry]) {
+  var pick: Pick? = none
+  live affected = entries.filter(entry => entry.note.advice.depends_on(question_id))
+
+  <fieldset name="pick" class="stack">
+    <legend>"The wording has changed. Has its meaning?"</legend>
+    for offered in Pick.all {
+      <label>
+        <input
+          type="radio"
+          name="pick"
+          value={offered.name}
+          checked={@pick == offered}
+          on.change={@pick = offered}
+        />
+        {pick_text(offered)}
+      </label>
+    }
+  </fieldset>
+  if @pick == Pick.new_meaning {
+    <div class="affected" role="status">
+      <p>"Earlier answers to this question will never count again, on any quote."</p>
+      if @affected.is_empty() {
+        <p>"No note has a condition on it."</p>
+      } else {
+        <p>"Check these notes. They keep their conditions, and agents have to read them again."</p>
+        <ul>
+          for entry in @affected key entry.note.id {
+            <li>
+              {entry.note.advice.title}
+              if entry.is_withdrawn { " (withdrawn)" }
+            </li>
+          }
+        </ul>
+      }
+    </div>
+  }
+}
+
+table pick_text(pick: Pick) -> Str {
+  :same_meaning => "Same meaning: keep saved answers"
+  :new_meaning  => "New meaning: agents ask again"
 }
 
 view QuestionInputs(edit question: Draft<QuestionFields>, is_new: Bool) {
