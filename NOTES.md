@@ -44,7 +44,7 @@ A *quote* is one customer's saved copy of the form, however few of its questions
 - A saved answer that the form no longer offers counts as unanswered, and the agent is told to ask again.
 - An edit that changes a question's wording, short name or hint, or renames a choice, is refused until the underwriter picks Same meaning or New meaning. That goes for any change to the text, even of case. Other edits ask nothing.
 - Neither is picked beforehand. A pick isn't kept with a draft, and is asked for again if a colleague edits the question meanwhile.
-- With New meaning, every earlier answer to that whole question counts as unanswered. The editor lists the notes that have a condition on it, even withdrawn ones. They keep their conditions, their editor's name and their date, and are unread again.
+- With New meaning, every earlier answer to that whole question counts as unanswered, and the agent is told to ask again. The same goes for a number or a pick that hadn't been entered yet, and for What if. The editor lists the notes that have a condition on it, even withdrawn ones. They keep their conditions, their editor's name and their date, and are unread again.
 - An answer or a Clear from a screen that still showed an old meaning isn't saved, and the agent is told why.
 - A removed choice can't be put back, even by a colleague's open editor. Adding it again takes a second edit, and makes a new choice with no saved answers.
 - A note that an agent has ticked as read on a quote is unread again once it's edited or reinstated.

@@ -1,11 +1,12 @@
 // An underwriter rewords a question that customers have answered. The form is that in sample.stet.
 import calls { Seen }
+import tasks
 import test_tabs { BrowserTab, css }
 import server/scenarios { TestClient, becomes_true, kill }
 import ../share/questions { Answer, no }
 import ./account { joined }
 import ./advising { standing }
-import ./answering { choose, open_quote }
+import ./answering { choose, enter, field, open_quote }
 import ./main { play }
 import ./questionnaire { Pick, change, change_kind, one_of, question }
 import ./quotes { Summary, start_quote }
@@ -24,6 +25,7 @@ const hot_tub = "Is there a swimming pool or a hot tub?"
 const same_meaning = "Same meaning: keep saved answers"
 const new_meaning = "New meaning: agents ask again"
 const no_pick = "Say whether the new wording has the same meaning."
+const ask_again = "This has a new meaning, so the earlier answer doesn't count. Ask again."
 const liability = "Recommend $500,000 of liability cover"
 const unfenced = "We don't write unfenced pools"
 
@@ -34,6 +36,7 @@ fn old_roof(material: Int) -> List<(Int, Answer)> {
 }
 
 fn newest(agent: TestClient) -> Summary { copy agent.send(Server.quotes.list()).quotes[0] }
+fn warnings(tab: BrowserTab) -> List<Text> { tab.texts(css(".question .warning, .alert")) }
 fn asks_for_pick(tab: BrowserTab) -> Bool { tab.is_visible(same_meaning) }
 
 fn add_hot_tub(underwriter: TestClient) {
@@ -72,8 +75,10 @@ test "with a new meaning, the editor lists the notes and the question is unanswe
     expect becomes_true(15s, () => agent.is_visible("1 of 9 answered"))
     expect agent.texts(css(".count")) == ["0", "13"]
       and agent.texts(css(".question h3"))[6] == hot_tub
+    expect warnings(agent) == [ask_again, "“Pool” has a new meaning. Ask again: {hot_tub}"]
     choose(agent, "Pool", "Yes")
     expect standing(agent) == [unfenced] and newest(ann).level == :decline
+    expect warnings(agent).is_empty()
   })
 }
 
@@ -107,6 +112,7 @@ test "the editor and the server both ask for a pick for each kind of rewording" 
     (label, input, text) = each(
       ("Pool", "Short name", "pool"),
       ("Pool", "Hint for agents (optional)", "Count hot tubs."),
+      ("Pool", "Hint for agents (optional)", " "),
       ("Roof age", "Hint for agents (optional)", ""),
       ("Roof material", "Choice 4", "Cedar shake"),
     )
@@ -186,5 +192,82 @@ test "no pick lets one choice's name pass to another" {
     pick = each(Pick.same_meaning, Pick.new_meaning)
     expect change_kind(with_sample(), roof, swapped, pick: pick) fails e
       and e.message.contains("has to stay in its own row")
+  })
+}
+
+// ## An agent who is at work as the meaning changes
+
+test "a click that arrives just after a new meaning isn't saved, and a second one is" {
+  play(() => {
+    (uma, ann) = (with_sample(), joined("ann"))
+    agent = open_quote(ann, old_roof(metal))
+    agent.set_network(:late_request(1s))
+    choose(agent, "Pool", "No")
+    add_hot_tub(uma)
+    agent.set_network(:ok)
+    why = "“Pool” has a new meaning, so that wasn't saved. Ask again: {hot_tub}"
+    expect becomes_true(15s, () => agent.has_text(css("#notices"), why))
+    expect agent.texts(css(".question h3"))[6] == hot_tub and agent.is_visible("2 of 9 answered")
+    expect newest(ann).answered == 2
+
+    choose(agent, "Pool", "No")
+    expect agent.is_visible("3 of 9 answered") and newest(ann).answered == 3
+  })
+}
+
+test "a Clear from an old screen leaves the answer that another device gave to the new meaning" {
+  play(() => {
+    (uma, ann) = (with_sample(), joined("ann"))
+    id = start_quote(ann, "Pat", pats_answers)
+    add_hot_tub(uma)
+    ann.send(Server.quotes.set_answer(id, pool, 1, Answer.choice(no)))
+    expect ann.send(Server.quotes.set_answer(id, pool, 0, none)) fails e
+      and e.message.contains("has a new meaning")
+    expect newest(ann).answered == 2
+  })
+}
+
+test "of an answer and a new meaning that are sent at once, the answer never counts" {
+  play(() => {
+    (uma, ann) = (with_sample(), joined("ann"))
+    id = start_quote(ann, "Pat")
+    simulate(only: [], () => {
+      _ = tasks.map_index(2, i => if i == 0 {
+        add_hot_tub(uma)
+      } else {
+        _ = ann.post_call(Server.quotes.set_answer(id, pool, 0, Answer.choice(no)))
+      })
+
+      expect newest(ann) is Summary { answered: 0, undecided: 13, .. }
+    })
+  })
+}
+
+test "a number that was being typed for the old meaning doesn't answer the new one" {
+  play(() => {
+    (uma, ann) = (with_sample(), joined("ann"))
+    agent = open_quote(ann, [(1, :choice(1))])
+    input = each(field("Roof age"), css(".ask-next input"))
+    agent.type(input, "2")
+    change(uma, roof_age, Pick.new_meaning, it => { it.prompt = "How old is the oldest roof?" })
+    expect becomes_true(15s, () => agent.is_visible(ask_again))
+    expect agent.value(input) == "" and not agent.is_focused(input)
+    agent.press("enter")
+    agent.click("Skip for now")
+    expect newest(ann).answered == 1 and agent.is_visible("Not all saved")
+
+    enter(agent, "Roof age", "40")
+    expect newest(ann).answered == 2 and agent.is_visible("Saved") and warnings(agent).is_empty()
+  })
+}
+
+test "What if drops an answer to an old meaning too" {
+  play(() => {
+    uma = with_sample()
+    tab = uma.open_tab("/try")
+    choose(tab, "Pool", "Yes")
+    add_hot_tub(uma)
+    expect becomes_true(15s, () => tab.is_visible(ask_again))
+    expect standing(tab).is_empty() and tab.is_visible("0 of 9 answered")
   })
 }

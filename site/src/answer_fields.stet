@@ -7,10 +7,23 @@ const max_buttons = 6
 
 // By question id, what has been typed or picked but isn't an answer yet. The screen keeps it, since
 // a field can go at any time, as when Ask next moves on.
-pub type Unentered = Map<Int, Text>
+pub type Unentered = Map<Int, Typed>
 
-fn hold(edit unentered: Unentered, question_id: Int, text: Str, saved: Str) {
-  if text == saved { _ = unentered.swap_remove(question_id) } else { unentered[question_id] = text }
+// `meaning` is the one that the question had as this was typed.
+pub data Typed { meaning: Int, text: Text }
+
+fn hold(edit unentered: Unentered, question: Question, text: Str, saved: Str) {
+  if text == saved {
+    _ = unentered.swap_remove(question.id)
+  } else {
+    unentered[question.id] = Typed { meaning: question.meaning, text }
+  }
+}
+
+// What was typed for an old meaning can't become an answer to the new one.
+fn held(unentered: Unentered, question: Question) -> Text? {
+  typed = try unentered.get(question.id)
+  if typed.meaning == question.meaning { typed.text } else { none }
 }
 
 // With `has_button`, a number or a menu waits for that. Otherwise leaving it is enough.
@@ -73,7 +86,7 @@ view ChoiceMenu(
   on.answer: Answer?,
 ) {
   live saved: Text = if answer is some(:choice(id)) { "{id}" } else { "" }
-  live picked = @unentered.get(question.id)
+  live picked = held(@unentered, question)
 
   fn enter(id: Str) { on.answer(id.to_int().map(it => Answer.choice(it))) }
 
@@ -82,7 +95,7 @@ view ChoiceMenu(
       aria-label={question.label}
       value={@picked else @saved}
       on.change={
-        if has_button { hold(edit @unentered, question.id, value, @saved) } else { enter(value) }
+        if has_button { hold(edit @unentered, question, value, @saved) } else { enter(value) }
       }
     >
       <option value="">"Not answered"</option>
@@ -107,7 +120,7 @@ view NumberField(
   live saved: Text = if answer is some(:number(number)) { wording.digits(number) } else { "" }
 
   // This is none while the field shows the saved answer.
-  live typed = @unentered.get(question.id)
+  live typed = held(@unentered, question)
   var refused: Text? = none
   live is_refused = @typed is not none and @typed == @refused
 
@@ -137,7 +150,7 @@ view NumberField(
         inputmode={if scale.least >= 0 { "numeric" }}
         autocomplete="off"
         value={@typed else @saved}
-        on.input={hold(edit @unentered, question.id, value, @saved)}
+        on.input={hold(edit @unentered, question, value, @saved)}
         on.blur={if not has_button { enter() }}
       />
       if scale.unit is not :plain { <span>{wording.unit_name(scale.unit)}</span> }

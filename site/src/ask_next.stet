@@ -16,7 +16,10 @@ pub view AskNext(
   on.unskip,
 ) {
   // The question that had the focus, until the agent answers it here.
-  var working_on: Int? = none
+  var working_on: (Int, Int)? = none
+
+  // With a new meaning, it counts as another question.
+  live asked = next.map(question => (question.id, question.meaning))
 
   // When a question goes, the focus falls from its control to the section. After the agent's own
   // answer, that passes it to a number's field, but never to a choice, which a second Enter would
@@ -27,10 +30,10 @@ pub view AskNext(
     aria-label="Ask next"
     tabindex="-1"
     on.focus={
-      was_replaced = @working_on is not none and @working_on != next?.id
+      was_replaced = @working_on is not none and @working_on != @asked
       if next?.kind is some(:number(_)) and not was_replaced { Window.focus("next-number") }
     }
-    on.focusin={@working_on = next?.id}
+    on.focusin={@working_on = @asked}
   >
     if next is some(question) {
       waiting = guidance.count_waiting_on(advised.undecided, question.id)
@@ -41,7 +44,7 @@ pub view AskNext(
       <h2 aria-live="polite">{question.prompt}</h2>
       if not question.hint.is_blank() { <p class="muted">{question.hint}</p> }
       <AnswerField
-        key={question.id}
+        key={(question.id, question.meaning)}
         question={question}
         answer={none}
         unentered={edit @unentered}

@@ -17,6 +17,7 @@ pub view FormPanel(
   saved: SavedAnswers,
   advised: Guidance,
   next_id: Int?,
+  to_ask_again: [Question],
   edit unentered: Unentered,
   on.reply: Reply,
 ) {
@@ -26,12 +27,14 @@ pub view FormPanel(
       <span class="muted">"{advised.answers.size} of {form_questions.size} answered"</span>
     </header>
     <ol>
-      for question in form_questions {
+      // A new meaning starts a row afresh, so that the cursor doesn't stay in mid-number.
+      for question in form_questions key (question.id, question.meaning) {
         <QuestionRow
           question={question}
           advised={advised}
           is_next={question.id == next_id}
           was_answered={saved.answers.has(question.id)}
+          has_new_meaning={to_ask_again.any(it => it.id == question.id)}
           unentered={edit @unentered}
           on.answer={on.reply(Reply {
             question_id: question.id,
@@ -49,6 +52,7 @@ view QuestionRow(
   advised: Guidance,
   is_next: Bool,
   was_answered: Bool,
+  has_new_meaning: Bool,
   edit unentered: Unentered,
   on.answer: Answer?,
 ) {
@@ -73,7 +77,11 @@ view QuestionRow(
       unentered={edit @unentered}
       on.answer={on.answer(value)}
     />
-    if was_answered and @answer is none {
+    if has_new_meaning {
+      <small class="warning">
+        "This has a new meaning, so the earlier answer doesn't count. Ask again."
+      </small>
+    } else if was_answered and @answer is none {
       <small class="warning">
         "The form no longer offers the answer that was saved. Ask again."
       </small>

@@ -22,6 +22,10 @@ pub view Workbench(
   live advised = guidance.advise(book.form, book.notes, saved)
   live askable = book.form.filter(question => not @skipped.has(question.id))
   live next = guidance.next_question(@askable, @advised.undecided, @advised.answers)
+  live to_ask_again = book.form.filter(question => {
+    (saved.answers.has(question.id) and saved.meaning_of(question.id) != question.meaning)
+      or (@unentered.get(question.id) is some(typed) and typed.meaning != question.meaning)
+  })
 
   fn reply(given: Reply) {
     _ = @unentered.swap_remove(given.question_id)
@@ -42,6 +46,7 @@ pub view Workbench(
           saved={saved}
           advised={@advised}
           next_id={@next?.id}
+          to_ask_again={@to_ask_again}
           unentered={edit @unentered}
           on.reply={reply(value)}
         />
@@ -55,6 +60,12 @@ pub view Workbench(
           on.skip={@skipped.push(value)}
           on.unskip={@skipped.clear()}
         />
+        // The form says so too, but its row may be out of sight.
+        for question in @to_ask_again {
+          <p class="alert warning" role="status">
+            "“{question.label}” has a new meaning. Ask again: {question.prompt}"
+          </p>
+        }
         <AdvicePanel form_questions={book.form} advised={@advised} tick={tick}/>
       </div>
     </div>
