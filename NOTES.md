@@ -6,7 +6,6 @@ A *quote* is one customer's saved copy of the form, however few of its questions
 - **Should strangers be able to join?** The brief doesn't say. Underwriting advice is confidential, so people are invited. One line in share/joining.stet changes that.
 - **May a lenient note override a strict one?** The brief goes only by conditions, so a narrower "Good to know" overrides a broader "Decline". That's how an exception is written. The editor warns the underwriter, and the agent can still read the overridden note.
 - **Should a quote keep the advice of the day that it was saved?** It always shows today's.
-- **Should choices be movable?** They stay in the order that they were added, which tempts an underwriter to retype them.
 - **Should there be a limit on an agent's quotes?** There's none, so one account can add up to 100,000 a day, until the server's memory is full and nobody can save. Nobody else can delete them, though the account can be disabled.
 - **Who gets the quotes of an agent who leaves?** Nobody, since each is seen only by its agent.
 
@@ -28,6 +27,7 @@ A *quote* is one customer's saved copy of the form, however few of its questions
 8. A change to the form never breaks a note.
 9. A saved answer never comes to mean something else. One that was given before its question got a new meaning never makes a note apply, and never rules one out, whatever edits follow. A question keeps its type and its unit for good, and the id of a removed question or choice is never used again. No edit passes a choice's name to another choice.
 10. Subjects that read the same are one subject, with one spelling. That ignores case, spacing, invisible characters, and the style of a letter, a quotation mark or a dash. Accents count.
+11. Moving a question's choices changes nobody's answers, advice or ticks.
 
 ## Other rules
 - There's one form, of up to 40 questions. Each is a yes or no, one of 2 to 60 choices, or a whole number between two limits.
@@ -35,6 +35,7 @@ A *quote* is one customer's saved copy of the form, however few of its questions
 - A note has at most one condition on each question, and a range includes both of its ends. A note with no conditions is for every customer.
 - A condition is refused if no answer meets it, if every answer does, or if it names one that the form doesn't offer. So is a change to the form that would do that to any note, even a withdrawn one.
 - "Narrower" goes by the form's limits, so "at most 9" and "0 to 9" are the same when 0 is the lowest answer. Notes with the same conditions, or ones that only overlap, are both shown.
+- An underwriter moves a choice by its handle in the question's editor: by dragging, by Space and the arrow keys, or by tapping it and then its new place. Agents see the new order once that's saved.
 - A choice that's added to a question meets no existing condition on it until an underwriter ticks it there.
 - A note's level sets its color and its place in the list, and nothing else.
 - A tie for the question to ask next goes to the earlier one on the form. An undecided note counts even if it would be overridden once it applied.

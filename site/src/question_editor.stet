@@ -2,6 +2,7 @@
 import drafts
 import editing { Draft }
 import icons { Icon }
+import extra/sortable { Sortable }
 import widgets/dialog
 import ../../share/questions { Choice, Question, Scale, Unit }
 import ../../src/notes { Entry }
@@ -177,28 +178,51 @@ view QuestionInputs(edit question: Draft<QuestionFields>, is_new: Bool) {
 // It isn't tied to the draft, since Autosave puts nothing back beside a part that's locked.
 view FixedSelect(text: Str) { <select disabled><option>{text}</option></select> }
 
+data ChoiceRow { id: Int, at: Int, text: Text }
+
 view ChoiceInputs(edit choices: Draft<List<Choice>>) {
-  <div class="stack" role="group" aria-label="Choices">
-    for i, choice in @choices {
-      <div class="choice-row">
-        <div>
-          <input
-            aria-label="Choice {i + 1}"
-            placeholder="Choice {i + 1}"
-            value={edit @choices[i].label}
-            required
-          />
+  live rows = List.filled_by(@choices.size, at => ChoiceRow {
+    id: @choices[at].id.value() else panic("each row is given an id"),
+    at,
+    text: @choices[at].label.text(),
+  })
+
+  // A row takes its id with it, and so its saved answers and its conditions.
+  fn move(from: Int, to: Int) {
+    moved = @choices.remove(from)
+    @choices.insert(to, moved)
+  }
+
+  <div class="stack">
+    <Sortable
+      items={@rows}
+      id={it => it.id}
+      name={it => if it.text.is_blank() { "Choice {it.at + 1}" } else { it.text }}
+      label="Choices"
+      by_handle_only
+      on.move={move(value.from.index, value.to.index)}
+    >
+      view row(choice) {
+        <div class="choice-row">
+          <div>
+            <input
+              aria-label="Choice {choice.at + 1}"
+              placeholder="Choice {choice.at + 1}"
+              value={edit @choices[choice.at].label}
+              required
+            />
+          </div>
+          <button
+            type="button"
+            class="ghost icon"
+            aria-label="Remove choice {choice.at + 1}"
+            on.click={_ = @choices.remove(choice.at)}
+          >
+            <Icon name={icons.x}/>
+          </button>
         </div>
-        <button
-          type="button"
-          class="ghost icon"
-          aria-label="Remove choice {i + 1}"
-          on.click={_ = @choices.remove(i)}
-        >
-          <Icon name={icons.x}/>
-        </button>
-      </div>
-    }
+      }
+    </Sortable>
     <div class="row">
       <button type="button" on.click={@choices.add().id.set(new_choice_id())}>
         "Add a choice"
