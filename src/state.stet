@@ -23,6 +23,9 @@ pub type CustomerName = Text
 
 pub type Address = Text where it.char_count() <= 200, "Keep the address to 200 characters."
 
+// So that one account can't fill the server.
+pub const max_quotes = 10_000
+
 // One customer's copy of the form.
 pub data Quote {
   customer_name: CustomerName,
@@ -100,6 +103,14 @@ pub State is saved_state.Stored {
 
     kept_own_quotes = tx.keeps_rule("nobody can change someone else's quotes", only_own_quotes)
     proved require kept_own_quotes
+
+    // This isn't an invariant, since an account may have had more before there was a limit.
+    has_room = quotes.all_changes(before.quotes, (key, was, now) => {
+      was is not none or now is none or quotes.count_under(key.0) <= max_quotes
+    })
+
+    kept_limit = tx.keeps_rule("no new quote takes an account over its limit", has_room)
+    proved require kept_limit
 
     same_form = after.has_form_of(before)
     kept_form = tx.keeps_rule("only underwriters can change the form", is_underwriter or same_form)

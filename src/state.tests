@@ -56,6 +56,25 @@ test "nobody can change someone else's quotes" {
   expect not is_allowed("bo", role, db => db.quotes.put(("bo", "2"), quote_of("ann")))
 }
 
+fn give_quotes(edit db: State, owner: Str, count: Int) {
+  for n in 0..count { db.quotes.put((owner, "more {n}"), quote_of(owner)) }
+}
+
+test "no new quote takes an account over its limit" {
+  expect is_allowed("bo", :agent, db => give_quotes(edit db, "bo", 10_000))
+  expect not is_allowed("ann", :agent, db => give_quotes(edit db, "ann", 10_000))
+}
+
+test "an account that's already over the limit can edit and delete its quotes" {
+  var before = State {}
+  give_quotes(edit before, "ann", 10_005)
+  var after = copy before, tx = saved_state.fake_tx("ann", Moment.epoch(), Role.agent.rank())
+  after.put_quote(tx, "more 1", Quote { customer_name: "Lee", updated_at: Moment.epoch() })
+  after.remove_quote(tx, "more 2")
+  saved_state.run_rules(before, after, edit tx)
+  expect tx.broken_rule is none
+}
+
 test "only underwriters can change the form" {
   expect is_allowed("uma", :underwriter, db => db.form.reverse())
   expect not is_allowed("ann", :agent, db => db.form.reverse())
