@@ -6,7 +6,6 @@ A *quote* is one customer's saved copy of the form, however few of its questions
 - **Should strangers be able to join?** The brief doesn't say. Underwriting advice is confidential, so people are invited. One line in share/joining.stet changes that.
 - **May a lenient note override a strict one?** The brief goes only by conditions, so a narrower "Good to know" overrides a broader "Decline". That's how an exception is written. The editor warns the underwriter, and the agent can still read the overridden note.
 - **Should a quote keep the advice of the day that it was saved?** It always shows today's.
-- **Should there be a limit on an agent's quotes?** There's none, so one account can add up to 100,000 a day, until the server's memory is full and nobody can save. Nobody else can delete them, though the account can be disabled.
 - **Who gets the quotes of an agent who leaves?** Nobody, since each is seen only by its agent.
 
 ## Rules that must always hold
@@ -17,7 +16,7 @@ A *quote* is one customer's saved copy of the form, however few of its questions
 | An underwriter | All of that, change the form and the notes, and invite or disable agents |
 | A lead underwriter | All of that, give out roles, and demote or disable anyone else. The first comes from the server's settings |
 
-1. Nobody else can see or change my quotes, or tell that I have any, not even a lead underwriter.
+1. Nobody else can see or change my quotes, or tell that I have any, not even a lead underwriter, and not by rewording a question or by reaching the limit on quotes.
 2. Only underwriters can change the form or the notes.
 3. A note applies when my answers meet all of its conditions. It's ruled out when an answer fails one of them. Until then it might still apply.
 4. A question that I haven't answered is never taken for a no, or for a zero. Leaving it blank never rules a note out, and never makes one apply.
@@ -40,6 +39,7 @@ A *quote* is one customer's saved copy of the form, however few of its questions
 - A note's level sets its color and its place in the list, and nothing else.
 - A tie for the question to ask next goes to the earlier one on the form. An undecided note counts even if it would be overridden once it applied.
 - "Skip for now" offers the next best question. The skipped one stays unanswered, and comes back when the quote is next opened.
+- An account that has 10,000 quotes can't start another, and is told to delete some first. Only its own count. One that already has more keeps them all, and can work on them.
 - Each answer is saved as it's given. If two devices answer the same question, the later one stands.
 - A number or a pick that hasn't been entered isn't an answer. It stays in the form if Ask next moves on, the quote says "Not all saved", and the agent is asked before leaving.
 - A saved answer that the form no longer offers counts as unanswered, and the agent is told to ask again.

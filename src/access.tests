@@ -4,7 +4,7 @@ import server/scenarios { anonymous }
 import server/two_worlds
 import ./account { joined, signed_in }
 import ../share/questions { Answer }
-import ./questionnaire { asking, change_kind, number, one_of, question }
+import ./questionnaire { Pick, asking, change, change_kind, number, one_of, question }
 import ./main { play }
 import ./notes { aged, made_of, post_note, retitle, with_roof_form }
 import ./people { invited }
@@ -54,12 +54,14 @@ test "nobody else can tell that an agent has a quote, or what's in it" with scen
 
     // Ann's quote holds these answers, which mustn't change what the others may do.
     change_kind(uma, 1, number(0, 80))
+    change(uma, 2, Pick.same_meaning, it => { it.prompt = "What is it made of?" })
+    change(uma, 1, Pick.new_meaning, it => { it.prompt = "How old is the oldest roof?" })
     uma.send(Server.questionnaire.remove(Seen.of(question(uma, 2))))
     _ = start_quote(bo, "Pat")
 
     // The sample can only be loaded once the form is empty.
-    uma.send(Server.notes.set_withdrawn(note_id, Seen.of(1), true))
-    uma.send(Server.notes.delete(note_id, Seen.of(2)))
+    uma.send(Server.notes.set_withdrawn(note_id, Seen.of(2), true))
+    uma.send(Server.notes.delete(note_id, Seen.of(3)))
     uma.send(Server.questionnaire.remove(Seen.of(question(uma, 1))))
     uma.send(Server.sample.load())
     for outsider in [bo, signed_in("admin"), anonymous()] {

@@ -24,6 +24,7 @@ claim never uses private_rows.read_as except [access.own]
 
 // Only these exports can read the table of quotes. List a new one once privacy.stet covers it.
 claim never uses State.quote_rows except [quotes.list]
+claim never uses State.quote_count except [quotes.start]
 
 claim never uses State.quote_row except [
   quotes.list,

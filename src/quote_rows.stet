@@ -19,6 +19,8 @@ pub fn State.quote_rows(self, user: User) -> List<(Text, Private<Quote>)> {
     .map(key => (copy key.1, @quotes.get(key) else panic("it was just listed")))
 }
 
+pub fn State.quote_count(self, user_id: Str) -> Int { @quotes.count_under(user_id) }
+
 pub fn State.put_quote(edit self, tx: saved_state.Tx, id: Str, take quote: Quote) {
   @quotes.put((tx.user_id, id), Private(tx.user_id, quote))
 }

@@ -9,7 +9,7 @@ import ../share/questions
 import ../share/questions { Answer, Question, SavedAnswers }
 import ./access
 import ./notes
-import ./state { Quote, State }
+import ./state { Quote, State, max_quotes }
 
 pub data Customer { name: state.CustomerName, address: state.Address = "" }
 
@@ -107,11 +107,18 @@ export query one(user: User, db: State, id: Text) -> OpenQuote {
 }
 
 export mutation start(user: User, edit db: State, edit tx: Tx, customer: Customer) -> Text {
-  claim succeeds and leaves_the_rest(old db, db, user, result)
+  claim succeeds == ((old db).quote_count((old tx).user_id) < 10_000)
+  claim if succeeds { leaves_the_rest(old db, db, user, result) }
 
   // Nothing is answered for the agent.
-  claim if tx.user_id == user.id {
-    succeeds and access.saved_answers(db, user, result) is some(saved) and saved.answers.size == 0
+  claim if succeeds and tx.user_id == user.id {
+    access.saved_answers(db, user, result) is some(saved) and saved.answers.size == 0
+  }
+
+  if db.quote_count(tx.user_id) >= max_quotes {
+    fail calls.invalid(
+      "An account can have up to {max_quotes.with_commas()} quotes. Delete some first."
+    )
   }
 
   id = new_quote_id(edit tx)

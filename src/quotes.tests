@@ -214,6 +214,28 @@ test "a withdrawn note isn't counted, overrides nothing, and is unread once it's
   })
 }
 
+// A simulated server counts a list this long as over its CPU limit, so test/busy_office.mjs reads
+// it.
+test "an account with 10,000 quotes can't start another until it deletes one" {
+  set_time_limit(5m)
+  play(() => {
+    (ann, bo) = (joined("ann"), joined("bo"))
+    first = start_quote(ann, "Pat")
+    for _ in 1..9_999 { _ = start_quote(ann, "Pat") }
+
+    // Of four devices that try at once, just one gets the last place.
+    starting = Server.quotes.start(Customer { name: "Lee" })
+    expect tasks.map_index(4, _ => ann.post_call(starting)).count(it => it.status() == 200) == 1
+    expect start_quote(ann, "Kim") fails e
+      and e.message == "An account can have up to 10,000 quotes. Delete some first."
+    _ = start_quote(bo, "Kim")
+
+    ann.send(Server.quotes.delete(first, Seen.of(ann.send(Server.quotes.one(first)))))
+    _ = start_quote(ann, "Kim")
+    expect start_quote(ann, "Sam") fails e and e.kind is :invalid
+  })
+}
+
 // ## Through the page
 
 test "a new agent has no quotes, and a visitor is asked to sign in" with test_tabs {
@@ -292,30 +314,5 @@ test "a quote that's deleted on one device closes on the other, even on a slow l
     wait(40s)
     expect laptop.is_visible("No quotes yet")
     expect phone.is_visible("That quote has been deleted, or isn't yours.")
-  })
-}
-
-test "an account with 10,000 quotes can't start another until it deletes one" with test_tabs {
-  set_time_limit(5m)
-  play(() => {
-    (ann, bo) = (joined("ann"), joined("bo"))
-    for _ in 0..9_999 { _ = start_quote(ann, "Pat") }
-
-    // Of four devices that try at once, just one gets the last place.
-    starting = Server.quotes.start(Customer { name: "Lee" })
-    expect tasks.map_index(4, _ => ann.post_call(starting)).count(it => it.status() == 200) == 1
-    _ = start_quote(bo, "Kim")
-
-    tab = ann.open_tab("/")
-    tab.click("New quote")
-    tab.type("Customer's name", "Kim")
-    tab.click("Start")
-    expect tab.is_visible("An account can have up to 10,000 quotes. Delete some first.")
-
-    id = newest(ann).id
-    ann.send(Server.quotes.delete(id, Seen.of(ann.send(Server.quotes.one(id)))))
-    tab.click("Start")
-    expect tab.texts(css("h1")) == ["Kim"]
-    expect start_quote(ann, "Sam") fails e and e.kind is :invalid
   })
 }

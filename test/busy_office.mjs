@@ -1,12 +1,14 @@
 #!/usr/bin/env node
 // Fills the built server with the longest form, 300 notes and 1,000 quotes for one agent, and checks
 // that the list of quotes, which works out the advice for each, is still right and still quick.
+// Then it fills the account, which can still list its quotes, so as to delete some.
 import assert from "node:assert/strict";
 import { spawn } from "node:child_process";
 import { setTimeout as sleep } from "node:timers/promises";
 
 const { PROGRAM, URL: base } = process.env;
 const [questionCount, subjectCount, notesPerSubject, quoteCount] = [40, 30, 10, 1000];
+const maxQuotes = 10_000;
 const login = { email: "lead@example.com", password: "a-long-test-password" };
 let cookie = "";
 
@@ -72,6 +74,11 @@ try {
     assert.deepEqual([unread, undecided, ask_next], [5, 250, "Q6"]);
   }
   assert.ok(elapsed < 5000, "the list is too slow");
+
+  const start = () => call("quotes/start", { customer: { name: "One more" } });
+  for (let n = quoteCount; n < maxQuotes; n += 50) await Promise.all(Array.from({ length: 50 }, start));
+  await assert.rejects(start, /Delete some first/);
+  assert.equal((await call("quotes/list")).quotes.length, maxQuotes);
 } finally {
   server.kill();
 }
