@@ -22,7 +22,8 @@ import ./state { database, State }
 // Only access.own can look inside a saved quote.
 claim never uses private_rows.read_as except [access.own]
 
-// Only these exports can read the table of quotes. List a new one once privacy.stet covers it.
+// Only these exports, and any that call them, can read the table of quotes. privacy.tests fails if
+// quotes.stet has one that privacy.stet doesn't cover.
 claim never uses State.quote_rows except [quotes.list]
 claim never uses State.quote_count except [quotes.start]
 

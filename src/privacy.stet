@@ -1,6 +1,6 @@
 // Proves that nobody learns anything of someone else's quotes, whatever their role. Nothing calls
-// this code. It covers each export in quotes.stet, and main.stet claims that no other export can
-// read a quote.
+// this code. It covers each export in quotes.stet, as privacy.tests checks, and main.stet claims
+// that no other export can read a quote.
 //
 // Take two servers that differ only in other people's quotes. The user gets the same reply or
 // refusal from both, and the two still differ in nothing else afterward, whoever has made the call.
