@@ -1,9 +1,9 @@
 // Sorts the notes by what a customer's answers make of them, and picks the question to ask next.
 // The page runs this after each answer, and the server runs it for the list of quotes.
 import ./advice { Note }
-import ./conditions { Verdict }
+import ./conditions { Condition, Verdict }
 import ./narrowing
-import ./questions { Answers, Question, SavedAnswers }
+import ./questions { Answer, Answers, Question, SavedAnswers }
 
 // Each note is in just one of the lists.
 pub data Guidance {
@@ -204,4 +204,60 @@ pub proof fn never_stops_asking_early(form: [Question], notes: [Note], saved: Sa
       prove questions.find(form, open.question) is some(question) and form.has(question)
     }
   }
+}
+
+// Moving choices changes nobody's answers or advice.
+pub proof fn choice_order_changes_nothing(
+  form: [Question],
+  moved: [Question],
+  notes: [Note],
+  saved: SavedAnswers,
+) {
+  spec was = advise(form, notes, saved)
+  spec now = advise(moved, notes, saved)
+
+  require moved.size == form.size
+  require every at in 0..form.size { has_moved_choices(moved[at], form[at]) }
+
+  claim every id: Int { now.answers.get(id) == was.answers.get(id) }
+  claim every note: Note {
+    now.standing.has(note) == was.standing.has(note)
+      and now.overridden.has(note) == was.overridden.has(note)
+      and now.undecided.has(note) == was.undecided.has(note)
+      and now.ruled_out.has(note) == was.ruled_out.has(note)
+  }
+
+  prove every id: Int { offers_the_same(moved, form, id) } by { finds_the_same(form, moved, id) }
+  prove every id: Int { now.answers.get(id) == was.answers.get(id) }
+  prove every it: Note { verdict(it, now.answers) == verdict(it, was.answers) }
+  prove every inner: List<Condition> {
+    every outer: List<Condition> {
+      narrowing.is_within(moved, inner, outer) == narrowing.is_within(form, inner, outer)
+    }
+  }
+}
+
+spec fn has_moved_choices(now: Question, was: Question) -> Bool {
+  now == Question { ..was, kind: now.kind }
+    and (now.kind == was.kind
+      or (now.kind is :choice(later)
+        and was.kind is :choice(earlier)
+        and is_permutation(later, earlier)))
+}
+
+spec fn offers_the_same(moved: [Question], form: [Question], id: Int) -> Bool {
+  match (questions.find(moved, id), questions.find(form, id)) {
+    (some(now), some(was)) => now.meaning == was.meaning
+      and every answer: Answer { now.kind.accepts(answer) == was.kind.accepts(answer) }
+    (none, none) => true
+    else => false
+  }
+}
+
+proof fn finds_the_same(form: [Question], moved: [Question], id: Int) {
+  require moved.size == form.size
+  require every at in 0..form.size { has_moved_choices(moved[at], form[at]) }
+  claim offers_the_same(moved, form, id)
+
+  prove moved.find_where(it => it.id == id) == form.find_where(it => it.id == id)
 }

@@ -94,6 +94,16 @@ pub fn writes_tell_nothing(
 
   spec starts_alike =
     db.is_the_same_for(other, user.id) and identical(tx, other_tx) and tx.user_id == user.id
+
+  // Both have the same rows for this user, so the limit on quotes treats them alike.
+  (rows, other_rows) = (db.quote_rows(user), other.quote_rows(user))
+  proof {
+    if starts_alike {
+      same_members_sorted(rows, other_rows, (a, b) => a.0 > b.0)
+      prove rows.size == other_rows.size
+    }
+  }
+
   first = outcome(() => send(user, edit db, edit tx, write))
   second = outcome(() => send(user, edit other, edit other_tx, write))
   proof {

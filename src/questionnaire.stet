@@ -56,21 +56,19 @@ export mutation update(
     every saved: SavedAnswers { keeps_its_words(old db.form, db.form, saved, id) }
   }
 
-  // Each question keeps its place, and only a rewording with New meaning costs anyone an answer or
-  // a tick.
+  // The question keeps its place, and the others stay as they were.
   claim if succeeds {
     db.form.size == (old db).form.size and every at, was in (old db).form {
       db.form[at].id == was.id and if was.id != id { db.form[at] == was } else { true }
     }
   }
 
+  // A rewording with New meaning takes back answers and ticks, and no other edit does.
   claim if succeeds {
     questions.find(old db.form, id) is some(was)
       and questions.find(db.form, id) is some(now)
       and if pick == Pick.new_meaning and not has_words_of(now, was) {
-        now.meaning > was.meaning and every note_id: Int {
-          db.notes.row(note_id) == unread_if_on((old db).notes.row(note_id), id)
-        }
+        now.meaning > was.meaning and has_unread(db.notes, old db.notes, id)
       } else {
         now.meaning == was.meaning and identical(db.notes, old db.notes)
       }
@@ -140,9 +138,7 @@ spec fn has_words_of(now: Question, was: Question) -> Bool {
 // Agents' ticks are for a revision, so raising it takes them back without touching any quote.
 fn make_unread(edit notes: store.Table<Int, PostedNote>, question_id: Int) {
   claim notes.has_same_origin(old notes)
-  claim every id: Int {
-    notes.row(id) == unread_if_on((old notes).row(id), question_id)
-  }
+  claim has_unread(notes, old notes, question_id)
 
   for (id, note) in notes.all().to_list() {
     if note.advice.depends_on(question_id) {
@@ -151,10 +147,22 @@ fn make_unread(edit notes: store.Table<Int, PostedNote>, question_id: Int) {
   }
 }
 
-spec fn unread_if_on(row: PostedNote?, question_id: Int) -> PostedNote? {
-  note = try row
-  is_on = any it in note.advice.conditions { it.question == question_id }
-  if is_on { PostedNote { ..note, revision: note.revision + 1 } } else { note }
+// Whether the notes on the question have a later revision, and nothing else has changed.
+spec fn has_unread(
+  after: store.Table<Int, PostedNote>,
+  before: store.Table<Int, PostedNote>,
+  question_id: Int,
+) -> Bool {
+  every id: Int {
+    if before.row(id) is some(was)
+        and any it in was.advice.conditions { it.question == question_id } {
+      after.row(id) is some(now)
+        and now.revision > was.revision
+        and now == PostedNote { ..was, revision: now.revision }
+    } else {
+      after.row(id) == before.row(id)
+    }
+  }
 }
 
 fn list_as_removed(

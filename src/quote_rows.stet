@@ -13,6 +13,7 @@ pub fn State.quote_rows(self, user: User) -> List<(Text, Private<Quote>)> {
   }
 
   claim result.strictly_sorted((a, b) => a.0 > b.0)
+  claim result.size == @quotes.count_in(:under(user.id))
 
   @quotes.keys_in(:under(user.id))
     .reversed()
