@@ -167,13 +167,20 @@ pub fn SavedAnswers.meaning_of(self, id: Int) -> Int { @meanings.get(id) else 0 
 
 // `meaning` is the one that the customer was asked. An answer of none clears the question.
 pub fn SavedAnswers.set(edit self, id: Int, meaning: Int, answer: Answer?) {
+  claim @answers.get(id) == answer
+  claim if answer is none { not @meanings.has(id) } else { @meaning_of(id) == meaning }
   claim every other: Int {
-    @answers.get(other) == (if other == id { answer } else { (old self).answers.get(other) })
-      and @meaning_of(other) == (if other == id { meaning } else { (old self).meaning_of(other) })
+    other == id
+      or (@answers.get(other) == (old self).answers.get(other)
+        and @meaning_of(other) == (old self).meaning_of(other))
   }
 
   @answers = with_answer(@answers, id, answer)
-  if meaning == 0 { _ = @meanings.swap_remove(id) } else { @meanings[id] = meaning }
+  if answer is none or meaning == 0 {
+    _ = @meanings.swap_remove(id)
+  } else {
+    @meanings[id] = meaning
+  }
 }
 
 // Leaves out the saved answers that the form no longer offers, and those that were given to another

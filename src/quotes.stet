@@ -168,7 +168,7 @@ export mutation set_answer(
       and access.saved_answers(old db, user, id) is some(was)
       and every other: Int {
         if other == question_id {
-          now.answers.get(other) == answer and now.meaning_of(other) == meaning
+          now.answers.get(other) == answer and (answer is none or now.meaning_of(other) == meaning)
         } else {
           now.answers.get(other) == was.answers.get(other)
             and now.meaning_of(other) == was.meaning_of(other)

@@ -67,6 +67,15 @@ test "an answer can't be saved ahead of time, for a meaning that its question ma
   })
 }
 
+test "a Clear saves nothing in a quote, whatever question and meaning it names" {
+  play(() => {
+    (_, ann) = (with_roof_form(), joined("ann"))
+    id = start_quote(ann, "Pat")
+    ann.send(Server.quotes.set_answer(id, 99, 5, none))
+    expect ann.send(Server.quotes.one(id)).saved == SavedAnswers {}
+  })
+}
+
 test "an answer that the form stops offering is unanswered, and rules nothing out" {
   play(() => {
     (uma, ann) = (with_roof_form(), joined("ann"))
