@@ -62,9 +62,9 @@ pub view Workbench(
         />
         // The form says so too, but its row may be out of sight.
         for question in @to_ask_again {
-          <p class="alert warning" role="status">
+          <div class="alert warning" role="status">
             "“{question.label}” has a new meaning. Ask again: {question.prompt}"
-          </p>
+          </div>
         }
         <AdvicePanel form_questions={book.form} advised={@advised} tick={tick}/>
       </div>
