@@ -3,10 +3,7 @@
 A *quote* is one customer's saved copy of the form, however few of its questions are answered.
 
 ## Open questions
-- **Should strangers be able to join?** The brief doesn't say. Underwriting advice is confidential, so people are invited. One line in share/joining.stet changes that.
-- **May a lenient note override a strict one?** The brief goes only by conditions, so a narrower "Good to know" overrides a broader "Decline". That's how an exception is written. The editor warns the underwriter, and the agent can still read the overridden note.
-- **Should a quote keep the advice of the day that it was saved?** It always shows today's.
-- **Who gets the quotes of an agent who leaves?** Nobody, since each is seen only by its agent.
+- **Should the note editor warn when a question gets a new meaning while a note on it is being written?** It doesn't. Such a note isn't among those that the question's editor lists, and once it's posted, its condition goes by the new meaning.
 
 ## Rules that must always hold
 | Who | May |
@@ -29,6 +26,9 @@ A *quote* is one customer's saved copy of the form, however few of its questions
 11. Moving a question's choices changes nobody's answers, advice or ticks.
 
 ## Other rules
+- People join only by invitation.
+- Nobody inherits the quotes of an agent who leaves.
+- A quote shows today's advice, and not that of the day that it was saved.
 - There's one form, of up to 40 questions. Each is a yes or no, one of 2 to 60 choices, or a whole number between two limits.
 - Two questions can't have names that read the same, and nor can two of a question's choices.
 - A note has at most one condition on each question, and a range includes both of its ends. A note with no conditions is for every customer.
@@ -36,7 +36,7 @@ A *quote* is one customer's saved copy of the form, however few of its questions
 - "Narrower" goes by the form's limits, so "at most 9" and "0 to 9" are the same when 0 is the lowest answer. Notes with the same conditions, or ones that only overlap, are both shown.
 - An underwriter moves a choice by its handle in the question's editor: by dragging, by Space and the arrow keys, or by tapping it and then its new place. Agents see the new order once that's saved.
 - A choice that's added to a question meets no existing condition on it until an underwriter ticks it there.
-- A note's level sets its color and its place in the list, and nothing else.
+- A note's level sets its color and its place in the list, and nothing else. So a narrower lenient note overrides a strict one, and the editor warns of it. The agent can still read the overridden note.
 - A tie for the question to ask next goes to the earlier one on the form. An undecided note counts even if it would be overridden once it applied.
 - "Skip for now" offers the next best question. The skipped one stays unanswered, and comes back when the quote is next opened.
 - An account that has 10,000 quotes can't start another, and is told to delete some first. Only its own count. One that already has more keeps them all, and can work on them.
