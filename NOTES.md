@@ -1,19 +1,20 @@
 # Notes
 
-A *quote* is one customer's saved copy of the form, however few of its questions are answered.
+A *quote* is one customer's saved copy of the form, however few of its questions are answered. A *referral* is a copy of a quote that its agent has sent to the underwriters, with their decision once there is one.
 
 ## Open questions
-- **Should the note editor warn when a question gets a new meaning while a note on it is being written?** It doesn't. Such a note isn't among those that the question's editor lists, and once it's posted, its condition goes by the new meaning.
+- **Should rewriting a note spoil an approval?** It doesn't, unless its level rises to Refer or Decline. So a Refer note that stood in the copy can be retyped as a different rule, and the quote stays Approved. Posting that as a new note does spoil it.
+- **What should become of the waiting referrals of an agent who is disabled?** They stay, and only a decision takes them off the list.
 
 ## Rules that must always hold
 | Who | May |
 |-|-|
 | A visitor | Sign in, or set a password from a mailed link |
-| An agent | Read the form and the notes in force. Start, answer, rename and delete their own quotes |
-| An underwriter | All of that, change the form and the notes, and invite or disable agents |
+| An agent | Read the form and the notes in force. Start, answer, rename, refer and delete their own quotes. Read their own referrals, and withdraw a waiting one |
+| An underwriter | All of that, change the form and the notes, read every referral, decide other people's, and invite or disable agents |
 | A lead underwriter | All of that, give out roles, and demote or disable anyone else. The first comes from the server's settings |
 
-1. Nobody else can see or change my quotes, or tell that I have any, not even a lead underwriter, and not by rewording a question or by reaching the limit on quotes.
+1. Nobody else can see or change my quotes, or tell that I have any, not even a lead underwriter, and not by rewording a question or by reaching the limit on quotes. The one exception is a copy that I send. Underwriters learn only that, and that I withdrew it, and can't tell whether I've since changed or deleted the quote. Other agents learn nothing.
 2. Only underwriters can change the form or the notes.
 3. A note applies when my answers meet all of its conditions. It's ruled out when an answer fails one of them. Until then it might still apply.
 4. A question that I haven't answered is never taken for a no, or for a zero. Leaving it blank never rules a note out, and never makes one apply.
@@ -24,6 +25,9 @@ A *quote* is one customer's saved copy of the form, however few of its questions
 9. A saved answer never comes to mean something else. One that was given before its question got a new meaning never makes a note apply, and never rules one out, whatever edits follow. A question keeps its type and its unit for good, and the id of a removed question or choice is never used again. No edit passes a choice's name to another choice.
 10. Subjects that read the same are one subject, with one spelling. That ignores case, spacing, invisible characters, and the style of a letter, a quotation mark or a dash. Accents count.
 11. Moving a question's choices changes nobody's answers, advice or ticks.
+12. A quote never shows Approved unless another person, as an underwriter, approved its latest referral, and that approval isn't out of date.
+13. Nobody can alter a sent copy, or alter or remove a decided referral.
+14. A decision changes no answer, advice or tick.
 
 ## Other rules
 - People join only by invitation.
@@ -50,5 +54,24 @@ A *quote* is one customer's saved copy of the form, however few of its questions
 - A removed choice can't be put back, even by a colleague's open editor. Adding it again takes a second edit, and makes a new choice with no saved answers.
 - A note that an agent has ticked as read on a quote is unread again once it's edited or reinstated.
 - A withdrawn note is hidden from agents, and overrides nothing. Only a withdrawn note can be deleted.
+- The list of quotes shows the most serious level among each one's undecided notes, beside their count, on a phone too.
+- If a condition's question gets a new meaning while a note is being written, the editor warns, shows the new wording and keeps what was typed. That goes for a draft that's opened again too. The note can still be saved, and if it was already on its way, the warning follows the save.
 - A half-written note or question is kept on that device until it's saved or canceled, or its writer's session ends.
 - The sample can only be loaded while there are no questions and no notes.
+
+### Referrals
+- Any quote can be referred, even with blanks or with no Refer note. A message or a comment has up to 2,000 characters.
+- The copy has the agent's name, the message, the customer, the form, the answers that count, and the standing and undecided notes. It doesn't say which quote it's of.
+- Sending is refused if the copy has changed since the agent looked at it. Any edit to the form counts, as does any to a note in the copy. A tick doesn't.
+- A quote can have one referral waiting, and an account 100. Withdrawing one erases it, so the one before it is the latest again.
+- Deleting a quote withdraws its waiting referral. Decided ones stay with the underwriters, and the agent is told so first. If one is sent or decided after they were asked, they're asked again.
+- Referring and withdrawing count as working on a quote, and a decision doesn't.
+- Underwriters see waiting referrals oldest first, and decided ones latest decision first. Either list can be searched by the customer's name or address. The count in the navigation includes an underwriter's own, which they can't decide.
+- Decline and Ask for more need a comment with something visible in it. The first decision is final.
+- A referral keeps its sender's and its decider's names as they were. A decision stands if its decider is later demoted or disabled.
+- A quote's status is its latest referral's. With none, it's "Not referred" while a Refer note stands. A Decline note alone doesn't do that.
+- An approval is Out of date exactly while one of these is true, and no other status ever is:
+  - The customer's name or address differs from the copy's, even in case or spacing.
+  - A question that's answered in the copy, and still on the form, has a different answer, none that counts, or a new meaning.
+  - A Refer or Decline note stands that didn't stand in the copy at that level or a more serious one.
+- While an answer is being saved, an approved quote says "Checking…" in place of Approved.
