@@ -16,7 +16,8 @@ pub data Customer { name: state.CustomerName, address: state.Address = "" }
 // `read_revisions` has the revision of each note that the agent has marked as read, by its id.
 pub data OpenQuote { customer: Customer, saved: SavedAnswers, read_revisions: Map<Int, Int> }
 
-// `level` is that of the most serious note that stands.
+// `level` is that of the most serious note that stands, and `undecided_level` of the most serious
+// that still might.
 pub data Summary {
   key id: Text,
   customer: Text,
@@ -25,6 +26,7 @@ pub data Summary {
   level: Level?,
   unread: Int,
   undecided: Int,
+  undecided_level: Level?,
   ask_next: Text,
   updated_at: Moment,
 }
@@ -51,6 +53,7 @@ fn summarize(form: [Question], in_force: [Note], id: Str, quote: Quote) -> Summa
     and result.address == quote.address
   claim result.answered == advice.answers.size and result.undecided == advice.undecided.size
   claim result.level == strongest(advice.standing)
+  claim result.undecided_level == strongest(advice.undecided)
   claim result.unread == advice.standing.count(note => not is_read(quote, note))
   claim if advice.next is some(next) {
     result.ask_next == next.label
@@ -71,20 +74,25 @@ fn summarize(form: [Question], in_force: [Note], id: Str, quote: Quote) -> Summa
     customer: quote.customer_name,
     address: quote.address,
     answered: advised.answers.size,
-    level: advised.standing.map(note => note.advice.level).min_by(level => Int(level)),
+    level: most_serious(advised.standing),
     unread: advised.standing.count(note => quote.read_revisions.get(note.id) != note.revision),
     undecided: advised.undecided.size,
+    undecided_level: most_serious(advised.undecided),
     ask_next: advised.next?.label else "",
     updated_at: quote.updated_at,
   }
 }
 
+fn most_serious(among: [Note]) -> Level? {
+  among.map(note => note.advice.level).min_by(level => Int(level))
+}
+
 // The order is spelled out, so that rearranging Level can't hide a Decline.
-spec fn strongest(standing: [Note]) -> Level? {
-  if standing.any(note => note.advice.level is :decline) { return :decline }
-  if standing.any(note => note.advice.level is :refer) { return :refer }
-  if standing.any(note => note.advice.level is :act) { return :act }
-  if standing.is_empty() { none } else { :inform }
+spec fn strongest(among: [Note]) -> Level? {
+  if among.any(note => note.advice.level is :decline) { return :decline }
+  if among.any(note => note.advice.level is :refer) { return :refer }
+  if among.any(note => note.advice.level is :act) { return :act }
+  if among.is_empty() { none } else { :inform }
 }
 
 // Having read an earlier revision doesn't count.

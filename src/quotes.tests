@@ -201,6 +201,23 @@ test "an overridden note doesn't count as a quote's strongest advice" {
   })
 }
 
+test "the list gives the most serious level that might still apply" {
+  play(() => {
+    (_, ann) = (with_sample(), joined("ann"))
+    id = start_quote(ann, "Pat", [(3, :number(5)), (4, :choice(2)), (7, :choice(1))])
+    expect newest(ann).level == :inform and newest(ann).undecided_level == :decline
+
+    // A fence rules out the last Decline.
+    ann.send(Server.quotes.set_answer(id, 8, 0, Answer.choice(1)))
+    expect newest(ann).undecided_level == :refer
+    rest: List<(Int, Answer)> = [
+      (1, :choice(1)), (2, :number(90_000)), (5, :choice(2)), (9, :number(1)),
+    ]
+    for (asked, answer) in rest { ann.send(Server.quotes.set_answer(id, asked, 0, answer)) }
+    expect newest(ann) is Summary { undecided: 0, undecided_level: none, .. }
+  })
+}
+
 test "a withdrawn note isn't counted, overrides nothing, and is unread once it's reinstated" {
   play(() => {
     (uma, ann) = (with_roof_form(), joined("ann"))
@@ -294,9 +311,9 @@ test "the list shows where each quote stands, with the latest first" with test_t
     ann.send(Server.quotes.set_read(pat, 9, 1, true))
     tab = ann.open_tab("/")
     expect tab.texts(css("tbody tr:nth-child(1) > *"))[..6]
-      == ["Pat", "Decline", "1", "8", "Use of home", "3 of 9"]
+      == ["Pat", "Decline", "1", "8 Decline", "Use of home", "3 of 9"]
     expect tab.texts(css("tbody tr:nth-child(2) > *"))[..6]
-      == ["Sam", "None so far", "0", "13", "Use of home", "0 of 9"]
+      == ["Sam", "None so far", "0", "13 Decline", "Use of home", "0 of 9"]
     tab.type("Find a customer", "sa")
     wait(1s)
     expect tab.texts(css("tbody a")) == ["Sam"]

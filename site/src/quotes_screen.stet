@@ -48,7 +48,7 @@ view QuoteTable(summaries: List<Summary>, question_count: Int) {
     data_table.column("customer", "Customer", cell_class: "wrap", also_shows: ["address"]),
     data_table.column("level", "Strongest advice", searchable: false),
     data_table.column("unread", "Unread", searchable: false),
-    data_table.column("undecided", "Might apply", cell_class: "wide-only", searchable: false),
+    data_table.column("undecided", "Might apply", searchable: false),
     data_table.column("ask_next", "Ask next", searchable: false),
     data_table.column("answered", "Answered", cell_class: "wide-only", searchable: false),
     data_table.column("updated_at", "Worked on", searchable: false),
@@ -82,7 +82,10 @@ view QuoteCell(summary: Summary, field: Str, question_count: Int) {
     "unread" => <span class={if summary.unread > 0 { "badge primary" } else { "muted" }}>
       "{summary.unread}"
     </span>
-    "undecided" => "{summary.undecided}"
+    "undecided" => <span>
+      "{summary.undecided}"
+      if summary.undecided_level is some(level) { " " <LevelBadge level={level}/> }
+    </span>
     "ask_next" => if summary.ask_next.is_empty() {
       <span class="muted">"Nothing"</span>
     } else {
