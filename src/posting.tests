@@ -7,7 +7,7 @@ import ./answering { open_quote }
 import ./main { play }
 import ./notes { retitle }
 import ./people { invited }
-import ./questionnaire { asking, change_kind, one_of }
+import ./questionnaire { Pick, asking, change, change_kind, one_of }
 import ./sample { with_sample }
 
 with scenarios, test_tabs
@@ -166,5 +166,82 @@ test "a draft goes once it's posted or canceled, or its writer signs out" {
     if leaving == "Sign out" { sign_in_by_form(tab, "uma", "a-password") }
     tab.visit("/notes/new")
     expect tab.value("Headline") == "" and not tab.screen().contains("Mine")
+  })
+}
+
+// ## A question gets a new meaning while a note on it is being written
+
+const hot_tub = "Is there a pool or a hot tub?"
+const pool_warning = "“Pool” has a new meaning, so check its condition. It now asks: {hot_tub}"
+
+fn warnings(tab: BrowserTab) -> List<Text> { tab.texts(css(".condition .alert")) }
+
+fn reword(question_id: Int, pick: Pick, prompt: Str) {
+  change(signed_in("admin"), question_id, pick, it => { it.prompt = prompt })
+}
+
+fn half_written_note() -> BrowserTab {
+  tab = with_sample().open_tab("/notes/new")
+  tab.type("Subject", "Pool")
+  tab.type("Headline", "Ask about slides")
+  add_condition(tab, "Pool")
+  tab.click("Yes")
+  tab
+}
+
+test "the editor warns of a new meaning and keeps what was typed, even in a closed draft" {
+  play(() => {
+    tab = half_written_note()
+    is_away = each(false, true)
+    if is_away { tab.click("What if") }
+    reword(7, :new_meaning, hot_tub)
+    if is_away { tab.visit("/notes/new") }
+    expect becomes_true(15s, () => warnings(tab) == [pool_warning])
+    tab.reload()
+    expect warnings(tab) == [pool_warning]
+    expect tab.value("Headline") == "Ask about slides" and tab.is_checked("Yes")
+    tab.click("Post")
+    expect tab.is_visible("In force (14)") and not tab.is_visible(pool_warning)
+
+    tab.click("Post a note")
+    add_condition(tab, "Pool")
+    expect warnings(tab).is_empty()
+  })
+}
+
+test "the editor doesn't warn of the same meaning, or of one from before the condition" {
+  play(() => {
+    tab = half_written_note()
+    reword(7, :same_meaning, "Does it have a pool?")
+    reword(8, :new_meaning, "Is the pool fenced?")
+    wait(5s)
+    add_condition(tab, "Fenced yard")
+    expect warnings(tab).is_empty()
+  })
+}
+
+test "an edit of a note is warned of a new meaning too, and can still be saved" {
+  play(() => {
+    uma = with_sample()
+    tab = uma.open_tab("/notes/10/edit")
+    tab.type("Headline", "No unfenced pools")
+    change(uma, 7, Pick.new_meaning, it => { (it.prompt, it.hint) = (hot_tub, "Not ponds") })
+    expect becomes_true(15s, () => warnings(tab) == ["{pool_warning} (Not ponds)"])
+    wait(1s)
+    tab.click("Save")
+    tab.click("Edit No unfenced pools")
+    expect warnings(tab).is_empty()
+  })
+}
+
+test "a note that was already on its way is followed by the warning" {
+  play(() => {
+    tab = half_written_note()
+    tab.set_network(:late_request(2s))
+    tab.click("Post")
+    reword(7, :new_meaning, hot_tub)
+    tab.set_network(:ok)
+    wait(40s)
+    expect tab.is_visible("In force (14)") and tab.is_visible(pool_warning)
   })
 }

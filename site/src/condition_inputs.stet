@@ -5,15 +5,18 @@ import widgets/menus
 import ../../share/conditions { Condition, Range }
 import ../../share/questions
 import ../../share/questions { Question }
+import ./meanings
+import ./meanings { meaning_watch }
 import ./wording
 
-pub view ConditionInputs(edit rows: Draft<List<Condition>>, form_questions: [Question]) {
+pub view ConditionInputs(edit rows: Draft<List<Condition>>, watch: meaning_watch, form_questions: [Question]) {
   live unused =
     form_questions.filter(question => not @rows.any(row => row.question.value() == question.id))
 
   fn add(question: Question) {
     test: conditions.Test = if question.kind is :number(_) { :range(Range {}) } else { :one_of([]) }
     @rows.push(Draft.of(Condition { question: question.id, test }))
+    watch.take_in(question)
   }
 
   <div class="stack" role="group" aria-label="Conditions">
@@ -31,6 +34,7 @@ pub view ConditionInputs(edit rows: Draft<List<Condition>>, form_questions: [Que
       <ConditionRow
         row={edit @rows[i]}
         form_questions={form_questions}
+        has_new_meaning={watch.changed.any(it => it.id == row.question.value())}
         on.remove={_ = @rows.remove(i)}
       />
     }
@@ -47,14 +51,24 @@ pub view ConditionInputs(edit rows: Draft<List<Condition>>, form_questions: [Que
   </div>
 }
 
-view ConditionRow(edit row: Draft<Condition>, form_questions: [Question], on.remove) {
+view ConditionRow(edit row: Draft<Condition>, form_questions: [Question], has_new_meaning: Bool, on.remove) {
   // A colleague may remove the question while this is open.
   live question = questions.find(form_questions, @row.question.value() else 0)
   live label: Text = @question?.label else "A removed question"
 
   <div class="condition" role="group" aria-label={@label}>
     <b>{@label}</b>
-    if @question is some(question) { <TestInputs row={edit @row} question={question}/> }
+    if @question is some(question) {
+      if has_new_meaning {
+        <div class="alert warning" role="status">
+          <span>
+            {meanings.warning(question)}
+            if not question.hint.is_blank() { " ({question.hint})" }
+          </span>
+        </div>
+      }
+      <TestInputs row={edit @row} question={question}/>
+    }
     <button
       type="button"
       class="ghost icon small"

@@ -12,10 +12,13 @@ import ../../src/notes
 import ./badges { LevelBadge }
 import ./condition_inputs { ConditionInputs }
 import ./layout { Field, UnderwriterShell }
+import ./meanings
+import ./meanings { meaning_watch }
 import ./note_preview { NotePreview }
 
 view NewNoteScreen() at "/notes/new" in UnderwriterShell {
   live book = await Server.notes.guidebook()
+  live watch = meaning_watch(@book.form)
   var draft = Draft<Advice>.blank()
 
   <title>"Post a note"</title>
@@ -26,13 +29,15 @@ view NewNoteScreen() at "/notes/new" in UnderwriterShell {
       edits={edit @draft}
       key={1}
       on.submit={
+        (written, warned_of) = (@draft.value(), @watch.changed)
         _ = await Server.notes.post(form)
+        warn_late(written, warned_of, @watch.changed)
         form.reset()
         toasts.show("Posted. Agents can see it now.", kind: :success)
         router.push("/notes")
       }
     >
-      <AdviceInputs draft={edit @draft} form_questions={@book.form} others={@book.notes}/>
+      <AdviceInputs draft={edit @draft} watch={@watch} form_questions={@book.form} others={@book.notes}/>
       <drafts.Autosave name="note"/>
       <footer>
         <button
@@ -55,6 +60,7 @@ view EditNoteScreen(id: Int) at "/notes/{id}/edit" in UnderwriterShell {
   live book = await Server.notes.guidebook()
   live entry = await Server.notes.one(id)
   live others = @book.notes.filter(note => note.id != id)
+  live watch = meaning_watch(@book.form)
   var draft = Draft.of(@entry.note.advice)
 
   <title>"Edit a note"</title>
@@ -74,12 +80,14 @@ view EditNoteScreen(id: Int) at "/notes/{id}/edit" in UnderwriterShell {
       edits={edit @draft}
       key={id}
       on.submit={
+        (written, warned_of) = (@draft.value(), @watch.changed)
         await Server.notes.update(id, form)
+        warn_late(written, warned_of, @watch.changed)
         toasts.show("The note has been saved.", kind: :success)
         router.push("/notes")
       }
     >
-      <AdviceInputs draft={edit @draft} form_questions={@book.form} others={@others}/>
+      <AdviceInputs draft={edit @draft} watch={@watch} form_questions={@book.form} others={@others}/>
       <drafts.Autosave name="note"/>
       <footer>
         <button
@@ -98,7 +106,17 @@ view EditNoteScreen(id: Int) at "/notes/{id}/edit" in UnderwriterShell {
   </div>
 }
 
-view AdviceInputs(edit draft: Draft<Advice>, form_questions: [Question], others: [Note]) {
+// A new meaning may only reach the page with the reply to a save, as the editor closes.
+fn warn_late(written: Advice?, warned_of: [Question], changed: [Question]) {
+  advice = written else return
+  for question in changed {
+    if advice.depends_on(question.id) and not warned_of.has(question) {
+      toasts.show(meanings.warning(question), kind: :warning, duration: 0s)
+    }
+  }
+}
+
+view AdviceInputs(edit draft: Draft<Advice>, watch: meaning_watch, form_questions: [Question], others: [Note]) {
   <div class="pair">
     <SubjectInput subject={edit @draft.subject} others={others}/>
     <Field label="Source (optional)" placeholder="Memo 27-01" value={edit @draft.source}/>
@@ -113,7 +131,7 @@ view AdviceInputs(edit draft: Draft<Advice>, form_questions: [Question], others:
       </label>
     }
   </div>
-  <ConditionInputs rows={edit @draft.conditions} form_questions={form_questions}/>
+  <ConditionInputs rows={edit @draft.conditions} watch={watch} form_questions={form_questions}/>
 }
 
 // Offers the subjects in use, since a note that's under another name for one can't override.
