@@ -1,0 +1,108 @@
+// The copy of a quote that an agent sends to the underwriters, and how the quote can come to differ
+// from it.
+import ./advice { Level, Note }
+import ./guidance { Guidance }
+import ./questions
+import ./questions { Answers, Question }
+
+// It has its own form and notes, so that it reads the same whatever becomes of today's. It has only
+// the answers that count, and nothing that says which quote it's of.
+pub data QuoteCopy {
+  sender: Text,
+  customer_name: Text,
+  address: Text,
+  form: List<Question>,
+  answers: Answers,
+  standing: List<Note>,
+  undecided: List<Note>,
+}
+
+// A copy with each note cut down to its id and revision, which never stand for other advice. The
+// page sends this back to say what the agent saw, since the notes may not fit in a request.
+pub data Outline { rest: QuoteCopy, standing: List<(Int, Int)>, undecided: List<(Int, Int)> }
+
+pub fn QuoteCopy.outline(self) -> Outline {
+  Outline {
+    rest: QuoteCopy { ..self, standing: [], undecided: [] },
+    standing: @standing.map(note => (note.id, note.revision)),
+    undecided: @undecided.map(note => (note.id, note.revision)),
+  }
+}
+
+// What puts an approval out of date. The questions and the notes are as they are today.
+pub data Changes {
+  name: Bool = false,
+  address: Bool = false,
+  questions: List<Question> = [],
+  notes: List<Note> = [],
+}
+
+pub fn Changes.is_empty(self) -> Bool {
+  not @name and not @address and @questions.is_empty() and @notes.is_empty()
+}
+
+// `advised` is the quote's guidance under today's `form`.
+pub fn QuoteCopy.changes(
+  self,
+  customer_name: Str,
+  address: Str,
+  form: [Question],
+  advised: Guidance,
+) -> Changes {
+  claim result.is_empty() == @still_fits(customer_name, address, form, advised)
+  claim result.name == (customer_name != @customer_name) and result.address == (address != @address)
+  claim every question: Question {
+    result.questions.has(question)
+      == (form.has(question) and not @has_same_answer(question, advised.answers))
+  }
+
+  claim every note: Note {
+    result.notes.has(note) == (advised.standing.has(note) and not @covers(note))
+  }
+
+  Changes {
+    name: customer_name != @customer_name,
+    address: address != @address,
+    questions: form.filter(question => {
+      @answers.get(question.id) is some(answer)
+        and (advised.answers.get(question.id) != answer
+          or questions.find(@form, question.id)?.meaning != question.meaning)
+    }),
+    notes: advised.standing.filter(note => {
+      rank = Int(note.advice.level)
+      rank <= Int(Level.refer)
+        and not @standing.any(was => was.id == note.id and Int(was.advice.level) <= rank)
+    }),
+  }
+}
+
+// Whether an approval of this copy is in date.
+pub spec fn QuoteCopy.still_fits(
+  self,
+  customer_name: Str,
+  address: Str,
+  form: [Question],
+  advised: Guidance,
+) -> Bool {
+  customer_name == @customer_name
+    and address == @address
+    and (every question in form { @has_same_answer(question, advised.answers) })
+    and every note in advised.standing { @covers(note) }
+}
+
+spec fn QuoteCopy.has_same_answer(self, question: Question, answers: Answers) -> Bool {
+  if @answers.has(question.id) {
+    answers.get(question.id) == @answers.get(question.id)
+      and questions.find(@form, question.id) is some(asked)
+      and asked.meaning == question.meaning
+  }
+}
+
+// The levels are spelled out, so that rearranging Level can't let a Decline through.
+spec fn QuoteCopy.covers(self, note: Note) -> Bool {
+  match note.advice.level {
+    :decline => any was in @standing { was.id == note.id and was.advice.level is :decline }
+    :refer => any was in @standing { was.id == note.id and was.advice.level is :decline | :refer }
+    :act | :inform => true
+  }
+}
