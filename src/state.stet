@@ -1,6 +1,7 @@
 // What the server saves, and the rules that it follows. Rows are held in memory, and each change is
 // synced to a log on disk before the reply is sent.
 part quote_rows
+part referral_rows
 part validity
 
 import server/backend { User }
@@ -10,6 +11,7 @@ import server/saved_state
 import server/store
 import ../share/advice { Advice }
 import ../share/conditions
+import ../share/copies { QuoteCopy }
 import ../share/questions { Answers, Label, Question, SavedAnswers }
 import ../share/subjects
 import ./roles { Role }
@@ -34,6 +36,7 @@ pub data Quote {
   meanings: Map<Int, Int> = Map(),        // as in SavedAnswers
   read_revisions: Map<Int, Int> = Map(),  // by note id
   updated_at: Moment,
+  referral_ids: List<Text> = [],  // oldest first
 }
 
 pub fn Quote.saved_answers(self) -> SavedAnswers {
@@ -67,6 +70,9 @@ pub type State {
   // By the agent's id and then the quote's. It's private, so that no export can count or search it.
   // quote_rows.stet finds one user's rows, and only access.stet can look inside those.
   quotes: store.Table<(Text, Text), Private<Quote>> = store.Table(),
+
+  // By id. It's private too, and referral_rows.stet has the ways to it.
+  referrals: store.Table<Text, Referral, store.InMemory, ReferralIndexes> = store.Table(),
 }
 
 pub State is store.Tables
@@ -91,7 +97,17 @@ pub State is saved_state.Stored {
   // This runs after every change, whichever mutation, job or sign-up made it. If a rule is broken,
   // nothing is saved. `stet prove` shows that no mutation breaks one that has a `proved require`.
   fn rules(before: State, after: State, edit tx: saved_state.Tx) {
-    State { names, form, notes, last_question_id, last_note_id, removed_choices, quotes } = after
+    State {
+      names,
+      form,
+      notes,
+      last_question_id,
+      last_note_id,
+      removed_choices,
+      quotes,
+      referrals,
+    } = after
+
     is_underwriter = tx.role >= Role.underwriter.rank()
 
     only_own_name = names.all_changes(before.names, (member_id, _, _) => member_id == tx.user_id)
@@ -111,6 +127,44 @@ pub State is saved_state.Stored {
 
     kept_limit = tx.keeps_rule("no new quote takes an account over its limit", has_room)
     proved require kept_limit
+
+    only_own_referrals = referrals.all_changes(before.referrals, (_, was, now) => match (was, now) {
+      (none, some(it)) | (some(it), none) => it.sender_id == tx.user_id
+      else => true
+    })
+
+    kept_own_referrals =
+      tx.keeps_rule("only its sender can send or withdraw a referral", only_own_referrals)
+    proved require kept_own_referrals
+
+    stay_as_sent = referrals.all_changes(before.referrals, (_, was, now) => {
+      earlier = was else return true
+      later = now else return earlier.decision is none
+      earlier == Referral { ..later, decision: none }
+    })
+
+    kept_as_sent =
+      tx.keeps_rule("a copy never changes, and a decided referral is final", stay_as_sent)
+    proved require kept_as_sent
+
+    decided_by_another = referrals.all_changes(before.referrals, (_, _, now) => {
+      decision = now?.decision else return true
+      is_underwriter and decision.decider_id == tx.user_id and now?.sender_id != tx.user_id
+    })
+
+    kept_deciders =
+      tx.keeps_rule("only an underwriter who didn't send a referral decides it", decided_by_another)
+    proved require kept_deciders
+
+    has_room_to_wait = referrals.all_new_values(
+      before.referrals,
+      referral => referral.sender_id,
+      sender_id => referrals.count_by(it => it.waiting_from, sender_id) <= max_waiting,
+    )
+
+    kept_waiting_limit =
+      tx.keeps_rule("no account has too many referrals waiting", has_room_to_wait)
+    proved require kept_waiting_limit
 
     same_form = after.has_form_of(before)
     kept_form = tx.keeps_rule("only underwriters can change the form", is_underwriter or same_form)

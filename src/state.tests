@@ -14,6 +14,24 @@ fn quote_of(owner: Str) -> Private<Quote> {
   Private(owner, Quote { customer_name: "Pat", updated_at: Moment.epoch() })
 }
 
+fn referral_from(sender_id: Str, customer_name: Str = "Pat") -> Referral {
+  sent = QuoteCopy {
+    sender: sender_id,
+    customer_name,
+    address: "",
+    form: [],
+    answers: Map(),
+    standing: [],
+    undecided: [],
+  }
+
+  Referral { sender_id, sent_at: Moment.epoch(), message: "", sent: Frozen.of(sent) }
+}
+
+fn approval_by(decider_id: Str) -> Decision {
+  Decision { ruling: :approve, comment: "", decider_id, decider: decider_id, at: Moment.epoch() }
+}
+
 fn note_for(condition: Condition) -> PostedNote {
   advice = Advice { subject: "Roof", title: "Inspect it", conditions: [condition] }
   PostedNote { advice, editor_id: "uma", edited_at: Moment.epoch() }
@@ -26,7 +44,7 @@ fn save_note(edit db: State, id: Int, note: PostedNote) {
 }
 
 // Returns whether the rules let `user_id` make this edit, starting from a small form that used to
-// offer straw, a note in force, a withdrawn one and one quote of Ann's.
+// offer straw, a note in force, a withdrawn one, and Ann's quote and two referrals.
 fn is_allowed(user_id: Str, role: Role, make_edit: fn(edit State)) -> Bool {
   var before = State { form: small_form(), last_question_id: 4, last_note_id: deleted_id }
   before.form[2].meaning = 1
@@ -34,6 +52,8 @@ fn is_allowed(user_id: Str, role: Role, make_edit: fn(edit State)) -> Bool {
   before.notes.insert(1, note_for(aged(2, none)))
   before.notes.insert(withdrawn_id, PostedNote { ..note_for(aged(2, none)), is_withdrawn: true })
   before.quotes.insert(("ann", "1"), quote_of("ann"))
+  before.add_referral("waiting", referral_from("ann"))
+  before.add_referral("decided", Referral { ..referral_from("ann"), decision: approval_by("uma") })
   var after = copy before, tx = saved_state.fake_tx(user_id, Moment.epoch(), role.rank())
   make_edit(edit after)
   saved_state.run_rules(before, after, edit tx)
@@ -73,6 +93,47 @@ test "an account that's already over the limit can edit and delete its quotes" {
   after.remove_quote(tx, "more 2")
   saved_state.run_rules(before, after, edit tx)
   expect tx.broken_rule is none
+}
+
+test "only its sender can send or withdraw a referral" {
+  expect is_allowed("ann", :agent, db => db.add_referral("new", referral_from("ann")))
+  expect is_allowed("ann", :agent, db => db.remove_referral("waiting"))
+
+  role = each(Role.agent, Role.underwriter, Role.lead)
+  expect not is_allowed("bo", role, db => db.add_referral("new", referral_from("ann")))
+  expect not is_allowed("bo", role, db => db.remove_referral("waiting"))
+}
+
+test "a copy never changes, and a decided referral is final" {
+  expect not is_allowed("ann", :lead, db => db.remove_referral("decided"))
+  expect not is_allowed("bo", :lead, db => db.set_decision("decided", approval_by("bo")))
+  expect not is_allowed("uma", :lead, db => db.referrals.put("decided", referral_from("ann")))
+
+  altered = each(referral_from("ann", "Sam"), Referral { ..referral_from("ann"), message: "Hi" })
+  expect not is_allowed("ann", :agent, db => db.referrals.put("waiting", altered))
+  approved = Referral { ..altered, decision: approval_by("uma") }
+  expect not is_allowed("uma", :lead, db => db.referrals.put("waiting", approved))
+}
+
+test "only an underwriter who didn't send a referral decides it" {
+  expect is_allowed("uma", :underwriter, db => db.set_decision("waiting", approval_by("uma")))
+  expect not is_allowed("bo", :agent, db => db.set_decision("waiting", approval_by("bo")))
+  expect not is_allowed("bo", :lead, db => db.set_decision("waiting", approval_by("uma")))
+
+  decision = approval_by(each("ann", "uma"))
+  expect not is_allowed("ann", :lead, db => db.set_decision("waiting", decision))
+  approved = Referral { ..referral_from("ann"), decision }
+  expect not is_allowed("ann", :lead, db => db.add_referral("new", approved))
+}
+
+fn send_referrals(edit db: State, sender_id: Str, count: Int) {
+  for n in 0..count { db.add_referral("more {n}", referral_from(sender_id)) }
+}
+
+test "no account has too many referrals waiting" {
+  expect is_allowed("bo", :agent, db => send_referrals(edit db, "bo", 100))
+  expect is_allowed("ann", :agent, db => send_referrals(edit db, "ann", 99))
+  expect not is_allowed("ann", :agent, db => send_referrals(edit db, "ann", 100))
 }
 
 test "only underwriters can change the form" {

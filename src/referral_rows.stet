@@ -1,0 +1,63 @@
+// A saved referral, and the only ways to their table. Each way to read it reaches just one user's
+// own, or else takes `Staff`.
+part of state
+
+pub const max_waiting = 100
+
+pub type Remark = Text where it.char_count() <= 2_000, "Keep it to 2,000 characters."
+pub type Ruling = approve | decline | ask_for_more
+
+// `decider` is their name as it was then.
+pub data Decision { ruling: Ruling, comment: Remark, decider_id: Text, decider: Text, at: Moment }
+
+// Underwriters may read all of this, so nothing in it leads back to the quote. The copy is frozen
+// so that reading a row doesn't duplicate it.
+pub data Referral {
+  sender_id: Text,
+  sent_at: Moment,
+  message: Remark,
+  sent: Frozen<QuoteCopy>,
+  decision: Decision? = none,
+}
+
+pub fn Referral.is_waiting(self) -> Bool { @decision is none }
+
+data ReferralIndexes {
+  waiting_from: store.Index<Text>,
+  waiting_since: store.Index<Moment>,
+  decided_at: store.Index<Moment>,
+}
+
+ReferralIndexes is store.Indexes<Text, Referral> {
+  fn add_keys(edit self, _id: Text, referral: Referral) {
+    if referral.decision is some(decision) {
+      @decided_at.add(decision.at)
+    } else {
+      @waiting_from.add(referral.sender_id)
+      @waiting_since.add(referral.sent_at)
+    }
+  }
+}
+
+// ## For its sender
+
+pub fn State.own_referral(self, user_id: Str, id: Str) -> Referral? {
+  referral = try @referrals.get(id)
+  if referral.sender_id == user_id { referral } else { none }
+}
+
+pub fn State.own_waiting_count(self, user_id: Str) -> Int {
+  @referrals.count_by(it => it.waiting_from, user_id)
+}
+
+// ## Changes, which `State.rules` checks
+
+pub fn State.add_referral(edit self, id: Str, take referral: Referral) {
+  @referrals.insert(id, referral)
+}
+
+pub fn State.remove_referral(edit self, id: Str) { @referrals.remove(id) }
+
+pub fn State.set_decision(edit self, id: Str, decision: Decision) {
+  _ = @referrals.update(id, referral => { referral.decision = decision })
+}
