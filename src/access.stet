@@ -5,7 +5,7 @@ import server/backend { User }
 import server/private_rows { Private }
 import ../share/questions { SavedAnswers }
 import ./roles { Role }
-import ./state { PostedNote, Quote, State }
+import ./state { PostedNote, Quote, Referral, State }
 
 // Returns none if the quote is someone else's, whatever the user's role.
 pub fn own(user: User, stored: Private<Quote>) -> read Quote? {
@@ -49,6 +49,15 @@ pub fn quotes(db: State, user: User) -> List<(Text, Quote)> {
 
 fn own_among(user: User, rows: [(Text, Private<Quote>)]) -> List<(Text, Quote)> {
   rows.filter_map(((id, stored)) => (copy id, copy try own(user, stored)))
+}
+
+// Someone else's referral gets the same refusal as one that doesn't exist.
+pub fn referral(db: State, user: User, id: Str) -> Referral {
+  db.own_referral(user.id, id) else fail no_such_referral()
+}
+
+pub fn no_such_referral() -> calls.CallError {
+  calls.not_found("That referral has been withdrawn, or isn't yours.")
 }
 
 pub fn is_underwriter(user: User) -> Bool { user.role >= Role.underwriter.rank() }

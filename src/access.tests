@@ -10,6 +10,7 @@ import ./notes { aged, made_of, post_note, retitle, with_roof_form }
 import ./people { invited }
 import ./quotes { start_quote }
 import ./sample
+import ./sending { look, refer }
 
 // This fails if a user can see or change what's another's, or use what's only for underwriters. It
 // finds each export by itself, so whatever is meant to be shared has to be listed here.
@@ -57,7 +58,12 @@ test "nobody else can tell that an agent has a quote, or what's in it" with scen
     change(uma, 2, Pick.same_meaning, it => { it.prompt = "What is it made of?" })
     change(uma, 1, Pick.new_meaning, it => { it.prompt = "How old is the oldest roof?" })
     uma.send(Server.questionnaire.remove(Seen.of(question(uma, 2))))
-    _ = start_quote(bo, "Pat")
+    for outsider in [copy bo, copy uma, signed_in("admin")] {
+      own = start_quote(outsider, "Pat")
+      sending = Server.quotes.refer(own, look(outsider, own), "")
+      _ = anonymous().post_call(sending)
+      _ = outsider.send(sending)
+    }
 
     // The sample can only be loaded once the form is empty.
     uma.send(Server.notes.set_withdrawn(note_id, Seen.of(2), true))
@@ -93,6 +99,9 @@ fn set_up_users(name: Str) -> Customer {
 
   for agent in [copy user, copy leaver] {
     _ = start_quote(agent, name, [(1, :number(30)), (2, :choice(1))])
+    referred = start_quote(agent, "{name} referred")
+    agent.send(Server.quotes.withdraw(referred, refer(agent, referred, message: name)))
+    _ = agent.send(Server.quotes.sent_copy(refer(agent, referred, message: name)))
   }
 
   Customer {

@@ -34,6 +34,9 @@ claim never uses State.quote_row except [
   quotes.set_read,
   quotes.set_customer,
   quotes.delete,
+  quotes.copy_to_send,
+  quotes.refer,
+  quotes.withdraw,
 ]
 
 fn main() {

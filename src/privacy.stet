@@ -8,6 +8,7 @@
 import calls { CallError, Edit, Seen }
 import error
 import server/backend { Tx, User }
+import ../share/copies { Outline }
 import ../share/questions { Answer }
 import ./access
 import ./notes
@@ -50,6 +51,24 @@ pub fn one_tells_nothing(user: User, db: State, other: State, id: Text) -> Proof
   proof_only(if db.is_the_same_for(other, user.id) { identical(first, second) })
 }
 
+pub fn copy_to_send_tells_nothing(user: User, db: State, other: State, id: Text) -> ProofOnly<Bool>
+    fails nothing {
+  claim result
+
+  first = outcome(() => quotes.copy_to_send(user, db, id))
+  second = outcome(() => quotes.copy_to_send(user, other, id))
+  proof_only(if db.is_the_same_for(other, user.id) { identical(first, second) })
+}
+
+pub fn sent_copy_tells_nothing(user: User, db: State, other: State, id: Text) -> ProofOnly<Bool>
+    fails nothing {
+  claim result
+
+  first = outcome(() => quotes.sent_copy(user, db, id))
+  second = outcome(() => quotes.sent_copy(user, other, id))
+  proof_only(if db.is_the_same_for(other, user.id) { identical(first, second) })
+}
+
 // Each mutation in quotes.stet, with its arguments.
 pub type Write =
   | start(Customer)
@@ -57,15 +76,18 @@ pub type Write =
   | set_read(id: Text, note_id: Int, revision: Int, is_read: Bool)
   | set_customer(id: Text, change: Edit<Customer>)
   | delete(id: Text, seen: Seen<OpenQuote>)
+  | refer(id: Text, seen: Seen<Outline>, message: state.Remark)
+  | withdraw(id: Text, referral_id: Text)
 
 spec fn Write.quote_id(self) -> Text {
   match self {
     :start(_) => ""
     :set_answer(id, _, _, _) | :set_read(id, _, _, _) | :set_customer(id, _) | :delete(id, _) => id
+    :refer(id, _, _) | :withdraw(id, _) => id
   }
 }
 
-type Reply = done | started(Text) | saved(Customer)
+type Reply = done | started(Text) | saved(Customer) | referred(Text)
 
 fn send(user: User, edit db: State, edit tx: Tx, write: Write) -> Reply {
   match write {
@@ -77,6 +99,9 @@ fn send(user: User, edit db: State, edit tx: Tx, write: Write) -> Reply {
     :set_customer(id, change) =>
       return :saved(quotes.set_customer(user, edit db, edit tx, id, change))
     :delete(id, seen) => quotes.delete(user, edit db, edit tx, id, seen)
+    :refer(id, seen, message) =>
+      return :referred(quotes.refer(user, edit db, edit tx, id, seen, message))
+    :withdraw(id, referral_id) => quotes.withdraw(user, edit db, edit tx, id, referral_id)
   }
 
   :done

@@ -1,20 +1,32 @@
 // An agent's saved quotes. Each export gets its rows from access.stet, which finds only their own.
+part referring
+
 import calls { Edit, Seen }
 import fields
 import server/backend { Tx, User }
 import ../share/advice { Level, Note }
 import ../share/conditions
+import ../share/copies { Outline, QuoteCopy }
 import ../share/guidance
 import ../share/questions
 import ../share/questions { Answer, Question, SavedAnswers }
 import ./access
+import ./account
 import ./notes
-import ./state { Quote, State, max_quotes }
+import ./state { Quote, Referral, State, max_quotes, max_waiting }
 
 pub data Customer { name: state.CustomerName, address: state.Address = "" }
 
 // `read_revisions` has the revision of each note that the agent has marked as read, by its id.
-pub data OpenQuote { customer: Customer, saved: SavedAnswers, read_revisions: Map<Int, Int> }
+pub data OpenQuote {
+  customer: Customer,
+  saved: SavedAnswers,
+  read_revisions: Map<Int, Int>,
+
+  // The agent is told of these before deleting the quote.
+  has_waiting_referral: Bool,
+  decided_referrals: Int,
+}
 
 // `level` is that of the most serious note that stands, and `undecided_level` of the most serious
 // that still might.
@@ -111,7 +123,7 @@ export query one(user: User, db: State, id: Text) -> OpenQuote {
       and identical(result.read_revisions, saved.read_revisions)
   }
 
-  opened(access.quote(db, user, id))
+  opened(db, user, access.quote(db, user, id))
 }
 
 export mutation start(user: User, edit db: State, edit tx: Tx, customer: Customer) -> Text {
@@ -129,7 +141,7 @@ export mutation start(user: User, edit db: State, edit tx: Tx, customer: Custome
     )
   }
 
-  id = new_quote_id(edit tx)
+  id = new_private_id(edit tx)
   save(edit db, tx, id, Quote {
     customer_name: customer.name,
     address: customer.address,
@@ -141,7 +153,7 @@ export mutation start(user: User, edit db: State, edit tx: Tx, customer: Custome
 
 // The first 14 digits of `tx.new_id()` are the time in microseconds, plus a count of the ids that
 // anyone has been given in that millisecond. This leaves out the count, and keeps the random rest.
-fn new_quote_id(edit tx: Tx) -> Text {
+fn new_private_id(edit tx: Tx) -> Text {
   unique_id = tx.new_id()
   "{(tx.now.ms() * 1_000).hex(14)}{unique_id[14..]}"
 }
@@ -252,7 +264,7 @@ export mutation set_customer(
   }
 
   quote = access.quote(db, user, id)
-  customer = change.over(opened(quote).customer)
+  customer = change.over(customer_of(quote))
   save(edit db, tx, id, Quote { ..quote, customer_name: customer.name, address: customer.address })
   customer
 }
@@ -261,7 +273,9 @@ export mutation set_customer(
 export mutation delete(user: User, edit db: State, edit tx: Tx, id: Text, seen: Seen<OpenQuote>) {
   claim leaves_the_rest(old db, db, user, id)
 
-  seen.check_unchanged(opened(access.quote(db, user, id)))
+  quote = access.quote(db, user, id)
+  seen.check_unchanged(opened(db, user, quote))
+  if waiting_id(db, user, quote) is some(referral_id) { db.remove_referral(referral_id) }
   db.remove_quote(tx, id)
 }
 
@@ -272,11 +286,18 @@ spec fn leaves_the_rest(before: State, after: State, user: User, id: Str) -> Boo
   }
 }
 
-fn opened(quote: Quote) -> OpenQuote {
+fn customer_of(quote: Quote) -> Customer {
+  Customer { name: quote.customer_name, address: quote.address }
+}
+
+fn opened(db: State, user: User, quote: Quote) -> OpenQuote {
+  has_waiting_referral = waiting_id(db, user, quote) is not none
   OpenQuote {
-    customer: Customer { name: quote.customer_name, address: quote.address },
+    customer: customer_of(quote),
     saved: quote.saved_answers(),
     read_revisions: quote.read_revisions,
+    has_waiting_referral,
+    decided_referrals: quote.referral_ids.size - (if has_waiting_referral { 1 } else { 0 }),
   }
 }
 

@@ -10,6 +10,15 @@ pub type Ruling = approve | decline | ask_for_more
 // `decider` is their name as it was then.
 pub data Decision { ruling: Ruling, comment: Remark, decider_id: Text, decider: Text, at: Moment }
 
+// Why nothing more can be done to its referral.
+pub fn Decision.as_reason(self) -> Text {
+  match @ruling {
+    :approve => "{@decider} has already approved this referral"
+    :decline => "{@decider} has already declined this referral"
+    :ask_for_more => "{@decider} has already asked for more on this referral"
+  }
+}
+
 // Underwriters may read all of this, so nothing in it leads back to the quote. The copy is frozen
 // so that reading a row doesn't duplicate it.
 pub data Referral {

@@ -1,0 +1,166 @@
+// An agent refers a quote. The form and the notes are sample.stet's.
+import calls { Seen }
+import tasks
+import server/scenarios { TestClient }
+import ../share/advice { Note }
+import ../share/copies { Outline }
+import ../share/questions { Answer, no, yes }
+import ./account { joined, signed_in }
+import ./main { play }
+import ./notes { retitle }
+import ./questionnaire { Pick, change }
+import ./quotes { Customer, start_quote }
+import ./sample { with_sample }
+
+with scenarios
+
+pub const cost = 2
+pub const roof_age = 3
+pub const roof = 4
+pub const pool = 7
+pub const fence = 8
+pub const wood_shake = "Refer every wood shake roof"
+pub const liability = "Recommend $500,000 of liability cover"
+pub const discount = "Offer the claim-free discount"
+pub const unfenced = "We don't write unfenced pools"
+
+// A primary home with a wood shake roof and a pool. Weekly clients and Fenced yard are blank.
+pub fn start_pat(agent: TestClient) -> Text {
+  id = agent.send(Server.quotes.start(Customer { name: "Pat Jones", address: "12 Elm St" }))
+  given: List<(Int, Answer)> = [
+    (1, :choice(1)), (cost, :number(400_000)), (roof_age, :number(10)), (roof, :choice(4)),
+    (5, :choice(no)), (pool, :choice(yes)), (9, :number(0)),
+  ]
+
+  for (question_id, it) in given { answer(agent, id, question_id, it) }
+  id
+}
+
+pub fn answer(agent: TestClient, id: Str, question_id: Int, given: Answer?) {
+  agent.send(Server.quotes.set_answer(id, question_id, 0, given))
+}
+
+pub fn set_customer(agent: TestClient, id: Str, name: Str, address: Str) {
+  was = agent.send(Server.quotes.one(id)).customer
+  _ = agent.send(Server.quotes.set_customer(id, calls.Edit.of(was, Customer { name, address })))
+}
+
+pub fn look(agent: TestClient, id: Str) -> Seen<Outline> {
+  Seen.of(agent.send(Server.quotes.copy_to_send(id)).outline())
+}
+
+pub fn refer(agent: TestClient, id: Str, message: Str = "") -> Text {
+  agent.send(Server.quotes.refer(id, look(agent, id), message))
+}
+
+pub fn titles(among: [Note]) -> List<Text> { among.map(it => Text(it.advice.title)) }
+
+test "the copy has the answers and the advice, and a second referral is refused" {
+  play(() => {
+    (_, ann) = (with_sample(), joined("ann"))
+    id = start_pat(ann)
+    shown = ann.send(Server.quotes.copy_to_send(id))
+    sent = ann.send(Server.quotes.sent_copy(refer(ann, id)))
+    expect sent == shown and sent.answers.size == 7 and sent.form.size == 9
+    expect [sent.sender, sent.customer_name, sent.address] == ["ann", "Pat Jones", "12 Elm St"]
+    expect titles(sent.standing) == [wood_shake, liability, discount]
+    expect titles(sent.undecided) == [unfenced]
+    expect refer(ann, id) fails e and e.message == "This quote already has a referral waiting."
+  })
+}
+
+test "a saved answer that no longer counts isn't sent" {
+  play(() => {
+    (uma, ann) = (with_sample(), joined("ann"))
+    id = start_pat(ann)
+    change(uma, pool, Pick.new_meaning, it => { it.prompt = "A hot tub?" })
+    expect not ann.send(Server.quotes.sent_copy(refer(ann, id))).answers.has(pool)
+  })
+}
+
+test "sending is refused if any part of the copy has changed since it was seen" {
+  play(() => {
+    (uma, ann) = (with_sample(), joined("ann"))
+    id = start_pat(ann)
+    for step in 0..9 {
+      seen = look(ann, id)
+      match step {
+        0 => {
+          _ = ann.send(Server.account.rename(calls.Edit.of("ann", "Ann Lee")))
+        }
+        1 => set_customer(ann, id, "Pat Li", "12 Elm St")
+        2 => set_customer(ann, id, "Pat Li", "14 Elm St")
+        3 => answer(ann, id, roof_age, Answer.number(11))
+        4 => answer(ann, id, 6, Answer.number(0))
+        5 => change(uma, fence, Pick.same_meaning, it => { it.prompt = "Is it fenced?" })
+        6 => retitle(uma, 4, "Refer wood shakes")
+        7 => retitle(uma, 10, "No unfenced pools")
+        else => uma.send(Server.notes.set_withdrawn(9, Seen.of(1), true))
+      }
+
+      expect ann.send(Server.quotes.refer(id, seen, "")) fails e and e.code == "changed_elsewhere"
+    }
+
+    // A tick and a note that's ruled out aren't in the copy.
+    last_seen = look(ann, id)
+    ann.send(Server.quotes.set_read(id, 12, 1, true))
+    retitle(uma, 1, "Inspect it")
+    _ = ann.send(Server.quotes.refer(id, last_seen, ""))
+  })
+}
+
+test "withdrawing a referral or deleting its quote erases it" {
+  play(() => {
+    ann = joined("ann")
+    (id, other) = (start_quote(ann, "Pat"), start_quote(ann, "Sam"))
+    (first, kept) = (refer(ann, id), refer(ann, other))
+    ann.send(Server.quotes.withdraw(id, first))
+    second = refer(ann, id)
+    for wrong in [first, kept] {
+      expect ann.send(Server.quotes.withdraw(id, wrong)) fails e and e.kind is :not_found
+    }
+
+    ann.send(Server.quotes.delete(id, Seen.of(ann.send(Server.quotes.one(id)))))
+    for erased in [first, second] {
+      expect ann.send(Server.quotes.sent_copy(erased)) fails e and e.kind is :not_found
+    }
+
+    expect ann.send(Server.quotes.sent_copy(kept)).customer_name == "Sam"
+  })
+}
+
+test "to anyone else, reading or withdrawing a referral is as if it didn't exist" {
+  play(() => {
+    (uma, ann) = (with_sample(), joined("ann"))
+    id = start_pat(ann)
+    sent = refer(ann, id)
+    for other in [joined("bo"), uma, signed_in("admin")] {
+      own = start_quote(other, "Sam")
+      replies = [(id, sent), ("none", "none")].map(
+        ((quote_id, referral_id)) => [
+          other.post_call(Server.quotes.sent_copy(referral_id)),
+          other.post_call(Server.quotes.withdraw(quote_id, referral_id)),
+          other.post_call(Server.quotes.withdraw(own, referral_id)),
+          other.post_call(Server.quotes.one(quote_id)),
+          other.post_call(Server.quotes.copy_to_send(quote_id)),
+          other.post_call(Server.quotes.refer(quote_id, look(ann, id), "")),
+        ].map(it => (it.status(), it.body))
+      )
+
+      expect replies[0] == replies[1] and replies[0].all(it => it.0 == 404)
+    }
+
+    ann.send(Server.quotes.withdraw(id, sent))
+  })
+}
+
+test "of two devices that refer a quote at once, just one does" {
+  play(() => {
+    ann = joined("ann")
+    id = start_quote(ann, "Pat")
+    sending = Server.quotes.refer(id, look(ann, id), "")
+    simulate(only: [], () => {
+      expect tasks.map_index(2, _ => ann.post_call(sending)).count(it => it.status() == 200) == 1
+    })
+  })
+}
