@@ -108,7 +108,7 @@ fn set_up_users(name: Str) -> Customer {
     people: [user],
     staff: [copy admin, copy clerk],  // The test above checks what they can't see.
     staff_only: [
-      "/_calls/people/* /_calls/questionnaire/* /_calls/sample/*",
+      "/_calls/people/* /_calls/questionnaire/* /_calls/referrals/* /_calls/sample/*",
       "/_calls/notes/* except /_calls/notes/guidebook /_calls/notes/library",
     ],
     refused: [(signed_out, "/_calls/account/me"), (clerk, only_for_leads)],

@@ -59,6 +59,24 @@ pub fn State.own_waiting_count(self, user_id: Str) -> Int {
   @referrals.count_by(it => it.waiting_from, user_id)
 }
 
+// ## For underwriters
+
+pub fn State.any_referral(self, _: Staff, id: Str) -> Referral? { @referrals.get(id) }
+
+pub fn State.waiting_count(self, _: Staff) -> Int {
+  @referrals.all_by(it => it.waiting_since).count()
+}
+
+// Oldest first.
+pub fn State.waiting_ids(self, _: Staff) -> List<Text> {
+  @referrals.all_by(it => it.waiting_since).keys()
+}
+
+// Latest decision first.
+pub fn State.decided_ids(self, _: Staff) -> List<Text> {
+  @referrals.all_by(it => it.decided_at).reversed().keys()
+}
+
 // ## Changes, which `State.rules` checks
 
 pub fn State.add_referral(edit self, id: Str, take referral: Referral) {

@@ -7,6 +7,7 @@ import ./questionnaire
 import ./notes
 import ./people
 import ./quotes
+import ./referrals
 import ./reset
 import ./sample
 import ./state { database }
@@ -25,6 +26,7 @@ pub fn add(edit router: backend.Router) {
   notes.add_routes(edit router)
   people.add_routes(edit router)
   quotes.add_routes(edit router)
+  referrals.add_routes(edit router)
   reset.add_routes(edit router)
   sample.add_routes(edit router)
   backend.add_sign_out(edit router, database)

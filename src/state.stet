@@ -4,7 +4,7 @@ part quote_rows
 part referral_rows
 part validity
 
-import server/backend { User }
+import server/backend { Staff, User }
 import server/members
 import server/private_rows { Private }
 import server/saved_state
