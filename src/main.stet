@@ -37,6 +37,7 @@ claim never uses State.quote_row except [
   quotes.copy_to_send,
   quotes.refer,
   quotes.withdraw,
+  quotes.history,
 ]
 
 fn main() {

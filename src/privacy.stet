@@ -69,6 +69,15 @@ pub fn sent_copy_tells_nothing(user: User, db: State, other: State, id: Text) ->
   proof_only(if db.is_the_same_for(other, user.id) { identical(first, second) })
 }
 
+pub fn history_tells_nothing(user: User, db: State, other: State, id: Text) -> ProofOnly<Bool>
+    fails nothing {
+  claim result
+
+  first = outcome(() => quotes.history(user, db, id))
+  second = outcome(() => quotes.history(user, other, id))
+  proof_only(if db.is_the_same_for(other, user.id) { identical(first, second) })
+}
+
 // Each mutation in quotes.stet, with its arguments.
 pub type Write =
   | start(Customer)

@@ -6,13 +6,15 @@ import fields
 import server/backend { Tx, User }
 import ../share/advice { Level, Note }
 import ../share/conditions
-import ../share/copies { Outline, QuoteCopy }
+import ../share/copies { Changes, Outline, QuoteCopy }
 import ../share/guidance
+import ../share/guidance { Guidance }
 import ../share/questions
 import ../share/questions { Answer, Question, SavedAnswers }
 import ./access
 import ./account
 import ./notes
+import ./referrals
 import ./state { Quote, Referral, State, max_quotes, max_waiting }
 
 pub data Customer { name: state.CustomerName, address: state.Address = "" }
@@ -35,6 +37,7 @@ pub data Summary {
   customer: Text,
   address: Text,
   answered: Int,
+  status: Status?,
   level: Level?,
   unread: Int,
   undecided: Int,
@@ -51,14 +54,14 @@ export query list(user: User, db: State) -> QuoteList {
   claim succeeds and result.question_count == db.form.size
   claim succeeds
     and result.quotes == access.quotes(db, user)
-      .map(((id, quote)) => summarize(db.form, notes.in_force(db), id, quote))
+      .map(((id, quote)) => summarize(db.form, notes.in_force(db), id, quote, latest_referral(db, user, quote)))
 
   in_force = notes.in_force(db)
-  quotes = access.quotes(db, user).map(((id, quote)) => summarize(db.form, in_force, id, quote))
+  quotes = access.quotes(db, user).map(((id, quote)) => summarize(db.form, in_force, id, quote, latest_referral(db, user, quote)))
   QuoteList { question_count: db.form.size, quotes }
 }
 
-fn summarize(form: [Question], in_force: [Note], id: Str, quote: Quote) -> Summary {
+fn summarize(form: [Question], in_force: [Note], id: Str, quote: Quote, latest: Referral?) -> Summary {
   spec advice = guidance.advise(form, in_force, quote.saved_answers())
   claim result.id == id
     and result.customer == quote.customer_name
@@ -86,6 +89,7 @@ fn summarize(form: [Question], in_force: [Note], id: Str, quote: Quote) -> Summa
     customer: quote.customer_name,
     address: quote.address,
     answered: advised.answers.size,
+    status: status_of(form, advised, quote, latest).0,
     level: most_serious(advised.standing),
     unread: advised.standing.count(note => quote.read_revisions.get(note.id) != note.revision),
     undecided: advised.undecided.size,

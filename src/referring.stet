@@ -80,3 +80,40 @@ fn waiting_id(db: State, user: User, quote: Quote) -> Text? {
   id = try quote.referral_ids.last()
   if (try db.own_referral(user.id, id)).is_waiting() { id } else { none }
 }
+
+// ## Where a quote stands
+
+pub type Status = not_referred | waiting | approved | declined | more_needed | out_of_date
+
+// `changes` says why it's out of date, and `entries` has the latest first.
+pub data History { status: Status?, changes: Changes, entries: List<referrals.Entry> }
+
+export query history(user: User, db: State, id: Text) -> History {
+  quote = access.quote(db, user, id)
+  advised = guidance.advise(db.form, notes.in_force(db), quote.saved_answers())
+  (status, changes) = status_of(db.form, advised, quote, latest_referral(db, user, quote))
+  entries = quote.referral_ids.reversed()
+    .filter_map(it => referrals.entry(it, try db.own_referral(user.id, it)))
+  History { status, changes, entries }
+}
+
+fn latest_referral(db: State, user: User, quote: Quote) -> Referral? {
+  db.own_referral(user.id, try quote.referral_ids.last())
+}
+
+fn status_of(form: [Question], advised: Guidance, quote: Quote, latest: Referral?) -> (Status?, Changes) {
+  referral = latest else {
+    is_due = advised.standing.any(note => note.advice.level is :refer)
+    return (if is_due { some(:not_referred) } else { none }, Changes {})
+  }
+
+  match referral.decision?.ruling {
+    none => (some(:waiting), Changes {})
+    some(:decline) => (some(:declined), Changes {})
+    some(:ask_for_more) => (some(:more_needed), Changes {})
+    some(:approve) => {
+      changes = referral.sent.changes(quote.customer_name, quote.address, form, advised)
+      (some(if changes.is_empty() { :approved } else { :out_of_date }), changes)
+    }
+  }
+}
