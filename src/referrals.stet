@@ -9,6 +9,7 @@ import ../share/names
 import ./account
 import ./state { Decision, Referral, State }
 
+pub type Remark = state.Remark
 pub type Ruling = state.Ruling
 
 // A referral without its copy, as both its sender and the underwriters see it.
@@ -83,7 +84,7 @@ export mutation decide(
   edit tx: Tx,
   id: Text,
   ruling: Ruling,
-  comment: state.Remark,
+  comment: Remark,
 ) {
   referral = find(staff, db, id)
   if referral.decision is some(first) {

@@ -80,6 +80,6 @@ view Rivals(note: Note, form_questions: [Question], advised: Guidance) {
   }
 }
 
-fn most_serious_first(notes: [Note]) -> List<Note> {
+pub fn most_serious_first(notes: [Note]) -> List<Note> {
   notes.sorted_by(note => (Int(note.advice.level), note.advice.subject[..]))
 }

@@ -9,6 +9,7 @@ import ./note_editor
 import ./people_screen
 import ./quote_screen
 import ./quotes_screen
+import ./refer_screen
 import ./reset_screens
 import ./sign_in { Welcome }
 import ./try_screen

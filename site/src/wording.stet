@@ -1,7 +1,7 @@
 // Numbers and conditions in words, and typed numbers back from them.
 import ../../share/advice { Note }
 import ../../share/conditions { Condition, Range }
-import ../../share/questions { Question, Unit }
+import ../../share/questions { Answer, Question, Unit }
 
 pub table unit_name(unit: Unit) -> Str {
   :plain       => "No unit"
@@ -33,6 +33,16 @@ pub fn digits(number: Int) -> Text {
 pub fn span(unit: Unit, low: Int, high: Int) -> Text {
   if low == high { return amount(unit, low) }
   "{if unit is :dollars { amount(unit, low) } else { digits(low) }} to {amount(unit, high)}"
+}
+
+// `given` has to be an answer that the question accepts.
+pub fn answer(question: Question, given: Answer) -> Text {
+  if question.kind is :number(scale) and given is :number(number) {
+    return amount(scale.unit, number)
+  }
+
+  choices = question.kind.choices()
+  choices.first_where(it => given == :choice(it.id))?.label else panic("it isn't offered")
 }
 
 // The answers that meet a condition: a range such as "15 years or more", or each of its choices.
