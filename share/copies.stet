@@ -29,11 +29,14 @@ pub fn QuoteCopy.outline(self) -> Outline {
   }
 }
 
+pub type How = new_meaning | no_answer | other_answer
+pub data ChangedQuestion { question: Question, how: How }
+
 // What puts an approval out of date. The questions and the notes are as they are today.
 pub data Changes {
   name: Bool = false,
   address: Bool = false,
-  questions: List<Question> = [],
+  questions: List<ChangedQuestion> = [],
   notes: List<Note> = [],
 }
 
@@ -52,7 +55,7 @@ pub fn QuoteCopy.changes(
   claim result.is_empty() == @still_fits(customer_name, address, form, advised)
   claim result.name == (customer_name != @customer_name) and result.address == (address != @address)
   claim every question: Question {
-    result.questions.has(question)
+    (any it in result.questions { it.question == question })
       == (form.has(question) and not @has_same_answer(question, advised.answers))
   }
 
@@ -63,10 +66,9 @@ pub fn QuoteCopy.changes(
   Changes {
     name: customer_name != @customer_name,
     address: address != @address,
-    questions: form.filter(question => {
-      @answers.get(question.id) is some(answer)
-        and (advised.answers.get(question.id) != answer
-          or questions.find(@form, question.id)?.meaning != question.meaning)
+    questions: form.filter_map(question => ChangedQuestion {
+      question,
+      how: try @change_to(question, advised.answers),
     }),
     notes: advised.standing.filter(note => {
       rank = Int(note.advice.level)
@@ -74,6 +76,13 @@ pub fn QuoteCopy.changes(
         and not @standing.any(was => was.id == note.id and Int(was.advice.level) <= rank)
     }),
   }
+}
+
+fn QuoteCopy.change_to(self, question: Question, answers: Answers) -> How? {
+  sent = try @answers.get(question.id)
+  if questions.find(@form, question.id)?.meaning != question.meaning { return :new_meaning }
+  now = answers.get(question.id) else return :no_answer
+  if now == sent { none } else { :other_answer }
 }
 
 // Whether an approval of this copy is in date.

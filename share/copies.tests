@@ -46,8 +46,8 @@ fn after(make_edit: fn(edit Today), first_level: Level = :refer) -> List<Text> {
   make_edit(edit today)
   now = guidance.advise(today.form, today.notes, today.saved)
   changes = sent.changes(today.name, today.address, today.form, now)
-  var named =
-    changes.questions.map(it => Text(it.label)) + changes.notes.map(it => Text(it.advice.title))
+  var named = changes.questions.map(it => Text(it.question.label))
+    + changes.notes.map(it => Text(it.advice.title))
   if changes.name { named.push("name") }
   if changes.address { named.push("address") }
   expect changes.is_empty() == named.is_empty()

@@ -53,15 +53,29 @@ pub data QuoteList { question_count: Int, quotes: List<Summary> }
 export query list(user: User, db: State) -> QuoteList {
   claim succeeds and result.question_count == db.form.size
   claim succeeds
-    and result.quotes == access.quotes(db, user)
-      .map(((id, quote)) => summarize(db.form, notes.in_force(db), id, quote, latest_referral(db, user, quote)))
+    and result.quotes == access.quotes(db, user).map(
+      ((id, quote)) => summarize(
+        db.form,
+        notes.in_force(db),
+        id,
+        quote,
+        latest_referral(db, user, quote),
+      )
+    )
 
   in_force = notes.in_force(db)
-  quotes = access.quotes(db, user).map(((id, quote)) => summarize(db.form, in_force, id, quote, latest_referral(db, user, quote)))
+  quotes = access.quotes(db, user)
+    .map(((id, quote)) => summarize(db.form, in_force, id, quote, latest_referral(db, user, quote)))
   QuoteList { question_count: db.form.size, quotes }
 }
 
-fn summarize(form: [Question], in_force: [Note], id: Str, quote: Quote, latest: Referral?) -> Summary {
+fn summarize(
+  form: [Question],
+  in_force: [Note],
+  id: Str,
+  quote: Quote,
+  latest: Referral?,
+) -> Summary {
   spec advice = guidance.advise(form, in_force, quote.saved_answers())
   claim result.id == id
     and result.customer == quote.customer_name

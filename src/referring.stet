@@ -101,7 +101,12 @@ fn latest_referral(db: State, user: User, quote: Quote) -> Referral? {
   db.own_referral(user.id, try quote.referral_ids.last())
 }
 
-fn status_of(form: [Question], advised: Guidance, quote: Quote, latest: Referral?) -> (Status?, Changes) {
+fn status_of(
+  form: [Question],
+  advised: Guidance,
+  quote: Quote,
+  latest: Referral?,
+) -> (Status?, Changes) {
   referral = latest else {
     is_due = advised.standing.any(note => note.advice.level is :refer)
     return (if is_due { some(:not_referred) } else { none }, Changes {})

@@ -3,11 +3,15 @@ import test_tabs { BrowserTab, css }
 import server/scenarios { becomes_true, wait }
 import ../share/questions { Answer }
 import ./account { joined }
+import ./answering { choose, enter }
 import ./main { play }
-import ./referrals { customers }
+import ./questionnaire { Pick, change }
+import ./referrals { approve, customers }
 import ./sample { with_sample }
-import ./sending { answer, discount, liability, roof_age, start_pat, unfenced, wood_shake }
-import ./quotes
+import ./sending {
+  answer, discount, liability, pool, refer, roof_age, set_customer, start_pat, unfenced, wood_shake,
+}
+import ./quotes { start_quote }
 
 with scenarios, test_tabs
 
@@ -71,5 +75,124 @@ test "a change from another device stops the sending, whether or not the page ha
     expect copied(tab, "Standing").has("Get a roof inspection before binding")
     tab.click("Send this copy")
     expect ann.send(Server.quotes.history(id)).entries.map(it => copy it.message) == ["Please look"]
+  })
+}
+
+pub fn shows_status(tab: BrowserTab, status: Text) -> Bool {
+  becomes_true(15s, () => tab.texts(css(".quote-status .badge")) == [status])
+}
+
+fn reasons(tab: BrowserTab) -> List<Text> { tab.texts(css(".referral-prompt li")) }
+
+test "a Refer note prompts a referral, and the quote and the list follow it without a reload" {
+  play(() => {
+    (uma, ann) = (with_sample(), joined("ann"))
+    id = start_pat(ann)
+    (tab, list) = (ann.open_tab("/quotes/{id}"), ann.open_tab("/", browser: "phone"))
+    expect list.texts(css("tbody tr > *"))[1..7]
+      == ["Refer", "3", "1 Decline", "Fenced yard", "7 of 9", "Not referred"]
+    expect shows_status(tab, "Not referred")
+    expect tab.is_visible("A Refer note stands, so send this quote to the underwriters.")
+    tab.click("Refer this quote")
+    tab.click("Send this copy")
+    expect shows_status(tab, "Waiting") and not tab.is_visible("Refer again")
+    expect becomes_true(15s, () => list.is_visible("Waiting"))
+
+    wait(5m)
+    approve(uma, ann.send(Server.quotes.history(id)).entries[0].id)
+    expect shows_status(tab, "Approved") and becomes_true(15s, () => list.is_visible("Approved"))
+    expect tab.texts(css(".outcome .row > *"))
+      == ["Copy approved", "uma, Mar 1, 2027, 9:05 AM", "Sent Mar 1, 2027, 9:00 AM"]
+    enter(tab, "Roof age", "11")
+    tab.click("Show the copy")
+    expect_pats_copy(tab, "None")
+  })
+}
+
+test "a quote says each reason that its approval is out of date" {
+  play(() => {
+    (uma, ann) = (with_sample(), joined("ann"))
+    id = start_pat(ann)
+    approve(uma, refer(ann, id))
+    tab = ann.open_tab("/quotes/{id}")
+    choose(tab, "Fenced yard", "No")
+    expect shows_status(tab, "Out of date") and not tab.screen().contains("Approved")
+    expect reasons(tab) == ["“{unfenced}” now stands at Decline."]
+    tab.click("Clear Fenced yard")
+    expect shows_status(tab, "Approved") and reasons(tab) == []
+
+    enter(tab, "Roof age", "11")
+    tab.click("Clear Rebuild cost")
+    change(uma, pool, Pick.new_meaning, it => { it.prompt = "A hot tub?" })
+    set_customer(ann, id, "Sam", "14 Elm St")
+    expect becomes_true(
+      15s,
+      () => reasons(tab) == [
+        "The customer's name differs from the copy's.",
+        "The address differs from the copy's.",
+        "“Rebuild cost” has no answer that counts.",
+        "“Roof age” has a different answer.",
+        "“Pool” has a new meaning.",
+      ],
+    )
+  })
+}
+
+test "a quote doesn't say Approved beside an answer that the server hasn't had" {
+  play(() => {
+    (uma, ann) = (with_sample(), joined("ann"))
+    id = start_pat(ann)
+    approve(uma, refer(ann, id))
+    tab = ann.open_tab("/quotes/{id}")
+    tab.set_network(each(:late_request(2s), :lost_reply(1)))
+    choose(tab, "Fenced yard", "No")
+    for _ in 0..80 {
+      expect not tab.is_visible("Approved")
+      wait(100ms)
+    }
+
+    expect shows_status(tab, "Out of date")
+  })
+}
+
+test "a quote can be referred with no form at all, and withdrawn" {
+  play(() => {
+    ann = joined("ann")
+    tab = ann.open_tab("/quotes/{start_quote(ann, "Pat")}")
+    tab.click("Refer this quote")
+    tab.click("Send this copy")
+    expect shows_status(tab, "Waiting")
+    tab.click("Show the copy")
+    tab.click("Withdraw referral")
+    tab.click("Withdraw")
+    expect tab.count(css(".quote-status .badge, .referrals")) == 0
+    expect tab.is_visible("Refer this quote") and not tab.screen().contains("isn't yours")
+  })
+}
+
+test "a late withdrawal is refused, and deleting the quote first says what the underwriters keep" {
+  play(() => {
+    (uma, ann) = (with_sample(), joined("ann"))
+    id = start_pat(ann)
+    first = refer(ann, id)
+    tab = ann.open_tab("/quotes/{id}")
+    tab.click("Withdraw referral")
+    tab.set_network(:late_request(2s))
+    tab.click("Withdraw")
+    uma.send(Server.referrals.decide(first, :decline, "Untreated"))
+    tab.set_network(:ok)
+    why = "uma has already declined this referral, so it can't be withdrawn."
+    expect becomes_true(15s, () => tab.screen().contains(why)) and shows_status(tab, "Declined")
+
+    tab.click("Refer again")
+    tab.click("Send this copy")
+    expect tab.texts(css(".outcome .badge, .outcome .comment"))
+      == ["Not decided", "Copy declined", "Untreated"]
+    tab.click("More for this quote")
+    tab.click("Delete quote")
+    expect tab.has_text(css("dialog"), "Its waiting referral will be withdrawn.")
+    expect tab.has_text(css("dialog"), "The underwriters will keep its 1 decided referral.")
+    tab.click("Delete")
+    expect customers(uma, false) == [] and customers(uma, true, search: "Pat") == ["Pat Jones"]
   })
 }

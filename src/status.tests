@@ -24,7 +24,7 @@ fn expect_status(agent: TestClient, status: Status?, naming: [Str] = []) {
   listed = newest(agent)
   history = agent.send(Server.quotes.history(listed.id))
   changes = history.changes
-  var named = changes.questions.map(it => Text(it.label)) + titles(changes.notes)
+  var named = changes.questions.map(it => Text(it.question.label)) + titles(changes.notes)
   if changes.name { named.push("name") }
   if changes.address { named.push("address") }
   expect listed.status == status and history.status == status

@@ -9,7 +9,11 @@ import ./meanings
 import ./meanings { meaning_watch }
 import ./wording
 
-pub view ConditionInputs(edit rows: Draft<List<Condition>>, watch: meaning_watch, form_questions: [Question]) {
+pub view ConditionInputs(
+  edit rows: Draft<List<Condition>>,
+  watch: meaning_watch,
+  form_questions: [Question],
+) {
   live unused =
     form_questions.filter(question => not @rows.any(row => row.question.value() == question.id))
 
@@ -51,7 +55,12 @@ pub view ConditionInputs(edit rows: Draft<List<Condition>>, watch: meaning_watch
   </div>
 }
 
-view ConditionRow(edit row: Draft<Condition>, form_questions: [Question], has_new_meaning: Bool, on.remove) {
+view ConditionRow(
+  edit row: Draft<Condition>,
+  form_questions: [Question],
+  has_new_meaning: Bool,
+  on.remove,
+) {
   // A colleague may remove the question while this is open.
   live question = questions.find(form_questions, @row.question.value() else 0)
   live label: Text = @question?.label else "A removed question"

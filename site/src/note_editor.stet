@@ -37,7 +37,12 @@ view NewNoteScreen() at "/notes/new" in UnderwriterShell {
         router.push("/notes")
       }
     >
-      <AdviceInputs draft={edit @draft} watch={@watch} form_questions={@book.form} others={@book.notes}/>
+      <AdviceInputs
+        draft={edit @draft}
+        watch={@watch}
+        form_questions={@book.form}
+        others={@book.notes}
+      />
       <drafts.Autosave name="note"/>
       <footer>
         <button
@@ -87,7 +92,12 @@ view EditNoteScreen(id: Int) at "/notes/{id}/edit" in UnderwriterShell {
         router.push("/notes")
       }
     >
-      <AdviceInputs draft={edit @draft} watch={@watch} form_questions={@book.form} others={@others}/>
+      <AdviceInputs
+        draft={edit @draft}
+        watch={@watch}
+        form_questions={@book.form}
+        others={@others}
+      />
       <drafts.Autosave name="note"/>
       <footer>
         <button
@@ -116,7 +126,12 @@ fn warn_late(written: Advice?, warned_of: [Question], changed: [Question]) {
   }
 }
 
-view AdviceInputs(edit draft: Draft<Advice>, watch: meaning_watch, form_questions: [Question], others: [Note]) {
+view AdviceInputs(
+  edit draft: Draft<Advice>,
+  watch: meaning_watch,
+  form_questions: [Question],
+  others: [Note],
+) {
   <div class="pair">
     <SubjectInput subject={edit @draft.subject} others={others}/>
     <Field label="Source (optional)" placeholder="Memo 27-01" value={edit @draft.source}/>

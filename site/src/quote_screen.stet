@@ -9,14 +9,17 @@ import ../../share/advice { Note }
 import ../../src/notes
 import ../../src/quotes { OpenQuote }
 import ./answer_fields { Unentered }
+import ./badges { StatusBadge }
 import ./customer_forms { CustomerDialog }
 import ./form_panel { Reply, with_replies }
 import ./layout { Shell }
+import ./referral_panel { ReferralHistory, ReferralPrompt }
 import ./workbench { Workbench }
 
 view QuoteScreen(id: Text) at "/quotes/{id}" in Shell {
   live quote = await Server.quotes.one(id)
   live book = await Server.notes.guidebook()
+  live history = await Server.quotes.history(id)
 
   // An answer counts at once. If it can't be saved, it's taken back and the agent is told.
   live unsaved = Server.quotes.set_answer.pending.filter(call => call.args.id == id)
@@ -38,7 +41,18 @@ view QuoteScreen(id: Text) at "/quotes/{id}" in Shell {
 
   <title>{@quote.customer.name}</title>
   <header class="quote-header">
-    <hgroup><h1>{@quote.customer.name}</h1><p>{@quote.customer.address}</p></hgroup>
+    <hgroup>
+      <h1>{@quote.customer.name}</h1>
+      <p>{@quote.customer.address}</p>
+    </hgroup>
+    <div class="quote-status" role="status">
+      // The status is that of the saved answers, and the form may be ahead of those.
+      if @history.status == :approved and not @unsaved.is_empty() {
+        <span class="badge">"Checking…"</span>
+      } else if @history.status is some(status) {
+        <StatusBadge status={status}/>
+      }
+    </div>
     <div class="row">
       <span class="muted" role="status">
         if not @unsaved.is_empty() {
@@ -61,7 +75,9 @@ view QuoteScreen(id: Text) at "/quotes/{id}" in Shell {
     view tick(note) {
       <ReadTick id={id} note={note} read_revision={@quote.read_revisions.get(note.id)}/>
     }
+    <ReferralPrompt id={id} history={@history}/>
   </Workbench>
+  if not @history.entries.is_empty() { <ReferralHistory entries={@history.entries}/> }
 }
 
 view ReadTick(id: Text, note: Note, read_revision: Int?) {
@@ -94,7 +110,7 @@ view QuoteMenu(id: Text, quote: OpenQuote) {
     question = "Delete the quote for {quote.customer.name}?"
     if await dialog.confirm(
       question,
-      detail: "Its answers can't be brought back.",
+      detail: what_deleting_does(quote),
       accept: "Delete",
       is_destructive: true,
     ) {
@@ -113,4 +129,15 @@ view QuoteMenu(id: Text, quote: OpenQuote) {
   if @is_editing {
     <CustomerDialog id={id} customer={quote.customer} on.close={@is_editing = false}/>
   }
+}
+
+fn what_deleting_does(quote: OpenQuote) -> Text {
+  var detail = "Its answers can't be brought back."
+  if quote.has_waiting_referral { detail += " Its waiting referral will be withdrawn." }
+  if quote.decided_referrals > 0 {
+    kept = quote.decided_referrals.with_noun("decided referral", "decided referrals")
+    detail += " The underwriters will keep its {kept}."
+  }
+
+  detail
 }

@@ -4,7 +4,7 @@ import extra/data_table
 import widgets/relative_time { RelativeTime }
 import ../../src/account
 import ../../src/quotes { Summary }
-import ./badges { LevelBadge }
+import ./badges { LevelBadge, StatusBadge }
 import ./customer_forms { NewQuoteDialog }
 import ./layout { Shell }
 
@@ -15,7 +15,9 @@ view QuotesScreen() at "/" in Shell {
 
   <title>"My quotes"</title>
   <header>
-    <hgroup><h1>"My quotes"</h1><p>"Only you can see these."</p></hgroup>
+    <hgroup>
+      <h1>"My quotes"</h1><p>"Only you can see these, apart from any copy that you send."</p>
+    </hgroup>
     <button class="primary" on.click={@is_starting = true}>
       <Icon name={icons.plus}/>"New quote"
     </button>
@@ -51,6 +53,7 @@ view QuoteTable(summaries: List<Summary>, question_count: Int) {
     data_table.column("undecided", "Might apply", searchable: false),
     data_table.column("ask_next", "Ask next", searchable: false),
     data_table.column("answered", "Answered", cell_class: "wide-only", searchable: false),
+    data_table.column("status", "Referral", searchable: false),
     data_table.column("updated_at", "Worked on", searchable: false),
   ]
   live table = data_table.table(summaries, it => it.id, @columns, default_sort: "-updated_at")
@@ -92,6 +95,7 @@ view QuoteCell(summary: Summary, field: Str, question_count: Int) {
       {summary.ask_next}
     }
     "answered" => "{summary.answered} of {question_count}"
+    "status" => if summary.status is some(status) { <StatusBadge status={status}/> }
     else => <RelativeTime class="muted" at={summary.updated_at} is_past={true}/>
   }
 }

@@ -16,7 +16,9 @@ view ReferScreen(id: Text) at "/quotes/{id}/refer" in Shell {
   <title>"Refer {@shown.customer_name}"</title>
   <hgroup>
     <h1>"Refer this quote"</h1>
-    <p>"The underwriters get just this copy, which never changes. They can't see the quote itself."</p>
+    <p>
+      "The underwriters get just this copy, which never changes. They can't see the quote itself."
+    </p>
   </hgroup>
   <CopyCard sent={@shown} message={@message.text()}/>
   <form

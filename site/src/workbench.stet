@@ -8,11 +8,13 @@ import ./answer_fields { Unentered }
 import ./ask_next { AskNext }
 import ./form_panel { FormPanel, Reply }
 
+// `children` is drawn above the notes.
 pub view Workbench(
   book: Guidebook,
   saved: SavedAnswers,
   edit unentered: Unentered,
   tick: view(Note),
+  children: view(),
   on.reply: Reply,
 ) {
   // The questions that the customer can't answer yet. They stay unanswered.
@@ -34,6 +36,7 @@ pub view Workbench(
 
   if book.form.is_empty() and book.notes.is_empty() {
     <p class="empty">"The underwriters haven't set up the form yet."</p>
+    children()
   } else {
     <div class="workbench" class.shows-form={@shows_form}>
       <div class="segmented switcher" role="group" aria-label="Show">
@@ -66,6 +69,7 @@ pub view Workbench(
             "“{question.label}” has a new meaning. Ask again: {question.prompt}"
           </div>
         }
+        children()
         <AdvicePanel form_questions={book.form} advised={@advised} tick={tick}/>
       </div>
     </div>
