@@ -19,6 +19,11 @@ fieldset[name=code] { display: contents }
 .account-link { display: flex; align-items: center; gap: .5rem; color: inherit; text-decoration: none }
 .second-line { display: block; color: var(--muted-foreground) }
 
+/* An underwriter's six links would push Sign out off a tablet's bar. */
+@media (48rem <= width < 66rem) {
+  .shell nav svg, .account-link .wide-only { display: none }
+}
+
 /* A level sets --tone for its badge and for the edge of its note. */
 .level-decline { --tone: light-dark(#b42318, #ff9c94) }
 .level-refer { --tone: light-dark(#9a4a00, #fbb65c) }

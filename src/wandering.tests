@@ -1,9 +1,11 @@
 // Someone presses and types at random on each screen. A panic in the page or the server fails this.
 import test_tabs
 import server/scenarios
+import ./account { joined }
 import ./main { play }
 import ./quotes { start_quote }
 import ./sample { with_sample }
+import ./sending { refer, start_pat }
 
 test "no screen breaks under random use" with scenarios, test_tabs {
   set_time_limit(5m)
@@ -11,6 +13,17 @@ test "no screen breaks under random use" with scenarios, test_tabs {
     uma = with_sample()
     quote = "/quotes/{start_quote(uma, "Pat", [(3, :number(30))])}"
     uma.open_tab(each(quote, "/", "/try", "/notes", "/notes/new", "/notes/2/edit", "/form"))
+      .run_random_steps(40)
+  })
+}
+
+test "no screen about referrals breaks under random use" with scenarios, test_tabs {
+  set_time_limit(5m)
+  play(() => {
+    (uma, ann) = (with_sample(), joined("ann"))
+    (own, anns) = (start_pat(uma), refer(ann, start_pat(ann)))
+    _ = refer(uma, own)
+    uma.open_tab(each("/quotes/{own}", "/quotes/{own}/refer", "/referrals/{anns}", "/referrals"))
       .run_random_steps(40)
   })
 }

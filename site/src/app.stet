@@ -10,6 +10,7 @@ import ./people_screen
 import ./quote_screen
 import ./quotes_screen
 import ./refer_screen
+import ./referrals_screen
 import ./reset_screens
 import ./sign_in { Welcome }
 import ./try_screen

@@ -6,6 +6,7 @@ import router
 import widgets/dialog
 import widgets/toasts
 import ../../src/account
+import ../../src/referrals
 import ./sign_in { SignInAgain }
 
 // Goes around every screen.
@@ -40,6 +41,7 @@ pub view Shell(children: view()) in Layout {
         <NavLink section="try" href="/try"><Icon name={icons.flask_conical}/>"What if"</NavLink>
         <NavLink section="notes" href="/notes"><Icon name={icons.book_open}/>"Notes"</NavLink>
         if @me.is_underwriter {
+          <ReferralsLink/>
           <NavLink section="form" href="/form"><Icon name={icons.list_checks}/>"Form"</NavLink>
           <NavLink section="people" href="/people"><Icon name={icons.users}/>"People"</NavLink>
         }
@@ -60,6 +62,20 @@ view NavLink(section: Str, children: view(), ...a) {
   <a aria-current={if (router.segments().first() else "quotes") == section { "page" }} ...>
     children()
   </a>
+}
+
+view ReferralsLink() {
+  live waiting = Server.referrals.waiting_count()
+
+  <NavLink section="referrals" href="/referrals">
+    <Icon name={icons.inbox}/>
+    "Referrals"
+    if @waiting is some(count) and count > 0 {
+      <span class="badge primary waiting-count">
+        {count.with_commas()}<span class="sr-only">" waiting"</span>
+      </span>
+    }
+  </NavLink>
 }
 
 // This only saves an agent from filling in a form that the server would refuse.

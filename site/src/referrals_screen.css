@@ -1,0 +1,2 @@
+h1 { overflow-wrap: anywhere }
+.row { justify-content: space-between }
