@@ -310,10 +310,10 @@ test "the list shows where each quote stands, with the latest first" with test_t
     // Pat's shingle roof is declined, which overrides its inspection, and the pool's tip is read.
     ann.send(Server.quotes.set_read(pat, 9, 1, true))
     tab = ann.open_tab("/")
-    expect tab.texts(css("tbody tr:nth-child(1) > *"))[..6]
-      == ["Pat", "Decline", "1", "8 Decline", "Use of home", "3 of 9"]
-    expect tab.texts(css("tbody tr:nth-child(2) > *"))[..6]
-      == ["Sam", "None so far", "0", "13 Decline", "Use of home", "0 of 9"]
+    expect tab.texts(css("tbody tr:nth-child(1) > *"))[..7]
+      == ["Pat", "", "Decline", "1", "8 Decline", "Use of home", "3 of 9"]
+    expect tab.texts(css("tbody tr:nth-child(2) > *"))[..7]
+      == ["Sam", "", "None so far", "0", "13 Decline", "Use of home", "0 of 9"]
     tab.type("Find a customer", "sa")
     wait(1s)
     expect tab.texts(css("tbody a")) == ["Sam"]

@@ -90,7 +90,7 @@ test "a Refer note prompts a referral, and the quote and the list follow it with
     id = start_pat(ann)
     (tab, list) = (ann.open_tab("/quotes/{id}"), ann.open_tab("/", browser: "phone"))
     expect list.texts(css("tbody tr > *"))[1..7]
-      == ["Refer", "3", "1 Decline", "Fenced yard", "7 of 9", "Not referred"]
+      == ["Not referred", "Refer", "3", "1 Decline", "Fenced yard", "7 of 9"]
     expect shows_status(tab, "Not referred")
     expect tab.is_visible("A Refer note stands, so send this quote to the underwriters.")
     tab.click("Refer this quote")

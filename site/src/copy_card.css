@@ -8,3 +8,4 @@ dl > div + div { border-top: 1px solid var(--border) }
 .heading > div { grid-template-columns: 5rem minmax(0, 1fr) }
 dt, dd { margin: 0 }
 dd { white-space: pre-line }
+.answers dt { color: var(--foreground) }

@@ -48,12 +48,12 @@ view QuotesScreen() at "/" in Shell {
 view QuoteTable(summaries: List<Summary>, question_count: Int) {
   live columns = [
     data_table.column("customer", "Customer", cell_class: "wrap", also_shows: ["address"]),
+    data_table.column("status", "Referral", searchable: false),
     data_table.column("level", "Strongest advice", searchable: false),
     data_table.column("unread", "Unread", searchable: false),
     data_table.column("undecided", "Might apply", searchable: false),
     data_table.column("ask_next", "Ask next", searchable: false),
     data_table.column("answered", "Answered", cell_class: "wide-only", searchable: false),
-    data_table.column("status", "Referral", searchable: false),
     data_table.column("updated_at", "Worked on", searchable: false),
   ]
   live table = data_table.table(summaries, it => it.id, @columns, default_sort: "-updated_at")
