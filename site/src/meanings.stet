@@ -1,11 +1,15 @@
 // Notices the questions that get a new meaning while a note is being written.
 import drafts
+import json { Json }
 import router
 import storage
 import ../../share/questions { Question }
 
-// By the editor's address. A draft outlasts its tab, so what its writer knew has to as well.
-live remembered = storage.slot("known meanings", Map<Text, Map<Int, Int>>())
+// A draft outlasts its tab, so what its writer knew has to as well.
+data Remembered { by_address: Map<Text, Map<Int, Int>> = Map() }
+Remembered is Json
+
+live remembered = storage.slot("known meanings", Remembered {})
 
 pub helper meaning_watch(form_questions: [Question]) {
   var place = router.segments().join("/")
@@ -22,12 +26,12 @@ pub helper meaning_watch(form_questions: [Question]) {
     restart on @known
 
     (address, meanings) = (@place, @known)
-    @remembered.change(it => { it[address] = meanings })
+    @remembered.change(it => { it.by_address[address] = meanings })
   }
 }
 
 fn known_at_first(place: Str, form_questions: [Question]) -> Map<Int, Int> {
-  if drafts.exists("note") and @remembered.value.get(place) is some(meanings) { return meanings }
+  if drafts.exists("note") and @remembered.value.by_address.get(place) is some(meanings) { return meanings }
   Map.of(form_questions, it => (it.id, it.meaning))
 }
 
