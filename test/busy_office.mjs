@@ -1,7 +1,8 @@
 #!/usr/bin/env node
 // Fills the built server with the longest form, 300 notes and 1,000 quotes for one agent, and checks
 // that the list of quotes, which works out the advice for each, is still right and still quick.
-// Then it fills the account, which can still list its quotes, so as to delete some.
+// Then it sends as many of the longest referrals as can wait, has a colleague approve them, and
+// fills the account, which can still list its quotes, so as to delete some.
 import assert from "node:assert/strict";
 import { spawn } from "node:child_process";
 import { setTimeout as sleep } from "node:timers/promises";
@@ -10,7 +11,10 @@ const { PROGRAM, URL: base } = process.env;
 const [questionCount, subjectCount, notesPerSubject, quoteCount] = [40, 30, 10, 1000];
 const maxQuotes = 10_000;
 const login = { email: "lead@example.com", password: "a-long-test-password" };
+const maxWaiting = 100;
+const longestRemark = "é".repeat(2000);
 let cookie = "";
+let printed = "";
 
 async function call(name, args = {}) {
   const reply = await fetch(`${base}/_calls/${name}`, {
@@ -55,8 +59,45 @@ async function addQuote(n) {
   }
 }
 
-const env = { ...process.env, ADMIN_EMAIL: login.email, ADMIN_PASSWORD: login.password };
-const server = spawn(PROGRAM, { env, stdio: "ignore", timeout: 120_000 });
+async function refer(id) {
+  const copy = await call("quotes/copy_to_send", { id });
+  const revisions = notes => notes.map(note => [note.id, note.revision]);
+  const rest = { ...copy, standing: [], undecided: [] };
+  const seen = { rest, standing: revisions(copy.standing), undecided: revisions(copy.undecided) };
+  return call("quotes/refer", { id, seen, message: longestRemark });
+}
+
+async function signIn(email) {
+  cookie = "";
+  await call("account/sign_in", { ...login, email });
+}
+
+// The server prints its mail, which has the invitation's link.
+async function addUnderwriter(email) {
+  await call("people/invite", { name: "Uma", email, role: "underwriter" });
+  const code = () => printed.match(/\/reset#([\w.-]+)/)?.[1];
+  for (let tries = 0; tries < 300 && !code(); tries++) await sleep(100);
+  await call("reset/set_password", { code: code(), password: login.password });
+}
+
+async function referAndApprove(quotes) {
+  const sent = [];
+  for (const { id } of quotes.slice(0, maxWaiting)) sent.push(await refer(id));
+  await assert.rejects(refer(quotes[maxWaiting].id), /up to 100 referrals waiting/);
+
+  await addUnderwriter("uma@example.com");
+  await signIn("uma@example.com");
+  assert.equal(await call("referrals/waiting_count"), maxWaiting);
+  assert.equal((await call("referrals/one", { id: sent[0] })).sent.undecided.length, 250);
+  for (const id of sent) await call("referrals/decide", { id, ruling: "approve", comment: longestRemark });
+  const found = await call("referrals/list", { is_decided: true, query: { search: "customer" } });
+  assert.equal(found.total, maxWaiting);
+  await signIn(login.email);
+}
+
+const env = { ...process.env, SMTP: "log", ADMIN_EMAIL: login.email, ADMIN_PASSWORD: login.password };
+const server = spawn(PROGRAM, { env, timeout: 120_000 });
+for (const output of [server.stdout, server.stderr]) output.on("data", chunk => { printed += chunk; });
 try {
   await waitUntilServing();
   await call("account/sign_in", login);
@@ -74,11 +115,14 @@ try {
     assert.deepEqual([unread, undecided, ask_next], [5, 250, "Q6"]);
   }
   assert.ok(elapsed < 5000, "the list is too slow");
+  await referAndApprove(quotes);
 
   const start = () => call("quotes/start", { customer: { name: "One more" } });
   for (let n = quoteCount; n < maxQuotes; n += 50) await Promise.all(Array.from({ length: 50 }, start));
   await assert.rejects(start, /Delete some first/);
-  assert.equal((await call("quotes/list")).quotes.length, maxQuotes);
+  const full = (await call("quotes/list")).quotes;
+  assert.equal(full.length, maxQuotes);
+  assert.equal(full.filter(quote => quote.status === "approved").length, maxWaiting);
 } finally {
   server.kill();
 }
