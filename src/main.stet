@@ -16,6 +16,7 @@ import ./access
 import ./people
 import ./privacy
 import ./quotes
+import ./referrals
 import ./routes
 import ./state { database, State }
 
@@ -39,6 +40,24 @@ claim never uses State.quote_row except [
   quotes.withdraw,
   quotes.history,
 ]
+
+// The same goes for a user's own referrals. The ways to other people's take `Staff`.
+claim never uses State.own_waiting_count except [quotes.refer]
+
+claim never uses State.own_referral except [
+  quotes.list,
+  quotes.one,
+  quotes.delete,
+  quotes.refer,
+  quotes.withdraw,
+  quotes.sent_copy,
+  quotes.history,
+]
+
+claim never uses State.any_referral except [referrals.list, referrals.one, referrals.decide]
+claim never uses State.waiting_count except [referrals.waiting_count]
+claim never uses State.waiting_ids except [referrals.list]
+claim never uses State.decided_ids except [referrals.list]
 
 fn main() {
   system.private_file_modes()  // so that this machine's other users can't read what it saves

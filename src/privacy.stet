@@ -1,10 +1,11 @@
-// Proves that nobody learns anything of someone else's quotes, whatever their role. Nothing calls
-// this code. It covers each export in quotes.stet, as privacy.tests checks, and main.stet claims
-// that no other export can read a quote.
+// Proves that nobody learns anything of someone else's quotes, whatever their role, apart from the
+// copies that underwriters are sent. Nothing calls this code. It covers each export in quotes.stet,
+// as privacy.tests checks. main.stet claims that no other export can read a quote, and that only
+// those in referrals.stet, which are for underwriters, can read someone else's referral.
 //
-// Take two servers that differ only in other people's quotes. The user gets the same reply or
-// refusal from both, and the two still differ in nothing else afterward, whoever has made the call.
-// So that holds for any number of calls.
+// Take two servers that differ only in other people's quotes and referrals. The user gets the same
+// reply or refusal from both, and the two still differ in nothing else afterward, whoever has made
+// the call. So that holds for any number of calls.
 import calls { CallError, Edit, Seen }
 import error
 import server/backend { Tx, User }
@@ -14,7 +15,7 @@ import ./access
 import ./notes
 import ./quotes
 import ./quotes { Customer, OpenQuote, QuoteList }
-import ./state { State }
+import ./state { Referral, State }
 
 type Outcome<T> = replied(T) | refused(CallError) | failed(error.Error)
 
@@ -75,6 +76,17 @@ pub fn history_tells_nothing(user: User, db: State, other: State, id: Text) -> P
 
   first = outcome(() => quotes.history(user, db, id))
   second = outcome(() => quotes.history(user, other, id))
+  proof {
+    if db.is_the_same_for(other, user.id) and (first, second) is (:replied(a), :replied(b)) {
+      prove identical(notes.in_force(db), notes.in_force(other))
+      prove a.entries.size == b.entries.size
+      prove every at in 0..a.entries.size { identical(a.entries[at], b.entries[at]) }
+      prove identical(a.entries, b.entries)
+      prove identical(a.changes, b.changes)
+      prove a.status == b.status
+    }
+  }
+
   proof_only(if db.is_the_same_for(other, user.id) { identical(first, second) })
 }
 
@@ -129,12 +141,13 @@ pub fn writes_tell_nothing(
   spec starts_alike =
     db.is_the_same_for(other, user.id) and identical(tx, other_tx) and tx.user_id == user.id
 
-  // Both have the same rows for this user, so the limit on quotes treats them alike.
+  // Both have the same rows for this user, so each limit treats them alike.
   (rows, other_rows) = (db.quote_rows(user), other.quote_rows(user))
   proof {
     if starts_alike {
       same_members_sorted(rows, other_rows, (a, b) => a.0 > b.0)
       prove rows.size == other_rows.size
+      state.counts_only_own(db, other, user)
     }
   }
 
@@ -143,12 +156,25 @@ pub fn writes_tell_nothing(
   proof {
     if starts_alike {
       prove identical(first, second)
-      prove db.has_all_but_quotes_of(other)
+      prove db.has_shared_data_of(other)
 
       // Only the quote that was started or named can have changed.
       spec changed = if first is :replied(:started(id)) { id } else { write.quote_id() }
-      prove identical(db.quote_row(user, changed), other.quote_row(user, changed))
+      spec is_alike = identical(db.quote_row(user, changed), other.quote_row(user, changed))
+      if first is :replied(:referred(_))
+          and access.saved_quote(db, user, changed) is some(a)
+          and access.saved_quote(other, user, changed) is some(b) {
+        prove identical(a.referral_ids, b.referral_ids)
+        prove identical(a, b)
+      }
+
+      prove if write is :refer(_, _, _) { is_alike }
+      prove if write is :withdraw(_, _) { is_alike }
+      prove if write is :delete(_, _) { is_alike }
+      prove if write is :start(_) { is_alike }
+      prove is_alike
       prove every id: Text { identical(db.quote_row(user, id), other.quote_row(user, id)) }
+      prove db.has_own_referrals_of(other, user.id) by { cases write }
     }
   }
 
@@ -159,7 +185,8 @@ pub fn writes_tell_nothing(
   )
 }
 
-// Working on a quote puts nothing of it, not even a count, where someone else could read it.
+// Working on a quote puts nothing of it, not even a count, where someone else could read it by
+// these exports.
 pub fn writes_leave_no_trace(
   user: User,
   edit tx: Tx,
@@ -171,5 +198,43 @@ pub fn writes_leave_no_trace(
 
   spec before = db
   _ = outcome(() => send(user, edit db, edit tx, write))
+  proof {
+    if outsider_id != tx.user_id {
+      prove db.has_shared_data_of(before)
+      prove db.has_own_referrals_of(before, outsider_id) by { cases write }
+    }
+  }
+
   proof_only(outsider_id == (old tx).user_id or db.is_the_same_for(before, outsider_id))
+}
+
+// Underwriters can read every referral, so this says all that a write does to those. Deleting a
+// quote does either nothing, or just what withdrawing does.
+pub fn underwriters_get_only_what_is_sent(
+  user: User,
+  edit tx: Tx,
+  edit db: State,
+  write: Write,
+) -> ProofOnly<Bool> fails nothing {
+  claim result
+
+  spec before = db
+  spec quote = access.saved_quote(db, user, write.quote_id())
+  reply = outcome(() => send(user, edit db, edit tx, write))
+  proof_only(
+    db.has_shared_data_of(before) and match (write, reply) {
+      (:refer(_, _, message), :replied(:referred(id))) => db.has_other_referrals_of(before, id)
+        and quote is some(referred)
+        and db.referral_row(id) == Referral {
+          sender_id: tx.user_id,
+          sent_at: tx.now,
+          message,
+          sent: Frozen.of(quotes.copy_of(before, user, referred)),
+        }
+      (:withdraw(_, _) | :delete(_, _), :replied(_))
+        if quote is some(it) and quotes.waiting_id(before, user, it) is some(id) =>
+          db.has_other_referrals_of(before, id) and db.referral_row(id) is none
+      else => db.has_all_but_quotes_of(before)
+    }
+  )
 }

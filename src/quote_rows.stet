@@ -30,12 +30,16 @@ pub fn State.remove_quote(edit self, tx: saved_state.Tx, id: Str) {
   @quotes.remove((tx.user_id, id))
 }
 
-// Whether the two differ in nothing but other people's quotes: how many there are, or what's in
-// them.
+// Whether the two differ in nothing but other people's quotes and referrals: how many there are, or
+// what's in them.
 pub spec fn State.is_the_same_for(self, other: State, user_id: Str) -> Bool {
-  @has_all_but_quotes_of(other) and every id: Text {
+  @has_shared_data_of(other) and @has_own_referrals_of(other, user_id) and every id: Text {
     identical(@quotes.row((user_id, id)), other.quotes.row((user_id, id)))
   }
+}
+
+pub spec fn State.has_shared_data_of(self, other: State) -> Bool {
+  identical(self, State { ..other, quotes: @quotes, referrals: @referrals })
 }
 
 pub spec fn State.has_all_but_quotes_of(self, other: State) -> Bool {

@@ -293,7 +293,7 @@ export mutation delete(user: User, edit db: State, edit tx: Tx, id: Text, seen: 
 
   quote = access.quote(db, user, id)
   seen.check_unchanged(opened(db, user, quote))
-  if waiting_id(db, user, quote) is some(referral_id) { db.remove_referral(referral_id) }
+  if waiting_id(db, user, quote) is some(referral_id) { db.remove_referral(tx, referral_id) }
   db.remove_quote(tx, id)
 }
 

@@ -79,12 +79,54 @@ pub fn State.decided_ids(self, _: Staff) -> List<Text> {
 
 // ## Changes, which `State.rules` checks
 
-pub fn State.add_referral(edit self, id: Str, take referral: Referral) {
+pub fn State.add_referral(edit self, id: Str, referral: Referral) {
   @referrals.insert(id, referral)
 }
 
-pub fn State.remove_referral(edit self, id: Str) { @referrals.remove(id) }
+pub fn State.remove_referral(edit self, tx: saved_state.Tx, id: Str) {
+  if @own_referral(tx.user_id, id)?.is_waiting() != true { panic("the caller can't withdraw it") }
+  @referrals.remove(id)
+}
 
 pub fn State.set_decision(edit self, id: Str, decision: Decision) {
   _ = @referrals.update(id, referral => { referral.decision = decision })
+}
+
+// ## For claims
+
+pub spec fn State.referral_row(self, id: Str) -> Referral? { @referrals.row(id) }
+
+spec fn State.row_from(self, user_id: Str, id: Str) -> Referral? {
+  if @referrals.row(id)?.sender_id == user_id { @referrals.row(id) } else { none }
+}
+
+pub spec fn State.has_own_referrals_of(self, other: State, user_id: Str) -> Bool {
+  every id: Text {
+    identical(@row_from(user_id, id), other.row_from(user_id, id))
+  }
+}
+
+// Nobody else's referrals count toward a user's limit.
+pub proof fn counts_only_own(db: State, other: State, user: User) {
+  require db.has_own_referrals_of(other, user.id)
+
+  claim db.own_waiting_count(user.id) == other.own_waiting_count(user.id)
+
+  rows = db.referrals.rows_with(it => it.waiting_from, user.id)
+  other_rows = other.referrals.rows_with(it => it.waiting_from, user.id)
+  prove every id: Text { identical(rows.get(id), other_rows.get(id)) } by {
+    prove identical(db.row_from(user.id, id), other.row_from(user.id, id))
+  }
+
+  prove rows.size() == other_rows.size()
+}
+
+pub spec fn State.has_all_but_referrals_of(self, other: State) -> Bool {
+  identical(self, State { ..other, referrals: @referrals })
+}
+
+pub spec fn State.has_other_referrals_of(self, other: State, id: Str) -> Bool {
+  every other_id: Text {
+    other_id == id or identical(@referrals.row(other_id), other.referrals.row(other_id))
+  }
 }

@@ -6,7 +6,7 @@ export query copy_to_send(user: User, db: State, id: Text) -> QuoteCopy {
   copy_of(db, user, access.quote(db, user, id))
 }
 
-fn copy_of(db: State, user: User, quote: Quote) -> QuoteCopy {
+pub fn copy_of(db: State, user: User, quote: Quote) -> QuoteCopy {
   advised = guidance.advise(db.form, notes.in_force(db), quote.saved_answers())
   QuoteCopy {
     sender: account.name_of(db, user.id),
@@ -29,6 +29,16 @@ export mutation refer(
   seen: Seen<Outline>,
   message: state.Remark,
 ) -> Text {
+  claim leaves_the_rest(old db, db, user, id)
+
+  // It becomes the quote's latest, and the quote is otherwise as it was.
+  claim if succeeds and tx.user_id == user.id {
+    access.saved_quote(old db, user, id) is some(was)
+      and access.saved_quote(db, user, id) is some(now)
+      and now.referral_ids == was.referral_ids + [result]
+      and identical(now, Quote { ..was, updated_at: tx.now, referral_ids: now.referral_ids })
+  }
+
   var quote = access.quote(db, user, id)
   if waiting_id(db, user, quote) is not none {
     fail calls.invalid("This quote already has a referral waiting.")
@@ -61,13 +71,15 @@ export mutation refer(
 
 // It names the referral, so that a late call can't withdraw a newer one.
 export mutation withdraw(user: User, edit db: State, edit tx: Tx, id: Text, referral_id: Text) {
+  claim leaves_the_rest(old db, db, user, id)
+
   var quote = access.quote(db, user, id)
   if access.referral(db, user, referral_id).decision is some(decision) {
     fail calls.invalid("{decision.as_reason()}, so it can't be withdrawn.")
   }
 
   if quote.referral_ids.pop() != referral_id { fail access.no_such_referral() }
-  db.remove_referral(referral_id)
+  db.remove_referral(tx, referral_id)
   save(edit db, tx, id, quote)
 }
 
@@ -76,7 +88,7 @@ export query sent_copy(user: User, db: State, referral_id: Text) -> QuoteCopy {
 }
 
 // Only the latest can be waiting, since no other is sent until it has been decided.
-fn waiting_id(db: State, user: User, quote: Quote) -> Text? {
+pub fn waiting_id(db: State, user: User, quote: Quote) -> Text? {
   id = try quote.referral_ids.last()
   if (try db.own_referral(user.id, id)).is_waiting() { id } else { none }
 }
@@ -85,16 +97,20 @@ fn waiting_id(db: State, user: User, quote: Quote) -> Text? {
 
 pub type Status = not_referred | waiting | approved | declined | more_needed | out_of_date
 
-// `changes` says why it's out of date, and `entries` has the latest first.
+// `changes` says why it's out of date, and `entries` has the oldest first.
 pub data History { status: Status?, changes: Changes, entries: List<referrals.Entry> }
 
 export query history(user: User, db: State, id: Text) -> History {
   quote = access.quote(db, user, id)
   advised = guidance.advise(db.form, notes.in_force(db), quote.saved_answers())
   (status, changes) = status_of(db.form, advised, quote, latest_referral(db, user, quote))
-  entries = quote.referral_ids.reversed()
-    .filter_map(it => referrals.entry(it, try db.own_referral(user.id, it)))
-  History { status, changes, entries }
+  History { status, changes, entries: quote.referral_ids.map(it => entry_of(db, user, it)) }
+}
+
+fn entry_of(db: State, user: User, referral_id: Str) -> referrals.Entry {
+  referral =
+    db.own_referral(user.id, referral_id) else panic("a quote lists only its own referrals")
+  referrals.entry(referral_id, referral)
 }
 
 fn latest_referral(db: State, user: User, quote: Quote) -> Referral? {

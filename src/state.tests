@@ -97,15 +97,15 @@ test "an account that's already over the limit can edit and delete its quotes" {
 
 test "only its sender can send or withdraw a referral" {
   expect is_allowed("ann", :agent, db => db.add_referral("new", referral_from("ann")))
-  expect is_allowed("ann", :agent, db => db.remove_referral("waiting"))
+  expect is_allowed("ann", :agent, db => db.referrals.remove("waiting"))
 
   role = each(Role.agent, Role.underwriter, Role.lead)
   expect not is_allowed("bo", role, db => db.add_referral("new", referral_from("ann")))
-  expect not is_allowed("bo", role, db => db.remove_referral("waiting"))
+  expect not is_allowed("bo", role, db => db.referrals.remove("waiting"))
 }
 
 test "a copy never changes, and a decided referral is final" {
-  expect not is_allowed("ann", :lead, db => db.remove_referral("decided"))
+  expect not is_allowed("ann", :lead, db => db.referrals.remove("decided"))
   expect not is_allowed("bo", :lead, db => db.set_decision("decided", approval_by("bo")))
   expect not is_allowed("uma", :lead, db => db.referrals.put("decided", referral_from("ann")))
 

@@ -143,7 +143,7 @@ test "a change made while it waited spoils an approval, until a new referral is 
     expect standing.count(it => it.advice.level is :refer) == 2
     approve(uma, second)
     expect_status(ann, Status.approved)
-    expect ann.send(Server.quotes.history(id)).entries.map(it => copy it.id) == [second, first]
+    expect ann.send(Server.quotes.history(id)).entries.map(it => copy it.id) == [first, second]
 
     // Only the latest approval counts, though the first would fit again.
     answer(ann, id, cost, Answer.number(400_000))

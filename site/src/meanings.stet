@@ -31,7 +31,10 @@ pub helper meaning_watch(form_questions: [Question]) {
 }
 
 fn known_at_first(place: Str, form_questions: [Question]) -> Map<Int, Int> {
-  if drafts.exists("note") and @remembered.value.by_address.get(place) is some(meanings) { return meanings }
+  if drafts.exists("note") and @remembered.value.by_address.get(place) is some(meanings) {
+    return meanings
+  }
+
   Map.of(form_questions, it => (it.id, it.meaning))
 }
 

@@ -12,7 +12,7 @@ import ./copy_card { CopyCard }
 // Where the quote stands, and what the agent can do about it.
 pub view ReferralPrompt(id: Text, history: History) {
   fn withdraw() {
-    referral_id = copy (history.entries.first() else return).id
+    referral_id = copy (history.entries.last() else return).id
     if await dialog.confirm(
       "Withdraw this referral?",
       detail: "Its copy and its message will be erased.",
@@ -32,7 +32,7 @@ pub view ReferralPrompt(id: Text, history: History) {
       <p class.muted={history.status is none}>{explanation(history.status)}</p>
       if not history.changes.is_empty() {
         <Reasons changes={history.changes}/>
-      } else if history.entries.first()?.decision is some(decision)
+      } else if history.entries.last()?.decision is some(decision)
           and not decision.comment.is_blank() {
         <p class="comment">"“{decision.comment}”"</p>
       }
@@ -81,7 +81,7 @@ view Reasons(changes: Changes) {
 pub view ReferralHistory(entries: [Entry]) {
   <section class="referrals" aria-label="Referrals">
     <h2>"Referrals"</h2>
-    for entry in entries { <PastReferral entry={entry}/> }
+    for entry in entries.reversed() { <PastReferral entry={entry}/> }
   </section>
 }
 
