@@ -32,6 +32,10 @@ pub spec fn saved_answers(db: State, user: User, id: Str) -> SavedAnswers? {
   SavedAnswers { answers: quote.answers, meanings: quote.meanings }
 }
 
+pub spec fn saved_referral_ids(db: State, user: User, id: Str) -> List<Text>? {
+  saved_quote(db, user, id)?.referral_ids
+}
+
 // The user's quotes and their ids, newest first.
 pub fn quotes(db: State, user: User) -> List<(Text, Quote)> {
   claim every (id, found) in result {

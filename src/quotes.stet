@@ -81,6 +81,7 @@ fn summarize(
     and result.customer == quote.customer_name
     and result.address == quote.address
   claim result.answered == advice.answers.size and result.undecided == advice.undecided.size
+  claim is_right_status(result.status, form, in_force, quote, latest)
   claim result.level == strongest(advice.standing)
   claim result.undecided_level == strongest(advice.undecided)
   claim result.unread == advice.standing.count(note => not is_read(quote, note))
@@ -153,6 +154,10 @@ export mutation start(user: User, edit db: State, edit tx: Tx, customer: Custome
     access.saved_answers(db, user, result) is some(saved) and saved.answers.size == 0
   }
 
+  claim if succeeds and tx.user_id == user.id {
+    access.saved_referral_ids(db, user, result)?.size == 0
+  }
+
   if db.quote_count(tx.user_id) >= max_quotes {
     fail calls.invalid(
       "An account can have up to {max_quotes.with_commas()} quotes. Delete some first."
@@ -199,6 +204,7 @@ export mutation set_answer(
   }
 
   claim leaves_the_rest(old db, db, user, id)
+  claim if tx.user_id == user.id { keeps_referrals(old db, db, user, id) }
   claim succeeds
     == (access.saved_answers(old db, user, id) is not none and is_offered and is_current)
   claim if succeeds and tx.user_id == user.id {
@@ -251,6 +257,7 @@ export mutation set_read(
   is_read: Bool,
 ) {
   claim leaves_the_rest(old db, db, user, id)
+  claim if tx.user_id == user.id { keeps_referrals(old db, db, user, id) }
   claim if tx.user_id == user.id {
     identical(access.saved_answers(db, user, id), access.saved_answers(old db, user, id))
   }
@@ -277,6 +284,7 @@ export mutation set_customer(
   change: Edit<Customer>,
 ) -> Customer {
   claim leaves_the_rest(old db, db, user, id)
+  claim if tx.user_id == user.id { keeps_referrals(old db, db, user, id) }
   claim if tx.user_id == user.id {
     identical(access.saved_answers(db, user, id), access.saved_answers(old db, user, id))
   }
@@ -302,6 +310,10 @@ spec fn leaves_the_rest(before: State, after: State, user: User, id: Str) -> Boo
   every other: Text {
     other == id or identical(after.quote_row(user, other), before.quote_row(user, other))
   }
+}
+
+spec fn keeps_referrals(before: State, after: State, user: User, id: Str) -> Bool {
+  identical(access.saved_referral_ids(after, user, id), access.saved_referral_ids(before, user, id))
 }
 
 fn customer_of(quote: Quote) -> Customer {

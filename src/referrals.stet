@@ -86,6 +86,20 @@ export mutation decide(
   ruling: Ruling,
   comment: Remark,
 ) {
+  claim succeeds
+    == ((old db).referral_row(id) is some(was)
+      and was.decision is none
+      and was.sender_id != tx.user_id
+      and (ruling is :approve or not names.tidy(comment).is_empty()))
+  claim if succeeds {
+    db.referral_row(id)?.decision is some(saved)
+      and saved.ruling == ruling
+      and saved.comment == comment
+  }
+
+  // It changes no answer, advice or tick.
+  claim db.has_all_but_referrals_of(old db) and db.has_other_referrals_of(old db, id)
+
   referral = find(staff, db, id)
   if referral.decision is some(first) {
     fail calls.invalid("{first.as_reason()}, and the first decision is final.")

@@ -3,6 +3,13 @@ part of quotes
 
 // What would be sent now, apart from the message.
 export query copy_to_send(user: User, db: State, id: Text) -> QuoteCopy {
+  // No answer that has stopped counting goes with it.
+  claim if succeeds {
+    access.saved_quote(db, user, id) is some(saved)
+      and identical(result, copy_of(db, user, saved))
+      and result.answers == questions.accepted(db.form, saved.saved_answers())
+  }
+
   copy_of(db, user, access.quote(db, user, id))
 }
 
@@ -30,6 +37,13 @@ export mutation refer(
   message: state.Remark,
 ) -> Text {
   claim leaves_the_rest(old db, db, user, id)
+
+  // Only the copy that was seen is sent, and only if the latest referral isn't waiting.
+  claim if succeeds {
+    access.saved_quote(old db, user, id) is some(was)
+      and seen.value == copy_of(old db, user, was).outline()
+      and latest_referral(old db, user, was)?.is_waiting() != true
+  }
 
   // It becomes the quote's latest, and the quote is otherwise as it was.
   claim if succeeds and tx.user_id == user.id {
@@ -73,6 +87,15 @@ export mutation refer(
 export mutation withdraw(user: User, edit db: State, edit tx: Tx, id: Text, referral_id: Text) {
   claim leaves_the_rest(old db, db, user, id)
 
+  // An agent can't bring back an old approval by dropping a later decision.
+  claim if succeeds and tx.user_id == user.id {
+    access.saved_referral_ids(old db, user, id) is some(was)
+      and access.saved_referral_ids(db, user, id) is some(now)
+      and was.last() == referral_id
+      and now == was[..was.size - 1]
+      and (old db).referral_row(referral_id)?.decision is none
+  }
+
   var quote = access.quote(db, user, id)
   if access.referral(db, user, referral_id).decision is some(decision) {
     fail calls.invalid("{decision.as_reason()}, so it can't be withdrawn.")
@@ -101,6 +124,17 @@ pub type Status = not_referred | waiting | approved | declined | more_needed | o
 pub data History { status: Status?, changes: Changes, entries: List<referrals.Entry> }
 
 export query history(user: User, db: State, id: Text) -> History {
+  claim if succeeds {
+    access.saved_quote(db, user, id) is some(saved)
+      and is_right_status(
+        result.status,
+        db.form,
+        notes.in_force(db),
+        saved,
+        latest_referral(db, user, saved),
+      )
+  }
+
   quote = access.quote(db, user, id)
   advised = guidance.advise(db.form, notes.in_force(db), quote.saved_answers())
   (status, changes) = status_of(db.form, advised, quote, latest_referral(db, user, quote))
@@ -114,6 +148,12 @@ fn entry_of(db: State, user: User, referral_id: Str) -> referrals.Entry {
 }
 
 fn latest_referral(db: State, user: User, quote: Quote) -> Referral? {
+  claim if quote.referral_ids.last() is some(id) and db.referral_row(id)?.sender_id == user.id {
+    identical(result, db.referral_row(id))
+  } else {
+    result is none
+  }
+
   db.own_referral(user.id, try quote.referral_ids.last())
 }
 
@@ -136,5 +176,31 @@ fn status_of(
       changes = referral.sent.changes(quote.customer_name, quote.address, form, advised)
       (some(if changes.is_empty() { :approved } else { :out_of_date }), changes)
     }
+  }
+}
+
+// Just one status is right for any quote.
+spec fn is_right_status(
+  status: Status?,
+  form: [Question],
+  in_force: [Note],
+  quote: Quote,
+  latest: Referral?,
+) -> Bool {
+  advised = guidance.advise(form, in_force, quote.saved_answers())
+  referral = latest else {
+    is_due = any note in advised.standing { note.advice.level is :refer }
+    return if is_due { status == :not_referred } else { status is none }
+  }
+
+  ruling = referral.decision?.ruling
+  fits = referral.sent.still_fits(quote.customer_name, quote.address, form, advised)
+  match status {
+    some(:approved) => ruling == :approve and fits
+    some(:out_of_date) => ruling == :approve and not fits
+    some(:declined) => ruling == :decline
+    some(:more_needed) => ruling == :ask_for_more
+    some(:waiting) => ruling is none
+    some(:not_referred) | none => false
   }
 }
