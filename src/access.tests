@@ -9,8 +9,9 @@ import ./main { play }
 import ./notes { aged, made_of, post_note, retitle, with_roof_form }
 import ./people { invited }
 import ./quotes { start_quote }
-import ./sample
-import ./sending { look, refer }
+import ./referrals { approve }
+import ./sample { with_sample }
+import ./sending { answer, look, refer, set_customer }
 
 // This fails if a user can see or change what's another's, or use what's only for underwriters. It
 // finds each export by itself, so whatever is meant to be shared has to be listed here.
@@ -58,12 +59,7 @@ test "nobody else can tell that an agent has a quote, or what's in it" with scen
     change(uma, 2, Pick.same_meaning, it => { it.prompt = "What is it made of?" })
     change(uma, 1, Pick.new_meaning, it => { it.prompt = "How old is the oldest roof?" })
     uma.send(Server.questionnaire.remove(Seen.of(question(uma, 2))))
-    for outsider in [copy bo, copy uma, signed_in("admin")] {
-      own = start_quote(outsider, "Pat")
-      sending = Server.quotes.refer(own, look(outsider, own), "")
-      _ = anonymous().post_call(sending)
-      _ = outsider.send(sending)
-    }
+    refer_their_own([copy bo, copy uma, signed_in("admin")])
 
     // The sample can only be loaded once the form is empty.
     uma.send(Server.notes.set_withdrawn(note_id, Seen.of(2), true))
@@ -73,6 +69,54 @@ test "nobody else can tell that an agent has a quote, or what's in it" with scen
     for outsider in [bo, signed_in("admin"), anonymous()] {
       _ = outsider.post_call(Server.sample.load())
     }
+  })
+}
+
+// two_worlds can't make up a copy to send, so each outsider has to show it one.
+fn refer_their_own(outsiders: [scenarios.TestClient]) {
+  for outsider in outsiders {
+    own = start_quote(outsider, "Pat")
+    sending = Server.quotes.refer(own, look(outsider, own), "")
+    _ = anonymous().post_call(sending)
+    _ = outsider.send(sending)
+  }
+}
+
+test "another agent can't tell that a quote was referred and approved" with scenarios {
+  set_time_limit(5m)
+  two_worlds.run(play, worlds => {
+    (uma, ann, bo) = (with_roof_form(), joined("ann"), joined("bo"))
+    id = start_quote(ann, "Pat", [(1, :number(90))])
+    _ = worlds.secretly(owner: ann, outsiders: [bo], () => {
+      approve(uma, refer(ann, id))
+      ann.post_call(Server.quotes.refer(id, look(ann, id), "Once more"))
+    })
+
+    refer_their_own([copy bo])
+    _ = bo.post_call(Server.sample.load())
+  })
+}
+
+test "an underwriter can't tell a withdrawal from a quote that was changed and deleted"
+    with scenarios {
+  set_time_limit(5m)
+  two_worlds.run(play, worlds => {
+    (uma, ann) = (with_sample(), joined("ann"))
+    (kept, id) = (start_quote(ann, "Sam", [(3, :number(5))]), start_quote(ann, "Pat"))
+    for it in [kept, id] { approve(uma, refer(ann, it)) }
+    waiting = refer(ann, id)
+    _ = worlds.secretly_either(
+      owner: ann,
+      outsiders: [uma],
+      () => {
+        answer(ann, kept, 3, Answer.number(50))
+        set_customer(ann, kept, "Lee", "14 Elm St")
+        ann.post_call(Server.quotes.delete(id, Seen.of(ann.send(Server.quotes.one(id)))))
+      },
+      () => ann.post_call(Server.quotes.withdraw(id, waiting)),
+    )
+
+    refer_their_own([copy uma])
   })
 }
 
