@@ -64,7 +64,7 @@ A *quote* is one customer's saved copy of the form, however few of its questions
 - The copy has the agent's name, the message, the customer, the form, the answers that count, and the standing and undecided notes. It doesn't say which quote it's of.
 - Sending is refused if the copy has changed since the agent looked at it. Any edit to the form counts, as does any to a note in the copy. A tick doesn't.
 - A quote can have one referral waiting, and an account 100. Withdrawing one erases it, so the one before it is the latest again.
-- Deleting a quote withdraws its waiting referral. Decided ones stay with the underwriters, and the agent is told so first. If one is sent or decided after they were asked, they're asked again.
+- Deleting a quote withdraws its waiting referral. Decided ones stay with the underwriters, and the agent is told so first. If that warning is no longer right when the deletion arrives, it's refused.
 - Referring and withdrawing count as working on a quote, and a decision doesn't.
 - Underwriters see waiting referrals oldest first, and decided ones latest decision first. Either list can be searched by the customer's name or address. The count in the navigation includes an underwriter's own, which they can't decide.
 - Decline and Ask for more need a comment with something visible in it. The first decision is final.
