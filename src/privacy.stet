@@ -166,12 +166,19 @@ pub fn writes_tell_nothing(
           and access.saved_quote(other, user, changed) is some(b) {
         prove identical(a.referral_ids, b.referral_ids)
         prove identical(a, b)
+        prove is_alike
       }
 
+      // A case at a time, since the search is slow and unsteady if it takes them together.
+      prove if first is :replied(:referred(_)) { is_alike }
+      prove if first is not :replied(_) { is_alike }
       prove if write is :refer(_, _, _) { is_alike }
       prove if write is :withdraw(_, _) { is_alike }
       prove if write is :delete(_, _) { is_alike }
       prove if write is :start(_) { is_alike }
+      prove if write is :set_answer(_, _, _, _) { is_alike }
+      prove if write is :set_read(_, _, _, _) { is_alike }
+      prove if write is :set_customer(_, _) { is_alike }
       prove is_alike
       prove every id: Text { identical(db.quote_row(user, id), other.quote_row(user, id)) }
       prove db.has_own_referrals_of(other, user.id) by { cases write }
