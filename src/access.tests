@@ -117,6 +117,8 @@ test "an underwriter can't tell a withdrawal from a quote that was changed and d
     )
 
     refer_their_own([copy uma])
+    added = uma.send(Server.questionnaire.add(asking("Pets")))
+    uma.send(Server.questionnaire.remove(Seen.of(question(uma, added))))
   })
 }
 
