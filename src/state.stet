@@ -217,7 +217,8 @@ pub State is saved_state.Stored {
 
     // Most changes leave the form alone, and needn't test it all again. A start has none before it.
     same_form = not before.form.is_empty() and after.has_form_of(before)
-    checks.guard_rule("the form is valid", same_form or after.has_valid_form())
+    form_is_valid = same_form or after.has_valid_form()
+    checks.guard_rule("the form is valid", form_is_valid)
 
     notes_fit = if same_form {
       notes.all_new_values(
@@ -235,6 +236,11 @@ pub State is saved_state.Stored {
       and notes.all_new_values(before.notes, note => note.advice.subject, _ => false)
     one_spelling = no_new_subject or after.all_spellings_agree()
     checks.guard_rule("no two subjects read the same", one_spelling)
+
+    // The proof for a start needs these steps.
+    prove if before.is_valid() and form_is_valid { after.has_valid_form() }
+    prove if not same_form and form_is_valid and notes_fit { after.is_valid() }
+    prove if not no_new_subject and one_spelling { after.spells_subjects_one_way() }
 
     // So the rows that a release starts on are valid too, whichever release saved them.
     proved require if before.is_valid() and checks.have_passed() { after.is_valid() }
