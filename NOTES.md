@@ -3,14 +3,13 @@
 A *quote* is one customer's saved copy of the form, however few of its questions are answered. A *referral* is a copy of a quote that its agent has sent to the underwriters, with their decision once there is one.
 
 ## Open questions
-- **Should rewriting a note spoil an approval?** It doesn't, unless its level rises to Refer or Decline. So a Refer note that stood in the copy can be retyped as a different rule, and the quote stays Approved. Posting that as a new note does spoil it.
-- **What should become of the waiting referrals of an agent who is disabled?** They stay, and only a decision takes them off the list.
+- **Should going back restore an answer whose question has a new meaning?** The ticket says that every question that's still on the form gets the copy's answer, but that would break rule 9, so this one is left as it is. So is one whose answer the form no longer offers, since the agent couldn't give it. Either leaves the quote Out of date.
 
 ## Rules that must always hold
 | Who | May |
 |-|-|
 | A visitor | Sign in, or set a password from a mailed link |
-| An agent | Read the form and the notes in force. Start, answer, rename, refer and delete their own quotes. Read their own referrals, and withdraw a waiting one |
+| An agent | Read the form and the notes in force. Start, answer, rename, refer and delete their own quotes. Read their own referrals, withdraw a waiting one, and go back to an approved one's answers |
 | An underwriter | All of that, change the form and the notes, read every referral, decide other people's, and invite or disable agents |
 | A lead underwriter | All of that, give out roles, and demote or disable anyone else. The first comes from the server's settings |
 
@@ -28,6 +27,7 @@ A *quote* is one customer's saved copy of the form, however few of its questions
 12. A quote never shows Approved unless another person, as an underwriter, approved its latest referral, and that approval isn't out of date.
 13. Nobody can alter a sent copy, or alter or remove a decided referral.
 14. A decision changes no answer, advice or tick.
+15. Going back to the approved answers makes all the changes that I was shown, or none, and changes no other answer or quote. Only I can do it to my quote, and nobody else can tell that I did.
 
 ## Other rules
 - People join only by invitation.
@@ -65,7 +65,9 @@ A *quote* is one customer's saved copy of the form, however few of its questions
 - Sending is refused if the copy has changed since the agent looked at it. Any edit to the form counts, as does any to a note in the copy. A tick doesn't.
 - A quote can have one referral waiting, and an account 100. Withdrawing one erases it, so the one before it is the latest again.
 - Deleting a quote withdraws its waiting referral. Decided ones stay with the underwriters, and the agent is told so first. If that warning is no longer right when the deletion arrives, it's refused.
-- Referring and withdrawing count as working on a quote, and a decision doesn't.
+- Referring, withdrawing and going back count as working on a quote, and a decision doesn't.
+- A disabled agent's waiting referrals stay until they're decided.
+- The message box and Send, and the comment box and the decision buttons, come after the copy's answers and standing notes, and before its undecided notes.
 - Underwriters see waiting referrals oldest first, and decided ones latest decision first. Either list can be searched by the customer's name or address. The count in the navigation includes an underwriter's own, which they can't decide.
 - Decline and Ask for more need a comment with something visible in it. The first decision is final.
 - A referral keeps its sender's and its decider's names as they were. A decision stands if its decider is later demoted or disabled.
@@ -74,4 +76,12 @@ A *quote* is one customer's saved copy of the form, however few of its questions
   - The customer's name or address differs from the copy's, even in case or spacing.
   - A question that's answered in the copy, and still on the form, has a different answer, none that counts, or a new meaning.
   - A Refer or Decline note stands that didn't stand in the copy at that level or a more serious one.
+- Rewriting a note doesn't spoil an approval, unless its level rises to Refer or Decline.
 - While an answer is being saved, an approved quote says "Checking…" in place of Approved.
+
+### Going back to the approved answers
+- The button is beside the reasons on an Out of date quote, while it has something to put back. With any other status, or nothing to put back, a request is refused.
+- It puts back the name and the address in the latest referral's copy, and the copy's answer to each question that's still on the form, has the same meaning and still offers that answer. Other answers, ticks and referrals stay, so the quote may still be Out of date.
+- The agent first sees each change, from what to what: the name, the address, and then the questions in the form's order. An answer that doesn't count is shown as Not answered. They're also told which questions can't be put back.
+- A confirmation is refused if that list has changed, and the agent is shown the new one. Any edit to a listed question counts, even moving a choice. A change that leaves the list alone doesn't.
+- A number or a pick that hadn't been entered is dropped if its question is put back.

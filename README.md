@@ -7,6 +7,8 @@ An insurance quote form that shows agents the advice that fits their answers so 
 
 An agent can refer a quote, which sends the underwriters a copy that never changes. They approve it, decline it or ask for more, and never see the quote itself. An approval shows as Out of date for as long as the quote no longer fits its copy.
 
+**Underwriters: post a different rule as a new note.** Rewriting a note doesn't spoil the approvals that were given while it stood, unless its level rises to Refer or Decline. A new note at either level does, wherever it stands.
+
 An underwriter who rewords a question or renames a choice has to say whether it still means the same. The app takes the underwriter's word for the meaning. With "Same meaning" the saved answers stay, and with "New meaning" agents ask again.
 
 NOTES.md has the rules, and what's still open.
