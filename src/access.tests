@@ -9,7 +9,8 @@ import ./main { play }
 import ./notes { aged, made_of, post_note, retitle, with_roof_form }
 import ./people { invited }
 import ./quotes { start_quote }
-import ./referrals { approve }
+import ./referrals { Ruling, approve }
+import ./restoring { go_back, look_back }
 import ./sample { with_sample }
 import ./sending { answer, look, refer, set_customer }
 
@@ -59,7 +60,8 @@ test "nobody else can tell that an agent has a quote, or what's in it" with scen
     change(uma, 2, Pick.same_meaning, it => { it.prompt = "What is it made of?" })
     change(uma, 1, Pick.new_meaning, it => { it.prompt = "How old is the oldest roof?" })
     uma.send(Server.questionnaire.remove(Seen.of(question(uma, 2))))
-    refer_their_own([copy bo, copy uma, signed_in("admin")])
+    refer_their_own([copy bo, copy uma], approver: signed_in("admin"))
+    refer_their_own([signed_in("admin")], approver: uma)
 
     // The sample can only be loaded once the form is empty.
     uma.send(Server.notes.set_withdrawn(note_id, Seen.of(2), true))
@@ -72,13 +74,19 @@ test "nobody else can tell that an agent has a quote, or what's in it" with scen
   })
 }
 
-// two_worlds can't make up a copy to send, so each outsider has to show it one.
-fn refer_their_own(outsiders: [scenarios.TestClient]) {
+// two_worlds can't make up a copy to send or a list to confirm, so each outsider has to show it
+// one.
+fn refer_their_own(outsiders: [scenarios.TestClient], approver: scenarios.TestClient) {
   for outsider in outsiders {
     own = start_quote(outsider, "Pat")
     sending = Server.quotes.refer(own, look(outsider, own), "")
     _ = anonymous().post_call(sending)
-    _ = outsider.send(sending)
+    approve(approver, outsider.send(sending))
+    set_customer(outsider, own, "Sam", "")
+    going_back = Server.quotes.go_back(own, look_back(outsider, own))
+    _ = anonymous().post_call(going_back)
+    outsider.send(going_back)
+    _ = refer(outsider, own)  // so that there's one to withdraw
   }
 }
 
@@ -92,7 +100,7 @@ test "another agent can't tell that a quote was referred and approved" with scen
       ann.post_call(Server.quotes.refer(id, look(ann, id), "Once more"))
     })
 
-    refer_their_own([copy bo])
+    refer_their_own([copy bo], approver: uma)
     _ = bo.post_call(Server.sample.load())
   })
 }
@@ -116,9 +124,30 @@ test "an underwriter can't tell a withdrawal from a quote that was changed and d
       () => ann.post_call(Server.quotes.withdraw(id, waiting)),
     )
 
-    refer_their_own([copy uma])
+    refer_their_own([copy uma], approver: signed_in("admin"))
     added = uma.send(Server.questionnaire.add(asking("Pets")))
     uma.send(Server.questionnaire.remove(Seen.of(question(uma, added))))
+  })
+}
+
+test "nobody else can tell that an agent went back to the approved answers" with scenarios {
+  set_time_limit(5m)
+  two_worlds.run(play, worlds => {
+    (uma, ann, bo) = (with_roof_form(), joined("ann"), joined("bo"))
+    id = start_quote(ann, "Pat", [(1, :number(90))])
+    approve(uma, refer(ann, id))
+    answer(ann, id, 1, none)
+    going_back = Server.quotes.go_back(id, look_back(ann, id))
+    _ = worlds.secretly(owner: ann, outsiders: [bo, uma], () => ann.post_call(going_back))
+
+    for outsider in [bo, uma] { _ = outsider.post_call(going_back) }
+    refer_their_own([copy bo, copy uma], approver: signed_in("admin"))
+    for it in [1, 2] {
+      uma.send(Server.questionnaire.remove(Seen.of(question(uma, it))))
+    }
+
+    uma.send(Server.sample.load())
+    _ = bo.post_call(Server.sample.load())
   })
 }
 
@@ -148,6 +177,15 @@ fn set_up_users(name: Str) -> Customer {
     referred = start_quote(agent, "{name} referred")
     agent.send(Server.quotes.withdraw(referred, refer(agent, referred, message: name)))
     _ = agent.send(Server.quotes.sent_copy(refer(agent, referred, message: name)))
+    approved = start_quote(agent, "{name} approved", [(1, :number(30))])
+    approve(admin, refer(agent, approved))
+    answer(agent, approved, 1, none)
+    go_back(agent, approved)
+    answer(agent, approved, 1, none)
+  }
+
+  for ruling in [Ruling.decline, :ask_for_more] {
+    admin.send(Server.referrals.decide(refer(user, start_quote(user, name)), ruling, "No"))
   }
 
   Customer {

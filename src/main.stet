@@ -39,6 +39,7 @@ claim never uses State.quote_row except [
   quotes.refer,
   quotes.withdraw,
   quotes.history,
+  quotes.go_back,
 ]
 
 // The same goes for a user's own referrals. The ways to other people's take `Staff`.
@@ -52,6 +53,7 @@ claim never uses State.own_referral except [
   quotes.withdraw,
   quotes.sent_copy,
   quotes.history,
+  quotes.go_back,
 ]
 
 claim never uses State.any_referral except [referrals.list, referrals.one, referrals.decide]

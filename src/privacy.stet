@@ -10,6 +10,7 @@ import calls { CallError, Edit, Seen }
 import error
 import server/backend { Tx, User }
 import ../share/copies { Outline }
+import ../share/going_back { WayBack }
 import ../share/questions { Answer }
 import ./access
 import ./notes
@@ -99,12 +100,13 @@ pub type Write =
   | delete(id: Text, seen: Seen<OpenQuote>)
   | refer(id: Text, seen: Seen<Outline>, message: state.Remark)
   | withdraw(id: Text, referral_id: Text)
+  | go_back(id: Text, seen: Seen<WayBack>)
 
 spec fn Write.quote_id(self) -> Text {
   match self {
     :start(_) => ""
     :set_answer(id, _, _, _) | :set_read(id, _, _, _) | :set_customer(id, _) | :delete(id, _) => id
-    :refer(id, _, _) | :withdraw(id, _) => id
+    :refer(id, _, _) | :withdraw(id, _) | :go_back(id, _) => id
   }
 }
 
@@ -123,6 +125,7 @@ fn send(user: User, edit db: State, edit tx: Tx, write: Write) -> Reply {
     :refer(id, seen, message) =>
       return :referred(quotes.refer(user, edit db, edit tx, id, seen, message))
     :withdraw(id, referral_id) => quotes.withdraw(user, edit db, edit tx, id, referral_id)
+    :go_back(id, seen) => quotes.go_back(user, edit db, edit tx, id, seen)
   }
 
   :done
@@ -179,6 +182,7 @@ pub fn writes_tell_nothing(
       prove if write is :set_answer(_, _, _, _) { is_alike }
       prove if write is :set_read(_, _, _, _) { is_alike }
       prove if write is :set_customer(_, _) { is_alike }
+      prove if write is :go_back(_, _) { is_alike }
       prove is_alike
       prove every id: Text { identical(db.quote_row(user, id), other.quote_row(user, id)) }
       prove db.has_own_referrals_of(other, user.id) by { cases write }

@@ -7,6 +7,8 @@ import server/backend { Tx, User }
 import ../share/advice { Level, Note }
 import ../share/conditions
 import ../share/copies { Changes, Outline, QuoteCopy }
+import ../share/going_back
+import ../share/going_back { WayBack }
 import ../share/guidance
 import ../share/guidance { Guidance }
 import ../share/questions

@@ -120,8 +120,14 @@ pub fn waiting_id(db: State, user: User, quote: Quote) -> Text? {
 
 pub type Status = not_referred | waiting | approved | declined | more_needed | out_of_date
 
-// `changes` says why it's out of date, and `entries` has the oldest first.
-pub data History { status: Status?, changes: Changes, entries: List<referrals.Entry> }
+// `changes` says why it's out of date, `way_back` is what `go_back` would do about that, and
+// `entries` has the oldest first.
+pub data History {
+  status: Status?,
+  changes: Changes,
+  way_back: WayBack,
+  entries: List<referrals.Entry>,
+}
 
 export query history(user: User, db: State, id: Text) -> History {
   claim if succeeds {
@@ -137,8 +143,14 @@ export query history(user: User, db: State, id: Text) -> History {
 
   quote = access.quote(db, user, id)
   advised = guidance.advise(db.form, notes.in_force(db), quote.saved_answers())
-  (status, changes) = status_of(db.form, advised, quote, latest_referral(db, user, quote))
-  History { status, changes, entries: quote.referral_ids.map(it => entry_of(db, user, it)) }
+  latest = latest_referral(db, user, quote)
+  (status, changes) = status_of(db.form, advised, quote, latest)
+  History {
+    status,
+    changes,
+    way_back: way_back_of(db.form, quote, latest),
+    entries: quote.referral_ids.map(it => entry_of(db, user, it)),
+  }
 }
 
 fn entry_of(db: State, user: User, referral_id: Str) -> referrals.Entry {
@@ -203,4 +215,34 @@ spec fn is_right_status(
     some(:waiting) => ruling is none
     some(:not_referred) | none => false
   }
+}
+
+// ## Going back to the approved answers
+
+// allow(mass-assignment): The list that was seen is only compared.
+export mutation go_back(user: User, edit db: State, edit tx: Tx, id: Text, seen: Seen<WayBack>) {
+  quote = access.quote(db, user, id)
+  way = way_back_of(db.form, quote, latest_referral(db, user, quote))
+  if way.is_empty() { fail calls.invalid("This quote has no approved answers to go back to now.") }
+  seen.check_unchanged(
+    way,
+    message: "The list has just changed, so nothing was put back. Look at it again.",
+  )
+
+  saved = going_back.with_changes(quote.saved_answers(), way.answers)
+  save(edit db, tx, id, Quote {
+    ..quote,
+    customer_name: way.name?.to else quote.customer_name,
+    address: way.address?.to else quote.address,
+    answers: saved.answers,
+    meanings: saved.meanings,
+  })
+}
+
+// This is empty unless the quote is Out of date, since one that's Approved fits its copy already.
+fn way_back_of(form: [Question], quote: Quote, latest: Referral?) -> WayBack {
+  referral = latest else return WayBack {}
+  if referral.decision?.ruling != :approve { return WayBack {} }
+  answers = questions.accepted(form, quote.saved_answers())
+  going_back.way_back(referral.sent, quote.customer_name, quote.address, form, answers)
 }

@@ -17,10 +17,10 @@ import ./notes
 
 with scenarios
 
-fn newest(agent: TestClient) -> Summary { copy agent.send(Server.quotes.list()).quotes[0] }
+pub fn newest(agent: TestClient) -> Summary { copy agent.send(Server.quotes.list()).quotes[0] }
 
 // Checks the agent's only quote, both by itself and in the list.
-fn expect_status(agent: TestClient, status: Status?, naming: [Str] = []) {
+pub fn expect_status(agent: TestClient, status: Status?, naming: [Str] = []) {
   listed = newest(agent)
   history = agent.send(Server.quotes.history(listed.id))
   changes = history.changes
