@@ -82,7 +82,7 @@ pub fn shows_status(tab: BrowserTab, status: Text) -> Bool {
   becomes_true(15s, () => tab.texts(css(".quote-status .badge")) == [status])
 }
 
-fn reasons(tab: BrowserTab) -> List<Text> { tab.texts(css(".referral-prompt li")) }
+pub fn reasons(tab: BrowserTab) -> List<Text> { tab.texts(css(".referral-prompt li")) }
 
 test "a Refer note prompts a referral, and the quote and the list follow it without a reload" {
   play(() => {

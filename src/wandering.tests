@@ -4,8 +4,9 @@ import server/scenarios
 import ./account { joined }
 import ./main { play }
 import ./quotes { start_quote }
+import ./restoring { with_pat_approved }
 import ./sample { with_sample }
-import ./sending { refer, start_pat }
+import ./sending { answer, refer, roof_age, start_pat }
 
 test "no screen breaks under random use" with scenarios, test_tabs {
   set_time_limit(5m)
@@ -25,5 +26,16 @@ test "no screen about referrals breaks under random use" with scenarios, test_ta
     _ = refer(uma, own)
     uma.open_tab(each("/quotes/{own}", "/quotes/{own}/refer", "/referrals/{anns}", "/referrals"))
       .run_random_steps(40)
+  })
+}
+
+test "going back doesn't break under random use" with scenarios, test_tabs {
+  set_time_limit(5m)
+  play(() => {
+    (_, ann, id) = with_pat_approved()
+    answer(ann, id, roof_age, none)
+    tab = ann.open_tab("/quotes/{id}")
+    tab.click("Go back to the approved answers")
+    tab.run_random_steps(40)
   })
 }

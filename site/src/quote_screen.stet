@@ -12,6 +12,7 @@ import ./answer_fields { Unentered }
 import ./badges { StatusBadge }
 import ./customer_forms { CustomerDialog }
 import ./form_panel { Reply, with_replies }
+import ./go_back_dialog { GoBackDialog }
 import ./layout { Shell }
 import ./referral_panel { ReferralHistory, ReferralPrompt }
 import ./workbench { Workbench }
@@ -31,6 +32,7 @@ view QuoteScreen(id: Text) at "/quotes/{id}" in Shell {
 
   var unentered: Unentered = Map()
   live unfinished = @book.form.first_where(question => @unentered.has(question.id))?.label
+  var is_going_back = false
 
   task keep_unentered {
     run while @unfinished is not none
@@ -75,8 +77,19 @@ view QuoteScreen(id: Text) at "/quotes/{id}" in Shell {
     view tick(note) {
       <ReadTick id={id} note={note} read_revision={@quote.read_revisions.get(note.id)}/>
     }
-    <ReferralPrompt id={id} history={@history}/>
+    <ReferralPrompt id={id} history={@history} on.go_back={@is_going_back = true}/>
   </Workbench>
+  if @is_going_back {
+    <GoBackDialog
+      id={id}
+      history={@history}
+      on.done={
+        for question_id in value { _ = @unentered.swap_remove(question_id) }
+        @is_going_back = false
+      }
+      on.close={@is_going_back = false}
+    />
+  }
   if not @history.entries.is_empty() { <ReferralHistory entries={@history.entries}/> }
 }
 

@@ -10,7 +10,7 @@ import ./badges { RulingBadge }
 import ./copy_card { CopyCard }
 
 // Where the quote stands, and what the agent can do about it.
-pub view ReferralPrompt(id: Text, history: History) {
+pub view ReferralPrompt(id: Text, history: History, on.go_back) {
   fn withdraw() {
     referral_id = copy (history.entries.last() else return).id
     if await dialog.confirm(
@@ -37,6 +37,9 @@ pub view ReferralPrompt(id: Text, history: History) {
         <p class="comment">"“{decision.comment}”"</p>
       }
     </div>
+    if not history.way_back.is_empty() {
+      <button class="small" on.click={on.go_back()}>"Go back to the approved answers"</button>
+    }
     if history.status == :waiting {
       <button class="small" on.click={await withdraw()}>"Withdraw referral"</button>
     } else {

@@ -1,0 +1,5 @@
+form { overflow-wrap: anywhere }
+p { margin: 0 }
+
+/* A name may differ only in its spacing. */
+b { color: var(--foreground); white-space: pre-wrap }
