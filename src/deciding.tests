@@ -102,3 +102,39 @@ test "decided ones come in pages, and a search finds one on any page" {
     expect tab.texts(css("tbody a")) == ["Sam 1", "Pat Jones"]
   })
 }
+
+// Checks that the controls are below the answers and the standing notes, and above all the others.
+fn expect_before_undecided(tab: BrowserTab, controls: [Text], undecided: Int) {
+  above = tab.bounding_boxes(css(".copy .answers, .copy [aria-label='Standing notes']"))
+  below = tab.bounding_boxes(css(".copy [aria-label='Undecided notes'] h3"))
+  expect above.size == 2 and below.size == undecided and below.all(it => it.height > 0.0)
+  for control in controls {
+    box = tab.bounding_box(control)
+    expect above.all(it => it.y + it.height <= box.y)
+      and below.all(it => box.y + box.height <= it.y)
+  }
+
+  expect not tab.overflows_horizontally(css("main"))
+}
+
+test "Send and the decisions come before the undecided notes, on a phone and on a desktop" {
+  play(() => {
+    (uma, ann) = (with_sample(), joined("ann"))
+    (id, undecided) = if each(true, false) {
+      (start_quote(ann, "Pat"), 13)
+    } else {
+      (start_pat(ann), 1)
+    }
+
+    width = each(390, 1280)
+    agent = ann.open_tab("/quotes/{id}/refer")
+    agent.resize(width, 800)
+    expect_before_undecided(agent, [css("textarea"), "Send this copy"], undecided)
+    agent.click("Send this copy")
+
+    tab = uma.open_tab("/referrals/{ann.send(Server.quotes.history(id)).entries[0].id}")
+    tab.resize(width, 800)
+    decline = css("button", text: "Decline")
+    expect_before_undecided(tab, [css("textarea"), "Ask for more", decline, "Approve"], undecided)
+  })
+}

@@ -1,5 +1,6 @@
 .copy { display: grid; grid-template-columns: repeat(auto-fit, minmax(min(24rem, 100%), 1fr)); gap: 1rem 1.5rem; align-items: start; overflow-wrap: anywhere }
 .copy > div { display: grid; gap: 1rem; min-width: 0 }
+.copy > .below { grid-column: 1 / -1; gap: 1.5rem }
 .stack { --gap: .625rem }
 h2 { margin: 0; font-size: 1.0625rem }
 dl { display: block; margin: 0; border: 1px solid var(--border); border-radius: var(--radius); background: var(--card) }

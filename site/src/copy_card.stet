@@ -5,7 +5,8 @@ import ./advice_panel { most_serious_first }
 import ./note_card { NoteCard }
 import ./wording
 
-pub view CopyCard(sent: QuoteCopy, message: Str) {
+// With `has_form`, `children` is drawn before the undecided notes, since there may be hundreds.
+pub view CopyCard(sent: QuoteCopy, message: Str, has_form: Bool = false, children: view()) {
   <div class="copy">
     <div>
       <dl class="heading">
@@ -32,9 +33,14 @@ pub view CopyCard(sent: QuoteCopy, message: Str) {
     </div>
     <div>
       <CopiedNotes label="Standing notes" notes={sent.standing} sent={sent} is_quiet={false}/>
-      <CopiedNotes label="Undecided notes" notes={sent.undecided} sent={sent} is_quiet={true}/>
+      if not has_form { <UndecidedNotes sent={sent}/> }
     </div>
+    if has_form { <div class="below">children()<UndecidedNotes sent={sent}/></div> }
   </div>
+}
+
+view UndecidedNotes(sent: QuoteCopy) {
+  <CopiedNotes label="Undecided notes" notes={sent.undecided} sent={sent} is_quiet={true}/>
 }
 
 view Line(label: Str, text: Str) {

@@ -20,29 +20,30 @@ view ReferScreen(id: Text) at "/quotes/{id}/refer" in Shell {
       "The underwriters get just this copy, which never changes. They can't see the quote itself."
     </p>
   </hgroup>
-  <CopyCard sent={@shown} message={@message.text()}/>
-  <form
-    edits={edit @message}
-    key={id}
-    on.submit={
-      _ = await Server.quotes.refer(id, @decision.seen, form)
-      form.reset()
-      toasts.show("Sent to the underwriters.", kind: :success)
-      router.replace("/quotes/{id}")
-    }
-  >
-    <div><label>"Message (optional)" <textarea value={edit @message}></textarea></label></div>
-    <footer>
-      <button
-        type="button"
-        on.click={
-          form.reset()
-          router.push("/quotes/{id}")
-        }
-      >
-        "Cancel"
-      </button>
-      <button class="primary">"Send this copy"</button>
-    </footer>
-  </form>
+  <CopyCard sent={@shown} message={@message.text()} has_form={true}>
+    <form
+      edits={edit @message}
+      key={id}
+      on.submit={
+        _ = await Server.quotes.refer(id, @decision.seen, form)
+        form.reset()
+        toasts.show("Sent to the underwriters.", kind: :success)
+        router.replace("/quotes/{id}")
+      }
+    >
+      <div><label>"Message (optional)" <textarea value={edit @message}></textarea></label></div>
+      <footer>
+        <button
+          type="button"
+          on.click={
+            form.reset()
+            router.push("/quotes/{id}")
+          }
+        >
+          "Cancel"
+        </button>
+        <button class="primary">"Send this copy"</button>
+      </footer>
+    </form>
+  </CopyCard>
 }
