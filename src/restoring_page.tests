@@ -186,3 +186,16 @@ test "an answer that's still on its way is never undone unseen" {
     expect saved_answer(ann, id, roof_age) == :number(11) and listed(tab).size == 2
   })
 }
+
+test "a list that's longer than the screen opens at its top" {
+  play(() => {
+    (_, ann, id) = with_pat_approved()
+    for question_id in 1..=9 { answer(ann, id, question_id, none) }
+    tab = ann.open_tab("/quotes/{id}")
+    tab.resize(390, 400)
+    tab.click(button)
+    expect listed(tab).size == 7 and tab.bounding_box(css("dialog h2")).y > 0.0
+    tab.click(confirm)
+    expect shows_status(tab, "Approved")
+  })
+}

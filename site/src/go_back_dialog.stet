@@ -22,7 +22,8 @@ pub view GoBackDialog(id: Text, history: History, on.done: List<Int>, on.close) 
         await on.done(put_back)
       }
     >
-      <h2>"Go back to the approved answers?"</h2>
+      // With the focus on Cancel, a long list would open at its end.
+      <h2 tabindex="-1" autofocus>"Go back to the approved answers?"</h2>
       if @way.is_empty() {
         <p>"There's nothing to put back now."</p>
       } else {
