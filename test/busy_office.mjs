@@ -2,7 +2,8 @@
 // Fills the built server with the longest form, 300 notes and 1,000 quotes for one agent, and checks
 // that the list of quotes, which works out the advice for each, is still right and still quick.
 // Then it sends as many of the longest referrals as can wait, has a colleague approve them, and
-// fills the account, which can still list its quotes, so as to delete some.
+// fills the account, which can still list its quotes, so as to delete some. Last, it goes back to
+// the approved answers with the longest list of changes that there can be.
 import assert from "node:assert/strict";
 import { spawn } from "node:child_process";
 import { setTimeout as sleep } from "node:timers/promises";
@@ -95,6 +96,42 @@ async function referAndApprove(quotes) {
   await signIn(login.email);
 }
 
+// The list holds each question whole, and has to fit in a request.
+async function goBackOnLargestForm(id) {
+  const longest = (size, n) => `${n}${"𠮷".repeat(size - `${n}`.length)}`;
+  const book = await call("notes/guidebook");
+  for (const note of book.notes) {
+    await call("notes/set_withdrawn", { id: note.id, revision: note.revision, is_withdrawn: true });
+    await call("notes/delete", { id: note.id, revision: note.revision + 1 });
+  }
+  for (const seen of book.form) await call("questionnaire/remove", { seen });
+
+  const choice = Array.from({ length: 60 }, (_, n) => ({ id: n + 1, label: longest(40, n) }));
+  for (let n = 0; n < questionCount; n++) {
+    const fields = { label: longest(40, n), prompt: longest(200, n), hint: longest(300, n), kind: { choice } };
+    await call("questionnaire/add", { fields });
+  }
+
+  const { form } = await call("notes/guidebook");
+  const answerAll = async answer => {
+    for (const question of form) await call("quotes/set_answer", { id, question_id: question.id, meaning: 0, answer });
+  };
+  await answerAll({ choice: 1 });
+  const sent = await refer(id);
+  await signIn("uma@example.com");
+  await call("referrals/decide", { id: sent, ruling: "approve", comment: "" });
+  await signIn(login.email);
+  await answerAll({ choice: 60 });
+
+  const started = performance.now();
+  const seen = (await call("quotes/history", { id })).way_back;
+  await call("quotes/go_back", { id, seen });
+  const kilobytes = Math.round(Buffer.byteLength(JSON.stringify(seen)) / 1000);
+  console.log(`went back by a list of ${kilobytes} KB in ${Math.round(performance.now() - started)} ms`);
+  assert.equal(seen.answers.length, questionCount);
+  assert.equal((await call("quotes/history", { id })).status, "approved");
+}
+
 const env = { ...process.env, SMTP: "log", ADMIN_EMAIL: login.email, ADMIN_PASSWORD: login.password };
 const server = spawn(PROGRAM, { env, timeout: 120_000 });
 for (const output of [server.stdout, server.stderr]) output.on("data", chunk => { printed += chunk; });
@@ -123,6 +160,7 @@ try {
   const full = (await call("quotes/list")).quotes;
   assert.equal(full.length, maxQuotes);
   assert.equal(full.filter(quote => quote.status === "approved").length, maxWaiting);
+  await goBackOnLargestForm(full[0].id);
 } finally {
   server.kill();
 }
