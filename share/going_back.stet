@@ -15,7 +15,11 @@ pub data WayBack {
   answers: List<AnswerChange> = [],
 }
 
-pub fn WayBack.is_empty(self) -> Bool { @name is none and @address is none and @answers.is_empty() }
+pub fn WayBack.is_empty(self) -> Bool {
+  claim result == (self == WayBack {})
+
+  @name is none and @address is none and @answers.is_empty()
+}
 
 // `answers` are the quote's that count under today's `form`.
 pub fn way_back(
@@ -25,11 +29,35 @@ pub fn way_back(
   form: [Question],
   answers: Answers,
 ) -> WayBack {
+  claim is_change(result.name, customer_name, sent.customer_name)
+  claim is_change(result.address, address, sent.address)
+  claim result.answers.map(it => it.question) == form.filter(it => comes_back(sent, it, answers))
+  claim if form.all_distinct(it => it.id) { result.answers.all_distinct(it => it.question.id) }
+  claim every it in result.answers {
+    it.from == answers.get(it.question.id) and sent.answers.get(it.question.id) == it.to
+  }
+
   WayBack {
     name: text_change(customer_name, sent.customer_name),
     address: text_change(address, sent.address),
     answers: form.filter_map(question => answer_change(sent, question, answers)),
   }
+}
+
+spec fn is_change(change: TextChange?, now: Str, approved: Str) -> Bool {
+  if change is some(it) {
+    it.from == now and it.to == approved and now != approved
+  } else {
+    now == approved
+  }
+}
+
+spec fn comes_back(sent: QuoteCopy, question: Question, answers: Answers) -> Bool {
+  sent.answers.get(question.id) is some(approved)
+    and answers.get(question.id) != approved
+    and question.kind.accepts(approved)
+    and questions.find(sent.form, question.id) is some(asked)
+    and asked.meaning == question.meaning
 }
 
 fn text_change(from: Str, to: Str) -> TextChange? {
@@ -46,9 +74,45 @@ fn answer_change(sent: QuoteCopy, question: Question, answers: Answers) -> Answe
 }
 
 pub fn with_changes(take saved: SavedAnswers, changes: [AnswerChange]) -> SavedAnswers {
+  claim makes_just(changes, old saved, result)
+
   for change in changes {
     saved.set(change.question.id, change.question.meaning, change.to)
   }
 
   saved
+}
+
+// Whether each listed question has its listed answer, under its listed meaning, and no other
+// differs.
+pub spec fn makes_just(changes: [AnswerChange], was: SavedAnswers, now: SavedAnswers) -> Bool {
+  (every id: Int {
+    if every it in changes { it.question.id != id } {
+      now.answers.get(id) == was.answers.get(id) and now.meaning_of(id) == was.meaning_of(id)
+    }
+  })
+    and if changes.all_distinct(it => it.question.id) {
+      every it in changes {
+        now.answers.get(it.question.id) == it.to
+          and now.meaning_of(it.question.id) == it.question.meaning
+      }
+    }
+}
+
+// The harm, said without the rule: no question is left without an answer that it had, and what the
+// customer said to one meaning never counts for another. Nor is anything left to put back.
+pub proof fn does_no_harm(sent: QuoteCopy, form: [Question], saved: SavedAnswers) {
+  require form.all_distinct(question => question.id)
+
+  spec was = questions.accepted(form, saved)
+  spec changes = way_back(sent, "", "", form, was).answers
+  spec now = questions.accepted(form, with_changes(saved, changes))
+  claim every question in form {
+    now.get(question.id) == was.get(question.id)
+      or (now.has(question.id)
+        and now.get(question.id) == sent.answers.get(question.id)
+        and questions.find(sent.form, question.id)?.meaning == question.meaning)
+  }
+
+  claim every question in form { not comes_back(sent, question, now) }
 }

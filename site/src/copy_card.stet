@@ -35,7 +35,9 @@ pub view CopyCard(sent: QuoteCopy, message: Str, has_form: Bool = false, childre
       <CopiedNotes label="Standing notes" notes={sent.standing} sent={sent} is_quiet={false}/>
       if not has_form { <UndecidedNotes sent={sent}/> }
     </div>
-    if has_form { <div class="below">children()<UndecidedNotes sent={sent}/></div> }
+    if has_form {
+      <div class="below">children()<UndecidedNotes sent={sent}/></div>
+    }
   </div>
 }
 

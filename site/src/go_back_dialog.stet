@@ -59,11 +59,17 @@ pub view GoBackDialog(id: Text, history: History, on.done: List<Int>, on.close) 
 }
 
 view CustomerLine(label: Str, change: TextChange?) {
-  if change is some(it) { <Line label={label} from={quoted(it.from)} to={quoted(it.to)}/> }
+  if change is some(it) {
+    <Line label={label} from={quoted(it.from)} to={quoted(it.to)}/>
+  }
 }
 
-fn quoted(text: Str) -> Text { if text.is_empty() { "None" } else { "“{text}”" } }
+fn quoted(text: Str) -> Text {
+  if text.is_empty() { "None" } else { "“{text}”" }
+}
 
 view Line(label: Str, from: Str, to: Str) {
-  <li><div>{label} <span class="second-line">" from " <b>{from}</b> " to " <b>{to}</b></span></div></li>
+  <li>
+    <div>{label} <span class="second-line">" from " <b>{from}</b> " to " <b>{to}</b></span></div>
+  </li>
 }

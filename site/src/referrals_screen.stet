@@ -110,7 +110,11 @@ view ReferralScreen(id: Text) at "/referrals/{id}" in UnderwriterShell {
     <p>"This is the copy as it was sent, with the advice of that day."</p>
   </hgroup>
   <Outcome entry={@referral.entry}/>
-  <CopyCard sent={@referral.sent} message={@referral.entry.message} has_form={@referral.entry.decision is none}>
+  <CopyCard
+    sent={@referral.sent}
+    message={@referral.entry.message}
+    has_form={@referral.entry.decision is none}
+  >
     if @referral.is_own {
       <p class="alert">"You sent this referral, so another underwriter has to decide it."</p>
     } else {
