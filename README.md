@@ -5,7 +5,7 @@ An insurance quote form that shows agents the advice that fits their answers so 
 - **Agents** keep a quote for each customer. Beside the form they see the notes that apply, those that still might, and what each is waiting for. Their list of quotes shows which have advice that they haven't read.
 - **Underwriters** set up the form and post the notes. While they write one, they see which others it will override. A change reaches open quotes without a reload.
 
-An agent can refer a quote, which sends the underwriters a copy that never changes. They approve it, decline it or ask for more, and never see the quote itself. An approval shows as Out of date for as long as the quote no longer fits its copy.
+An agent can refer a quote, which sends the underwriters a copy that never changes. They approve it, decline it or ask for more, and never see the quote itself. An approval shows as Out of date for as long as the quote no longer fits its copy. The agent can then go back to the approved answers, after seeing what that will change.
 
 **Underwriters: post a different rule as a new note.** Rewriting a note doesn't spoil the approvals that were given while it stood, unless its level rises to Refer or Decline. A new note at either level does, wherever it stands.
 
@@ -30,6 +30,8 @@ Open http://127.0.0.1:8081 and sign in, as the first lead underwriter. Under For
 - If a note applies, it or a note that overrides it is among those that stand.
 - No unanswered question has more undecided notes depending on it than the one to ask next, and a tie goes to the earlier on the form. For any notes that can be saved, there's one to ask exactly as long as a note is undecided.
 - A quote stops fitting a copy exactly when its customer differs, a question that the copy answers and the form still has no longer has that answer and meaning, or a Refer or Decline note stands that didn't stand in the copy at that level or above. Just those questions and notes are named.
+- The list for going back to a copy has the name and the address if they differ, and then, in the form's order, just the questions that the copy answers differently, that have the same meaning and that still offer its answer. Each goes from what counts now to what's in the copy.
+- On any form that can be saved, making those changes leaves no question without an answer that it had, makes no answer count for another meaning, and leaves no answer to put back.
 
 These for every mutation, including any that's added later (src/state.stet). Each is also checked on every change:
 - Only underwriters change the form or the notes, and nobody changes someone else's quotes.
@@ -55,6 +57,7 @@ These of what the server sends and accepts (src/notes.stet, src/questionnaire.st
 - A copy has just the answers that count. It's only sent if it's the one that the agent saw, going by each note's id and revision, and if the quote's latest referral isn't waiting.
 - A new quote has no referrals. Referring adds one as the latest, and withdrawing takes off only the latest, while it's undecided. Answering, ticking and editing the customer keep them as they were.
 - An underwriter's decision is accepted exactly when the referral is waiting, is someone else's, and has any comment that it needs. It's saved as it was sent, and changes nothing but that referral.
+- Only an Out of date quote is offered that list for going back, and it's for the latest referral's copy. Going back is accepted exactly when the quote is the caller's, and the list that they saw is still the one on offer and isn't empty. It makes all of those changes, counts as working on the quote, and keeps its other answers, its ticks and its referrals. A refusal changes nothing.
 
 And that nobody learns anything of someone else's quotes, whatever their role, but for what's sent to the underwriters (src/privacy.stet):
 - Each query and mutation about one's quotes and referrals gives the same reply or refusal, whatever quotes and referrals other people have and however many, and changes nothing but its caller's own.
@@ -76,15 +79,15 @@ And that nobody learns anything of someone else's quotes, whatever their role, b
 - **Tested:** that the other valid changes are accepted and saved as they were sent, such as editing a note or the form, or ticking a note as read. So is the editor's preview of which notes can apply together.
 - **Tested:** that a rewording with no pick is refused, and that other edits need none.
 - **Tested:** that a referral or a withdrawal that's allowed is accepted, and that the copy has the right names, form and notes. So are a quote's list of referrals, the way that it says a question has changed, the warning before it's deleted, and the underwriters' lists, count and search.
-- **Tested as well as proved:** the guidance, against a model that tries every possible customer, and privacy, by playing the same scene on the whole server with and without someone's quotes or referrals, and with a withdrawal in place of a deletion.
+- **Tested as well as proved:** the guidance, against a model that tries every possible customer, and privacy, by playing the same scene on the whole server with and without someone's quotes, referrals or going back, and with a withdrawal in place of a deletion.
 - **Tested:** everything on the screens, including lost replies, two people at once and restarts. The page runs the proved code in share/, but what it passes to that and what it draws aren't proved.
 
-`stet test --scripts` runs it all. That includes 1,000 quotes against 300 notes on the built server, where an agent's list takes about 0.2 s with five answers in each. With all 40 answered it's 0.3 s, and 3 s if a hundred notes apply on each of three subjects. A full account of 10,000 takes about 7 s with five answers in each, if the 300 notes have two conditions each, and a request is stopped at 10 s. The list works out every quote's advice afresh, and an open one does so after anyone's save, so far larger ones would need paging on the server.
+`stet test --scripts` runs it all. That includes 1,000 quotes against 300 notes on the built server, where an agent's list takes about 0.2 s with five answers in each. With all 40 answered it's 0.3 s, and 3 s if a hundred notes apply on each of three subjects. A full account of 10,000 takes about 7 s with five answers in each, if the 300 notes have two conditions each, and a request is stopped at 10 s. The list works out every quote's advice afresh, and an open one does so after anyone's save, so far larger ones would need paging on the server. The longest list for going back is about 0.5 MB, and takes about 30 ms to fetch and confirm.
 
 Each referral holds its own form and notes, in memory, and decided ones are kept for good. One takes about 16 KB with the sample and the longest message and comment, and 0.8 MB if 300 notes of the greatest length are in it. Searching 10,000 takes about 20 ms. A withdrawn one can stay in the store's files for a day, and in any backup.
 
 ## Reading the code
-- share/ is the reasoning, which both the server and the page run. Read questions, conditions, narrowing, guidance and copies, in that order.
+- share/ is the reasoning, which both the server and the page run. Read questions, conditions, narrowing, guidance, copies and going_back, in that order.
 - src/ is the server. state.stet has the saved data and its rules, access.stet says who may see what, and privacy.stet proves that quotes stay private. referring.stet is the agent's side of a referral, and referrals.stet the underwriters'.
 - site/src/ is the page. workbench.stet puts the advice beside the form.
 
@@ -93,7 +96,8 @@ The page uses Stet's look, data tables, sortable list, dialogs, menus, tabs, toa
 - widgets/tabs for the phone's switch between those sides, since on a wide screen both show and neither is a tab's panel.
 - widgets/range_slider, since a condition needs exact and open ends.
 - extra/tree_view for overrides, since a note can override several others.
-- extra/diff_view for why an approval is out of date, since only some differences count, and they aren't lines of text.
+- extra/diff_view for why an approval is out of date, since only some differences count, and they aren't lines of text. The same goes for what going back will change.
+- extra/data_table for that list of changes, since each is a short sentence, and none may be sorted, filtered or paged out of sight.
 - The combobox's MultiSelect for a condition's choices, since an underwriter needs to see the ones left out too.
 
 ## Putting it online
