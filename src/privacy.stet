@@ -185,7 +185,12 @@ pub fn writes_tell_nothing(
       prove if write is :go_back(_, _) { is_alike }
       prove is_alike
       prove every id: Text { identical(db.quote_row(user, id), other.quote_row(user, id)) }
-      prove db.has_own_referrals_of(other, user.id) by { cases write }
+      spec has_same_referrals = db.has_own_referrals_of(other, user.id)
+      prove if write is :refer(_, _, _) { has_same_referrals }
+      prove if write is :withdraw(_, _) { has_same_referrals }
+      prove if write is :delete(_, _) { has_same_referrals }
+      prove if write is :go_back(_, _) { has_same_referrals }
+      prove has_same_referrals by { cases write }
     }
   }
 
