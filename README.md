@@ -21,57 +21,82 @@ It needs Stet, and Node 22.15 or later.
 Open http://127.0.0.1:8081 and sign in, as the first lead underwriter. Under Form, add your questions, or load a made-up homeowners form to try it with. Under People, invite everyone else. With no mail settings, their links are printed in the terminal.
 
 ## What's proved
-`stet prove` shows these for every form, set of notes and set of answers (share/):
-- A note applies exactly when every one of its conditions has an answer that passes, and is ruled out exactly when an answer fails one. So filling in a blank never overturns either verdict. A range includes both of its ends.
-- A saved answer counts exactly when the form still offers it, and it was given to its question's present meaning. One that was given to an earlier meaning never makes a note apply, and never rules one out.
-- The order of a question's choices makes no difference to which answers count, or to which notes stand, are overridden, are undecided or are ruled out.
-- Conditions fit the form exactly when each is on a different question, names only answers that are offered, lists at most 60, and is met by some of those but not by all. On any form that can be saved, some customer then meets them all.
-- A note that applies is overridden exactly when a narrower one on its subject applies too. For any notes that can be saved, "narrower" means exactly that every customer who meets its conditions meets the other's, and some customer meets only the other's.
-- If a note applies, it or a note that overrides it is among those that stand.
-- No unanswered question has more undecided notes depending on it than the one to ask next, and a tie goes to the earlier on the form. For any notes that can be saved, there's one to ask exactly as long as a note is undecided.
-- A quote stops fitting a copy exactly when its customer differs, a question that the copy answers and the form still has no longer has that answer and meaning, or a Refer or Decline note stands that didn't stand in the copy at that level or above. Just those questions and notes are named.
-- The list for going back to a copy has the name and the address if they differ, and then, in the form's order, just the questions that the copy answers differently, that have the same meaning and that still offer its answer. Each goes from what counts now to what's in the copy.
-- On any form that can be saved, making those changes leaves no question without an answer that it had, makes no answer count for another meaning, and leaves no answer to put back.
+`stet prove` shows that these rules always hold. They're about the server and the reasoning in share/. The screens are only tested, and "Where the proofs stop" has the other gaps.
 
-These for every mutation, including any that's added later (src/state.stet). Each is also checked on every change:
-- Only underwriters change the form or the notes, and nobody changes someone else's quotes.
-- Every note fits the form, even a withdrawn one. Each question has its own id, and two or more answers.
+A note *stands* when it applies and nothing overrides it. It's *undecided* while it neither applies nor is ruled out. A saved answer *counts* when the advice uses it, and a *tick* marks a note as read.
+
+### The advice
+The claims are in share/, src/notes.stet and src/quotes.stet.
+- A note applies exactly when the answers meet all of its conditions, and is ruled out exactly when an answer fails one. A blank does neither, so filling one in never overturns either verdict. A range includes both of its ends.
+- A saved answer counts exactly when the form still offers it, and its question has had no new meaning since. An answer to an earlier meaning never makes a note apply, and never rules one out.
+- A note that applies is overridden exactly when a narrower one on its subject applies too. "Narrower" means that every customer who meets its conditions meets the other's, and some customer meets only the other's.
+- If a note applies, either it stands or a note that overrides it does.
+- The question to ask next is the unanswered one that the most undecided notes depend on. A tie goes to the earlier on the form. There's one to ask exactly as long as a note is undecided.
+- Moving a question's choices changes neither which answers count, nor which notes stand, are overridden, are undecided or are ruled out.
+- The advice comes from just the notes that aren't withdrawn, and those are the only ones on an agent's Notes page.
+
+### The form and the notes
+The claims are in src/state.stet, src/notes.stet, src/questionnaire.stet and share/conditions.stet.
+- Only underwriters change the form or the notes.
+- Each question has its own id, and two or more possible answers. It keeps its type and its unit, and never goes back to an earlier meaning. The id of a removed question or choice is never used again.
+- Every note fits the form, even a withdrawn one. That means that each condition is on a different question, names only answers that are offered, lists at most 60, and is met by some answers but not by all. So some customer meets them all.
+- A new note is accepted if it has a subject and fits the form.
 - No two subjects read the same, as "Roof" and "roof " do.
-- No new quote takes an account over 10,000.
-- Only its sender adds or removes a referral, and no new one takes an account over 100 waiting.
-- A sent copy and its message never change, and a decided referral is never changed or removed.
-- A decision is only made by an underwriter who didn't send the referral, and is saved under their id.
-- A question keeps its type and its unit, and never goes back to an earlier meaning. Once a question or a choice has been removed, its id is never offered again.
 - No single edit gives a choice the name that another of its question's choices had.
-- Each change to a note raises its revision, and a note's id is never used again, so an earlier tick can't count for it. Only a withdrawn note can be deleted.
+- When an edit changes a question's wording, short name, hint or choices' names, its saved answers only go on counting if the underwriter picked Same meaning.
+- A rewording with New meaning gives a new revision to just the notes that have a condition on that question, and changes nothing else in them. Any other edit of a question leaves its meaning and the notes alone. Either way, it keeps its place and the other questions don't change.
+- Each change to a note gives it a new revision, and a note's id is never used again. So a tick for an earlier revision doesn't count.
+- Withdrawing or reinstating a note keeps what it says. Editing a note never withdraws or reinstates it. Only a withdrawn note can be deleted.
 
-These of what the server sends and accepts (src/notes.stet, src/questionnaire.stet, src/quotes.stet, src/referring.stet, src/referrals.stet):
-- The advice comes from just the notes that aren't withdrawn, and an agent's library has no others.
-- An agent's list has each of their quotes. For each, it gives the most serious level among the notes that stand, how many of those are unread, how many notes are undecided and their most serious level, how many questions are answered, and the question to ask next.
-- A new note that has a subject and fits the form is accepted. So is any answer that the form offers, unless it's sent for another meaning of its question. It's saved with that meaning, and leaves the quote's other answers alone.
-- An answer only goes on counting through a change to its question's wording, short name, hint or choices' names if the underwriter picked Same meaning.
-- A rewording with New meaning gives the question a new one, and a new revision to just the notes that have a condition on it, which otherwise stay as they were. Any other edit, such as moving choices, leaves the meaning and the notes alone. The question keeps its place, and the others don't change.
-- A quote can be started exactly when the account has fewer than 10,000. A new quote has no answers, and one that's opened is sent as it was saved. Editing its customer or ticking a note keeps its answers, and no change to one quote touches the agent's others.
-- Withdrawing or reinstating a note keeps what it says, and an edit does neither.
-- A quote's status, by itself and in the list, is that of its latest referral. It's Approved exactly when that was approved and the quote still fits its copy, and Out of date exactly when it was approved and doesn't. With no referral, it's Not referred exactly while a Refer note stands.
-- A copy has just the answers that count. It's only sent if it's the one that the agent saw, going by each note's id and revision, and if the quote's latest referral isn't waiting.
-- A new quote has no referrals. Referring adds one as the latest, and withdrawing takes off only the latest, while it's undecided. Answering, ticking and editing the customer keep them as they were.
-- An underwriter's decision is accepted exactly when the referral is waiting, is someone else's, and has any comment that it needs. It's saved as it was sent, and changes nothing but that referral.
-- Only an Out of date quote is offered that list for going back, and it's for the latest referral's copy. Going back is accepted exactly when the quote is the caller's, and the list that they saw is still the one on offer and isn't empty. It makes all of those changes, counts as working on the quote, and keeps its other answers, its ticks and its referrals. A refusal changes nothing.
+### Quotes
+The claims are in src/state.stet and src/quotes.stet.
+- Nobody changes someone else's quotes, and a change to one quote never touches the agent's others.
+- A quote can be started exactly when the account has fewer than 10,000. It starts with no answers and no referrals.
+- Any answer that the form offers is saved, unless it was given to another meaning of its question. The quote's other answers stay as they were.
+- Editing the customer or ticking a note keeps a quote's answers. Both of those, and answering, keep its referrals.
+- Opening a quote gives its customer, answers and ticks as they were saved.
+- An agent's list has each of their quotes. For each, it has the right numbers of answers, unread notes and undecided notes, and the right question to ask next. It also has the most serious level that stands, and the most serious that's undecided.
 
-And that nobody learns anything of someone else's quotes, whatever their role, but for what's sent to the underwriters (src/privacy.stet):
-- Each query and mutation about one's quotes and referrals gives the same reply or refusal, whatever quotes and referrals other people have and however many, and changes nothing but its caller's own.
-- Referring adds one referral, which has just the copy, the message, the sender and the time. Withdrawing and deleting the quote each remove just its waiting one, if it has one. No other work on a quote changes any referral.
-- No export outside src/quotes.stet can read or count the quotes through State's present functions, which the compiler checks (src/main.stet). That includes rewording a question, loading the sample, and all of the underwriters' Referrals page. Likewise, only that page's exports can read other people's referrals.
+### Referrals
+The claims are in src/state.stet, src/referring.stet, src/referrals.stet and share/copies.stet.
+- Only its sender sends or withdraws a referral. A quote can't be referred while its latest referral is waiting.
+- A new referral becomes its quote's latest. Only the latest can be withdrawn, and only until it's decided.
+- A copy has just the answers that count. Once it's sent, it and its message never change.
+- A copy is only sent if it matches the one that the agent saw. That the match covers every part of the copy is only tested.
+- An account can't have more than 100 referrals waiting. Counting them is only tested.
+- A decision is accepted exactly when it's from an underwriter who didn't send the referral, the referral is waiting, and there's a comment if one is needed.
+- The ruling and the comment are saved as they were given, under the decider's account, and nothing else changes. A decided referral is never changed or removed.
+- A quote's status, on its screen and in the list, is that of its latest referral. With no referral, it's Not referred exactly while a Refer note stands.
+- If the latest referral was approved, the quote is Out of date while any of these is true, and is otherwise Approved:
+  - The customer's name or address differs from the copy's.
+  - A question that the copy answers, and that's still on the form, no longer has that answer and that meaning.
+  - A Refer or Decline note stands that didn't stand in the copy at that level or a more serious one.
+
+### Going back to the approved answers
+The claims are in share/going_back.stet and src/referring.stet.
+- Only an Out of date quote is offered a list of changes. Each change goes from what counts now to what's in the latest referral's copy.
+- The list has the name and the address if they differ. Then, in the form's order, it has each question whose answer in the copy isn't the one that counts now. It leaves out a question that has a new meaning, or that no longer offers the copy's answer.
+- Going back is accepted exactly when the quote is the agent's own, and the list that they confirmed is still right and isn't empty. A refusal changes nothing.
+- It makes all of the listed changes, and counts as working on the quote. The other answers, the ticks and the referrals stay.
+- It never leaves an answered question unanswered, and never makes an answer count for another meaning. Afterward there's no answer left to put back.
+
+### Privacy
+Nobody learns anything of someone else's quotes, whatever their role, except for what's sent to the underwriters. The claims are in src/privacy.stet and src/main.stet.
+- A request about your own quotes or referrals gets the same reply, whatever quotes and referrals other people have. It changes nothing but your own.
+- Referring adds one referral, with just the copy that's offered for sending, the message, the sender and the time. Withdrawing it, or deleting its quote, removes just the waiting referral. No other work on a quote changes any referral.
+- No other request can read or count quotes, not even rewording a question or opening the underwriters' Referrals page. Only that page's requests can read other people's referrals.
 
 ### Where the proofs stop
-- They take the store's word for who is calling and in what role, and for what its tables hold. They're about calls that return, so they don't rule out a panic.
-- That the privacy proof has every export in src/quotes.stet is only tested, by src/privacy.tests, which looks for each one's call in the proof's text. Nothing stops a function that's added to State from counting the quotes or the referrals.
-- The privacy proof doesn't cover how long a reply takes or what Stet's own server adds, such as sessions and new ids. That a new quote's id doesn't count other people's is only tested, and a referral's comes from the same function.
-- Which names read the same is up to share/names.stet, as is which comments are blank. That is only tested. A letter from another alphabet, such as a Cyrillic "о", counts as different.
-- What the words mean isn't covered. If an underwriter picks Same meaning for "Metal" retyped as "Thatch", every metal roof becomes a thatch one.
-- Choices that were removed before the server began to list them aren't known to it. Only the page's random ids keep those from being used again.
-- Data that another release saved is checked as this one starts: that the form is valid, that the notes fit it, and that each subject has one spelling.
+- **Who is calling.** The proofs take Stet's word for who is calling and in what role, and for what's in the store.
+- **Calls that don't finish.** They don't rule out a panic, or a request that takes too long. A large list of quotes can time out (REVIEWS.md).
+- **What words mean.** If an underwriter picks Same meaning for "Metal" retyped as "Thatch", every metal roof becomes a thatch one, and an approved quote stays Approved.
+- **Which names read the same,** and which comments are blank. That's up to share/names.stet, which is only tested. "Wind/hail" and "Wind / hail" count as different, and so does a letter from another alphabet, such as a Cyrillic "о".
+- **What else is in a copy.** Only its answers are proved, and its names, form and notes are tested. That nothing in a referral or its id says which quote it's of isn't proved.
+- **Whose name is shown.** A referral shows the names that its sender and its decider had chosen at the time, and anyone can choose a colleague's.
+- **Ticks and reasons.** That a tick is saved for just the revision that the agent saw is only tested. The reasons for Out of date are worked out by proved code, but that the server passes them on is only tested.
+- **Other ways to learn of a quote.** The privacy proof doesn't cover how long a reply takes, or what Stet's server adds, such as sessions and new ids. That a new quote's id doesn't count other people's is only tested, and a referral's id is made in the same way.
+- **Code that's added later.** The rules in src/state.stet cover any new mutation, and are also checked on every change. The privacy proof has to be extended by hand: src/privacy.tests fails if it leaves out an export of src/quotes.stet. Nothing stops a new function on State from counting quotes or referrals.
+- **Data from an earlier release.** It's only checked as this one starts: that the form is valid, that the notes fit it, and that each subject has one spelling. The server doesn't know of choices that were removed before it began to list them, so only the page's random ids keep those from being used again.
 
 ## What's only checked or tested
 - **Checked on every change:** that only underwriters set someone else's name.
