@@ -1,6 +1,8 @@
 // An underwriter writes notes, through the page. The form and the other notes are sample.stet's.
 import test_tabs { BrowserTab, css }
 import server/scenarios { becomes_true, wait }
+import ../share/advice { Advice }
+import ../share/conditions { Condition, Range }
 import ./account { joined, sign_in_by_form, signed_in }
 import ./advising { standing }
 import ./answering { open_quote }
@@ -47,6 +49,41 @@ test "an underwriter sees what a note will override, and it reaches an open quot
     wait(40s)
     expect tab.address() == "/notes" and tab.is_visible("In force (14)")
     expect standing(agent) == ["Too many claims"]
+  })
+}
+
+test "a subject that differs only in its spaces or its quotation marks joins the earlier one" {
+  set_time_limit(2m)
+  play(() => {
+    (first, second) = each(
+      ("Wind/hail", "Wind / hail"),
+      ("Roof - age", "Roof–age"),
+      ("“As is”", "„As is“"),
+      ("“Q”", "« Q »"),
+      ("Owner's risk", "Owner´s risk"),
+    )
+
+    uma = with_sample()
+    conditions = [Condition { question: 3, test: :range(Range { low: 5 }) }].list()
+    _ = uma.send(Server.notes.post(Advice {
+      subject: first,
+      level: :decline,
+      title: "No",
+      conditions,
+    }))
+
+    tab = uma.open_tab("/notes/new")
+    tab.type("Subject", second)
+    tab.type("Headline", "Fine")
+    tab.click(css("[type=radio][value=inform]"))
+    add_condition(tab, "Roof age")
+    tab.type("Roof age from", "5")
+    tab.type("Roof age up to", "12")
+    expect relations(tab)[0] == "Overrides “No”."
+    expect relations(tab)[1].starts_with("This overrides a more serious note")
+    tab.click("Post")
+    expect tab.texts(css(".subject > h2")).filter(it => it == first or it == second) == [first]
+    expect standing(open_quote(uma, [(3, :number(10))])) == ["Fine"]
   })
 }
 

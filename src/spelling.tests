@@ -81,3 +81,25 @@ test "subjects that read differently stay apart" {
 test "a subject with nothing to see in it is blank" {
   expect subjects.usual_spelling(" {invisibles[each(0..invisibles.size)]}", []) is none
 }
+
+test "a space between two letters or digits counts, and so do accents and other alphabets" {
+  (known, typed) = each(
+    ("Re cover", "Recover"),
+    ("Resume", "Résumé"),
+    ("Zone 1 2", "Zone 12"),
+    ("Wind/hail", "Wind hail"),
+    ("Flood", "Flo\u{43e}d"),
+    ("नई छत की जाँच", "नई छत कीजाँच"),
+    ("Zoe¨", "Zoë"),
+    ("'Q'", "“Q”"),
+  )
+
+  expect subjects.usual_spelling(typed, [known]) == typed
+}
+
+test "two choices can't differ only in the spaces round a slash" {
+  var db = empty_state()
+  expect questionnaire.append(edit db, asking("Peril", one_of([
+    "Wind/hail", "Wind / hail",
+  ]))) fails e and e.message == "Two of the choices are the same."
+}
