@@ -1,5 +1,6 @@
 // Names that read the same count as the same, however they were typed or pasted. The claims take
 // the code's word for which those are, so these tests draw many ways to write one.
+import ../share/names
 import ../share/subjects
 import ./questionnaire { asking, one_of }
 import ./state { empty_state }
@@ -102,4 +103,67 @@ test "two choices can't differ only in the spaces round a slash" {
   expect questionnaire.append(edit db, asking("Peril", one_of([
     "Wind/hail", "Wind / hail",
   ]))) fails e and e.message == "Two of the choices are the same."
+}
+
+// ## Any name, however it's spaced and quoted
+
+// Each row is one thing to a reader, in all the ways to write it.
+const words: List<Text> = ["roof Roof", "12 １２", "é É e\u{301}", "की", "屋根"]
+
+const signs: List<Text> = [
+  "' ‘ ’ ‚ ‛ ʼ ´ ` ‹ › \u{ff07} \u{ff40} \u{1ffd}",
+  "\" “ ” „ \u{201f} « » \u{ff02}",
+  "- – — −",
+  "/ \u{ff0f}",
+  "&",
+  "(",
+  ".",
+  "$",
+]
+
+const gaps: List<Text> = ["", " ", "  ", "\u{a0}", "\u{202f}", " \u{200b} "]
+
+data Piece { row: u8, way: u8, gap_before: u8 }
+
+// Returns the name as it's typed, and in its plainest form.
+fn written(pieces: [Piece]) -> (Text, Text) {
+  var typed = "", plainest = "", follows_word = false
+  for piece in pieces {
+    row = Int(piece.row) % (words.size + signs.size)
+    (ways, gap) = ((words + signs)[row].words().list(), gaps[Int(piece.gap_before) % gaps.size])
+    typed.add("{gap}{ways[Int(piece.way) % ways.size]}")
+    if follows_word and row < words.size and not gap.is_empty() { plainest.add(" ") }
+    plainest.add(ways[0])
+    follows_word = row < words.size
+  }
+
+  (typed, plainest)
+}
+
+test "names are the same exactly when they have the same words and signs, and the same word breaks" (
+  pieces: List<Piece>,
+  at: u8,
+  replacement: Piece,
+) {
+  (typed, plainest) = written(pieces)
+  expect names.are_same(typed, plainest)
+
+  var edited = copy pieces
+  if edited.is_empty() {
+    edited.push(replacement)
+  } else {
+    edited[Int(at) % pieces.size] = replacement
+  }
+
+  (retyped, now) = written(edited)
+  expect names.are_same(typed, retyped) == (plainest == now)
+}
+
+test "each way to write a sign is the same, with or without spaces round it" {
+  for row in signs {
+    ways = row.words().list()
+    for way in ways {
+      for gap in gaps { expect names.are_same("a{gap}{way}{gap}1", "a{ways[0]}1") }
+    }
+  }
 }
