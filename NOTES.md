@@ -22,7 +22,7 @@ A *quote* is one customer's saved copy of the form, however few of its questions
 7. The question to ask next is the unanswered one that the most undecided notes depend on.
 8. A change to the form never breaks a note.
 9. A saved answer never comes to mean something else. One that was given before its question got a new meaning never makes a note apply, and never rules one out, whatever edits follow. A question keeps its type and its unit for good, and the id of a removed question or choice is never used again. No edit passes a choice's name to another choice.
-10. Subjects that read the same are one subject, with one spelling. That ignores case, spacing, invisible characters, and the style of a letter, a quotation mark or a dash. Accents count.
+10. Subjects that read the same are one subject, with one spelling. That ignores case, invisible characters, and the style of a letter, a quotation mark or a dash. A space counts only between two letters or digits. The marks ' ‘ ’ ‚ ‛ ʼ ´ \` ‹ › are all one, and so are " “ ” „ ‟ « ». Accents and other alphabets count.
 11. Moving a question's choices changes nobody's answers, advice or ticks.
 12. A quote never shows Approved unless another person, as an underwriter, approved its latest referral, and that approval isn't out of date.
 13. Nobody can alter a sent copy, or alter or remove a decided referral.
@@ -34,7 +34,7 @@ A *quote* is one customer's saved copy of the form, however few of its questions
 - Nobody inherits the quotes of an agent who leaves.
 - A quote shows today's advice, and not that of the day that it was saved.
 - There's one form, of up to 40 questions. Each is a yes or no, one of 2 to 60 choices, or a whole number between two limits.
-- Two questions can't have names that read the same, and nor can two of a question's choices.
+- Two questions can't have names that read the same, and nor can two of a question's choices. That goes by rule 10 too. If an earlier release saved such a pair, it stays, and an edit of its question is refused until one is renamed.
 - A note has at most one condition on each question, and a range includes both of its ends. A note with no conditions is for every customer.
 - A condition is refused if no answer meets it, if every answer does, or if it names one that the form doesn't offer. So is a change to the form that would do that to any note, even a withdrawn one.
 - "Narrower" goes by the form's limits, so "at most 9" and "0 to 9" are the same when 0 is the lowest answer. Notes with the same conditions, or ones that only overlap, are both shown.

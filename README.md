@@ -90,7 +90,7 @@ Nobody learns anything of someone else's quotes, whatever their role, except for
 - **Who is calling.** The proofs take Stet's word for who is calling and in what role, and for what's in the store.
 - **Calls that don't finish.** They don't rule out a panic, or a request that takes too long. A large list of quotes can time out (REVIEWS.md).
 - **What words mean.** If an underwriter picks Same meaning for "Metal" retyped as "Thatch", every metal roof becomes a thatch one, and an approved quote stays Approved.
-- **Which names read the same,** and which comments are blank. That's up to share/names.stet, which is only tested. "Wind/hail" and "Wind / hail" count as different, and so does a letter from another alphabet, such as a Cyrillic "о".
+- **Which names read the same,** and which comments are blank. That's up to share/names.stet, which is only tested. Accents and other alphabets count, so "Resume" and "Résumé" are two names, and so are "Flood" and "Flood" with a Cyrillic "о".
 - **What else is in a copy.** Only its answers are proved, and its names, form and notes are tested. That nothing in a referral or its id says which quote it's of isn't proved.
 - **Whose name is shown.** A referral shows the names that its sender and its decider had chosen at the time, and anyone can choose a colleague's.
 - **Ticks and reasons.** That a tick is saved for just the revision that the agent saw is only tested. The reasons for Out of date are worked out by proved code, but that the server passes them on is only tested.
@@ -137,4 +137,4 @@ For a hosting service, run `stet release --verify --target x86_64-linux-gnu` and
 
 Once a question has been given a new meaning, a release from before there were meanings won't start on the data. Don't force it to, since the old answers would count again. Nor can you go back to a release from before there were referrals, once one has been sent.
 
-A release doesn't start if its checks fail on the saved data, and its log names the rule. Earlier releases could save one subject in two spellings that read the same, as with a no-break space, a soft hyphen or a curly apostrophe. Notes then shows its heading twice, perhaps under Withdrawn. Retype the subject in the earlier release, and then upgrade.
+A release doesn't start if its checks fail on the saved data, and its log names the rule. Earlier releases could save one subject in two spellings that read the same, as with "Wind/hail" and "Wind / hail", a no-break space, a soft hyphen or another style of quotation mark. Notes then shows its heading twice, perhaps under Withdrawn. Retype the subject in the earlier release, and then upgrade.
