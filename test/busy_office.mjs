@@ -5,37 +5,14 @@
 // fills the account, which can still list its quotes, so as to delete some. Last, it goes back to
 // the approved answers with the longest list of changes that there can be.
 import assert from "node:assert/strict";
-import { spawn } from "node:child_process";
-import { setTimeout as sleep } from "node:timers/promises";
+import { withOffice } from "./support/office.mjs";
 
-const { PROGRAM, URL: base } = process.env;
 const [questionCount, subjectCount, notesPerSubject, quoteCount] = [40, 30, 10, 1000];
 const maxQuotes = 10_000;
-const login = { email: "lead@example.com", password: "a-long-test-password" };
 const maxWaiting = 100;
 const longestRemark = "é".repeat(2000);
-let cookie = "";
-let printed = "";
-
-async function call(name, args = {}) {
-  const reply = await fetch(`${base}/_calls/${name}`, {
-    method: "POST",
-    headers: { "content-type": "application/json", origin: base, cookie, "idempotency-key": crypto.randomUUID() },
-    body: JSON.stringify(args),
-  });
-  const text = await reply.text();
-  assert.ok(reply.ok, `${name}: ${reply.status} ${text}`);
-  cookie ||= reply.headers.getSetCookie().map(line => line.split(";")[0]).join("; ");
-  return text && JSON.parse(text);
-}
-
-async function waitUntilServing() {
-  for (let tries = 0; tries < 300; tries++) {
-    if (await fetch(`${base}/healthz`).then(reply => reply.ok, () => false)) return;
-    await sleep(100);
-  }
-  assert.fail("the server didn't start");
-}
+let lead, uma;
+const call = (name, args) => lead.call(name, args);
 
 // Subject n has a ladder of notes on question n, each narrower than the one before.
 async function addAdvice() {
@@ -56,7 +33,7 @@ async function addAdvice() {
 async function addQuote(n) {
   const id = await call("quotes/start", { customer: { name: `Customer ${n}` } });
   for (let question = 1; question <= 5; question++) {
-    await call("quotes/set_answer", { id, question_id: question, meaning: 0, answer: { number: 50 } });
+    await lead.answer(id, question, { number: 50 });
   }
 }
 
@@ -68,32 +45,16 @@ async function refer(id) {
   return call("quotes/refer", { id, seen, message: longestRemark });
 }
 
-async function signIn(email) {
-  cookie = "";
-  await call("account/sign_in", { ...login, email });
-}
-
-// The server prints its mail, which has the invitation's link.
-async function addUnderwriter(email) {
-  await call("people/invite", { name: "Uma", email, role: "underwriter" });
-  const code = () => printed.match(/\/reset#([\w.-]+)/)?.[1];
-  for (let tries = 0; tries < 300 && !code(); tries++) await sleep(100);
-  await call("reset/set_password", { code: code(), password: login.password });
-}
-
 async function referAndApprove(quotes) {
   const sent = [];
   for (const { id } of quotes.slice(0, maxWaiting)) sent.push(await refer(id));
   await assert.rejects(refer(quotes[maxWaiting].id), /up to 100 referrals waiting/);
 
-  await addUnderwriter("uma@example.com");
-  await signIn("uma@example.com");
-  assert.equal(await call("referrals/waiting_count"), maxWaiting);
-  assert.equal((await call("referrals/one", { id: sent[0] })).sent.undecided.length, 250);
-  for (const id of sent) await call("referrals/decide", { id, ruling: "approve", comment: longestRemark });
-  const found = await call("referrals/list", { is_decided: true, query: { search: "customer" } });
+  assert.equal(await uma.call("referrals/waiting_count"), maxWaiting);
+  assert.equal((await uma.call("referrals/one", { id: sent[0] })).sent.undecided.length, 250);
+  for (const id of sent) await uma.call("referrals/decide", { id, ruling: "approve", comment: longestRemark });
+  const found = await uma.call("referrals/list", { is_decided: true, query: { search: "customer" } });
   assert.equal(found.total, maxWaiting);
-  await signIn(login.email);
 }
 
 // The list holds each question whole, and has to fit in a request.
@@ -114,13 +75,11 @@ async function goBackOnLargestForm(id) {
 
   const { form } = await call("notes/guidebook");
   const answerAll = async answer => {
-    for (const question of form) await call("quotes/set_answer", { id, question_id: question.id, meaning: 0, answer });
+    for (const question of form) await lead.answer(id, question.id, answer);
   };
   await answerAll({ choice: 1 });
   const sent = await refer(id);
-  await signIn("uma@example.com");
-  await call("referrals/decide", { id: sent, ruling: "approve", comment: "" });
-  await signIn(login.email);
+  await uma.call("referrals/decide", { id: sent, ruling: "approve", comment: "" });
   await answerAll({ choice: 60 });
 
   const started = performance.now();
@@ -132,12 +91,8 @@ async function goBackOnLargestForm(id) {
   assert.equal((await call("quotes/history", { id })).status, "approved");
 }
 
-const env = { ...process.env, SMTP: "log", ADMIN_EMAIL: login.email, ADMIN_PASSWORD: login.password };
-const server = spawn(PROGRAM, { env, timeout: 120_000 });
-for (const output of [server.stdout, server.stderr]) output.on("data", chunk => { printed += chunk; });
-try {
-  await waitUntilServing();
-  await call("account/sign_in", login);
+await withOffice(async office => {
+  [lead, uma] = [office.lead, await office.invite("Uma", "underwriter")];
   await addAdvice();
   for (let n = 0; n < quoteCount; n += 20) {
     await Promise.all(Array.from({ length: 20 }, (_, i) => addQuote(n + i)));
@@ -161,6 +116,4 @@ try {
   assert.equal(full.length, maxQuotes);
   assert.equal(full.filter(quote => quote.status === "approved").length, maxWaiting);
   await goBackOnLargestForm(full[0].id);
-} finally {
-  server.kill();
-}
+});
