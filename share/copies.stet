@@ -1,7 +1,6 @@
 // The copy of a quote that an agent sends to the underwriters, and how the quote can come to differ
 // from it.
 import ./advice { Level, Note }
-import ./guidance { Guidance }
 import ./questions
 import ./questions { Answers, Question }
 
@@ -44,23 +43,24 @@ pub fn Changes.is_empty(self) -> Bool {
   not @name and not @address and @questions.is_empty() and @notes.is_empty()
 }
 
-// `advised` is the quote's guidance under today's `form`.
+// `answers` are the quote's that count under today's `form`, and `standing` the notes that stand.
 pub fn QuoteCopy.changes(
   self,
   customer_name: Str,
   address: Str,
   form: [Question],
-  advised: Guidance,
+  answers: Answers,
+  standing: [Note],
 ) -> Changes {
-  claim result.is_empty() == @still_fits(customer_name, address, form, advised)
+  claim result.is_empty() == @still_fits(customer_name, address, form, answers, standing)
   claim result.name == (customer_name != @customer_name) and result.address == (address != @address)
   claim every question: Question {
     (any it in result.questions { it.question == question })
-      == (form.has(question) and not @has_same_answer(question, advised.answers))
+      == (form.has(question) and not @has_same_answer(question, answers))
   }
 
   claim every note: Note {
-    result.notes.has(note) == (advised.standing.has(note) and not @covers(note))
+    result.notes.has(note) == (standing.has(note) and not @covers(note))
   }
 
   Changes {
@@ -68,9 +68,9 @@ pub fn QuoteCopy.changes(
     address: address != @address,
     questions: form.filter_map(question => ChangedQuestion {
       question,
-      how: try @change_to(question, advised.answers),
+      how: try @change_to(question, answers),
     }),
-    notes: advised.standing.filter(note => {
+    notes: standing.filter(note => {
       rank = Int(note.advice.level)
       rank <= Int(Level.refer)
         and not @standing.any(was => was.id == note.id and Int(was.advice.level) <= rank)
@@ -91,12 +91,13 @@ pub spec fn QuoteCopy.still_fits(
   customer_name: Str,
   address: Str,
   form: [Question],
-  advised: Guidance,
+  answers: Answers,
+  standing: [Note],
 ) -> Bool {
   customer_name == @customer_name
     and address == @address
-    and (every question in form { @has_same_answer(question, advised.answers) })
-    and every note in advised.standing { @covers(note) }
+    and (every question in form { @has_same_answer(question, answers) })
+    and every note in standing { @covers(note) }
 }
 
 spec fn QuoteCopy.has_same_answer(self, question: Question, answers: Answers) -> Bool {

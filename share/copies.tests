@@ -45,7 +45,7 @@ fn after(make_edit: fn(edit Today), first_level: Level = :refer) -> List<Text> {
 
   make_edit(edit today)
   now = guidance.advise(today.form, today.notes, today.saved)
-  changes = sent.changes(today.name, today.address, today.form, now)
+  changes = sent.changes(today.name, today.address, today.form, now.answers, now.standing)
   var named = changes.questions.map(it => Text(it.question.label))
     + changes.notes.map(it => Text(it.advice.title))
   if changes.name { named.push("name") }

@@ -1,6 +1,6 @@
 // Sorts the notes by what a customer's answers make of them, and picks the question to ask next.
-// The page runs this after each answer, and the server runs it for the list of quotes.
-import ./advice { Note }
+// The page runs `advise` after each answer, and the server uses an Adviser for the list of quotes.
+import ./advice { Level, Note }
 import ./conditions { Condition, Verdict }
 import ./narrowing
 import ./questions { Answer, Answers, Question, SavedAnswers }
@@ -98,11 +98,101 @@ pub fn next_question(form: [Question], undecided: [Note], answers: Answers) -> Q
     }
   }
 
-  form
-    .filter(
-      question => not answers.has(question.id) and count_waiting_on(undecided, question.id) > 0
-    )
-    .min_by(question => -count_waiting_on(undecided, question.id))
+  waiting = form.map(it => if answers.has(it.id) { 0 } else { count_waiting_on(undecided, it.id) })
+  most_waited_on(form, waiting)
+}
+
+// `waiting` has a count for each question.
+fn most_waited_on(form: [Question], waiting: [Int]) -> Question? {
+  best = try waiting.find_min_by(count => -count)
+  if waiting[best] > 0 { form[best] } else { none }
+}
+
+// ## Many customers at once
+// Whether one note overrides another is the same for every customer, and costs far more to find out
+// than whether it applies. So for a list of quotes, that's found out just once.
+
+pub type Adviser {
+  pub readonly form: [Question],
+  pub readonly notes: [Note],
+  overriders: List<List<Int>>,  // for each note, the positions of those that override it
+}
+  claim @overriders.size == @notes.size
+  claim every wide in 0..@notes.size {
+    every narrow: Int {
+      @overriders[wide].has(narrow)
+        == (0 <= narrow < @notes.size and overrides(@form, @notes[narrow], @notes[wide]))
+    }
+  }
+
+pub fn Adviser.new(form: [Question], notes: [Note]) -> Adviser {
+  claim identical(result.form, form) and identical(result.notes, notes)
+
+  positions = List.filled_by(notes.size, at => at)
+  overriders = notes.map(wide => positions.filter(at => overrides(form, notes[at], wide)))
+  Adviser { form, notes, overriders }
+}
+
+// The parts of a Guidance that a list needs. It's made without copying every note.
+pub data Outlook {
+  answers: Answers,
+  standing: List<Note>,
+  undecided_levels: List<Level>,
+  next: Question?,
+}
+
+pub fn Adviser.outlook(self, saved: SavedAnswers) -> Outlook {
+  spec guidance = advise(@form, @notes, saved)
+  claim identical(result.answers, guidance.answers) and result.standing == guidance.standing
+  claim result.undecided_levels == guidance.undecided.map(note => note.advice.level)
+  claim result.next == guidance.next
+
+  answers = questions.accepted(@form, saved)
+  verdicts = @notes.map(note => verdict(note, answers))
+  var standing = List<Note>(), undecided = List<read Note>()
+  spec applying = @notes.filter(it => verdict(it, answers) is :met)
+  for at, note in @notes {
+    invariant standing == @notes[..at]
+      .filter(it => verdict(it, answers) is :met)
+      .filter(it => not applying.any(other => overrides(@form, other, it)))
+    invariant undecided == @notes[..at].filter(it => verdict(it, answers) is :undecided)
+
+    prove @overriders[at].any(other => verdicts[other] is :met)
+      == applying.any(other => overrides(@form, other, note))
+    if verdicts[at] is :undecided {
+      undecided.push(note)
+    } else if verdicts[at] is :met and not @overriders[at].any(other => verdicts[other] is :met) {
+      standing.push(note)
+    }
+  }
+
+  waiting = @form.map(question => {
+    if answers.has(question.id) { return 0 }
+    undecided.count(note => note.advice.depends_on(question.id))
+  })
+
+  prove undecided == guidance.undecided
+  prove every at in 0..@form.size {
+    waiting[at]
+      == if answers.has(@form[at].id) {
+        0
+      } else {
+        count_waiting_on(guidance.undecided, @form[at].id)
+      }
+  }
+
+  prove identical(waiting, @form.map(it => if answers.has(it.id) {
+    0
+  } else {
+    count_waiting_on(guidance.undecided, it.id)
+  }))
+
+  Outlook {
+    answers,
+    standing,
+    undecided_levels: undecided.map(note => note.advice.level),
+    next: most_waited_on(@form, waiting),
+  }
 }
 
 // ## What must never happen

@@ -97,6 +97,10 @@ test "the guidance is what trying every customer gives" (
   expect guidance.overridden == beaten and guidance.ruled_out == impossible
   expect guidance.standing == certain.filter(it => not beaten.has(it))
   expect guidance.undecided == notes.filter(it => not certain.has(it) and not impossible.has(it))
+
+  outlook = Adviser(form, notes).outlook(saved)
+  expect outlook.standing == guidance.standing and outlook.next == guidance.next
+  expect outlook.undecided_levels.size == guidance.undecided.size
 }
 
 fn is_for(drawn: Note, customer: Answers) -> Bool {

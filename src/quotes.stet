@@ -10,9 +10,9 @@ import ../share/copies { Changes, Outline, QuoteCopy }
 import ../share/going_back
 import ../share/going_back { WayBack }
 import ../share/guidance
-import ../share/guidance { Guidance }
+import ../share/guidance { Adviser }
 import ../share/questions
-import ../share/questions { Answer, Question, SavedAnswers }
+import ../share/questions { Answer, Answers, Question, SavedAnswers }
 import ./access
 import ./account
 import ./notes
@@ -54,30 +54,26 @@ pub data QuoteList { question_count: Int, quotes: List<Summary> }
 
 export query list(user: User, db: State) -> QuoteList {
   claim succeeds and result.question_count == db.form.size
-  claim succeeds
-    and result.quotes == access.quotes(db, user).map(
-      ((id, quote)) => summarize(
-        db.form,
-        notes.in_force(db),
-        id,
-        quote,
-        latest_referral(db, user, quote),
-      )
-    )
+  claim succeeds and result.quotes == summaries(Adviser(db.form, notes.in_force(db)), db, user)
 
   in_force = notes.in_force(db)
-  quotes = access.quotes(db, user)
-    .map(((id, quote)) => summarize(db.form, in_force, id, quote, latest_referral(db, user, quote)))
-  QuoteList { question_count: db.form.size, quotes }
+  QuoteList {
+    question_count: db.form.size,
+    quotes: summaries(Adviser(db.form, in_force), db, user),
+  }
 }
 
-fn summarize(
-  form: [Question],
-  in_force: [Note],
-  id: Str,
-  quote: Quote,
-  latest: Referral?,
-) -> Summary {
+fn summaries(adviser: Adviser, db: State, user: User) -> List<Summary> {
+  claim result == access.quotes(db, user)
+    .map(((id, quote)) => summarize(adviser, id, quote, latest_referral(db, user, quote)))
+
+  access.quotes(db, user)
+    .map(((id, quote)) => summarize(adviser, id, quote, latest_referral(db, user, quote)))
+}
+
+fn summarize(adviser: Adviser, id: Str, quote: Quote, latest: Referral?) -> Summary {
+  spec form = adviser.form
+  spec in_force = adviser.notes
   spec advice = guidance.advise(form, in_force, quote.saved_answers())
   claim result.id == id
     and result.customer == quote.customer_name
@@ -100,25 +96,23 @@ fn summarize(
     guidance.never_stops_asking_early(form, in_force, quote.saved_answers())
   }
 
-  advised = guidance.advise(form, in_force, quote.saved_answers())
+  outlook = adviser.outlook(quote.saved_answers())
   Summary {
     id,
     customer: quote.customer_name,
     address: quote.address,
-    answered: advised.answers.size,
-    status: status_of(form, advised, quote, latest).0,
-    level: most_serious(advised.standing),
-    unread: advised.standing.count(note => quote.read_revisions.get(note.id) != note.revision),
-    undecided: advised.undecided.size,
-    undecided_level: most_serious(advised.undecided),
-    ask_next: advised.next?.label else "",
+    answered: outlook.answers.size,
+    status: status_of(adviser.form, outlook.answers, outlook.standing, quote, latest).0,
+    level: most_serious(outlook.standing.map(note => note.advice.level)),
+    unread: outlook.standing.count(note => quote.read_revisions.get(note.id) != note.revision),
+    undecided: outlook.undecided_levels.size,
+    undecided_level: most_serious(outlook.undecided_levels),
+    ask_next: outlook.next?.label else "",
     updated_at: quote.updated_at,
   }
 }
 
-fn most_serious(among: [Note]) -> Level? {
-  among.map(note => note.advice.level).min_by(level => Int(level))
-}
+fn most_serious(among: [Level]) -> Level? { among.min_by(level => Int(level)) }
 
 // The order is spelled out, so that rearranging Level can't hide a Decline.
 spec fn strongest(among: [Note]) -> Level? {

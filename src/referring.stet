@@ -150,7 +150,8 @@ export query history(user: User, db: State, id: Text) -> History {
 
   quote = access.quote(db, user, id)
   advised = guidance.advise(db.form, notes.in_force(db), quote.saved_answers())
-  (status, changes) = status_of(db.form, advised, quote, latest_referral(db, user, quote))
+  (status, changes) =
+    status_of(db.form, advised.answers, advised.standing, quote, latest_referral(db, user, quote))
   History {
     status,
     changes,
@@ -177,12 +178,13 @@ fn latest_referral(db: State, user: User, quote: Quote) -> Referral? {
 
 fn status_of(
   form: [Question],
-  advised: Guidance,
+  answers: Answers,
+  standing: [Note],
   quote: Quote,
   latest: Referral?,
 ) -> (Status?, Changes) {
   referral = latest else {
-    is_due = advised.standing.any(note => note.advice.level is :refer)
+    is_due = standing.any(note => note.advice.level is :refer)
     return (if is_due { some(:not_referred) } else { none }, Changes {})
   }
 
@@ -191,7 +193,7 @@ fn status_of(
     some(:decline) => (some(:declined), Changes {})
     some(:ask_for_more) => (some(:more_needed), Changes {})
     some(:approve) => {
-      changes = referral.sent.changes(quote.customer_name, quote.address, form, advised)
+      changes = referral.sent.changes(quote.customer_name, quote.address, form, answers, standing)
       (some(if changes.is_empty() { :approved } else { :out_of_date }), changes)
     }
   }
@@ -212,7 +214,9 @@ spec fn is_right_status(
   }
 
   ruling = referral.decision?.ruling
-  fits = referral.sent.still_fits(quote.customer_name, quote.address, form, advised)
+  fits = referral.sent.still_fits(
+    quote.customer_name, quote.address, form, advised.answers, advised.standing,
+  )
   match status {
     some(:approved) => ruling == :approve and fits
     some(:out_of_date) => ruling == :approve and not fits
