@@ -1,6 +1,7 @@
 // The built server, and people who call it, for the scripts in test/ and slow/.
 import assert from "node:assert/strict";
 import { spawn } from "node:child_process";
+import { readFileSync } from "node:fs";
 import { setTimeout as sleep } from "node:timers/promises";
 
 export const base = process.env.URL;
@@ -65,7 +66,15 @@ export async function withOffice(work) {
       return signIn(email);
     }
 
-    await work({ lead, invite });
+    // How many cores the server keeps busy over the next few seconds. Linux counts in hundredths.
+    async function coresUsed(seconds) {
+      const ticks = () => readFileSync(`/proc/${server.pid}/stat`, "utf8").split(") ")[1].split(" ").slice(11, 13).reduce((a, b) => +a + +b);
+      const before = ticks();
+      await sleep(seconds * 1000);
+      return (ticks() - before) / 100 / seconds;
+    }
+
+    await work({ lead, invite, coresUsed });
   } finally {
     server.kill();
   }

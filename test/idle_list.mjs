@@ -1,0 +1,29 @@
+#!/usr/bin/env node
+// Stet's page asks for a query every 2 seconds, for good, once that has taken over 250 ms. So this
+// leaves open a list that takes longer, and checks that it's only worked out again when it changes.
+import assert from "node:assert/strict";
+import { setTimeout as sleep } from "node:timers/promises";
+import { addForm, addNotes, addQuotes, times, years } from "./support/advice.mjs";
+import { withChromium } from "./support/chromium.mjs";
+import { waitUntil, withOffice } from "./support/office.mjs";
+
+await withOffice(async ({ lead, invite, coresUsed }) => {
+  await addForm(lead, times(40, () => years));
+  const conditions = times(40, n => ({ question: n + 1, test: { range: { low: 1 } } }));
+  await addNotes(lead, n => ({ subject: `Subject ${n}`, level: "inform", conditions }));
+  const [ann, bo] = [await invite("Ann", "agent"), await invite("Bo", "agent")];
+  await addQuotes(ann, 4000, () => []);
+
+  await withChromium(async openTab => {
+    const tab = await openTab(ann);
+    const newest = async () => (await tab.texts("tbody a"))[0];
+    await tab.visit("/");
+    await waitUntil("the list is open", newest);
+    await ann.call("quotes/start", { customer: { name: "Pat" } });
+    await waitUntil("the list has followed", async () => (await newest()) === "Pat");
+    await sleep(4000);
+
+    const idle = await coresUsed(5);
+    assert.ok(idle < 0.1, `with nobody working, the server uses ${idle} cores`);
+  });
+});
