@@ -23,6 +23,23 @@ await withOffice(async ({ lead, invite, coresUsed }) => {
     await waitUntil("the list has followed", async () => (await newest()) === "Pat");
     await sleep(4000);
 
+    // None of these changes anything in Ann's list.
+    const fetches = () => tab.requests.filter(url => url.includes("/quotes/list?")).length;
+    const before = fetches();
+    async function work() {
+      const id = await bo.call("quotes/start", { customer: { name: "Lee" } });
+      await bo.answer(id, 1, { number: 5 });
+      await bo.call("quotes/set_read", { id, note_id: 1, revision: 1, is_read: false });
+      await sleep(2000);
+      await bo.call("quotes/delete", { id, seen: await bo.call("quotes/one", { id }) });
+      await sleep(2000);
+      await invite("Cy", "agent");
+    }
+
+    const [busy] = await Promise.all([coresUsed(6), work()]);
+    assert.equal(fetches() - before, 0, "the list was fetched again, though it hadn't changed");
+    assert.ok(busy < 0.2, `while a colleague works, the server uses ${busy} cores`);
+
     const idle = await coresUsed(5);
     assert.ok(idle < 0.1, `with nobody working, the server uses ${idle} cores`);
   });
