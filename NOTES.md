@@ -28,6 +28,7 @@ A *quote* is one customer's saved copy of the form, however few of its questions
 13. Nobody can alter a sent copy, or alter or remove a decided referral.
 14. A decision changes no answer, advice or tick.
 15. Going back to the approved answers makes all the changes that I was shown, or none, and changes no other answer or quote. Only I can do it to my quote, and nobody else can tell that I did.
+16. Each row of my list agrees with that quote's own advice and status, and tells nobody else anything.
 
 ## Other rules
 - People join only by invitation.
@@ -54,6 +55,7 @@ A *quote* is one customer's saved copy of the form, however few of its questions
 - A removed choice can't be put back, even by a colleague's open editor. Adding it again takes a second edit, and makes a new choice with no saved answers.
 - A note that an agent has ticked as read on a quote is unread again once it's edited or reinstated.
 - A withdrawn note is hidden from agents, and overrides nothing. Only a withdrawn note can be deleted.
+- My quotes shows its heading and New quote first, and then its rows. An open list follows changes without a reload, and is only fetched again when something that it depends on has changed.
 - The list of quotes shows the most serious level among each one's undecided notes, beside their count, on a phone too.
 - If a condition's question gets a new meaning while a note is being written, the editor warns, shows the new wording and keeps what was typed. That goes for a draft that's opened again too. The note can still be saved, and if it was already on its way, the warning follows the save.
 - A half-written note or question is kept on that device until it's saved or canceled, or its writer's session ends.

@@ -55,7 +55,7 @@ The claims are in src/state.stet and src/quotes.stet.
 - Any answer that the form offers is saved, unless it was given to another meaning of its question. The quote's other answers stay as they were.
 - Editing the customer or ticking a note keeps a quote's answers. Both of those, and answering, keep its referrals.
 - Opening a quote gives its customer, answers and ticks as they were saved.
-- An agent's list has each of their quotes. For each, it has the right numbers of answers, unread notes and undecided notes, and the right question to ask next. It also has the most serious level that stands, and the most serious that's undecided.
+- An agent's list has each of their quotes. For each, it has the right numbers of answers, unread notes and undecided notes, and the right question to ask next. It also has the most serious level that stands, and the most serious that's undecided. The list works those out in a quicker way than the quote's own screen, and the two always agree.
 
 ### Referrals
 The claims are in src/state.stet, src/referring.stet, src/referrals.stet and share/copies.stet.
@@ -88,7 +88,7 @@ Nobody learns anything of someone else's quotes, whatever their role, except for
 
 ### Where the proofs stop
 - **Who is calling.** The proofs take Stet's word for who is calling and in what role, and for what's in the store.
-- **Calls that don't finish.** They don't rule out a panic, or a request that takes too long. A large list of quotes can time out (REVIEWS.md).
+- **Calls that don't finish.** They don't rule out a panic, or a request that takes too long.
 - **What words mean.** If an underwriter picks Same meaning for "Metal" retyped as "Thatch", every metal roof becomes a thatch one, and an approved quote stays Approved.
 - **Which names read the same,** and which comments are blank. That's up to share/names.stet, which is only tested. Accents and other alphabets count, so "Resume" and "Résumé" are two names, and so are "Flood" and "Flood" with a Cyrillic "о".
 - **What else is in a copy.** Only its answers are proved, and its names, form and notes are tested. That nothing in a referral or its id says which quote it's of isn't proved.
@@ -104,10 +104,22 @@ Nobody learns anything of someone else's quotes, whatever their role, except for
 - **Tested:** that the other valid changes are accepted and saved as they were sent, such as editing a note or the form, or ticking a note as read. So is the editor's preview of which notes can apply together.
 - **Tested:** that a rewording with no pick is refused, and that other edits need none.
 - **Tested:** that a referral or a withdrawal that's allowed is accepted, and that the copy has the right names, form and notes. So are a quote's list of referrals, the way that it says a question has changed, the warning before it's deleted, and the underwriters' lists, count and search.
+- **Tested:** that an open list notices each kind of change, by the hash that it follows.
 - **Tested as well as proved:** the guidance, against a model that tries every possible customer, and privacy, by playing the same scene on the whole server with and without someone's quotes, referrals or going back, and with a withdrawal in place of a deletion.
 - **Tested:** everything on the screens, including lost replies, two people at once and restarts. The page runs the proved code in share/, but what it passes to that and what it draws aren't proved.
 
-`stet test --scripts` runs it all. That includes 1,000 quotes against 300 notes on the built server, where an agent's list takes about 0.2 s with five answers in each. With all 40 answered it's 0.3 s, and 3 s if a hundred notes apply on each of three subjects. A full account of 10,000 takes about 7 s with five answers in each, if the 300 notes have two conditions each, and a request is stopped at 10 s. The list works out every quote's advice afresh, and an open one does so after anyone's save, so far larger ones would need paging on the server. The longest list for going back is about 0.5 MB, and takes about 30 ms to fetch and confirm.
+`stet test --scripts` runs it all, apart from slow/. To run a script from there, start it in an empty folder with PROGRAM, PORT and URL set (`stet doc TESTS.scripts`). The scripts gave these times for My quotes, on the built server with 300 notes:
+
+| The notes | 1,000 quotes | 10,000 quotes |
+|-|-|-|
+| Each names up to 40 of 50 states and a lowest age, on ten subjects | 0.05 s | 0.3 s, and 1 s until it shows in Chromium |
+| Each has two conditions, and most apply, on one subject | 0.3 s | 0.8 s |
+| Each has ten conditions | 0.2 s | 1 to 2 s |
+| Each has 40 conditions | 0.3 s | 3 s |
+
+There's no limit on notes, and more take longer. A request is stopped after 30 s at the latest.
+
+An open list is only worked out again when the form, the notes or that agent's quotes or referrals change. After anyone's save, the server hashes those to find out, which takes about 15 ms for 10,000 quotes with two answers each. So 20 open lists of 1,000 use about 0.02 of a core while nobody works, and 0.05 with a save every 5 s. A new note reaches them all in about a second. The longest list for going back is about 0.5 MB, and takes about 30 ms to fetch and confirm.
 
 Each referral holds its own form and notes, in memory, and decided ones are kept for good. One takes about 16 KB with the sample and the longest message and comment, and 0.8 MB if 300 notes of the greatest length are in it. Searching 10,000 takes about 20 ms. A withdrawn one can stay in the store's files for a day, and in any backup.
 

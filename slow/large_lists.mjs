@@ -39,6 +39,11 @@ await withOffice(async ({ lead, invite }) => {
         const elapsed = Math.round(performance.now() - started);
         console.log(`${subjects} subjects, conditions on ${conditions} of ${among} questions, ${count} quotes of ${answered} answers: ${elapsed} ms`);
         assert.ok(elapsed < 5000 * (count / 10_000), "the list is too slow");
+
+        // An open page follows this, and would ask for it every 2 seconds if it took 250 ms.
+        const asked = performance.now();
+        await agent.call("quotes/list_stamp");
+        assert.ok(performance.now() - asked < 250 * (count / 10_000), "the stamp is too slow");
       }
 
       for (const { id, revision } of (await lead.call("notes/guidebook")).notes) {

@@ -109,15 +109,16 @@ test "an underwriter can't tell a withdrawal from a quote that was changed and d
     with scenarios {
   set_time_limit(5m)
   two_worlds.run(play, worlds => {
-    (uma, ann) = (with_sample(), joined("ann"))
-    (kept, id) = (start_quote(ann, "Sam", [(3, :number(5))]), start_quote(ann, "Pat"))
+    (uma, ann) = (with_roof_form(), joined("ann"))
+    note_id = post_note(uma, "Inspect it", [aged(20)])
+    (kept, id) = (start_quote(ann, "Sam", [(1, :number(5))]), start_quote(ann, "Pat"))
     for it in [kept, id] { approve(uma, refer(ann, it)) }
     waiting = refer(ann, id)
     _ = worlds.secretly_either(
       owner: ann,
       outsiders: [uma],
       () => {
-        answer(ann, kept, 3, Answer.number(50))
+        answer(ann, kept, 1, Answer.number(50))
         set_customer(ann, kept, "Lee", "14 Elm St")
         ann.post_call(Server.quotes.delete(id, Seen.of(ann.send(Server.quotes.one(id)))))
       },
@@ -125,8 +126,13 @@ test "an underwriter can't tell a withdrawal from a quote that was changed and d
     )
 
     refer_their_own([copy uma], approver: signed_in("admin"))
-    added = uma.send(Server.questionnaire.add(asking("Pets")))
-    uma.send(Server.questionnaire.remove(Seen.of(question(uma, added))))
+    uma.send(Server.notes.set_withdrawn(note_id, Seen.of(1), true))
+    uma.send(Server.notes.delete(note_id, Seen.of(2)))
+    for it in [1, 2] {
+      uma.send(Server.questionnaire.remove(Seen.of(question(uma, it))))
+    }
+
+    uma.send(Server.sample.load())
   })
 }
 

@@ -25,11 +25,12 @@ claim never uses private_rows.read_as except [access.own]
 
 // Only these exports, and any that call them, can read the table of quotes. privacy.tests fails if
 // quotes.stet has one that privacy.stet doesn't cover.
-claim never uses State.quote_rows except [quotes.list]
+claim never uses State.quote_rows except [quotes.list, quotes.list_stamp]
 claim never uses State.quote_count except [quotes.start]
 
 claim never uses State.quote_row except [
   quotes.list,
+  quotes.list_stamp,
   quotes.one,
   quotes.set_answer,
   quotes.set_read,
@@ -47,6 +48,7 @@ claim never uses State.own_waiting_count except [quotes.refer]
 
 claim never uses State.own_referral except [
   quotes.list,
+  quotes.list_stamp,
   quotes.one,
   quotes.delete,
   quotes.refer,

@@ -44,6 +44,22 @@ pub fn list_tells_nothing(user: User, db: State, other: State) -> ProofOnly<Bool
   proof_only(if db.is_the_same_for(other, user.id) { identical(first, second) })
 }
 
+pub fn list_stamp_tells_nothing(user: User, db: State, other: State) -> ProofOnly<Bool>
+    fails nothing {
+  claim result
+
+  first = outcome(() => quotes.list_stamp(user, db))
+  second = outcome(() => quotes.list_stamp(user, other))
+  proof {
+    if db.is_the_same_for(other, user.id) {
+      same_members_sorted(db.quote_rows(user), other.quote_rows(user), (a, b) => a.0 > b.0)
+      unfold access.quotes
+    }
+  }
+
+  proof_only(if db.is_the_same_for(other, user.id) { identical(first, second) })
+}
+
 pub fn one_tells_nothing(user: User, db: State, other: State, id: Text) -> ProofOnly<Bool>
     fails nothing {
   claim result

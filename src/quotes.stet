@@ -3,6 +3,8 @@ part referring
 
 import calls { Edit, Seen }
 import fields
+import json
+import xxh
 import server/backend { Tx, User }
 import ../share/advice { Level, Note }
 import ../share/conditions
@@ -50,7 +52,8 @@ pub data Summary {
 
 pub Summary is fields.Fields
 
-pub data QuoteList { question_count: Int, quotes: List<Summary> }
+// `stamp` is what `list_stamp` gave as the list was made.
+pub data QuoteList { stamp: Int, question_count: Int, quotes: List<Summary> }
 
 export query list(user: User, db: State) -> QuoteList {
   claim succeeds and result.question_count == db.form.size
@@ -58,10 +61,40 @@ export query list(user: User, db: State) -> QuoteList {
 
   in_force = notes.in_force(db)
   QuoteList {
+    stamp: stamp_of(db, user),
     question_count: db.form.size,
     quotes: summaries(Adviser(db.form, in_force), db, user),
   }
 }
+
+// This changes whenever the user's list does, and costs far less. So an open page follows this.
+export query list_stamp(user: User, db: State) -> Int { stamp_of(db, user) }
+
+// A hash of all that the list depends on. A note's revision stands for its advice, and a referral's
+// id for its copy, since State.rules lets neither change by itself.
+fn stamp_of(db: State, user: User) -> Int {
+  revisions = notes.in_force(db).map(note => (note.id, note.revision))
+  hashes = access.quotes(db, user)
+    .map(((id, quote)) => hash_of(id, quote, latest_referral(db, user, quote)))
+  hash("{json.encode(db.form)}{json.encode((revisions, hashes))}")
+}
+
+fn hash_of(id: Text, quote: Quote, latest: Referral?) -> Int {
+  // A new field won't compile until it's listed here.
+  Quote { customer_name, address, answers, meanings, read_revisions, updated_at, referral_ids } =
+    quote
+  given = answers.map((asked, answer) => match answer {
+    :choice(it) | :number(it) => (asked, it)
+  })
+
+  ruling = latest?.decision?.ruling.name
+  var text = json.encode((id, customer_name, address, updated_at, given, ruling))
+  text += "{json.encode(meanings)}{json.encode(read_revisions)}{json.encode(referral_ids)}"
+  hash(text)
+}
+
+// It has 53 bits, which is all that a JavaScript number holds.
+fn hash(text: Str) -> Int { Int(xxh.xxh64(text) >> 11) }
 
 fn summaries(adviser: Adviser, db: State, user: User) -> List<Summary> {
   claim result == access.quotes(db, user)

@@ -3,14 +3,20 @@ import icons { Icon }
 import extra/data_table
 import widgets/relative_time { RelativeTime }
 import ../../src/account
-import ../../src/quotes { Summary }
+import ../../src/quotes { QuoteList, Summary }
 import ./badges { LevelBadge, StatusBadge }
 import ./customer_forms { NewQuoteDialog }
 import ./layout { Shell }
 
+// So that coming back to a list that hasn't changed shows it at once, where it was left.
+var last_list: QuoteList? = none
+
+// A query on the screen runs again after anyone's save, and every 2 seconds if it's slow. So only
+// the stamp stays there, and the list is fetched when that shows it to be behind.
 view QuotesScreen() at "/" in Shell {
-  live list = await Server.quotes.list()
+  live stamp = await Server.quotes.list_stamp()
   live me = await Server.account.me()
+  var list = if @last_list?.stamp == @stamp { copy @last_list } else { none }
   var is_starting = false
 
   <title>"My quotes"</title>
@@ -22,7 +28,7 @@ view QuotesScreen() at "/" in Shell {
       <Icon name={icons.plus}/>"New quote"
     </button>
   </header>
-  if @list.question_count == 0 and @me.is_underwriter {
+  if @list?.question_count == 0 and @me.is_underwriter {
     <p class="alert">
       <span>
         "The form has no questions yet. "
@@ -31,7 +37,15 @@ view QuotesScreen() at "/" in Shell {
       </span>
     </p>
   }
-  if @list.quotes.is_empty() {
+  if @list?.stamp != @stamp {
+    <FetchList
+      on.fetch={
+        @list = value
+        @last_list = value
+      }
+    />
+  }
+  if @list?.quotes.size == 0 {
     <div class="empty">
       <Icon name={icons.folder_open}/>
       <h2>"No quotes yet"</h2>
@@ -40,12 +54,27 @@ view QuotesScreen() at "/" in Shell {
       </p>
     </div>
   } else {
-    <QuoteTable summaries={@list.quotes} question_count={@list.question_count}/>
+    <QuoteTable summaries={@list?.quotes} question_count={@list?.question_count else 0}/>
   }
   if @is_starting { <NewQuoteDialog on.close={@is_starting = false}/> }
 }
 
-view QuoteTable(summaries: List<Summary>, question_count: Int) {
+view FetchList(on.fetch: QuoteList) {
+  live fetched = Server.quotes.list()
+
+  task pass_on {
+    restart on @fetched
+
+    if @fetched is some(list) { on.fetch(list) }
+  }
+
+  if @fetched.failure is some(failure) {
+    <p class="alert warning" role="alert">{failure.message}</p>
+  }
+}
+
+// `summaries` is none until they've come.
+view QuoteTable(summaries: List<Summary>?, question_count: Int) {
   live columns = [
     data_table.column("customer", "Customer", cell_class: "wrap", also_shows: ["address"]),
     data_table.column("status", "Referral", searchable: false),
@@ -65,7 +94,7 @@ view QuoteTable(summaries: List<Summary>, question_count: Int) {
         <QuoteCell summary={summary} field={field} question_count={question_count}/>
       }
     </data_table.Table>
-    if summaries.size > 10 { <data_table.Footer table={@table}/> }
+    if (summaries?.size else 0) > 10 { <data_table.Footer table={@table}/> }
   </div>
 }
 
