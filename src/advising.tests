@@ -15,8 +15,8 @@ import ./sample { with_sample }
 with scenarios, test_tabs
 
 const inspection = "Get a roof inspection before binding"
-const no_inspection = "No inspection for metal, tile or slate"
-const worn_out = "We don't write worn-out shingle roofs"
+pub const no_inspection = "No inspection for metal, tile or slate"
+pub const worn_out = "We don't write worn-out shingle roofs"
 const wood_shake = "Refer every wood shake roof"
 const liability = "Recommend $500,000 of liability cover"
 const unfenced = "We don't write unfenced pools"

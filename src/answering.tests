@@ -27,7 +27,7 @@ pub fn enter(tab: BrowserTab, label: Str, text: Str) {
   tab.press_in(field(label), "enter")
 }
 
-fn chosen(tab: BrowserTab) -> List<Text> { tab.texts(css(".form-panel [aria-pressed=true]")) }
+pub fn chosen(tab: BrowserTab) -> List<Text> { tab.texts(css(".form-panel [aria-pressed=true]")) }
 
 test "nothing is chosen at first, and a partly completed form is there after a restart" {
   play(() => {
