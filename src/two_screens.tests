@@ -1,7 +1,6 @@
 // An agent has one quote open on a phone and on a desktop. The form is that in sample.stet.
 import test_tabs { BrowserTab, css }
 import server/scenarios { TestClient, wait }
-import ../share/questions { Answer }
 import ./account { joined }
 import ./advising { no_inspection, standing, worn_out }
 import ./answering { choose, chosen, enter, field }
@@ -93,4 +92,141 @@ test "nor does a later tap replace an answer that its screen hadn't shown" {
     expect saved_answer(ann, id, roof) == :choice(1) and chosen(phone) == ["Asphalt shingle"]
     expect says(phone, "Metal wasn't saved for “Roof material”")
   })
+}
+
+// ## Any mix of steps on the two
+
+type Small = u8 where it < 3
+type Step = pick(Small) | type_age(Small) | enter_age | clear_roof | clear_age | switch_signal
+
+const labels: List<Text> = ["Roof age", "Roof material"]
+const roofs: List<Text> = ["Asphalt shingle", "Metal", "Tile or slate"]
+
+// An answer is the text that a screen shows for it, or "". `at` is the question's place in
+// `labels`.
+data Given { at: Int, shown: Text, answer: Text }
+
+// `typed` is a number that hides its field's answer, and `told` has the questions that the screen
+// has to report.
+data Screen {
+  shows: List<Text> = ["30", ""],
+  typed: Given? = none,
+  unsent: List<Given> = [],
+  is_online: Bool = true,
+  told: Set<Int> = Set(),
+}
+
+fn Screen.give(edit self, given: Given) {
+  @shows[given.at] = given.answer
+  _ = @told.swap_remove(given.at)
+  @unsent.push(given)
+}
+
+// The ticket's rule, for each answer that reaches the server.
+fn Screen.catch_up(edit self, edit saved: List<Text>) {
+  if not @is_online { return }
+  for given in replace(edit @unsent, []) {
+    if saved[given.at] == given.shown {
+      saved[given.at] = given.answer
+    } else if saved[given.at] != given.answer {
+      _ = @told.add(given.at)
+    }
+  }
+
+  @shows = saved
+}
+
+fn take_step(tab: BrowserTab, edit screen: Screen, step: Step) {
+  if step is :pick(_) | :enter_age | :clear_roof | :clear_age
+      and screen.typed.take() is some(typed) {
+    tab.press_in(field("Roof age"), "enter")
+    screen.give(typed)
+  }
+
+  match step {
+    :pick(n) => {
+      choose(tab, "Roof material", roofs[n])
+      screen.give(Given { at: 1, shown: screen.shows[1], answer: roofs[n] })
+    }
+    :type_age(n) if screen.typed is none and screen.shows[0] != "4{n}" => {
+      tab.type(field("Roof age"), "4{n}")
+      screen.typed = Given { at: 0, shown: screen.shows[0], answer: "4{n}" }
+    }
+    :clear_age | :clear_roof => {
+      at = if step is :clear_age { 0 } else { 1 }
+      if screen.shows[at].is_empty() { return }
+      tab.click("Clear {labels[at]}")
+      screen.give(Given { at, shown: screen.shows[at], answer: "" })
+    }
+    :switch_signal => {
+      screen.is_online = not screen.is_online
+      if screen.is_online { reconnect(tab) } else { tab.set_network(:offline) }
+    }
+    else => {}
+  }
+}
+
+fn play_steps(steps: [(Bool, Step)]) {
+  Scene { phone, desktop, .. } = open_on_both()
+  var saved: List<Text> = ["30", ""], screens = [Screen {}, Screen {}]
+  tabs = [phone, desktop]
+
+  // Only the phone loses its signal. In the end it has one, and all that was typed is entered.
+  var left = steps.filter(it => it != (false, :switch_signal)).reversed()
+  while true {
+    (is_phone, step) = left.pop() else {
+      if screens[0].is_online and screens.all(it => it.typed is none) { break }
+      left.push(
+        if screens[0].is_online {
+          (screens[0].typed is not none, :enter_age)
+        } else {
+          (true, :switch_signal)
+        }
+      )
+      continue
+    }
+
+    on = if is_phone { 0 } else { 1 }
+    take_step(tabs[on], edit screens[on], step)
+    for at in [on, 1 - on] { screens[at].catch_up(edit saved) }
+    wait(1s)
+    for at, screen in screens {
+      expect tabs[at].value(field("Roof age")) == (screen.typed?.answer else screen.shows[0])
+      expect chosen(tabs[at]).join("") == screen.shows[1]
+      for asked, label in labels {
+        expect says(tabs[at], "wasn't saved for “{label}”") == screen.told.has(asked)
+      }
+    }
+  }
+}
+
+test "an answer is saved just if its screen showed what it replaces, or else the screen says so" (
+  steps: List<(Bool, Step)>,
+  starts_offline: Bool,
+) {
+  set_time_limit(2m)
+  first: List<(Bool, Step)> = if starts_offline { [(true, :switch_signal)] } else { [] }
+  play(() => play_steps(first + steps.first_items(10)))
+}
+
+const awkward_runs: List<List<(Bool, Step)>> = [
+  // Two questions are refused at once.
+  [
+    (true, :switch_signal), (true, :pick(1)), (true, :clear_age), (false, :type_age(1)),
+    (false, :pick(0)),
+  ],
+  // One question is refused twice.
+  [(true, :switch_signal), (true, :pick(1)), (true, :pick(2)), (false, :pick(0))],
+  // The agent goes on to another question after a refusal.
+  [
+    (true, :switch_signal), (true, :pick(1)), (false, :pick(0)), (true, :switch_signal),
+    (true, :clear_age),
+  ],
+  // Typing hides a change from a screen that's online.
+  [(true, :type_age(1)), (false, :type_age(2)), (false, :enter_age), (true, :enter_age)],
+]
+
+test "each refused answer is reported, even if another follows it or typing hid the change" {
+  set_time_limit(2m)
+  play(() => play_steps(awkward_runs[each(0..awkward_runs.size)]))
 }
