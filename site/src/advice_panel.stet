@@ -4,8 +4,8 @@ import ../../share/advice { Note }
 import ../../share/guidance
 import ../../share/guidance { Guidance }
 import ../../share/questions { Question }
+import ../../share/wording
 import ./note_card { NoteCard }
-import ./wording
 
 // `tick` is drawn in the corner of each note that stands.
 pub view AdvicePanel(form_questions: [Question], advised: Guidance, tick: view(Note)) {

@@ -1,6 +1,6 @@
 // The controls that answer a question. None of them starts with an answer chosen.
 import ../../share/questions { Answer, Choice, Question, Scale }
-import ./wording
+import ../../share/wording
 
 // More choices than this go in a menu.
 const max_buttons = 6

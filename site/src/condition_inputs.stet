@@ -5,9 +5,9 @@ import widgets/menus
 import ../../share/conditions { Condition, Range }
 import ../../share/questions
 import ../../share/questions { Question }
+import ../../share/wording
 import ./meanings
 import ./meanings { meaning_watch }
-import ./wording
 
 pub view ConditionInputs(
   edit rows: Draft<List<Condition>>,

@@ -1,9 +1,9 @@
 // A quote's copy, which reads the same to the agent who sends it and to the underwriters.
 import ../../share/advice { Note }
 import ../../share/copies { QuoteCopy }
+import ../../share/wording
 import ./advice_panel { most_serious_first }
 import ./note_card { NoteCard }
-import ./wording
 
 // With `has_form`, `children` is drawn before the undecided notes, since there may be hundreds.
 pub view CopyCard(sent: QuoteCopy, message: Str, has_form: Bool = false, children: view()) {

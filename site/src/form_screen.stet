@@ -5,12 +5,12 @@ import extra/sortable { Sortable }
 import widgets/dialog
 import ../../share/questions
 import ../../share/questions { Question }
+import ../../share/wording
 import ../../src/questionnaire
 import ../../src/notes { Entry }
 import ../../src/sample
 import ./layout { UnderwriterShell }
 import ./question_editor { EditQuestionDialog, NewQuestionDialog }
-import ./wording
 
 view FormScreen() at "/form" in UnderwriterShell {
   live library = await Server.notes.library()

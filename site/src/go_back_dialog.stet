@@ -3,8 +3,8 @@ import calls
 import widgets/dialog
 import widgets/toasts
 import ../../share/going_back { TextChange }
+import ../../share/wording
 import ../../src/quotes { History }
-import ./wording
 
 // `on.done` gets the ids of the questions that were put back.
 pub view GoBackDialog(id: Text, history: History, on.done: List<Int>, on.close) {

@@ -3,8 +3,8 @@ import icons { Icon }
 import ../../share/advice { Advice }
 import ../../share/questions
 import ../../share/questions { Answers, Question }
+import ../../share/wording
 import ./badges { LevelBadge }
-import ./wording
 
 // With `answers`, each condition shows whether it's met. `corner` is drawn at the top right, and
 // `children` at the foot.

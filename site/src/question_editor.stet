@@ -5,10 +5,10 @@ import icons { Icon }
 import extra/sortable { Sortable }
 import widgets/dialog
 import ../../share/questions { Choice, Question, Scale, Unit }
+import ../../share/wording
 import ../../src/notes { Entry }
 import ../../src/questionnaire { Pick, QuestionFields }
 import ./layout { Field }
-import ./wording
 
 pub view NewQuestionDialog(on.close) {
   var draft = Draft<QuestionFields>.blank()

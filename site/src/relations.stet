@@ -4,7 +4,7 @@ import ../../share/advice { Note }
 import ../../share/conditions { Condition }
 import ../../share/narrowing
 import ../../share/questions { Question }
-import ./wording
+import ../../share/wording
 
 type Relation = narrower | wider | same | overlapping | apart
 

@@ -1,7 +1,7 @@
 // Numbers and conditions in words, and typed numbers back from them.
-import ../../share/advice { Note }
-import ../../share/conditions { Condition, Range }
-import ../../share/questions { Answer, Question, Unit }
+import ./advice { Note }
+import ./conditions { Condition, Range }
+import ./questions { Answer, Question, Unit }
 
 pub table unit_name(unit: Unit) -> Str {
   :plain       => "No unit"
