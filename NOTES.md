@@ -29,6 +29,8 @@ A *quote* is one customer's saved copy of the form, however few of its questions
 14. A decision changes no answer, advice or tick.
 15. Going back to the approved answers makes all the changes that I was shown, or none, and changes no other answer or quote. Only I can do it to my quote, and nobody else can tell that I did.
 16. Each row of my list agrees with that quote's own advice and status, and tells nobody else anything.
+17. An answer that I give is saved, or I'm told that it wasn't.
+18. An answer never replaces a different one that its screen hadn't shown me.
 
 ## Other rules
 - People join only by invitation.
@@ -45,7 +47,8 @@ A *quote* is one customer's saved copy of the form, however few of its questions
 - A tie for the question to ask next goes to the earlier one on the form. An undecided note counts even if it would be overridden once it applied.
 - "Skip for now" offers the next best question. The skipped one stays unanswered, and comes back when the quote is next opened.
 - An account that has 10,000 quotes can't start another, and is told to delete some first. Only its own count. One that already has more keeps them all, and can work on them.
-- Each answer is saved as it's given. If two devices answer the same question, the later one stands.
+- Each answer is saved as it's given. An answer or a Clear is saved only if the question still has the answer that its screen showed then, counting that screen's own earlier answers. Otherwise the saved answer stays, and that screen shows it and says what wasn't saved, until that's dismissed or the question is answered there again. If the question already has the new answer, nothing is said. Other questions are unaffected.
+- An answer that arrives while a number is being typed, or while a menu is open, hasn't been shown. A saved answer that no longer counts can be replaced from a screen that shows either it or a blank.
 - A number or a pick that hasn't been entered isn't an answer. It stays in the form if Ask next moves on, the quote says "Not all saved", and the agent is asked before leaving.
 - A saved answer that the form no longer offers counts as unanswered, and the agent is told to ask again.
 - An edit that changes a question's wording, short name or hint, or renames a choice, is refused until the underwriter picks Same meaning or New meaning. That goes for any change to the text, even of case. Other edits ask nothing.

@@ -52,7 +52,8 @@ The claims are in src/state.stet, src/notes.stet, src/questionnaire.stet and sha
 The claims are in src/state.stet and src/quotes.stet.
 - Nobody changes someone else's quotes, and a change to one quote never touches the agent's others.
 - A quote can be started exactly when the account has fewer than 10,000. It starts with no answers and no referrals.
-- Any answer that the form offers is saved, unless it was given to another meaning of its question. The quote's other answers stay as they were.
+- An answer that the form offers, or a Clear, is saved exactly when it's for its question's present meaning, and the question still has the answer that the page says it showed. The quote's other answers stay as they were. Otherwise nothing changes, and it's refused unless the question has that answer already.
+- So an answer that isn't refused is the one that counts afterward, and one that counted is only replaced if the page says that it showed it. That the page reports what it showed, and tells the agent of a refusal, is only tested.
 - Editing the customer or ticking a note keeps a quote's answers. Both of those, and answering, keep its referrals.
 - Opening a quote gives its customer, answers and ticks as they were saved.
 - An agent's list has each of their quotes. For each, it has the right numbers of answers, unread notes and undecided notes, and the right question to ask next. It also has the most serious level that stands, and the most serious that's undecided. The list works those out in a quicker way than the quote's own screen, and the two always agree.

@@ -38,7 +38,7 @@ await withOffice(async ({ lead, invite, coresUsed }) => {
     assert.ok(cores < 0.5, "the server is busy");
 
     for (let age = 1; age <= 6; age++) {
-      await agents[0].answer(id, 2, { number: age });
+      await agents[0].answer(id, 2, { number: age }, { number: age - 1 });
       const [elapsed, busy] = await Promise.all([openList(agents[age - 1], 5), coresUsed(5)]);
       console.log(`after a save, a list opened in ${elapsed} ms, and the server used ${busy} cores`);
       assert.ok(elapsed < 5000, "the list is too slow");

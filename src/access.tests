@@ -52,7 +52,7 @@ test "nobody else can tell that an agent has a quote, or what's in it" with scen
     note_id = post_note(uma, "Inspect it", [aged(20)])
     _ = worlds.secretly(owner: ann, outsiders: [bo, uma, signed_in("admin"), anonymous()], () => {
       id = start_quote(ann, "Pat", [(1, :number(90))])
-      ann.post_call(Server.quotes.set_answer(id, 2, 0, Answer.choice(3)))
+      ann.post_call(Server.quotes.set_answer(id, 2, 0, none, Answer.choice(3)))
     })
 
     // Ann's quote holds these answers, which mustn't change what the others may do.

@@ -133,7 +133,7 @@ test "the cursor goes on to the next question only when the agent has answered" 
         tab.press("enter")
       }
       :own_skip => tab.click("Skip for now")
-      :other_device => uma.send(Server.quotes.set_answer(id, 1, 0, Answer.number(12)))
+      :other_device => uma.send(Server.quotes.set_answer(id, 1, 0, none, Answer.number(12)))
       :moved_question => uma.send(Server.questionnaire.move(1, none))
       :withdrawn_note => uma.send(Server.notes.set_withdrawn(note_id, Seen.of(1), true))
     }

@@ -110,7 +110,7 @@ pub fn history_tells_nothing(user: User, db: State, other: State, id: Text) -> P
 // Each mutation in quotes.stet, with its arguments.
 pub type Write =
   | start(Customer)
-  | set_answer(id: Text, question_id: Int, meaning: Int, answer: Answer?)
+  | set_answer(id: Text, question_id: Int, meaning: Int, shown: Answer?, answer: Answer?)
   | set_read(id: Text, note_id: Int, revision: Int, is_read: Bool)
   | set_customer(id: Text, change: Edit<Customer>)
   | delete(id: Text, seen: Seen<OpenQuote>)
@@ -121,7 +121,8 @@ pub type Write =
 spec fn Write.quote_id(self) -> Text {
   match self {
     :start(_) => ""
-    :set_answer(id, _, _, _) | :set_read(id, _, _, _) | :set_customer(id, _) | :delete(id, _) => id
+    :set_answer(id, _, _, _, _) | :set_read(id, _, _, _) | :set_customer(id, _) | :delete(id, _) =>
+      id
     :refer(id, _, _) | :withdraw(id, _) | :go_back(id, _) => id
   }
 }
@@ -131,8 +132,8 @@ type Reply = done | started(Text) | saved(Customer) | referred(Text)
 fn send(user: User, edit db: State, edit tx: Tx, write: Write) -> Reply {
   match write {
     :start(customer) => return :started(quotes.start(user, edit db, edit tx, customer))
-    :set_answer(id, question_id, meaning, answer) =>
-      quotes.set_answer(user, edit db, edit tx, id, question_id, meaning, answer)
+    :set_answer(id, question_id, meaning, shown, answer) =>
+      quotes.set_answer(user, edit db, edit tx, id, question_id, meaning, shown, answer)
     :set_read(id, note_id, revision, is_read) =>
       quotes.set_read(user, edit db, edit tx, id, note_id, revision, is_read)
     :set_customer(id, change) =>
@@ -195,7 +196,7 @@ pub fn writes_tell_nothing(
       prove if write is :withdraw(_, _) { is_alike }
       prove if write is :delete(_, _) { is_alike }
       prove if write is :start(_) { is_alike }
-      prove if write is :set_answer(_, _, _, _) { is_alike }
+      prove if write is :set_answer(_, _, _, _, _) { is_alike }
       prove if write is :set_read(_, _, _, _) { is_alike }
       prove if write is :set_customer(_, _) { is_alike }
       prove if write is :go_back(_, _) { is_alike }

@@ -15,6 +15,7 @@ import ../share/guidance
 import ../share/guidance { Adviser }
 import ../share/questions
 import ../share/questions { Answer, Answers, Question, SavedAnswers }
+import ../share/wording
 import ./access
 import ./account
 import ./notes
@@ -211,7 +212,7 @@ fn new_private_id(edit tx: Tx) -> Text {
 }
 
 // Each answer is saved by itself, so two devices can't undo each other's. None clears it.
-// `meaning` is the question's on the agent's screen.
+// `meaning` and `shown` are the question's meaning and answer on the agent's screen.
 // allow(mass-assignment): An answer is only a number or a choice, and it's checked below.
 export mutation set_answer(
   user: User,
@@ -220,9 +221,10 @@ export mutation set_answer(
   id: Text,
   question_id: Int,
   meaning: Int,
+  shown: Answer?,
   answer: Answer?,
 ) {
-  // Any answer that the form offers is saved, and the quote's other answers stay as they were.
+  // An answer that the form offers is saved, and the quote's other answers stay as they were.
   spec is_offered = if answer is some(given) {
     questions.find(old db.form, question_id) is some(question) and question.kind.accepts(given)
   }
@@ -232,29 +234,62 @@ export mutation set_answer(
     question.meaning == meaning
   }
 
+  // Or from one that shows another answer. The form may have stopped offering the one it shows.
+  spec was = access.saved_answers(old db, user, id) else SavedAnswers {}
+  spec counted = counting(old db, user, id).get(question_id)
+  spec is_as_shown = shown == counted or shown == was.answers.get(question_id)
+
   claim leaves_the_rest(old db, db, user, id)
   claim if tx.user_id == user.id { keeps_referrals(old db, db, user, id) }
   claim succeeds
-    == (access.saved_answers(old db, user, id) is not none and is_offered and is_current)
-  claim if succeeds and tx.user_id == user.id {
-    access.saved_answers(db, user, id) is some(now)
-      and access.saved_answers(old db, user, id) is some(was)
-      and every other: Int {
-        if other == question_id {
-          now.answers.get(other) == answer and (answer is none or now.meaning_of(other) == meaning)
-        } else {
-          now.answers.get(other) == was.answers.get(other)
-            and now.meaning_of(other) == was.meaning_of(other)
-        }
+    == (access.saved_answers(old db, user, id) is not none
+      and is_offered
+      and is_current
+      and (is_as_shown or answer == counted))
+  claim if fails or not is_as_shown { identical(db, old db) }
+  claim if succeeds and is_as_shown and tx.user_id == user.id {
+    access.saved_answers(db, user, id) is some(now) and every other: Int {
+      if other == question_id {
+        now.answers.get(other) == answer and (answer is none or now.meaning_of(other) == meaning)
+      } else {
+        now.answers.get(other) == was.answers.get(other)
+          and now.meaning_of(other) == was.meaning_of(other)
       }
+    }
+  }
+
+  // The harms, said without the rule: an answer is lost in silence, or one that counted is replaced
+  // unseen.
+  claim if succeeds and tx.user_id == user.id { counting(db, user, id).get(question_id) == answer }
+  claim if tx.user_id == user.id {
+    every asked, earlier in counting(old db, user, id) {
+      counting(db, user, id).get(asked) == earlier or (asked == question_id and shown == earlier)
+    }
   }
 
   quote = access.quote(db, user, id)
   check_meaning(db.form, question_id, meaning)
   if answer is some(given) { check_answer(db.form, question_id, given) }
   var saved = quote.saved_answers()
+  current = questions.accepted(db.form, saved).get(question_id)
+  if shown != current and shown != saved.answers.get(question_id) {
+    if answer == current { return }
+    fail calls.invalid(why_not_saved(db.form, question_id, answer)).with_code("answer_changed")
+  }
+
   saved.set(question_id, meaning, answer)
   save(edit db, tx, id, Quote { ..quote, answers: saved.answers, meanings: saved.meanings })
+}
+
+spec fn counting(db: State, user: User, id: Str) -> Answers {
+  questions.accepted(db.form, access.saved_answers(db, user, id) else SavedAnswers {})
+}
+
+fn why_not_saved(form: [Question], question_id: Int, answer: Answer?) -> Text {
+  question =
+    questions.find(form, question_id) else panic("a removed question has no answer to keep")
+  given = answer.map(it => wording.answer(question, it)) else "The Clear"
+  "{given} wasn't saved for “{question.label}”, since the saved answer isn't the one that this screen showed."
 }
 
 fn check_meaning(form: [Question], question_id: Int, meaning: Int) {

@@ -13,7 +13,7 @@ with scenarios
 pub fn start_quote(agent: TestClient, name: Str, answers: [(Int, Answer)] = []) -> Text {
   id = agent.send(Server.quotes.start(Customer { name }))
   for (question_id, answer) in answers {
-    agent.send(Server.quotes.set_answer(id, question_id, 0, answer))
+    agent.send(Server.quotes.set_answer(id, question_id, 0, none, answer))
   }
 
   id
@@ -31,7 +31,8 @@ test "nobody else can see or change a quote, whatever their role" {
     for other in [joined("bo"), uma, signed_in("admin")] {
       expect other.send(Server.quotes.list()).quotes.is_empty()
       expect other.send(Server.quotes.one(id)) fails e and e.kind is :not_found
-      expect other.send(Server.quotes.set_answer(id, 1, 0, none)) fails e and e.kind is :not_found
+      expect other.send(Server.quotes.set_answer(id, 1, 0, none, none)) fails e
+        and e.kind is :not_found
       expect other.send(Server.quotes.set_read(id, note_id, 1, true)) fails e
         and e.kind is :not_found
       expect other.send(Server.quotes.set_customer(id, renaming)) fails e and e.kind is :not_found
@@ -47,11 +48,11 @@ test "an answer that the form doesn't offer is refused, and the old one stays" {
     (_, ann) = (with_roof_form(), joined("ann"))
     id = start_quote(ann, "Pat", [(1, :number(100))])
     for answer in [Answer.number(101), Answer.number(-1), Answer.choice(1)] {
-      expect ann.send(Server.quotes.set_answer(id, 1, 0, answer)) fails e
+      expect ann.send(Server.quotes.set_answer(id, 1, 0, Answer.number(100), answer)) fails e
         and e.message.contains("“Roof age”")
     }
 
-    expect ann.send(Server.quotes.set_answer(id, 9, 0, Answer.choice(1))) fails e
+    expect ann.send(Server.quotes.set_answer(id, 9, 0, none, Answer.choice(1))) fails e
       and e.message.contains("removed")
     expect ann.send(Server.quotes.one(id)).saved.answers.values() == [:number(100)]
   })
@@ -61,7 +62,7 @@ test "an answer can't be saved ahead of time, for a meaning that its question ma
   play(() => {
     (_, ann) = (with_roof_form(), joined("ann"))
     id = start_quote(ann, "Pat", [(1, :number(7))])
-    expect ann.send(Server.quotes.set_answer(id, 1, 1, Answer.number(8))) fails e
+    expect ann.send(Server.quotes.set_answer(id, 1, 1, Answer.number(7), Answer.number(8))) fails e
       and e.kind is :invalid
     expect ann.send(Server.quotes.one(id)).saved.answers.values() == [:number(7)]
   })
@@ -71,7 +72,7 @@ test "a Clear saves nothing in a quote, whatever question and meaning it names" 
   play(() => {
     (_, ann) = (with_roof_form(), joined("ann"))
     id = start_quote(ann, "Pat")
-    ann.send(Server.quotes.set_answer(id, 99, 5, none))
+    ann.send(Server.quotes.set_answer(id, 99, 5, none, none))
     expect ann.send(Server.quotes.one(id)).saved == SavedAnswers {}
   })
 }
@@ -146,10 +147,10 @@ test "a quote isn't deleted if it has been worked on since it was seen" {
     (_, ann) = (with_roof_form(), joined("ann"))
     id = start_quote(ann, "Pat")
     seen = Seen.of(ann.send(Server.quotes.one(id)))
-    ann.send(Server.quotes.set_answer(id, 1, 0, Answer.number(7)))
+    ann.send(Server.quotes.set_answer(id, 1, 0, none, Answer.number(7)))
     expect ann.send(Server.quotes.delete(id, seen)) fails e and e.code == "changed_elsewhere"
     ann.send(Server.quotes.delete(id, Seen.of(ann.send(Server.quotes.one(id)))))
-    expect ann.send(Server.quotes.set_answer(id, 1, 0, none)) fails e and e.kind is :not_found
+    expect ann.send(Server.quotes.set_answer(id, 1, 0, none, none)) fails e and e.kind is :not_found
   })
 }
 
@@ -159,12 +160,51 @@ test "answers from two devices at once are both kept, through a restart" {
       (_, ann) = (with_roof_form(), joined("ann"))
       id = start_quote(ann, "Pat")
       given = [Answer.number(20), Answer.choice(3)]
-      _ = tasks.map_index(2, i => ann.post_call(Server.quotes.set_answer(id, i + 1, 0, given[i])))
+      _ = tasks.map_index(
+        2,
+        i => ann.post_call(Server.quotes.set_answer(id, i + 1, 0, none, given[i])),
+      )
       kill()
       scenarios.start([])
       answers = ann.send(Server.quotes.one(id)).saved.answers
       expect answers.get(1) == given[0] and answers.get(2) == given[1]
     })
+  })
+}
+
+test "of three devices that answer one question at once, just those whose answer stays succeed" {
+  play(() => {
+    (_, ann) = (with_roof_form(), joined("ann"))
+    id = start_quote(ann, "Pat", [(1, :number(20))])
+    given = [some(Answer.number(21)), some(Answer.number(21)), none]
+    simulate(only: [], () => {
+      replies = tasks.map_index(3, i => {
+        ann.post_call(Server.quotes.set_answer(id, 1, 0, Answer.number(20), given[i])).status()
+      })
+
+      kept = ann.send(Server.quotes.one(id)).saved.answers.get(1)
+      expect given.has(kept)
+      for i, status in replies { expect (status < 300) == (given[i] == kept) }
+    })
+  })
+}
+
+test "an answer that has stopped counting can be replaced, whether the screen shows it or not" {
+  play(() => {
+    (uma, ann) = (with_roof_form(), joined("ann"))
+    id = start_quote(ann, "Pat", [(1, :number(90))])
+    change_kind(uma, 1, number(0, 80))
+
+    // A screen that shows neither changes nothing. Its Clear has nothing to report.
+    before = ann.send(Server.quotes.list())
+    ann.send(Server.quotes.set_answer(id, 1, 0, Answer.number(5), none))
+    expect ann.send(Server.quotes.set_answer(id, 1, 0, Answer.number(5), Answer.number(1))) fails e
+      and e.message.starts_with("1 year wasn't saved for “Roof age”")
+    expect ann.send(Server.quotes.list()) == before
+
+    shown = each(none, some(Answer.number(90)))
+    ann.send(Server.quotes.set_answer(id, 1, 0, shown, Answer.number(70)))
+    expect ann.send(Server.quotes.one(id)).saved.answers.values() == [:number(70)]
   })
 }
 
@@ -208,12 +248,15 @@ test "the list gives the most serious level that might still apply" {
     expect newest(ann).level == :inform and newest(ann).undecided_level == :decline
 
     // A fence rules out the last Decline.
-    ann.send(Server.quotes.set_answer(id, 8, 0, Answer.choice(1)))
+    ann.send(Server.quotes.set_answer(id, 8, 0, none, Answer.choice(1)))
     expect newest(ann).undecided_level == :refer
     rest: List<(Int, Answer)> = [
       (1, :choice(1)), (2, :number(90_000)), (5, :choice(2)), (9, :number(1)),
     ]
-    for (asked, answer) in rest { ann.send(Server.quotes.set_answer(id, asked, 0, answer)) }
+    for (asked, answer) in rest {
+      ann.send(Server.quotes.set_answer(id, asked, 0, none, answer))
+    }
+
     expect newest(ann) is Summary { undecided: 0, undecided_level: none, .. }
   })
 }

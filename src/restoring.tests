@@ -140,9 +140,9 @@ test "an answer that was approved under a later meaning counts once it's put bac
   play(() => {
     (uma, ann, id) = with_pat_approved()
     change(uma, pool, Pick.new_meaning, it => { it.prompt = "A hot tub?" })
-    ann.send(Server.quotes.set_answer(id, pool, 1, Answer.choice(no)))
+    ann.send(Server.quotes.set_answer(id, pool, 1, none, Answer.choice(no)))
     approve(uma, refer(ann, id))
-    ann.send(Server.quotes.set_answer(id, pool, 1, none))
+    ann.send(Server.quotes.set_answer(id, pool, 1, Answer.choice(no), none))
     go_back(ann, id)
     expect_status(ann, Status.approved)
     expect newest(ann).answered == 7
@@ -169,7 +169,7 @@ test "of two devices that go back while a third answers, at most one does, and n
     (_, ann, id) = with_pat_approved()
     answer(ann, id, roof_age, Answer.number(11))
     going = Server.quotes.go_back(id, look_back(ann, id))
-    metal = Server.quotes.set_answer(id, roof, 0, Answer.choice(2))
+    metal = Server.quotes.set_answer(id, roof, 0, Answer.choice(4), Answer.choice(2))
     simulate(only: [], () => {
       saved = tasks.map_index(3, at => {
         (if at == 1 { ann.post_call(metal) } else { ann.post_call(going) }).status() < 300

@@ -220,8 +220,8 @@ test "a Clear from an old screen leaves the answer that another device gave to t
     (uma, ann) = (with_sample(), joined("ann"))
     id = start_quote(ann, "Pat", pats_answers)
     add_hot_tub(uma)
-    ann.send(Server.quotes.set_answer(id, pool, 1, Answer.choice(no)))
-    expect ann.send(Server.quotes.set_answer(id, pool, 0, none)) fails e
+    ann.send(Server.quotes.set_answer(id, pool, 1, none, Answer.choice(no)))
+    expect ann.send(Server.quotes.set_answer(id, pool, 0, Answer.choice(no), none)) fails e
       and e.message.contains("has a new meaning")
     expect newest(ann).answered == 2
   })
@@ -235,7 +235,7 @@ test "of an answer and a new meaning that are sent at once, the answer never cou
       _ = tasks.map_index(2, i => if i == 0 {
         add_hot_tub(uma)
       } else {
-        _ = ann.post_call(Server.quotes.set_answer(id, pool, 0, Answer.choice(no)))
+        _ = ann.post_call(Server.quotes.set_answer(id, pool, 0, none, Answer.choice(no)))
       })
 
       expect newest(ann) is Summary { answered: 0, undecided: 13, .. }

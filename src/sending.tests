@@ -37,7 +37,8 @@ pub fn start_pat(agent: TestClient) -> Text {
 }
 
 pub fn answer(agent: TestClient, id: Str, question_id: Int, given: Answer?) {
-  agent.send(Server.quotes.set_answer(id, question_id, 0, given))
+  shown = agent.send(Server.quotes.one(id)).saved.answers.get(question_id)
+  agent.send(Server.quotes.set_answer(id, question_id, 0, shown, given))
 }
 
 pub fn set_customer(agent: TestClient, id: Str, name: Str, address: Str) {

@@ -117,7 +117,7 @@ test "an approval follows the form and the notes, and its copy keeps their first
 
     change(uma, pool, Pick.new_meaning, it => { it.prompt = "A pool or a hot tub?" })
     expect_status(ann, Status.out_of_date, naming: ["Pool"])
-    ann.send(Server.quotes.set_answer(id, pool, 1, Answer.choice(yes)))
+    ann.send(Server.quotes.set_answer(id, pool, 1, none, Answer.choice(yes)))
     expect_status(ann, Status.out_of_date, naming: ["Pool"])
     expect ann.send(Server.quotes.sent_copy(sent)) == first
     expect uma.send(Server.referrals.one(sent)).sent == first

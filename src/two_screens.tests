@@ -1,14 +1,16 @@
 // An agent has one quote open on a phone and on a desktop. The form is that in sample.stet.
 import test_tabs { BrowserTab, css }
 import server/scenarios { TestClient, wait }
+import ../share/questions { Answer }
 import ./account { joined }
 import ./advising { no_inspection, standing, worn_out }
 import ./answering { choose, chosen, enter, field }
 import ./main { play }
+import ./questionnaire { asking, one_of }
 import ./quotes { start_quote }
 import ./restoring { saved_answer }
 import ./sample { with_sample }
-import ./sending { roof, roof_age }
+import ./sending { answer, roof, roof_age }
 
 with scenarios, test_tabs
 
@@ -91,6 +93,37 @@ test "nor does a later tap replace an answer that its screen hadn't shown" {
     reconnect(phone)
     expect saved_answer(ann, id, roof) == :choice(1) and chosen(phone) == ["Asphalt shingle"]
     expect says(phone, "Metal wasn't saved for “Roof material”")
+  })
+}
+
+test "a pick from a menu replaces only the answer that the menu showed as it opened" {
+  play(() => {
+    (uma, ann) = (with_sample(), joined("ann"))
+    region =
+      uma.send(Server.questionnaire.add(asking("Region", one_of("A B C D E F G".words().list()))))
+    id = start_quote(ann, "Pat", [(region, :choice(1))])
+    tab = ann.open_tab("/quotes/{id}")
+    tab.click(field("Region"))
+    answer(ann, id, region, Answer.choice(2))
+    wait(2s)
+    tab.type(field("Region"), "C")
+    expect says(tab, "C wasn't saved for “Region”") and tab.value(field("Region")) == "2"
+    tab.type(field("Region"), "C")
+    expect saved_answer(ann, id, region) == :choice(3) and not says(tab, "wasn't saved")
+  })
+}
+
+test "a number can replace an answer that only the message about a mistake has shown" {
+  play(() => {
+    Scene { ann, id, phone, desktop } = open_on_both()
+    phone.type(field("Roof age"), "400")
+    enter(desktop, "Roof age", "31")
+    wait(2s)
+    phone.press_in(field("Roof age"), "enter")
+    expect says(phone, "The answer is still 31.")
+    phone.press_in(field("Roof age"), "backspace")
+    phone.press("enter")
+    expect saved_answer(ann, id, roof_age) == :number(40)
   })
 }
 

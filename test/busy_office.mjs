@@ -74,13 +74,13 @@ async function goBackOnLargestForm(id) {
   }
 
   const { form } = await call("notes/guidebook");
-  const answerAll = async answer => {
-    for (const question of form) await lead.answer(id, question.id, answer);
+  const answerAll = async (answer, shown) => {
+    for (const question of form) await lead.answer(id, question.id, answer, shown);
   };
   await answerAll({ choice: 1 });
   const sent = await refer(id);
   await uma.call("referrals/decide", { id: sent, ruling: "approve", comment: "" });
-  await answerAll({ choice: 60 });
+  await answerAll({ choice: 60 }, { choice: 1 });
 
   const started = performance.now();
   const seen = (await call("quotes/history", { id })).way_back;

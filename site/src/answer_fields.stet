@@ -9,14 +9,21 @@ const max_buttons = 6
 // a field can go at any time, as when Ask next moves on.
 pub type Unentered = Map<Int, Typed>
 
-// `meaning` is the one that the question had as this was typed.
-pub data Typed { meaning: Int, text: Text }
+// `meaning` is the one that the question had as this was typed, and `over` the answer that its
+// field showed until then.
+pub data Typed { meaning: Int, text: Text, over: Answer? }
 
-fn hold(edit unentered: Unentered, question: Question, text: Str, saved: Str) {
+// The last answer that a question's field has shown, since typing hides any that arrives later.
+pub fn last_shown(unentered: Unentered, id: Int, meaning: Int, answer: Answer?) -> Answer? {
+  if unentered.get(id) is some(typed) and typed.meaning == meaning { typed.over } else { answer }
+}
+
+fn hold(edit unentered: Unentered, question: Question, text: Str, saved: Str, answer: Answer?) {
   if text == saved {
     _ = unentered.swap_remove(question.id)
   } else {
-    unentered[question.id] = Typed { meaning: question.meaning, text }
+    over = last_shown(unentered, question.id, question.meaning, answer)
+    unentered[question.id] = Typed { meaning: question.meaning, text, over }
   }
 }
 
@@ -88,15 +95,22 @@ view ChoiceMenu(
   live saved: Text = if answer is some(:choice(id)) { "{id}" } else { "" }
   live picked = held(@unentered, question)
 
-  fn enter(id: Str) { on.answer(id.to_int().map(it => Answer.choice(it))) }
+  // The menu's answer as it was opened, since its list doesn't show one that arrives later.
+  var opened_on: Text? = none
 
-  <form class="entry" on.submit={if @picked is some(id) { enter(id) }}>
+  fn pick(id: Str) {
+    hold(edit @unentered, question, id, @saved, choice_with(@opened_on.take() else @saved))
+    if not has_button { on.answer(choice_with(id)) }
+  }
+
+  <form class="entry" on.submit={if @picked is some(id) { on.answer(choice_with(id)) }}>
     <select
       aria-label={question.label}
       value={@picked else @saved}
-      on.change={
-        if has_button { hold(edit @unentered, question, value, @saved) } else { enter(value) }
-      }
+      on.pointerdown={@opened_on = value}
+      on.keydown={@opened_on = value}
+      on.blur={@opened_on = none}
+      on.change={pick(value)}
     >
       <option value="">"Not answered"</option>
       for choice in question.kind.choices() { <option value="{choice.id}">{choice.label}</option> }
@@ -108,6 +122,8 @@ view ChoiceMenu(
     }
   </form>
 }
+
+fn choice_with(id: Str) -> Answer? { id.to_int().map(it => Answer.choice(it)) }
 
 view NumberField(
   question: Question,
@@ -131,6 +147,7 @@ view NumberField(
       on.answer(number.map(given => Answer.number(given)))
     } else {
       @refused = text
+      if edit @unentered.get(question.id) is some(it) { it.over = answer }  // The message shows it.
     }
   }
 
@@ -150,7 +167,7 @@ view NumberField(
         inputmode={if scale.least >= 0 { "numeric" }}
         autocomplete="off"
         value={@typed else @saved}
-        on.input={hold(edit @unentered, question, value, @saved)}
+        on.input={hold(edit @unentered, question, value, @saved, answer)}
         on.blur={if not has_button { enter() }}
       />
       if scale.unit is not :plain { <span>{wording.unit_name(scale.unit)}</span> }

@@ -15,7 +15,7 @@ import ./form_panel { Reply, with_replies }
 import ./go_back_dialog { GoBackDialog }
 import ./layout { Shell }
 import ./referral_panel { ReferralHistory, ReferralPrompt }
-import ./workbench { Workbench }
+import ./workbench { Given, Workbench }
 
 view QuoteScreen(id: Text) at "/quotes/{id}" in Shell {
   live quote = await Server.quotes.one(id)
@@ -33,6 +33,17 @@ view QuoteScreen(id: Text) at "/quotes/{id}" in Shell {
   var unentered: Unentered = Map()
   live unfinished = @book.form.first_where(question => @unentered.has(question.id))?.label
   var is_going_back = false
+
+  action save(given: Given) {
+    overlap if running
+
+    Reply { question_id, meaning, answer } = given.reply
+    report.stop_for((id, question_id))
+    await Server.quotes.set_answer(id, question_id, meaning, given.shown, answer) catch refusal {
+      if refusal.code != "answer_changed" { fail refusal }
+      report((id, question_id), refusal.message)
+    }
+  }
 
   task keep_unentered {
     run while @unfinished is not none
@@ -68,12 +79,7 @@ view QuoteScreen(id: Text) at "/quotes/{id}" in Shell {
       <QuoteMenu id={id} quote={@quote}/>
     </div>
   </header>
-  <Workbench
-    book={@book}
-    saved={@answers}
-    unentered={edit @unentered}
-    on.reply={Server.quotes.set_answer(id, value.question_id, value.meaning, value.answer)}
-  >
+  <Workbench book={@book} saved={@answers} unentered={edit @unentered} on.reply={save(value)}>
     view tick(note) {
       <ReadTick id={id} note={note} read_revision={@quote.read_revisions.get(note.id)}/>
     }
@@ -91,6 +97,14 @@ view QuoteScreen(id: Text) at "/quotes/{id}" in Shell {
     />
   }
   if not @history.entries.is_empty() { <ReferralHistory entries={@history.entries}/> }
+}
+
+// The page's own notice would go at the next press, and an agent may be working on through the
+// form. This stays until it's dismissed, or that quote's question is answered again.
+action report(about: (Text, Int), message: Text) {
+  overlap if running for about
+
+  _ = await toasts.show_with_button(message, "OK", kind: :error, duration: 0s)
 }
 
 view ReadTick(id: Text, note: Note, read_revision: Int?) {

@@ -31,6 +31,6 @@ view TryScreen() at "/try" in Shell {
     book={@book}
     saved={@answers}
     unentered={edit @unentered}
-    on.reply={@answers = with_replies(@answers, [value])}
+    on.reply={@answers = with_replies(@answers, [value.reply])}
   />
 }

@@ -1,12 +1,15 @@
 // The form, with the advice beside it. On a phone, the agent switches between the two.
 import ../../share/advice { Note }
 import ../../share/guidance
-import ../../share/questions { SavedAnswers }
+import ../../share/questions { Answer, SavedAnswers }
 import ../../src/notes { Guidebook }
 import ./advice_panel { AdvicePanel }
-import ./answer_fields { Unentered }
+import ./answer_fields { Unentered, last_shown }
 import ./ask_next { AskNext }
 import ./form_panel { FormPanel, Reply }
+
+// `shown` is the answer that the reply is meant to replace.
+pub data Given { reply: Reply, shown: Answer? }
 
 // `children` is drawn above the notes.
 pub view Workbench(
@@ -15,7 +18,7 @@ pub view Workbench(
   edit unentered: Unentered,
   tick: view(Note),
   children: view(),
-  on.reply: Reply,
+  on.reply: Given,
 ) {
   // The questions that the customer can't answer yet. They stay unanswered.
   var skipped = List<Int>()
@@ -30,8 +33,10 @@ pub view Workbench(
   })
 
   fn reply(given: Reply) {
-    _ = @unentered.swap_remove(given.question_id)
-    on.reply(given)
+    id = given.question_id
+    shown = last_shown(@unentered, id, given.meaning, @advised.answers.get(id))
+    _ = @unentered.swap_remove(id)
+    on.reply(Given { reply: given, shown })
   }
 
   if book.form.is_empty() and book.notes.is_empty() {

@@ -23,8 +23,8 @@ class Person {
     return text && JSON.parse(text);
   }
 
-  answer(id, question_id, answer) {
-    return this.call("quotes/set_answer", { id, question_id, meaning: 0, answer });
+  answer(id, question_id, answer, shown = null) {
+    return this.call("quotes/set_answer", { id, question_id, meaning: 0, shown, answer });
   }
 }
 
