@@ -2,16 +2,16 @@
 // sample.stet.
 import test_tabs { BrowserTab, css, open_blank_tab }
 import server/scenarios { TestClient, wait }
-import ../share/questions { Answer }
-import ./account { joined }
+import ../share/questions { Answer, no }
+import ./account { joined, signed_in }
 import ./advising { standing, worn_out }
 import ./answering { field }
 import ./main { play }
 import ./quotes { start_quote }
 import ./referrals { approve }
-import ./restoring { saved_answer }
+import ./restoring { saved_answer, with_pat_approved }
 import ./sample { with_sample }
-import ./sending { answer, cost, refer, roof, roof_age }
+import ./sending { answer, cost, pool, refer, roof, roof_age }
 
 with scenarios, test_tabs
 
@@ -63,5 +63,99 @@ test "the click that follows a typed number opens the way back, which lists that
     tab.click("Make these changes")
     expect saved_answer(ann, id, cost) == :number(400_000)
       and tab.texts(css(".quote-status")) == ["Approved"]
+  })
+}
+
+// ## Any control, after any entry
+
+test "nothing moves while a press is held, whatever leaving a number's field will change" {
+  set_time_limit(5m)
+  play(() => {
+    (_, ann, id) = with_pat_approved()
+    answer(ann, id, roof_age, Answer.number(11))
+    tab = open_form(ann, id, each(390, 900, 1_280))
+    controls = css("main :is(button, a, input, summary)")
+    pressed = css(".form-panel button", text: "Wood shake")
+
+    // These bring a note, take one away, clear an answer, bring an error and take the error away.
+    entries = [
+      ("Rebuild cost", "2000000"), ("Rebuild cost", "400000"), ("Roof age", ""),
+      ("Roof age", "999"), ("Roof age", "10"),
+    ]
+    for (label, text) in entries {
+      tab.type(field(label), text)
+      tab.hover(pressed)
+      before = tab.bounding_boxes(controls)
+      tab.pointer_down()
+      wait(2s)
+      expect tab.bounding_boxes(controls) == before
+      tab.pointer_up()
+      wait(1s)
+      expect tab.is_visible(if text == "999" { "Not all saved" } else { "Saved" })
+    }
+
+    expect tab.texts(css(".quote-status")) == ["Approved"]
+  })
+}
+
+type Control =
+  | next_choice
+  | next_number
+  | skip
+  | tick
+  | clear_other
+  | clear_same
+  | field
+  | refer
+  | notes
+  | sign_out
+
+// The Roof age takes away the note to tick, and puts another question under Ask next.
+test "the number is saved, and the press does the job that it had as it began" {
+  set_time_limit(5m)
+  play(() => {
+    (_, ann) = (with_sample(), joined("ann"))
+    control = Control.all[each(0..Control.all.size)]
+    id = start_quote(ann, "Pat", [
+      (1, :choice(2)),
+      (5, :choice(no)),
+      (pool, :choice(no)),
+      (roof_age, :number(20)),
+    ])
+    if control is :next_number { answer(ann, id, roof, Answer.choice(1)) }
+    tab = open_form(ann, id, 1_280)
+    if control is :next_number { tab.type(css(".ask-next input"), "300000") }
+    tab.type(field("Roof age"), "5")
+    tab.click(match control {
+      :next_choice => css(".ask-next button", text: "Metal")
+      :next_number => css(".ask-next button", text: "Answer")
+      :skip => "Skip for now"
+      :tick => "Read: Get a roof inspection before binding"
+      :clear_other => "Clear Pool"
+      :clear_same => "Clear Roof age"
+      :field => field("Recent claims")
+      :refer => "Refer this quote"
+      :notes => "Notes"
+      :sign_out => "Sign out"
+    })
+
+    wait(2s)
+    quote = signed_in("ann").send(Server.quotes.one(id))
+    answers = quote.saved.answers
+    expect answers.get(roof_age)
+      == if control is :clear_same { none } else { some(Answer.number(5)) }
+    expect match control {
+      :next_choice => answers.get(roof) == :choice(2)
+      :next_number => answers.get(cost) == :number(300_000)
+      :skip => tab.texts(css(".ask-next h2")) == ["What would it cost to rebuild?"]
+      :tick => quote.read_revisions.has(1)
+      :clear_other => not answers.has(pool)
+      :clear_same =>
+        tab.value(field("Roof age")) == "" and not tab.has_text(css("body"), "wasn't saved")
+      :field => tab.is_focused(field("Recent claims"))
+      :refer => tab.address().ends_with("/refer") and tab.is_visible("5 years")
+      :notes => tab.address() == "/notes"
+      :sign_out => tab.is_visible("Sign in")
+    }
   })
 }
