@@ -74,8 +74,10 @@ test "nothing moves while a press is held, whatever leaving a number's field wil
     (_, ann, id) = with_pat_approved()
     answer(ann, id, roof_age, Answer.number(11))
     tab = open_form(ann, id, each(390, 900, 1_280))
-    controls = css("main :is(button, a, input, summary)")
-    pressed = css(".form-panel button", text: "Wood shake")
+
+    // The pressed button itself shrinks a little, as every button does.
+    wood_shake = ".form-panel [aria-label='Roof material'] > :last-child"
+    controls = css("main :is(button, a, input, summary):not({wood_shake})")
 
     // These bring a note, take one away, clear an answer, bring an error and take the error away.
     entries = [
@@ -84,7 +86,7 @@ test "nothing moves while a press is held, whatever leaving a number's field wil
     ]
     for (label, text) in entries {
       tab.type(field(label), text)
-      tab.hover(pressed)
+      tab.hover(css(wood_shake))
       before = tab.bounding_boxes(controls)
       tab.pointer_down()
       wait(2s)

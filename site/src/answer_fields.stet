@@ -1,6 +1,7 @@
 // The controls that answer a question. None of them starts with an answer chosen.
 import ../../share/questions { Answer, Choice, Question, Scale }
 import ../../share/wording
+import ./presses
 
 // More choices than this go in a menu.
 const max_buttons = 6
@@ -99,6 +100,7 @@ view ChoiceMenu(
   var opened_on: Text? = none
 
   fn pick(id: Str) {
+    presses.end()
     hold(edit @unentered, question, id, @saved, choice_with(@opened_on.take() else @saved))
     if not has_button { on.answer(choice_with(id)) }
   }
@@ -151,6 +153,13 @@ view NumberField(
     }
   }
 
+  action leave() {
+    restart if running
+
+    await presses.wait_until_over()
+    enter()
+  }
+
   // An answer from another device takes the place of a mistake.
   task drop_mistake {
     restart on @saved
@@ -168,7 +177,7 @@ view NumberField(
         autocomplete="off"
         value={@typed else @saved}
         on.input={hold(edit @unentered, question, value, @saved, answer)}
-        on.blur={if not has_button { enter() }}
+        on.blur={if not has_button { leave() }}
       />
       if scale.unit is not :plain { <span>{wording.unit_name(scale.unit)}</span> }
     </div>

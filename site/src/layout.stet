@@ -7,6 +7,7 @@ import widgets/dialog
 import widgets/toasts
 import ../../src/account
 import ../../src/referrals
+import ./presses
 import ./sign_in { SignInAgain }
 
 // Goes around every screen.
@@ -54,7 +55,8 @@ pub view Shell(children: view()) in Layout {
         <button class="ghost small" on.click={Server.sign_out("/")}>"Sign out"</button>
       </div>
     </header>
-    <main class="flow"><drafts.UnsavedDrafts/>children()</main>
+    // The header never moves, and Sign out can't wait for a save.
+    <main class="flow" on.mousedown={presses.begin()}><drafts.UnsavedDrafts/>children()</main>
   </div>
 }
 

@@ -8,6 +8,7 @@ import ../../src/quotes { History, Status }
 import ../../src/referrals { Entry }
 import ./badges { RulingBadge }
 import ./copy_card { CopyCard }
+import ./presses
 
 // Where the quote stands, and what the agent can do about it.
 pub view ReferralPrompt(id: Text, history: History, on.go_back) {
@@ -43,7 +44,7 @@ pub view ReferralPrompt(id: Text, history: History, on.go_back) {
     if history.status == :waiting {
       <button class="small" on.click={await withdraw()}>"Withdraw referral"</button>
     } else {
-      <a class="button small" href="/quotes/{id}/refer">
+      <a class="button small" href="/quotes/{id}/refer" on.click={presses.end()}>
         <Icon name={icons.send}/>
         if history.entries.is_empty() { "Refer this quote" } else { "Refer again" }
       </a>
