@@ -49,6 +49,7 @@ A *quote* is one customer's saved copy of the form, however few of its questions
 - An account that has 10,000 quotes can't start another, and is told to delete some first. Only its own count. One that already has more keeps them all, and can work on them.
 - Each answer is saved as it's given. An answer or a Clear is saved only if the question still has the answer that its screen showed then, counting that screen's own earlier answers. Otherwise the saved answer stays, and that screen shows it and says what wasn't saved, until that's dismissed or the question is answered there again. If the question already has the new answer, nothing is said. Other questions are unaffected.
 - An answer that arrives while a number is being typed, or while a menu is open, hasn't been shown. A saved answer that no longer counts can be replaced from a screen that shows either it or a blank.
+- A quote doesn't show until it can take answers, so a first visit over a slow line is blank for a few seconds.
 - Leaving a number's field in the form enters it. If a tap or a click did that, it first does its own job, at any width, and nothing moves until it has.
 - A number or a pick that hasn't been entered isn't an answer. It stays in the form if Ask next moves on, the quote says "Not all saved", and the agent is asked before leaving.
 - A saved answer that the form no longer offers counts as unanswered, and the agent is told to ask again.

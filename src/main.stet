@@ -87,7 +87,11 @@ fn main() {
         router => {
           routes.add(edit router)
 
-          router.public_page("GET /*", page)
+          // This leaves out a quote's screen. Drawn before its script came, it would drop answers.
+          router.public_page("GET /*", page, drawn_queries: [
+            "/_calls/account", "/_calls/notes", "/_calls/quotes/list_stamp",
+            "/_calls/quotes/copy_to_send",
+          ])
           router.health("/healthz", () => true)
         },
         order: compression.Gzipped(),
