@@ -3,7 +3,7 @@
 A *quote* is one customer's saved copy of the form, however few of its questions are answered. A *referral* is a copy of a quote that its agent has sent to the underwriters, with their decision once there is one.
 
 ## Open questions
-- **Should going back restore an answer whose question has a new meaning?** The ticket says that every question that's still on the form gets the copy's answer, but that would break rule 9, so this one is left as it is. So is one whose answer the form no longer offers, since the agent couldn't give it. Either leaves the quote Out of date.
+None.
 
 ## Rules that must always hold
 | Who | May |
@@ -88,7 +88,7 @@ A *quote* is one customer's saved copy of the form, however few of its questions
 
 ### Going back to the approved answers
 - The button is beside the reasons on an Out of date quote, while it has something to put back. With any other status, or nothing to put back, a request is refused.
-- It puts back the name and the address in the latest referral's copy, and the copy's answer to each question that's still on the form, has the same meaning and still offers that answer. Other answers, ticks and referrals stay, so the quote may still be Out of date.
+- It puts back the name and the address in the latest referral's copy, and the copy's answer to each question that's still on the form, has the same meaning and still offers that answer. It leaves a question that has a new meaning, or that no longer offers the copy's answer. Other answers, ticks and referrals stay, so the quote may still be Out of date.
 - The agent first sees each change, from what to what: the name, the address, and then the questions in the form's order. An answer that doesn't count is shown as Not answered. They're also told which questions can't be put back.
 - A confirmation is refused if that list has changed, and the agent is shown the new one. Any edit to a listed question counts, even moving a choice. A change that leaves the list alone doesn't.
 - A number or a pick that hadn't been entered is dropped if its question is put back.

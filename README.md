@@ -13,6 +13,15 @@ An underwriter who rewords a question or renames a choice has to say whether it 
 
 NOTES.md has the rules, and what's still open.
 
+## Limits
+- **Anyone can take a colleague's name.** A referral shows the names that its sender and its decider had chosen at the time.
+- **A disabled person's invitations still work,** even one for a lead. Withdraw them under People.
+- **An underwriter can enable an agent whom a lead disabled.**
+- **Changing a question's limits can change what overrides what, with no warning.** A Decline note for 5 or more claims and a lenient one for 5 to 20 both stand while 20 is the highest answer. Raise that, and the lenient one overrides it.
+- **A wrong "Same meaning" is believed.** If "Metal" is retyped as "Thatch", every metal roof becomes a thatch one, and an approved quote stays Approved.
+- **A withdrawn referral stays on the disk for a while.** It can be in the store's files for a day, and in any backup.
+- **Accents and other alphabets count in a name.** So "Resume" and "Résumé" are two subjects, and so are "Flood" and "Flood" with a Cyrillic "о". The same goes for questions and choices.
+
 ## Starting it
 It needs Stet, and Node 22.15 or later.
 
@@ -56,7 +65,7 @@ The claims are in src/state.stet and src/quotes.stet.
 - So an answer that isn't refused is the one that counts afterward, and one that counted is only replaced if the page says that it showed it. That the page reports what it showed, and tells the agent of a refusal, is only tested.
 - Editing the customer or ticking a note keeps a quote's answers. Both of those, and answering, keep its referrals.
 - Opening a quote gives its customer, answers and ticks as they were saved.
-- An agent's list has each of their quotes. For each, it has the right numbers of answers, unread notes and undecided notes, and the right question to ask next. It also has the most serious level that stands, and the most serious that's undecided. The list works those out in a quicker way than the quote's own screen, and the two always agree.
+- An agent's list has each of their quotes. For each, it has the right numbers of answers, unread notes and undecided notes, and the right question to ask next. It also has the most serious level that stands, and the most serious that's undecided. The list works those out in a quicker way than the quote's own screen does, and the two ways agree.
 
 ### Referrals
 The claims are in src/state.stet, src/referring.stet, src/referrals.stet and share/copies.stet.
@@ -90,10 +99,9 @@ Nobody learns anything of someone else's quotes, whatever their role, except for
 ### Where the proofs stop
 - **Who is calling.** The proofs take Stet's word for who is calling and in what role, and for what's in the store.
 - **Calls that don't finish.** They don't rule out a panic, or a request that takes too long.
-- **What words mean.** If an underwriter picks Same meaning for "Metal" retyped as "Thatch", every metal roof becomes a thatch one, and an approved quote stays Approved.
-- **Which names read the same,** and which comments are blank. That's up to share/names.stet, which is only tested. Accents and other alphabets count, so "Resume" and "Résumé" are two names, and so are "Flood" and "Flood" with a Cyrillic "о".
+- **What words mean.** The proofs take the underwriter's word for that, as "Limits" says.
+- **Which names read the same,** and which comments are blank. That's up to share/names.stet, which is only tested.
 - **What else is in a copy.** Only its answers are proved, and its names, form and notes are tested. That nothing in a referral or its id says which quote it's of isn't proved.
-- **Whose name is shown.** A referral shows the names that its sender and its decider had chosen at the time, and anyone can choose a colleague's.
 - **Ticks and reasons.** That a tick is saved for just the revision that the agent saw is only tested. The reasons for Out of date are worked out by proved code, but that the server passes them on is only tested.
 - **Other ways to learn of a quote.** The privacy proof doesn't cover how long a reply takes, or what Stet's server adds, such as sessions and new ids. That a new quote's id doesn't count other people's is only tested, and a referral's id is made in the same way.
 - **Code that's added later.** The rules in src/state.stet cover any new mutation, and are also checked on every change. The privacy proof has to be extended by hand: src/privacy.tests fails if it leaves out an export of src/quotes.stet. Nothing stops a new function on State from counting quotes or referrals.
@@ -107,22 +115,22 @@ Nobody learns anything of someone else's quotes, whatever their role, except for
 - **Tested:** that a referral or a withdrawal that's allowed is accepted, and that the copy has the right names, form and notes. So are a quote's list of referrals, the way that it says a question has changed, the warning before it's deleted, and the underwriters' lists, count and search.
 - **Tested:** that an open list notices each kind of change, by the hash that it follows.
 - **Tested as well as proved:** the guidance, against a model that tries every possible customer, and privacy, by playing the same scene on the whole server with and without someone's quotes, referrals or going back, and with a withdrawal in place of a deletion.
-- **Tested:** everything on the screens, including lost replies, two people at once and restarts. The page runs the proved code in share/, but what it passes to that and what it draws aren't proved.
+- **Tested:** everything on the screens, including lost replies, two people at once, restarts, a press that follows a typed number, and one quote on two screens, against a model. The page runs the proved code in share/, but what it passes to that and what it draws aren't proved.
 
 `stet test --scripts` runs it all, apart from slow/. To run a script from there, start it in an empty folder with PROGRAM, PORT and URL set (`stet doc TESTS.scripts`). The scripts gave these times for My quotes, on the built server with 300 notes:
 
-| The notes | 1,000 quotes | 10,000 quotes |
+| The notes | 10,000 quotes with two answers | 2,000 with all 40 |
 |-|-|-|
-| Each names up to 40 of 50 states and a lowest age, on ten subjects | 0.05 s | 0.3 s, and 1 s until it shows in Chromium |
-| Each has two conditions, and most apply, on one subject | 0.3 s | 0.8 s |
-| Each has ten conditions | 0.2 s | 1 to 2 s |
-| Each has 40 conditions | 0.3 s | 3 s |
+| Each names up to 40 of 50 states and a lowest age | 0.3 s, and 1 s until it shows in Chromium | |
+| Each has two conditions, which most answers meet | 0.3 to 0.8 s | 0.2 to 0.3 s |
+| Each has ten | 1 s | 0.3 to 0.4 s |
+| Each has 40 | 3 s | 0.3 to 0.5 s |
 
-There's no limit on notes, and more take longer. A request is stopped after 30 s at the latest.
+With the first of those, 1,000 quotes take 0.05 s. Even a short list takes 0.02 s, or 0.2 s if all 300 notes are on one subject. There's no limit on notes, and more take longer. A request is stopped after 30 s at the latest.
 
 An open list is only worked out again when the form, the notes or that agent's quotes or referrals change. After anyone's save, the server hashes those to find out, which takes about 15 ms for 10,000 quotes with two answers each. So 20 open lists of 1,000 use about 0.02 of a core while nobody works, and 0.05 with a save every 5 s. A new note reaches them all in about a second. The longest list for going back is about 0.5 MB, and takes about 30 ms to fetch and confirm.
 
-Each referral holds its own form and notes, in memory, and decided ones are kept for good. One takes about 16 KB with the sample and the longest message and comment, and 0.8 MB if 300 notes of the greatest length are in it. Searching 10,000 takes about 20 ms. A withdrawn one can stay in the store's files for a day, and in any backup.
+Each referral holds its own form and notes, in memory, and decided ones are kept for good. One takes about 16 KB with the sample and the longest message and comment, and 0.8 MB if 300 notes of the greatest length are in it. Searching 10,000 takes about 20 ms.
 
 ## Reading the code
 - share/ is the reasoning, which both the server and the page run. Read questions, conditions, narrowing, guidance, copies and going_back, in that order.
