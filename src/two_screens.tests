@@ -170,12 +170,6 @@ fn Screen.catch_up(edit self, edit saved: List<Text>) {
 }
 
 fn take_step(tab: BrowserTab, edit screen: Screen, step: Step) {
-  if step is :pick(_) | :enter_age | :clear_roof | :clear_age
-      and screen.typed.take() is some(typed) {
-    tab.press_in(field("Roof age"), "enter")
-    screen.give(typed)
-  }
-
   match step {
     :pick(n) => {
       choose(tab, "Roof material", roofs[n])
@@ -184,6 +178,11 @@ fn take_step(tab: BrowserTab, edit screen: Screen, step: Step) {
     :type_age(n) if screen.typed is none and screen.shows[0] != "4{n}" => {
       tab.type(field("Roof age"), "4{n}")
       screen.typed = Given { at: 0, shown: screen.shows[0], answer: "4{n}" }
+    }
+    :enter_age => {
+      typed = screen.typed.take() else return
+      tab.press_in(field("Roof age"), "enter")
+      screen.give(typed)
     }
     :clear_age | :clear_roof => {
       at = if step is :clear_age { 0 } else { 1 }
@@ -220,6 +219,11 @@ fn play_steps(steps: [(Bool, Step)]) {
     }
 
     on = if is_phone { 0 } else { 1 }
+    if step is :pick(_) | :clear_roof | :clear_age and screens[on].typed is not none {
+      left.extend([(is_phone, step), (is_phone, Step.enter_age)])  // Its number is entered first.
+      continue
+    }
+
     take_step(tabs[on], edit screens[on], step)
     for at in [on, 1 - on] { screens[at].catch_up(edit saved) }
     wait(1s)
@@ -255,6 +259,8 @@ const awkward_runs: List<List<(Bool, Step)>> = [
     (true, :switch_signal), (true, :pick(1)), (false, :pick(0)), (true, :switch_signal),
     (true, :clear_age),
   ],
+  // A refusal leaves nothing to clear.
+  [(false, :type_age(0)), (true, :clear_age), (false, :clear_age)],
   // Typing hides a change from a screen that's online.
   [(true, :type_age(1)), (false, :type_age(2)), (false, :enter_age), (true, :enter_age)],
 ]
