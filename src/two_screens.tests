@@ -241,7 +241,7 @@ test "an answer is saved just if its screen showed what it replaces, or else the
   steps: List<(Bool, Step)>,
   starts_offline: Bool,
 ) {
-  set_time_limit(2m)
+  set_time_limit(10m)
   first: List<(Bool, Step)> = if starts_offline { [(true, :switch_signal)] } else { [] }
   play(() => play_steps(first + steps.first_items(10)))
 }

@@ -41,6 +41,7 @@ await withOffice(async ({ lead, invite, coresUsed }) => {
     assert.ok(busy < 0.2, `while a colleague works, the server uses ${busy} cores`);
 
     const idle = await coresUsed(5);
+    console.log(`the server used ${busy} cores while a colleague worked, and ${idle} afterward`);
     assert.ok(idle < 0.1, `with nobody working, the server uses ${idle} cores`);
   });
 });
