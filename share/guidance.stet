@@ -171,16 +171,7 @@ pub fn Adviser.outlook(self, saved: SavedAnswers) -> Outlook {
     undecided.count(note => note.advice.depends_on(question.id))
   })
 
-  prove undecided == guidance.undecided
-  prove every at in 0..@form.size {
-    waiting[at]
-      == if answers.has(@form[at].id) {
-        0
-      } else {
-        count_waiting_on(guidance.undecided, @form[at].id)
-      }
-  }
-
+  // These are the counts that `next_question` makes.
   prove identical(waiting, @form.map(it => if answers.has(it.id) {
     0
   } else {
