@@ -11,7 +11,7 @@ An agent can refer a quote, which sends the underwriters a copy that never chang
 
 An underwriter who rewords a question or renames a choice has to say whether it still means the same. The app takes the underwriter's word for the meaning. With "Same meaning" the saved answers stay, and with "New meaning" agents ask again.
 
-NOTES.md has the rules, and what's still open.
+NOTES.md has the rules.
 
 ## Limits
 - **Anyone can take a colleague's name.** A referral shows the names that its sender and its decider had chosen at the time.
