@@ -2,17 +2,20 @@ import calls { Seen }
 import server/access_test { Customer }
 import server/scenarios { anonymous }
 import server/two_worlds
-import ./account { joined, signed_in }
 import ../share/questions { Answer }
-import ./questionnaire { Pick, asking, change, change_kind, number, one_of, question }
 import ./main { play }
-import ./notes { aged, made_of, post_note, retitle, with_roof_form }
-import ./people { invited }
-import ./quotes { start_quote }
-import ./referrals { Ruling, approve }
-import ./restoring { go_back, look_back }
-import ./sample { with_sample }
-import ./sending { answer, look, refer, set_customer }
+import ./notes
+import ./people
+import ./questionnaire { Pick }
+import ./quotes
+import ./referrals { Ruling }
+import ./sample
+import ./support/accounts { invited, joined, signed_in }
+import ./support/agents { answer, go_back, look, look_back, refer, set_customer, start_quote }
+import ./support/roof_form { aged, made_of, with_roof_form }
+import ./support/underwriters {
+  approve, asking, change, change_kind, number, one_of, post_note, question, retitle,
+}
 
 // This fails if a user can see or change what's another's, or use what's only for underwriters. It
 // finds each export by itself, so whatever is meant to be shared has to be listed here.

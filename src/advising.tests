@@ -4,27 +4,23 @@ import test_tabs { BrowserTab, css }
 import server/scenarios { becomes_true }
 import ../share/conditions { Condition, Range }
 import ../share/questions { Answer }
-import ./account { joined, signed_in }
-import ./answering { choose, enter, field, open_quote }
 import ./main { play }
-import ./notes { aged, post_note, retitle, with_roof_form }
-import ./questionnaire { number, one_of }
-import ./quotes { start_quote }
-import ./sample { with_sample }
+import ./notes
+import ./questionnaire
+import ./quotes
+import ./support/accounts { joined, signed_in }
+import ./support/agents { start_quote }
+import ./support/homeowners {
+  inspection, liability, no_inspection, unfenced, with_sample, wood_shake, worn_out,
+}
+import ./support/roof_form { aged, with_roof_form }
+import ./support/screens { choose, enter, field, open_quote, standing }
+import ./support/underwriters { asking, number, one_of, post_note, retitle }
 
 with scenarios, test_tabs
 
-const inspection = "Get a roof inspection before binding"
-pub const no_inspection = "No inspection for metal, tile or slate"
-pub const worn_out = "We don't write worn-out shingle roofs"
-const wood_shake = "Refer every wood shake roof"
-const liability = "Recommend $500,000 of liability cover"
-const unfenced = "We don't write unfenced pools"
-
-pub fn standing(tab: BrowserTab) -> List<Text> { tab.texts(css(".standing > .note > h3")) }
-
 fn undecided(tab: BrowserTab) -> List<Text> { tab.texts(css(".undecided h3")) }
-fn asking(tab: BrowserTab) -> List<Text> { tab.texts(css(".ask-next h2, .ask-next .reason")) }
+fn ask_next(tab: BrowserTab) -> List<Text> { tab.texts(css(".ask-next h2, .ask-next .reason")) }
 
 test "a blank leaves a note undecided, where a no brings it in and a yes rules it out" {
   play(() => {
@@ -72,9 +68,9 @@ test "an agent who follows Ask next decides every note without a needless questi
     _ = with_sample()
     tab = open_quote(joined("ann"))
     expect tab.texts(css(".waiting")).map(text => text.cut(' ').0).join("") == "313321212"
-    expect asking(tab) == ["How is the home used?", "3 of the 13 undecided notes depend on this."]
+    expect ask_next(tab) == ["How is the home used?", "3 of the 13 undecided notes depend on this."]
     tab.double_click(css(".ask-next button", text: "Second home"))
-    expect asking(tab) == ["How old is the roof?", "3 of the 10 undecided notes depend on this."]
+    expect ask_next(tab) == ["How old is the roof?", "3 of the 10 undecided notes depend on this."]
     expect tab.texts(css(".question.next h3")) == ["How old is the roof?"]
     expect tab.is_focused(css(".ask-next input"))
 
@@ -88,14 +84,14 @@ test "an agent who follows Ask next decides every note without a needless questi
     ]
 
     for (prompt, answer) in interview {
-      expect asking(tab)[0] == prompt
+      expect ask_next(tab)[0] == prompt
       if answer.to_int() is not none { tab.type(css(".ask-next input"), answer) }
       tab.click(
         css(".ask-next button", text: if answer.to_int() is none { answer } else { "Answer" })
       )
     }
 
-    expect asking(tab) == ["Every note is decided"] and tab.is_visible("7 of 9 answered")
+    expect ask_next(tab) == ["Every note is decided"] and tab.is_visible("7 of 9 answered")
     expect standing(tab) == ["Ask for a water shut-off device"]
   })
 }
@@ -109,7 +105,7 @@ test "digits meant for one question don't answer the one that a new note puts in
       _ = post_note(uma, title, [Condition { question: 9, test: :range(Range { low: 3 }) }])
     }
 
-    expect becomes_true(15s, () => asking(tab)[0] == "How many claims in the last five years?")
+    expect becomes_true(15s, () => ask_next(tab)[0] == "How many claims in the last five years?")
     expect not tab.is_focused(css(".ask-next input"))
   })
 }
@@ -119,7 +115,7 @@ type Cause = own_answer | own_skip | other_device | moved_question | withdrawn_n
 test "the cursor goes on to the next question only when the agent has answered" {
   play(() => {
     uma = with_roof_form()
-    dogs = uma.send(Server.questionnaire.add(questionnaire.asking("Dogs", number(0, 9))))
+    dogs = uma.send(Server.questionnaire.add(asking("Dogs", number(0, 9))))
     note_id = post_note(uma, "Old roof", [aged(20)])
     _ = post_note(uma, "A pack", [Condition { ..aged(3), question: dogs }])
     id = start_quote(uma, "Pat")
@@ -138,7 +134,7 @@ test "the cursor goes on to the next question only when the agent has answered" 
       :withdrawn_note => uma.send(Server.notes.set_withdrawn(note_id, Seen.of(1), true))
     }
 
-    expect becomes_true(15s, () => asking(tab)[0] == "Dogs?")
+    expect becomes_true(15s, () => ask_next(tab)[0] == "Dogs?")
     expect tab.is_focused(css(".ask-next input")) == (cause is :own_answer)
   })
 }
@@ -148,11 +144,12 @@ test "a skipped question stays unanswered, and the next best is offered" {
     _ = with_sample()
     tab = open_quote(joined("ann"))
     tab.click("Skip for now")
-    expect asking(tab)[0] == "How old is the roof?"
+    expect ask_next(tab)[0] == "How old is the roof?"
     for _ in 0..8 { tab.click("Skip for now") }
-    expect asking(tab) == ["The questions that are left were skipped"] and undecided(tab).size == 13
+    expect ask_next(tab) == ["The questions that are left were skipped"]
+      and undecided(tab).size == 13
     tab.click("Ask them again")
-    expect asking(tab)[0] == "How is the home used?"
+    expect ask_next(tab)[0] == "How is the home used?"
   })
 }
 
@@ -194,7 +191,7 @@ test "Start over asks the best question again, even if it was skipped" {
     tab.click("Skip for now")
     choose(tab, "Pool", "Yes")
     tab.click("Start over")
-    expect asking(tab)[0] == "How is the home used?"
+    expect ask_next(tab)[0] == "How is the home used?"
   })
 }
 
@@ -220,13 +217,13 @@ test "after any two steps, Start over leaves What if just as it began" {
 test "a menu under Ask next waits for its button" {
   play(() => {
     uma = with_roof_form()
-    _ = uma.send(Server.questionnaire.add(questionnaire.asking("Region", one_of([
+    _ = uma.send(Server.questionnaire.add(asking("Region", one_of([
       "A", "B", "C", "D", "E", "F", "G",
     ]))))
     _ = post_note(uma, "Wind", [Condition { question: 3, test: :one_of([7]) }])
     tab = open_quote(joined("ann"))
     tab.type(css(".ask-next select"), "G")
-    expect asking(tab) == ["Region?", "The last undecided note depends on this."]
+    expect ask_next(tab) == ["Region?", "The last undecided note depends on this."]
     tab.click("Answer")
     expect standing(tab) == ["Wind"]
   })
@@ -249,12 +246,12 @@ test "a double click doesn't also answer the question that appears under it" {
   play(() => {
     lead = signed_in("admin")
     for label in ["Pool", "Dog"] {
-      id = lead.send(Server.questionnaire.add(questionnaire.asking(label)))
+      id = lead.send(Server.questionnaire.add(asking(label)))
       _ = post_note(lead, label, [Condition { question: id, test: :one_of([1]) }])
     }
 
     tab = open_quote(lead)
     tab.double_click(css(".ask-next button", text: "No"))
-    expect asking(tab)[0] == "Dog?" and tab.is_visible("1 of 2 answered")
+    expect ask_next(tab)[0] == "Dog?" and tab.is_visible("1 of 2 answered")
   })
 }

@@ -1,33 +1,18 @@
 // An agent fills in the form, through the page. The questions are those in sample.stet.
-import test_tabs { BrowserTab, css }
+import test_tabs { css }
 import server/scenarios { TestClient, becomes_true, wait }
 import ../share/conditions { Condition }
-import ../share/questions { Answer }
-import ./account { joined }
-import ./questionnaire { asking, change_kind, number, one_of }
 import ./main { play }
-import ./notes { aged, made_of, post_note, with_roof_form }
-import ./quotes { start_quote }
-import ./sample { with_sample }
+import ./questionnaire
+import ./quotes
+import ./support/accounts { joined }
+import ./support/agents { start_quote }
+import ./support/homeowners { with_sample }
+import ./support/roof_form { aged, made_of, with_roof_form }
+import ./support/screens { choose, chosen, enter, field, open_quote }
+import ./support/underwriters { asking, change_kind, number, one_of, post_note }
 
 with scenarios, test_tabs
-
-pub fn open_quote(agent: TestClient, answers: [(Int, Answer)] = []) -> BrowserTab {
-  agent.open_tab("/quotes/{start_quote(agent, "Pat", answers)}")
-}
-
-pub fn field(label: Str) -> Text { css(".form-panel [aria-label='{label}']") }
-
-pub fn choose(tab: BrowserTab, label: Str, choice: Str) {
-  tab.click(css(".form-panel [aria-label='{label}'] button", text: choice))
-}
-
-pub fn enter(tab: BrowserTab, label: Str, text: Str) {
-  tab.type(field(label), text)
-  tab.press_in(field(label), "enter")
-}
-
-pub fn chosen(tab: BrowserTab) -> List<Text> { tab.texts(css(".form-panel [aria-pressed=true]")) }
 
 test "nothing is chosen at first, and a partly completed form is there after a restart" {
   play(() => {

@@ -1,13 +1,13 @@
 // Underwriters decide referrals, through the page.
 import test_tabs { BrowserTab, css }
 import server/scenarios { becomes_true, wait }
-import ./account { joined, signed_in }
 import ./main { play }
-import ./quotes { start_quote }
-import ./referrals { approve }
-import ./referring_page { expect_pats_copy, shows_status }
-import ./sample { with_sample }
-import ./sending { refer, start_pat }
+import ./quotes
+import ./support/accounts { joined, signed_in }
+import ./support/agents { refer, start_quote }
+import ./support/homeowners { start_pat, with_sample }
+import ./support/screens { expect_pats_copy, shows_status }
+import ./support/underwriters { approve }
 
 with scenarios, test_tabs
 

@@ -3,16 +3,15 @@ import calls { Seen }
 import test_tabs { BrowserTab, css }
 import server/scenarios { TestClient, becomes_true, wait }
 import ../share/questions { Answer }
-import ./account { joined }
-import ./answering { choose }
 import ./main { play }
-import ./notes { post_note, retitle }
-import ./questionnaire { Pick, asking, change, change_kind, number }
-import ./quotes { start_quote }
-import ./referrals { approve }
-import ./restoring { go_back }
-import ./sample { with_sample }
-import ./sending { answer, pool, refer, roof, roof_age, set_customer, start_pat }
+import ./notes
+import ./questionnaire { Pick }
+import ./quotes
+import ./support/accounts { joined }
+import ./support/agents { answer, go_back, refer, set_customer, start_quote }
+import ./support/homeowners { pool, roof, roof_age, start_pat, with_sample }
+import ./support/screens { choose }
+import ./support/underwriters { approve, asking, change, change_kind, number, post_note, retitle }
 
 with scenarios, test_tabs
 

@@ -1,10 +1,10 @@
 // The library of notes, through the page. The notes are those in sample.stet.
 import test_tabs { BrowserTab, css }
 import server/scenarios
-import ./account { joined, signed_in }
 import ./main { play }
-import ./notes { retitle }
-import ./sample { with_sample }
+import ./support/accounts { joined, signed_in }
+import ./support/homeowners { unfenced, with_sample }
+import ./support/underwriters { retitle }
 
 with scenarios, test_tabs
 
@@ -40,7 +40,6 @@ test "an agent reads the notes by subject, with how they relate, and is offered 
 test "an underwriter withdraws a note, reinstates it, and at last deletes it" {
   play(() => {
     tab = with_sample().open_tab("/notes?search=pool")
-    unfenced = "We don't write unfenced pools"
     tab.click("Withdraw {unfenced}")
     expect titles(tab).size == 1 and tab.count(css(".relation")) == 0
     tab.click("Withdrawn (1)")

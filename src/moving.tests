@@ -1,17 +1,14 @@
 // An underwriter puts a question's choices in another order. The form is that in sample.stet.
 import test_tabs { BrowserTab, css }
 import server/scenarios { TestClient, becomes_true, wait }
-import ./account { joined }
-import ./advising { standing }
-import ./answering { open_quote }
 import ./main { play }
-import ./questionnaire { Pick, change_kind, one_of, question }
-import ./sample { with_sample }
+import ./questionnaire { Pick }
+import ./support/accounts { joined }
+import ./support/homeowners { no_inspection, roof, with_sample }
+import ./support/screens { open_quote, standing }
+import ./support/underwriters { change_kind, one_of, question }
 
 with scenarios, test_tabs
-
-const roof = 4
-const no_inspection = "No inspection for metal, tile or slate"
 
 // Each of Roof material's choices, after its id.
 fn roofs(client: TestClient) -> List<Text> {

@@ -1,36 +1,15 @@
 import tasks
 import server/scenarios { TestClient, anonymous }
-import ../share/conditions { Condition, Range }
-import ./account { joined, signed_in }
-import ./questionnaire { Pick, asking, change_kind, number, one_of, question }
+import ../share/conditions { Condition }
 import ./main { play }
-import ./people { invited }
-import ./quotes { start_quote }
+import ./questionnaire { Pick }
+import ./quotes
+import ./support/accounts { joined, signed_in }
+import ./support/agents { start_quote }
+import ./support/roof_form { aged, made_of, with_roof_form }
+import ./support/underwriters { change_kind, number, one_of, post_note, question }
 
 with scenarios
-
-// Returns an underwriter who has set up two questions: 1 is the roof's age, and 2 its material.
-pub fn with_roof_form() -> TestClient {
-  (uma, _) = invited("uma", :underwriter)
-  _ = uma.send(Server.questionnaire.add(asking("Roof age", number(0, 100))))
-  _ = uma.send(Server.questionnaire.add(asking("Material", one_of(["Shingle", "Metal", "Slate"]))))
-  uma
-}
-
-pub fn aged(low: Int?, high: Int? = none) -> Condition {
-  Condition { question: 1, test: :range(Range { low, high }) }
-}
-
-pub fn made_of(ids: [Int]) -> Condition { Condition { question: 2, test: :one_of(ids) } }
-
-pub fn post_note(client: TestClient, title: Str, asks: [Condition], subject: Str = "Roof") -> Int {
-  client.send(Server.notes.post(Advice { subject, title, conditions: asks }))
-}
-
-pub fn retitle(client: TestClient, id: Int, title: Str) {
-  was = client.send(Server.notes.one(id)).note.advice
-  _ = client.send(Server.notes.update(id, Edit.of(was, Advice { ..was, title })))
-}
 
 fn notes_for(client: TestClient) -> List<Note> { client.send(Server.notes.guidebook()).notes }
 

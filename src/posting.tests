@@ -3,14 +3,14 @@ import test_tabs { BrowserTab, css }
 import server/scenarios { becomes_true, wait }
 import ../share/advice { Advice }
 import ../share/conditions { Condition, Range }
-import ./account { joined, sign_in_by_form, signed_in }
-import ./advising { standing }
-import ./answering { open_quote }
 import ./main { play }
-import ./notes { retitle }
-import ./people { invited }
-import ./questionnaire { Pick, asking, change, change_kind, one_of }
-import ./sample { with_sample }
+import ./notes
+import ./people
+import ./questionnaire { Pick }
+import ./support/accounts { invited, joined, sign_in_by_form, signed_in }
+import ./support/homeowners { with_sample }
+import ./support/screens { open_quote, standing }
+import ./support/underwriters { asking, change, change_kind, one_of, retitle }
 
 with scenarios, test_tabs
 

@@ -3,15 +3,13 @@
 import test_tabs { BrowserTab, css, open_blank_tab }
 import server/scenarios { TestClient, wait }
 import ../share/questions { Answer, no }
-import ./account { joined, signed_in }
-import ./advising { standing, worn_out }
-import ./answering { field }
 import ./main { play }
-import ./quotes { start_quote }
-import ./referrals { approve }
-import ./restoring { saved_answer, with_pat_approved }
-import ./sample { with_sample }
-import ./sending { answer, cost, pool, refer, roof, roof_age }
+import ./quotes
+import ./support/accounts { joined, signed_in }
+import ./support/agents { answer, refer, saved_answer, start_quote }
+import ./support/homeowners { cost, pool, roof, roof_age, with_pat_approved, with_sample, worn_out }
+import ./support/screens { field, standing }
+import ./support/underwriters { approve }
 
 with scenarios, test_tabs
 
@@ -35,8 +33,8 @@ test "the press that follows a typed number picks its choice, at any width" {
     width = each(360, 375, 390, 430, 900, 1_000, 1_280)
     tab = open_form(ann, id, width)
     tab.type(field("Roof age"), "30")
-    shingle = css(".form-panel button", text: "Asphalt shingle")
-    if width < 900 { tab.tap(shingle) } else { tab.click(shingle) }
+    button = css(".form-panel button", text: "Asphalt shingle")
+    if width < 900 { tab.tap(button) } else { tab.click(button) }
     wait(1s)
     expect saved_answer(ann, id, roof_age) == :number(30)
       and saved_answer(ann, id, roof) == :choice(1)
@@ -76,8 +74,8 @@ test "nothing moves while a press is held, whatever leaving a number's field wil
     tab = open_form(ann, id, each(390, 900, 1_280))
 
     // The pressed button itself shrinks a little, as every button does.
-    wood_shake = ".form-panel [aria-label='Roof material'] > :last-child"
-    controls = css("main :is(button, a, input, summary):not({wood_shake})")
+    pressed = ".form-panel [aria-label='Roof material'] > :last-child"
+    controls = css("main :is(button, a, input, summary):not({pressed})")
 
     // These bring a note, take one away, clear an answer, bring an error and take the error away.
     entries = [
@@ -86,7 +84,7 @@ test "nothing moves while a press is held, whatever leaving a number's field wil
     ]
     for (label, text) in entries {
       tab.type(field(label), text)
-      tab.hover(css(wood_shake))
+      tab.hover(css(pressed))
       before = tab.bounding_boxes(controls)
       tab.pointer_down()
       wait(2s)

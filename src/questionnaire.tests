@@ -1,43 +1,13 @@
 import test_tabs { css }
 import server/scenarios { TestClient, anonymous }
-import ../share/questions { Scale, Unit }
-import ./account { joined, signed_in }
-import ./answering { open_quote }
 import ./main { play }
-import ./people { invited }
 import ./notes
-import ./sample { with_sample }
+import ./support/accounts { invited, joined, signed_in }
+import ./support/homeowners { with_sample }
+import ./support/screens { open_quote }
+import ./support/underwriters { asking, change_kind, number, one_of, question }
 
 with scenarios
-
-pub fn asking(label: Label, kind: Kind = :yes_no) -> QuestionFields {
-  QuestionFields { label, prompt: "{label}?", kind }
-}
-
-pub fn number(least: Int, most: Int, unit: Unit = :years) -> Kind {
-  :number(Scale { unit, least, most })
-}
-
-// The choices' ids count from 1.
-pub fn one_of(labels: [Str]) -> Kind {
-  :choice(List.filled_by(labels.size, i => Choice { id: i + 1, label: labels[i] }))
-}
-
-pub fn question(client: TestClient, id: Int) -> Question {
-  copy (questions.find(client.send(Server.notes.guidebook()).form, id)
-    else panic("it isn't on the form"))
-}
-
-pub fn change(client: TestClient, id: Int, pick: Pick?, make_edit: fn(edit QuestionFields)) {
-  was = QuestionFields(question(client, id))
-  var now = copy was
-  make_edit(edit now)
-  _ = client.send(Server.questionnaire.update(id, Edit.of(was, now), pick))
-}
-
-pub fn change_kind(client: TestClient, id: Int, kind: Kind, pick: Pick? = none) {
-  change(client, id, pick, it => { it.kind = kind })
-}
 
 fn labels(client: TestClient) -> List<Text> {
   client.send(Server.notes.guidebook()).form.map(it => Text(it.label))

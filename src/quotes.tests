@@ -1,25 +1,16 @@
 import tasks
 import test_tabs { css, open_tab }
-import server/scenarios { TestClient, kill, wait }
+import server/scenarios { kill, wait }
 import ../share/questions { Choice }
-import ./account { joined, signed_in }
-import ./questionnaire { asking, change_kind, number, one_of }
 import ./main { play }
-import ./notes { aged, made_of, post_note, retitle, with_roof_form }
-import ./sample { with_sample }
+import ./questionnaire
+import ./support/accounts { joined, signed_in }
+import ./support/agents { newest, start_quote }
+import ./support/homeowners { with_sample }
+import ./support/roof_form { aged, made_of, with_roof_form }
+import ./support/underwriters { asking, change_kind, number, one_of, post_note, retitle }
 
 with scenarios
-
-pub fn start_quote(agent: TestClient, name: Str, answers: [(Int, Answer)] = []) -> Text {
-  id = agent.send(Server.quotes.start(Customer { name }))
-  for (question_id, answer) in answers {
-    agent.send(Server.quotes.set_answer(id, question_id, 0, none, answer))
-  }
-
-  id
-}
-
-fn newest(agent: TestClient) -> Summary { copy agent.send(Server.quotes.list()).quotes[0] }
 
 test "nobody else can see or change a quote, whatever their role" {
   play(() => {

@@ -1,22 +1,13 @@
 import calls { Seen }
 import tasks
-import server/scenarios { TestClient, wait }
-import ./account { joined, signed_in }
+import server/scenarios { TestClient }
 import ./main { play }
-import ./people { invited }
-import ./quotes { start_quote }
-import ./sending { refer }
+import ./quotes
+import ./support/accounts { invited, joined, signed_in }
+import ./support/agents { refer, start_quote }
+import ./support/underwriters { approve, customers }
 
 with scenarios
-
-pub fn approve(underwriter: TestClient, id: Str) {
-  underwriter.send(Server.referrals.decide(id, :approve, ""))
-}
-
-pub fn customers(underwriter: TestClient, is_decided: Bool, search: Str = "") -> List<Text> {
-  underwriter.send(Server.referrals.list(is_decided, Query { search })).rows
-    .map(it => copy it.customer)
-}
 
 fn refer_new(agent: TestClient, name: Str) -> Text { refer(agent, start_quote(agent, name)) }
 

@@ -1,36 +1,18 @@
 // An agent refers a quote and follows it, through the page. The form is that in sample.stet.
-import test_tabs { BrowserTab, css }
+import test_tabs { css }
 import server/scenarios { becomes_true, wait }
 import ../share/questions { Answer }
-import ./account { joined }
-import ./answering { choose, enter }
 import ./main { play }
-import ./questionnaire { Pick, change }
-import ./referrals { approve, customers }
-import ./sample { with_sample }
-import ./sending {
-  answer, discount, liability, pool, refer, roof_age, set_customer, start_pat, unfenced, wood_shake,
-}
-import ./quotes { start_quote }
+import ./questionnaire { Pick }
+import ./quotes
+import ./referrals
+import ./support/accounts { joined }
+import ./support/agents { answer, refer, set_customer, start_quote }
+import ./support/homeowners { pool, roof_age, start_pat, unfenced, with_sample }
+import ./support/screens { choose, copied, enter, expect_pats_copy, reasons, shows_status }
+import ./support/underwriters { approve, change, customers }
 
 with scenarios, test_tabs
-
-// Checks that the tab shows the copy of `start_pat`'s quote.
-pub fn expect_pats_copy(tab: BrowserTab, message: Str) {
-  expect tab.texts(css(".copy .heading dd")) == ["ann", message, "Pat Jones", "12 Elm St"]
-  expect tab.texts(css(".copy .answers dt"))[6] == "Is there a swimming pool?"
-  expect tab.texts(css(".copy .answers dd")) == [
-    "Primary home", "$400,000", "10 years", "Wood shake", "No", "Not answered", "Yes",
-    "Not answered", "0",
-  ]
-
-  expect copied(tab, "Standing") == [wood_shake, discount, liability]
-  expect copied(tab, "Undecided") == [unfenced]
-}
-
-fn copied(tab: BrowserTab, which: Str) -> List<Text> {
-  tab.texts(css(".copy [aria-label='{which} notes'] h3"))
-}
 
 test "an agent sees the copy with their message, and sends it once whatever the network does" {
   play(() => {
@@ -77,12 +59,6 @@ test "a change from another device stops the sending, whether or not the page ha
     expect ann.send(Server.quotes.history(id)).entries.map(it => copy it.message) == ["Please look"]
   })
 }
-
-pub fn shows_status(tab: BrowserTab, status: Text) -> Bool {
-  becomes_true(15s, () => tab.texts(css(".quote-status .badge")) == [status])
-}
-
-pub fn reasons(tab: BrowserTab) -> List<Text> { tab.texts(css(".referral-prompt li")) }
 
 test "a Refer note prompts a referral, and the quote and the list follow it without a reload" {
   play(() => {

@@ -1,39 +1,22 @@
 // An agent goes back to the approved answers. The form and the notes are sample.stet's.
-import calls { Seen }
+import calls
 import tasks
-import server/scenarios { TestClient, wait }
-import ../share/going_back { WayBack }
+import server/scenarios { wait }
 import ../share/questions { Answer, no, yes }
-import ./account { joined, signed_in }
 import ./main { play }
-import ./questionnaire { Pick, change, change_kind, number }
+import ./questionnaire { Pick }
 import ./quotes { Status }
-import ./referrals { Ruling, approve }
-import ./sample { with_sample }
-import ./sending { answer, cost, fence, pool, refer, roof, roof_age, set_customer, start_pat }
-import ./status { expect_status, newest }
+import ./referrals { Ruling }
+import ./support/accounts { joined, signed_in }
+import ./support/agents {
+  answer, expect_status, go_back, look_back, newest, refer, saved_answer, set_customer,
+}
+import ./support/homeowners {
+  cost, fence, pool, roof, roof_age, start_pat, with_pat_approved, with_sample,
+}
+import ./support/underwriters { approve, change, change_kind, number }
 
 with scenarios
-
-// Returns an underwriter, an agent, and the id of the agent's approved quote.
-pub fn with_pat_approved() -> (TestClient, TestClient, Text) {
-  (uma, ann) = (with_sample(), joined("ann"))
-  id = start_pat(ann)
-  approve(uma, refer(ann, id))
-  (uma, ann, id)
-}
-
-pub fn look_back(agent: TestClient, id: Str) -> Seen<WayBack> {
-  Seen.of(agent.send(Server.quotes.history(id)).way_back)
-}
-
-pub fn go_back(agent: TestClient, id: Str) {
-  agent.send(Server.quotes.go_back(id, look_back(agent, id)))
-}
-
-pub fn saved_answer(agent: TestClient, id: Str, question_id: Int) -> Answer? {
-  agent.send(Server.quotes.one(id)).saved.answers.get(question_id)
-}
 
 test "going back counts as work, outlasts a restart, and changes no other quote or referral" {
   play(() => {
@@ -169,10 +152,10 @@ test "of two devices that go back while a third answers, at most one does, and n
     (_, ann, id) = with_pat_approved()
     answer(ann, id, roof_age, Answer.number(11))
     going = Server.quotes.go_back(id, look_back(ann, id))
-    metal = Server.quotes.set_answer(id, roof, 0, Answer.choice(4), Answer.choice(2))
+    answering = Server.quotes.set_answer(id, roof, 0, Answer.choice(4), Answer.choice(2))
     simulate(only: [], () => {
       saved = tasks.map_index(3, at => {
-        (if at == 1 { ann.post_call(metal) } else { ann.post_call(going) }).status() < 300
+        (if at == 1 { ann.post_call(answering) } else { ann.post_call(going) }).status() < 300
       })
 
       expect saved[1] and not (saved[0] and saved[2])

@@ -2,17 +2,16 @@
 import test_tabs { BrowserTab, css }
 import server/scenarios { becomes_true, wait }
 import ../share/questions { Answer, no }
-import ./answering { choose, enter, field }
 import ./main { play }
-import ./questionnaire { Pick, change, change_kind, number }
-import ./referring_page { reasons, shows_status }
-import ./restoring { saved_answer, with_pat_approved }
-import ./sending {
-  answer, cost, fence, pool, refer, roof, roof_age, set_customer, unfenced, wood_shake,
-}
-import ./status { newest }
+import ./questionnaire { Pick }
 import ./quotes
 import ./referrals
+import ./support/agents { answer, newest, refer, saved_answer, set_customer }
+import ./support/homeowners {
+  cost, fence, pool, roof, roof_age, unfenced, with_pat_approved, wood_shake,
+}
+import ./support/screens { choose, enter, field, reasons, shows_status }
+import ./support/underwriters { change, change_kind, number }
 
 with scenarios, test_tabs
 

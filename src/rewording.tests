@@ -4,30 +4,25 @@ import tasks
 import test_tabs { BrowserTab, css }
 import server/scenarios { TestClient, becomes_true, kill }
 import ../share/questions { Answer, no }
-import ./account { joined }
-import ./advising { standing }
-import ./answering { choose, enter, field, open_quote }
 import ./main { play }
-import ./questionnaire { Pick, change, change_kind, one_of, question }
-import ./quotes { Summary, start_quote }
-import ./sample { with_sample }
 import ./notes
+import ./questionnaire { Pick }
+import ./quotes { Summary }
+import ./support/accounts { joined }
+import ./support/agents { newest, start_quote }
+import ./support/homeowners {
+  fence, liability, metal, pool, roof, roof_age, shingle, unfenced, with_sample,
+}
+import ./support/screens { choose, enter, field, open_quote, standing }
+import ./support/underwriters { change, change_kind, one_of, question }
 
 with scenarios, test_tabs
 
-const roof_age = 3
-const roof = 4
-const pool = 7
-const fence = 8
-const shingle = 1
-const metal = 2
 const hot_tub = "Is there a swimming pool or a hot tub?"
 const same_meaning = "Same meaning: keep saved answers"
 const new_meaning = "New meaning: agents ask again"
 const no_pick = "Say whether the new wording has the same meaning."
 const ask_again = "This has a new meaning, so the earlier answer doesn't count. Ask again."
-const liability = "Recommend $500,000 of liability cover"
-const unfenced = "We don't write unfenced pools"
 
 const pats_answers: List<(Int, Answer)> = [(pool, :choice(no)), (fence, :choice(no))]
 
@@ -35,7 +30,6 @@ fn old_roof(material: Int) -> List<(Int, Answer)> {
   [(roof_age, :number(27)), (roof, :choice(material))]
 }
 
-fn newest(agent: TestClient) -> Summary { copy agent.send(Server.quotes.list()).quotes[0] }
 fn warnings(tab: BrowserTab) -> List<Text> { tab.texts(css(".question .warning, .alert")) }
 fn asks_for_pick(tab: BrowserTab) -> Bool { tab.is_visible(same_meaning) }
 

@@ -1,14 +1,7 @@
-import server/scenarios { TestClient }
-import ./account { joined }
+import server/scenarios
 import ./main { play }
-import ./people { invited }
-
-// Returns an underwriter who has loaded the sample.
-pub fn with_sample() -> TestClient {
-  (uma, _) = invited("uma", :underwriter)
-  uma.send(Server.sample.load())
-  uma
-}
+import ./support/accounts { joined }
+import ./support/homeowners { with_sample }
 
 test "an underwriter can load the sample, but not over a form" with scenarios {
   play(() => {

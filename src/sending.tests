@@ -1,60 +1,21 @@
 // An agent refers a quote. The form and the notes are sample.stet's.
 import calls { Seen }
 import tasks
-import server/scenarios { TestClient }
-import ../share/advice { Note }
-import ../share/copies { Outline }
-import ../share/questions { Answer, no, yes }
-import ./account { joined, signed_in }
+import server/scenarios
+import ../share/questions { Answer }
+import ./account
 import ./main { play }
-import ./notes { retitle }
-import ./questionnaire { Pick, change }
-import ./quotes { Customer, start_quote }
-import ./sample { with_sample }
+import ./notes
+import ./questionnaire { Pick }
+import ./quotes
+import ./support/accounts { joined, signed_in }
+import ./support/agents { answer, look, refer, set_customer, start_quote, titles }
+import ./support/homeowners {
+  discount, fence, liability, pool, roof_age, start_pat, unfenced, with_sample, wood_shake,
+}
+import ./support/underwriters { change, retitle }
 
 with scenarios
-
-pub const cost = 2
-pub const roof_age = 3
-pub const roof = 4
-pub const pool = 7
-pub const fence = 8
-pub const wood_shake = "Refer every wood shake roof"
-pub const liability = "Recommend $500,000 of liability cover"
-pub const discount = "Offer the claim-free discount"
-pub const unfenced = "We don't write unfenced pools"
-
-// A primary home with a wood shake roof and a pool. Weekly clients and Fenced yard are blank.
-pub fn start_pat(agent: TestClient) -> Text {
-  id = agent.send(Server.quotes.start(Customer { name: "Pat Jones", address: "12 Elm St" }))
-  given: List<(Int, Answer)> = [
-    (1, :choice(1)), (cost, :number(400_000)), (roof_age, :number(10)), (roof, :choice(4)),
-    (5, :choice(no)), (pool, :choice(yes)), (9, :number(0)),
-  ]
-
-  for (question_id, it) in given { answer(agent, id, question_id, it) }
-  id
-}
-
-pub fn answer(agent: TestClient, id: Str, question_id: Int, given: Answer?) {
-  shown = agent.send(Server.quotes.one(id)).saved.answers.get(question_id)
-  agent.send(Server.quotes.set_answer(id, question_id, 0, shown, given))
-}
-
-pub fn set_customer(agent: TestClient, id: Str, name: Str, address: Str) {
-  was = agent.send(Server.quotes.one(id)).customer
-  _ = agent.send(Server.quotes.set_customer(id, calls.Edit.of(was, Customer { name, address })))
-}
-
-pub fn look(agent: TestClient, id: Str) -> Seen<Outline> {
-  Seen.of(agent.send(Server.quotes.copy_to_send(id)).outline())
-}
-
-pub fn refer(agent: TestClient, id: Str, message: Str = "") -> Text {
-  agent.send(Server.quotes.refer(id, look(agent, id), message))
-}
-
-pub fn titles(among: [Note]) -> List<Text> { among.map(it => Text(it.advice.title)) }
 
 test "the copy has the answers and the advice, and a second referral is refused" {
   play(() => {

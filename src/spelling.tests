@@ -2,8 +2,9 @@
 // the code's word for which those are, so these tests draw many ways to write one.
 import ../share/names
 import ../share/subjects
-import ./questionnaire { asking, one_of }
+import ./questionnaire
 import ./state { empty_state }
+import ./support/underwriters { asking, one_of }
 
 const plain = "owner's fire-proof café"
 

@@ -1,42 +1,19 @@
 // Where a referred quote stands as it, the form and the notes change. Those are sample.stet's.
-import calls { Edit, Seen }
-import server/scenarios { TestClient }
-import ../share/advice { Advice }
+import calls
+import server/scenarios
 import ../share/questions { Answer, no, yes }
-import ./account { joined }
 import ./main { play }
-import ./questionnaire { Pick, change, change_kind, question }
+import ./questionnaire { Pick }
 import ./quotes { Status, Summary }
-import ./referrals { Ruling, approve, customers }
-import ./sample { with_sample }
-import ./sending {
-  answer, cost, fence, pool, refer, roof, roof_age, set_customer, start_pat, titles, unfenced,
-  wood_shake,
+import ./referrals { Ruling }
+import ./support/accounts { joined }
+import ./support/agents { answer, expect_status, newest, refer, set_customer }
+import ./support/homeowners {
+  cost, fence, pool, roof, roof_age, start_pat, unfenced, with_sample, wood_shake,
 }
-import ./notes
+import ./support/underwriters { approve, change, change_kind, customers, edit_note, question }
 
 with scenarios
-
-pub fn newest(agent: TestClient) -> Summary { copy agent.send(Server.quotes.list()).quotes[0] }
-
-// Checks the agent's only quote, both by itself and in the list.
-pub fn expect_status(agent: TestClient, status: Status?, naming: [Str] = []) {
-  listed = newest(agent)
-  history = agent.send(Server.quotes.history(listed.id))
-  changes = history.changes
-  var named = changes.questions.map(it => Text(it.question.label)) + titles(changes.notes)
-  if changes.name { named.push("name") }
-  if changes.address { named.push("address") }
-  expect listed.status == status and history.status == status
-  expect named.join(", ") == naming.join(", ")
-}
-
-fn edit_note(underwriter: TestClient, id: Int, make_edit: fn(edit Advice)) {
-  was = underwriter.send(Server.notes.one(id)).note.advice
-  var now = copy was
-  make_edit(edit now)
-  _ = underwriter.send(Server.notes.update(id, Edit.of(was, now)))
-}
 
 test "an approval outlasts a restart, and changes no answer, advice or tick" {
   play(() => {

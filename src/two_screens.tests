@@ -2,15 +2,13 @@
 import test_tabs { BrowserTab, css }
 import server/scenarios { TestClient, wait }
 import ../share/questions { Answer }
-import ./account { joined }
-import ./advising { no_inspection, standing, worn_out }
-import ./answering { choose, chosen, enter, field }
 import ./main { play }
-import ./questionnaire { asking, one_of }
-import ./quotes { start_quote }
-import ./restoring { saved_answer }
-import ./sample { with_sample }
-import ./sending { answer, roof, roof_age }
+import ./questionnaire
+import ./support/accounts { joined }
+import ./support/agents { answer, saved_answer, start_quote }
+import ./support/homeowners { no_inspection, roof, roof_age, with_sample, worn_out }
+import ./support/screens { choose, chosen, enter, field, standing }
+import ./support/underwriters { asking, one_of }
 
 with scenarios, test_tabs
 

@@ -1,12 +1,10 @@
 // Someone presses and types at random on each screen. A panic in the page or the server fails this.
 import test_tabs
 import server/scenarios
-import ./account { joined }
 import ./main { play }
-import ./quotes { start_quote }
-import ./restoring { with_pat_approved }
-import ./sample { with_sample }
-import ./sending { answer, refer, roof_age, start_pat }
+import ./support/accounts { joined }
+import ./support/agents { answer, refer, start_quote }
+import ./support/homeowners { roof_age, start_pat, with_pat_approved, with_sample }
 
 test "no screen breaks under random use" with scenarios, test_tabs {
   set_time_limit(5m)
