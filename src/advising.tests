@@ -3,7 +3,7 @@ import calls { Seen }
 import test_tabs { BrowserTab, css }
 import server/scenarios { becomes_true }
 import ../share/conditions { Condition, Range }
-import ../share/questions { Answer }
+import ../share/questions { Answer, no, yes }
 import ./main { play }
 import ./notes
 import ./questionnaire
@@ -11,11 +11,12 @@ import ./quotes
 import ./support/accounts { joined, signed_in }
 import ./support/agents { start_quote }
 import ./support/homeowners {
-  inspection, liability, no_inspection, unfenced, with_sample, wood_shake, worn_out,
+  claims, fence, home_use, id_of, inspection, liability, metal, no_inspection, pool, primary_home,
+  roof, roof_age, shingle, shut_off, unfenced, with_sample, wood_shake, worn_out,
 }
 import ./support/roof_form { aged, with_roof_form }
 import ./support/screens { choose, enter, field, open_quote, standing }
-import ./support/underwriters { asking, number, one_of, post_note, retitle }
+import ./support/underwriters { add_region, asking, number, post_note, retitle }
 
 with scenarios, test_tabs
 
@@ -47,7 +48,7 @@ test "a blank leaves a note undecided, where a no brings it in and a yes rules i
 test "a narrower note overrides, and one that only overlaps stands beside the other" {
   play(() => {
     _ = with_sample()
-    tab = open_quote(joined("ann"), [(3, :number(25))])
+    tab = open_quote(joined("ann"), [(roof_age, :number(25))])
     expect tab.is_visible("Could still be overridden by “{no_inspection}” or “{worn_out}”.")
     choose(tab, "Roof material", "Metal")
     expect standing(tab) == [no_inspection]
@@ -92,17 +93,17 @@ test "an agent who follows Ask next decides every note without a needless questi
     }
 
     expect ask_next(tab) == ["Every note is decided"] and tab.is_visible("7 of 9 answered")
-    expect standing(tab) == ["Ask for a water shut-off device"]
+    expect standing(tab) == [shut_off]
   })
 }
 
 test "digits meant for one question don't answer the one that a new note puts in its place" {
   play(() => {
     uma = with_sample()
-    tab = open_quote(joined("ann"), [(1, :choice(1))])
+    tab = open_quote(joined("ann"), [(home_use, :choice(primary_home))])
     tab.type(css(".ask-next input"), "1")
     for title in ["One", "Two"] {
-      _ = post_note(uma, title, [Condition { question: 9, test: :range(Range { low: 3 }) }])
+      _ = post_note(uma, title, [Condition { question: claims, test: :range(Range { low: 3 }) }])
     }
 
     expect becomes_true(15s, () => ask_next(tab)[0] == "How many claims in the last five years?")
@@ -156,14 +157,14 @@ test "a skipped question stays unanswered, and the next best is offered" {
 test "an open quote follows the notes, and one that changes has to be read again" {
   play(() => {
     uma = with_sample()
-    tab = open_quote(joined("ann"), [(3, :number(30)), (4, :choice(1))])
+    tab = open_quote(joined("ann"), [(roof_age, :number(30)), (roof, :choice(shingle))])
     tab.click("Read: {worn_out}")
     tab.reload()
     expect tab.is_checked("Read: {worn_out}")
-    retitle(uma, 3, "Shingle is paused")
+    retitle(uma, id_of(worn_out), "Shingle is paused")
     expect becomes_true(15s, () => tab.is_visible("Changed"))
     expect not tab.is_checked("Read: Shingle is paused")
-    uma.send(Server.notes.set_withdrawn(3, Seen.of(2), true))
+    uma.send(Server.notes.set_withdrawn(id_of(worn_out), Seen.of(2), true))
     expect becomes_true(15s, () => standing(tab) == [inspection])
   })
 }
@@ -217,9 +218,7 @@ test "after any two steps, Start over leaves What if just as it began" {
 test "a menu under Ask next waits for its button" {
   play(() => {
     uma = with_roof_form()
-    _ = uma.send(Server.questionnaire.add(asking("Region", one_of([
-      "A", "B", "C", "D", "E", "F", "G",
-    ]))))
+    _ = add_region(uma)
     _ = post_note(uma, "Wind", [Condition { question: 3, test: :one_of([7]) }])
     tab = open_quote(joined("ann"))
     tab.type(css(".ask-next select"), "G")
@@ -233,7 +232,10 @@ test "a note only speaks of the others on its own subject" {
   play(() => {
     _ = with_sample()
     answers: List<(Int, Answer)> = [
-      (3, :number(30)), (4, :choice(2)), (7, :choice(1)), (8, :choice(2)),
+      (roof_age, :number(30)),
+      (roof, :choice(metal)),
+      (pool, :choice(yes)),
+      (fence, :choice(no)),
     ]
     tab = open_quote(joined("ann"), answers)
     expect standing(tab) == [unfenced, no_inspection] and tab.count(css(".relation")) == 0

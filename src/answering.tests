@@ -7,10 +7,10 @@ import ./questionnaire
 import ./quotes
 import ./support/accounts { joined }
 import ./support/agents { start_quote }
-import ./support/homeowners { with_sample }
+import ./support/homeowners { home_use, primary_home, roof_age, with_sample }
 import ./support/roof_form { aged, made_of, with_roof_form }
 import ./support/screens { choose, chosen, enter, field, open_quote }
-import ./support/underwriters { asking, change_kind, number, one_of, post_note }
+import ./support/underwriters { add_region, change_kind, number, post_note }
 
 with scenarios, test_tabs
 
@@ -81,7 +81,7 @@ test "whatever interrupts an answer, it's saved, or else the agent is asked befo
   play(() => {
     (entry, interruption) = (Entry.all[each(0..4)], Interruption.all[each(0..5)])
     uma = with_roof_form()
-    _ = uma.send(Server.questionnaire.add(asking("Region", one_of("A B C D E F G".words().list()))))
+    _ = add_region(uma)
     asked = if entry is :menu_under_ask_next {
       Condition { question: 3, test: :one_of([7]) }
     } else {
@@ -128,10 +128,9 @@ fn is_answered(agent: TestClient, id: Str, question_id: Int) -> Bool {
 test "what was left under Ask next can be finished in the form, or go with its quote" {
   play(() => {
     uma = with_sample()
-    region =
-      uma.send(Server.questionnaire.add(asking("Region", one_of("A B C D E F G".words().list()))))
+    region = add_region(uma)
     _ = post_note(uma, "Wind", [Condition { question: region, test: :one_of([7]) }])
-    tab = open_quote(uma, [(1, :choice(1))])
+    tab = open_quote(uma, [(home_use, :choice(primary_home))])
     tab.type(css(".ask-next input"), "30")
     while tab.count(css(".ask-next select")) == 0 { tab.click("Skip for now") }
     tab.type(css(".ask-next select"), "G")
@@ -181,11 +180,9 @@ test "a late or repeated request doesn't undo the answer that followed it" {
 test "an open quote follows the form, and says when a saved answer no longer fits" {
   play(() => {
     uma = with_sample()
-    tab = open_quote(joined("ann"), [(3, :number(120))])
-    change_kind(uma, 3, number(0, 100))
-    _ = uma.send(Server.questionnaire.add(asking("Region", one_of([
-      "A", "B", "C", "D", "E", "F", "G",
-    ]))))
+    tab = open_quote(joined("ann"), [(roof_age, :number(120))])
+    change_kind(uma, roof_age, number(0, 100))
+    _ = add_region(uma)
     expect becomes_true(15s, () => tab.is_visible("0 of 10 answered"))
     expect tab.is_visible("The form no longer offers the answer that was saved. Ask again.")
     tab.type(field("Region"), "G")

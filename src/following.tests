@@ -9,7 +9,9 @@ import ./questionnaire { Pick }
 import ./quotes
 import ./support/accounts { joined }
 import ./support/agents { answer, go_back, refer, set_customer, start_quote }
-import ./support/homeowners { pool, roof, roof_age, start_pat, with_sample }
+import ./support/homeowners {
+  cost, headlines, home_use, id_of, metal, pool, roof, roof_age, start_pat, with_sample, wood_shake,
+}
 import ./support/screens { choose }
 import ./support/underwriters { approve, asking, change, change_kind, number, post_note, retitle }
 
@@ -40,17 +42,17 @@ fn make(made: Change, uma: TestClient, ann: TestClient, id: Str) {
   match made {
     :start => _ = start_quote(ann, "Sam")
     :answer => answer(ann, id, roof_age, Answer.number(20))
-    :tick => ann.send(Server.quotes.set_read(id, 4, 1, true))
-    :edit_note => retitle(uma, 4, "Refer it")
+    :tick => ann.send(Server.quotes.set_read(id, id_of(wood_shake), 1, true))
+    :edit_note => retitle(uma, id_of(wood_shake), "Refer it")
     :post_note => _ = post_note(uma, "Smile", [], subject: "Manners")
-    :withdraw_note => uma.send(Server.notes.set_withdrawn(14, Seen.of(1), true))
+    :withdraw_note => uma.send(Server.notes.set_withdrawn(headlines.size + 1, Seen.of(1), true))
     :refer | :refer_again => _ = refer(ann, id)
     :withdraw => ann.send(Server.quotes.withdraw(id, latest))
     :approve => approve(uma, latest)
     :rename => set_customer(ann, id, "Pat Li", "")
     :go_back => go_back(ann, id)
-    :relabel => change(uma, 1, Pick.same_meaning, it => { it.label = "Use" })
-    :narrow => change_kind(uma, 2, number(500_000, 10_000_000, unit: :dollars))
+    :relabel => change(uma, home_use, Pick.same_meaning, it => { it.label = "Use" })
+    :narrow => change_kind(uma, cost, number(500_000, 10_000_000, unit: :dollars))
     :new_meaning => change(uma, pool, Pick.new_meaning, it => { it.prompt = "A hot tub?" })
     :add_question => _ = uma.send(Server.questionnaire.add(asking("Dogs")))
     :delete => ann.send(Server.quotes.delete(id, Seen.of(ann.send(Server.quotes.one(id)))))
@@ -108,7 +110,7 @@ test "a list catches up after an outage, even one that only its own fetch meets"
 test "coming back from a quote never shows its row as it was before" {
   play(() => {
     (_, ann) = (with_sample(), joined("ann"))
-    _ = start_quote(ann, "Pat", [(roof_age, :number(30)), (roof, :choice(2))])
+    _ = start_quote(ann, "Pat", [(roof_age, :number(30)), (roof, :choice(metal))])
     tab = ann.open_tab("/")
     expect tab.has_text(css("tbody"), "Good to know")
     tab.click("Pat")

@@ -3,7 +3,9 @@ import test_tabs { BrowserTab, css }
 import server/scenarios
 import ./main { play }
 import ./support/accounts { joined, signed_in }
-import ./support/homeowners { unfenced, with_sample }
+import ./support/homeowners {
+  id_of, inspection, no_inspection, unfenced, with_sample, wood_shake, worn_out,
+}
 import ./support/underwriters { retitle }
 
 with scenarios, test_tabs
@@ -21,17 +23,17 @@ test "an agent reads the notes by subject, with how they relate, and is offered 
     expect tab.count(css("main button, main a")) == 0
 
     tab.type("Search the notes", "24-03 roof")
-    expect titles(tab) == ["Get a roof inspection before binding"]
+    expect titles(tab) == [inspection]
     expect tab.texts(css(".conditions li")) == ["Roof age: 15 years or more"]
     expect tab.texts(css(".relation")) == [
-      "Can be overridden by “No inspection for metal, tile or slate” and “We don't write worn-out shingle roofs”.",
-      "Can apply together with “Refer every wood shake roof”.",
+      "Can be overridden by “{no_inspection}” and “{worn_out}”.",
+      "Can apply together with “{wood_shake}”.",
     ]
 
     tab.type("Search the notes", "photo slope")
     expect tab.texts(css(".conditions li"))
       == ["Roof age: 15 to 40 years", "Roof material: Metal or Tile or slate"]
-    expect tab.texts(css(".relation")) == ["Overrides “Get a roof inspection before binding”."]
+    expect tab.texts(css(".relation")) == ["Overrides “{inspection}”."]
     tab.type("Search the notes", "volcano")
     expect tab.is_visible("No note matches that search.")
   })
@@ -57,7 +59,7 @@ test "Withdraw is stopped once if a colleague has just changed the note" {
   play(() => {
     tab = with_sample().open_tab("/notes")
     tab.hide()
-    retitle(signed_in("admin"), 1, "Inspect it")
+    retitle(signed_in("admin"), id_of(inspection), "Inspect it")
     tab.show()
     tab.click("Withdraw Inspect it")
     expect tab.has_text(css("body"), "has changed since") and tab.is_visible("Withdrawn (0)")

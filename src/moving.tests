@@ -4,7 +4,7 @@ import server/scenarios { TestClient, becomes_true, wait }
 import ./main { play }
 import ./questionnaire { Pick }
 import ./support/accounts { joined }
-import ./support/homeowners { no_inspection, roof, with_sample }
+import ./support/homeowners { metal, no_inspection, roof, roof_age, shingle, with_sample, worn_out }
 import ./support/screens { open_quote, standing }
 import ./support/underwriters { change_kind, one_of, question }
 
@@ -32,8 +32,8 @@ test "Metal is moved to the top, and nobody's answers, advice or ticks change" {
   set_time_limit(2m)
   play(() => {
     (uma, ann) = (with_sample(), joined("ann"))
-    lee = open_quote(ann, [(3, :number(27)), (roof, :choice(2))])
-    kim = open_quote(ann, [(3, :number(27)), (roof, :choice(1))])
+    lee = open_quote(ann, [(roof_age, :number(27)), (roof, :choice(metal))])
+    kim = open_quote(ann, [(roof_age, :number(27)), (roof, :choice(shingle))])
     lee.click("Read: {no_inspection}")
 
     tab = open_editor(uma)
@@ -59,7 +59,7 @@ test "Metal is moved to the top, and nobody's answers, advice or ticks change" {
 
     expect lee.texts(css(".form-panel [aria-pressed=true]")) == ["Metal"]
     expect standing(lee) == [no_inspection] and lee.is_checked("Read: {no_inspection}")
-    expect standing(kim) == ["We don't write worn-out shingle roofs"]
+    expect standing(kim) == [worn_out]
   })
 }
 

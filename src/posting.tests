@@ -8,7 +8,10 @@ import ./notes
 import ./people
 import ./questionnaire { Pick }
 import ./support/accounts { invited, joined, sign_in_by_form, signed_in }
-import ./support/homeowners { with_sample }
+import ./support/homeowners {
+  claims, fence, id_of, inspection, loss_history, metal, pool, roof_age, shake, unfenced,
+  with_sample, wood_shake,
+}
 import ./support/screens { open_quote, standing }
 import ./support/underwriters { asking, change, change_kind, one_of, retitle }
 
@@ -24,7 +27,7 @@ fn relations(tab: BrowserTab) -> List<Text> { tab.texts(css(".preview .relation"
 test "an underwriter sees what a note will override, and it reaches an open quote once" {
   play(() => {
     uma = with_sample()
-    agent = open_quote(joined("ann"), [(9, :number(5))])
+    agent = open_quote(joined("ann"), [(claims, :number(5))])
     tab = uma.open_tab("/notes")
     tab.click("Post a note")
     tab.type("Subject", "claims ")
@@ -32,12 +35,12 @@ test "an underwriter sees what a note will override, and it reaches an open quot
     tab.click(css("[type=radio][value=refer]"))
     add_condition(tab, "Recent claims")
     tab.type("Recent claims from", "1")
-    expect relations(tab) == ["Can be overridden by “Refer with the loss history”."]
+    expect relations(tab) == ["Can be overridden by “{loss_history}”."]
     tab.type("Recent claims from", "2")
     tab.type("Recent claims up to", "20")
-    expect relations(tab)[0].starts_with("Has the same conditions as “Refer with the loss history”")
+    expect relations(tab)[0].starts_with("Has the same conditions as “{loss_history}”")
     tab.type("Recent claims from", "4")
-    expect relations(tab) == ["Overrides “Refer with the loss history”."]
+    expect relations(tab) == ["Overrides “{loss_history}”."]
     tab.click(css("[type=radio][value=inform]"))
     expect relations(tab)[1].starts_with("This overrides a more serious note")
     tab.click(css("[type=radio][value=decline]"))
@@ -64,7 +67,7 @@ test "a subject that differs only in its spaces or its quotation marks joins the
     )
 
     uma = with_sample()
-    conditions = [Condition { question: 3, test: :range(Range { low: 5 }) }].list()
+    conditions = [Condition { question: roof_age, test: :range(Range { low: 5 }) }].list()
     _ = uma.send(Server.notes.post(Advice {
       subject: first,
       level: :decline,
@@ -83,7 +86,7 @@ test "a subject that differs only in its spaces or its quotation marks joins the
     expect relations(tab)[1].starts_with("This overrides a more serious note")
     tab.click("Post")
     expect tab.texts(css(".subject > h2")).filter(it => it == first or it == second) == [first]
-    expect standing(open_quote(uma, [(3, :number(10))])) == ["Fine"]
+    expect standing(open_quote(uma, [(roof_age, :number(10))])) == ["Fine"]
   })
 }
 
@@ -113,20 +116,20 @@ test "an edit doesn't overwrite a colleague's until its writer says so" {
   play(() => {
     uma = with_sample()
     tab = uma.open_tab("/notes")
-    tab.click("Edit Refer every wood shake roof")
-    expect relations(tab) == ["Can apply together with “Get a roof inspection before binding”."]
+    tab.click("Edit {wood_shake}")
+    expect relations(tab) == ["Can apply together with “{inspection}”."]
     tab.type("Headline", "Mine")
     tab.click("Metal")
-    retitle(signed_in("admin"), 4, "Theirs")
+    retitle(signed_in("admin"), id_of(wood_shake), "Theirs")
     wait(5s)
     tab.click("Save")
     expect tab.has_text(css("body"), "This changed to “Theirs” while you were editing")
     tab.click("Keep mine")
     tab.click("Save")
-    saved = uma.send(Server.notes.one(4)).note.advice
+    saved = uma.send(Server.notes.one(id_of(wood_shake))).note.advice
     expect saved.title == "Mine"
       and saved.conditions[0].test is :one_of(ids)
-      and ids.sorted() == [2, 4]
+      and ids.sorted() == [metal, shake]
   })
 }
 
@@ -175,7 +178,7 @@ test "a large number in a range can be typed with commas" {
 
 test "a half-written note keeps its conditions through a reload, or a look at What if" {
   play(() => {
-    tab = with_sample().open_tab(each("/notes/new", "/notes/4/edit"))
+    tab = with_sample().open_tab(each("/notes/new", "/notes/{id_of(wood_shake)}/edit"))
     tab.type("Headline", "Mine")
     tab.click(css("[type=radio][value=decline]"))
     add_condition(tab, "Recent claims")
@@ -231,7 +234,7 @@ test "the editor warns of a new meaning and keeps what was typed, even in a clos
     tab = half_written_note()
     is_away = each(false, true)
     if is_away { tab.click("What if") }
-    reword(7, :new_meaning, hot_tub)
+    reword(pool, :new_meaning, hot_tub)
     if is_away { tab.visit("/notes/new") }
     expect becomes_true(15s, () => warnings(tab) == [pool_warning])
     tab.reload()
@@ -249,8 +252,8 @@ test "the editor warns of a new meaning and keeps what was typed, even in a clos
 test "the editor doesn't warn of the same meaning, or of one from before the condition" {
   play(() => {
     tab = half_written_note()
-    reword(7, :same_meaning, "Does it have a pool?")
-    reword(8, :new_meaning, "Is the pool fenced?")
+    reword(pool, :same_meaning, "Does it have a pool?")
+    reword(fence, :new_meaning, "Is the pool fenced?")
     wait(5s)
     add_condition(tab, "Fenced yard")
     expect warnings(tab).is_empty()
@@ -260,9 +263,9 @@ test "the editor doesn't warn of the same meaning, or of one from before the con
 test "an edit of a note is warned of a new meaning too, and can still be saved" {
   play(() => {
     uma = with_sample()
-    tab = uma.open_tab("/notes/10/edit")
+    tab = uma.open_tab("/notes/{id_of(unfenced)}/edit")
     tab.type("Headline", "No unfenced pools")
-    change(uma, 7, Pick.new_meaning, it => { (it.prompt, it.hint) = (hot_tub, "Not ponds") })
+    change(uma, pool, Pick.new_meaning, it => { (it.prompt, it.hint) = (hot_tub, "Not ponds") })
     expect becomes_true(15s, () => warnings(tab) == ["{pool_warning} (Not ponds)"])
     wait(1s)
     tab.click("Save")
@@ -276,7 +279,7 @@ test "a note that was already on its way is followed by the warning" {
     tab = half_written_note()
     tab.set_network(:late_request(2s))
     tab.click("Post")
-    reword(7, :new_meaning, hot_tub)
+    reword(pool, :new_meaning, hot_tub)
     tab.set_network(:ok)
     wait(40s)
     expect tab.is_visible("In force (14)") and tab.is_visible(pool_warning)

@@ -7,7 +7,10 @@ import ./main { play }
 import ./quotes
 import ./support/accounts { joined, signed_in }
 import ./support/agents { answer, refer, saved_answer, start_quote }
-import ./support/homeowners { cost, pool, roof, roof_age, with_pat_approved, with_sample, worn_out }
+import ./support/homeowners {
+  business, cost, home_use, id_of, inspection, metal, pool, roof, roof_age, second_home, shingle,
+  with_pat_approved, with_sample, worn_out,
+}
 import ./support/screens { field, standing }
 import ./support/underwriters { approve }
 
@@ -29,7 +32,7 @@ test "the press that follows a typed number picks its choice, at any width" {
   play(() => {
     (_, ann) = (with_sample(), joined("ann"))
     id = start_quote(ann, "Pat")
-    answer(ann, id, roof, each(some(Answer.choice(2)), none))
+    answer(ann, id, roof, each(some(Answer.choice(metal)), none))
     width = each(360, 375, 390, 430, 900, 1_000, 1_280)
     tab = open_form(ann, id, width)
     tab.type(field("Roof age"), "30")
@@ -37,7 +40,7 @@ test "the press that follows a typed number picks its choice, at any width" {
     if width < 900 { tab.tap(button) } else { tab.click(button) }
     wait(1s)
     expect saved_answer(ann, id, roof_age) == :number(30)
-      and saved_answer(ann, id, roof) == :choice(1)
+      and saved_answer(ann, id, roof) == :choice(shingle)
     if width < 900 { tab.tap("Advice") }
     expect standing(tab) == [worn_out] and tab.is_visible("Saved")
   })
@@ -117,12 +120,12 @@ test "the number is saved, and the press does the job that it had as it began" {
     (_, ann) = (with_sample(), joined("ann"))
     control = Control.all[each(0..Control.all.size)]
     id = start_quote(ann, "Pat", [
-      (1, :choice(2)),
-      (5, :choice(no)),
+      (home_use, :choice(second_home)),
+      (business, :choice(no)),
       (pool, :choice(no)),
       (roof_age, :number(20)),
     ])
-    if control is :next_number { answer(ann, id, roof, Answer.choice(1)) }
+    if control is :next_number { answer(ann, id, roof, Answer.choice(shingle)) }
     tab = open_form(ann, id, 1_280)
     if control is :next_number { tab.type(css(".ask-next input"), "300000") }
     tab.type(field("Roof age"), "5")
@@ -130,7 +133,7 @@ test "the number is saved, and the press does the job that it had as it began" {
       :next_choice => css(".ask-next button", text: "Metal")
       :next_number => css(".ask-next button", text: "Answer")
       :skip => "Skip for now"
-      :tick => "Read: Get a roof inspection before binding"
+      :tick => "Read: {inspection}"
       :clear_other => "Clear Pool"
       :clear_same => "Clear Roof age"
       :field => field("Recent claims")
@@ -145,10 +148,10 @@ test "the number is saved, and the press does the job that it had as it began" {
     expect answers.get(roof_age)
       == if control is :clear_same { none } else { some(Answer.number(5)) }
     expect match control {
-      :next_choice => answers.get(roof) == :choice(2)
+      :next_choice => answers.get(roof) == :choice(metal)
       :next_number => answers.get(cost) == :number(300_000)
       :skip => tab.texts(css(".ask-next h2")) == ["What would it cost to rebuild?"]
-      :tick => quote.read_revisions.has(1)
+      :tick => quote.read_revisions.has(id_of(inspection))
       :clear_other => not answers.has(pool)
       :clear_same =>
         tab.value(field("Roof age")) == "" and not tab.has_text(css("body"), "wasn't saved")

@@ -3,7 +3,7 @@ import server/scenarios { TestClient, anonymous }
 import ./main { play }
 import ./notes
 import ./support/accounts { invited, joined, signed_in }
-import ./support/homeowners { with_sample }
+import ./support/homeowners { metal, roof, with_sample, wood_shake }
 import ./support/screens { open_quote }
 import ./support/underwriters { asking, change_kind, number, one_of, question }
 
@@ -130,9 +130,7 @@ test "an underwriter reorders the sample, and is told which note an edit would b
     expect tab.is_disabled("Type of answer")
     tab.click("Remove choice 4")
     tab.click("Save")
-    expect tab.is_visible(
-      "That would break “Refer every wood shake roof”. Change the advice first."
-    )
+    expect tab.is_visible("That would break “{wood_shake}”. Change the advice first.")
   })
 }
 
@@ -165,7 +163,7 @@ test "retyping the choices in another order doesn't turn a metal roof into a shi
     with test_tabs {
   play(() => {
     uma = with_sample()
-    agent = open_quote(joined("ann"), [(4, :choice(2))])
+    agent = open_quote(joined("ann"), [(roof, :choice(metal))])
     tab = uma.open_tab("/form")
     tab.click("Edit Roof material")
     tab.type("Choice 1", "Metal")

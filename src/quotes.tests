@@ -1,12 +1,15 @@
 import tasks
 import test_tabs { css, open_tab }
 import server/scenarios { kill, wait }
-import ../share/questions { Choice }
+import ../share/questions { Choice, no, yes }
 import ./main { play }
 import ./questionnaire
 import ./support/accounts { joined, signed_in }
 import ./support/agents { newest, start_quote }
-import ./support/homeowners { with_sample }
+import ./support/homeowners {
+  business, claims, cost, fence, home_use, id_of, liability, metal, pool, primary_home, roof,
+  roof_age, shingle, with_sample,
+}
 import ./support/roof_form { aged, made_of, with_roof_form }
 import ./support/underwriters { asking, change_kind, number, one_of, post_note, retitle }
 
@@ -227,7 +230,7 @@ test "an overridden note doesn't count as a quote's strongest advice" {
     (_, ann) = (with_sample(), joined("ann"))
 
     // A metal roof of this age needs no inspection.
-    _ = start_quote(ann, "Pat", [(3, :number(30)), (4, :choice(2))])
+    _ = start_quote(ann, "Pat", [(roof_age, :number(30)), (roof, :choice(metal))])
     expect newest(ann).level == :inform and newest(ann).unread == 1
   })
 }
@@ -235,14 +238,21 @@ test "an overridden note doesn't count as a quote's strongest advice" {
 test "the list gives the most serious level that might still apply" {
   play(() => {
     (_, ann) = (with_sample(), joined("ann"))
-    id = start_quote(ann, "Pat", [(3, :number(5)), (4, :choice(2)), (7, :choice(1))])
+    id = start_quote(ann, "Pat", [
+      (roof_age, :number(5)),
+      (roof, :choice(metal)),
+      (pool, :choice(yes)),
+    ])
     expect newest(ann).level == :inform and newest(ann).undecided_level == :decline
 
     // A fence rules out the last Decline.
-    ann.send(Server.quotes.set_answer(id, 8, 0, none, Answer.choice(1)))
+    ann.send(Server.quotes.set_answer(id, fence, 0, none, Answer.choice(yes)))
     expect newest(ann).undecided_level == :refer
     rest: List<(Int, Answer)> = [
-      (1, :choice(1)), (2, :number(90_000)), (5, :choice(2)), (9, :number(1)),
+      (home_use, :choice(primary_home)),
+      (cost, :number(90_000)),
+      (business, :choice(no)),
+      (claims, :number(1)),
     ]
     for (asked, answer) in rest {
       ann.send(Server.quotes.set_answer(id, asked, 0, none, answer))
@@ -336,13 +346,17 @@ test "an agent starts a quote once whatever the network does, renames it and del
 test "the list shows where each quote stands, with the latest first" with test_tabs {
   play(() => {
     (_, ann) = (with_sample(), joined("ann"))
-    pat = start_quote(ann, "Pat", [(3, :number(30)), (4, :choice(1)), (7, :choice(1))])
+    pat = start_quote(ann, "Pat", [
+      (roof_age, :number(30)),
+      (roof, :choice(shingle)),
+      (pool, :choice(yes)),
+    ])
     wait(1m)
     _ = start_quote(ann, "Sam")
     wait(1m)
 
     // Pat's shingle roof is declined, which overrides its inspection, and the pool's tip is read.
-    ann.send(Server.quotes.set_read(pat, 9, 1, true))
+    ann.send(Server.quotes.set_read(pat, id_of(liability), 1, true))
     tab = ann.open_tab("/")
     expect tab.texts(css("tbody tr:nth-child(1) > *"))[..7]
       == ["Pat", "", "Decline", "1", "8 Decline", "Use of home", "3 of 9"]

@@ -8,7 +8,7 @@ import ./quotes
 import ./referrals
 import ./support/accounts { joined }
 import ./support/agents { answer, refer, set_customer, start_quote }
-import ./support/homeowners { pool, roof_age, start_pat, unfenced, with_sample }
+import ./support/homeowners { inspection, pool, roof_age, start_pat, unfenced, with_sample }
 import ./support/screens { choose, copied, enter, expect_pats_copy, reasons, shows_status }
 import ./support/underwriters { approve, change, customers }
 
@@ -54,7 +54,7 @@ test "a change from another device stops the sending, whether or not the page ha
     wait(5s)
     expect tab.has_text(css(".form-error"), "changed")
     expect uma.send(Server.referrals.waiting_count()) == 0
-    expect copied(tab, "Standing").has("Get a roof inspection before binding")
+    expect copied(tab, "Standing").has(inspection)
     tab.click("Send this copy")
     expect ann.send(Server.quotes.history(id)).entries.map(it => copy it.message) == ["Please look"]
   })

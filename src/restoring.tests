@@ -12,7 +12,8 @@ import ./support/agents {
   answer, expect_status, go_back, look_back, newest, refer, saved_answer, set_customer,
 }
 import ./support/homeowners {
-  cost, fence, pool, roof, roof_age, start_pat, with_pat_approved, with_sample,
+  cost, discount, fence, id_of, metal, pool, roof, roof_age, shake, start_pat, with_pat_approved,
+  with_sample,
 }
 import ./support/underwriters { approve, change, change_kind, number }
 
@@ -94,7 +95,7 @@ test "going back is refused, and changes nothing, if any part of the list has ch
       match step {
         0 => answer(ann, id, roof_age, Answer.number(12))
         1 => answer(ann, id, roof, none)
-        2 => answer(ann, id, roof, Answer.choice(4))
+        2 => answer(ann, id, roof, Answer.choice(shake))
         3 => set_customer(ann, id, "Sam", "12 Elm St")
         4 => set_customer(ann, id, "Sam", "14 Elm St")
         5 => change(uma, pool, Pick.same_meaning, it => { it.label = "Swimming pool" })
@@ -110,7 +111,7 @@ test "going back is refused, and changes nothing, if any part of the list has ch
     // These leave the list alone.
     last_seen = look_back(ann, id)
     answer(ann, id, fence, Answer.choice(yes))
-    ann.send(Server.quotes.set_read(id, 12, 1, true))
+    ann.send(Server.quotes.set_read(id, id_of(discount), 1, true))
     change(uma, cost, Pick.same_meaning, it => { it.prompt = "And to rebuild?" })
     ann.send(Server.quotes.go_back(id, last_seen))
     expect_status(ann, Status.out_of_date, naming: ["Roof age", "Swimming pool"])
@@ -152,14 +153,14 @@ test "of two devices that go back while a third answers, at most one does, and n
     (_, ann, id) = with_pat_approved()
     answer(ann, id, roof_age, Answer.number(11))
     going = Server.quotes.go_back(id, look_back(ann, id))
-    answering = Server.quotes.set_answer(id, roof, 0, Answer.choice(4), Answer.choice(2))
+    answering = Server.quotes.set_answer(id, roof, 0, Answer.choice(shake), Answer.choice(metal))
     simulate(only: [], () => {
       saved = tasks.map_index(3, at => {
         (if at == 1 { ann.post_call(answering) } else { ann.post_call(going) }).status() < 300
       })
 
       expect saved[1] and not (saved[0] and saved[2])
-      expect saved_answer(ann, id, roof) == :choice(2)
+      expect saved_answer(ann, id, roof) == :choice(metal)
       expect saved_answer(ann, id, roof_age) == :number(if saved[0] or saved[2] { 10 } else { 11 })
     })
   })

@@ -8,7 +8,8 @@ import ./quotes
 import ./referrals
 import ./support/agents { answer, newest, refer, saved_answer, set_customer }
 import ./support/homeowners {
-  cost, fence, pool, roof, roof_age, unfenced, with_pat_approved, wood_shake,
+  authority, claims, cost, fence, home_use, inspection, metal, pool, roof, roof_age, unfenced,
+  with_pat_approved, wood_shake,
 }
 import ./support/screens { choose, enter, field, reasons, shows_status }
 import ./support/underwriters { change, change_kind, number }
@@ -34,8 +35,8 @@ test "the agent sees what will change, and cancels or confirms, whatever the net
     before = ann.send(Server.quotes.list())
     tab.click("Cancel")
     expect tab.count(css("dialog")) == 0 and ann.send(Server.quotes.list()) == before
-    expect tab.texts(css(".standing h3")).has("Get a roof inspection before binding")
-    expect tab.texts(css(".standing h3")).has("This is above your binding authority")
+    expect tab.texts(css(".standing h3")).has(inspection)
+    expect tab.texts(css(".standing h3")).has(authority)
     expect becomes_true(15s, () => list.is_visible("Out of date"))
 
     tab.click(button)
@@ -99,10 +100,10 @@ test "a change from another device stops the confirmation, whether or not the pa
     if each(true, false) {
       tab.set_network(:late_request(2s))
       tab.click(confirm)
-      answer(ann, id, roof, Answer.choice(2))
+      answer(ann, id, roof, Answer.choice(metal))
       tab.set_network(:ok)
     } else {
-      answer(ann, id, roof, Answer.choice(2))
+      answer(ann, id, roof, Answer.choice(metal))
       wait(5s)
       tab.click(confirm)
     }
@@ -110,7 +111,7 @@ test "a change from another device stops the confirmation, whether or not the pa
     wait(5s)
     expect tab.has_text(css("dialog .form-error"), "changed")
     expect saved_answer(ann, id, roof_age) == :number(11)
-    expect saved_answer(ann, id, roof) == :choice(2)
+    expect saved_answer(ann, id, roof) == :choice(metal)
     expect listed(tab)
       == ["Roof age from 11 years to 10 years", "Roof material from Metal to Wood shake"]
     tab.click(confirm)
@@ -181,7 +182,7 @@ test "an answer that's still on its way is never undone unseen" {
     expect listed(tab) == ["Roof age from 11 years to 10 years"]
     tab.click(confirm)
     wait(15s)
-    expect saved_answer(ann, id, roof) == :choice(2)
+    expect saved_answer(ann, id, roof) == :choice(metal)
     expect saved_answer(ann, id, roof_age) == :number(11) and listed(tab).size == 2
   })
 }
@@ -189,7 +190,7 @@ test "an answer that's still on its way is never undone unseen" {
 test "a list that's longer than the screen opens at its top" {
   play(() => {
     (_, ann, id) = with_pat_approved()
-    for question_id in 1..=9 { answer(ann, id, question_id, none) }
+    for question_id in home_use..=claims { answer(ann, id, question_id, none) }
     tab = ann.open_tab("/quotes/{id}")
     tab.resize(390, 400)
     tab.click(button)

@@ -3,7 +3,7 @@ import calls { Seen }
 import tasks
 import test_tabs { BrowserTab, css }
 import server/scenarios { TestClient, becomes_true, kill }
-import ../share/questions { Answer, no }
+import ../share/questions { Answer, no, yes }
 import ./main { play }
 import ./notes
 import ./questionnaire { Pick }
@@ -11,7 +11,8 @@ import ./quotes { Summary }
 import ./support/accounts { joined }
 import ./support/agents { newest, start_quote }
 import ./support/homeowners {
-  fence, liability, metal, pool, roof, roof_age, shingle, unfenced, with_sample,
+  fence, home_use, id_of, inspection, liability, metal, pool, primary_home, roof, roof_age, shingle,
+  unfenced, with_sample,
 }
 import ./support/screens { choose, enter, field, open_quote, standing }
 import ./support/underwriters { change, change_kind, one_of, question }
@@ -138,7 +139,7 @@ test "no later edit or restart brings back the answers to an old meaning" {
       for tab in tabs {
         tab.reload()
         expect tab.texts(css(".answered h3")) == ["How old is the roof?"]
-        expect standing(tab) == ["Get a roof inspection before binding"]
+        expect standing(tab) == [inspection]
       }
     }
   })
@@ -147,9 +148,9 @@ test "no later edit or restart brings back the answers to an old meaning" {
 test "a new meaning makes just its own notes unread, and lists a withdrawn one too" {
   play(() => {
     (uma, ann) = (with_sample(), joined("ann"))
-    id = start_quote(ann, "Pat", [(roof_age, :number(27)), (pool, :choice(1))])
-    for note_id in [1, 9] { ann.send(Server.quotes.set_read(id, note_id, 1, true)) }
-    uma.send(Server.notes.set_withdrawn(10, Seen.of(1), true))
+    id = start_quote(ann, "Pat", [(roof_age, :number(27)), (pool, :choice(yes))])
+    for it in [inspection, liability] { ann.send(Server.quotes.set_read(id, id_of(it), 1, true)) }
+    uma.send(Server.notes.set_withdrawn(id_of(unfenced), Seen.of(1), true))
     tab = uma.open_tab("/form")
     tab.click("Edit Pool")
     tab.type("Question", hot_tub)
@@ -159,7 +160,7 @@ test "a new meaning makes just its own notes unread, and lists a withdrawn one t
 
     agent = ann.open_tab("/quotes/{id}")
     choose(agent, "Pool", "Yes")
-    expect agent.is_checked("Read: Get a roof inspection before binding")
+    expect agent.is_checked("Read: {inspection}")
     expect not agent.is_checked("Read: {liability}") and newest(ann).unread == 1
   })
 }
@@ -240,7 +241,7 @@ test "of an answer and a new meaning that are sent at once, the answer never cou
 test "a number that was being typed for the old meaning doesn't answer the new one" {
   play(() => {
     (uma, ann) = (with_sample(), joined("ann"))
-    agent = open_quote(ann, [(1, :choice(1))])
+    agent = open_quote(ann, [(home_use, :choice(primary_home))])
     input = each(field("Roof age"), css(".ask-next input"))
     agent.type(input, "2")
     change(uma, roof_age, Pick.new_meaning, it => { it.prompt = "How old is the oldest roof?" })

@@ -11,7 +11,8 @@ import ./quotes
 import ./support/accounts { joined, signed_in }
 import ./support/agents { answer, look, refer, set_customer, start_quote, titles }
 import ./support/homeowners {
-  discount, fence, liability, pool, roof_age, start_pat, unfenced, with_sample, wood_shake,
+  clients, discount, fence, id_of, inspection, liability, pool, roof_age, start_pat, unfenced,
+  with_sample, wood_shake,
 }
 import ./support/underwriters { change, retitle }
 
@@ -53,11 +54,11 @@ test "sending is refused if any part of the copy has changed since it was seen" 
         1 => set_customer(ann, id, "Pat Li", "12 Elm St")
         2 => set_customer(ann, id, "Pat Li", "14 Elm St")
         3 => answer(ann, id, roof_age, Answer.number(11))
-        4 => answer(ann, id, 6, Answer.number(0))
+        4 => answer(ann, id, clients, Answer.number(0))
         5 => change(uma, fence, Pick.same_meaning, it => { it.prompt = "Is it fenced?" })
-        6 => retitle(uma, 4, "Refer wood shakes")
-        7 => retitle(uma, 10, "No unfenced pools")
-        else => uma.send(Server.notes.set_withdrawn(9, Seen.of(1), true))
+        6 => retitle(uma, id_of(wood_shake), "Refer wood shakes")
+        7 => retitle(uma, id_of(unfenced), "No unfenced pools")
+        else => uma.send(Server.notes.set_withdrawn(id_of(liability), Seen.of(1), true))
       }
 
       expect ann.send(Server.quotes.refer(id, seen, "")) fails e and e.code == "changed_elsewhere"
@@ -65,8 +66,8 @@ test "sending is refused if any part of the copy has changed since it was seen" 
 
     // A tick and a note that's ruled out aren't in the copy.
     last_seen = look(ann, id)
-    ann.send(Server.quotes.set_read(id, 12, 1, true))
-    retitle(uma, 1, "Inspect it")
+    ann.send(Server.quotes.set_read(id, id_of(discount), 1, true))
+    retitle(uma, id_of(inspection), "Inspect it")
     _ = ann.send(Server.quotes.refer(id, last_seen, ""))
   })
 }

@@ -9,7 +9,8 @@ import ./referrals { Ruling }
 import ./support/accounts { joined }
 import ./support/agents { answer, expect_status, newest, refer, set_customer }
 import ./support/homeowners {
-  cost, fence, pool, roof, roof_age, start_pat, unfenced, with_sample, wood_shake,
+  authority, cost, fence, id_of, metal, pool, roof, roof_age, start_pat, unfenced, with_sample,
+  wood_shake,
 }
 import ./support/underwriters { approve, change, change_kind, customers, edit_note, question }
 
@@ -85,11 +86,11 @@ test "an approval follows the form and the notes, and its copy keeps their first
     approve(uma, sent)
     change(uma, pool, Pick.same_meaning, it => { it.prompt = "Does it have a pool?" })
     change_kind(uma, roof, :choice(question(uma, roof).kind.choices().reversed()))
-    edit_note(uma, 4, it => { it.body = "Send photos too." })
+    edit_note(uma, id_of(wood_shake), it => { it.body = "Send photos too." })
     expect_status(ann, Status.approved)
-    edit_note(uma, 4, it => { it.level = :decline })
+    edit_note(uma, id_of(wood_shake), it => { it.level = :decline })
     expect_status(ann, Status.out_of_date, naming: [wood_shake])
-    edit_note(uma, 4, it => { it.level = :refer })
+    edit_note(uma, id_of(wood_shake), it => { it.level = :refer })
     expect_status(ann, Status.approved)
 
     change(uma, pool, Pick.new_meaning, it => { it.prompt = "A pool or a hot tub?" })
@@ -110,10 +111,7 @@ test "a change made while it waited spoils an approval, until a new referral is 
     expect_status(ann, Status.waiting)
     expect uma.send(Server.referrals.one(first)).sent.answers.get(cost) == :number(400_000)
     approve(uma, first)
-    expect_status(ann, Status.out_of_date, naming: [
-      "Rebuild cost",
-      "This is above your binding authority",
-    ])
+    expect_status(ann, Status.out_of_date, naming: ["Rebuild cost", authority])
 
     second = refer(ann, id)
     standing = uma.send(Server.referrals.one(second)).sent.standing
@@ -135,7 +133,7 @@ test "no other decision goes out of date, and each is back once a newer referral
     (ruling, status) =
       each((Ruling.decline, Status.declined), (Ruling.ask_for_more, Status.more_needed))
     uma.send(Server.referrals.decide(refer(ann, id), ruling, "Untreated"))
-    answer(ann, id, roof, Answer.choice(2))
+    answer(ann, id, roof, Answer.choice(metal))
     expect_status(ann, status)
     second = refer(ann, id)
     expect_status(ann, Status.waiting)

@@ -3,12 +3,11 @@ import test_tabs { BrowserTab, css }
 import server/scenarios { TestClient, wait }
 import ../share/questions { Answer }
 import ./main { play }
-import ./questionnaire
 import ./support/accounts { joined }
 import ./support/agents { answer, saved_answer, start_quote }
-import ./support/homeowners { no_inspection, roof, roof_age, with_sample, worn_out }
+import ./support/homeowners { no_inspection, roof, roof_age, shingle, with_sample, worn_out }
 import ./support/screens { choose, chosen, enter, field, standing }
-import ./support/underwriters { asking, one_of }
+import ./support/underwriters { add_region }
 
 with scenarios, test_tabs
 
@@ -89,7 +88,7 @@ test "nor does a later tap replace an answer that its screen hadn't shown" {
     wait(2s)
     choose(phone, "Roof material", "Metal")
     reconnect(phone)
-    expect saved_answer(ann, id, roof) == :choice(1) and chosen(phone) == ["Asphalt shingle"]
+    expect saved_answer(ann, id, roof) == :choice(shingle) and chosen(phone) == ["Asphalt shingle"]
     expect says(phone, "Metal wasn't saved for “Roof material”")
   })
 }
@@ -97,8 +96,7 @@ test "nor does a later tap replace an answer that its screen hadn't shown" {
 test "a pick from a menu replaces only the answer that the menu showed as it opened" {
   play(() => {
     (uma, ann) = (with_sample(), joined("ann"))
-    region =
-      uma.send(Server.questionnaire.add(asking("Region", one_of("A B C D E F G".words().list()))))
+    region = add_region(uma)
     id = start_quote(ann, "Pat", [(region, :choice(1))])
     tab = ann.open_tab("/quotes/{id}")
     tab.click(field("Region"))

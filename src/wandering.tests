@@ -4,14 +4,17 @@ import server/scenarios
 import ./main { play }
 import ./support/accounts { joined }
 import ./support/agents { answer, refer, start_quote }
-import ./support/homeowners { roof_age, start_pat, with_pat_approved, with_sample }
+import ./support/homeowners {
+  id_of, no_inspection, roof_age, start_pat, with_pat_approved, with_sample,
+}
 
 test "no screen breaks under random use" with scenarios, test_tabs {
   set_time_limit(5m)
   play(() => {
     uma = with_sample()
-    quote = "/quotes/{start_quote(uma, "Pat", [(3, :number(30))])}"
-    uma.open_tab(each(quote, "/", "/try", "/notes", "/notes/new", "/notes/2/edit", "/form"))
+    quote = "/quotes/{start_quote(uma, "Pat", [(roof_age, :number(30))])}"
+    editor = "/notes/{id_of(no_inspection)}/edit"
+    uma.open_tab(each(quote, "/", "/try", "/notes", "/notes/new", editor, "/form"))
       .run_random_steps(40)
   })
 }

@@ -7,22 +7,63 @@ import ./accounts { invited, joined }
 import ./agents { answer, refer }
 import ./underwriters { approve }
 
+// The questions' ids.
+pub const home_use = 1
 pub const cost = 2
 pub const roof_age = 3
 pub const roof = 4
+pub const business = 5
+pub const clients = 6
 pub const pool = 7
 pub const fence = 8
+pub const claims = 9
 
+// The ids of the choices for Use of home.
+pub const primary_home = 1
+pub const second_home = 2
+pub const rental = 3
+
+// The ids of the choices for Roof material.
 pub const shingle = 1
 pub const metal = 2
+pub const slate = 3
+pub const shake = 4
 
+// The notes' headlines.
 pub const inspection = "Get a roof inspection before binding"
 pub const no_inspection = "No inspection for metal, tile or slate"
 pub const worn_out = "We don't write worn-out shingle roofs"
 pub const wood_shake = "Refer every wood shake roof"
+pub const endorsement = "Add the home business endorsement"
+pub const commercial = "A busy business needs a commercial policy"
+pub const shut_off = "Ask for a water shut-off device"
+pub const landlord = "Short-term rentals go on the landlord form"
 pub const liability = "Recommend $500,000 of liability cover"
 pub const unfenced = "We don't write unfenced pools"
+pub const loss_history = "Refer with the loss history"
 pub const discount = "Offer the claim-free discount"
+pub const authority = "This is above your binding authority"
+
+// In the order of their ids.
+pub const headlines: List<Text> = [
+  inspection,
+  no_inspection,
+  worn_out,
+  wood_shake,
+  endorsement,
+  commercial,
+  shut_off,
+  landlord,
+  liability,
+  unfenced,
+  loss_history,
+  discount,
+  authority,
+]
+
+pub fn id_of(headline: Text) -> Int {
+  (headlines.find(headline) else panic("it isn't in the sample")) + 1
+}
 
 // Returns an underwriter who has loaded the sample.
 pub fn with_sample() -> TestClient {
@@ -35,8 +76,13 @@ pub fn with_sample() -> TestClient {
 pub fn start_pat(agent: TestClient) -> Text {
   id = agent.send(Server.quotes.start(Customer { name: "Pat Jones", address: "12 Elm St" }))
   given: List<(Int, Answer)> = [
-    (1, :choice(1)), (cost, :number(400_000)), (roof_age, :number(10)), (roof, :choice(4)),
-    (5, :choice(no)), (pool, :choice(yes)), (9, :number(0)),
+    (home_use, :choice(primary_home)),
+    (cost, :number(400_000)),
+    (roof_age, :number(10)),
+    (roof, :choice(shake)),
+    (business, :choice(no)),
+    (pool, :choice(yes)),
+    (claims, :number(0)),
   ]
 
   for (question_id, it) in given { answer(agent, id, question_id, it) }

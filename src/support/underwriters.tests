@@ -25,6 +25,12 @@ pub fn one_of(labels: [Str]) -> Kind {
   :choice(List.filled_by(labels.size, i => Choice { id: i + 1, label: labels[i] }))
 }
 
+// Adds a question with so many choices that they go in a menu, and returns its id.
+pub fn add_region(underwriter: TestClient) -> Int {
+  regions = one_of(["A", "B", "C", "D", "E", "F", "G"])
+  underwriter.send(Server.questionnaire.add(asking("Region", regions)))
+}
+
 pub fn question(client: TestClient, id: Int) -> Question {
   copy (questions.find(client.send(Server.notes.guidebook()).form, id)
     else panic("it isn't on the form"))
