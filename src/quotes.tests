@@ -284,7 +284,7 @@ test "a withdrawn note isn't counted, overrides nothing, and is unread once it's
   })
 }
 
-// A simulated server counts a list this long as over its CPU limit, so test/busy_office.mjs reads
+// A simulated server counts a list this long as over its CPU limit, so test/quote_limit.mjs reads
 // it.
 test "an account with 10,000 quotes can't start another until it deletes one" {
   set_time_limit(5m)

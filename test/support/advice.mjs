@@ -32,6 +32,17 @@ export const statesAndAges = {
   answers: () => [[1, { choice: between(1, 50) }], [2, { number: between(0, 59) }]],
 };
 
+// Subject n has a ladder of ten notes on question n, each narrower than the one before. Each of the
+// five answers makes a whole ladder apply, so 5 notes stand, 45 are overridden and 250 are undecided.
+export const ladders = {
+  kinds: times(40, () => years),
+  note(n) {
+    const [question, low] = [Math.floor(n / 10) + 1, (n % 10) + 1];
+    return { subject: `Subject ${question}`, conditions: [{ question, test: { range: { low } } }] };
+  },
+  answers: () => times(5, n => [n + 1, { number: 50 }]),
+};
+
 export async function addForm(underwriter, kinds) {
   for (const [n, kind] of kinds.entries()) {
     await underwriter.call("questionnaire/add", { fields: { label: `Q${n + 1}`, prompt: `Question ${n + 1}?`, kind } });

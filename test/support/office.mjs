@@ -26,6 +26,19 @@ class Person {
   answer(id, question_id, answer, shown = null) {
     return this.call("quotes/set_answer", { id, question_id, meaning: 0, shown, answer });
   }
+
+  // Returns the referral's id.
+  async refer(id, message = "") {
+    const copy = await this.call("quotes/copy_to_send", { id });
+    const revisions = notes => notes.map(note => [note.id, note.revision]);
+    const rest = { ...copy, standing: [], undecided: [] };
+    const seen = { rest, standing: revisions(copy.standing), undecided: revisions(copy.undecided) };
+    return this.call("quotes/refer", { id, seen, message });
+  }
+
+  approve(id, comment = "") {
+    return this.call("referrals/decide", { id, ruling: "approve", comment });
+  }
 }
 
 async function signIn(email) {
