@@ -11,11 +11,12 @@ import ./quotes
 import ./support/accounts { joined, signed_in }
 import ./support/agents { start_quote }
 import ./support/homeowners {
-  claims, fence, home_use, id_of, inspection, liability, metal, no_inspection, pool, primary_home,
-  roof, roof_age, shingle, shut_off, unfenced, with_sample, wood_shake, worn_out,
+  authority, claims, endorsement, fence, home_use, id_of, inspection, landlord, liability, metal,
+  no_inspection, pool, primary_home, rental_answers, roof, roof_age, shingle, shut_off, unfenced,
+  with_sample, wood_shake, worn_out,
 }
 import ./support/roof_form { aged, with_roof_form }
-import ./support/screens { choose, enter, field, open_quote, standing }
+import ./support/screens { choose, copied, enter, field, open_quote, standing }
 import ./support/underwriters { add_region, asking, number, post_note, retitle }
 
 with scenarios, test_tabs
@@ -225,6 +226,20 @@ test "a menu under Ask next waits for its button" {
     expect ask_next(tab) == ["Region?", "The last undecided note depends on this."]
     tab.click("Answer")
     expect standing(tab) == ["Wind"]
+  })
+}
+
+test "a quote, its copy and its row all put the most serious advice first" {
+  play(() => {
+    _ = with_sample()
+    tab = open_quote(joined("ann"), rental_answers)
+    in_order: List<Text> = [worn_out, authority, landlord, endorsement, liability]
+    expect standing(tab) == in_order
+    tab.click("Refer this quote")
+    expect copied(tab, "Standing") == in_order
+    tab.click("My quotes")
+    expect tab.texts(css("tbody tr > *"))[1..7]
+      == ["Not referred", "Decline", "5", "0", "Nothing", "9 of 9"]
   })
 }
 

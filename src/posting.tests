@@ -209,6 +209,39 @@ test "a draft goes once it's posted or canceled, or its writer signs out" {
   })
 }
 
+test "a withdrawn note can be edited, and stays withdrawn" {
+  play(() => {
+    tab = with_sample().open_tab("/notes")
+    tab.click("Withdraw {wood_shake}")
+    tab.click("Withdrawn (1)")
+    tab.click("Edit {wood_shake}")
+    expect tab.is_visible("It's withdrawn, and stays so until it's reinstated.")
+    tab.type("Headline", "Refer shake roofs")
+    tab.click("Save")
+    expect tab.address() == "/notes" and tab.is_visible("The note has been saved.")
+    expect tab.texts(css("[role=tab]")) == ["In force (12)", "Withdrawn (1)"]
+    tab.click("Withdrawn (1)")
+    expect tab.texts(css(".note h3")) == ["Refer shake roofs"]
+  })
+}
+
+test "a new note's draft is kept apart from an edit, and outlasts that edit's Cancel" {
+  play(() => {
+    tab = with_sample().open_tab("/notes/new")
+    tab.type("Headline", "Half written")
+    tab.click("Notes")
+    tab.click("Edit {inspection}")
+    expect tab.value("Headline") == inspection
+    tab.type("Headline", "Not this")
+    tab.click("Cancel")
+    tab.click("Edit {inspection}")
+    expect tab.value("Headline") == inspection
+    tab.click("Notes")
+    tab.click("Post a note")
+    expect tab.value("Headline") == "Half written"
+  })
+}
+
 // ## A question gets a new meaning while a note on it is being written
 
 const hot_tub = "Is there a pool or a hot tub?"

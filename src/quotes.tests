@@ -343,6 +343,28 @@ test "an agent starts a quote once whatever the network does, renames it and del
   })
 }
 
+test "Cancel neither starts a quote nor renames one" with test_tabs {
+  play(() => {
+    (_, ann) = (with_sample(), joined("ann"))
+    _ = start_quote(ann, "Pat")
+    tab = ann.open_tab("/")
+    tab.click("New quote")
+    tab.type("Customer's name", "Lee")
+    tab.click("Cancel")
+    expect tab.texts(css("tbody a")) == ["Pat"] and ann.send(Server.quotes.list()).quotes.size == 1
+
+    tab.click("Pat")
+    for _ in 0..2 {
+      tab.click("More for this quote")
+      tab.click("Edit customer")
+      expect tab.value("Customer's name") == "Pat"
+      tab.type("Customer's name", "Lee")
+      tab.click("Cancel")
+      expect tab.texts(css("h1")) == ["Pat"] and newest(ann).customer == "Pat"
+    }
+  })
+}
+
 test "the list shows where each quote stands, with the latest first" with test_tabs {
   play(() => {
     (_, ann) = (with_sample(), joined("ann"))

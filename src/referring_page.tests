@@ -1,16 +1,20 @@
 // An agent refers a quote and follows it, through the page. The form is that in sample.stet.
 import test_tabs { css }
 import server/scenarios { becomes_true, wait }
+import ../share/advice { Level }
 import ../share/questions { Answer }
 import ./main { play }
 import ./questionnaire { Pick }
-import ./quotes
+import ./quotes { Status }
 import ./referrals
 import ./support/accounts { joined }
-import ./support/agents { answer, refer, set_customer, start_quote }
-import ./support/homeowners { inspection, pool, roof_age, start_pat, unfenced, with_sample }
+import ./support/agents { answer, expect_status, newest, refer, set_customer, start_quote }
+import ./support/homeowners {
+  endorsement, id_of, inspection, liability, pool, rental_answers, roof_age, start_pat, unfenced,
+  with_sample, worn_out,
+}
 import ./support/screens { choose, copied, enter, expect_pats_copy, reasons, shows_status }
-import ./support/underwriters { approve, change, customers }
+import ./support/underwriters { approve, change, customers, edit_note }
 
 with scenarios, test_tabs
 
@@ -111,6 +115,25 @@ test "a quote says each reason that its approval is out of date" {
         "“Pool” has a new meaning.",
       ],
     )
+  })
+}
+
+test "a note's new level only spoils an approval if it rises to Refer or above" {
+  play(() => {
+    (uma, ann) = (with_sample(), joined("ann"))
+    id = start_quote(ann, "Pat", rental_answers)
+    approve(uma, refer(ann, id))
+    for (headline, level) in [(worn_out, Level.refer), (liability, Level.act)] {
+      edit_note(uma, id_of(headline), it => { it.level = level })
+      expect_status(ann, Status.approved)
+      expect newest(ann).level == :refer
+    }
+
+    edit_note(uma, id_of(endorsement), it => { it.level = :refer })
+    tab = ann.open_tab("/quotes/{id}")
+    expect shows_status(tab, "Out of date")
+      and not tab.is_visible("Go back to the approved answers")
+    expect reasons(tab) == ["“{endorsement}” now stands at Refer."]
   })
 }
 

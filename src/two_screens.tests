@@ -54,6 +54,19 @@ test "a phone that reconnects doesn't undo a correction, and says what wasn't sa
   })
 }
 
+test "a phone that has left the quote still says what wasn't saved" {
+  play(() => {
+    Scene { ann, id, phone, desktop } = open_on_both()
+    phone.set_network(:offline)
+    choose(phone, "Roof material", "Metal")
+    choose(desktop, "Roof material", "Asphalt shingle")
+    phone.click("Notes")
+    reconnect(phone)
+    expect saved_answer(ann, id, roof) == :choice(shingle) and phone.texts(css("h1")) == ["Notes"]
+    expect says(phone, "Metal wasn't saved for “Roof material”")
+  })
+}
+
 test "a screen's own earlier answer, or the same one from elsewhere, is no reason to refuse" {
   play(() => {
     Scene { phone, desktop, .. } = open_on_both()

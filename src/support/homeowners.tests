@@ -89,6 +89,19 @@ pub fn start_pat(agent: TestClient) -> Text {
   id
 }
 
+// Every question is answered, and notes stand at each of the four levels.
+pub const rental_answers: List<(Int, Answer)> = [
+  (home_use, :choice(rental)),
+  (cost, :number(1_500_000)),
+  (roof_age, :number(25)),
+  (roof, :choice(shingle)),
+  (business, :choice(yes)),
+  (clients, :number(9)),
+  (pool, :choice(yes)),
+  (fence, :choice(yes)),
+  (claims, :number(0)),
+]
+
 // Returns an underwriter, an agent, and the id of the agent's approved quote.
 pub fn with_pat_approved() -> (TestClient, TestClient, Text) {
   (uma, ann) = (with_sample(), joined("ann"))
