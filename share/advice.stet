@@ -19,6 +19,19 @@ pub table Level | label: Str {
   inform        | "Good to know"
 }
 
+pub table Level.seriousness(self) -> Int {
+  :decline => 3
+  :refer   => 2
+  :act     => 1
+  :inform  => 0
+}
+
+pub fn Level.is_more_serious_than(self, other: Level) -> Bool {
+  @seriousness() > other.seriousness()
+}
+
+pub fn Level.is_at_least(self, other: Level) -> Bool { @seriousness() >= other.seriousness() }
+
 // With no conditions, it's for every customer.
 pub data Advice {
   subject: Subject,

@@ -71,9 +71,9 @@ pub fn QuoteCopy.changes(
       how: try @change_to(question, answers),
     }),
     notes: standing.filter(note => {
-      rank = Int(note.advice.level)
-      rank <= Int(Level.refer)
-        and not @standing.any(was => was.id == note.id and Int(was.advice.level) <= rank)
+      level = note.advice.level
+      level.is_at_least(:refer)
+        and not @standing.any(was => was.id == note.id and was.advice.level.is_at_least(level))
     }),
   }
 }

@@ -146,7 +146,7 @@ fn summarize(adviser: Adviser, id: Str, quote: Quote, latest: Referral?) -> Summ
   }
 }
 
-fn most_serious(among: [Level]) -> Level? { among.min_by(level => Int(level)) }
+fn most_serious(among: [Level]) -> Level? { among.max_by(level => level.seriousness()) }
 
 // The order is spelled out, so that rearranging Level can't hide a Decline.
 spec fn strongest(among: [Note]) -> Level? {

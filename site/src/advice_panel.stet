@@ -81,5 +81,5 @@ view Rivals(note: Note, form_questions: [Question], advised: Guidance) {
 }
 
 pub fn most_serious_first(notes: [Note]) -> List<Note> {
-  notes.sorted_by(note => (Int(note.advice.level), note.advice.subject[..]))
+  notes.sorted_by(note => (-note.advice.level.seriousness(), note.advice.subject[..]))
 }

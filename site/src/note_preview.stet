@@ -24,7 +24,7 @@ pub view NotePreview(draft: Draft<Advice>, form_questions: [Question], others: [
   }
 
   live softens = @rivals.any(it => {
-    Int(it.advice.level) < Int(@advice.level)
+    it.advice.level.is_more_serious_than(@advice.level)
       and narrowing.is_narrower(form_questions, @usable, it.advice.conditions)
   })
 
