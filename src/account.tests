@@ -1,11 +1,7 @@
 import test_tabs { css, open_tab }
-import server/scenarios { Reply, anonymous, checkpoint, wait }
+import server/scenarios { anonymous, checkpoint, wait }
 import ./main { play }
-import ./support/accounts { joined, mailed_code, sign_in_by_form, signed_in }
-
-fn post_join(name: Str, code: Text?) -> Reply {
-  anonymous().post_call(Server.account.join(name, "{name}@example.com", "a-password", code))
-}
+import ./support/accounts { joined, sign_in_by_form, signed_in }
 
 test "signing in takes the right password, which its owner can change" with scenarios, test_tabs {
   play(() => {
@@ -21,17 +17,6 @@ test "signing in takes the right password, which its owner can change" with scen
   })
 }
 
-test "nobody joins without the code that was mailed to their address" with scenarios {
-  play(() => {
-    since = checkpoint()
-    _ = post_join("ann", none)
-    code = if anyone_may_join { mailed_code("ann", since) } else { "" }
-    refusal = if anyone_may_join { "That code is wrong" } else { "You need an invitation" }
-    expect post_join("bo", code).contains(refusal)
-    expect anonymous().send(Server.account.sign_in("bo@example.com", "a-password")) fails _
-  })
-}
-
 test "a visitor is told to ask for an invitation, and a request to join is refused"
     with scenarios, test_tabs {
   play(() => {
@@ -39,8 +24,10 @@ test "a visitor is told to ask for an invitation, and a request to join is refus
     expect tab.texts(css("button, a")) == ["Sign in", "Forgot your password?"]
     expect tab.is_visible("No account? Ask an underwriter to invite you.")
 
-    code: Text? = each(none, some("k7qm-2x9d-ht4b"))
-    reply = anonymous().post_call(Server.account.join("bo", "bo@example.com", "a-password", code))
+    // This is spelled out, since `Server.account.join` would follow a parameter's new name.
+    fields = `"name":"bo","email":"bo@example.com","password":"a-password"`
+    code = each("", `,"code":""`, `,"code":"k7qm-2x9d-ht4b"`)
+    reply = anonymous().post("/_calls/account/join", "\{{fields}{code}}")
     expect reply.status() == 403 and reply.contains("You need an invitation to join.")
     wait(1m)
     expect since.outgoing_calls("MAIL bo@example.com").is_empty()
