@@ -28,6 +28,10 @@ pub fn QuoteCopy.outline(self) -> Outline {
   }
 }
 
+// A quote as it is now, to compare with a copy. `answers` are those that count under today's
+// `form`. It only borrows them, since a list makes one for each quote.
+pub data QuoteNow { customer_name: Str, address: Str, form: [Question], answers: read Answers }
+
 pub type How = new_meaning | no_answer | other_answer
 pub data ChangedQuestion { question: Question, how: How }
 
@@ -43,20 +47,14 @@ pub fn Changes.is_empty(self) -> Bool {
   not @name and not @address and @questions.is_empty() and @notes.is_empty()
 }
 
-// `answers` are the quote's that count under today's `form`, and `standing` the notes that stand.
-pub fn QuoteCopy.changes(
-  self,
-  customer_name: Str,
-  address: Str,
-  form: [Question],
-  answers: Answers,
-  standing: [Note],
-) -> Changes {
-  claim result.is_empty() == @still_fits(customer_name, address, form, answers, standing)
-  claim result.name == (customer_name != @customer_name) and result.address == (address != @address)
+// `standing` has the notes that stand on the quote now.
+pub fn QuoteCopy.changes(self, now: QuoteNow, standing: [Note]) -> Changes {
+  claim result.is_empty() == @still_fits(now, standing)
+  claim result.name == (now.customer_name != @customer_name)
+    and result.address == (now.address != @address)
   claim every question: Question {
     (any it in result.questions { it.question == question })
-      == (form.has(question) and not @has_same_answer(question, answers))
+      == (now.form.has(question) and not @has_same_answer(question, now.answers))
   }
 
   claim every note: Note {
@@ -64,11 +62,11 @@ pub fn QuoteCopy.changes(
   }
 
   Changes {
-    name: customer_name != @customer_name,
-    address: address != @address,
-    questions: form.filter_map(question => ChangedQuestion {
+    name: now.customer_name != @customer_name,
+    address: now.address != @address,
+    questions: now.form.filter_map(question => ChangedQuestion {
       question,
-      how: try @change_to(question, answers),
+      how: try @change_to(question, now.answers),
     }),
     notes: standing.filter(note => {
       level = note.advice.level
@@ -86,17 +84,10 @@ fn QuoteCopy.change_to(self, question: Question, answers: Answers) -> How? {
 }
 
 // Whether an approval of this copy is in date.
-pub spec fn QuoteCopy.still_fits(
-  self,
-  customer_name: Str,
-  address: Str,
-  form: [Question],
-  answers: Answers,
-  standing: [Note],
-) -> Bool {
-  customer_name == @customer_name
-    and address == @address
-    and (every question in form { @has_same_answer(question, answers) })
+pub spec fn QuoteCopy.still_fits(self, now: QuoteNow, standing: [Note]) -> Bool {
+  now.customer_name == @customer_name
+    and now.address == @address
+    and (every question in now.form { @has_same_answer(question, now.answers) })
     and every note in standing { @covers(note) }
 }
 

@@ -44,8 +44,15 @@ fn after(make_edit: fn(edit Today), first_level: Level = :refer) -> List<Text> {
   }
 
   make_edit(edit today)
-  now = guidance.advise(today.form, today.notes, today.saved)
-  changes = sent.changes(today.name, today.address, today.form, now.answers, now.standing)
+  later = guidance.advise(today.form, today.notes, today.saved)
+  now = QuoteNow {
+    customer_name: today.name,
+    address: today.address,
+    form: today.form,
+    answers: later.answers,
+  }
+
+  changes = sent.changes(now, later.standing)
   var named = changes.questions.map(it => Text(it.question.label))
     + changes.notes.map(it => Text(it.advice.title))
   if changes.name { named.push("name") }

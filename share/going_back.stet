@@ -1,5 +1,5 @@
 // What it takes to put a quote back as it was in a copy.
-import ./copies { QuoteCopy }
+import ./copies { QuoteCopy, QuoteNow }
 import ./questions
 import ./questions { Answer, Answers, Question, SavedAnswers }
 
@@ -21,26 +21,20 @@ pub fn WayBack.is_empty(self) -> Bool {
   @name is none and @address is none and @answers.is_empty()
 }
 
-// `answers` are the quote's that count under today's `form`.
-pub fn way_back(
-  sent: QuoteCopy,
-  customer_name: Str,
-  address: Str,
-  form: [Question],
-  answers: Answers,
-) -> WayBack {
-  claim is_change(result.name, customer_name, sent.customer_name)
-  claim is_change(result.address, address, sent.address)
-  claim result.answers.map(it => it.question) == form.filter(it => comes_back(sent, it, answers))
-  claim if form.all_distinct(it => it.id) { result.answers.all_distinct(it => it.question.id) }
+pub fn way_back(sent: QuoteCopy, now: QuoteNow) -> WayBack {
+  claim is_change(result.name, now.customer_name, sent.customer_name)
+  claim is_change(result.address, now.address, sent.address)
+  claim result.answers.map(it => it.question)
+    == now.form.filter(it => comes_back(sent, it, now.answers))
+  claim if now.form.all_distinct(it => it.id) { result.answers.all_distinct(it => it.question.id) }
   claim every it in result.answers {
-    it.from == answers.get(it.question.id) and sent.answers.get(it.question.id) == it.to
+    it.from == now.answers.get(it.question.id) and sent.answers.get(it.question.id) == it.to
   }
 
   WayBack {
-    name: text_change(customer_name, sent.customer_name),
-    address: text_change(address, sent.address),
-    answers: form.filter_map(question => answer_change(sent, question, answers)),
+    name: text_change(now.customer_name, sent.customer_name),
+    address: text_change(now.address, sent.address),
+    answers: now.form.filter_map(question => answer_change(sent, question, now.answers)),
   }
 }
 
@@ -105,7 +99,8 @@ pub proof fn does_no_harm(sent: QuoteCopy, form: [Question], saved: SavedAnswers
   require form.all_distinct(question => question.id)
 
   spec was = questions.accepted(form, saved)
-  spec changes = way_back(sent, "", "", form, was).answers
+  spec changes =
+    way_back(sent, QuoteNow { customer_name: "", address: "", form, answers: was }).answers
   spec now = questions.accepted(form, with_changes(saved, changes))
   claim every question in form {
     now.get(question.id) == was.get(question.id)

@@ -13,20 +13,24 @@ fn pats_copy() -> QuoteCopy {
   }
 }
 
+fn way_back_from(customer_name: Str, address: Str, form: [Question], answers: Answers) -> WayBack {
+  way_back(pats_copy(), QuoteNow { customer_name, address, form, answers })
+}
+
 // Returns the labels that are listed, and the answers that count afterward.
 fn go_back(form: [Question], saved: SavedAnswers) -> (List<Text>, Answers) {
-  way = way_back(pats_copy(), "Pat", "12 Elm St", form, questions.accepted(form, saved))
+  way = way_back_from("Pat", "12 Elm St", form, questions.accepted(form, saved))
   afterward = questions.accepted(form, with_changes(saved, way.answers))
-  expect way_back(pats_copy(), "Pat", "12 Elm St", form, afterward).is_empty()
+  expect way_back_from("Pat", "12 Elm St", form, afterward).is_empty()
   (way.answers.map(it => Text(it.question.label)), afterward)
 }
 
 test "any difference in the customer is listed, from what to what" {
   sent = pats_copy()
-  expect way_back(sent, "Pat", "12 Elm St", sent.form, sent.answers).is_empty()
-  expect way_back(sent, "pat", "12 Elm St", sent.form, sent.answers)
+  expect way_back_from("Pat", "12 Elm St", sent.form, sent.answers).is_empty()
+  expect way_back_from("pat", "12 Elm St", sent.form, sent.answers)
     == WayBack { name: TextChange { from: "pat", to: "Pat" } }
-  expect way_back(sent, "Pat", "", sent.form, sent.answers)
+  expect way_back_from("Pat", "", sent.form, sent.answers)
     == WayBack { address: TextChange { from: "", to: "12 Elm St" } }
 }
 

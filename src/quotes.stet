@@ -12,7 +12,7 @@ import xxh
 import server/backend { Tx, User }
 import ../share/advice { Level, Note }
 import ../share/conditions
-import ../share/copies { Changes, Outline, QuoteCopy }
+import ../share/copies { Changes, Outline, QuoteCopy, QuoteNow }
 import ../share/going_back
 import ../share/going_back { WayBack }
 import ../share/guidance

@@ -50,7 +50,7 @@ fn way_back_of(db: State, user: User, quote: Quote) -> WayBack {
   referral = latest_referral(db, user, quote) else return WayBack {}
   if referral.decision?.ruling != :approve { return WayBack {} }
   answers = questions.accepted(db.form, quote.saved_answers())
-  going_back.way_back(referral.sent, quote.customer_name, quote.address, db.form, answers)
+  going_back.way_back(referral.sent, as_it_is_now(quote, db.form, answers))
 }
 
 // An Out of date quote is offered the way back to its latest referral's copy, and no other is.
@@ -59,7 +59,14 @@ spec fn offered(db: State, user: User, quote: Quote) -> WayBack {
   if latest is some(referral)
       and is_right_status(some(:out_of_date), db.form, notes.in_force(db), quote, latest) {
     answers = questions.accepted(db.form, quote.saved_answers())
-    going_back.way_back(referral.sent, quote.customer_name, quote.address, db.form, answers)
+    now = QuoteNow {
+      customer_name: quote.customer_name,
+      address: quote.address,
+      form: db.form,
+      answers,
+    }
+
+    going_back.way_back(referral.sent, now)
   } else {
     WayBack {}
   }

@@ -97,12 +97,13 @@ fn summarize(adviser: Adviser, id: Str, quote: Quote, latest: Referral?) -> Summ
   }
 
   outlook = adviser.outlook(quote.saved_answers())
+  now = as_it_is_now(quote, adviser.form, outlook.answers)
   Summary {
     id,
     customer: quote.customer_name,
     address: quote.address,
     answered: outlook.answers.size,
-    status: status_of(adviser.form, outlook.answers, outlook.standing, quote, latest).0,
+    status: status_of(now, outlook.standing, latest).0,
     level: most_serious(outlook.standing.map(note => note.advice.level)),
     unread: outlook.standing.count(note => quote.read_revisions.get(note.id) != note.revision),
     undecided: outlook.undecided_levels.size,

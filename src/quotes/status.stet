@@ -33,8 +33,8 @@ export query history(user: User, db: State, id: Text) -> History {
 
   quote = access.quote(db, user, id)
   advised = guidance.advise(db.form, notes.in_force(db), quote.saved_answers())
-  (status, changes) =
-    status_of(db.form, advised.answers, advised.standing, quote, latest_referral(db, user, quote))
+  now = as_it_is_now(quote, db.form, advised.answers)
+  (status, changes) = status_of(now, advised.standing, latest_referral(db, user, quote))
   History {
     status,
     changes,
@@ -59,13 +59,13 @@ fn latest_referral(db: State, user: User, quote: Quote) -> Referral? {
   db.own_referral(user.id, try quote.referral_ids.last())
 }
 
-fn status_of(
-  form: [Question],
-  answers: Answers,
-  standing: [Note],
-  quote: Quote,
-  latest: Referral?,
-) -> (Status?, Changes) {
+// `answers` are the quote's that count. The spec functions don't call this, so they'd notice a
+// slip.
+fn as_it_is_now(quote: Quote, form: [Question], answers: Answers) -> QuoteNow {
+  QuoteNow { customer_name: quote.customer_name, address: quote.address, form, answers }
+}
+
+fn status_of(now: QuoteNow, standing: [Note], latest: Referral?) -> (Status?, Changes) {
   referral = latest else {
     is_due = standing.any(note => note.advice.level is :refer)
     return (if is_due { some(:not_referred) } else { none }, Changes {})
@@ -76,7 +76,7 @@ fn status_of(
     some(:decline) => (some(:declined), Changes {})
     some(:ask_for_more) => (some(:more_needed), Changes {})
     some(:approve) => {
-      changes = referral.sent.changes(quote.customer_name, quote.address, form, answers, standing)
+      changes = referral.sent.changes(now, standing)
       (some(if changes.is_empty() { :approved } else { :out_of_date }), changes)
     }
   }
@@ -97,9 +97,14 @@ spec fn is_right_status(
   }
 
   ruling = referral.decision?.ruling
-  fits = referral.sent.still_fits(
-    quote.customer_name, quote.address, form, advised.answers, advised.standing,
-  )
+  now = QuoteNow {
+    customer_name: quote.customer_name,
+    address: quote.address,
+    form,
+    answers: advised.answers,
+  }
+
+  fits = referral.sent.still_fits(now, advised.standing)
   match status {
     some(:approved) => ruling == :approve and fits
     some(:out_of_date) => ruling == :approve and not fits
