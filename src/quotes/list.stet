@@ -24,13 +24,21 @@ pub data QuoteList { stamp: Int, question_count: Int, quotes: List<Summary> }
 
 export query list(user: User, db: State) -> QuoteList {
   claim succeeds and result.question_count == db.form.size
-  claim succeeds and result.quotes == summaries(Adviser(db.form, notes.in_force(db)), db, user)
+
+  // Each of the user's quotes has one row, and the claims on `summarize` say what's in it.
+  spec own = access.quotes(db, user)
+  spec todays = Adviser(db.form, notes.in_force(db))
+  claim succeeds and result.quotes.size == own.size and every at, (id, quote) in own {
+    result.quotes[at] == summarize(todays, id, quote, latest_referral(db, user, quote))
+  }
 
   in_force = notes.in_force(db)
+  adviser = Adviser(db.form, in_force)
   QuoteList {
     stamp: stamp_of(db, user),
     question_count: db.form.size,
-    quotes: summaries(Adviser(db.form, in_force), db, user),
+    quotes: access.quotes(db, user)
+      .map(((id, quote)) => summarize(adviser, id, quote, latest_referral(db, user, quote))),
   }
 }
 
@@ -50,6 +58,9 @@ fn hash_of(id: Text, quote: Quote, latest: Referral?) -> Int {
   // A new field won't compile until it's listed here.
   Quote { customer_name, address, answers, meanings, read_revisions, updated_at, referral_ids } =
     quote
+
+  // Answer isn't Json, so this keeps just its number. That loses nothing, since a question only
+  // ever takes one kind of answer.
   given = answers.map((asked, answer) => match answer {
     :choice(it) | :number(it) => (asked, it)
   })
@@ -62,14 +73,6 @@ fn hash_of(id: Text, quote: Quote, latest: Referral?) -> Int {
 
 // It has 53 bits, which is all that a JavaScript number holds.
 fn hash(text: Str) -> Int { Int(xxh.xxh64(text) >> 11) }
-
-fn summaries(adviser: Adviser, db: State, user: User) -> List<Summary> {
-  claim result == access.quotes(db, user)
-    .map(((id, quote)) => summarize(adviser, id, quote, latest_referral(db, user, quote)))
-
-  access.quotes(db, user)
-    .map(((id, quote)) => summarize(adviser, id, quote, latest_referral(db, user, quote)))
-}
 
 fn summarize(adviser: Adviser, id: Str, quote: Quote, latest: Referral?) -> Summary {
   spec form = adviser.form
