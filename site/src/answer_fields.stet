@@ -2,37 +2,11 @@
 import ../../share/questions { Answer, Choice, Question, Scale }
 import ../../share/wording
 import ./presses
+import ./replies
+import ./replies { Reply, Unentered }
 
 // More choices than this go in a menu.
 const max_buttons = 6
-
-// By question id, what has been typed or picked but isn't an answer yet. The screen keeps it, since
-// a field can go at any time, as when Ask next moves on.
-pub type Unentered = Map<Int, Typed>
-
-// `meaning` is the one that the question had as this was typed, and `over` the answer that its
-// field showed until then.
-pub data Typed { meaning: Int, text: Text, over: Answer? }
-
-// The last answer that a question's field has shown, since typing hides any that arrives later.
-pub fn last_shown(unentered: Unentered, id: Int, meaning: Int, answer: Answer?) -> Answer? {
-  if unentered.get(id) is some(typed) and typed.meaning == meaning { typed.over } else { answer }
-}
-
-fn hold(edit unentered: Unentered, question: Question, text: Str, saved: Str, answer: Answer?) {
-  if text == saved {
-    _ = unentered.swap_remove(question.id)
-  } else {
-    over = last_shown(unentered, question.id, question.meaning, answer)
-    unentered[question.id] = Typed { meaning: question.meaning, text, over }
-  }
-}
-
-// What was typed for an old meaning can't become an answer to the new one.
-fn held(unentered: Unentered, question: Question) -> Text? {
-  typed = try unentered.get(question.id)
-  if typed.meaning == question.meaning { typed.text } else { none }
-}
 
 // With `has_button`, a number or a menu waits for that. Otherwise leaving it is enough.
 pub view AnswerField(
@@ -40,9 +14,13 @@ pub view AnswerField(
   answer: Answer?,
   edit unentered: Unentered,
   has_button: Bool = false,
-  on.answer: Answer?,
+  on.reply: Reply,
 ) {
   live choices = question.kind.choices()
+
+  fn give(given: Answer?) {
+    on.reply(replies.give(edit @unentered, question, answer, given))
+  }
 
   if question.kind is :number(scale) {
     <NumberField
@@ -51,14 +29,14 @@ pub view AnswerField(
       answer={answer}
       unentered={edit @unentered}
       has_button={has_button}
-      on.answer={on.answer(value)}
+      on.answer={give(value)}
     />
   } else if @choices.size <= max_buttons {
     <ChoiceButtons
       label={question.label}
       choices={@choices}
       answer={answer}
-      on.answer={on.answer(value)}
+      on.answer={give(value)}
     />
   } else {
     <ChoiceMenu
@@ -66,7 +44,7 @@ pub view AnswerField(
       answer={answer}
       unentered={edit @unentered}
       has_button={has_button}
-      on.answer={on.answer(value)}
+      on.answer={give(value)}
     />
   }
 }
@@ -94,14 +72,14 @@ view ChoiceMenu(
   on.answer: Answer?,
 ) {
   live saved: Text = if answer is some(:choice(id)) { "{id}" } else { "" }
-  live picked = held(@unentered, question)
+  live picked = replies.held(@unentered, question)?.text
 
   // The menu's answer as it was opened, since its list doesn't show one that arrives later.
-  var opened_on: Text? = none
+  var shown: Text? = none
 
   fn pick(id: Str) {
     presses.end()
-    hold(edit @unentered, question, id, @saved, choice_with(@opened_on.take() else @saved))
+    replies.hold(edit @unentered, question, id, @saved, choice_with(@shown.take() else @saved))
     if not has_button { on.answer(choice_with(id)) }
   }
 
@@ -109,9 +87,9 @@ view ChoiceMenu(
     <select
       aria-label={question.label}
       value={@picked else @saved}
-      on.pointerdown={@opened_on = value}
-      on.keydown={@opened_on = value}
-      on.blur={@opened_on = none}
+      on.pointerdown={@shown = value}
+      on.keydown={@shown = value}
+      on.blur={@shown = none}
       on.change={pick(value)}
     >
       <option value="">"Not answered"</option>
@@ -138,7 +116,7 @@ view NumberField(
   live saved: Text = if answer is some(:number(number)) { wording.digits(number) } else { "" }
 
   // This is none while the field shows the saved answer.
-  live typed = held(@unentered, question)
+  live typed = replies.held(@unentered, question)?.text
   var refused: Text? = none
   live is_refused = @typed is not none and @typed == @refused
 
@@ -149,7 +127,7 @@ view NumberField(
       on.answer(number.map(given => Answer.number(given)))
     } else {
       @refused = text
-      if edit @unentered.get(question.id) is some(it) { it.over = answer }  // The message shows it.
+      replies.mark_shown(edit @unentered, question, answer)
     }
   }
 
@@ -176,7 +154,7 @@ view NumberField(
         inputmode={if scale.least >= 0 { "numeric" }}
         autocomplete="off"
         value={@typed else @saved}
-        on.input={hold(edit @unentered, question, value, @saved, answer)}
+        on.input={replies.hold(edit @unentered, question, value, @saved, answer)}
         on.blur={if not has_button { leave() }}
       />
       if scale.unit is not :plain { <span>{wording.unit_name(scale.unit)}</span> }

@@ -3,8 +3,8 @@ import icons { Icon }
 import ../../share/guidance
 import ../../share/guidance { Guidance }
 import ../../share/questions { Question }
-import ./answer_fields { AnswerField, Unentered }
-import ./form_panel { Reply }
+import ./answer_fields { AnswerField }
+import ./replies { Reply, Unentered }
 
 // `next` is none if nothing is undecided, or if each question that would help has been skipped.
 pub view AskNext(
@@ -49,9 +49,9 @@ pub view AskNext(
         answer={none}
         unentered={edit @unentered}
         has_button={true}
-        on.answer={
+        on.reply={
           @working_on = none
-          on.reply(Reply { question_id: question.id, meaning: question.meaning, answer: value })
+          on.reply(value)
         }
       />
       <p class="reason">{reason(waiting, advised.undecided.size)}</p>

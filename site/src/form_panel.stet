@@ -1,16 +1,10 @@
 // The form as an agent fills it in.
 import ../../share/guidance
 import ../../share/guidance { Guidance }
-import ../../share/questions { Answer, Question, SavedAnswers }
-import ./answer_fields { AnswerField, Unentered }
-
-// `meaning` is the question's as it was shown. An answer of none clears the question.
-pub data Reply { question_id: Int, meaning: Int, answer: Answer? }
-
-pub fn with_replies(take saved: SavedAnswers, replies: [Reply]) -> SavedAnswers {
-  for reply in replies { saved.set(reply.question_id, reply.meaning, reply.answer) }
-  saved
-}
+import ../../share/questions { Question, SavedAnswers }
+import ./answer_fields { AnswerField }
+import ./replies
+import ./replies { Reply, Unentered }
 
 pub view FormPanel(
   form_questions: [Question],
@@ -36,11 +30,7 @@ pub view FormPanel(
           was_answered={saved.answers.has(question.id)}
           has_new_meaning={to_ask_again.any(it => it.id == question.id)}
           unentered={edit @unentered}
-          on.answer={on.reply(Reply {
-            question_id: question.id,
-            meaning: question.meaning,
-            answer: value,
-          })}
+          on.reply={on.reply(value)}
         />
       }
     </ol>
@@ -54,18 +44,20 @@ view QuestionRow(
   was_answered: Bool,
   has_new_meaning: Bool,
   edit unentered: Unentered,
-  on.answer: Answer?,
+  on.reply: Reply,
 ) {
   live answer = advised.answers.get(question.id)
   live waiting = guidance.count_waiting_on(advised.undecided, question.id)
+
+  fn clear() {
+    on.reply(replies.give(edit @unentered, question, @answer, none))
+  }
 
   <li class="question" class.answered={@answer is not none} class.next={is_next} tabindex="-1">
     <header>
       <h3>{question.prompt}</h3>
       if @answer is not none {
-        <button class="link" aria-label="Clear {question.label}" on.click={on.answer(none)}>
-          "Clear"
-        </button>
+        <button class="link" aria-label="Clear {question.label}" on.click={clear()}>"Clear"</button>
       } else if @waiting > 0 {
         <span class="waiting">"{@waiting.with_noun("note", "notes")} waiting"</span>
       }
@@ -75,7 +67,7 @@ view QuestionRow(
       question={question}
       answer={@answer}
       unentered={edit @unentered}
-      on.answer={on.answer(value)}
+      on.reply={on.reply(value)}
     />
     if has_new_meaning {
       <small class="warning">

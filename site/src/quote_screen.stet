@@ -8,14 +8,13 @@ import widgets/toasts
 import ../../share/advice { Note }
 import ../../src/notes
 import ../../src/quotes { OpenQuote }
-import ./answer_fields { Unentered }
 import ./badges { StatusBadge }
 import ./customer_forms { CustomerDialog }
-import ./form_panel { Reply, with_replies }
 import ./go_back_dialog { GoBackDialog }
 import ./layout { Shell }
 import ./referral_panel { ReferralHistory, ReferralPrompt }
-import ./workbench { Given, Workbench }
+import ./replies { Reply, Unentered }
+import ./workbench { Workbench }
 
 view QuoteScreen(id: Text) at "/quotes/{id}" in Shell {
   live quote = await Server.quotes.one(id)
@@ -24,22 +23,25 @@ view QuoteScreen(id: Text) at "/quotes/{id}" in Shell {
 
   // An answer counts at once. If it can't be saved, it's taken back and the agent is told.
   live unsaved = Server.quotes.set_answer.pending.filter(call => call.args.id == id)
-  live answers = with_replies(@quote.saved, @unsaved.map(call => Reply {
-    question_id: call.args.question_id,
-    meaning: call.args.meaning,
-    answer: call.args.answer,
-  }))
+  live answers = {
+    var saved = copy @quote.saved
+    for call in @unsaved {
+      saved.set(call.args.question_id, call.args.meaning, call.args.answer)
+    }
+
+    saved
+  }
 
   var unentered: Unentered = Map()
   live unfinished = @book.form.first_where(question => @unentered.has(question.id))?.label
   var is_going_back = false
 
-  action save(given: Given) {
+  action save(reply: Reply) {
     overlap if running
 
-    Reply { question_id, meaning, answer } = given.reply
+    Reply { question_id, meaning, shown, answer } = reply
     report.stop_for((id, question_id))
-    await Server.quotes.set_answer(id, question_id, meaning, given.shown, answer) catch refusal {
+    await Server.quotes.set_answer(id, question_id, meaning, shown, answer) catch refusal {
       if refusal.code != "answer_changed" { fail refusal }
       report((id, question_id), refusal.message)
     }

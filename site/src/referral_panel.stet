@@ -44,6 +44,8 @@ pub view ReferralPrompt(id: Text, history: History, on.go_back) {
     if history.status == :waiting {
       <button class="small" on.click={await withdraw()}>"Withdraw referral"</button>
     } else {
+      // If this press has just left a number's field, that number is waiting for it to end. Ending
+      // it now enters the number, so the link doesn't ask about leaving, and the copy has it.
       <a class="button small" href="/quotes/{id}/refer" on.click={presses.end()}>
         <Icon name={icons.send}/>
         if history.entries.is_empty() { "Refer this quote" } else { "Refer again" }

@@ -1,9 +1,8 @@
 // The form with no customer, for a quick question or for checking a new note. Nothing is saved.
 import ../../share/questions { SavedAnswers }
 import ../../src/notes
-import ./answer_fields { Unentered }
-import ./form_panel { with_replies }
 import ./layout { Shell }
+import ./replies { Unentered }
 import ./workbench { Workbench }
 
 // These outlast a visit to another screen, so that an underwriter can edit a note and come back.
@@ -31,6 +30,6 @@ view TryScreen() at "/try" in Shell {
     book={@book}
     saved={@answers}
     unentered={edit @unentered}
-    on.reply={@answers = with_replies(@answers, [value.reply])}
+    on.reply={@answers.set(value.question_id, value.meaning, value.answer)}
   />
 }

@@ -1,15 +1,12 @@
 // The form, with the advice beside it. On a phone, the agent switches between the two.
 import ../../share/advice { Note }
 import ../../share/guidance
-import ../../share/questions { Answer, SavedAnswers }
+import ../../share/questions { SavedAnswers }
 import ../../src/notes { Guidebook }
 import ./advice_panel { AdvicePanel }
-import ./answer_fields { Unentered, last_shown }
 import ./ask_next { AskNext }
-import ./form_panel { FormPanel, Reply }
-
-// `shown` is the answer that the reply is meant to replace.
-pub data Given { reply: Reply, shown: Answer? }
+import ./form_panel { FormPanel }
+import ./replies { Reply, Unentered }
 
 // `children` is drawn above the notes.
 pub view Workbench(
@@ -18,7 +15,7 @@ pub view Workbench(
   edit unentered: Unentered,
   tick: view(Note),
   children: view(),
-  on.reply: Given,
+  on.reply: Reply,
 ) {
   // The questions that the customer can't answer yet. They stay unanswered.
   var skipped = List<Int>()
@@ -31,13 +28,6 @@ pub view Workbench(
     (saved.answers.has(question.id) and saved.meaning_of(question.id) != question.meaning)
       or (@unentered.get(question.id) is some(typed) and typed.meaning != question.meaning)
   })
-
-  fn reply(given: Reply) {
-    id = given.question_id
-    shown = last_shown(@unentered, id, given.meaning, @advised.answers.get(id))
-    _ = @unentered.swap_remove(id)
-    on.reply(Given { reply: given, shown })
-  }
 
   if book.form.is_empty() and book.notes.is_empty() {
     <p class="empty">"The underwriters haven't set up the form yet."</p>
@@ -56,7 +46,7 @@ pub view Workbench(
           next_id={@next?.id}
           to_ask_again={@to_ask_again}
           unentered={edit @unentered}
-          on.reply={reply(value)}
+          on.reply={on.reply(value)}
         />
       </div>
       <div class="advice-side">
@@ -64,7 +54,7 @@ pub view Workbench(
           next={@next}
           advised={@advised}
           unentered={edit @unentered}
-          on.reply={reply(value)}
+          on.reply={on.reply(value)}
           on.skip={@skipped.push(value)}
           on.unskip={@skipped.clear()}
         />
