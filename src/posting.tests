@@ -90,6 +90,15 @@ test "a subject that differs only in its spaces or its quotation marks joins the
   })
 }
 
+test "a note that's posted blank is asked for its subject and its headline" {
+  play(() => {
+    tab = with_sample().open_tab("/notes/new")
+    tab.click("Post")
+    expect tab.texts(css(".field-error"))
+      == ["Enter a subject of up to 40 characters.", "Enter a headline of up to 120 characters."]
+  })
+}
+
 test "each mistake in a note is explained, and what was typed stays" {
   play(() => {
     tab = with_sample().open_tab("/notes/new")

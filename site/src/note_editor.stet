@@ -23,42 +23,23 @@ view NewNoteScreen() at "/notes/new" in UnderwriterShell {
 
   <title>"Post a note"</title>
   <h1>"Post a note"</h1>
-  <div class="editor">
-    <form
-      class="card"
-      edits={edit @draft}
-      key={1}
-      on.submit={
-        (written, warned_of) = (@draft.value(), @watch.changed)
-        _ = await Server.notes.post(form)
-        warn_late(written, warned_of, @watch.changed)
-        form.reset()
-        toasts.show("Posted. Agents can see it now.", kind: :success)
-        router.push("/notes")
-      }
-    >
-      <AdviceInputs
-        draft={edit @draft}
-        watch={@watch}
-        form_questions={@book.form}
-        others={@book.notes}
-      />
-      <drafts.Autosave name="note"/>
-      <footer>
-        <button
-          type="button"
-          on.click={
-            form.reset()
-            router.push("/notes")
-          }
-        >
-          "Cancel"
-        </button>
-        <button class="primary">"Post"</button>
-      </footer>
-    </form>
-    <NotePreview draft={@draft} form_questions={@book.form} others={@book.notes}/>
-  </div>
+  <NoteEditor
+    draft={edit @draft}
+    watch={@watch}
+    form_questions={@book.form}
+    others={@book.notes}
+    button="Post"
+    edits={edit @draft}
+    key={1}
+    on.submit={
+      sent = Sent { advice: @draft.value(), warned_of: @watch.changed }
+      _ = await Server.notes.post(form)
+      form.reset()
+      finish(sent, @watch.changed, "Posted. Agents can see it now.")
+    }
+  >
+    <drafts.Autosave name="note"/>
+  </NoteEditor>
 }
 
 view EditNoteScreen(id: Int) at "/notes/{id}/edit" in UnderwriterShell {
@@ -79,26 +60,59 @@ view EditNoteScreen(id: Int) at "/notes/{id}/edit" in UnderwriterShell {
       }
     </p>
   </hgroup>
+  <NoteEditor
+    draft={edit @draft}
+    watch={@watch}
+    form_questions={@book.form}
+    others={@others}
+    button="Save"
+    edits={edit @draft}
+    key={id}
+    on.submit={
+      sent = Sent { advice: @draft.value(), warned_of: @watch.changed }
+      await Server.notes.update(id, form)
+      finish(sent, @watch.changed, "The note has been saved.")
+    }
+  >
+    <drafts.Autosave name="note"/>
+  </NoteEditor>
+}
+
+// A note as it was sent, and the new meanings that its writer had been warned of by then.
+data Sent { advice: Advice?, warned_of: List<Question> }
+
+fn finish(sent: Sent, changed: [Question], message: Str) {
+  // A new meaning may only reach the page with the reply to a save, as the editor closes.
+  for question in changed {
+    if sent.advice?.depends_on(question.id) == true and not sent.warned_of.has(question) {
+      toasts.show(meanings.warning(question), kind: :warning, duration: 0s)
+    }
+  }
+
+  toasts.show(message, kind: :success)
+  router.push("/notes")
+}
+
+// Each screen declares its own draft, since one draft of an optional would skip a blank note's
+// messages. So the screen also has to pass the form's `edits`, `key`, `on.submit` and Autosave.
+view NoteEditor(
+  edit draft: Draft<Advice>,
+  watch: meaning_watch,
+  form_questions: [Question],
+  others: [Note],
+  button: Str,
+  children: view(),
+  ...form,
+) {
   <div class="editor">
-    <form
-      class="card"
-      edits={edit @draft}
-      key={id}
-      on.submit={
-        (written, warned_of) = (@draft.value(), @watch.changed)
-        await Server.notes.update(id, form)
-        warn_late(written, warned_of, @watch.changed)
-        toasts.show("The note has been saved.", kind: :success)
-        router.push("/notes")
-      }
-    >
+    <form class="card" ...>
       <AdviceInputs
         draft={edit @draft}
-        watch={@watch}
-        form_questions={@book.form}
-        others={@others}
+        watch={watch}
+        form_questions={form_questions}
+        others={others}
       />
-      <drafts.Autosave name="note"/>
+      children()
       <footer>
         <button
           type="button"
@@ -109,21 +123,11 @@ view EditNoteScreen(id: Int) at "/notes/{id}/edit" in UnderwriterShell {
         >
           "Cancel"
         </button>
-        <button class="primary">"Save"</button>
+        <button class="primary">{button}</button>
       </footer>
     </form>
-    <NotePreview draft={@draft} form_questions={@book.form} others={@others}/>
+    <NotePreview draft={@draft} form_questions={form_questions} others={others}/>
   </div>
-}
-
-// A new meaning may only reach the page with the reply to a save, as the editor closes.
-fn warn_late(written: Advice?, warned_of: [Question], changed: [Question]) {
-  advice = written else return
-  for question in changed {
-    if advice.depends_on(question.id) and not warned_of.has(question) {
-      toasts.show(meanings.warning(question), kind: :warning, duration: 0s)
-    }
-  }
 }
 
 view AdviceInputs(
