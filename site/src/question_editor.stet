@@ -13,32 +13,20 @@ import ./layout { Field }
 pub view NewQuestionDialog(on.close) {
   var draft = Draft<QuestionFields>.blank()
 
-  <dialog.AlertDialog aria-label="Add a question" on.close={on.close()}>
-    <form
-      edits={edit @draft}
-      key={1}
-      on.submit={
-        _ = await Server.questionnaire.add(form)
-        on.close()
-      }
-    >
-      <h2>"Add a question"</h2>
-      <QuestionInputs question={edit @draft} is_new={true}/>
-      <drafts.Autosave name="new question"/>
-      <footer>
-        <button
-          type="button"
-          on.click={
-            form.reset()
-            on.close()
-          }
-        >
-          "Cancel"
-        </button>
-        <button class="primary">"Add to the form"</button>
-      </footer>
-    </form>
-  </dialog.AlertDialog>
+  <QuestionEditor
+    heading="Add a question"
+    button="Add to the form"
+    on.close={on.close()}
+    edits={edit @draft}
+    key={1}
+    on.submit={
+      _ = await Server.questionnaire.add(form)
+      on.close()
+    }
+  >
+    <QuestionInputs question={edit @draft} is_new={true}/>
+    <drafts.Autosave name="new question"/>
+  </QuestionEditor>
 }
 
 pub view EditQuestionDialog(question: Question, entries: [Entry], on.close) {
@@ -49,22 +37,32 @@ pub view EditQuestionDialog(question: Question, entries: [Entry], on.close) {
     kind: question.kind,
   })
 
-  <dialog.AlertDialog aria-label="Edit a question" on.close={on.close()}>
-    <form
-      edits={edit @draft}
-      key={question.id}
-      on.submit={
-        await Server.questionnaire.update(question.id, form)
-        on.close()
-      }
-    >
-      <h2>"Edit a question"</h2>
-      <QuestionInputs question={edit @draft} is_new={false}/>
-      if as_worded(question, @draft).is_rewording_of(question) {
-        // A pick is about the saved wording, so it's asked for again if a colleague changes that.
-        <MeaningPick key={question} question_id={question.id} entries={entries}/>
-      }
-      <drafts.Autosave name="question {question.id}"/>
+  <QuestionEditor
+    heading="Edit a question"
+    button="Save"
+    on.close={on.close()}
+    edits={edit @draft}
+    key={question.id}
+    on.submit={
+      await Server.questionnaire.update(question.id, form)
+      on.close()
+    }
+  >
+    <QuestionInputs question={edit @draft} is_new={false}/>
+    if as_worded(question, @draft).is_rewording_of(question) {
+      // A pick is about the saved wording, so it's asked for again if a colleague changes that.
+      <MeaningPick key={question} question_id={question.id} entries={entries}/>
+    }
+    <drafts.Autosave name="question {question.id}"/>
+  </QuestionEditor>
+}
+
+// The view that declares the draft has to pass the form's `edits`, `key`, `on.submit` and Autosave.
+view QuestionEditor(heading: Str, button: Str, on.close, children: view(), ...form) {
+  <dialog.AlertDialog aria-label={heading} on.close={on.close()}>
+    <form ...>
+      <h2>{heading}</h2>
+      children()
       <footer>
         <button
           type="button"
@@ -75,7 +73,7 @@ pub view EditQuestionDialog(question: Question, entries: [Entry], on.close) {
         >
           "Cancel"
         </button>
-        <button class="primary">"Save"</button>
+        <button class="primary">{button}</button>
       </footer>
     </form>
   </dialog.AlertDialog>
