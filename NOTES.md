@@ -30,7 +30,7 @@ A *quote* is one customer's saved copy of the form, however few of its questions
 - Two questions can't have names that read the same, by rule 7, and nor can two of a question's choices. If an earlier release saved such a pair, an edit of its question is refused until one is renamed.
 - An underwriter moves a choice by its handle in the question's editor: by dragging, by Space and the arrow keys, or by tapping it and then its new place. Agents see the new order once that's saved.
 - A choice that's added meets no existing condition until an underwriter ticks it there. A removed choice can't be put back, even by a colleague's open editor. Adding it again takes a second edit, and makes a new choice with no saved answers.
-- Any change to a question's wording, short name, hint or choices' names, even of case, is refused until the underwriter picks Same meaning or New meaning. Neither is picked beforehand. A pick isn't kept with a draft, and is asked for again if a colleague edits the question meanwhile.
+- Any change to a question's wording, short name, hint or choices' names, even of case, is refused until the underwriter picks Same meaning, which keeps the saved answers, or New meaning. Neither is picked beforehand. A pick isn't kept with a draft, and is asked for again if a colleague edits the question meanwhile.
 - New meaning reaches all that was written for the old one:
   - Each earlier answer to that question counts as unanswered, and the agent is told to ask again. That includes What if, and a number or a pick that hadn't been entered. An answer or a Clear from a screen that still showed the old meaning isn't saved, and the agent is told why.
   - The editor lists the notes that have a condition on it, even withdrawn ones. They keep their conditions, their editor's name and their date, and are unread again.
@@ -41,14 +41,14 @@ A *quote* is one customer's saved copy of the form, however few of its questions
 - A note has at most one condition on each question, and a range includes both of its ends. A note with no conditions is for every customer.
 - A condition is refused if no answer meets it, if every answer does, or if it names one that the form doesn't offer. So is a change to the form that would do that to any note, even a withdrawn one.
 - "Narrower" goes by the form's limits, so "at most 9" and "0 to 9" are the same when 0 is the lowest answer. Notes with the same conditions, or ones that only overlap, are both shown.
-- A note's level sets its color and its place in the list, and never what it overrides. So a narrower lenient note overrides a strict one, and the editor warns of it. The agent can still read the overridden note.
+- A note's level sets its color and its place in the list, and never what it overrides. So a narrower lenient note overrides a strict one. The editor shows what a note will override, and warns of that case. The agent can still read the overridden note.
 - A withdrawn note is hidden from agents, and overrides nothing. Editing it doesn't reinstate it. Only a withdrawn note can be deleted.
 - A ticked note is unread again once it's edited or reinstated.
 - A half-written note or question is kept on that device until it's saved or canceled, or its writer's session ends.
 
 ### Quotes
 - An account that has 10,000 quotes or more can work on them, but can't start another, and is told to delete some first.
-- A quote shows today's advice, and not that of the day that it was saved. A saved answer that the form no longer offers counts as unanswered, and the agent is told to ask again.
+- A quote shows today's advice, and not that of the day that it was saved, and follows a change without a reload. A saved answer that the form no longer offers counts as unanswered, and the agent is told to ask again.
 - A tie for the question to ask next goes to the earlier one on the form. An undecided note counts even if it would be overridden once it applied.
 - "Skip for now" offers the next best question. The skipped one stays unanswered, and comes back when the quote is next opened.
 - Each answer or Clear is saved as it's given, if its question still has the answer that its screen had shown:
@@ -57,7 +57,7 @@ A *quote* is one customer's saved copy of the form, however few of its questions
 - A quote doesn't show until it can take answers, so a first visit over a slow line is blank for a few seconds.
 - Leaving a number's field in the form enters it. If a tap or a click did that, it first does its own job, and nothing moves until it has.
 - A number or a pick that hasn't been entered isn't an answer. It stays in the form if Ask next moves on, the quote says "Not all saved", and the agent is asked before leaving.
-- My quotes shows its heading and New quote first, and then its rows. Each row has the most serious level among its undecided notes, beside their count, on a phone too. An open list follows changes without a reload.
+- My quotes shows its heading and New quote first, and then its rows. Each row has the most serious level among its undecided notes, beside their count, on a phone too. An open list follows changes without a reload, and is only fetched again when something that it depends on has changed.
 
 ### Referrals
 - Any quote can be referred, even with blanks or with no Refer note. A message or a comment has up to 2,000 characters.

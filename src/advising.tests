@@ -16,7 +16,9 @@ import ./support/homeowners {
   with_sample, wood_shake, worn_out,
 }
 import ./support/roof_form { aged, with_roof_form }
-import ./support/screens { choose, copied, enter, field, open_quote, standing }
+import ./support/screens {
+  answer_next_question, choose, copied, enter, field, open_quote, standing,
+}
 import ./support/underwriters { add_region, asking, number, post_note, retitle }
 
 with scenarios, test_tabs
@@ -87,10 +89,7 @@ test "an agent who follows Ask next decides every note without a needless questi
 
     for (prompt, answer) in interview {
       expect ask_next(tab)[0] == prompt
-      if answer.to_int() is not none { tab.type(css(".ask-next input"), answer) }
-      tab.click(
-        css(".ask-next button", text: if answer.to_int() is none { answer } else { "Answer" })
-      )
+      answer_next_question(tab, answer)
     }
 
     expect ask_next(tab) == ["Every note is decided"] and tab.is_visible("7 of 9 answered")

@@ -164,7 +164,7 @@ fn Screen.give(edit self, given: Given) {
   @unsent.push(given)
 }
 
-// The ticket's rule, for each answer that reaches the server.
+// The rule in NOTES.md, for each answer that reaches the server.
 fn Screen.catch_up(edit self, edit saved: List<Text>) {
   if not @is_online { return }
   for given in replace(edit @unsent, []) {

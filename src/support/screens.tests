@@ -20,6 +20,13 @@ pub fn enter(tab: BrowserTab, label: Str, text: Str) {
   tab.press_in(field(label), "enter")
 }
 
+// Answers the question that's under Ask next, with a number or a choice.
+pub fn answer_next_question(tab: BrowserTab, given: Str) {
+  is_number = given.to_int() is not none
+  if is_number { tab.type(css(".ask-next input"), given) }
+  tab.click(css(".ask-next button", text: if is_number { "Answer" } else { given }))
+}
+
 pub fn chosen(tab: BrowserTab) -> List<Text> { tab.texts(css(".form-panel [aria-pressed=true]")) }
 
 pub fn standing(tab: BrowserTab) -> List<Text> { tab.texts(css(".standing > .note > h3")) }
